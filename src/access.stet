@@ -1,0 +1,59 @@
+// Who may see and do what. Handlers look inside rows only through this module.
+import error
+import server/private_rows { Private, Reader }
+import ./measure { Measure, Role, Seat }
+import ./state { State }
+
+// A member who has a seat at one measure.
+pub check Viewer { reader: Reader, pub readonly role: Role }
+
+// Someone who has no seat gets 404, as if the measure didn't exist.
+pub fn viewer_for(state: State, measure_id: Str, member_id: Str) -> Viewer {
+  claim if succeeds { state.seats.has((measure_id, member_id)) }
+  claim if succeeds { result.reader.owner == measure_id }
+
+  reader = private_rows.read_as(measure_id)
+  stored = error.found(state.seats.get((measure_id, member_id)))
+  role = error.found(stored.read(reader)).role
+  Viewer { reader, role }
+}
+
+pub fn Viewer.require_chair(self) {
+  claim succeeds == (@role is :chair)
+
+  if @role is not :chair {
+    fail error.forbidden("Only the chair may do that.", code: "not_chair")
+  }
+}
+
+pub fn Viewer.title(self, state: State) -> Text { @whole_measure(state).title }
+
+// The measure with its delegations' names, which is the only source of those.
+pub fn Viewer.named_measure(self, state: State) -> Measure? {
+  claim (result is none) == (@role is :observer)
+
+  if @role is :observer { none } else { @whole_measure(state) }
+}
+
+// Fails for an observer.
+pub fn Viewer.measure(self, state: State) -> Measure {
+  claim if @role is :observer { fails }
+
+  @named_measure(state) else fail error.forbidden("Observers may not see that.", code: "observer")
+}
+
+// Everyone's seats are for the chair alone.
+pub fn Viewer.seats(self, state: State) -> List<Seat> {
+  claim if succeeds { @role is :chair }
+
+  @require_chair()
+  state.seats.all().under(@reader.owner).map(row => @open(row.value()))
+}
+
+fn Viewer.whole_measure(self, state: State) -> Measure {
+  @open(state.measures.get(@reader.owner) else panic("a seat's measure exists"))
+}
+
+fn Viewer.open<T: Copy + Owned>(self, stored: Private<T>) -> T {
+  stored.read(@reader) else panic("a row is owned by the measure that it's filed under")
+}

@@ -1,0 +1,60 @@
+// A conservation measure under negotiation, and who takes part in it.
+import unicode
+
+const max_delegations = 100
+
+pub type Title = Text where it.size <= 500 and is_one_line(it), "must be one line of 1 to 500 bytes"
+
+pub type DelegationName = Text
+  where it.size <= 80 and is_one_line(it), "must be one line of 1 to 80 bytes"
+
+// A delegation's position in its measure's list. Paragraphs hold only these, so that a reply can't
+// name a country without the list, which access.stet keeps from observers.
+pub type DelegationId = Int where 0 <= it < max_delegations
+
+pub data Delegation { name: DelegationName }
+
+// Delegations are only ever added at the end, so their ids don't change.
+pub data Measure { title: Title, delegations: List<Delegation> = [] }
+  where delegations.size <= max_delegations
+
+pub type Role = chair | delegate(DelegationId) | observer
+
+pub data Seat { member_name: Text, role: Role }
+
+fn is_one_line(text: Str) -> Bool {
+  not unicode.trim(text).is_empty()
+    and text.chars.all(c => not c.is_unsafe_to_print() and c != '\n')
+}
+
+// Names that differ only in case or spacing are the same delegation.
+pub fn Measure.find_delegation(self, name: Str) -> DelegationId? {
+  wanted = unicode.name_key(name)
+  try @delegations.find_where(delegation => unicode.name_key(delegation.name) == wanted)
+}
+
+// Returns none if the measure has no room for another.
+pub fn Measure.find_or_add_delegation(edit self, name: DelegationName) -> DelegationId? {
+  if @find_delegation(name) is some(id) { return id }
+  id = try DelegationId.of(@delegations.size)
+  @delegations.push(Delegation { name })
+  id
+}
+
+test "a delegation is listed once, however its name is typed" {
+  var measure = Measure { title: "Bigeye tuna" }
+  expect measure.find_or_add_delegation("Chile") == 0
+  expect measure.find_or_add_delegation("Côte d'Ivoire") == 1
+  expect measure.find_or_add_delegation("CÔTE D'IVOIRE") == 1
+  expect measure.find_delegation("Japan") is none
+}
+
+test "a measure has room for 100 delegations" {
+  var measure = Measure { title: "Bigeye tuna" }
+  for i in 0..100 {
+    expect measure.find_or_add_delegation("Country {i}") is not none
+  }
+
+  expect measure.find_or_add_delegation("Japan") is none
+  expect measure.find_or_add_delegation("Country 99") == 99
+}

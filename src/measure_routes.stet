@@ -1,0 +1,170 @@
+// The routes that set up a measure, its delegations and its seats.
+import error
+import json { Json }
+import server/http { Created, Reply, Request, Response, SignedIn }
+import server/members
+import server/private_rows { Private }
+import server/saved_state { Tx }
+import server/verbs { Verbs }
+import ./access
+import ./measure { DelegationName, Measure, Role, Seat, Title }
+import ./state { database, State }
+
+pub fn add_routes(edit router: http.Router<Text>) {
+  router.write("POST /measures", create)
+  router.read("GET /measures", list)
+  router.read("GET /measures/:id", show)
+  router.write("PUT /measures/:id/delegations", put_delegation)
+  router.read("GET /measures/:id/seats", list_seats)
+  router.write("PUT /measures/:id/seats/:member", put_seat)
+  router.write("DELETE /measures/:id/seats/:member", remove_seat)
+}
+
+type RoleName = chair | delegate | observer
+
+table role_name(role: Role) -> RoleName {
+  :chair       => :chair
+  :delegate(_) => :delegate
+  :observer    => :observer
+}
+
+data DelegationView is Json { name: DelegationName }
+
+// `role` and `delegation` are the caller's own. Observers aren't sent `delegations`.
+data MeasureView is Json {
+  id: Text,
+  title: Text,
+  role: RoleName,
+  delegation: Text?,
+  delegations: List<DelegationView>?,
+}
+
+fn measure_view(state: State, id: Str, member_id: Str) -> MeasureView {
+  viewer = access.viewer_for(state, id, member_id)
+  named = viewer.named_measure(state)
+  MeasureView {
+    id,
+    title: viewer.title(state),
+    role: role_name(viewer.role),
+    delegation: if named is some(known) { delegation_name(known, viewer.role) } else { none },
+    delegations: named.map(it => it.delegations.map(one => DelegationView { name: one.name })),
+  }
+}
+
+fn delegation_name(named: Measure, role: Role) -> Text? {
+  if role is :delegate(id) { named.delegations[id].name } else { none }
+}
+
+data NewMeasure is Json { title: Title }
+
+fn create(caller: SignedIn<Text>, request: Request, new: NewMeasure) -> Response {
+  database.write(request, caller, (state, tx) => {
+    id = tx.new_id()
+    member_name = error.found(tx.members.get(tx.user_id)).name
+    state.measures.insert(id, Private(id, Measure { title: new.title }))
+    state.seats.insert((id, tx.user_id), Private(id, Seat { member_name, role: :chair }))
+    Created(measure_view(state, id, tx.user_id)).respond()
+  })
+}
+
+data Wanted is http.Query { from: Text = "" }
+data MeasureList is Json { measures: List<MeasureView>, next: Text? }
+
+fn list(caller: SignedIn<Text>, request: Request, wanted: Wanted) -> MeasureList {
+  database.read(request, state => {
+    seats = state.seats.all_with_key(it => it.member, caller.id)
+    page = seats.page(wanted.from, 50, ((id, _), _) => measure_view(state, id, caller.id))
+    MeasureList { measures: page.items, next: page.next }
+  })
+}
+
+fn show(caller: SignedIn<Text>, request: Request, id: Str) -> MeasureView {
+  database.read(request, state => measure_view(state, id, caller.id))
+}
+
+fn put_delegation(
+  caller: SignedIn<Text>,
+  request: Request,
+  id: Str,
+  wanted: DelegationView,
+) -> Response {
+  database.write(request, caller, (state, tx) => {
+    viewer = access.viewer_for(state, id, tx.user_id)
+    viewer.require_chair()
+    var changed = viewer.measure(state)
+    if changed.find_or_add_delegation(wanted.name) is none {
+      fail error.conflict("This measure has too many delegations.", code: "too_many_delegations")
+    }
+
+    state.measures.put(id, Private(id, changed))
+    http.json_of(200, measure_view(state, id, tx.user_id))
+  })
+}
+
+data SeatView is Json { member: Text, role: RoleName, delegation: Text? }
+data SeatList is Json { seats: List<SeatView> }
+
+fn seat_view(named: Measure, seat: Seat) -> SeatView {
+  delegation = delegation_name(named, seat.role)
+  SeatView { member: seat.member_name, role: role_name(seat.role), delegation }
+}
+
+fn list_seats(caller: SignedIn<Text>, request: Request, id: Str) -> SeatList {
+  database.read(request, state => {
+    viewer = access.viewer_for(state, id, caller.id)
+    (seats, named) = (viewer.seats(state), viewer.measure(state))
+    SeatList { seats: seats.map(seat => seat_view(named, seat)) }
+  })
+}
+
+data NewSeat is Json { role: RoleName, delegation: DelegationName? }
+
+fn put_seat(
+  caller: SignedIn<Text>,
+  request: Request,
+  id: Str,
+  member: Str,
+  new: NewSeat,
+) -> Response {
+  database.write(request, caller, (state, tx) => {
+    viewer = access.viewer_for(state, id, tx.user_id)
+    viewer.require_chair()
+    named = viewer.measure(state)
+    role: Role = match (new.role, new.delegation) {
+      (:delegate, some(name)) => :delegate(
+        named.find_delegation(name)
+          else fail error.bad_request("That delegation isn't listed.", code: "unknown_delegation")
+      )
+      (:observer, none) => :observer
+      else => fail error.bad_request("Seat an observer, or a delegate with a delegation.")
+    }
+
+    holder = vacate_seat(edit state, edit tx, id, member)
+    seat = Seat { member_name: holder.name, role }
+    state.seats.insert((id, holder.id), Private(id, seat))
+    http.json_of(200, seat_view(named, seat))
+  })
+}
+
+fn remove_seat(caller: SignedIn<Text>, request: Request, id: Str, member: Str) -> Response {
+  database.write(request, caller, (state, tx) => {
+    access.viewer_for(state, id, tx.user_id).require_chair()
+    _ = vacate_seat(edit state, edit tx, id, member)
+    http.empty(204)
+  })
+}
+
+// Takes away any seat that this member has, in a change that the chair is making.
+fn vacate_seat(edit state: State, edit tx: Tx, id: Str, member_name: Str) -> members.Member {
+  holder = tx.members.by_name(member_name) else fail error.not_found("Nobody has that name.")
+  if holder.id == tx.user_id {
+    fail error.conflict("The chair keeps the chair.", code: "is_chair")
+  }
+
+  if state.seats.has((id, holder.id)) {
+    state.seats.remove((id, holder.id))
+    tx.withhold_stored_responses(holder.id)  // A repeated request mustn't show what the seat could.
+  }
+
+  holder
+}

@@ -1,0 +1,61 @@
+// The stored data, and the rules that every change to it has to pass.
+import server/private_rows { Private }
+import server/saved_state { Tx }
+import server/store
+import ./measure { Measure, Role, Seat }
+
+pub data SeatIndexes { member: store.Index<Text>, chair: store.Index<Text> }
+
+pub SeatIndexes is store.Indexes<(Text, Text), Private<Seat>> {
+  fn add_keys(edit self, key: (Text, Text), seat: Private<Seat>) {
+    @member.add(key.1)
+    if seat.read_for_index(@chair).role is :chair { @chair.add(key.1) }
+  }
+}
+
+// Each row is owned by its measure's id, and handlers read it through access.stet.
+pub type State {
+  pub measures: store.Table<Text, Private<Measure>> = store.Table(),
+
+  // By measure and member.
+  pub seats: store.Table<(Text, Text), Private<Seat>, store.InMemory, SeatIndexes> = store.Table(),
+}
+
+pub State is store.Tables
+
+pub const database = saved_state.Database<State>.new()
+
+pub State is saved_state.Stored {
+  keeps_members = true
+
+  fn rules(before: State, after: State, edit tx: Tx) {
+    State { measures, seats } = after  // A new table won't compile until it's listed here.
+
+    by_chair = measures.all_changes(
+      before.measures,
+      (id, _, _) => may_set_up(before, id, tx.user_id),
+    ) and seats.all_changes(before.seats, ((id, _), _, _) => may_set_up(before, id, tx.user_id))
+    tx.guard_rule("only its chair changes a measure's delegations and seats", by_chair)
+
+    tx.guard_rule(
+      "a member chairs at most 100 measures",
+      seats.count_by(it => it.chair, tx.user_id) <= 100,
+      message: "You chair too many measures.",
+    )
+
+    tx.guard_rule(
+      "a measure has at most 2,000 seats",
+      seats.all_changes(before.seats, ((id, _), _, _) => seats.count_under(id) <= 2_000),
+      message: "This measure has too many seats.",
+    )
+  }
+}
+
+fn may_set_up(before: State, measure_id: Str, member_id: Str) -> Bool {
+  not before.measures.has(measure_id) or role_of(before, measure_id, member_id) == :chair
+}
+
+fn role_of(state: State, measure_id: Str, member_id: Str) -> Role? {
+  stored = try state.seats.get((measure_id, member_id))
+  stored.read(private_rows.read_as(measure_id))?.role
+}

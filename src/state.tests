@@ -1,0 +1,45 @@
+// These tests break each rule in `State.rules` on purpose, since the routes never do.
+
+fn seat(edit state: State, measure_id: Str, member: Str, role: Role) {
+  state.seats.put((measure_id, member), Private(measure_id, Seat { member_name: member, role }))
+}
+
+fn open_measure(edit state: State, id: Str) {
+  var opened = Measure { title: "Bigeye tuna" }
+  for name in ["Chile", "Japan"] { _ = opened.find_or_add_delegation(name) }
+  state.measures.put(id, Private(id, opened))
+  seat(edit state, id, "chair", :chair)
+}
+
+// Returns whether the rules let `member` make this edit to a State that has the measure "m".
+fn is_allowed(member: Str, make_edit: fn(edit State)) -> Bool {
+  var before = State {}
+  open_measure(edit before, "m")
+  seat(edit before, "m", "carla", :delegate(0))
+  seat(edit before, "m", "olga", :observer)
+
+  var after = copy before, tx = saved_state.fake_tx(member, Moment.epoch())
+  make_edit(edit after)
+  saved_state.run_rules(before, after, edit tx)
+  tx.broken_rule is none
+}
+
+test "only its chair changes a measure's delegations and seats" {
+  member = each("chair", "carla", "olga", "stranger")
+  emptied = Private("m", Measure { title: "Bigeye tuna" })
+  expect is_allowed(member, state => state.measures.put("m", emptied)) == (member == "chair")
+  expect is_allowed(member, state => seat(edit state, "m", "jun", :observer)) == (member == "chair")
+}
+
+test "a member chairs at most 100 measures" {
+  expect is_allowed("chair", state => for i in 1..100 { open_measure(edit state, "{i}") })
+  expect not is_allowed("chair", state => for i in 1..101 { open_measure(edit state, "{i}") })
+}
+
+test "a measure has at most 2,000 seats" {
+  expect is_allowed("chair", state => for i in 3..2000 { seat(edit state, "m", "{i}", :observer) })
+  expect not is_allowed(
+    "chair",
+    state => for i in 3..2001 { seat(edit state, "m", "{i}", :observer) },
+  )
+}

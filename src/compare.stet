@@ -1,0 +1,121 @@
+// Finds the edits that turn one wording into another, word by word.
+import diff
+import unicode
+import ./edits { Edit, Span }
+import ./words
+
+// The words `from..to` of the original are replaced by `added`.
+data Change { from: Int, to: Int, added: List<Str> }
+
+// The edits are in order, with at least one unchanged word between each and the next.
+pub fn edits_between(original: Str, revised: Str) -> List<Edit> {
+  old_words = words.split(original)
+  var offsets: List<Int> = [0]
+  for at, word in old_words { offsets.push(offsets[at] + word.size) }
+
+  changes = join_fragments(old_words, find_changes(old_words, words.split(revised)))
+  align(old_words, changes).map(change => Edit {
+    span: Span { from: offsets[change.from], to: offsets[change.to] },
+    words: change.added.join(""),
+  })
+}
+
+fn find_changes(old_words: [Str], new_words: [Str]) -> List<Change> {
+  var changes = List<Change>(), open = Change { from: 0, to: 0, added: [] }
+  for item in diff.items(old_words, new_words) {
+    match item {
+      :removed(_) => open.to += 1
+      :added(at) => open.added.push(new_words[at])
+      :same(at, _) => {
+        if not open.is_nothing() { changes.push(open) }
+        open = Change { from: at + 1, to: at + 1, added: [] }
+      }
+    }
+  }
+
+  if not open.is_nothing() { changes.push(open) }
+  changes
+}
+
+fn Change.is_deletion(self) -> Bool { @added.is_empty() }
+
+fn Change.is_insertion(self) -> Bool { @from == @to }
+
+fn Change.is_nothing(self) -> Bool { @is_deletion() and @is_insertion() }
+
+// The last word that a plain deletion removes, or a plain insertion adds.
+fn Change.last_word(self, old_words: [Str]) -> Str? {
+  if @is_deletion() { old_words[@to - 1] } else if @is_insertion() { @added.last() } else { none }
+}
+
+fn Change.first_word(self, old_words: [Str]) -> Str? {
+  if @is_deletion() { old_words[@from] } else if @is_insertion() { @added.first() } else { none }
+}
+
+// Where words repeat, the same deletion or insertion can be made in several places. These move it
+// by one word, and return false if that would change its effect.
+fn Change.slide_left(edit self, old_words: [Str]) -> Bool {
+  from old_words
+
+  passed = old_words[@from - 1]
+  if @last_word(old_words) != passed { return false }
+  if @added.pop() is not none { @added.insert(0, passed) }
+  @from -= 1
+  @to -= 1
+  true
+}
+
+fn Change.slide_right(edit self, old_words: [Str]) -> Bool {
+  passed = old_words[@to]
+  if @first_word(old_words) != passed { return false }
+  if not @is_deletion() { @added.push(@added.remove(0)) }
+  @from += 1
+  @to += 1
+  true
+}
+
+// Slides each change as far left as it goes. That rejoins a deleted or inserted passage which the
+// diff cut in two, by matching one of its words with the same word just outside it.
+fn join_fragments(old_words: [Str], take changes: List<Change>) -> List<Change> {
+  var joined = List<Change>()
+  for next in take changes {
+    var change = next
+    loop {
+      limit = match joined.last() {
+        none => 0
+        some(it) => if is_same_kind(it, change) { it.to } else { it.to + 1 }
+      }
+
+      while change.from > limit and change.slide_left(old_words) {}
+      if joined.last()?.to != change.from { break }
+      earlier = joined.remove(joined.size - 1)
+      change = Change { from: earlier.from, to: change.to, added: earlier.added + change.added }
+    }
+
+    joined.push(change)
+  }
+
+  joined
+}
+
+fn is_same_kind(a: Change, b: Change) -> Bool {
+  (a.is_deletion() and b.is_deletion()) or (a.is_insertion() and b.is_insertion())
+}
+
+// Slides each change right until it ends a sentence or a clause, or can go no further. Delegations
+// that make the same change then make it in the same place, whatever else they've changed.
+fn align(old_words: [Str], take changes: List<Change>) -> List<Change> {
+  var limit = old_words.size
+  for at in reverse 0..changes.size {
+    edit change = changes[at]
+    while change.to < limit
+      and not ends_clause(change.last_word(old_words))
+      and change.slide_right(old_words) {}
+
+    limit = change.from - 1
+  }
+
+  changes
+}
+
+fn ends_clause(word: Str?) -> Bool { word.map(it => unicode.trim(it)) is some("." | ";" | "。") }

@@ -22,3 +22,36 @@ pub fn apply(text: Str, span: Span, edits: [Edit]) -> Text {
 
   edited + text[at..span.to]
 }
+
+// Spans that only touch don't overlap, so an insertion at a passage's edge is outside it.
+pub fn Span.overlaps(self, other: Span) -> Bool {
+  self == other or (@from < other.to and other.from < @to)
+}
+
+pub fn Span.covers(self, other: Span) -> Bool {
+  @overlaps(other) and @from <= other.from and other.to <= @to
+}
+
+// Whether it covers `other` and more.
+pub fn Span.encloses(self, other: Span) -> Bool { @covers(other) and self != other }
+
+// Sorts spans in reading order, with each one before those that it encloses.
+pub fn Span.order(self) -> (Int, Bool, Int) { (@from, not @is_empty(), -@to) }
+
+// The items `start..end` of a list, which overlap in a chain, and the span of them all.
+pub data Cluster { span: Span, start: Size, end: Size }
+
+// The spans have to be sorted by `Span.order`.
+pub fn clusters(spans: [Span]) -> List<Cluster> {
+  var found = List<Cluster>()
+  for at, span in spans {
+    if edit found.last() is some(last) and last.span.overlaps(span) {
+      last.span = Span { from: last.span.from, to: max(last.span.to, span.to) }
+      last.end = at + 1
+    } else {
+      found.push(Cluster { span, start: at, end: at + 1 })
+    }
+  }
+
+  found
+}

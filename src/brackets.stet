@@ -1,0 +1,103 @@
+// Combines the delegations' edits to a draft into brackets.
+import ./edits { Edit, Span }
+import ./measure { DelegationId }
+
+// One wording for a bracket's span. `proposers` are the delegations whose versions have it.
+pub data Option { words: Text, proposers: List<DelegationId> }
+
+// A disputed span of the draft. The first option keeps the draft's words, and any brackets whose
+// spans this one encloses are nested in that option.
+pub data Bracket { span: Span, options: List<Option> } where not options.is_empty()
+
+// What a delegation submitted, and the edits that turn the draft into it.
+pub data Version { delegation: DelegationId, text: Text, edits: List<Edit> }
+
+// One delegation's edit.
+data Mark { span: Span, words: Str, by: DelegationId }
+
+// Returns the brackets sorted by `Span.order`, so each is followed by those nested in it.
+pub fn combine(draft: Str, versions: [Version]) -> List<Bracket> {
+  var marks = List<Mark>(), brackets = List<Bracket>()
+  for version in versions {
+    for one in version.edits {
+      marks.push(Mark { span: one.span, words: one.words, by: version.delegation })
+    }
+  }
+
+  marks.sort_by(mark => mark.span.order())
+  add_brackets(edit brackets, draft, marks, versions.map(it => it.delegation).sorted())
+  brackets
+}
+
+// `present` are the delegations whose versions keep the passage that these marks are in. Each level
+// of nesting has fewer of them, which limits the depth.
+fn add_brackets(edit brackets: List<Bracket>, draft: Str, marks: [Mark], present: [DelegationId]) {
+  for cluster in clusters(marks) {
+    inside = marks[cluster.start..cluster.end]
+    replacing = replacers(inside, cluster.span)
+    options = pool(draft, cluster.span, inside, present, replacing)
+    brackets.push(Bracket { span: cluster.span, options })
+
+    nested = inside.filter(mark => not replacing.has(mark.by))
+    add_brackets(edit brackets, draft, nested, present.filter(id => not replacing.has(id)))
+  }
+}
+
+fn clusters(marks: [Mark]) -> List<edits.Cluster> { edits.clusters(marks.map(mark => mark.span)) }
+
+// The delegations that get an option for the whole of a cluster's span. They're those with the
+// widest edits, taken until the edits that are left fit in smaller brackets.
+fn replacers(marks: [Mark], whole: Span) -> Set<DelegationId> {
+  var found = Set<DelegationId>(), rest = copy marks
+  while clusters(rest).first()?.span == whole {
+    var widest = rest[0].span
+    for mark in rest {
+      if widest.encloses(mark.span) { continue }
+      widest = mark.span
+      found.add(mark.by)
+    }
+
+    rest.retain(mark => not found.has(mark.by))
+  }
+
+  found
+}
+
+// Gives each different wording one option. After the draft's, they're sorted by their words, so
+// that their order says nothing about who proposed them.
+fn pool(
+  draft: Str,
+  span: Span,
+  marks: [Mark],
+  present: [DelegationId],
+  replacing: Set<DelegationId>,
+) -> List<Option> {
+  var proposers = Map<Text, List<DelegationId>>()
+  proposers[span.text_in(draft)] = []
+  for id in present {
+    own = if replacing.has(id) { edits_by(marks, id) } else { [] }
+    proposers.get_or_insert(edits.apply(draft, span, own), []).push(id)
+  }
+
+  var options = proposers.map((words, ids) => Option { words, proposers: ids })
+  options[1..].sort_by(option => option.words[..])
+  options
+}
+
+fn edits_by(marks: [Mark], id: DelegationId) -> List<Edit> {
+  marks.filter(mark => mark.by == id).map(mark => Edit { span: mark.span, words: mark.words })
+}
+
+// The text that results from taking, in each bracket, the option that this delegation proposed.
+pub fn select(draft: Str, brackets: [Bracket], delegation: DelegationId) -> Text {
+  var chosen = List<Edit>()
+  for bracket in brackets {
+    for option in bracket.options[1..] {
+      if option.proposers.has(delegation) {
+        chosen.push(Edit { span: bracket.span, words: option.words })
+      }
+    }
+  }
+
+  edits.apply(draft, Span.whole(draft), chosen)
+}

@@ -101,3 +101,28 @@ pub fn select(draft: Str, brackets: [Bracket], delegation: DelegationId) -> Text
 
   edits.apply(draft, Span.whole(draft), chosen)
 }
+
+// A bracket is given by its position, along with the brackets that are nested in it.
+pub type Part = text(Str) | bracket(at: Size, nested: [Bracket])
+
+// Cuts a span of the draft into its outermost brackets and the undisputed text between them.
+// `inside` are all of the brackets in that span.
+pub fn parts(draft: Str, span: Span, inside: [Bracket]) -> List<Part> {
+  var found = List<Part>(), from = span.from, at = 0
+  while at < inside.size {
+    (bracket, nested) = (inside[at], nested_in(inside, at))
+    if from < bracket.span.from { found.push(:text(draft[from..bracket.span.from])) }
+    found.push(:bracket(at, nested))
+    from = bracket.span.to
+    at += 1 + nested.size
+  }
+
+  if from < span.to { found.push(:text(draft[from..span.to])) }
+  found
+}
+
+// The brackets at any depth inside `brackets[at]`.
+pub fn nested_in(brackets: [Bracket], at: Int) -> [Bracket] {
+  later = brackets[at + 1..]
+  later[..later.find_where(it => not brackets[at].span.encloses(it.span)) else later.size]
+}

@@ -33,6 +33,10 @@ pub fn Measure.find_delegation(self, name: Str) -> DelegationId? {
   try @delegations.find_where(delegation => unicode.name_key(delegation.name) == wanted)
 }
 
+pub fn Measure.names_of(self, ids: [DelegationId]) -> List<Text> {
+  ids.map(id => @delegations[id].name)
+}
+
 // Returns none if the measure has no room for another.
 pub fn Measure.find_or_add_delegation(edit self, name: DelegationName) -> DelegationId? {
   if @find_delegation(name) is some(id) { return id }

@@ -1,0 +1,62 @@
+// Writes a paragraph as people read it: "Vessels [shall {Chile} | should {Japan}] report."
+import ./brackets { Bracket, Option }
+import ./edits { Span }
+import ./measure { Measure }
+import ./paragraph { Paragraph }
+
+// Without `names`, the text doesn't say who is behind each option.
+pub fn print(paragraph: Paragraph, names: Measure?) -> Text {
+  print_span(paragraph, Span.whole(paragraph.draft), paragraph.brackets, names)
+}
+
+fn print_span(paragraph: Paragraph, span: Span, inside: [Bracket], names: Measure?) -> Text {
+  var printed = ""
+  for part in brackets.parts(paragraph.draft, span, inside) {
+    match part {
+      :text(words) => printed.add(escape(words))
+      :bracket(at, nested) => printed.add(print_bracket(paragraph, inside[at], nested, names))
+    }
+  }
+
+  printed
+}
+
+fn print_bracket(
+  paragraph: Paragraph,
+  bracket: Bracket,
+  nested: [Bracket],
+  names: Measure?,
+) -> Text {
+  var options = List<Text>()
+  for at, option in bracket.options {
+    words = if at == 0 {
+      print_span(paragraph, bracket.span, nested, names)
+    } else {
+      escape(option.words)
+    }
+
+    options.push(with_names(words.trim_prefix(" "), option, names))
+  }
+
+  // A word holds the space before it, which reads better outside the bracket.
+  space = if bracket.options.any(option => option.words.starts_with(" ")) { " " } else { "" }
+  "{space}[{options.join(" | ")}]"
+}
+
+fn with_names(words: Str, option: Option, names: Measure?) -> Text {
+  measure = names else return words
+  if option.proposers.is_empty() { return words }
+  list = "\{{escape(measure.names_of(option.proposers).join(", "))}}"
+  if words.is_empty() { list } else { "{words} {list}" }
+}
+
+// So that nobody's wording can pass for a bracket, or for another delegation's support.
+fn escape(words: Str) -> Text {
+  var escaped = ""
+  for c in words.chars {
+    if c is '[' | ']' | '{' | '}' | '|' | '\\' { escaped.push('\\') }
+    escaped.push_char(c)
+  }
+
+  escaped
+}

@@ -1,7 +1,8 @@
 // Who may see and do what. Handlers look inside rows only through this module.
 import error
 import server/private_rows { Private, Reader }
-import ./measure { Measure, Role, Seat }
+import ./measure { DelegationId, Measure, Role, Seat }
+import ./paragraph { Paragraph }
 import ./state { State }
 
 // A member who has a seat at one measure.
@@ -25,6 +26,23 @@ pub fn Viewer.require_chair(self) {
     fail error.forbidden("Only the chair may do that.", code: "not_chair")
   }
 }
+
+// The delegation that the viewer speaks for.
+pub fn Viewer.delegation(self) -> DelegationId {
+  claim if succeeds { @role == :delegate(result) }
+
+  :delegate(id) =
+    @role else fail error.forbidden("Only a delegate may do that.", code: "not_delegate")
+  id
+}
+
+pub fn Viewer.measure_id(self) -> Str { @reader.owner }
+
+pub fn Viewer.paragraph(self, state: State, number: Int) -> Paragraph {
+  @open(error.found(state.paragraphs.get((@reader.owner, number))))
+}
+
+pub fn Viewer.read_paragraph(self, stored: Private<Paragraph>) -> Paragraph { @open(stored) }
 
 pub fn Viewer.title(self, state: State) -> Text { @whole_measure(state).title }
 

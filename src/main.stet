@@ -12,6 +12,7 @@ import server/saved_state
 import ./access
 import ./accounts
 import ./measure_routes
+import ./paragraph_routes
 import ./state { database }
 
 // A stored row can be read only for someone who has a seat at its measure, or by the store's rules.
@@ -20,6 +21,7 @@ claim never uses private_rows.read_as except [access.viewer_for, state.State.rul
 fn add_routes(edit router: http.Router<Text>) {
   accounts.add_routes(edit router)
   measure_routes.add_routes(edit router)
+  paragraph_routes.add_routes(edit router)
   router.health("/healthz", () => true)
 }
 
@@ -31,7 +33,7 @@ fn main() {
   system.private_file_modes()  // so that this machine's other users can't read what it saves
   host = settings.host("HOST") else "127.0.0.1"
   port = settings.port("PORT") else 8080
-  http_config = http.Config { max_body: 65_536, logged_params: ["id"] }
+  http_config = http.Config { max_body: 65_536, logged_params: ["id", "number"] }
 
   // Check the settings first, since opening the data may upgrade it, and that can't be undone.
   http_config.validate(host)

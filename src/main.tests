@@ -2,7 +2,8 @@
 import json
 import server/access_test { Customer }
 import server/request_search
-import server/scenarios { TestClient, anonymous, as_user }
+import server/scenarios { Reply, TestClient, anonymous, as_user }
+import server/two_worlds
 
 fn with_server(scenario: fn()) { scenarios.run(main, scenario) }
 
@@ -10,9 +11,11 @@ fn sign_up(name: Str) -> TestClient {
   as_user(name).with_login(anonymous().post("/join", "name={name}&password={name}+password", :form))
 }
 
-// A measure with two delegations and an observer. `measure` is its path.
+// A measure with two delegations and an observer. `measure` is its path, and `first` is its first
+// paragraph's.
 data Talks {
   measure: Text,
+  first: Text,
   chair: TestClient,
   chile: TestClient,
   japan: TestClient,
@@ -28,7 +31,12 @@ fn open_talks(prefix: Str = "") -> Talks {
   expect chair.put("{measure}/seats/{prefix}olga", `{"role":"observer"}`).status() == 200
   chile = seat_delegate(chair, measure, "{prefix}carla", "Chile")
   japan = seat_delegate(chair, measure, "{prefix}jun", "Japan")
-  Talks { measure, chair, chile, japan, observer }
+  expect chair.post("{measure}/paragraphs", `{"draft":"Vessels shall report."}`).status() == 201
+  Talks { measure, first: "{measure}/paragraphs/1", chair, chile, japan, observer }
+}
+
+fn send_version(delegate: TestClient, paragraph_path: Str, text: Str) -> Reply {
+  delegate.put("{paragraph_path}/version", json.object().put("text", text).finish())
 }
 
 fn seat_delegate(chair: TestClient, measure: Str, name: Str, delegation: Str) -> TestClient {
@@ -83,15 +91,62 @@ test "a seat has to be a member's, with a role that the chair can give" with sce
   })
 }
 
+test "versions are combined, and each can be selected again" with scenarios {
+  with_server(() => {
+    Talks { measure, first, chair, chile, japan, observer } = open_talks()
+    _ = send_version(chile, first, "Vessels should  report.\n")
+    combined = send_version(japan, first, "Vessels should report.")
+    expect combined.json_at("parts.1") == `{"bracket":0}`
+    expect combined.json_at("brackets.0.options.0.parts") == `[{"bracket":1},{"text":" report"}]`
+    expect chair.get("{first}/version?delegation=Chile").text_at("text")
+      == "Vessels should  report.\n"
+
+    expect chile.delete("{first}/version").status() == 200
+    expect chair.get("{first}/version?delegation=Chile").status() == 404
+    expect chair.get("{measure}/text").text_at("paragraphs.0.text")
+      == `Vessels [shall | should {Japan}] report.`
+    expect observer.get("{measure}/text").text_at("paragraphs.0.text")
+      == "Vessels [shall | should] report."
+  })
+}
+
+test "a version has to be a delegate's, and of a paragraph that exists" with scenarios {
+  with_server(() => {
+    Talks { measure, first, chair, chile, observer, .. } = open_talks()
+    expect send_version(chair, first, "Fish.").status() == 403
+    expect send_version(observer, first, "Fish.").status() == 403
+    expect send_version(chile, "{measure}/paragraphs/2", "Fish.").status() == 404
+    expect send_version(chile, first, "a".repeat(10_001)).status() == 400
+    expect send_version(chile, first, "a".repeat(10_000)).status() == 200
+  })
+}
+
+test "an observer can't tell which delegation proposed some wording" with scenarios {
+  two_worlds.run(with_server, worlds => {
+    Talks { first, chair, chile, japan, observer, .. } = open_talks()
+    _ = worlds.secretly_either(
+      owner: chair,
+      outsiders: [observer],
+      () => send_version(chile, first, "Vessels should report."),
+      () => send_version(japan, first, "Vessels should report."),
+    )
+    worlds.also_get(["{first}/version?delegation=Chile", "{first}/version?delegation=Japan"])
+  })
+}
+
 // The next tests find each route by themselves, and copy the requests that are sent here.
 fn set_up_customer(name: Str) -> Customer {
-  Talks { measure, chair, chile, japan, observer } = open_talks(name)
+  Talks { measure, first, chair, chile, japan, observer } = open_talks(name)
+  _ = send_version(chile, first, "{name} shall report.")
+  _ = chair.get("{first}/version?delegation=Chile")
   spare = seat_delegate(chair, measure, "{name}spare", "Chile")
   Customer {
     people: [chair, chile, japan, observer],
     refused: [
       (chile, "/measures/:id/seats/*"),
       (chile, "/measures/:id/delegations"),
+      (chile, "POST /measures/:id/paragraphs"),
+      (observer, "/measures/:id/paragraphs/:number/version"),
       (observer, "POST PUT DELETE /measures/:id/*"),
     ],
     leavers: [(spare, chair.new_request("DELETE", "{measure}/seats/{name}spare", ""))],

@@ -2,7 +2,9 @@
 import server/private_rows { Private }
 import server/saved_state { Tx }
 import server/store
+import ./brackets { Version }
 import ./measure { Measure, Role, Seat }
+import ./paragraph { Paragraph }
 
 pub data SeatIndexes { member: store.Index<Text>, chair: store.Index<Text> }
 
@@ -19,6 +21,9 @@ pub type State {
 
   // By measure and member.
   pub seats: store.Table<(Text, Text), Private<Seat>, store.InMemory, SeatIndexes> = store.Table(),
+
+  // By measure and number, which counts from 1.
+  pub paragraphs: store.Table<(Text, Int), Private<Paragraph>> = store.Table(),
 }
 
 pub State is store.Tables
@@ -29,13 +34,20 @@ pub State is saved_state.Stored {
   keeps_members = true
 
   fn rules(before: State, after: State, edit tx: Tx) {
-    State { measures, seats } = after  // A new table won't compile until it's listed here.
+    // A new table won't compile until it's listed here.
+    State { measures, seats, paragraphs } = after
 
     by_chair = measures.all_changes(
       before.measures,
       (id, _, _) => may_set_up(before, id, tx.user_id),
     ) and seats.all_changes(before.seats, ((id, _), _, _) => may_set_up(before, id, tx.user_id))
     tx.guard_rule("only its chair changes a measure's delegations and seats", by_chair)
+
+    for_self = paragraphs.all_changes(before.paragraphs, ((id, _), was, now) => {
+      speaks_only_for_self(role_of(before, id, tx.user_id), opened(was), opened(now))
+    })
+
+    tx.guard_rule("the chair adds drafts, and a delegation changes only its own version", for_self)
 
     tx.guard_rule(
       "a member chairs at most 100 measures",
@@ -48,6 +60,15 @@ pub State is saved_state.Stored {
       seats.all_changes(before.seats, ((id, _), _, _) => seats.count_under(id) <= 2_000),
       message: "This measure has too many seats.",
     )
+
+    tx.guard_rule(
+      "a measure has at most 1,000 paragraphs",
+      paragraphs.all_changes(
+        before.paragraphs,
+        ((id, _), _, _) => paragraphs.count_under(id) <= 1_000,
+      ),
+      message: "This measure has too many paragraphs.",
+    )
   }
 }
 
@@ -56,6 +77,22 @@ fn may_set_up(before: State, measure_id: Str, member_id: Str) -> Bool {
 }
 
 fn role_of(state: State, measure_id: Str, member_id: Str) -> Role? {
-  stored = try state.seats.get((measure_id, member_id))
-  stored.read(private_rows.read_as(measure_id))?.role
+  opened(state.seats.get((measure_id, member_id)))?.role
+}
+
+fn speaks_only_for_self(role: Role?, before: Paragraph?, after: Paragraph?) -> Bool {
+  now = after else return false
+  was = before else return role == :chair and now == Paragraph(now.draft)
+  role is some(:chair | :delegate(_))
+    and now.draft == was.draft
+    and others_versions(now, role) == others_versions(was, role)
+}
+
+fn others_versions(paragraph: Paragraph, role: Role?) -> List<Version> {
+  paragraph.versions.filter(version => role != :delegate(version.delegation))
+}
+
+fn opened<T: Copy + Owned>(row: Private<T>?) -> T? {
+  stored = try row
+  stored.read(private_rows.read_as(stored.owner))
 }

@@ -17,6 +17,7 @@ fn is_allowed(member: Str, make_edit: fn(edit State)) -> Bool {
   open_measure(edit before, "m")
   seat(edit before, "m", "carla", :delegate(0))
   seat(edit before, "m", "olga", :observer)
+  before.paragraphs.put(("m", 1), Private("m", Paragraph("Vessels shall report.")))
 
   var after = copy before, tx = saved_state.fake_tx(member, Moment.epoch())
   make_edit(edit after)
@@ -29,6 +30,34 @@ test "only its chair changes a measure's delegations and seats" {
   emptied = Private("m", Measure { title: "Bigeye tuna" })
   expect is_allowed(member, state => state.measures.put("m", emptied)) == (member == "chair")
   expect is_allowed(member, state => seat(edit state, "m", "jun", :observer)) == (member == "chair")
+}
+
+fn edit_paragraph(edit state: State, make_edit: fn(edit Paragraph)) {
+  var changed = opened(state.paragraphs.get(("m", 1))) else panic("the paragraph exists")
+  make_edit(edit changed)
+  state.paragraphs.put(("m", 1), Private("m", changed))
+}
+
+fn put_draft(edit state: State, number: Int) {
+  state.paragraphs.put(("m", number), Private("m", Paragraph("Fish.")))
+}
+
+test "the chair adds drafts, and nobody replaces or removes one" {
+  member = each("chair", "carla", "olga", "stranger")
+  expect is_allowed(member, state => put_draft(edit state, 2)) == (member == "chair")
+  expect not is_allowed(member, state => put_draft(edit state, 1))
+  expect not is_allowed(member, state => state.paragraphs.remove(("m", 1)))
+}
+
+test "a delegation changes only its own version" {
+  (member, delegation) = (each("chair", "carla", "olga", "stranger"), each(0, 1))
+  allowed = is_allowed(member, state => edit_paragraph(edit state, it => it.submit(delegation, "")))
+  expect allowed == (member == "carla" and delegation == 0)
+}
+
+test "a measure has at most 1,000 paragraphs" {
+  expect is_allowed("chair", state => for i in 2..=1000 { put_draft(edit state, i) })
+  expect not is_allowed("chair", state => for i in 2..=1001 { put_draft(edit state, i) })
 }
 
 test "a member chairs at most 100 measures" {

@@ -1,0 +1,116 @@
+// The routes for negotiating a measure's paragraphs.
+import error
+import json { Json }
+import server/http { Created, Reply, Request, Response, SignedIn }
+import server/private_rows { Private }
+import server/verbs { Verbs }
+import ./access { Viewer }
+import ./measure { DelegationName }
+import ./paragraph { Draft, Paragraph, Wording }
+import ./printing
+import ./state { database, State }
+import ./views { ParagraphView }
+
+pub fn add_routes(edit router: http.Router<Text>) {
+  router.read("GET /measures/:id/text", show_text)
+  router.write("POST /measures/:id/paragraphs", add)
+  router.read("GET /measures/:id/paragraphs/:number", show)
+  router.read("GET /measures/:id/paragraphs/:number/version", show_version)
+  router.write("PUT /measures/:id/paragraphs/:number/version", submit)
+  router.write("DELETE /measures/:id/paragraphs/:number/version", withdraw_version)
+}
+
+// A whole measure fits on one page, unless it's very large.
+const page_rows = 1_000
+
+data Wanted is http.Query { from: Text = "" }
+data PrintedParagraph is Json { number: Int, text: Text }
+data CombinedText is Json { title: Text, paragraphs: List<PrintedParagraph>, next: Text? }
+
+fn show_text(caller: SignedIn<Text>, request: Request, id: Str, wanted: Wanted) -> CombinedText {
+  database.read(request, state => {
+    viewer = access.viewer_for(state, id, caller.id)
+    names = viewer.named_measure(state)
+    page = state.paragraphs.all().under(id).page(wanted.from, page_rows, ((_, number), stored) => {
+      PrintedParagraph { number, text: printing.print(viewer.read_paragraph(stored), names) }
+    })
+
+    CombinedText { title: viewer.title(state), paragraphs: page.items, next: page.next }
+  })
+}
+
+data NewParagraph is Json { draft: Draft }
+
+fn add(caller: SignedIn<Text>, request: Request, id: Str, new: NewParagraph) -> Response {
+  database.write(request, caller, (state, tx) => {
+    viewer = access.viewer_for(state, id, tx.user_id)
+    viewer.require_chair()
+    (number, added) = (state.paragraphs.count_under(id) + 1, Paragraph(new.draft))
+    state.paragraphs.insert((id, number), Private(id, added))
+    Created(views.paragraph_view(number, added, viewer.named_measure(state))).respond()
+  })
+}
+
+fn show(caller: SignedIn<Text>, request: Request, id: Str, number: Int) -> ParagraphView {
+  database.read(request, state => {
+    viewer = access.viewer_for(state, id, caller.id)
+    views.paragraph_view(number, viewer.paragraph(state, number), viewer.named_measure(state))
+  })
+}
+
+data Whose is http.Query { delegation: DelegationName }
+data VersionView is Json { text: Text }
+
+fn show_version(
+  caller: SignedIn<Text>,
+  request: Request,
+  id: Str,
+  number: Int,
+  whose: Whose,
+) -> VersionView {
+  database.read(request, state => {
+    viewer = access.viewer_for(state, id, caller.id)
+    delegation = error.found(viewer.measure(state).find_delegation(whose.delegation))
+    found = viewer.paragraph(state, number)
+    if found.version_of(delegation) is none { fail error.not_found("It has submitted no version.") }
+    VersionView { text: found.selection(delegation) }
+  })
+}
+
+data NewVersion is Json { text: Wording }
+
+fn submit(
+  caller: SignedIn<Text>,
+  request: Request,
+  id: Str,
+  number: Int,
+  new: NewVersion,
+) -> Response {
+  database.write(request, caller, (state, tx) => {
+    viewer = access.viewer_for(state, id, tx.user_id)
+    delegation = viewer.delegation()
+    change(edit state, viewer, number, it => it.submit(delegation, new.text))
+  })
+}
+
+fn withdraw_version(caller: SignedIn<Text>, request: Request, id: Str, number: Int) -> Response {
+  database.write(request, caller, (state, tx) => {
+    viewer = access.viewer_for(state, id, tx.user_id)
+    delegation = viewer.delegation()
+    change(edit state, viewer, number, it => it.withdraw_version(delegation))
+  })
+}
+
+// Saves an edit to a paragraph, and replies with the paragraph as it then stands.
+fn change(
+  edit state: State,
+  viewer: Viewer,
+  number: Int,
+  make_edit: fn(edit Paragraph),
+) -> Response {
+  var changed = viewer.paragraph(state, number)
+  make_edit(edit changed)
+  view = views.paragraph_view(number, changed, viewer.named_measure(state))
+  state.paragraphs.put((viewer.measure_id(), number), Private(viewer.measure_id(), changed))
+  http.json_of(200, view)
+}

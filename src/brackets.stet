@@ -3,14 +3,26 @@ import ./edits { Edit, Span }
 import ./measure { DelegationId }
 
 // One wording for a bracket's span. `proposers` are the delegations whose versions have it.
-pub data Option { words: Text, proposers: List<DelegationId> }
+// `combine` leaves `id` and `endorsers` for continuity.stet to fill in.
+pub data Option {
+  words: Text,
+  proposers: List<DelegationId>,
+  id: Int = 0,
+  endorsers: List<DelegationId> = [],
+}
 
 // A disputed span of the draft. The first option keeps the draft's words, and any brackets whose
 // spans this one encloses are nested in that option.
 pub data Bracket { span: Span, options: List<Option> } where not options.is_empty()
 
-// What a delegation submitted, and the edits that turn the draft into it.
-pub data Version { delegation: DelegationId, text: Text, edits: List<Edit> }
+// What a delegation submitted, and the edits that turn the draft into it. In the spans that
+// are `withdrawn`, it no longer stands by that wording.
+pub data Version {
+  delegation: DelegationId,
+  text: Text,
+  edits: List<Edit>,
+  withdrawn: List<Span> = [],
+}
 
 // One delegation's edit.
 data Mark { span: Span, words: Str, by: DelegationId }

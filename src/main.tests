@@ -1,5 +1,6 @@
 // These tests run the real server on a simulated network, disk and clock.
 import json
+import tasks
 import server/access_test { Customer }
 import server/request_search
 import server/scenarios { Reply, TestClient, anonymous, as_user }
@@ -110,6 +111,44 @@ test "versions are combined, and each can be selected again" with scenarios {
   })
 }
 
+// The path of one of a paragraph's options, as in `option_path(talks, "0.options.1")`.
+fn option_path(talks: Talks, which: Str) -> Text {
+  "{talks.first}/options/{talks.chair.get(talks.first).int_at("brackets.{which}.id")}"
+}
+
+test "delegates endorse and withdraw wording" with scenarios {
+  with_server(() => {
+    talks = open_talks()
+    _ = send_version(talks.chile, talks.first, "Vessels should report.")
+    support = "{option_path(talks, "0.options.1")}/support"
+    expect talks.japan.put(support, "").text_at("text")
+      == `Vessels [shall | should {Chile, Japan}] report.`
+
+    withdrawn = talks.chile.delete(support)
+    expect withdrawn.json_at("brackets.0.options.1.proposed_by") == `["Chile"]`
+    expect withdrawn.json_at("brackets.0.options.1.supported_by") == `["Japan"]`
+    expect talks.japan.delete(support).text_at("text") == "Vessels [shall] report."
+  })
+}
+
+test "an endorsement that races a change of words never lands on the new words" with scenarios {
+  with_server(() => {
+    talks = open_talks()
+    _ = send_version(talks.chile, talks.first, "Vessels should report.")
+    support = "{option_path(talks, "0.options.1")}/support"
+    replies = simulate(only: [], () => tasks.map_index(2, i => {
+      if i == 0 {
+        talks.japan.put(support, "")
+      } else {
+        send_version(talks.chile, talks.first, "Vessels may report.")
+      }
+    }))
+
+    expect replies[0].status() is 200 | 404
+    expect talks.chair.get(talks.first).text_at("text") == `Vessels [shall | may {Chile}] report.`
+  })
+}
+
 test "a version has to be a delegate's, and of a paragraph that exists" with scenarios {
   with_server(() => {
     Talks { measure, first, chair, chile, observer, .. } = open_talks()
@@ -136,9 +175,12 @@ test "an observer can't tell which delegation proposed some wording" with scenar
 
 // The next tests find each route by themselves, and copy the requests that are sent here.
 fn set_up_customer(name: Str) -> Customer {
-  Talks { measure, first, chair, chile, japan, observer } = open_talks(name)
+  talks = open_talks(name)
+  Talks { measure, first, chair, chile, japan, observer } = talks
   _ = send_version(chile, first, "{name} shall report.")
   _ = chair.get("{first}/version?delegation=Chile")
+  support = "{option_path(talks, "0.options.1")}/support"
+  _ = (japan.put(support, ""), japan.delete(support))
   spare = seat_delegate(chair, measure, "{name}spare", "Chile")
   Customer {
     people: [chair, chile, japan, observer],

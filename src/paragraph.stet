@@ -1,7 +1,9 @@
 // One paragraph's negotiation: the chair's draft, the delegations' versions and their brackets.
 import server/store
-import ./brackets { Bracket, Version }
+import ./brackets { Bracket, Option, Version }
 import ./compare
+import ./continuity
+import ./edits { Span }
 import ./measure { DelegationId }
 
 const max_bytes = 10_000
@@ -10,10 +12,13 @@ const max_bytes = 10_000
 pub type Wording = Text where it.size <= max_bytes, "must be at most 10,000 bytes"
 pub type Draft = Text where 1 <= it.size <= max_bytes, "must be 1 to 10,000 bytes"
 
+pub type Refusal = no_such_option
+
 pub type Paragraph {
   pub readonly draft: Draft,
   pub readonly versions: List<Version> = [],
   pub readonly brackets: List<Bracket> = [],
+  next_option_id: Int = 1,
 }
 
 pub Paragraph is store.Row, Equal
@@ -31,8 +36,8 @@ pub fn Paragraph.selection(self, delegation: DelegationId) -> Text {
 
 // Replaces any version that the delegation submitted earlier.
 pub fn Paragraph.submit(edit self, delegation: DelegationId, text: Wording) {
-  edits = compare.edits_between(@draft, text)
-  @set_version(delegation, Version { delegation, text, edits })
+  changes = compare.edits_between(@draft, text)
+  @set_version(delegation, Version { delegation, text, edits: changes })
 }
 
 pub fn Paragraph.withdraw_version(edit self, delegation: DelegationId) {
@@ -40,16 +45,72 @@ pub fn Paragraph.withdraw_version(edit self, delegation: DelegationId) {
 }
 
 fn Paragraph.set_version(edit self, delegation: DelegationId, take version: Version?) {
+  // Its support for what used to be its own wording now depends on the new version alone.
+  for edit bracket in @brackets {
+    for edit option in bracket.options {
+      if option.proposers.has(delegation) { option.endorsers.retain(id => id != delegation) }
+    }
+  }
+
   @versions.retain(it => it.delegation != delegation)
   if take version is some(new) { @versions.push(new) }
   @recombine()
 }
 
 fn Paragraph.recombine(edit self) {
-  @brackets = brackets.combine(@draft, @versions)
+  fresh = brackets.combine(@draft, @versions)
+  @brackets = continuity.carry_over(@brackets, fresh, edit @next_option_id)
 
   // Neither the diff nor the combining is proved, so their result is checked before it's saved.
   if not @versions.all(version => @selection(version.delegation) == version.text) {
     panic("the brackets hold every version exactly")
   }
+}
+
+// A delegation supports what it has endorsed, and its own wording unless it has withdrawn that.
+// `span` is the span of the option's bracket.
+pub fn Paragraph.supports(self, delegation: DelegationId, span: Span, option: Option) -> Bool {
+  option.endorsers.has(delegation)
+    or (option.proposers.has(delegation) and not @has_withdrawn(delegation, span))
+}
+
+fn Paragraph.has_withdrawn(self, delegation: DelegationId, span: Span) -> Bool {
+  @version_of(delegation) is some(version) and version.withdrawn.any(it => it.overlaps(span))
+}
+
+pub fn Paragraph.supporters(self, span: Span, option: Option) -> List<DelegationId> {
+  var found = (option.proposers + option.endorsers).filter(id => @supports(id, span, option))
+  found.sort()
+  found.dedup()
+  found
+}
+
+// A delegation may support several of a bracket's options at once.
+pub fn Paragraph.endorse(edit self, delegation: DelegationId, option_id: Int) {
+  (at, position) = @locate(option_id)
+  @brackets[at].options[position].endorsers.push_unique(delegation)
+}
+
+// Ends the delegation's support for an option, whether it endorsed it or proposed it.
+pub fn Paragraph.withdraw(edit self, delegation: DelegationId, option_id: Int) {
+  (at, position) = @locate(option_id)
+  @brackets[at].options[position].endorsers.retain(id => id != delegation)
+
+  // This is kept with the version, so that it lasts when others' versions reshape the brackets.
+  if @brackets[at].options[position].proposers.has(delegation) {
+    edit version = @versions.first_where(it => it.delegation == delegation)
+      else panic("a proposer has a version")
+    version.withdrawn.push_unique(@brackets[at].span)
+  }
+}
+
+// The position of an option's bracket, and its own position in that.
+fn Paragraph.locate(self, option_id: Int) -> (Size, Size) {
+  for at, bracket in @brackets {
+    if bracket.options.find_where(it => it.id == option_id) is some(position) {
+      return (at, position)
+    }
+  }
+
+  fail Refusal.no_such_option
 }

@@ -5,8 +5,8 @@ import server/http { Created, Reply, Request, Response, SignedIn }
 import server/private_rows { Private }
 import server/verbs { Verbs }
 import ./access { Viewer }
-import ./measure { DelegationName }
-import ./paragraph { Draft, Paragraph, Wording }
+import ./measure { DelegationId, DelegationName }
+import ./paragraph { Draft, Paragraph, Refusal, Wording }
 import ./printing
 import ./state { database, State }
 import ./views { ParagraphView }
@@ -18,6 +18,8 @@ pub fn add_routes(edit router: http.Router<Text>) {
   router.read("GET /measures/:id/paragraphs/:number/version", show_version)
   router.write("PUT /measures/:id/paragraphs/:number/version", submit)
   router.write("DELETE /measures/:id/paragraphs/:number/version", withdraw_version)
+  router.write("PUT /measures/:id/paragraphs/:number/options/:option/support", endorse)
+  router.write("DELETE /measures/:id/paragraphs/:number/options/:option/support", withdraw)
 }
 
 // A whole measure fits on one page, unless it's very large.
@@ -86,18 +88,45 @@ fn submit(
   number: Int,
   new: NewVersion,
 ) -> Response {
-  database.write(request, caller, (state, tx) => {
-    viewer = access.viewer_for(state, id, tx.user_id)
-    delegation = viewer.delegation()
-    change(edit state, viewer, number, it => it.submit(delegation, new.text))
-  })
+  as_delegate(caller, request, id, number, (it, delegation) => it.submit(delegation, new.text))
 }
 
 fn withdraw_version(caller: SignedIn<Text>, request: Request, id: Str, number: Int) -> Response {
+  as_delegate(caller, request, id, number, (it, delegation) => it.withdraw_version(delegation))
+}
+
+fn endorse(
+  caller: SignedIn<Text>,
+  request: Request,
+  id: Str,
+  number: Int,
+  option: Int,
+) -> Response {
+  as_delegate(caller, request, id, number, (it, delegation) => it.endorse(delegation, option))
+}
+
+fn withdraw(
+  caller: SignedIn<Text>,
+  request: Request,
+  id: Str,
+  number: Int,
+  option: Int,
+) -> Response {
+  as_delegate(caller, request, id, number, (it, delegation) => it.withdraw(delegation, option))
+}
+
+// Edits a paragraph on behalf of the caller's delegation.
+fn as_delegate(
+  caller: SignedIn<Text>,
+  request: Request,
+  id: Str,
+  number: Int,
+  make_edit: pure fn(edit Paragraph, DelegationId) fails Refusal,
+) -> Response {
   database.write(request, caller, (state, tx) => {
     viewer = access.viewer_for(state, id, tx.user_id)
     delegation = viewer.delegation()
-    change(edit state, viewer, number, it => it.withdraw_version(delegation))
+    change(edit state, viewer, number, it => make_edit(edit it, delegation))
   })
 }
 
@@ -106,11 +135,18 @@ fn change(
   edit state: State,
   viewer: Viewer,
   number: Int,
-  make_edit: fn(edit Paragraph),
+  make_edit: fn(edit Paragraph) fails Refusal,
 ) -> Response {
   var changed = viewer.paragraph(state, number)
-  make_edit(edit changed)
+  make_edit(edit changed) catch refusal { fail error_for(refusal) }
   view = views.paragraph_view(number, changed, viewer.named_measure(state))
   state.paragraphs.put((viewer.measure_id(), number), Private(viewer.measure_id(), changed))
   http.json_of(200, view)
+}
+
+fn error_for(refusal: Refusal) -> error.Error {
+  match refusal {
+    :no_such_option =>
+      error.new(404, "There's no such option. Its words may have changed.", code: "no_such_option")
+  }
 }

@@ -1,10 +1,10 @@
 // Writes a paragraph as people read it: "Vessels [shall {Chile} | should {Japan}] report."
-import ./brackets { Bracket, Option }
+import ./brackets { Bracket }
 import ./edits { Span }
-import ./measure { Measure }
+import ./measure { DelegationId, Measure }
 import ./paragraph { Paragraph }
 
-// Without `names`, the text doesn't say who is behind each option.
+// Without `names`, the text doesn't say who supports each option.
 pub fn print(paragraph: Paragraph, names: Measure?) -> Text {
   print_span(paragraph, Span.whole(paragraph.draft), paragraph.brackets, names)
 }
@@ -29,13 +29,15 @@ fn print_bracket(
 ) -> Text {
   var options = List<Text>()
   for at, option in bracket.options {
+    supporters = paragraph.supporters(bracket.span, option)
+    if at > 0 and supporters.is_empty() { continue }  // It has been withdrawn.
     words = if at == 0 {
       print_span(paragraph, bracket.span, nested, names)
     } else {
       escape(option.words)
     }
 
-    options.push(with_names(words.trim_prefix(" "), option, names))
+    options.push(with_names(words.trim_prefix(" "), supporters, names))
   }
 
   // A word holds the space before it, which reads better outside the bracket.
@@ -43,10 +45,10 @@ fn print_bracket(
   "{space}[{options.join(" | ")}]"
 }
 
-fn with_names(words: Str, option: Option, names: Measure?) -> Text {
+fn with_names(words: Str, supporters: [DelegationId], names: Measure?) -> Text {
   measure = names else return words
-  if option.proposers.is_empty() { return words }
-  list = "\{{escape(measure.names_of(option.proposers).join(", "))}}"
+  if supporters.is_empty() { return words }
+  list = "\{{escape(measure.names_of(supporters).join(", "))}}"
   if words.is_empty() { list } else { "{words} {list}" }
 }
 

@@ -47,7 +47,7 @@ pub State is saved_state.Stored {
       speaks_only_for_self(role_of(before, id, tx.user_id), opened(was), opened(now))
     })
 
-    tx.guard_rule("the chair adds drafts, and a delegation changes only its own version", for_self)
+    tx.guard_rule("the chair adds drafts, and a delegation speaks only for itself", for_self)
 
     tx.guard_rule(
       "a member chairs at most 100 measures",
@@ -86,6 +86,21 @@ fn speaks_only_for_self(role: Role?, before: Paragraph?, after: Paragraph?) -> B
   role is some(:chair | :delegate(_))
     and now.draft == was.draft
     and others_versions(now, role) == others_versions(was, role)
+    and others_endorsements(was, role).has_all(others_endorsements(now, role))
+}
+
+// Each as the option's id and its endorser. These may be cleared, but not added.
+fn others_endorsements(paragraph: Paragraph, role: Role?) -> Set<(Int, Int)> {
+  var found = Set<(Int, Int)>()
+  for bracket in paragraph.brackets {
+    for option in bracket.options {
+      for id in option.endorsers {
+        if role != :delegate(id) { found.add((option.id, id)) }
+      }
+    }
+  }
+
+  found
 }
 
 fn others_versions(paragraph: Paragraph, role: Role?) -> List<Version> {

@@ -18,6 +18,7 @@ fn is_allowed(member: Str, make_edit: fn(edit State)) -> Bool {
   seat(edit before, "m", "carla", :delegate(0))
   seat(edit before, "m", "olga", :observer)
   before.paragraphs.put(("m", 1), Private("m", Paragraph("Vessels shall report.")))
+  edit_paragraph(edit before, it => it.submit(1, "Vessels should report."))
 
   var after = copy before, tx = saved_state.fake_tx(member, Moment.epoch())
   make_edit(edit after)
@@ -49,10 +50,12 @@ test "the chair adds drafts, and nobody replaces or removes one" {
   expect not is_allowed(member, state => state.paragraphs.remove(("m", 1)))
 }
 
-test "a delegation changes only its own version" {
+test "a delegation submits and endorses only for itself" {
   (member, delegation) = (each("chair", "carla", "olga", "stranger"), each(0, 1))
   allowed = is_allowed(member, state => edit_paragraph(edit state, it => it.submit(delegation, "")))
   expect allowed == (member == "carla" and delegation == 0)
+  expect allowed
+    == is_allowed(member, state => edit_paragraph(edit state, it => it.endorse(delegation, 1)))
 }
 
 test "a measure has at most 1,000 paragraphs" {

@@ -23,7 +23,13 @@ pub data PartView { text: Text? = none, bracket: Int? = none }
 pub data BracketView { options: List<OptionView> }
 
 // An option has `parts` if there are brackets inside its words.
-pub data OptionView { words: Text, parts: List<PartView>?, proposed_by: List<Text>? }
+pub data OptionView {
+  id: Int,
+  words: Text,
+  parts: List<PartView>?,
+  proposed_by: List<Text>?,
+  supported_by: List<Text>?,
+}
 
 pub fn paragraph_view(number: Int, paragraph: Paragraph, names: Measure?) -> ParagraphView {
   ParagraphView {
@@ -46,9 +52,11 @@ fn part_views(paragraph: Paragraph, span: Span, inside: [Bracket], first: Int) -
 fn bracket_view(paragraph: Paragraph, at: Int, names: Measure?) -> BracketView {
   bracket = paragraph.brackets[at]
   var options = bracket.options.map(option => OptionView {
+    id: option.id,
     words: option.words,
     parts: none,
     proposed_by: names.map(it => it.names_of(option.proposers)),
+    supported_by: names.map(it => it.names_of(paragraph.supporters(bracket.span, option))),
   })
 
   nested = brackets.nested_in(paragraph.brackets, at)

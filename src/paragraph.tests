@@ -1,0 +1,83 @@
+const chile = 0
+const japan = 1
+const ghana = 2
+
+// The id of the first option that has these words.
+fn Paragraph.id_of(self, words: Str) -> Int {
+  option = @brackets.flat_map(it => it.options).first_where(it => it.words == words)
+  (option else panic("there's no such option")).id
+}
+
+fn Paragraph.behind(self, words: Str) -> List<DelegationId> {
+  (at, position) = @locate(@id_of(words))
+  @supporters(@brackets[at].span, @brackets[at].options[position])
+}
+
+// Chile wants 60 days, and Japan is content with the draft. Ghana has submitted nothing.
+fn deadline() -> Paragraph {
+  var paragraph = Paragraph("Vessels shall report in 30 days.")
+  paragraph.submit(chile, "Vessels shall report in 60 days.")
+  paragraph.submit(japan, "Vessels shall report in 30 days.")
+  paragraph
+}
+
+test "a delegation supports its own wording, and any other that it endorses" {
+  var paragraph = deadline()
+  for delegation in [ghana, japan, japan] { paragraph.endorse(delegation, paragraph.id_of(" 60")) }
+  expect paragraph.behind(" 60") == [chile, japan, ghana]
+  expect paragraph.behind(" 30") == [japan]
+
+  paragraph.withdraw(japan, paragraph.id_of(" 60"))
+  expect paragraph.behind(" 60") == [chile, ghana]
+  expect paragraph.behind(" 30") == [japan]
+}
+
+test "changing an option's words clears its endorsements, even if they're changed back" {
+  var paragraph = deadline()
+  first_id = paragraph.id_of(" 60")
+  paragraph.endorse(ghana, first_id)
+  paragraph.submit(chile, "Vessels shall report in 90 days.")
+  expect paragraph.behind(" 90") == [chile]
+  paragraph.submit(chile, "Vessels shall report in 60 days.")
+  expect paragraph.behind(" 60") == [chile]
+  expect paragraph.endorse(ghana, first_id) fails :no_such_option
+}
+
+test "a change elsewhere leaves endorsements alone" {
+  var paragraph = deadline()
+  paragraph.endorse(ghana, paragraph.id_of(" 60"))
+  paragraph.submit(chile, "Ships may report in 60 days.")
+  expect paragraph.behind(" 60") == [chile, ghana]
+}
+
+test "when one of two proposers moves on, the endorsements stay with the earlier words" {
+  var paragraph = deadline()
+  paragraph.endorse(japan, paragraph.id_of(" 60"))
+  paragraph.endorse(ghana, paragraph.id_of(" 60"))
+  paragraph.submit(japan, "Vessels shall report in 60 days.")
+  paragraph.submit(japan, "Vessels shall report in 45 days.")
+  expect paragraph.behind(" 60") == [chile, ghana]
+  expect paragraph.behind(" 45") == [japan]
+}
+
+test "changing the words inside a passage clears the endorsements for keeping it" {
+  var paragraph = deadline()
+  paragraph.submit(japan, "Vessels shall report.")
+  paragraph.endorse(ghana, paragraph.id_of(" in 30 days"))
+  paragraph.endorse(ghana, paragraph.id_of(""))
+  paragraph.submit(chile, "Vessels shall report in 90 days.")
+  expect paragraph.behind(" in 30 days") == [chile]
+  expect paragraph.behind("") == [japan, ghana]
+}
+
+test "another delegation's version doesn't bring back wording that was withdrawn" {
+  var paragraph = deadline()
+  paragraph.withdraw(japan, paragraph.id_of(" 30"))
+  paragraph.withdraw_version(chile)
+  paragraph.submit(ghana, "Vessels shall report in 10 weeks.")
+  expect paragraph.behind(" 30 days").is_empty()
+  expect paragraph.selection(japan) == "Vessels shall report in 30 days."
+
+  paragraph.submit(japan, "Vessels shall report in 30 days.")
+  expect paragraph.behind(" 30 days") == [japan]
+}

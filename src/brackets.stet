@@ -24,12 +24,19 @@ pub data Version {
   withdrawn: List<Span> = [],
 }
 
-// One delegation's edit.
-data Mark { span: Span, words: Str, by: DelegationId }
+// The wording that a bracket was closed on.
+pub data Agreement { span: Span, words: Text, accepted_by: List<DelegationId> }
 
-// Returns the brackets sorted by `Span.order`, so each is followed by those nested in it.
-pub fn combine(draft: Str, versions: [Version]) -> List<Bracket> {
-  var marks = List<Mark>(), brackets = List<Bracket>()
+// One delegation's edit, or with no `by`, an agreement.
+data Mark { span: Span, words: Str, by: DelegationId? }
+
+fn Mark.is_by(self, ids: Set<DelegationId>) -> Bool { @by is some(id) and ids.has(id) }
+
+// Returns the brackets sorted by `Span.order`, so each is followed by those nested in it. Each
+// agreement keeps a bracket of its own, with nothing nested, as a record of what was proposed.
+pub fn combine(draft: Str, versions: [Version], agreements: [Agreement] = []) -> List<Bracket> {
+  var marks = agreements.map(it => Mark { span: it.span, words: it.words, by: none })
+  var brackets = List<Bracket>()
   for version in versions {
     for one in version.edits {
       marks.push(Mark { span: one.span, words: one.words, by: version.delegation })
@@ -46,11 +53,13 @@ pub fn combine(draft: Str, versions: [Version]) -> List<Bracket> {
 fn add_brackets(edit brackets: List<Bracket>, draft: Str, marks: [Mark], present: [DelegationId]) {
   for cluster in clusters(marks) {
     inside = marks[cluster.start..cluster.end]
-    replacing = replacers(inside, cluster.span)
+    is_closed = inside.any(mark => mark.by is none and mark.span == cluster.span)
+    replacing = if is_closed { Set.of(present) } else { replacers(inside, cluster.span) }
     options = pool(draft, cluster.span, inside, present, replacing)
     brackets.push(Bracket { span: cluster.span, options })
+    if is_closed { continue }
 
-    nested = inside.filter(mark => not replacing.has(mark.by))
+    nested = inside.filter(mark => not mark.is_by(replacing))
     add_brackets(edit brackets, draft, nested, present.filter(id => not replacing.has(id)))
   }
 }
@@ -62,14 +71,15 @@ fn clusters(marks: [Mark]) -> List<edits.Cluster> { edits.clusters(marks.map(mar
 fn replacers(marks: [Mark], whole: Span) -> Set<DelegationId> {
   var found = Set<DelegationId>(), rest = copy marks
   while clusters(rest).first()?.span == whole {
-    var widest = rest[0].span
+    var widest: Span? = none
     for mark in rest {
-      if widest.encloses(mark.span) { continue }
+      id = mark.by else continue
+      if widest is some(span) and span.encloses(mark.span) { continue }
       widest = mark.span
-      found.add(mark.by)
+      found.add(id)
     }
 
-    rest.retain(mark => not found.has(mark.by))
+    rest.retain(mark => not mark.is_by(found))
   }
 
   found

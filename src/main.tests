@@ -149,6 +149,48 @@ test "an endorsement that races a change of words never lands on the new words" 
   })
 }
 
+test "the chair is told which brackets are ready, and closes them" with scenarios {
+  with_server(() => {
+    talks = open_talks()
+    Talks { measure, first, chair, chile, japan, observer } = talks
+    _ = send_version(chile, first, "Vessels should report.")
+    should = option_path(talks, "0.options.1")
+    expect chair.get("{measure}/ready").int_at("paragraphs.size") == 0
+    expect chair.post("{should}/close", "").text_at("error") == "no_consensus"
+
+    _ = japan.put("{should}/support", "")
+    expect chair.get("{measure}/ready").json_at("paragraphs")
+      == `[{"number":1,"brackets":[{"bracket":0,"options":[{"id":2,"words":" should"}]}]}]`
+    expect japan.post("{should}/close", "").status() == 403
+    expect chair.post("{should}/close", "").json_at("brackets.0.agreed.accepted_by")
+      == `["Chile","Japan"]`
+    expect chair.get("{measure}/ready").int_at("paragraphs.size") == 0
+
+    seen = observer.get(first)
+    expect seen.text_at("text") == "Vessels should report."
+    expect not seen.contains("Chile") and not seen.contains("Japan")
+  })
+}
+
+test "when a closing races a withdrawal, exactly one of them succeeds" with scenarios {
+  with_server(() => {
+    talks = open_talks()
+    _ = send_version(talks.chile, talks.first, "Vessels should report.")
+    should = option_path(talks, "0.options.1")
+    _ = talks.japan.put("{should}/support", "")
+    statuses = simulate(only: [], () => tasks.map_index(2, i => {
+      if i == 0 {
+        talks.chair.post("{should}/close", "").status()
+      } else {
+        talks.japan.delete("{should}/support").status()
+      }
+    }))
+
+    expect statuses.has(200) and statuses.has(409)
+    expect talks.chair.get(talks.first).contains("agreed") == (statuses[0] == 200)
+  })
+}
+
 test "a version has to be a delegate's, and of a paragraph that exists" with scenarios {
   with_server(() => {
     Talks { measure, first, chair, chile, observer, .. } = open_talks()
@@ -169,6 +211,7 @@ test "an observer can't tell which delegation proposed some wording" with scenar
       () => send_version(chile, first, "Vessels should report."),
       () => send_version(japan, first, "Vessels should report."),
     )
+    _ = observer.post("{first}/options/2/close", "")
     worlds.also_get(["{first}/version?delegation=Chile", "{first}/version?delegation=Japan"])
   })
 }
@@ -177,17 +220,27 @@ test "an observer can't tell which delegation proposed some wording" with scenar
 fn set_up_customer(name: Str) -> Customer {
   talks = open_talks(name)
   Talks { measure, first, chair, chile, japan, observer } = talks
-  _ = send_version(chile, first, "{name} shall report.")
+  _ = send_version(chile, first, "{name} shall notify.")
+  agreed = option_path(talks, "1.options.1")
+  _ = (japan.put("{agreed}/support", ""), chair.post("{agreed}/close", ""))
   _ = chair.get("{first}/version?delegation=Chile")
   support = "{option_path(talks, "0.options.1")}/support"
-  _ = (japan.put(support, ""), japan.delete(support))
+  _ = (japan.put(support, ""), japan.delete(support), japan.put(support, ""))
+
+  // A bracket that stays ready to close.
+  second = "{measure}/paragraphs/2"
+  _ = chair.post("{measure}/paragraphs", `{"draft":"Fish."}`)
+  for delegate in [chile, japan] { _ = send_version(delegate, second, "{name} fishes.") }
+
   spare = seat_delegate(chair, measure, "{name}spare", "Chile")
   Customer {
     people: [chair, chile, japan, observer],
     refused: [
       (chile, "/measures/:id/seats/*"),
       (chile, "/measures/:id/delegations"),
-      (chile, "POST /measures/:id/paragraphs"),
+      (chile, "POST /measures/:id/paragraphs/*"),
+      (chile, "/measures/:id/ready"),
+      (observer, "/measures/:id/ready"),
       (observer, "/measures/:id/paragraphs/:number/version"),
       (observer, "POST PUT DELETE /measures/:id/*"),
     ],

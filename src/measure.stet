@@ -33,6 +33,11 @@ pub fn Measure.find_delegation(self, name: Str) -> DelegationId? {
   try @delegations.find_where(delegation => unicode.name_key(delegation.name) == wanted)
 }
 
+// The delegations whose consent it takes to close a bracket.
+pub fn Measure.participants(self) -> List<DelegationId> {
+  List.filled_by(@delegations.size, id => id)
+}
+
 pub fn Measure.names_of(self, ids: [DelegationId]) -> List<Text> {
   ids.map(id => @delegations[id].name)
 }

@@ -1,9 +1,9 @@
 // One paragraph's negotiation: the chair's draft, the delegations' versions and their brackets.
 import server/store
-import ./brackets { Bracket, Option, Version }
+import ./brackets { Agreement, Bracket, Option, Version }
 import ./compare
 import ./continuity
-import ./edits { Span }
+import ./edits { Edit, Span }
 import ./measure { DelegationId }
 
 const max_bytes = 10_000
@@ -12,12 +12,16 @@ const max_bytes = 10_000
 pub type Wording = Text where it.size <= max_bytes, "must be at most 10,000 bytes"
 pub type Draft = Text where 1 <= it.size <= max_bytes, "must be 1 to 10,000 bytes"
 
-pub type Refusal = no_such_option
+pub type Refusal = no_such_option | already_closed | no_consensus | open_inside
 
 pub type Paragraph {
   pub readonly draft: Draft,
   pub readonly versions: List<Version> = [],
   pub readonly brackets: List<Bracket> = [],
+
+  // In reading order. Closing a bracket replaces the agreements that were nested in it.
+  pub readonly agreements: List<Agreement> = [],
+
   next_option_id: Int = 1,
 }
 
@@ -58,8 +62,8 @@ fn Paragraph.set_version(edit self, delegation: DelegationId, take version: Vers
 }
 
 fn Paragraph.recombine(edit self) {
-  fresh = brackets.combine(@draft, @versions)
-  @brackets = continuity.carry_over(@brackets, fresh, edit @next_option_id)
+  fresh = brackets.combine(@draft, @versions, @agreements)
+  @brackets = continuity.carry_over(@brackets, fresh, @agreements, edit @next_option_id)
 
   // Neither the diff nor the combining is proved, so their result is checked before it's saved.
   if not @versions.all(version => @selection(version.delegation) == version.text) {
@@ -104,10 +108,51 @@ pub fn Paragraph.withdraw(edit self, delegation: DelegationId, option_id: Int) {
   }
 }
 
-// The position of an option's bracket, and its own position in that.
+pub fn Paragraph.agreement_at(self, span: Span) -> read Agreement? {
+  @agreements.first_where(agreement => agreement.span == span)
+}
+
+// Why `brackets[at]` can't close on the option at `position`, or none if it's ready to.
+pub fn Paragraph.obstacle(self, at: Int, position: Int, participants: [DelegationId]) -> Refusal? {
+  (span, option) = (@brackets[at].span, @brackets[at].options[position])
+  if participants.is_empty() or not participants.all(id => @supports(id, span, option)) {
+    return :no_consensus
+  }
+
+  if @agreement_at(span) is not none { return :already_closed }
+
+  // Keeping a passage has no definite wording until the brackets inside it have closed.
+  if position == 0 and brackets.nested_in(@brackets, at).any(it => @agreement_at(it.span) is none) {
+    return :open_inside
+  }
+
+  none
+}
+
+// The words that closing on this option would put in the measure.
+pub fn Paragraph.closing_words(self, at: Int, position: Int) -> Text {
+  bracket = @brackets[at]
+  if position > 0 { return bracket.options[position].words }
+  inner = @agreements.filter(it => bracket.span.encloses(it.span))
+  edits.apply(@draft, bracket.span, inner.map(it => Edit { span: it.span, words: it.words }))
+}
+
+pub fn Paragraph.close(edit self, option_id: Int, participants: [DelegationId]) {
+  (at, position) = @locate(option_id)
+  if @obstacle(at, position, participants) is some(refusal) { fail refusal }
+
+  (span, words) = (@brackets[at].span, @closing_words(at, position))
+  @agreements.retain(it => not span.encloses(it.span))
+  @agreements.push(Agreement { span, words, accepted_by: participants })
+  @agreements.sort_by(it => it.span.order())
+  @recombine()
+}
+
+// The position of an option's bracket, which has to be open, and its own position in that.
 fn Paragraph.locate(self, option_id: Int) -> (Size, Size) {
   for at, bracket in @brackets {
     if bracket.options.find_where(it => it.id == option_id) is some(position) {
+      if @agreement_at(bracket.span) is not none { fail Refusal.already_closed }
       return (at, position)
     }
   }

@@ -1,3 +1,5 @@
+import ./printing
+
 const chile = 0
 const japan = 1
 const ghana = 2
@@ -80,4 +82,56 @@ test "another delegation's version doesn't bring back wording that was withdrawn
 
   paragraph.submit(japan, "Vessels shall report in 30 days.")
   expect paragraph.behind(" 30 days") == [japan]
+}
+
+const everyone: List<DelegationId> = [chile, japan, ghana]
+
+fn Paragraph.agree_on(edit self, words: Str) {
+  for delegation in everyone { @endorse(delegation, @id_of(words)) }
+  @close(@id_of(words), everyone)
+}
+
+test "a bracket closes only once every participant accepts the same option" {
+  var paragraph = deadline()
+  (thirty, sixty) = (paragraph.id_of(" 30"), paragraph.id_of(" 60"))
+  paragraph.endorse(japan, sixty)
+  expect paragraph.close(sixty, everyone) fails :no_consensus  // Ghana is silent.
+  paragraph.endorse(ghana, thirty)
+  expect paragraph.close(each(thirty, sixty), everyone) fails :no_consensus
+  expect paragraph.close(sixty, []) fails :no_consensus
+
+  paragraph.endorse(ghana, sixty)
+  paragraph.close(sixty, everyone)
+  expect printing.print(paragraph, none) == "Vessels shall report in 60 days."
+  expect paragraph.selection(japan) == "Vessels shall report in 30 days."
+  expect paragraph.withdraw(japan, sixty) fails :already_closed
+  expect paragraph.close(thirty, everyone) fails :already_closed
+}
+
+test "an agreement outlasts the version that proposed it" {
+  var paragraph = deadline()
+  paragraph.agree_on(" 60")
+  paragraph.withdraw_version(chile)
+  expect printing.print(paragraph, none) == "Vessels shall report in 60 days."
+}
+
+test "a passage can be kept once the brackets inside it have closed" {
+  var paragraph = deadline()
+  paragraph.submit(ghana, "Vessels shall report.")
+  expect paragraph.agree_on(" in 30 days") fails :open_inside
+  paragraph.agree_on(" 60")
+  expect printing.print(paragraph, none) == "Vessels shall report [in 60 days | ]."
+
+  paragraph.close(paragraph.id_of(" in 30 days"), everyone)
+  expect printing.print(paragraph, none) == "Vessels shall report in 60 days."
+  expect paragraph.selection(chile) == "Vessels shall report in 60 days."
+}
+
+test "a passage can be deleted whatever is inside it" {
+  var paragraph = deadline()
+  paragraph.submit(ghana, "Vessels shall report.")
+  if each(true, false) { paragraph.agree_on(" 60") }
+  paragraph.agree_on("")
+  expect printing.print(paragraph, none) == "Vessels shall report."
+  expect paragraph.brackets.size == 1
 }

@@ -9,10 +9,11 @@ import ./measure { DelegationId, DelegationName }
 import ./paragraph { Draft, Paragraph, Refusal, Wording }
 import ./printing
 import ./state { database, State }
-import ./views { ParagraphView }
+import ./views { ParagraphView, ReadyBracket }
 
 pub fn add_routes(edit router: http.Router<Text>) {
   router.read("GET /measures/:id/text", show_text)
+  router.read("GET /measures/:id/ready", list_ready)
   router.write("POST /measures/:id/paragraphs", add)
   router.read("GET /measures/:id/paragraphs/:number", show)
   router.read("GET /measures/:id/paragraphs/:number/version", show_version)
@@ -20,6 +21,7 @@ pub fn add_routes(edit router: http.Router<Text>) {
   router.write("DELETE /measures/:id/paragraphs/:number/version", withdraw_version)
   router.write("PUT /measures/:id/paragraphs/:number/options/:option/support", endorse)
   router.write("DELETE /measures/:id/paragraphs/:number/options/:option/support", withdraw)
+  router.write("POST /measures/:id/paragraphs/:number/options/:option/close", close)
 }
 
 // A whole measure fits on one page, unless it's very large.
@@ -38,6 +40,23 @@ fn show_text(caller: SignedIn<Text>, request: Request, id: Str, wanted: Wanted) 
     })
 
     CombinedText { title: viewer.title(state), paragraphs: page.items, next: page.next }
+  })
+}
+
+data ReadyParagraph is Json { number: Int, brackets: List<ReadyBracket> }
+data ReadyList is Json { paragraphs: List<ReadyParagraph>, next: Text? }
+
+fn list_ready(caller: SignedIn<Text>, request: Request, id: Str, wanted: Wanted) -> ReadyList {
+  database.read(request, state => {
+    viewer = access.viewer_for(state, id, caller.id)
+    viewer.require_chair()
+    participants = viewer.measure(state).participants()
+    page = state.paragraphs.all().under(id).page(wanted.from, page_rows, ((_, number), stored) => {
+      brackets = views.ready_brackets(viewer.read_paragraph(stored), participants)
+      if brackets.is_empty() { none } else { ReadyParagraph { number, brackets } }
+    })
+
+    ReadyList { paragraphs: page.items, next: page.next }
   })
 }
 
@@ -115,6 +134,15 @@ fn withdraw(
   as_delegate(caller, request, id, number, (it, delegation) => it.withdraw(delegation, option))
 }
 
+fn close(caller: SignedIn<Text>, request: Request, id: Str, number: Int, option: Int) -> Response {
+  database.write(request, caller, (state, tx) => {
+    viewer = access.viewer_for(state, id, tx.user_id)
+    viewer.require_chair()
+    participants = viewer.measure(state).participants()
+    change(edit state, viewer, number, it => it.close(option, participants))
+  })
+}
+
 // Edits a paragraph on behalf of the caller's delegation.
 fn as_delegate(
   caller: SignedIn<Text>,
@@ -148,5 +176,10 @@ fn error_for(refusal: Refusal) -> error.Error {
   match refusal {
     :no_such_option =>
       error.new(404, "There's no such option. Its words may have changed.", code: "no_such_option")
+    :already_closed => error.conflict("That bracket has closed.", code: "already_closed")
+    :no_consensus =>
+      error.conflict("Not every delegation accepts that option.", code: "no_consensus")
+    :open_inside =>
+      error.conflict("Close the brackets inside that option first.", code: "open_inside")
   }
 }

@@ -27,6 +27,8 @@ fn print_bracket(
   nested: [Bracket],
   names: Measure?,
 ) -> Text {
+  if paragraph.agreement_at(bracket.span) is some(agreement) { return escape(agreement.words) }
+
   var options = List<Text>()
   for at, option in bracket.options {
     supporters = paragraph.supporters(bracket.span, option)

@@ -13,12 +13,17 @@ fn open_measure(edit state: State, id: Str) {
 
 // Returns whether the rules let `member` make this edit to a State that has the measure "m".
 fn is_allowed(member: Str, make_edit: fn(edit State)) -> Bool {
+  is_allowed_after(_ => {}, member, make_edit)
+}
+
+fn is_allowed_after(prepare: fn(edit Paragraph), member: Str, make_edit: fn(edit State)) -> Bool {
   var before = State {}
   open_measure(edit before, "m")
   seat(edit before, "m", "carla", :delegate(0))
   seat(edit before, "m", "olga", :observer)
   before.paragraphs.put(("m", 1), Private("m", Paragraph("Vessels shall report.")))
   edit_paragraph(edit before, it => it.submit(1, "Vessels should report."))
+  edit_paragraph(edit before, prepare)
 
   var after = copy before, tx = saved_state.fake_tx(member, Moment.epoch())
   make_edit(edit after)
@@ -56,6 +61,23 @@ test "a delegation submits and endorses only for itself" {
   expect allowed == (member == "carla" and delegation == 0)
   expect allowed
     == is_allowed(member, state => edit_paragraph(edit state, it => it.endorse(delegation, 1)))
+}
+
+// Closes the bracket on "should", which is option 2, as if only Japan took part.
+fn force_close(edit state: State) { edit_paragraph(edit state, it => it.close(2, [1])) }
+
+test "agreements change only when the chair records a consensus" {
+  expect is_allowed_after(it => it.endorse(0, 2), "chair", force_close)
+  expect not is_allowed_after(it => it.endorse(0, 2), "carla", force_close)
+  expect not is_allowed("chair", force_close)
+
+  var reopened = Paragraph("Vessels shall report.")
+  reopened.submit(1, "Vessels should report.")
+  expect not is_allowed_after(
+    it => it.close(2, [1]),
+    "chair",
+    state => edit_paragraph(edit state, it => it = copy reopened),
+  )
 }
 
 test "a measure has at most 1,000 paragraphs" {

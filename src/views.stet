@@ -3,7 +3,7 @@
 import json { Json }
 import ./brackets { Bracket }
 import ./edits { Span }
-import ./measure { Measure }
+import ./measure { DelegationId, Measure }
 import ./paragraph { Paragraph }
 import ./printing
 
@@ -20,7 +20,10 @@ pub data ParagraphView is Json {
 // It has one of these.
 pub data PartView { text: Text? = none, bracket: Int? = none }
 
-pub data BracketView { options: List<OptionView> }
+// A closed bracket has `agreed`, and keeps its options as a record.
+pub data BracketView { options: List<OptionView>, agreed: AgreementView? }
+
+pub data AgreementView { words: Text, accepted_by: List<Text>? }
 
 // An option has `parts` if there are brackets inside its words.
 pub data OptionView {
@@ -64,5 +67,30 @@ fn bracket_view(paragraph: Paragraph, at: Int, names: Measure?) -> BracketView {
     options[0].parts = part_views(paragraph, bracket.span, nested, at + 1)
   }
 
-  BracketView { options }
+  agreed = paragraph.agreement_at(bracket.span).map(agreement => AgreementView {
+    words: agreement.words,
+    accepted_by: names.map(it => it.names_of(agreement.accepted_by)),
+  })
+
+  BracketView { options, agreed }
+}
+
+// A bracket that can close, with each option that it could close on.
+pub data ReadyBracket is Json { bracket: Int, options: List<ReadyOption> }
+pub data ReadyOption { id: Int, words: Text }
+
+pub fn ready_brackets(paragraph: Paragraph, participants: [DelegationId]) -> List<ReadyBracket> {
+  var ready = List<ReadyBracket>()
+  for at, bracket in paragraph.brackets {
+    var options = List<ReadyOption>()
+    for position, option in bracket.options {
+      if paragraph.obstacle(at, position, participants) is none {
+        options.push(ReadyOption { id: option.id, words: paragraph.closing_words(at, position) })
+      }
+    }
+
+    if not options.is_empty() { ready.push(ReadyBracket { bracket: at, options }) }
+  }
+
+  ready
 }

@@ -27,6 +27,8 @@ pub data Version {
 // The wording that a bracket was closed on.
 pub data Agreement { span: Span, words: Text, accepted_by: List<DelegationId> }
 
+pub fn Agreement.as_edit(self) -> Edit { Edit { span: @span, words: @words } }
+
 // One delegation's edit, or with no `by`, an agreement.
 data Mark { span: Span, words: Str, by: DelegationId? }
 

@@ -172,6 +172,24 @@ test "the chair is told which brackets are ready, and closes them" with scenario
   })
 }
 
+test "after a closing, a delegation carries on from its version brought up to date" with scenarios {
+  with_server(() => {
+    talks = open_talks()
+    _ = send_version(talks.chile, talks.first, "Vessels should report.")
+    _ = send_version(talks.japan, talks.first, "Ships shall report.")
+    should = option_path(talks, "1.options.1")
+    _ = talks.japan.put("{should}/support", "")
+    expect talks.chair.post("{should}/close", "").status() == 200
+
+    version = talks.japan.get("{talks.first}/version?delegation=Japan")
+    expect version.text_at("text") == "Ships shall report."
+    expect version.text_at("up_to_date") == "Ships should report."
+    expect send_version(talks.japan, talks.first, "Boats shall report.").text_at("error")
+      == "changes_agreed"
+    expect send_version(talks.japan, talks.first, "Boats should report.").status() == 200
+  })
+}
+
 test "when a closing races a withdrawal, exactly one of them succeeds" with scenarios {
   with_server(() => {
     talks = open_talks()

@@ -1,9 +1,9 @@
 // One paragraph's negotiation: the chair's draft, the delegations' versions and their brackets.
 import server/store
+import ./agreed_text
 import ./brackets { Agreement, Bracket, Option, Version }
-import ./compare
 import ./continuity
-import ./edits { Edit, Span }
+import ./edits { Span }
 import ./measure { DelegationId }
 
 const max_bytes = 10_000
@@ -12,7 +12,7 @@ const max_bytes = 10_000
 pub type Wording = Text where it.size <= max_bytes, "must be at most 10,000 bytes"
 pub type Draft = Text where 1 <= it.size <= max_bytes, "must be 1 to 10,000 bytes"
 
-pub type Refusal = no_such_option | already_closed | no_consensus | open_inside
+pub type Refusal = no_such_option | already_closed | no_consensus | open_inside | changes_agreed
 
 pub type Paragraph {
   pub readonly draft: Draft,
@@ -40,7 +40,9 @@ pub fn Paragraph.selection(self, delegation: DelegationId) -> Text {
 
 // Replaces any version that the delegation submitted earlier.
 pub fn Paragraph.submit(edit self, delegation: DelegationId, text: Wording) {
-  changes = compare.edits_between(@draft, text)
+  open = @brackets.map(it => it.span).filter(span => @agreement_at(span) is none)
+  changes =
+    agreed_text.edits_to_draft(@draft, @agreements, open, text) else fail Refusal.changes_agreed
   @set_version(delegation, Version { delegation, text, edits: changes })
 }
 
@@ -134,7 +136,7 @@ pub fn Paragraph.closing_words(self, at: Int, position: Int) -> Text {
   bracket = @brackets[at]
   if position > 0 { return bracket.options[position].words }
   inner = @agreements.filter(it => bracket.span.encloses(it.span))
-  edits.apply(@draft, bracket.span, inner.map(it => Edit { span: it.span, words: it.words }))
+  edits.apply(@draft, bracket.span, inner.map(Agreement.as_edit))
 }
 
 pub fn Paragraph.close(edit self, option_id: Int, participants: [DelegationId]) {

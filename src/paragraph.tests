@@ -135,3 +135,35 @@ test "a passage can be deleted whatever is inside it" {
   expect printing.print(paragraph, none) == "Vessels shall report."
   expect paragraph.brackets.size == 1
 }
+
+test "a later version keeps the agreed words, and may change those next to them" {
+  var paragraph = deadline()
+  paragraph.agree_on(" 60")
+  stale = each("Ships shall report in 30 days.", "Vessels shall report in 2 months.", "")
+  expect paragraph.submit(japan, stale) fails :changes_agreed
+
+  paragraph.submit(japan, "Vessels shall report within 60 working days.")
+  expect printing.print(paragraph, none)
+    == "Vessels shall report [in | within] 60 [ | working] days."
+  expect paragraph.selection(japan) == "Vessels shall report within 60 working days."
+}
+
+test "a later version can't put back words that were struck out" {
+  var paragraph = Paragraph("Vessels shall promptly report.")
+  paragraph.submit(chile, "Vessels shall report.")
+  paragraph.agree_on("")
+  expect paragraph.submit(japan, "Vessels shall promptly report.") fails :changes_agreed
+
+  paragraph.submit(japan, "Vessels may notify.")
+  expect printing.print(paragraph, none) == "Vessels [shall report | may notify]."
+}
+
+test "a passage that's still in brackets can be deleted along with what was agreed in it" {
+  var paragraph = deadline()
+  paragraph.submit(ghana, "Vessels shall report.")
+  paragraph.agree_on(" 60")
+  paragraph.endorse(japan, paragraph.id_of(""))
+  paragraph.submit(ghana, "Ships shall report.")
+  expect printing.print(paragraph, none) == "[Vessels | Ships] shall report [in 60 days | ]."
+  expect paragraph.behind("") == [japan, ghana]
+}

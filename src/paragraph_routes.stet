@@ -5,6 +5,7 @@ import server/http { Created, Reply, Request, Response, SignedIn }
 import server/private_rows { Private }
 import server/verbs { Verbs }
 import ./access { Viewer }
+import ./agreed_text
 import ./measure { DelegationId, DelegationName }
 import ./paragraph { Draft, Paragraph, Refusal, Wording }
 import ./printing
@@ -80,7 +81,9 @@ fn show(caller: SignedIn<Text>, request: Request, id: Str, number: Int) -> Parag
 }
 
 data Whose is http.Query { delegation: DelegationName }
-data VersionView is Json { text: Text }
+
+// `up_to_date` has the wording that has since been agreed, so it's where a new version starts from.
+data VersionView is Json { text: Text, up_to_date: Text }
 
 fn show_version(
   caller: SignedIn<Text>,
@@ -93,8 +96,9 @@ fn show_version(
     viewer = access.viewer_for(state, id, caller.id)
     delegation = error.found(viewer.measure(state).find_delegation(whose.delegation))
     found = viewer.paragraph(state, number)
-    if found.version_of(delegation) is none { fail error.not_found("It has submitted no version.") }
-    VersionView { text: found.selection(delegation) }
+    version = found.version_of(delegation) else fail error.not_found("It has submitted no version.")
+    up_to_date = agreed_text.bring_up_to_date(found.draft, found.agreements, version.edits)
+    VersionView { text: found.selection(delegation), up_to_date }
   })
 }
 
@@ -179,6 +183,8 @@ fn error_for(refusal: Refusal) -> error.Error {
     :already_closed => error.conflict("That bracket has closed.", code: "already_closed")
     :no_consensus =>
       error.conflict("Not every delegation accepts that option.", code: "no_consensus")
+    :changes_agreed =>
+      error.conflict("That would change wording that has been agreed.", code: "changes_agreed")
     :open_inside =>
       error.conflict("Close the brackets inside that option first.", code: "open_inside")
   }

@@ -1,0 +1,79 @@
+// Reads a version that's submitted after some brackets have closed. It's compared with the text as
+// agreed so far, and the differences are then restated as edits to the original draft.
+import ./brackets { Agreement }
+import ./compare
+import ./edits { Edit, Span }
+
+// An agreement or a new edit, at its place in the text as agreed so far.
+data Placed { span: Span, what: Placement }
+type Placement = agreement(read Agreement) | change(read Edit)
+
+// The draft with the agreements made, and the edits too. An edit that an agreement has settled is
+// left out, and so is an agreement in a passage that an edit replaces.
+pub fn bring_up_to_date(draft: Str, agreements: [Agreement], own: [Edit] = []) -> Text {
+  var made = own.filter(one => not agreements.any(it => it.span.covers(one.span)))
+  made += agreements
+    .filter(it => not made.any(one => one.span.overlaps(it.span)))
+    .map(Agreement.as_edit)
+  made.sort_by(one => one.span.order())
+  edits.apply(draft, Span.whole(draft), made)
+}
+
+// The edits that turn the draft into `text`, or none if `text` goes back on an agreement. An edit
+// may replace a wider passage around an agreement if that loses no agreed words, or if the
+// agreement is inside one of the `open` spans, whose fate is still undecided.
+pub fn edits_to_draft(draft: Str, agreements: [Agreement], open: [Span], text: Str) -> List<Edit>? {
+  current = bring_up_to_date(draft, agreements)
+  changes = compare.edits_between(current, text)
+  placed = place(agreements, changes)
+
+  // `shift` is how much longer the current text is than the draft, up to the place that's reached.
+  var restated = List<Edit>(), shift = 0
+  for cluster in edits.clusters(placed.map(it => it.span)) {
+    var met = List<Agreement>(), own = List<Edit>()
+    for item in placed[cluster.start..cluster.end] {
+      match item.what {
+        :agreement(agreement) => met.push(agreement)
+        :change(change) => own.push(change)
+      }
+    }
+
+    from = cluster.span.from - shift
+    shift += met.sum(growth)
+    if own.is_empty() {
+      restated += met.map(Agreement.as_edit)
+      continue
+    }
+
+    span = Span { from, to: cluster.span.to - shift }
+    is_at_settled_point =
+      agreements.any(it => it.span == span) or (cluster.span.is_empty() and not met.is_empty())
+    if is_at_settled_point or not met.all(it => may_replace(span, it, open)) { return none }
+    restated.push(Edit { span, words: edits.apply(current, cluster.span, own) })
+  }
+
+  restated.filter(one => one.words != one.span.text_in(draft))
+}
+
+fn may_replace(span: Span, agreement: Agreement, open: [Span]) -> Bool {
+  span.encloses(agreement.span)
+    and (agreement.words.is_empty() or open.any(it => it.encloses(agreement.span)))
+}
+
+fn place(agreements: [Agreement], changes: [Edit]) -> List<Placed> {
+  var placed = changes.map(change => Placed { span: change.span, what: :change(change) })
+  var shift = 0
+  for agreement in agreements {
+    from = agreement.span.from + shift
+    span = Span { from, to: from + agreement.words.size }
+    placed.push(Placed { span, what: :agreement(agreement) })
+    shift += growth(agreement)
+  }
+
+  placed.sort_by(it => it.span.order())
+  placed
+}
+
+fn growth(agreement: Agreement) -> Int {
+  agreement.words.size - (agreement.span.to - agreement.span.from)
+}

@@ -15,6 +15,9 @@ pub data Option {
 // spans this one encloses are nested in that option.
 pub data Bracket { span: Span, options: List<Option> } where not options.is_empty()
 
+// Whether a space parts this bracket from the word before it. That space is in its options' words.
+pub fn Bracket.follows_space(self) -> Bool { @options.any(option => option.words.starts_with(" ")) }
+
 // What a delegation submitted, and the edits that turn the draft into it. In the spans that
 // are `withdrawn`, it no longer stands by that wording.
 pub data Version {

@@ -131,6 +131,19 @@ test "delegates endorse and withdraw wording" with scenarios {
   })
 }
 
+test "a reworded option loses its endorsements and its id" with scenarios {
+  with_server(() => {
+    talks = open_talks()
+    _ = send_version(talks.chile, talks.first, "Vessels should report.")
+    should = option_path(talks, "0.options.1")
+    _ = talks.japan.put("{should}/support", "")
+    expect talks.japan.put(should, `{"words":"may"}`).status() == 403
+    expect talks.chile.put(should, `{"words":"may"}`).text_at("text")
+      == `Vessels [shall | may {Chile}] report.`
+    expect talks.chair.post("{should}/close", "").status() == 404
+  })
+}
+
 test "an endorsement that races a change of words never lands on the new words" with scenarios {
   with_server(() => {
     talks = open_talks()
@@ -242,6 +255,10 @@ fn set_up_customer(name: Str) -> Customer {
   agreed = option_path(talks, "1.options.1")
   _ = (japan.put("{agreed}/support", ""), chair.post("{agreed}/close", ""))
   _ = chair.get("{first}/version?delegation=Chile")
+  _ = chile.put(
+    option_path(talks, "0.options.1"),
+    json.object().put("words", "{name} ships").finish(),
+  )
   support = "{option_path(talks, "0.options.1")}/support"
   _ = (japan.put(support, ""), japan.delete(support), japan.put(support, ""))
 

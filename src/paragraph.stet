@@ -3,8 +3,9 @@ import server/store
 import ./agreed_text
 import ./brackets { Agreement, Bracket, Option, Version }
 import ./continuity
-import ./edits { Span }
+import ./edits { Edit, Span }
 import ./measure { DelegationId }
+import ./words { begins_with_word }
 
 const max_bytes = 10_000
 
@@ -12,7 +13,14 @@ const max_bytes = 10_000
 pub type Wording = Text where it.size <= max_bytes, "must be at most 10,000 bytes"
 pub type Draft = Text where 1 <= it.size <= max_bytes, "must be 1 to 10,000 bytes"
 
-pub type Refusal = no_such_option | already_closed | no_consensus | open_inside | changes_agreed
+pub type Refusal =
+  | no_such_option
+  | already_closed
+  | no_consensus
+  | open_inside
+  | changes_agreed
+  | not_proposer
+  | too_long
 
 pub type Paragraph {
   pub readonly draft: Draft,
@@ -44,6 +52,27 @@ pub fn Paragraph.submit(edit self, delegation: DelegationId, text: Wording) {
   changes =
     agreed_text.edits_to_draft(@draft, @agreements, open, text) else fail Refusal.changes_agreed
   @set_version(delegation, Version { delegation, text, edits: changes })
+}
+
+// Changes an option that the delegation proposed, and so that part of its version. Any other
+// delegation that proposed the same words keeps them.
+pub fn Paragraph.reword(edit self, delegation: DelegationId, option_id: Int, words: Str) {
+  (at, position) = @locate(option_id)
+  bracket = @brackets[at]
+  if not bracket.options[position].proposers.has(delegation) { fail Refusal.not_proposer }
+
+  // Nobody means to run two words together, and the printed text wouldn't show that they had.
+  space = if bracket.follows_space() and begins_with_word(words) { " " } else { "" }
+  new = Edit { span: bracket.span, words: space + words }
+
+  earlier = @version_of(delegation) else panic("a proposer has a version")
+  var changes = earlier.edits.filter(it => not new.span.covers(it.span))
+  if new.words != new.span.text_in(@draft) { changes.push(new) }
+  changes.sort_by(it => it.span.order())
+
+  text = Wording.of(edits.apply(@draft, Span.whole(@draft), changes)) else fail Refusal.too_long
+  withdrawn = earlier.withdrawn.filter(span => not bracket.span.covers(span))
+  @set_version(delegation, Version { delegation, text, edits: changes, withdrawn })
 }
 
 pub fn Paragraph.withdraw_version(edit self, delegation: DelegationId) {

@@ -84,6 +84,22 @@ test "another delegation's version doesn't bring back wording that was withdrawn
   expect paragraph.behind(" 30 days") == [japan]
 }
 
+test "rewording an option changes its proposer's version, and clears only its endorsements" {
+  var paragraph = deadline()
+  for words in [" 30", " 60"] { paragraph.endorse(ghana, paragraph.id_of(words)) }
+  paragraph.reword(chile, paragraph.id_of(" 60"), each("forty five", " forty five"))
+  expect paragraph.selection(chile) == "Vessels shall report in forty five days."
+  expect paragraph.behind(" forty five") == [chile]
+  expect paragraph.behind(" 30") == [japan, ghana]
+}
+
+test "only its proposer can reword an option, within the limit on a version" {
+  var paragraph = deadline()
+  sixty = paragraph.id_of(" 60")
+  expect paragraph.reword(each(japan, ghana), sixty, " 45") fails :not_proposer
+  expect paragraph.reword(chile, sixty, "9".repeat(10_000)) fails :too_long
+}
+
 const everyone: List<DelegationId> = [chile, japan, ghana]
 
 fn Paragraph.agree_on(edit self, words: Str) {

@@ -20,6 +20,7 @@ pub fn add_routes(edit router: http.Router<Text>) {
   router.read("GET /measures/:id/paragraphs/:number/version", show_version)
   router.write("PUT /measures/:id/paragraphs/:number/version", submit)
   router.write("DELETE /measures/:id/paragraphs/:number/version", withdraw_version)
+  router.write("PUT /measures/:id/paragraphs/:number/options/:option", reword)
   router.write("PUT /measures/:id/paragraphs/:number/options/:option/support", endorse)
   router.write("DELETE /measures/:id/paragraphs/:number/options/:option/support", withdraw)
   router.write("POST /measures/:id/paragraphs/:number/options/:option/close", close)
@@ -118,6 +119,25 @@ fn withdraw_version(caller: SignedIn<Text>, request: Request, id: Str, number: I
   as_delegate(caller, request, id, number, (it, delegation) => it.withdraw_version(delegation))
 }
 
+data NewWords is Json { words: Wording }
+
+fn reword(
+  caller: SignedIn<Text>,
+  request: Request,
+  id: Str,
+  number: Int,
+  option: Int,
+  new: NewWords,
+) -> Response {
+  as_delegate(
+    caller,
+    request,
+    id,
+    number,
+    (it, delegation) => it.reword(delegation, option, new.words),
+  )
+}
+
 fn endorse(
   caller: SignedIn<Text>,
   request: Request,
@@ -185,6 +205,9 @@ fn error_for(refusal: Refusal) -> error.Error {
       error.conflict("Not every delegation accepts that option.", code: "no_consensus")
     :changes_agreed =>
       error.conflict("That would change wording that has been agreed.", code: "changes_agreed")
+    :not_proposer =>
+      error.forbidden("Only its proposer may reword an option.", code: "not_proposer")
+    :too_long => error.conflict("That would make your version too long.", code: "too_long")
     :open_inside =>
       error.conflict("Close the brackets inside that option first.", code: "open_inside")
   }

@@ -42,8 +42,7 @@ fn print_bracket(
     options.push(with_names(words.trim_prefix(" "), supporters, names))
   }
 
-  // A word holds the space before it, which reads better outside the bracket.
-  space = if bracket.options.any(option => option.words.starts_with(" ")) { " " } else { "" }
+  space = if bracket.follows_space() { " " } else { "" }
   "{space}[{options.join(" | ")}]"
 }
 

@@ -30,6 +30,8 @@ fn continues_word(chars: [Char], at: Int) -> Bool {
     or (at >= 2 and links(chars[at - 2], previous, c))
 }
 
+pub fn begins_with_word(text: Str) -> Bool { text.chars.first() is some(c) and is_joinable(c) }
+
 // Each word has the space that comes before it, so that deleting it leaves no double space. A mark
 // of punctuation counts as a word.
 pub fn split(text: Str) -> List<Str> {

@@ -45,14 +45,34 @@ pub fn edits_to_draft(draft: Str, agreements: [Agreement], open: [Span], text: S
       continue
     }
 
-    span = Span { from, to: cluster.span.to - shift }
-    is_at_settled_point =
-      agreements.any(it => it.span == span) or (cluster.span.is_empty() and not met.is_empty())
-    if is_at_settled_point or not met.all(it => may_replace(span, it, open)) { return none }
-    restated.push(Edit { span, words: edits.apply(current, cluster.span, own) })
+    whole = Span { from, to: cluster.span.to - shift }
+    words = edits.apply(current, cluster.span, own)
+    span = if cluster.span.is_empty() and not met.is_empty() {
+      restated += met.map(Agreement.as_edit)
+      try point_beside(draft, met, words, open)
+    } else {
+      if not met.all(it => may_replace(whole, it, open)) { return none }
+      whole
+    }
+
+    if agreements.any(it => it.span == span) { return none }
+    restated.push(Edit { span, words })
   }
 
+  restated.sort_by(one => one.span.order())
   restated.filter(one => one.words != one.span.text_in(draft))
+}
+
+// Where to insert `words` at a place where passages were struck out, or none if they'd put one
+// back. It's after those passages, unless there's already a bracket just before one.
+fn point_beside(draft: Str, struck: [Agreement], words: Str, open: [Span]) -> Span? {
+  if struck.any(it => not it.span.is_empty() and words.contains(it.span.text_in(draft))) {
+    return none
+  }
+
+  at = struck.map(it => it.span.from).first_where(at => open.has(Span { from: at, to: at }))
+    else struck[struck.size - 1].span.to
+  Span { from: at, to: at }
 }
 
 fn may_replace(span: Span, agreement: Agreement, open: [Span]) -> Bool {

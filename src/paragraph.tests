@@ -174,6 +174,19 @@ test "a later version can't put back words that were struck out" {
   expect printing.print(paragraph, none) == "Vessels [shall report | may notify]."
 }
 
+test "an insertion next to words that were struck out can be submitted again" {
+  var paragraph = Paragraph("Fish. Rest. Log.")
+  paragraph.submit(chile, "Fish. Log.")
+  paragraph.submit(japan, each("Fish. Tag. Rest. Log.", "Fish. Rest. Tag. Log."))
+  paragraph.endorse(ghana, paragraph.id_of(" Tag."))
+  deletion = paragraph.brackets.first_where(it => not it.span.is_empty()) else panic("no deletion")
+  for delegation in everyone { paragraph.endorse(delegation, deletion.options[1].id) }
+  paragraph.close(deletion.options[1].id, everyone)
+
+  paragraph.submit(japan, "Fish. Tag. Log.")
+  expect paragraph.behind(" Tag.") == [japan, ghana]
+}
+
 test "a passage that's still in brackets can be deleted along with what was agreed in it" {
   var paragraph = deadline()
   paragraph.submit(ghana, "Vessels shall report.")

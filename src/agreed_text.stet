@@ -19,6 +19,14 @@ pub fn bring_up_to_date(draft: Str, agreements: [Agreement], own: [Edit] = []) -
   edits.apply(draft, Span.whole(draft), made)
 }
 
+// The agreements that a version with these edits has to keep. That leaves out any inside a passage
+// which it already proposes to replace, since that proposal is still on the table.
+pub fn binding_on(own: [Edit], agreements: [Agreement]) -> List<Agreement> {
+  agreements.filter(
+    it => own.all(one => it.span.covers(one.span) or not it.span.overlaps(one.span))
+  )
+}
+
 // The edits that turn the draft into `text`, or none if `text` goes back on an agreement. An edit
 // may replace a wider passage around an agreement if that loses no agreed words, or if the
 // agreement is inside one of the `open` spans, whose fate is still undecided.

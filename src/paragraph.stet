@@ -49,8 +49,8 @@ pub fn Paragraph.selection(self, delegation: DelegationId) -> Text {
 // Replaces any version that the delegation submitted earlier.
 pub fn Paragraph.submit(edit self, delegation: DelegationId, text: Wording) {
   open = @brackets.map(it => it.span).filter(span => @agreement_at(span) is none)
-  changes =
-    agreed_text.edits_to_draft(@draft, @agreements, open, text) else fail Refusal.changes_agreed
+  binding = agreed_text.binding_on(@version_of(delegation)?.edits else [], @agreements)
+  changes = agreed_text.edits_to_draft(@draft, binding, open, text) else fail Refusal.changes_agreed
   @set_version(delegation, Version { delegation, text, edits: changes })
 }
 

@@ -196,3 +196,13 @@ test "a passage that's still in brackets can be deleted along with what was agre
   expect printing.print(paragraph, none) == "[Vessels | Ships] shall report [in 60 days | ]."
   expect paragraph.behind("") == [japan, ghana]
 }
+
+test "a passage's replacement can be submitted again, though it shares a word with an agreement" {
+  var paragraph = deadline()
+  paragraph.submit(chile, "Vessels shall report in 4 working days.")
+  paragraph.submit(ghana, "Vessels shall report while working.")
+  paragraph.agree_on(" 4 working")
+  paragraph.submit(ghana, "Ships shall report while working.")
+  expect printing.print(paragraph, none)
+    == "[Vessels | Ships] shall report [in 4 working days | while working]."
+}

@@ -32,8 +32,11 @@ pub fn binding_on(own: [Edit], agreements: [Agreement]) -> List<Agreement> {
 // agreement is inside one of the `open` spans, whose fate is still undecided.
 pub fn edits_to_draft(draft: Str, agreements: [Agreement], open: [Span], text: Str) -> List<Edit>? {
   current = bring_up_to_date(draft, agreements)
-  changes = compare.edits_between(current, text)
-  placed = place(agreements, changes)
+  var placed = place(agreements)
+  agreed_words = placed.map(it => it.span).filter(span => not span.is_empty())
+  changes = compare.edits_between(current, text, avoid: agreed_words)
+  placed += changes.map(change => Placed { span: change.span, what: :change(change) })
+  placed.sort_by(it => it.span.order())
 
   // `shift` is how much longer the current text is than the draft, up to the place that's reached.
   var restated = List<Edit>(), shift = 0
@@ -88,9 +91,8 @@ fn may_replace(span: Span, agreement: Agreement, open: [Span]) -> Bool {
     and (agreement.words.is_empty() or open.any(it => it.encloses(agreement.span)))
 }
 
-fn place(agreements: [Agreement], changes: [Edit]) -> List<Placed> {
-  var placed = changes.map(change => Placed { span: change.span, what: :change(change) })
-  var shift = 0
+fn place(agreements: [Agreement]) -> List<Placed> {
+  var placed = List<Placed>(), shift = 0
   for agreement in agreements {
     from = agreement.span.from + shift
     span = Span { from, to: from + agreement.words.size }
@@ -98,7 +100,6 @@ fn place(agreements: [Agreement], changes: [Edit]) -> List<Placed> {
     shift += growth(agreement)
   }
 
-  placed.sort_by(it => it.span.order())
   placed
 }
 

@@ -7,18 +7,20 @@ import ./words
 // The words `from..to` of the original are replaced by `added`.
 data Change { from: Int, to: Int, added: List<Str> }
 
-// The edits are in order, with at least one unchanged word between each and the next.
-pub fn edits_between(original: Str, revised: Str) -> List<Edit> {
+// The edits are in order, with at least one unchanged word between each and the next. An edit that
+// could be made in several places stays out of the spans to `avoid`, if it can.
+pub fn edits_between(original: Str, revised: Str, avoid: [Span] = []) -> List<Edit> {
   old_words = words.split(original)
   var offsets: List<Int> = [0]
   for at, word in old_words { offsets.push(offsets[at] + word.size) }
 
   changes = join_fragments(old_words, find_changes(old_words, words.split(revised)))
-  align(old_words, changes).map(change => Edit {
-    span: Span { from: offsets[change.from], to: offsets[change.to] },
-    words: change.added.join(""),
-  })
+  aligned =
+    align(old_words, changes, change => not avoid.any(it => it.overlaps(change.span(offsets))))
+  aligned.map(change => Edit { span: change.span(offsets), words: change.added.join("") })
 }
+
+fn Change.span(self, offsets: [Int]) -> Span { Span { from: offsets[@from], to: offsets[@to] } }
 
 fn find_changes(old_words: [Str], new_words: [Str]) -> List<Change> {
   var changes = List<Change>(), open = Change { from: 0, to: 0, added: [] }
@@ -104,15 +106,21 @@ fn is_same_kind(a: Change, b: Change) -> Bool {
 
 // Slides each change right until it ends a sentence or a clause, or can go no further. Delegations
 // that make the same change then make it in the same place, whatever else they've changed.
-fn align(old_words: [Str], take changes: List<Change>) -> List<Change> {
+fn align(
+  old_words: [Str],
+  take changes: List<Change>,
+  is_clear: fn(Change) -> Bool,
+) -> List<Change> {
   var limit = old_words.size
   for at in reverse 0..changes.size {
-    edit change = changes[at]
-    while change.to < limit
-      and not ends_clause(change.last_word(old_words))
-      and change.slide_right(old_words) {}
+    edit best = changes[at]
+    var moved = copy best
+    while not (is_clear(best) and ends_clause(best.last_word(old_words))) {
+      if moved.to >= limit or not moved.slide_right(old_words) { break }
+      if is_clear(moved) or not is_clear(best) { best = copy moved }
+    }
 
-    limit = change.from - 1
+    limit = best.from - 1
   }
 
   changes

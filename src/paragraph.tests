@@ -206,3 +206,11 @@ test "a passage's replacement can be submitted again, though it shares a word wi
   expect printing.print(paragraph, none)
     == "[Vessels | Ships] shall report [in 4 working days | while working]."
 }
+
+test "an insertion isn't mistaken for a change to agreed words that begin as it does" {
+  var paragraph = Paragraph("Notify someone first.")
+  paragraph.submit(chile, "Notify the port first.")
+  paragraph.agree_on(" the port")
+  paragraph.submit(japan, "Notify the flag State and the port first.")
+  expect printing.print(paragraph, none) == "Notify [ | the flag State and] the port first."
+}

@@ -18,13 +18,17 @@ pub data Bracket { span: Span, options: List<Option> } where not options.is_empt
 // Whether a space parts this bracket from the word before it. That space is in its options' words.
 pub fn Bracket.follows_space(self) -> Bool { @options.any(option => option.words.starts_with(" ")) }
 
-// What a delegation submitted, and the edits that turn the draft into it. In the spans that
-// are `withdrawn`, it no longer stands by that wording.
+// A delegation no longer stands by its own wording in this span. Or, if there's an `option_id`, it
+// has only dropped that option, which wasn't listed as its own. That's kept because the option may
+// be listed as its own later, when a wider bracket goes away.
+pub data Withdrawal { span: Span, option_id: Int? }
+
+// What a delegation submitted, and the edits that turn the draft into it.
 pub data Version {
   delegation: DelegationId,
   text: Text,
   edits: List<Edit>,
-  withdrawn: List<Span> = [],
+  withdrawals: List<Withdrawal> = [],
 }
 
 // The wording that a bracket was closed on.

@@ -1,7 +1,7 @@
 // One paragraph's negotiation: the chair's draft, the delegations' versions and their brackets.
 import server/store
 import ./agreed_text
-import ./brackets { Agreement, Bracket, Option, Version }
+import ./brackets { Agreement, Bracket, Option, Version, Withdrawal }
 import ./continuity
 import ./edits { Edit, Span }
 import ./measure { DelegationId }
@@ -71,8 +71,8 @@ pub fn Paragraph.reword(edit self, delegation: DelegationId, option_id: Int, wor
   changes.sort_by(it => it.span.order())
 
   text = Wording.of(edits.apply(@draft, Span.whole(@draft), changes)) else fail Refusal.too_long
-  withdrawn = earlier.withdrawn.filter(span => not bracket.span.covers(span))
-  @set_version(delegation, Version { delegation, text, edits: changes, withdrawn })
+  withdrawals = earlier.withdrawals.filter(it => not bracket.span.covers(it.span))
+  @set_version(delegation, Version { delegation, text, edits: changes, withdrawals })
 }
 
 pub fn Paragraph.withdraw_version(edit self, delegation: DelegationId) {
@@ -106,11 +106,16 @@ fn Paragraph.recombine(edit self) {
 // `span` is the span of the option's bracket.
 pub fn Paragraph.supports(self, delegation: DelegationId, span: Span, option: Option) -> Bool {
   option.endorsers.has(delegation)
-    or (option.proposers.has(delegation) and not @has_withdrawn(delegation, span))
+    or (option.proposers.has(delegation) and not @has_withdrawn(delegation, span, option.id))
 }
 
-fn Paragraph.has_withdrawn(self, delegation: DelegationId, span: Span) -> Bool {
-  @version_of(delegation) is some(version) and version.withdrawn.any(it => it.overlaps(span))
+fn Paragraph.has_withdrawn(self, delegation: DelegationId, span: Span, option_id: Int) -> Bool {
+  version = @version_of(delegation) else return false
+  version.withdrawals.any(it => if it.option_id is some(id) {
+    id == option_id
+  } else {
+    it.span.overlaps(span)
+  })
 }
 
 pub fn Paragraph.supporters(self, span: Span, option: Option) -> List<DelegationId> {
@@ -132,11 +137,14 @@ pub fn Paragraph.withdraw(edit self, delegation: DelegationId, option_id: Int) {
   @brackets[at].options[position].endorsers.retain(id => id != delegation)
 
   // This is kept with the version, so that it lasts when others' versions reshape the brackets.
-  if @brackets[at].options[position].proposers.has(delegation) {
-    edit version = @versions.first_where(it => it.delegation == delegation)
-      else panic("a proposer has a version")
-    version.withdrawn.push_unique(@brackets[at].span)
+  edit version = @versions.first_where(it => it.delegation == delegation) else return
+  is_own = @brackets[at].options[position].proposers.has(delegation)
+  withdrawal = Withdrawal {
+    span: @brackets[at].span,
+    option_id: if is_own { none } else { option_id },
   }
+
+  version.withdrawals.push_unique(withdrawal)
 }
 
 pub fn Paragraph.agreement_at(self, span: Span) -> read Agreement? {

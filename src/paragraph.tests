@@ -84,6 +84,16 @@ test "another delegation's version doesn't bring back wording that was withdrawn
   expect paragraph.behind(" 30 days") == [japan]
 }
 
+test "a withdrawal lasts when the option turns out to be in the delegation's own version" {
+  var paragraph = Paragraph("a b c d e f g")
+  paragraph.submit(chile, "a f g")
+  paragraph.submit(japan, "a X c d g")  // Its deletion crosses Chile's, so it has a wide option.
+  paragraph.submit(ghana, "a X c d e f g")
+  paragraph.withdraw(japan, paragraph.id_of(" X"))
+  paragraph.withdraw_version(chile)
+  expect paragraph.behind(" X") == [ghana]
+}
+
 test "rewording an option changes its proposer's version, and clears only its endorsements" {
   var paragraph = deadline()
   for words in [" 30", " 60"] { paragraph.endorse(ghana, paragraph.id_of(words)) }

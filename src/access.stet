@@ -28,21 +28,30 @@ pub fn Viewer.require_chair(self) {
 }
 
 // The delegation that the viewer speaks for.
-pub fn Viewer.delegation(self) -> DelegationId {
+pub fn Viewer.delegation(self, state: State) -> DelegationId {
   claim if succeeds { @role == :delegate(result) }
 
   :delegate(id) =
     @role else fail error.forbidden("Only a delegate may do that.", code: "not_delegate")
+  if not @whole_measure(state).delegations[id].is_participating {
+    fail error.forbidden("Your delegation isn't participating.", code: "not_participating")
+  }
+
   id
 }
 
 pub fn Viewer.measure_id(self) -> Str { @reader.owner }
 
 pub fn Viewer.paragraph(self, state: State, number: Int) -> Paragraph {
-  @open(error.found(state.paragraphs.get((@reader.owner, number))))
+  stored = error.found(state.paragraphs.get((@reader.owner, number)))
+  @open(stored)
 }
 
-pub fn Viewer.read_paragraph(self, stored: Private<Paragraph>) -> Paragraph { @open(stored) }
+pub fn Viewer.read_paragraph(self, stored: Private<Paragraph>) -> read Paragraph {
+  from stored
+
+  @open(stored)
+}
 
 pub fn Viewer.title(self, state: State) -> Text { @whole_measure(state).title }
 
@@ -72,6 +81,8 @@ fn Viewer.whole_measure(self, state: State) -> Measure {
   @open(state.measures.get(@reader.owner) else panic("a seat's measure exists"))
 }
 
-fn Viewer.open<T: Copy + Owned>(self, stored: Private<T>) -> T {
+fn Viewer.open<T: Copy + Owned>(self, stored: Private<T>) -> read T {
+  from stored
+
   stored.read(@reader) else panic("a row is owned by the measure that it's filed under")
 }

@@ -203,6 +203,30 @@ test "after a closing, a delegation carries on from its version brought up to da
   })
 }
 
+test "a silent delegation blocks a closing until it stops participating" with scenarios {
+  with_server(() => {
+    talks = open_talks()
+    Talks { measure, first, chair, chile, japan, .. } = talks
+    _ = send_version(chile, first, "Vessels should report.")
+    _ = send_version(japan, first, "Vessels should report.")
+    should = option_path(talks, "0.options.1")
+    ghana = seat_delegate(chair, measure, "gifty", "Ghana")
+    expect chair.post("{should}/close", "").text_at("error") == "no_consensus"
+
+    // While it objects, the chair can't drop it.
+    drop_ghana = `{"name":"Ghana","participating":false}`
+    objection = "{option_path(talks, "0.options.0")}/support"
+    _ = ghana.put(objection, "")
+    expect chair.put("{measure}/delegations", drop_ghana).text_at("error") == "has_position"
+
+    _ = ghana.delete(objection)
+    expect chair.put("{measure}/delegations", drop_ghana).status() == 200
+    expect ghana.put(objection, "").text_at("error") == "not_participating"
+    expect chair.post("{should}/close", "").json_at("brackets.0.agreed.accepted_by")
+      == `["Chile","Japan"]`
+  })
+}
+
 test "when a closing races a withdrawal, exactly one of them succeeds" with scenarios {
   with_server(() => {
     talks = open_talks()

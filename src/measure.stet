@@ -12,7 +12,7 @@ pub type DelegationName = Text
 // name a country without the list, which access.stet keeps from observers.
 pub type DelegationId = Int where 0 <= it < max_delegations
 
-pub data Delegation { name: DelegationName }
+pub data Delegation { name: DelegationName, is_participating: Bool = true }
 
 // Delegations are only ever added at the end, so their ids don't change.
 pub data Measure { title: Title, delegations: List<Delegation> = [] }
@@ -35,7 +35,12 @@ pub fn Measure.find_delegation(self, name: Str) -> DelegationId? {
 
 // The delegations whose consent it takes to close a bracket.
 pub fn Measure.participants(self) -> List<DelegationId> {
-  List.filled_by(@delegations.size, id => id)
+  var ids = List<DelegationId>()
+  for id, delegation in @delegations {
+    if delegation.is_participating { ids.push(id) }
+  }
+
+  ids
 }
 
 pub fn Measure.names_of(self, ids: [DelegationId]) -> List<Text> {

@@ -7,7 +7,7 @@ import server/private_rows { Private }
 import server/saved_state { Tx }
 import server/verbs { Verbs }
 import ./access
-import ./measure { DelegationName, Measure, Role, Seat, Title }
+import ./measure { DelegationId, DelegationName, Measure, Role, Seat, Title }
 import ./state { database, State }
 
 pub fn add_routes(edit router: http.Router<Text>) {
@@ -28,7 +28,7 @@ table role_name(role: Role) -> RoleName {
   :observer    => :observer
 }
 
-data DelegationView is Json { name: DelegationName }
+data DelegationView is Json { name: DelegationName, participating: Bool = true }
 
 // `role` and `delegation` are the caller's own. Observers aren't sent `delegations`.
 data MeasureView is Json {
@@ -47,7 +47,10 @@ fn measure_view(state: State, id: Str, member_id: Str) -> MeasureView {
     title: viewer.title(state),
     role: role_name(viewer.role),
     delegation: if named is some(known) { delegation_name(known, viewer.role) } else { none },
-    delegations: named.map(it => it.delegations.map(one => DelegationView { name: one.name })),
+    delegations: named.map(it => it.delegations.map(one => DelegationView {
+      name: one.name,
+      participating: one.is_participating,
+    })),
   }
 }
 
@@ -92,13 +95,29 @@ fn put_delegation(
     viewer = access.viewer_for(state, id, tx.user_id)
     viewer.require_chair()
     var changed = viewer.measure(state)
-    if changed.find_or_add_delegation(wanted.name) is none {
-      fail error.conflict("This measure has too many delegations.", code: "too_many_delegations")
+    delegation = changed.find_or_add_delegation(wanted.name) else fail error.conflict(
+      "This measure has too many delegations.",
+      code: "too_many_delegations",
+    )
+
+    // Otherwise the chair could reach consensus by dropping whoever disagrees.
+    if not wanted.participating and has_open_position(state, viewer, delegation) {
+      fail error.conflict("It has a position in an open bracket.", code: "has_position")
     }
 
+    changed.delegations[delegation].is_participating = wanted.participating
     state.measures.put(id, Private(id, changed))
     http.json_of(200, measure_view(state, id, tx.user_id))
   })
+}
+
+fn has_open_position(state: State, viewer: access.Viewer, delegation: DelegationId) -> Bool {
+  for row in state.paragraphs.all().under(viewer.measure_id()) {
+    stored = row.value()
+    if viewer.read_paragraph(stored).has_open_position(delegation) { return true }
+  }
+
+  false
 }
 
 data SeatView is Json { member: Text, role: RoleName, delegation: Text? }

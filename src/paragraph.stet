@@ -147,6 +147,14 @@ pub fn Paragraph.withdraw(edit self, delegation: DelegationId, option_id: Int) {
   version.withdrawals.push_unique(withdrawal)
 }
 
+// Whether the delegation has proposed or endorsed anything in a bracket that's still open.
+pub fn Paragraph.has_open_position(self, delegation: DelegationId) -> Bool {
+  @brackets.any(bracket => {
+    bracket.options.any(it => it.proposers.has(delegation) or it.endorsers.has(delegation))
+      and @agreement_at(bracket.span) is none
+  })
+}
+
 pub fn Paragraph.agreement_at(self, span: Span) -> read Agreement? {
   @agreements.first_where(agreement => agreement.span == span)
 }

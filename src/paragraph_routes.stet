@@ -177,7 +177,7 @@ fn as_delegate(
 ) -> Response {
   database.write(request, caller, (state, tx) => {
     viewer = access.viewer_for(state, id, tx.user_id)
-    delegation = viewer.delegation()
+    delegation = viewer.delegation(state)
     change(edit state, viewer, number, it => make_edit(edit it, delegation))
   })
 }

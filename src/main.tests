@@ -3,7 +3,7 @@ import json
 import tasks
 import server/access_test { Customer }
 import server/request_search
-import server/scenarios { Reply, TestClient, anonymous, as_user }
+import server/scenarios { Reply, TestClient, anonymous, as_user, power_loss, start }
 import server/two_worlds
 
 fn with_server(scenario: fn()) { scenarios.run(main, scenario) }
@@ -246,6 +246,39 @@ test "when a closing races a withdrawal, exactly one of them succeeds" with scen
   })
 }
 
+// Each run has a different fault inside `simulate`: a crash, a power loss or a failing disk.
+test "whatever fails, what was acknowledged is kept" with scenarios {
+  with_server(() => {
+    talks = open_talks()
+    Talks { first, chair, chile, japan, .. } = talks
+    _ = send_version(chile, first, "Ships shall notify.")
+    (ships, notify) = (option_path(talks, "0.options.1"), option_path(talks, "1.options.1"))
+    _ = japan.put("{ships}/support", "")
+    replies = simulate(() => tasks.map_index(3, i => match i {
+      0 => chair.post("{ships}/close", "")
+      1 => japan.put("{notify}/support", "")
+      else => send_version(chile, first, "Ships shall notify. Fish.")
+    }))
+
+    power_loss()
+    start([])
+    text = chair.get(first).text_at("text")
+    if replies[0].end is :status(200) { expect text.starts_with("Ships ") }
+    if replies[1].end is :status(200) { expect text.contains("Japan") }
+    if replies[2].end is :status(200) { expect text.contains("Fish") }
+  })
+}
+
+test "versions that arrive together are all kept" with scenarios {
+  with_server(() => {
+    Talks { first, chair, chile, japan, .. } = open_talks()
+    sent = [(chile, "Ships shall report."), (japan, "Vessels may report.")]
+    _ = simulate(only: [], () => tasks.map_index(2, i => send_version(sent[i].0, first, sent[i].1)))
+    expect chair.get(first).text_at("text")
+      == `[Vessels {Japan} | Ships {Chile}] [shall {Chile} | may {Japan}] report.`
+  })
+}
+
 test "a version has to be a delegate's, and of a paragraph that exists" with scenarios {
   with_server(() => {
     Talks { measure, first, chair, chile, observer, .. } = open_talks()
@@ -291,6 +324,7 @@ fn set_up_customer(name: Str) -> Customer {
   _ = chair.post("{measure}/paragraphs", `{"draft":"Fish."}`)
   for delegate in [chile, japan] { _ = send_version(delegate, second, "{name} fishes.") }
 
+  _ = chair.put("{measure}/delegations", `{"name":"Ghana","participating":false}`)
   spare = seat_delegate(chair, measure, "{name}spare", "Chile")
   Customer {
     people: [chair, chile, japan, observer],

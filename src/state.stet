@@ -79,6 +79,15 @@ pub State is saved_state.Stored {
       ),
       message: "This measure has too many paragraphs.",
     )
+
+    tx.guard_rule(
+      "a version makes at most 500 changes, and a paragraph has at most 2,000 brackets",
+      paragraphs.all_changes(before.paragraphs, (_, was, now) => {
+        (some(earlier), some(later)) = (opened(was), opened(now)) else return true
+        is_within_quota(earlier, later)
+      }),
+      message: "That version has too many separate changes.",
+    )
   }
 }
 
@@ -132,6 +141,16 @@ fn is_by_consensus(
         option => participants.all(id => before.supports(id, bracket.span, option))
       )
     })
+}
+
+// Every write to a paragraph works through all of its edits and brackets while other writes wait,
+// so these are limited. Only a new version is ever refused. Its edits repeat the agreements.
+fn is_within_quota(before: Paragraph, after: Paragraph) -> Bool {
+  after.versions.all(version => {
+    before.version_of(version.delegation)?.text == version.text
+      or (version.edits.size <= 500 + after.agreements.size
+        and after.brackets.size <= max(2_000, before.brackets.size))
+  })
 }
 
 fn opened<T: Copy + Owned>(row: Private<T>?) -> T? {

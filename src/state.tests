@@ -97,3 +97,32 @@ test "a measure has at most 2,000 seats" {
     state => for i in 3..2001 { seat(edit state, "m", "{i}", :observer) },
   )
 }
+
+// Numbered words, of which `count` are changed: every other one, starting at `first`.
+fn with_changes(first: Int, count: Int) -> Text {
+  List
+    .filled_by(2_002, at => {
+      is_changed = first <= at < first + 2 * count and (at - first) % 2 == 0
+      if is_changed { " x" } else { " {at}" }
+    })
+    .join("")
+}
+
+test "a version makes at most 500 changes, and a paragraph has at most 2,000 brackets" {
+  long = Paragraph(with_changes(0, 0))
+  count = each(500, 501)
+  submit_many = is_allowed_after(it => it = copy long, "carla", state => {
+    edit_paragraph(edit state, it => it.submit(0, with_changes(0, count)))
+  })
+
+  expect submit_many == (count == 500)
+
+  var full = copy long
+  for at, start in [0, 1, 1_000, 1_001] { full.submit(at + 1, with_changes(start, 500)) }
+  first = each(0, 2_001)
+  one_more = is_allowed_after(it => it = copy full, "carla", state => {
+    edit_paragraph(edit state, it => it.submit(0, with_changes(first, 1)))
+  })
+
+  expect one_more == (first == 0)
+}

@@ -57,8 +57,7 @@ pub fn combine(draft: Str, versions: [Version], agreements: [Agreement] = []) ->
   brackets
 }
 
-// `present` are the delegations whose versions keep the passage that these marks are in. Each level
-// of nesting has fewer of them, which limits the depth.
+// `present` are the delegations whose versions keep the passage that these marks are in.
 fn add_brackets(edit brackets: List<Bracket>, draft: Str, marks: [Mark], present: [DelegationId]) {
   for cluster in clusters(marks) {
     inside = marks[cluster.start..cluster.end]
@@ -69,6 +68,8 @@ fn add_brackets(edit brackets: List<Bracket>, draft: Str, marks: [Mark], present
     if is_closed { continue }
 
     nested = inside.filter(mark => not mark.is_by(replacing))
+
+    // allow(may-not-terminate): each level has fewer of the measure's 100 delegations present.
     add_brackets(edit brackets, draft, nested, present.filter(id => not replacing.has(id)))
   }
 }

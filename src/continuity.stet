@@ -11,6 +11,12 @@ pub fn carry_over(
   agreements: [Agreement],
   edit next_id: Int,
 ) -> List<Bracket> {
+  claim every bracket in result {
+    every option in bracket.options {
+      is_new(option, old next_id) or was_among(earlier, bracket.span, option)
+    }
+  }
+
   var carried = List<Bracket>()
   for at, bracket in fresh {
     var options = List<Option>()
@@ -27,6 +33,19 @@ pub fn carry_over(
   }
 
   carried
+}
+
+spec fn is_new(option: Option, first_new_id: Int) -> Bool {
+  option.id >= first_new_id and option.endorsers.size == 0
+}
+
+// Whether this option was there before, with the same place, words, id and endorsers.
+spec fn was_among(earlier: [Bracket], span: Span, option: Option) -> Bool {
+  any bracket in earlier {
+    bracket.span == span and any was in bracket.options {
+      was.words == option.words and was.id == option.id and was.endorsers == option.endorsers
+    }
+  }
 }
 
 // The earlier form of `fresh[at].options[position]`. The words of a bracket's first option include

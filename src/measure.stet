@@ -35,6 +35,8 @@ pub fn Measure.find_delegation(self, name: Str) -> DelegationId? {
 
 // The delegations whose consent it takes to close a bracket.
 pub fn Measure.participants(self) -> List<DelegationId> {
+  claim every id, delegation in @delegations { result.has(id) == delegation.is_participating }
+
   var ids = List<DelegationId>()
   for id, delegation in @delegations {
     if delegation.is_participating { ids.push(id) }

@@ -48,6 +48,8 @@ pub fn Paragraph.selection(self, delegation: DelegationId) -> Text {
 
 // Replaces any version that the delegation submitted earlier.
 pub fn Paragraph.submit(edit self, delegation: DelegationId, text: Wording) {
+  claim @agreements == old @agreements
+
   open = @brackets.map(it => it.span).filter(span => @agreement_at(span) is none)
   binding = agreed_text.binding_on(@version_of(delegation)?.edits else [], @agreements)
   changes = agreed_text.edits_to_draft(@draft, binding, open, text) else fail Refusal.changes_agreed
@@ -57,6 +59,8 @@ pub fn Paragraph.submit(edit self, delegation: DelegationId, text: Wording) {
 // Changes an option that the delegation proposed, and so that part of its version. Any other
 // delegation that proposed the same words keeps them.
 pub fn Paragraph.reword(edit self, delegation: DelegationId, option_id: Int, words: Str) {
+  claim @agreements == old @agreements
+
   (at, position) = @locate(option_id)
   bracket = @brackets[at]
   if not bracket.options[position].proposers.has(delegation) { fail Refusal.not_proposer }
@@ -76,6 +80,8 @@ pub fn Paragraph.reword(edit self, delegation: DelegationId, option_id: Int, wor
 }
 
 pub fn Paragraph.withdraw_version(edit self, delegation: DelegationId) {
+  claim @agreements == old @agreements
+
   @set_version(delegation, none)
 }
 
@@ -105,6 +111,11 @@ fn Paragraph.recombine(edit self) {
 // A delegation supports what it has endorsed, and its own wording unless it has withdrawn that.
 // `span` is the span of the option's bracket.
 pub fn Paragraph.supports(self, delegation: DelegationId, span: Span, option: Option) -> Bool {
+  // Silence is never taken for consent.
+  claim if result {
+    option.endorsers.has(delegation) or option.proposers.has(delegation)
+  }
+
   option.endorsers.has(delegation)
     or (option.proposers.has(delegation) and not @has_withdrawn(delegation, span, option.id))
 }
@@ -127,18 +138,33 @@ pub fn Paragraph.supporters(self, span: Span, option: Option) -> List<Delegation
 
 // A delegation may support several of a bracket's options at once.
 pub fn Paragraph.endorse(edit self, delegation: DelegationId, option_id: Int) {
+  claim @agreements == old @agreements
+
   (at, position) = @locate(option_id)
   @brackets[at].options[position].endorsers.push_unique(delegation)
 }
 
 // Ends the delegation's support for an option, whether it endorsed it or proposed it.
 pub fn Paragraph.withdraw(edit self, delegation: DelegationId, option_id: Int) {
+  claim @agreements == old @agreements
+  claim if succeeds {
+    any bracket in @brackets {
+      any option in bracket.options {
+        option.id == option_id and not @supports(delegation, bracket.span, option)
+      }
+    }
+  }
+
   (at, position) = @locate(option_id)
   @brackets[at].options[position].endorsers.retain(id => id != delegation)
 
   // This is kept with the version, so that it lasts when others' versions reshape the brackets.
-  edit version = @versions.first_where(it => it.delegation == delegation) else return
   is_own = @brackets[at].options[position].proposers.has(delegation)
+  edit version = @versions.first_where(it => it.delegation == delegation) else {
+    if is_own { panic("a proposer has a version") }
+    return
+  }
+
   withdrawal = Withdrawal {
     span: @brackets[at].span,
     option_id: if is_own { none } else { option_id },
@@ -159,8 +185,20 @@ pub fn Paragraph.agreement_at(self, span: Span) -> read Agreement? {
   @agreements.first_where(agreement => agreement.span == span)
 }
 
+spec fn Paragraph.is_unanimous(
+  self,
+  span: Span,
+  option: Option,
+  participants: [DelegationId],
+) -> Bool {
+  participants.size > 0 and every id in participants { @supports(id, span, option) }
+}
+
 // Why `brackets[at]` can't close on the option at `position`, or none if it's ready to.
 pub fn Paragraph.obstacle(self, at: Int, position: Int, participants: [DelegationId]) -> Refusal? {
+  claim (result == :no_consensus)
+    == not @is_unanimous(@brackets[at].span, @brackets[at].options[position], participants)
+
   (span, option) = (@brackets[at].span, @brackets[at].options[position])
   if participants.is_empty() or not participants.all(id => @supports(id, span, option)) {
     return :no_consensus
@@ -185,6 +223,21 @@ pub fn Paragraph.closing_words(self, at: Int, position: Int) -> Text {
 }
 
 pub fn Paragraph.close(edit self, option_id: Int, participants: [DelegationId]) {
+  claim if fails { identical(self, old self) }
+  claim if succeeds {
+    any bracket in old @brackets {
+      any position, option in bracket.options {
+        option.id == option_id
+          and (old self).is_unanimous(bracket.span, option, participants)
+          and every agreement in @agreements {
+            (old @agreements).has(agreement)
+              or (agreement.span == bracket.span
+                and (position == 0 or agreement.words == option.words))
+          }
+      }
+    }
+  }
+
   (at, position) = @locate(option_id)
   if @obstacle(at, position, participants) is some(refusal) { fail refusal }
 

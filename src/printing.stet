@@ -14,6 +14,7 @@ fn print_span(paragraph: Paragraph, span: Span, inside: [Bracket], names: Measur
   for part in brackets.parts(paragraph.draft, span, inside) {
     match part {
       :text(words) => printed.add(escape(words))
+      // allow(may-not-terminate): `nested` is shorter, and there's at most a level per delegation.
       :bracket(at, nested) => printed.add(print_bracket(paragraph, inside[at], nested, names))
     }
   }

@@ -2,7 +2,9 @@
 
 ## Open questions about the spec
 - **Who is a "participating delegation"?** We take it to be every delegation that the chair has
-  listed for the measure, whether or not it has submitted anything. Silence is not consent.
+  listed for the measure, whether or not it has submitted anything. Silence is not consent. The
+  chair can mark one as not participating, but only while it has proposed or endorsed nothing in an
+  open bracket. So an absent delegation can be dropped, and one that has stated an objection can't.
 - **Does "without country names" reach into the wording itself?** We take it to mean who proposed
   and who supports. A country that the measure's own words name, as in a quota table, stays there
   for observers too.
@@ -17,3 +19,45 @@
 5. An observer never learns which country proposed or supports what.
 6. Only our own delegates speak for our delegation, and nobody without a seat sees the measure.
 7. A submission, an endorsement or a closing that was acknowledged is never lost.
+
+## Other rules
+
+### Brackets
+- Words are compared exactly, with their case and the space before them. Punctuation is a word of
+  its own, except inside "long-line" or "1,500". Chinese and Japanese go a character at a time.
+- Edits that overlap share a bracket. Smaller edits nest inside a deletion, and also inside a
+  replacement, since that deletes the draft's words too.
+- After the draft's, a bracket's options are in the order of their words, and not of who came first.
+- An empty version proposes to delete the paragraph. The chair's draft can't be edited or removed.
+
+### Support
+- A delegation supports the options that its version has, including the draft's where it changed
+  nothing. It may support several options in one bracket.
+- Withdrawing from its own wording leaves its version on record. It also ends its support for its
+  own wording in the brackets around and inside that one, until it endorses those or submits again.
+- An option that nobody supports is left out of the printed text, unless it's the draft's. The
+  bracket still has to be closed.
+- An option whose words change gets a new id, and the old id gets 404. That includes an option that
+  grows because another edit overlaps it, and a passage whose nested alternatives change.
+- If one of several proposers rewords an option, the old words and their endorsements stay with the
+  others. If the last proposer goes, the option goes too, whoever endorsed it.
+- New words for an option get a space before them if they'd otherwise run into the previous word.
+
+### Closing
+- A passage can be deleted or replaced at any time, but kept only once the brackets inside it have
+  closed. Deleting or replacing it also replaces what was agreed inside it.
+- A delegation that's listed later has a say in the open brackets, and none in the closed ones.
+- Selecting a delegation's alternatives gives what it submitted, even where a bracket has closed on
+  other words.
+- A later version has to keep the agreed words, and mustn't put back words that were struck out, or
+  it gets 409 `changes_agreed`. It may still delete or replace a passage that's in open brackets.
+- Nothing more can be inserted at the very point where a bracket on an insertion has closed. Words
+  that repeat the agreed ones right beside them can be mistaken for a change to them, and refused.
+
+### Accounts and limits
+- Anyone can open an account and chair a measure, and a chair can seat any account by its name. An
+  account has one seat at a measure, and the chair's can't be given up. Delegates see every name.
+- A draft or a version has at most 10,000 bytes, and a version makes at most 500 separate changes.
+  A version is refused if it would take its paragraph past 2,000 brackets.
+- A measure has at most 1,000 paragraphs, 100 delegations and 2,000 seats. An account chairs at most
+  100 measures.

@@ -1,4 +1,9 @@
 // A service that combines delegations' edits to a fisheries measure into one bracketed text.
+//
+// NOTES.md lists the rules that must always hold. A version is cut into words (words.stet) and
+// compared with the draft (compare.stet, agreed_text.stet), and everyone's edits are combined
+// (brackets.stet, continuity.stet). paragraph.stet has the rules for support and closing,
+// access.stet says who may do what, and state.stet checks every change before it's saved.
 
 import cores
 import settings

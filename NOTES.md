@@ -1,22 +1,12 @@
 # Notes
 
-## Open questions about the spec
-- **Who is a "participating delegation"?** We take it to be every delegation that the chair has
-  listed for the measure, whether or not it has submitted anything. Silence is not consent. The
-  chair can mark one as not participating, but only while it has proposed or endorsed nothing in an
-  open bracket. So an absent delegation can be dropped, and one that has stated an objection can't.
-- **Does "without country names" reach into the wording itself?** We take it to mean who proposed
-  and who supports. A country that the measure's own words name, as in a quota table, stays there
-  for observers too.
-- **Who closes a bracket?** We take it that the chair does, from the list of those that are ready,
-  and that closing is final.
-
 ## Rules that must always hold
 1. Selecting my delegation's alternatives gives back exactly what we submitted.
 2. No bracket closes unless every participating delegation accepts the same option.
 3. We are never counted as endorsing words that changed after we endorsed them.
 4. Wording that has been agreed doesn't change unless everyone agrees again.
-5. An observer never learns which country proposed or supports what.
+5. An observer never learns which country proposed or supports what. A country that's named in the
+   wording itself stays.
 6. Only our own delegates speak for our delegation, and nobody without a seat sees the measure.
 7. A submission, an endorsement or a closing that was acknowledged is never lost.
 
@@ -44,6 +34,10 @@
 - New words for an option get a space before them if they'd otherwise run into the previous word.
 
 ### Closing
+- The chair closes brackets, from the list of those that are ready, and closing is final.
+- Every listed delegation participates, whether or not it has submitted anything, unless the chair
+  has marked it otherwise. The chair can do that only while it has proposed or endorsed nothing in
+  an open bracket.
 - A passage can be deleted or replaced at any time, but kept only once the brackets inside it have
   closed. Deleting or replacing it also replaces what was agreed inside it.
 - A delegation that's listed later has a say in the open brackets, and none in the closed ones.

@@ -224,3 +224,87 @@ test "an insertion isn't mistaken for a change to agreed words that begin as it 
   paragraph.submit(japan, "Notify the flag State and the port first.")
   expect printing.print(paragraph, none) == "Notify [ | the flag State and] the port first."
 }
+
+// These have two delegations, Chile and Japan, unless a test says that Ghana takes part.
+const both: List<DelegationId> = [chile, japan]
+
+fn Paragraph.printed(self) -> Text {
+  delegations = ["Chile", "Japan", "Ghana"].map(name => measure.Delegation { name })
+  printing.print(self, measure.Measure { title: "Tuna", delegations })
+}
+
+// The id of the first option in an open bracket that has these words, whatever space is around
+// them.
+fn Paragraph.open_id(self, words: Str) -> Int {
+  open = @brackets.filter(it => @agreement_at(it.span) is none)
+  option = open.flat_map(it => it.options).first_where(it => it.words.trim() == words)
+  (option else panic("there's no such option")).id
+}
+
+fn Paragraph.settle(edit self, words: Str, participants: [DelegationId] = both) {
+  id = @open_id(words)
+  for delegation in participants { @endorse(delegation, id) }
+  @close(id, participants)
+}
+
+// Chile has proposed a second sentence, and the bracket has closed on these words.
+fn after_logs(agreed: Str) -> Paragraph {
+  var paragraph = Paragraph("Vessels shall report.")
+  paragraph.submit(chile, "Vessels shall report. Logs are kept.")
+  paragraph.settle(agreed)
+  paragraph
+}
+
+test "a sentence can be added after an agreed one, and another between the two" {
+  var paragraph = after_logs("Logs are kept.")
+  paragraph.submit(japan, "Vessels shall report. Logs are kept. Fines apply.")
+  expect paragraph.printed()
+    == `Vessels shall report. Logs are kept. [{Chile} | Fines apply. {Japan}]`
+  expect paragraph.close(paragraph.open_id(each("", "Fines apply.")), both) fails :no_consensus
+
+  paragraph.settle("Fines apply.")
+  paragraph.submit(chile, "Vessels shall report. Logs are kept. Ports inspect. Fines apply.")
+  expect paragraph.printed()
+    == `Vessels shall report. Logs are kept. [{Japan} | Ports inspect. {Chile}] Fines apply.`
+}
+
+test "sentences before and after an agreed one get a bracket each" {
+  var paragraph = after_logs("Logs are kept.")
+  paragraph.submit(japan, "Vessels shall report. Fines apply. Logs are kept.")
+  paragraph.submit(chile, "Vessels shall report. Logs are kept. Ports inspect.")
+  expect paragraph.printed()
+    == `Vessels shall report. [{Chile} | Fines apply. {Japan}] Logs are kept. `
+      + `[{Japan} | Ports inspect. {Chile}]`
+}
+
+test "an agreed sentence can't be changed or dropped along with adding one" {
+  var paragraph = after_logs("Logs are kept.")
+  text = "Vessels shall report.{each(" Logs are not kept.", "")} Fines apply."
+  expect paragraph.submit(japan, text) fails :changes_agreed
+  expect paragraph.printed() == "Vessels shall report. Logs are kept."
+}
+
+test "other words can go where an insertion was turned down, but it can't come back" {
+  var paragraph = after_logs("")
+  paragraph.submit(japan, "Vessels shall report. Fines apply.")
+  expect paragraph.printed() == `Vessels shall report. [{Chile} | Fines apply. {Japan}]`
+  paragraph.submit(chile, "Vessels shall report.")
+  expect paragraph.printed() == `Vessels shall report. [{Chile} | Fines apply. {Japan}]`
+  expect paragraph.submit(chile, "Vessels shall report. Logs are kept.") fails :changes_agreed
+}
+
+test "an item that's added to an agreed list is pooled, and needs everyone's support" {
+  var paragraph = Paragraph("This applies to bigeye and skipjack.")
+  paragraph.submit(chile, "This applies to bigeye, yellowfin and skipjack.")
+  paragraph.settle(", yellowfin", everyone)
+  longer = "This applies to bigeye, yellowfin, albacore and skipjack."
+  for delegation in [japan, ghana] { paragraph.submit(delegation, longer) }
+  expect paragraph.printed()
+    == `This applies to bigeye, yellowfin[{Chile} | , albacore {Japan, Ghana}] and skipjack.`
+
+  albacore = paragraph.open_id(", albacore")
+  expect paragraph.close(albacore, everyone) fails :no_consensus
+  paragraph.endorse(chile, albacore)
+  paragraph.close(albacore, everyone)
+  expect paragraph.printed() == longer
+}

@@ -1,10 +1,12 @@
 # Notes
 
 ## Rules that must always hold
-1. Selecting my delegation's alternatives gives back exactly what we submitted.
+1. Selecting my delegation's alternatives gives back exactly what we submitted, spaces included.
 2. No bracket closes unless every participating delegation accepts the same option.
 3. We are never counted as endorsing words that changed after we endorsed them.
-4. Wording that has been agreed doesn't change unless everyone agrees again.
+4. Wording that has been agreed doesn't change unless everyone agrees again. It keeps its words and
+   its order whatever is proposed beside it, and words added there enter the measure only when every
+   participating delegation accepts them in their own bracket.
 5. An observer never learns which country proposed or supports what. A country that's named in the
    wording itself stays.
 6. Only our own delegates speak for our delegation, and nobody without a seat sees the measure.
@@ -45,8 +47,13 @@
   other words.
 - A later version has to keep the agreed words, and mustn't put back words that were struck out, or
   it gets 409 `changes_agreed`. It may still delete or replace a passage that's in open brackets.
-- Nothing more can be inserted at the very point where a bracket on an insertion has closed. Words
-  that repeat the agreed ones right beside them can be mistaken for a change to them, and refused.
+- New words may go before, after or between agreed insertions, or where one was turned down, any
+  number of times. They make an ordinary open bracket there.
+- Where a bracket closed on inserting nothing, nobody can put back exactly one of its insertions,
+  whatever the space around it, by a version or by rewording an option. That goes for both sides of
+  any words that are agreed there later.
+- Words that repeat the agreed ones right beside them can be mistaken for a change to them, and
+  refused.
 
 ### Accounts and limits
 - Anyone can open an account and chair a measure, and a chair can seat any account by its name. An

@@ -1,5 +1,6 @@
 // Reads a version that's submitted after some brackets have closed. It's compared with the text as
 // agreed so far, and the differences are then restated as edits to the original draft.
+import unicode
 import ./brackets { Agreement }
 import ./compare
 import ./edits { Edit, Span }
@@ -39,7 +40,7 @@ pub fn edits_to_draft(draft: Str, agreements: [Agreement], open: [Span], text: S
   placed.sort_by(it => it.span.order())
 
   // `shift` is how much longer the current text is than the draft, up to the place that's reached.
-  var restated = List<Edit>(), shift = 0
+  var restated = List<Edit>(), shift = 0, passed = 0
   for cluster in edits.clusters(placed.map(it => it.span)) {
     var met = List<Agreement>(), own = List<Edit>()
     for item in placed[cluster.start..cluster.end] {
@@ -51,6 +52,7 @@ pub fn edits_to_draft(draft: Str, agreements: [Agreement], open: [Span], text: S
 
     from = cluster.span.from - shift
     shift += met.sum(growth)
+    passed += met.size
     if own.is_empty() {
       restated += met.map(Agreement.as_edit)
       continue
@@ -58,15 +60,18 @@ pub fn edits_to_draft(draft: Str, agreements: [Agreement], open: [Span], text: S
 
     whole = Span { from, to: cluster.span.to - shift }
     words = edits.apply(current, cluster.span, own)
-    span = if cluster.span.is_empty() and not met.is_empty() {
+    span = if cluster.span.is_empty() {
+      if met.any(it => not it.span.is_empty() and words.contains(it.span.text_in(draft))) {
+        return none
+      }
+
       restated += met.map(Agreement.as_edit)
-      try point_beside(draft, met, words, open)
+      point_among(agreements, passed - met.size, passed, whole, open)
     } else {
       if not met.all(it => may_replace(whole, it, open)) { return none }
       whole
     }
 
-    if agreements.any(it => it.span == span) { return none }
     restated.push(Edit { span, words })
   }
 
@@ -74,16 +79,39 @@ pub fn edits_to_draft(draft: Str, agreements: [Agreement], open: [Span], text: S
   restated.filter(one => one.words != one.span.text_in(draft))
 }
 
-// Where to insert `words` at a place where passages were struck out, or none if they'd put one
-// back. It's after those passages, unless there's already a bracket just before one.
-fn point_beside(draft: Str, struck: [Agreement], words: Str, open: [Span]) -> Span? {
-  if struck.any(it => not it.span.is_empty() and words.contains(it.span.text_in(draft))) {
-    return none
+// Where to insert words at a place in the text, which is `whole` in the draft. The agreements
+// `first..end` left nothing there. It's after those, unless there's already a bracket before one.
+fn point_among(agreements: [Agreement], first: Int, end: Int, whole: Span, open: [Span]) -> Span {
+  for at in first..end {
+    point = point_before(agreements, at, agreements[at].span.from)
+    if open.has(point) { return point }
   }
 
-  at = struck.map(it => it.span.from).first_where(at => open.has(Span { from: at, to: at }))
-    else struck[struck.size - 1].span.to
-  Span { from: at, to: at }
+  point_before(agreements, end, whole.to)
+}
+
+fn point_before(agreements: [Agreement], at: Int, offset: Size) -> Span {
+  Span.between(offset, agreements.get(at - 1)?.span, agreements.get(at)?.span)
+}
+
+// Whether a new edit puts back an insertion that was turned down at that place.
+pub fn revives(new: Edit, turned_down: [Edit], agreements: [Agreement]) -> Bool {
+  if not new.span.is_empty() { return false }
+  words = unicode.trim(new.words)
+  turned_down.any(
+    it => unicode.trim(it.words) == words
+      and (new.span.descends_from(it.span) or nothing_between(new.span, it.span, agreements))
+  )
+}
+
+// Whether two points are the same place in the text as agreed so far.
+fn nothing_between(a: Span, b: Span, agreements: [Agreement]) -> Bool {
+  offset_in_agreed(a, agreements) == offset_in_agreed(b, agreements)
+}
+
+fn offset_in_agreed(point: Span, agreements: [Agreement]) -> Int {
+  earlier = agreements.partition_point(it => it.span.order() < point.order())
+  point.from + agreements[..earlier].sum(growth)
 }
 
 fn may_replace(span: Span, agreement: Agreement, open: [Span]) -> Bool {

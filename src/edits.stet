@@ -1,11 +1,31 @@
 // Stretches of a text, and edits that replace them.
 
 // A range of bytes. An empty one is a point between two words, where wording can be inserted.
-pub data Span { from: Size, to: Size } where from <= to
+//
+// A bracket that closes at a point leaves a new point on each side of it, at the same offset.
+// `path` tells those apart, with a "<" or a ">" for each closed point that it's before or after.
+pub data Span { from: Size, to: Size, path: Text = "" } where from <= to
 
 pub data Edit { span: Span, words: Text }
 
 pub fn Span.whole(text: Str) -> Span { Span { from: 0, to: text.size } }
+
+// The point at `offset` that lies between two closed spans, which have no other between them.
+pub fn Span.between(offset: Size, before: Span?, after: Span?) -> Span {
+  var path = ""
+  for (neighbor, side) in [(before, ">"), (after, "<")] {
+    if neighbor is some(it) and it.from == offset == it.to and it.path.size >= path.size {
+      path = it.path + side
+    }
+  }
+
+  Span { from: offset, to: offset, path }
+}
+
+// Whether this is one of the points that took the place of `closed`.
+pub fn Span.descends_from(self, closed: Span) -> Bool {
+  @from == closed.from and @to == closed.to and @path.starts_with(closed.path)
+}
 
 pub fn Span.is_empty(self) -> Bool { @from == @to }
 
@@ -35,8 +55,9 @@ pub fn Span.covers(self, other: Span) -> Bool {
 // Whether it covers `other` and more.
 pub fn Span.encloses(self, other: Span) -> Bool { @covers(other) and self != other }
 
-// Sorts spans in reading order, with each one before those that it encloses.
-pub fn Span.order(self) -> (Int, Bool, Int) { (@from, not @is_empty(), -@to) }
+// Sorts spans in reading order, with each one before those that it encloses. In ASCII, "=" comes
+// between "<" and ">".
+pub fn Span.order(self) -> (Int, Bool, Int, Text) { (@from, not @is_empty(), -@to, @path + "=") }
 
 // The items `start..end` of a list, which overlap in a chain, and the span of them all.
 pub data Cluster { span: Span, start: Size, end: Size }
@@ -46,7 +67,7 @@ pub fn clusters(spans: [Span]) -> List<Cluster> {
   var found = List<Cluster>()
   for at, span in spans {
     if edit found.last() is some(last) and last.span.overlaps(span) {
-      last.span = Span { from: last.span.from, to: max(last.span.to, span.to) }
+      last.span = Span { ..last.span, to: max(last.span.to, span.to) }
       last.end = at + 1
     } else {
       found.push(Cluster { span, start: at, end: at + 1 })

@@ -203,6 +203,27 @@ test "after a closing, a delegation carries on from its version brought up to da
   })
 }
 
+test "brackets on both sides of an agreed sentence outlast a restart" with scenarios {
+  with_server(() => {
+    talks = open_talks()
+    Talks { measure, first, chair, chile, japan, .. } = talks
+    _ = send_version(chile, first, "Vessels shall report. Logs are kept.")
+    logs = option_path(talks, "0.options.1")
+    _ = (japan.put("{logs}/support", ""), chair.post("{logs}/close", ""))
+    _ = send_version(japan, first, "Vessels shall report. Fines apply. Logs are kept.")
+    _ = send_version(chile, first, "Vessels shall report. Logs are kept. Ports inspect.")
+
+    power_loss()
+    start([])
+    expect chair.get(first).text_at("text")
+      == `Vessels shall report. [{Chile} | Fines apply. {Japan}] Logs are kept. `
+        + `[{Japan} | Ports inspect. {Chile}]`
+    expect chair.get("{measure}/ready").int_at("paragraphs.size") == 0
+    expect chair.get("{first}/version?delegation=Japan").text_at("text")
+      == "Vessels shall report. Fines apply. Logs are kept."
+  })
+}
+
 test "a silent delegation blocks a closing until it stops participating" with scenarios {
   with_server(() => {
     talks = open_talks()

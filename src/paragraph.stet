@@ -30,6 +30,10 @@ pub type Paragraph {
   // In reading order. Closing a bracket replaces the agreements that were nested in it.
   pub readonly agreements: List<Agreement> = [],
 
+  // The insertions that were turned down. A closed bracket loses an option when its proposers
+  // submit again, so they're copied here before the brackets are rebuilt.
+  turned_down: List<Edit> = [],
+
   next_option_id: Int = 1,
 }
 
@@ -53,6 +57,7 @@ pub fn Paragraph.submit(edit self, delegation: DelegationId, text: Wording) {
   open = @brackets.map(it => it.span).filter(span => @agreement_at(span) is none)
   binding = agreed_text.binding_on(@version_of(delegation)?.edits else [], @agreements)
   changes = agreed_text.edits_to_draft(@draft, binding, open, text) else fail Refusal.changes_agreed
+  @refuse_turned_down(delegation, changes)
   @set_version(delegation, Version { delegation, text, edits: changes })
 }
 
@@ -73,6 +78,7 @@ pub fn Paragraph.reword(edit self, delegation: DelegationId, option_id: Int, wor
   var changes = earlier.edits.filter(it => not new.span.covers(it.span))
   if new.words != new.span.text_in(@draft) { changes.push(new) }
   changes.sort_by(it => it.span.order())
+  @refuse_turned_down(delegation, changes)
 
   text = Wording.of(edits.apply(@draft, Span.whole(@draft), changes)) else fail Refusal.too_long
   withdrawals = earlier.withdrawals.filter(it => not bracket.span.covers(it.span))
@@ -83,6 +89,30 @@ pub fn Paragraph.withdraw_version(edit self, delegation: DelegationId) {
   claim @agreements == old @agreements
 
   @set_version(delegation, none)
+}
+
+// An edit that's already agreed, or already in the delegation's version, brings nothing back.
+fn Paragraph.refuse_turned_down(self, delegation: DelegationId, changes: [Edit]) {
+  known = Set.of((@version_of(delegation)?.edits else []) + @agreements.map(Agreement.as_edit))
+  turned_down = @all_turned_down()
+  if changes.any(it => not known.has(it) and agreed_text.revives(it, turned_down, @agreements)) {
+    fail Refusal.changes_agreed
+  }
+}
+
+// What was proposed at each point where a bracket has closed on inserting nothing.
+fn Paragraph.all_turned_down(self) -> List<Edit> {
+  emptied = @agreements.filter(it => it.span.is_empty() and it.words.is_empty())
+  points = Set.of(emptied.map(it => it.span))
+  var found = Set.of(@turned_down)
+  for bracket in @brackets {
+    if not points.has(bracket.span) { continue }
+    for option in bracket.options[1..] {
+      found.add(Edit { span: bracket.span, words: option.words })
+    }
+  }
+
+  found.keys()
 }
 
 fn Paragraph.set_version(edit self, delegation: DelegationId, take version: Version?) {
@@ -99,6 +129,7 @@ fn Paragraph.set_version(edit self, delegation: DelegationId, take version: Vers
 }
 
 fn Paragraph.recombine(edit self) {
+  @turned_down = @all_turned_down()
   fresh = brackets.combine(@draft, @versions, @agreements)
   @brackets = continuity.carry_over(@brackets, fresh, @agreements, edit @next_option_id)
 

@@ -308,3 +308,34 @@ test "an item that's added to an agreed list is pooled, and needs everyone's sup
   paragraph.close(albacore, everyone)
   expect paragraph.printed() == longer
 }
+
+test "an insertion that was turned down can't come back by a rewording, or beside later words" {
+  var paragraph = after_logs("")
+  paragraph.submit(japan, "Vessels shall report. Fines apply.")
+  fines = paragraph.open_id("Fines apply.")
+  expect paragraph.reword(japan, fines, "Logs are kept.") fails :changes_agreed
+
+  paragraph.settle("Fines apply.")
+  added = each("Logs are kept. Fines apply.", "Fines apply. Logs are kept.")
+  expect paragraph.submit(chile, "Vessels shall report. {added}") fails :changes_agreed
+  expect paragraph.submit(chile, "Vessels shall report. Fines apply. Logs are sent.") succeeds
+}
+
+test "an insertion that was turned down can't come back across a passage that was struck out" {
+  var paragraph = Paragraph("Fish. Rest. Log.")
+  paragraph.submit(chile, "Fish. Tag. Rest. Log.")
+  paragraph.settle("")
+  paragraph.submit(chile, "Fish. Log.")
+  paragraph.settle("")
+  expect paragraph.submit(japan, "Fish. Tag. Log.") fails :changes_agreed
+  expect paragraph.submit(japan, "Fish. Log. Tag.") succeeds
+}
+
+test "an insertion that lost to another can be proposed beside it" {
+  var paragraph = Paragraph("Fish.")
+  paragraph.submit(chile, "Fish. Log.")
+  paragraph.submit(japan, "Fish. Tag.")
+  paragraph.settle("Log.")
+  paragraph.submit(japan, "Fish. Log. Tag.")
+  expect paragraph.printed() == `Fish. Log. [{Chile} | Tag. {Japan}]`
+}

@@ -35,6 +35,7 @@ type Talks {
   endorsed: Set<(Text, Int)> = Set(),
   withdrawn: Set<(Text, Int)> = Set(),
   words_by_id: Map<Int, Text> = Map(),
+  turned_down: Set<Text> = Set(),
 }
 
 fn Talks.view(self) -> ParagraphView {
@@ -132,7 +133,11 @@ fn Talks.play(edit self, step: Step) {
     :reword(by, n, phrase) => {
       option = pick(view, n) else return
       if not has_name(option.proposed_by, countries[by]) { return }
-      @paragraph.reword(by, option.id, phrase.words)
+      @paragraph.reword(by, option.id, phrase.words) catch refusal {
+        expect refusal is :changes_agreed and @turned_down.has(phrase.words.trim())
+        return
+      }
+
       @submitted[countries[by]] = select(view, view.parts, countries[by], (option.id, phrase.words))
       @withdrawn.retain(((country, _)) => country != countries[by])
     }
@@ -165,6 +170,12 @@ fn Talks.check_rules(edit self) {
     for country in option.supported_by else [] {
       expect @endorsed.has((country, option.id)) or has_name(option.proposed_by, country)
       expect not @withdrawn.has((country, option.id))
+    }
+  }
+
+  for bracket in view.brackets {
+    if bracket.agreed?.words == "" and bracket.options[0].words == "" {
+      for option in bracket.options[1..] { @turned_down.add(option.words.trim()) }
     }
   }
 

@@ -339,3 +339,72 @@ test "an insertion that lost to another can be proposed beside it" {
   paragraph.submit(japan, "Fish. Log. Tag.")
   expect paragraph.printed() == `Fish. Log. [{Chile} | Tag. {Japan}]`
 }
+
+test "words that repeat agreed ones can be added on both sides of them at once" {
+  var paragraph = after_logs("Logs are kept.")
+  paragraph.submit(
+    japan,
+    "Vessels shall report. Logs are signed, and copies are sent. Logs are kept. Copies are kept.",
+  )
+  expect paragraph.printed()
+    == `Vessels shall report. [{Chile} | Logs are signed, and copies are sent. {Japan}] `
+      + `Logs are kept. [{Chile} | Copies are kept. {Japan}]`
+}
+
+test "a sentence that begins as an agreed one does can be replaced" {
+  var paragraph = Paragraph("Fish. Logs are sent.")
+  paragraph.submit(chile, "Fish. Logs are sent. Logs are kept.")
+  paragraph.settle("Logs are kept.")
+  paragraph.submit(japan, "Fish. Tag it; Logs are kept.")
+  expect printing.print(paragraph, none) == "Fish. [Logs are sent. | Tag it;] Logs are kept."
+}
+
+test "agreed words that are changed aren't mistaken for the same words further on" {
+  var paragraph = Paragraph("Vessels may report. Ports shall inspect.")
+  paragraph.submit(chile, "Vessels shall report. Ports shall inspect.")
+  paragraph.settle("shall")
+  expect paragraph.submit(japan, "Vessels must report. Ports shall inspect.") fails :changes_agreed
+}
+
+test "a copy of agreed words goes where it first ends a sentence, or else after them" {
+  var sentence = after_logs("Logs are kept.")
+  sentence.submit(japan, "Vessels shall report. Logs are kept. Logs are kept.")
+  expect printing.print(sentence, none)
+    == "Vessels shall report. [ | Logs are kept.] Logs are kept."
+
+  var word = Paragraph("Fines are high.")
+  word.submit(chile, "Fines are very high.")
+  word.settle("very")
+  word.submit(japan, "Fines are very very high.")
+  expect printing.print(word, none) == "Fines are very [ | very] high."
+}
+
+test "words can be added after an agreed insertion that ends in a space" {
+  (space, end) = (each(" ", "\n"), each("", "\n"))
+  var paragraph = Paragraph("Fish.")
+  paragraph.submit(chile, "Fish. Log.{space}")
+  paragraph.settle("Log.")
+  paragraph.submit(japan, "Fish. Log.{space}Tag.{end}")
+  paragraph.settle("Tag.")
+  expect paragraph.printed() == "Fish. Log.{space}Tag.{end}"
+}
+
+test "a word that only begins as a struck one does isn't putting it back" {
+  var paragraph = Paragraph("Log a catch.")
+  paragraph.submit(chile, "Log catch.")
+  paragraph.settle("")
+  expect paragraph.submit(japan, "Log a full catch.") fails :changes_agreed
+  paragraph.submit(japan, "Log all catch.")
+  expect printing.print(paragraph, none) == "Log [ | all] catch."
+}
+
+test "a delegation that gives up deleting a passage is bound by what was agreed in it" {
+  var paragraph = Paragraph("Fish. Tag bigeye and skipjack.")
+  paragraph.submit(japan, "Fish.")
+  paragraph.submit(chile, "Fish. Tag bigeye, yellowfin and skipjack.")
+  paragraph.settle(", yellowfin")
+  expect paragraph.submit(japan, "Fish. Tag bigeye, cod and skipjack.") fails :changes_agreed
+  paragraph.submit(japan, "Fish. Tag bigeye, yellowfin, albacore and skipjack.")
+  expect printing.print(paragraph, none)
+    == "Fish. Tag bigeye, yellowfin[ | , albacore] and skipjack."
+}

@@ -3,6 +3,8 @@
 import ./measure { DelegationId, Measure }
 import ./paragraph { Paragraph }
 import ./printing
+import ./views
+import ./words
 
 const chile = 0
 const japan = 1
@@ -65,4 +67,75 @@ test "new words get a bracket of their own, whatever has closed at that place" (
 
     expect printed(paragraph) == pieces.join("")
   }
+}
+
+// With so few words, new ones often repeat those that were agreed.
+table Word | words: Str {
+  a        | " a"
+  all      | " all"
+  cod      | " cod"
+  stop     | "."
+}
+
+type Phrase = List<Word> where 1 <= it.size <= 5
+type Round = List<(Place, Phrase)> where it.size <= 3
+type Rounds = List<Round> where it.size <= 6
+
+// The paragraph's words, with those of each agreement as one piece. No bracket may be open.
+fn pieces_of(paragraph: Paragraph) -> List<Text> {
+  view = views.paragraph_view(1, paragraph, none)
+  var pieces = List<Text>()
+  for part in view.parts {
+    for word in words.split(part.text else "") { pieces.push(word) }
+    if part.bracket is some(at) {
+      pieces.push(view.brackets[at].agreed?.words else panic("a bracket is open"))
+    }
+  }
+
+  pieces
+}
+
+test "a version that only adds words around the agreed ones is accepted" (rounds: Rounds) {
+  var paragraph = Paragraph("Tag all cod.")
+  for round in rounds {
+    var pieces = pieces_of(paragraph)
+    (earlier, agreements) = (pieces.join(""), paragraph.agreements)
+    for (place, phrase) in round {
+      pieces.insert(1 + place % pieces.size, phrase.map(it => it.words).join(""))
+    }
+
+    paragraph.submit(japan, pieces.join(""))
+    var refused = copy paragraph
+    settle(edit refused, none)
+    expect printed(refused) == earlier
+
+    settle(edit paragraph, japan)
+    expect printed(paragraph) == pieces.join("")
+    expect paragraph.agreements.filter(it => agreements.has(it)) == agreements
+  }
+}
+
+test "a version is either refused or has all of its changes in open brackets" (
+  first: Phrase,
+  second: Phrase,
+  kept: Place,
+) {
+  var paragraph = Paragraph("Fish. Tag tuna daily")
+  agreed = first.map(it => it.words).join("")
+  paragraph.submit(chile, "Fish. Tag tuna{agreed} daily")
+  paragraph.submit(japan, "Fish.")
+  inner = paragraph.brackets[1].options[1].id
+  paragraph.endorse(japan, inner)
+  paragraph.close(inner, both)
+
+  start = first.first_items(kept)
+  text =
+    "Fish. Tag tuna{start.map(it => it.words).join("")}{second.map(it => it.words).join("")} daily"
+  paragraph.submit(japan, text) catch _ {
+    expect start != first[..]
+    return
+  }
+
+  settle(edit paragraph, japan)
+  expect printed(paragraph) == text
 }

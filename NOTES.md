@@ -52,8 +52,6 @@
 - Where a bracket closed on inserting nothing, nobody can put back exactly one of its insertions,
   whatever the space around it, by a version or by rewording an option. That goes for both sides of
   any words that are agreed there later.
-- Words that repeat the agreed ones right beside them can be mistaken for a change to them, and
-  refused.
 
 ### Accounts and limits
 - Anyone can open an account and chair a measure, and a chair can seat any account by its name. An

@@ -1,26 +1,68 @@
 // Finds the edits that turn one wording into another, word by word.
 import diff
 import unicode
+import ./anchors
 import ./edits { Edit, Span }
 import ./words
 
 // The words `from..to` of the original are replaced by `added`.
 data Change { from: Int, to: Int, added: List<Str> }
 
-// The edits are in order, with at least one unchanged word between each and the next. An edit that
-// could be made in several places stays out of the spans to `avoid`, if it can.
+// The edits are in order, with at least one unchanged word between each and the next. They stay out
+// of the spans to `avoid`, which are in order, unless that would take changing more words.
 pub fn edits_between(original: Str, revised: Str, avoid: [Span] = []) -> List<Edit> {
-  old_words = words.split(original)
+  (old_words, new_words) = (words.split(original), words.split(revised))
   var offsets: List<Int> = [0]
   for at, word in old_words { offsets.push(offsets[at] + word.size) }
 
-  changes = join_fragments(old_words, find_changes(old_words, words.split(revised)))
-  aligned =
-    align(old_words, changes, change => not avoid.any(it => it.overlaps(change.span(offsets))))
-  aligned.map(change => Edit { span: change.span(offsets), words: change.added.join("") })
+  passages = passages_in(avoid, offsets)
+  var changes = align(old_words, whole_changes(old_words, new_words), passages)
+  if not changes.all(it => it.is_clear(passages))
+      and anchors.find(old_words, new_words, passages, changes.sum(it => it.to - it.from)) is some(starts) {
+    changes = align(old_words, changes_around(old_words, new_words, passages, starts), passages)
+  }
+
+  changes.map(change => Edit { span: change.span(offsets), words: change.added.join("") })
 }
 
 fn Change.span(self, offsets: [Int]) -> Span { Span { from: offsets[@from], to: offsets[@to] } }
+
+// The same spans, counted in words. Two that share a word become one.
+fn passages_in(spans: [Span], offsets: [Int]) -> List<Span> {
+  counted = spans.map(span => Span {
+    from: offsets.partition_point(it => it <= span.from) - 1,
+    to: offsets.partition_point(it => it < span.to),
+  })
+
+  edits.clusters(counted).map(it => it.span)
+}
+
+fn Change.is_clear(self, passages: [Span]) -> Bool {
+  next = passages.get(passages.partition_point(it => it.to <= @from)) else return true
+  @to <= next.from
+}
+
+// Compares each stretch between the passages by itself. `starts` are their places in `new_words`.
+fn changes_around(old_words: [Str], new_words: [Str], passages: [Span], starts: [Int]) -> List<Change> {
+  var changes = List<Change>(), old_from = 0, new_from = 0
+  for at in 0..=passages.size {
+    old_to = passages.get(at)?.from else old_words.size
+    new_to = starts.get(at) else new_words.size
+    for change in whole_changes(old_words[old_from..old_to], new_words[new_from..new_to]) {
+      changes.push(Change { ..change, from: old_from + change.from, to: old_from + change.to })
+    }
+
+    passage = passages.get(at) else break
+    old_from = passage.to
+    new_from = new_to + passage.to - passage.from
+  }
+
+  changes
+}
+
+fn whole_changes(old_words: [Str], new_words: [Str]) -> List<Change> {
+  join_fragments(old_words, find_changes(old_words, new_words))
+}
 
 fn find_changes(old_words: [Str], new_words: [Str]) -> List<Change> {
   var changes = List<Change>(), open = Change { from: 0, to: 0, added: [] }
@@ -106,18 +148,14 @@ fn is_same_kind(a: Change, b: Change) -> Bool {
 
 // Slides each change right until it ends a sentence or a clause, or can go no further. Delegations
 // that make the same change then make it in the same place, whatever else they've changed.
-fn align(
-  old_words: [Str],
-  take changes: List<Change>,
-  is_clear: fn(Change) -> Bool,
-) -> List<Change> {
+fn align(old_words: [Str], take changes: List<Change>, passages: [Span]) -> List<Change> {
   var limit = old_words.size
   for at in reverse 0..changes.size {
     edit best = changes[at]
     var moved = copy best
-    while not (is_clear(best) and ends_clause(best.last_word(old_words))) {
+    while not (best.is_clear(passages) and ends_clause(best.last_word(old_words))) {
       if moved.to >= limit or not moved.slide_right(old_words) { break }
-      if is_clear(moved) or not is_clear(best) { best = copy moved }
+      if moved.is_clear(passages) or not best.is_clear(passages) { best = copy moved }
     }
 
     limit = best.from - 1

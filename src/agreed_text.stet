@@ -20,18 +20,33 @@ pub fn bring_up_to_date(draft: Str, agreements: [Agreement], own: [Edit] = []) -
   edits.apply(draft, Span.whole(draft), made)
 }
 
-// The agreements that a version with these edits has to keep. That leaves out any inside a passage
-// which it already proposes to replace, since that proposal is still on the table.
-pub fn binding_on(own: [Edit], agreements: [Agreement]) -> List<Agreement> {
-  agreements.filter(
-    it => own.all(one => it.span.covers(one.span) or not it.span.overlaps(one.span))
-  )
-}
-
 // The edits that turn the draft into `text`, or none if `text` goes back on an agreement. An edit
 // may replace a wider passage around an agreement if that loses no agreed words, or if the
 // agreement is inside one of the `open` spans, whose fate is still undecided.
-pub fn edits_to_draft(draft: Str, agreements: [Agreement], open: [Span], text: Str) -> List<Edit>? {
+//
+// `earlier` are the edits of the delegation's last version. It needn't keep an agreement inside a
+// passage that it proposed to replace, for as long as it goes on proposing that.
+pub fn edits_to_draft(
+  draft: Str,
+  agreements: [Agreement],
+  open: [Span],
+  earlier: [Edit],
+  text: Str,
+) -> List<Edit>? {
+  var excused = Set.of(agreements.map(it => it.span).filter(span => is_replaced(span, earlier)))
+  loop {
+    found = try restate(draft, agreements.filter(it => not excused.has(it.span)), open, text)
+    if excused.all(span => is_replaced(span, found)) { return found }
+    excused.retain(span => is_replaced(span, found))
+  }
+}
+
+// Whether one of the edits reaches into that span from outside it.
+fn is_replaced(span: Span, own: [Edit]) -> Bool {
+  own.any(one => span.overlaps(one.span) and not span.covers(one.span))
+}
+
+fn restate(draft: Str, agreements: [Agreement], open: [Span], text: Str) -> List<Edit>? {
   current = bring_up_to_date(draft, agreements)
   var placed = place(agreements)
   agreed_words = placed.map(it => it.span).filter(span => not span.is_empty())

@@ -55,8 +55,9 @@ pub fn Paragraph.submit(edit self, delegation: DelegationId, text: Wording) {
   claim @agreements == old @agreements
 
   open = @brackets.map(it => it.span).filter(span => @agreement_at(span) is none)
-  binding = agreed_text.binding_on(@version_of(delegation)?.edits else [], @agreements)
-  changes = agreed_text.edits_to_draft(@draft, binding, open, text) else fail Refusal.changes_agreed
+  earlier = @version_of(delegation)?.edits else []
+  changes = agreed_text.edits_to_draft(@draft, @agreements, open, earlier, text)
+    else fail Refusal.changes_agreed
   @refuse_turned_down(delegation, changes)
   @set_version(delegation, Version { delegation, text, edits: changes })
 }

@@ -4,6 +4,7 @@ import unicode
 import ./brackets { Agreement }
 import ./compare
 import ./edits { Edit, Span }
+import ./words { has_passage, space_after }
 
 // An agreement or a new edit, at its place in the text as agreed so far.
 data Placed { span: Span, what: Placement }
@@ -49,8 +50,7 @@ fn is_replaced(span: Span, own: [Edit]) -> Bool {
 fn restate(draft: Str, agreements: [Agreement], open: [Span], text: Str) -> List<Edit>? {
   current = bring_up_to_date(draft, agreements)
   var placed = place(agreements)
-  agreed_words = placed.map(it => it.span).filter(span => not span.is_empty())
-  changes = compare.edits_between(current, text, avoid: agreed_words)
+  changes = changes_beside(current, placed.map(it => it.span), text)
   placed += changes.map(change => Placed { span: change.span, what: :change(change) })
   placed.sort_by(it => it.span.order())
 
@@ -76,7 +76,7 @@ fn restate(draft: Str, agreements: [Agreement], open: [Span], text: Str) -> List
     whole = Span { from, to: cluster.span.to - shift }
     words = edits.apply(current, cluster.span, own)
     span = if cluster.span.is_empty() {
-      if met.any(it => not it.span.is_empty() and words.contains(it.span.text_in(draft))) {
+      if met.any(it => not it.span.is_empty() and has_passage(words, it.span.text_in(draft))) {
         return none
       }
 
@@ -92,6 +92,32 @@ fn restate(draft: Str, agreements: [Agreement], open: [Span], text: Str) -> List
 
   restated.sort_by(one => one.span.order())
   restated.filter(one => one.words != one.span.text_in(draft))
+}
+
+// The edits that turn `current` into `text`, keeping out of its `agreed` spans if they can.
+fn changes_beside(current: Str, agreed: [Span], text: Str) -> List<Edit> {
+  var agreed_words = List<Span>(), spaces = Map<Int, Str>()
+  for span in agreed {
+    space = space_after(span.text_in(current))
+    end = span.to - space.size
+    if span.from < end { agreed_words.push(Span { from: span.from, to: end }) }
+    if not space.is_empty() { spaces[end] = space }
+  }
+
+  compare.edits_between(current, text, avoid: agreed_words)
+    .map(change => past_space(change, spaces.get(change.span.from) else ""))
+}
+
+// A space at the end of agreed words is compared as part of the next word. This takes a change that
+// begins at that space, and makes it begin after it.
+fn past_space(change: Edit, space: Str) -> Edit {
+  words = change.words.strip_prefix(space) else return change
+  from = change.span.from + space.size
+  if change.span.is_empty() {
+    return Edit { span: Span { from, to: from }, words: words + space }
+  }
+
+  Edit { span: Span { from, to: change.span.to }, words }
 }
 
 // Where to insert words at a place in the text, which is `whole` in the draft. The agreements

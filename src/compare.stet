@@ -18,7 +18,8 @@ pub fn edits_between(original: Str, revised: Str, avoid: [Span] = []) -> List<Ed
   passages = passages_in(avoid, offsets)
   var changes = align(old_words, whole_changes(old_words, new_words), passages)
   if not changes.all(it => it.is_clear(passages))
-      and anchors.find(old_words, new_words, passages, changes.sum(it => it.to - it.from)) is some(starts) {
+      and anchors.find(old_words, new_words, passages, changes.sum(it => it.to - it.from))
+        is some(starts) {
     changes = align(old_words, changes_around(old_words, new_words, passages, starts), passages)
   }
 
@@ -43,7 +44,12 @@ fn Change.is_clear(self, passages: [Span]) -> Bool {
 }
 
 // Compares each stretch between the passages by itself. `starts` are their places in `new_words`.
-fn changes_around(old_words: [Str], new_words: [Str], passages: [Span], starts: [Int]) -> List<Change> {
+fn changes_around(
+  old_words: [Str],
+  new_words: [Str],
+  passages: [Span],
+  starts: [Int],
+) -> List<Change> {
   var changes = List<Change>(), old_from = 0, new_from = 0
   for at in 0..=passages.size {
     old_to = passages.get(at)?.from else old_words.size

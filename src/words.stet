@@ -32,6 +32,29 @@ fn continues_word(chars: [Char], at: Int) -> Bool {
 
 pub fn begins_with_word(text: Str) -> Bool { text.chars.first() is some(c) and is_joinable(c) }
 
+pub fn space_before(text: Str) -> Str { unicode.split_prefix_where(text, c => c.is_space()).0 }
+
+pub fn space_after(text: Str) -> Str { unicode.split_suffix_where(text, c => c.is_space()).1 }
+
+pub fn trim_start(text: Str) -> Str { text[space_before(text).size..] }
+
+pub fn trim_end(text: Str) -> Str { text[..text.size - space_after(text).size] }
+
+// Whether `text` has the passage as whole words, and not just as part of longer ones.
+pub fn has_passage(text: Str, passage: Str) -> Bool {
+  if not text.contains(passage) { return false }
+  (all, wanted) = (split(text), split(passage))
+  for at in 0..=all.size - wanted.size {
+    starts = all[at] == wanted[0] or trim_start(all[at]) == wanted[0]
+    if starts and all[at + 1..at + wanted.size] == wanted[1..] { return true }
+  }
+
+  false
+}
+
+expect has_passage(" and a cod", " a cod") and has_passage(" A cod", "A")
+expect not has_passage(" all", " a") and not has_passage(" DNA", "A")
+
 // Each word has the space that comes before it, so that deleting it leaves no double space. A mark
 // of punctuation counts as a word.
 pub fn split(text: Str) -> List<Str> {

@@ -408,3 +408,41 @@ test "a delegation that gives up deleting a passage is bound by what was agreed 
   expect printing.print(paragraph, none)
     == "Fish. Tag bigeye, yellowfin[ | , albacore] and skipjack."
 }
+
+const two_sentences = "Vessels shall report. Logs are kept."
+
+test "deleting the first sentence brackets just that, and the next word can be changed apart" {
+  var paragraph = Paragraph(two_sentences)
+  paragraph.submit(chile, "Logs are kept.")
+  expect paragraph.printed() == `[Vessels shall report. | {Chile}] Logs are kept.`
+  paragraph.submit(japan, "Vessels should report. Records are kept.")
+  expect paragraph.printed()
+    == `[Vessels [shall | should {Japan}] report. {Japan} | {Chile}] `
+      + `[Logs {Chile} | Records {Japan}] are kept.`
+
+  for words in ["", "Records"] { paragraph.settle(words) }
+  expect paragraph.printed() == "Records are kept."
+  expect paragraph.selection(chile) == "Logs are kept."
+  expect paragraph.selection(japan) == "Vessels should report. Records are kept."
+}
+
+test "once the first sentence is struck out, the next word can change, but it can't come back" {
+  var paragraph = Paragraph(two_sentences)
+  paragraph.submit(chile, "Logs are kept.")
+  paragraph.settle("")
+  expect paragraph.printed() == "Logs are kept."
+  stale = each(two_sentences, "Vessels shall report. Records are kept.")
+  expect paragraph.submit(japan, stale) fails :changes_agreed
+  paragraph.submit(japan, "Records are kept.")
+  expect paragraph.printed() == `[Logs {Chile} | Records {Japan}] are kept.`
+}
+
+test "a new opening sentence can go before a first word that has been agreed" {
+  var paragraph = Paragraph("Vessels shall report.")
+  paragraph.submit(chile, "Ships shall report.")
+  paragraph.settle("Ships")
+  paragraph.submit(japan, "This applies from 2028. Ships shall report.")
+  expect paragraph.printed() == `[{Chile} | This applies from 2028. {Japan}] Ships shall report.`
+  paragraph.settle("This applies from 2028.")
+  expect paragraph.printed() == "This applies from 2028. Ships shall report."
+}

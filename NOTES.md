@@ -17,6 +17,9 @@
 ### Brackets
 - Words are compared exactly, with their case and the space before them. Punctuation is a word of
   its own, except inside "long-line" or "1,500". Chinese and Japanese go a character at a time.
+- Deleting or inserting words at the start of a paragraph brackets just those words. Closing on a
+  deletion there drops the space that it leaves, and words inserted there carry their space after
+  them. If a draft itself begins with a space, that's part of its first word.
 - Edits that overlap share a bracket. Smaller edits nest inside a deletion, and also inside a
   replacement, since that deletes the draft's words too.
 - After the draft's, a bracket's options are in the order of their words, and not of who came first.
@@ -34,6 +37,7 @@
 - If one of several proposers rewords an option, the old words and their endorsements stay with the
   others. If the last proposer goes, the option goes too, whoever endorsed it.
 - New words for an option get a space before them if they'd otherwise run into the previous word.
+  Before a paragraph's first word, they get one after them.
 
 ### Closing
 - The chair closes brackets, from the list of those that are ready, and closing is final.

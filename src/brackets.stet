@@ -1,6 +1,8 @@
 // Combines the delegations' edits to a draft into brackets.
 import ./edits { Edit, Span }
 import ./measure { DelegationId }
+import ./opening
+import ./words { space_after, trim_start }
 
 // One wording for a bracket's span. `proposers` are the delegations whose versions have it.
 // `combine` leaves `id` and `endorsers` for continuity.stet to fill in.
@@ -18,6 +20,12 @@ pub data Bracket { span: Span, options: List<Option> } where not options.is_empt
 // Whether a space parts this bracket from the word before it. That space is in its options' words.
 pub fn Bracket.follows_space(self) -> Bool { @options.any(option => option.words.starts_with(" ")) }
 
+// The space that parts an opener's bracket from the word after it. It's in its options' words too.
+pub fn Bracket.space_after(self) -> Str {
+  if not opening.is_opener(@span) { return "" }
+  @options.map(it => space_after(it.words)).first_where(it => not it.is_empty()) else ""
+}
+
 // A delegation no longer stands by its own wording in this span. Or, if there's an `option_id`, it
 // has only dropped that option, which wasn't listed as its own. That's kept because the option may
 // be listed as its own later, when a wider bracket goes away.
@@ -29,6 +37,22 @@ pub data Version {
   text: Text,
   edits: List<Edit>,
   withdrawals: List<Withdrawal> = [],
+}
+
+// Whether it has a space that opening.stet would take out, or lacks one that it would put in.
+fn Version.is_verbatim(self, draft: Str) -> Bool { opening.apply(draft, @edits) != @text }
+
+// The draft with these edits made, and spaced at its start in the way that this version is.
+pub fn Version.apply(self, draft: Str, made: [Edit]) -> Text {
+  if @is_verbatim(draft) {
+    edits.apply(draft, Span.whole(draft), made)
+  } else {
+    opening.apply(draft, made)
+  }
+}
+
+fn Version.drops_space(self, draft: Str) -> Bool {
+  opening.drops_space(draft, @edits) and not @is_verbatim(draft)
 }
 
 // The wording that a bracket was closed on.
@@ -53,24 +77,32 @@ pub fn combine(draft: Str, versions: [Version], agreements: [Agreement] = []) ->
   }
 
   marks.sort_by(mark => mark.span.order())
-  add_brackets(edit brackets, draft, marks, versions.map(it => it.delegation).sorted())
+  trimmed = Set.of(versions.filter(it => it.drops_space(draft)).map(it => it.delegation))
+  add_brackets(edit brackets, draft, marks, versions.map(it => it.delegation).sorted(), trimmed)
   brackets
 }
 
-// `present` are the delegations whose versions keep the passage that these marks are in.
-fn add_brackets(edit brackets: List<Bracket>, draft: Str, marks: [Mark], present: [DelegationId]) {
+// `present` are the delegations whose versions keep the passage that these marks are in. `trimmed`
+// are those that delete the draft's first words, and drop the space after them.
+fn add_brackets(
+  edit brackets: List<Bracket>,
+  draft: Str,
+  marks: [Mark],
+  present: [DelegationId],
+  trimmed: Set<DelegationId>,
+) {
   for cluster in clusters(marks) {
     inside = marks[cluster.start..cluster.end]
     is_closed = inside.any(mark => mark.by is none and mark.span == cluster.span)
     replacing = if is_closed { Set.of(present) } else { replacers(inside, cluster.span) }
-    options = pool(draft, cluster.span, inside, present, replacing)
+    options = pool(draft, cluster.span, inside, present, replacing, trimmed)
     brackets.push(Bracket { span: cluster.span, options })
     if is_closed { continue }
 
     nested = inside.filter(mark => not mark.is_by(replacing))
 
     // allow(may-not-terminate): each level has fewer of the measure's 100 delegations present.
-    add_brackets(edit brackets, draft, nested, present.filter(id => not replacing.has(id)))
+    add_brackets(edit brackets, draft, nested, present.filter(id => not replacing.has(id)), trimmed)
   }
 }
 
@@ -103,12 +135,15 @@ fn pool(
   marks: [Mark],
   present: [DelegationId],
   replacing: Set<DelegationId>,
+  trimmed: Set<DelegationId>,
 ) -> List<Option> {
   var proposers = Map<Text, List<DelegationId>>()
   proposers[span.text_in(draft)] = []
   for id in present {
     own = if replacing.has(id) { edits_by(marks, id) } else { [] }
-    proposers.get_or_insert(edits.apply(draft, span, own), []).push(id)
+    var words = edits.apply(draft, span, own)
+    if span.from == 0 and trimmed.has(id) { words = copy trim_start(words) }
+    proposers.get_or_insert(words, []).push(id)
   }
 
   var options = proposers.map((words, ids) => Option { words, proposers: ids })
@@ -120,18 +155,18 @@ fn edits_by(marks: [Mark], id: DelegationId) -> List<Edit> {
   marks.filter(mark => mark.by == id).map(mark => Edit { span: mark.span, words: mark.words })
 }
 
-// The text that results from taking, in each bracket, the option that this delegation proposed.
-pub fn select(draft: Str, brackets: [Bracket], delegation: DelegationId) -> Text {
+// The text that results from taking, in each bracket, the option that this version proposed.
+pub fn select(draft: Str, brackets: [Bracket], version: Version) -> Text {
   var chosen = List<Edit>()
   for bracket in brackets {
     for option in bracket.options[1..] {
-      if option.proposers.has(delegation) {
+      if option.proposers.has(version.delegation) {
         chosen.push(Edit { span: bracket.span, words: option.words })
       }
     }
   }
 
-  edits.apply(draft, Span.whole(draft), chosen)
+  version.apply(draft, chosen)
 }
 
 // A bracket is given by its position, along with the brackets that are nested in it.

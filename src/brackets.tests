@@ -1,12 +1,11 @@
 import ./compare
 
-fn combined(draft: Str, texts: [Str]) -> List<Bracket> {
-  var versions = List<Version>()
-  for delegation, text in texts {
-    versions.push(Version { delegation, text, edits: compare.edits_between(draft, text) })
-  }
+fn version_of(draft: Str, delegation: DelegationId, text: Str) -> Version {
+  Version { delegation, text, edits: compare.edits_between(draft, text) }
+}
 
-  combine(draft, versions)
+fn combined(draft: Str, texts: [Str]) -> List<Bracket> {
+  combine(draft, List.filled_by(texts.size, at => version_of(draft, at, texts[at])))
 }
 
 // Each bracket as its options' words, with their proposers.
@@ -46,7 +45,9 @@ fn sentence(picked: [Word]) -> Text {
 test "brackets nest properly, and hold every version" (base: List<Word>, others: List<List<Word>>) {
   (draft, texts) = (sentence(base), others.first_items(100).map(sentence))
   brackets = combined(draft, texts.map(text => text[..]))
-  for delegation, text in texts { expect select(draft, brackets, delegation) == text }
+  for delegation, text in texts {
+    expect select(draft, brackets, version_of(draft, delegation, text)) == text
+  }
 
   for at, bracket in brackets {
     expect Set.of(bracket.options.map(it => it.words)).size == bracket.options.size > 1

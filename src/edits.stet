@@ -29,6 +29,8 @@ pub fn Span.descends_from(self, closed: Span) -> Bool {
 
 pub fn Span.is_empty(self) -> Bool { @from == @to }
 
+pub fn Span.moved(self, by: Int) -> Span { Span { ..self, from: @from + by, to: @to + by } }
+
 pub fn Span.text_in(self, text: Str) -> Str { text[@from..@to] }
 
 // Returns that span of `text` with the edits made. They have to lie in it, apart and in order.

@@ -1,11 +1,13 @@
 // One paragraph's negotiation: the chair's draft, the delegations' versions and their brackets.
+import unicode
 import server/store
 import ./agreed_text
 import ./brackets { Agreement, Bracket, Option, Version, Withdrawal }
 import ./continuity
 import ./edits { Edit, Span }
 import ./measure { DelegationId }
-import ./words { begins_with_word }
+import ./opening
+import ./words { begins_with_word, trim_start }
 
 const max_bytes = 10_000
 
@@ -47,7 +49,7 @@ pub fn Paragraph.version_of(self, delegation: DelegationId) -> read Version? {
 
 // The text that results from selecting this delegation's alternatives.
 pub fn Paragraph.selection(self, delegation: DelegationId) -> Text {
-  brackets.select(@draft, @brackets, delegation)
+  brackets.select(@draft, @brackets, @version_of(delegation) else return @draft)
 }
 
 // Replaces any version that the delegation submitted earlier.
@@ -71,19 +73,26 @@ pub fn Paragraph.reword(edit self, delegation: DelegationId, option_id: Int, wor
   bracket = @brackets[at]
   if not bracket.options[position].proposers.has(delegation) { fail Refusal.not_proposer }
 
-  // Nobody means to run two words together, and the printed text wouldn't show that they had.
-  space = if bracket.follows_space() and begins_with_word(words) { " " } else { "" }
-  new = Edit { span: bracket.span, words: space + words }
-
+  new = Edit { span: bracket.span, words: spaced(words, bracket) }
   earlier = @version_of(delegation) else panic("a proposer has a version")
   var changes = earlier.edits.filter(it => not new.span.covers(it.span))
   if new.words != new.span.text_in(@draft) { changes.push(new) }
   changes.sort_by(it => it.span.order())
   @refuse_turned_down(delegation, changes)
 
-  text = Wording.of(edits.apply(@draft, Span.whole(@draft), changes)) else fail Refusal.too_long
+  text = Wording.of(earlier.apply(@draft, changes)) else fail Refusal.too_long
   withdrawals = earlier.withdrawals.filter(it => not bracket.span.covers(it.span))
   @set_version(delegation, Version { delegation, text, edits: changes, withdrawals })
+}
+
+// Nobody means to run two words together, and the printed text wouldn't show that they had.
+fn spaced(words: Str, bracket: Bracket) -> Text {
+  (bare, after) = (unicode.trim(words), bracket.space_after())
+  if not after.is_empty() {
+    return if bare.is_empty() { "" } else { bare + after }
+  }
+
+  if bracket.follows_space() and begins_with_word(words) { " " + words } else { words }
 }
 
 pub fn Paragraph.withdraw_version(edit self, delegation: DelegationId) {
@@ -250,8 +259,9 @@ pub fn Paragraph.obstacle(self, at: Int, position: Int, participants: [Delegatio
 pub fn Paragraph.closing_words(self, at: Int, position: Int) -> Text {
   bracket = @brackets[at]
   if position > 0 { return bracket.options[position].words }
-  inner = @agreements.filter(it => bracket.span.encloses(it.span))
-  edits.apply(@draft, bracket.span, inner.map(Agreement.as_edit))
+  inner = @agreements.filter(it => bracket.span.encloses(it.span)).map(Agreement.as_edit)
+  kept = edits.apply(@draft, bracket.span, inner)
+  if opening.drops_space(@draft, inner) { trim_start(kept) } else { kept }
 }
 
 pub fn Paragraph.close(edit self, option_id: Int, participants: [DelegationId]) {

@@ -446,3 +446,62 @@ test "a new opening sentence can go before a first word that has been agreed" {
   paragraph.settle("This applies from 2028.")
   expect paragraph.printed() == "This applies from 2028. Ships shall report."
 }
+
+test "words can be added on each side of an agreed opening, and the next word changed" {
+  var paragraph = Paragraph("Vessels report.")
+  paragraph.submit(chile, "Large Vessels report.")
+  paragraph.settle("Large")
+  (text, added) = each(
+    ("Note:\nLarge Vessels report.", "Note:"),
+    ("Large old Vessels report.", "old"),
+    ("Large, old Vessels report.", ", old"),
+    ("Large, old ships report.", ", old ships"),
+    ("Large ships report.", "ships"),
+    ("Large report.", ""),
+  )
+  paragraph.submit(japan, text)
+  expect paragraph.brackets.size == 2
+  paragraph.settle(added)
+  expect paragraph.printed() == text
+  expect paragraph.selection(japan) == text
+}
+
+test "an opening keeps its endorsements, and one space, when the first sentence is struck out" {
+  var paragraph = Paragraph(two_sentences)
+  paragraph.submit(chile, "Logs are kept.")
+  paragraph.submit(japan, "Fish. {two_sentences}")
+  paragraph.reword(japan, paragraph.open_id("Fish."), each("Tag it", " Tag it", "Tag it "))
+  paragraph.endorse(ghana, paragraph.open_id("Tag it"))
+  deletion = paragraph.brackets[1].options[1].id
+  paragraph.endorse(japan, deletion)
+  paragraph.close(deletion, both)
+  paragraph.submit(japan, "Tag it Logs are kept.")
+  expect paragraph.printed() == `[{Chile} | Tag it {Japan, Ghana}] Logs are kept.`
+  paragraph.settle("Tag it")
+  expect paragraph.printed() == "Tag it Logs are kept."
+}
+
+test "a version that leaves a space at the start is pooled, and reproduced with that space" {
+  var paragraph = Paragraph(two_sentences)
+  paragraph.submit(chile, "Logs are kept.")
+  paragraph.submit(japan, " Logs are kept.")
+  expect paragraph.printed() == `[Vessels shall report. | {Chile, Japan}] Logs are kept.`
+  paragraph.settle("")
+  expect paragraph.printed() == "Logs are kept."
+  expect paragraph.selection(japan) == " Logs are kept."
+}
+
+test "a paragraph that was saved with the next word in its bracket can still be negotiated" {
+  saved = Edit { span: Span { from: 0, to: 26 }, words: "Logs" }
+  var paragraph = Paragraph(two_sentences)
+  paragraph.set_version(chile, Version {
+    delegation: chile,
+    text: "Logs are kept.",
+    edits: [saved],
+  })
+
+  paragraph.settle("Logs")
+  paragraph.submit(japan, "Fish. Logs are sent.")
+  expect paragraph.printed() == `[{Chile} | Fish. {Japan}] Logs are [kept {Chile} | sent {Japan}].`
+  expect paragraph.selection(chile) == "Logs are kept."
+}

@@ -98,7 +98,7 @@ fn show_version(
     delegation = error.found(viewer.measure(state).find_delegation(whose.delegation))
     found = viewer.paragraph(state, number)
     version = found.version_of(delegation) else fail error.not_found("It has submitted no version.")
-    up_to_date = agreed_text.bring_up_to_date(found.draft, found.agreements, version.edits)
+    up_to_date = agreed_text.bring_up_to_date(found.draft, found.agreements, version)
     VersionView { text: found.selection(delegation), up_to_date }
   })
 }

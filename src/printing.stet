@@ -1,7 +1,8 @@
 // Writes a paragraph as people read it: "Vessels [shall {Chile} | should {Japan}] report."
 import ./brackets { Bracket }
-import ./edits { Span }
+import ./edits { Edit, Span }
 import ./measure { DelegationId, Measure }
+import ./opening
 import ./paragraph { Paragraph }
 
 // Without `names`, the text doesn't say who supports each option.
@@ -10,16 +11,25 @@ pub fn print(paragraph: Paragraph, names: Measure?) -> Text {
 }
 
 fn print_span(paragraph: Paragraph, span: Span, inside: [Bracket], names: Measure?) -> Text {
-  var printed = ""
+  // Each part as an edit, so that the spaces at the start are treated as in any other text.
+  var printed = List<Edit>()
   for part in brackets.parts(paragraph.draft, span, inside) {
-    match part {
-      :text(words) => printed.add(escape(words))
+    from = printed.last()?.span.to else span.from
+    printed.push(match part {
+      :text(words) => Edit { span: Span { from, to: from + words.size }, words: escape(words) }
       // allow(may-not-terminate): `nested` is shorter, and there's at most a level per delegation.
-      :bracket(at, nested) => printed.add(print_bracket(paragraph, inside[at], nested, names))
-    }
+      :bracket(at, nested) => Edit {
+        span: inside[at].span,
+        words: print_bracket(paragraph, inside[at], nested, names),
+      }
+    })
   }
 
-  printed
+  if span.from == 0 {
+    opening.apply(paragraph.draft[..span.to], printed)
+  } else {
+    edits.apply(paragraph.draft, span, printed)
+  }
 }
 
 fn print_bracket(
@@ -30,6 +40,7 @@ fn print_bracket(
 ) -> Text {
   if paragraph.agreement_at(bracket.span) is some(agreement) { return escape(agreement.words) }
 
+  after = bracket.space_after()
   var options = List<Text>()
   for at, option in bracket.options {
     supporters = paragraph.supporters(bracket.span, option)
@@ -40,11 +51,11 @@ fn print_bracket(
       escape(option.words)
     }
 
-    options.push(with_names(words.trim_prefix(" "), supporters, names))
+    options.push(with_names(words.trim_prefix(" ").trim_suffix(after), supporters, names))
   }
 
   space = if bracket.follows_space() { " " } else { "" }
-  "{space}[{options.join(" | ")}]"
+  "{space}[{options.join(" | ")}]{after}"
 }
 
 fn with_names(words: Str, supporters: [DelegationId], names: Measure?) -> Text {

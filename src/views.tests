@@ -85,7 +85,7 @@ fn pick(view: ParagraphView, n: Int) -> OptionView? {
 }
 
 fn Talks.submit(edit self, by: Party, from: Int, count: Int, phrase: Phrase) {
-  own = @paragraph.version_of(by)?.edits else []
+  own = @paragraph.version_of(by) else brackets.Version { delegation: by, text: draft, edits: [] }
   start = agreed_text.bring_up_to_date(draft, @paragraph.agreements, own)
   all = words.split(start)
   at = from % (all.size + 1)

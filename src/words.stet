@@ -32,6 +32,8 @@ fn continues_word(chars: [Char], at: Int) -> Bool {
 
 pub fn begins_with_word(text: Str) -> Bool { text.chars.first() is some(c) and is_joinable(c) }
 
+pub fn ends_with_word(text: Str) -> Bool { text.chars.last() is some(c) and is_joinable(c) }
+
 pub fn space_before(text: Str) -> Str { unicode.split_prefix_where(text, c => c.is_space()).0 }
 
 pub fn space_after(text: Str) -> Str { unicode.split_suffix_where(text, c => c.is_space()).1 }

@@ -96,7 +96,10 @@ fn restate(
     whole = Span { from, to: cluster.span.to - shift }
     words = edits.apply(current, cluster.span, own)
     if not cluster.span.is_empty() {
-      new = Edit { span: whole, words }
+      // A deletion from the start that ends inside agreed words leaves the rest, with its space.
+      is_cut = whole.from == 0 and own[0].words.is_empty()
+      spare = if is_cut { space_in_front(agreements[..passed - met.size], words, text) } else { "" }
+      new = Edit { span: whole, words: words.trim_prefix(spare) }
       if not met.all(it => may_replace(whole, it, open)) { return none }
       if agreements.any(it => restores_beside(draft, new, it)) and not earlier.has(new) {
         return none
@@ -110,8 +113,7 @@ fn restate(
     restated += met.map(Agreement.as_edit)
     point = point_among(agreements, passed - met.size, passed, whole, open, words)
     if opening.is_opener(point) {
-      before = agreements[..passed].last_where(it => not it.words.is_empty())
-      space = before.map(it => space_after(it.words)) else dropped
+      space = space_in_front(agreements[..passed], words, text)
       restated.push(Edit {
         span: point,
         words: as_opener(words, space, current[cluster.span.to..]),
@@ -134,6 +136,11 @@ fn restate(
 fn changes_from_start(current: Str, dropped: Str, agreed: [Span], text: Str) -> List<Edit> {
   if text.is_empty() or not space_before(text).is_empty() {
     return changes_beside(current, agreed, text)
+  }
+
+  // New words where the whole draft was struck out follow it, and so have a space as usual.
+  if current.is_empty() and words.begins_with_word(text) {
+    return changes_beside("", agreed, " " + text)
   }
 
   if dropped.is_empty() {
@@ -187,10 +194,20 @@ fn past_space(change: Edit, space: Str) -> Edit {
   Edit { span: Span { from, to: change.span.to }, words }
 }
 
+// The space that words at the draft's start don't have to carry. It's the one that the last of the
+// agreed `openers` ends in, or if they'd begin the text, one that it hasn't got.
+fn space_in_front(openers: [Agreement], words: Str, text: Str) -> Text {
+  if openers.last_where(it => not it.words.is_empty()) is some(last) {
+    return space_after(last.words)
+  }
+
+  if space_before(text).is_empty() { space_before(words) } else { "" }
+}
+
 // If words that begin with this space are to be an opener, they trade it for the one after them.
 fn as_opener(words: Str, space: Str, following: Str) -> Text {
   if space.is_empty() or not words.starts_with(space) { return words }
-  words[space.size..] + space_before(following)
+  words[space.size..] + if following.is_empty() { space } else { space_before(following) }
 }
 
 fn is_struck(agreement: Agreement) -> Bool {

@@ -2,7 +2,7 @@
 import ./edits { Edit, Span }
 import ./measure { DelegationId }
 import ./opening
-import ./words { space_after, trim_start }
+import ./words { space_after, space_before, trim_start }
 
 // One wording for a bracket's span. `proposers` are the delegations whose versions have it.
 // `combine` leaves `id` and `endorsers` for continuity.stet to fill in.
@@ -19,6 +19,11 @@ pub data Bracket { span: Span, options: List<Option> } where not options.is_empt
 
 // Whether a space parts this bracket from the word before it. That space is in its options' words.
 pub fn Bracket.follows_space(self) -> Bool { @options.any(option => option.words.starts_with(" ")) }
+
+// That space, or whichever other kind the options begin with.
+pub fn Bracket.space_before(self) -> Str {
+  @options.map(it => space_before(it.words)).first_where(it => not it.is_empty()) else ""
+}
 
 // The space that parts an opener's bracket from the word after it. It's in its options' words too.
 pub fn Bracket.space_after(self) -> Str {
@@ -51,8 +56,15 @@ pub fn Version.apply(self, draft: Str, made: [Edit]) -> Text {
   }
 }
 
+// Whether it deletes the draft's first words, and has no need of the space after them.
 fn Version.drops_space(self, draft: Str) -> Bool {
-  opening.drops_space(draft, @edits) and not @is_verbatim(draft)
+  count = @edits.partition_point(it => opening.is_opener(it.span))
+  (openers, rest) = (copy @edits[..count], @edits[count..])
+  opening.drops_space(draft, rest)
+    and @apply(
+      draft,
+      openers + [Edit { span: Span.whole(draft), words: opening.apply(draft, rest) }],
+    ) == @text
 }
 
 // The wording that a bracket was closed on.
@@ -142,7 +154,7 @@ fn pool(
   for id in present {
     own = if replacing.has(id) { edits_by(marks, id) } else { [] }
     var words = edits.apply(draft, span, own)
-    if span.from == 0 and trimmed.has(id) { words = copy trim_start(words) }
+    if span.from == 0 < span.to and trimmed.has(id) { words = copy trim_start(words) }
     proposers.get_or_insert(words, []).push(id)
   }
 
@@ -157,34 +169,39 @@ fn edits_by(marks: [Mark], id: DelegationId) -> List<Edit> {
 
 // The text that results from taking, in each bracket, the option that this version proposed.
 pub fn select(draft: Str, brackets: [Bracket], version: Version) -> Text {
+  version.apply(draft, choices(brackets, version.delegation))
+}
+
+// The options that a delegation proposed in place of the draft's.
+pub fn choices(brackets: [Bracket], delegation: DelegationId) -> List<Edit> {
   var chosen = List<Edit>()
   for bracket in brackets {
     for option in bracket.options[1..] {
-      if option.proposers.has(version.delegation) {
+      if option.proposers.has(delegation) {
         chosen.push(Edit { span: bracket.span, words: option.words })
       }
     }
   }
 
-  version.apply(draft, chosen)
+  chosen
 }
 
 // A bracket is given by its position, along with the brackets that are nested in it.
-pub type Part = text(Str) | bracket(at: Size, nested: [Bracket])
+pub type Part = text(Span) | bracket(at: Size, nested: [Bracket])
 
 // Cuts a span of the draft into its outermost brackets and the undisputed text between them.
 // `inside` are all of the brackets in that span.
-pub fn parts(draft: Str, span: Span, inside: [Bracket]) -> List<Part> {
+pub fn parts(span: Span, inside: [Bracket]) -> List<Part> {
   var found = List<Part>(), from = span.from, at = 0
   while at < inside.size {
     (bracket, nested) = (inside[at], nested_in(inside, at))
-    if from < bracket.span.from { found.push(:text(draft[from..bracket.span.from])) }
+    if from < bracket.span.from { found.push(:text(Span { from, to: bracket.span.from })) }
     found.push(:bracket(at, nested))
     from = bracket.span.to
     at += 1 + nested.size
   }
 
-  if from < span.to { found.push(:text(draft[from..span.to])) }
+  if from < span.to { found.push(:text(Span { from, to: span.to })) }
   found
 }
 

@@ -7,6 +7,7 @@ import ./continuity
 import ./edits { Edit, Span }
 import ./measure { DelegationId }
 import ./opening
+import ./spacing { Spacing }
 import ./words { begins_with_word, trim_start }
 
 const max_bytes = 10_000
@@ -73,7 +74,7 @@ pub fn Paragraph.reword(edit self, delegation: DelegationId, option_id: Int, wor
   bracket = @brackets[at]
   if not bracket.options[position].proposers.has(delegation) { fail Refusal.not_proposer }
 
-  new = Edit { span: bracket.span, words: spaced(words, bracket) }
+  new = Edit { span: bracket.span, words: @spaced(at, words) }
   earlier = @version_of(delegation) else panic("a proposer has a version")
   var changes = earlier.edits.filter(it => not new.span.covers(it.span))
   if new.words != new.span.text_in(@draft) { changes.push(new) }
@@ -85,11 +86,17 @@ pub fn Paragraph.reword(edit self, delegation: DelegationId, option_id: Int, wor
   @set_version(delegation, Version { delegation, text, edits: changes, withdrawals })
 }
 
-// Nobody means to run two words together, and the printed text wouldn't show that they had.
-fn spaced(words: Str, bracket: Bracket) -> Text {
-  (bare, after) = (unicode.trim(words), bracket.space_after())
-  if not after.is_empty() {
-    return if bare.is_empty() { "" } else { bare + after }
+// New words for `brackets[at]`, with the space that they need. Nobody means to run two words
+// together, and the printed text wouldn't show that they had.
+fn Paragraph.spaced(self, at: Int, words: Str) -> Text {
+  (bracket, bare) = (@brackets[at], unicode.trim(words))
+  if not bracket.space_after().is_empty() {
+    return if bare.is_empty() { "" } else { bare + bracket.space_after() }
+  }
+
+  // The caller was shown this bracket's options with their spaces moved, so its own don't count.
+  if Spacing(self).around(at, :draft) is not none {
+    return if opening.needs_no_space(bare) { bare } else { bracket.space_before() + bare }
   }
 
   if bracket.follows_space() and begins_with_word(words) { " " + words } else { words }

@@ -481,6 +481,46 @@ test "an opening keeps its endorsements, and one space, when the first sentence 
   expect paragraph.printed() == "Tag it Logs are kept."
 }
 
+test "deletions that cross after an agreed opening are ordered by their words" {
+  var paragraph = Paragraph("Tag tuna at sea")
+  paragraph.submit(chile, "Now Tag tuna at sea")
+  paragraph.settle("Now")
+  paragraph.submit(chile, "Now at sea")
+  paragraph.submit(japan, "Now Tag sea")
+  expect paragraph.printed() == `Now [Tag tuna at | Tag {Japan} | at {Chile}] sea`
+}
+
+test "an opening that begins with a space keeps it when the first word has been struck out" {
+  var paragraph = Paragraph("(a) Log.")
+  paragraph.submit(chile, "a) Log.")
+  paragraph.settle("")
+  paragraph.submit(chile, "Tag. a) Log.")
+  paragraph.submit(japan, "\nTag.a) Log.")
+  expect paragraph.selection(japan) == "\nTag.a) Log."
+}
+
+test "a deletion from the start may end inside words that were agreed in an open passage" {
+  var paragraph = Paragraph("Tag tuna at sea")
+  paragraph.submit(chile, "at sea")
+  paragraph.submit(japan, "Tag all cod at sea")
+  paragraph.settle("all cod")
+  paragraph.submit(japan, "cod at sea")
+  expect paragraph.printed() == `[Tag all cod | {Chile} | cod {Japan}] at sea`
+}
+
+test "an insertion keeps its endorsements when the whole draft has been struck out" {
+  var paragraph = Paragraph("Fish.")
+  text = each("Fish. Log it", "Log it Fish.")
+  paragraph.submit(chile, "")
+  paragraph.submit(japan, text)
+  paragraph.endorse(ghana, paragraph.open_id("Log it"))
+  deletion = paragraph.brackets.first_where(it => not it.span.is_empty()) else panic("no deletion")
+  paragraph.endorse(japan, deletion.options[1].id)
+  paragraph.close(deletion.options[1].id, both)
+  paragraph.submit(japan, "Log it")
+  expect paragraph.printed() == `[{Chile} | Log it {Japan, Ghana}]`
+}
+
 test "a version that leaves a space at the start is pooled, and reproduced with that space" {
   var paragraph = Paragraph(two_sentences)
   paragraph.submit(chile, "Logs are kept.")

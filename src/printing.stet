@@ -13,10 +13,9 @@ pub fn print(paragraph: Paragraph, names: Measure?) -> Text {
 fn print_span(paragraph: Paragraph, span: Span, inside: [Bracket], names: Measure?) -> Text {
   // Each part as an edit, so that the spaces at the start are treated as in any other text.
   var printed = List<Edit>()
-  for part in brackets.parts(paragraph.draft, span, inside) {
-    from = printed.last()?.span.to else span.from
+  for part in brackets.parts(span, inside) {
     printed.push(match part {
-      :text(words) => Edit { span: Span { from, to: from + words.size }, words: escape(words) }
+      :text(text) => Edit { span: text, words: escape(text.text_in(paragraph.draft)) }
       // allow(may-not-terminate): `nested` is shorter, and there's at most a level per delegation.
       :bracket(at, nested) => Edit {
         span: inside[at].span,

@@ -6,6 +6,7 @@ import ./edits { Span }
 import ./measure { DelegationId, Measure }
 import ./paragraph { Paragraph }
 import ./printing
+import ./spacing { Spacing, respace }
 
 // `text` is for people to read. For programs, `parts` has the same text exactly, and refers to
 // brackets by their positions, so that deep nesting doesn't make deep JSON.
@@ -35,40 +36,60 @@ pub data OptionView {
 }
 
 pub fn paragraph_view(number: Int, paragraph: Paragraph, names: Measure?) -> ParagraphView {
+  spacing = Spacing(paragraph)
   ParagraphView {
     number,
     draft: paragraph.draft,
     text: printing.print(paragraph, names),
-    parts: part_views(paragraph, Span.whole(paragraph.draft), paragraph.brackets, 0),
-    brackets: List.filled_by(paragraph.brackets.size, at => bracket_view(paragraph, at, names)),
+    parts: part_views(paragraph, spacing, Span.whole(paragraph.draft), paragraph.brackets, 0),
+    brackets: List.filled_by(
+      paragraph.brackets.size,
+      at => bracket_view(paragraph, spacing, at, names),
+    ),
   }
 }
 
 // `first` is the position of `inside[0]` among all of the paragraph's brackets.
-fn part_views(paragraph: Paragraph, span: Span, inside: [Bracket], first: Int) -> List<PartView> {
-  brackets.parts(paragraph.draft, span, inside).map(part => match part {
-    :text(words) => PartView { text: words }
-    :bracket(at, _) => PartView { bracket: first + at }
+fn part_views(
+  paragraph: Paragraph,
+  spacing: Spacing,
+  span: Span,
+  inside: [Bracket],
+  first: Int,
+) -> List<PartView> {
+  brackets.parts(span, inside).flat_map(part => match part {
+    :text(text) => text_part(spacing.text_at(text.from, text.text_in(paragraph.draft)))
+    :bracket(at, _) => [PartView { bracket: first + at }]
   })
 }
 
-fn bracket_view(paragraph: Paragraph, at: Int, names: Measure?) -> BracketView {
-  bracket = paragraph.brackets[at]
-  var options = bracket.options.map(option => OptionView {
-    id: option.id,
-    words: option.words,
-    parts: none,
-    proposed_by: names.map(it => it.names_of(option.proposers)),
-    supported_by: names.map(it => it.names_of(paragraph.supporters(bracket.span, option))),
-  })
+fn text_part(text: Str) -> List<PartView> {
+  if text.is_empty() { [] } else { [PartView { text }] }
+}
 
-  nested = brackets.nested_in(paragraph.brackets, at)
-  if not nested.is_empty() {
-    options[0].parts = part_views(paragraph, bracket.span, nested, at + 1)
+fn bracket_view(paragraph: Paragraph, spacing: Spacing, at: Int, names: Measure?) -> BracketView {
+  (bracket, nested) = (paragraph.brackets[at], brackets.nested_in(paragraph.brackets, at))
+  var options = List<OptionView>()
+  for position, option in bracket.options {
+    for (spaces, proposers) in spacing.groups(at, option.proposers) {
+      var parts: List<PartView>? = none
+      if position == 0 and not nested.is_empty() {
+        inner = part_views(paragraph, spacing, bracket.span, nested, at + 1)
+        parts = text_part(spaces?.before else "") + inner + text_part(spaces?.after else "")
+      }
+
+      options.push(OptionView {
+        id: option.id,
+        words: respace(option.words, bracket.span, spaces),
+        parts,
+        proposed_by: names.map(it => it.names_of(proposers)),
+        supported_by: names.map(it => it.names_of(paragraph.supporters(bracket.span, option))),
+      })
+    }
   }
 
   agreed = paragraph.agreement_at(bracket.span).map(agreement => AgreementView {
-    words: agreement.words,
+    words: respace(agreement.words, bracket.span, spacing.around(at, :agreed)),
     accepted_by: names.map(it => it.names_of(agreement.accepted_by)),
   })
 

@@ -8,11 +8,19 @@ type Small = Int where 0 <= it <= 11
 type Few = Int where 0 <= it <= 5
 
 // With so few, proposals are often identical.
-table Phrase | words: Str {
-  nothing    | ""
-  cod        | " cod"
-  ban        | " ban"
-  sentence   | " tuna ban."
+table Phrase | plain: Str   | odd: Str {
+  nothing    | ""           | ""
+  cod        | " cod"       | " (cod) "
+  ban        | " ban"       | ", ban"
+  sentence   | " tuna ban." | "\ntuna ban."
+}
+
+// Where the draft has no space before its first word, that place needs more care.
+table Setting | draft: Str {
+  indented    | " Log the tuna catch. Tag the shark catch."
+  flush       | "Log the tuna catch. Tag the shark catch."
+  short       | "Log. Tag"
+  odd         | "(a) Log.\nTag, log."
 }
 
 // `option` picks among all of the paragraph's options.
@@ -25,12 +33,12 @@ type Step =
   | close(option: Small)
   | endorse_and_close(option: Small)
 
-const draft = " Log the tuna catch. Tag the shark catch."
 const countries: List<Text> = ["Chile", "Japan", "Ghana"]
 const everyone: List<DelegationId> = [0, 1, 2]
 
 type Talks {
-  paragraph: Paragraph = Paragraph(draft),
+  setting: Setting,
+  paragraph: Paragraph,
   submitted: Map<Text, Text> = Map(),
   endorsed: Set<(Text, Int)> = Set(),
   withdrawn: Set<(Text, Int)> = Set(),
@@ -42,6 +50,17 @@ fn Talks.view(self) -> ParagraphView {
   delegations = countries.map(name => measure.Delegation { name })
   paragraph_view(1, @paragraph, Measure { title: "Tuna", delegations })
 }
+
+fn Talks.words(self, phrase: Phrase) -> Text {
+  if @setting is :odd { phrase.odd } else { phrase.plain }
+}
+
+// Near a start that has no space, the view may move the spaces around an option's words.
+fn Talks.lasting(self, words: Str) -> Text {
+  if @setting is :indented { words } else { words.trim() }
+}
+
+fn without_spaces(text: Str) -> Text { text.words().list().join("") }
 
 fn has_name(names: List<Text>?, country: Str) -> Bool { names is some(all) and all.has(country) }
 
@@ -74,8 +93,8 @@ fn is_settled(view: ParagraphView, parts: [PartView]) -> Bool {
   parts.filter_map(part => part.bracket).all(at => view.brackets[at].agreed is not none)
 }
 
-fn agreed_words(view: ParagraphView) -> List<Text> {
-  view.brackets.filter_map(it => it.agreed?.words)
+fn Talks.agreed_words(self, view: ParagraphView) -> List<Text> {
+  view.brackets.filter_map(it => it.agreed?.words).map(words => @lasting(words))
 }
 
 // An option of an open bracket.
@@ -85,11 +104,21 @@ fn pick(view: ParagraphView, n: Int) -> OptionView? {
 }
 
 fn Talks.submit(edit self, by: Party, from: Int, count: Int, phrase: Phrase) {
+  draft = @setting.draft
   own = @paragraph.version_of(by) else brackets.Version { delegation: by, text: draft, edits: [] }
   start = agreed_text.bring_up_to_date(draft, @paragraph.agreements, own)
   all = words.split(start)
   at = from % (all.size + 1)
-  text = all[..at].join("") + phrase.words + all[min(at + count, all.size)..].join("")
+  before = all[..at].join("") + @words(phrase)
+  after = all[min(at + count, all.size)..].join("")
+  var text = before + after
+
+  // Most people space the start properly, but some leave it as it falls.
+  if @setting is not :indented and by < 2 {
+    space = if at == 0 and words.begins_with_word(after) { " " } else { "" }
+    text = copy (before + space + after).trim_start()
+  }
+
   @paragraph.submit(by, text) catch refusal {
     expect refusal is :changes_agreed and not @paragraph.agreements.is_empty()
     return
@@ -133,12 +162,15 @@ fn Talks.play(edit self, step: Step) {
     :reword(by, n, phrase) => {
       option = pick(view, n) else return
       if not has_name(option.proposed_by, countries[by]) { return }
-      @paragraph.reword(by, option.id, phrase.words) catch refusal {
-        expect refusal is :changes_agreed and @turned_down.has(phrase.words.trim())
+      @paragraph.reword(by, option.id, @words(phrase)) catch refusal {
+        expect refusal is :changes_agreed and @turned_down.has(@words(phrase).trim())
         return
       }
 
-      @submitted[countries[by]] = select(view, view.parts, countries[by], (option.id, phrase.words))
+      wanted = select(view, view.parts, countries[by], (option.id, @words(phrase)))
+      reworded = @paragraph.selection(by)
+      expect without_spaces(reworded) == without_spaces(wanted)
+      @submitted[countries[by]] = if @setting is :indented { wanted } else { reworded }
       @withdrawn.retain(((country, _)) => country != countries[by])
     }
     :endorse(by, n) => @endorse(by, pick(view, n)?.id else return)
@@ -157,7 +189,7 @@ fn Talks.play(edit self, step: Step) {
   }
 
   if step is not :close(_) | :endorse_and_close(_) {
-    expect agreed_words(@view()) == agreed_words(view)
+    expect @agreed_words(@view()) == @agreed_words(view)
   }
 }
 
@@ -165,18 +197,30 @@ fn Talks.check_rules(edit self) {
   view = @view()
   for country, text in @submitted { expect select(view, view.parts, country) == text }
 
-  for option in view.brackets.flat_map(it => it.options) {
-    expect @words_by_id.get_or_insert(option.id, option.words) == option.words
+  options = view.brackets.flat_map(it => it.options)
+  for option in options {
+    expect @words_by_id.get_or_insert(option.id, @lasting(option.words)) == @lasting(option.words)
     for country in option.supported_by else [] {
-      expect @endorsed.has((country, option.id)) or has_name(option.proposed_by, country)
+      expect @endorsed.has((country, option.id))
+        or options.any(it => it.id == option.id and has_name(it.proposed_by, country))
       expect not @withdrawn.has((country, option.id))
     }
   }
 
   for bracket in view.brackets {
-    if bracket.agreed?.words == "" and bracket.options[0].words == "" {
+    if bracket.agreed is some(agreed) and @lasting(agreed.words + bracket.options[0].words) == "" {
       for option in bracket.options[1..] { @turned_down.add(option.words.trim()) }
     }
+  }
+
+  if is_settled(view, view.parts) {
+    agreed = view.parts.map(part => if part.bracket is some(at) {
+      view.brackets[at].agreed?.words
+    } else {
+      part.text
+    })
+
+    expect agreed.filter_map(words => words).join("") == view.text
   }
 
   seen_by_observer = json.encode(paragraph_view(1, @paragraph, none))
@@ -187,10 +231,42 @@ test "the rules hold throughout any negotiation" (
   openings: [(Small, Few, Phrase); 6],
   steps: List<Step>,
 ) {
-  var talks = Talks {}
+  setting = each(Setting.all)
+  var talks = Talks { setting, paragraph: Paragraph(setting.draft) }
   for at, (from, count, phrase) in openings { talks.submit(at % 3, from, count, phrase) }
   for step in steps {
     talks.play(step)
     talks.check_rules()
   }
+}
+
+fn after_versions(draft: Str, texts: [Str]) -> ParagraphView {
+  var talks = Talks { setting: :flush, paragraph: Paragraph(draft) }
+  for by, text in texts { talks.paragraph.submit(by, text) }
+  view = talks.view()
+  for by, text in texts { expect select(view, view.parts, countries[by]) == text }
+  view
+}
+
+test "a first sentence that may be deleted has the space after it" {
+  view = after_versions("Fish. Log it.", ["Log it.", "Fish. Tag it."])
+  expect view.brackets.map(it => it.options.map(option => option.words))
+    == [["Fish. ", ""], ["Log", "Tag"]]
+}
+
+test "a reworded opening is parted from a passage that its version begins by deleting" {
+  var talks = Talks { setting: :flush, paragraph: Paragraph("Log the tuna catch.") }
+  talks.paragraph.submit(0, "tuna ban. tuna catch.")
+  talks.paragraph.submit(2, " ban.")
+  talks.play(:endorse_and_close(1))
+  talks.paragraph.submit(1, "Now ban.")
+  talks.paragraph.reword(0, talks.paragraph.brackets[0].options[0].id, "cod")
+  view = talks.view()
+  expect select(view, view.parts, "Chile") == "cod tuna ban. tuna catch."
+}
+
+test "an option is listed twice if only some of its proposers have a space after it" {
+  options = after_versions("Fish. Log.", ["Log.", "Fish.", "Fish. Log."]).brackets[0].options
+  expect options.map(it => "{it.id}: {it.words}{(it.proposed_by else []).join("")}")
+    == ["1: Fish.Japan", "1: Fish. Ghana", "2: Chile"]
 }

@@ -19,7 +19,8 @@
   its own, except inside "long-line" or "1,500". Chinese and Japanese go a character at a time.
 - Deleting or inserting words at the start of a paragraph brackets just those words. Closing on a
   deletion there drops the space that it leaves, and words inserted there carry their space after
-  them. If a draft itself begins with a space, that's part of its first word.
+  them. If a draft itself begins with a space, that's part of its first word. A word that's
+  come to be first still has the kind of space that it had, should words be put before it.
 - Edits that overlap share a bracket. Smaller edits nest inside a deletion, and also inside a
   replacement, since that deletes the draft's words too.
 - After the draft's, a bracket's options are in the order of their words, and not of who came first.
@@ -51,6 +52,8 @@
   other words.
 - A later version has to keep the agreed words, and mustn't put back words that were struck out, or
   it gets 409 `changes_agreed`. It may still delete or replace a passage that's in open brackets.
+  Struck words count as put back if an insertion at their place has them, or if a change to the
+  words beside that place has them at its edge.
 - New words may go before, after or between agreed insertions, or where one was turned down, any
   number of times. They make an ordinary open bracket there.
 - Where a bracket closed on inserting nothing, nobody can put back exactly one of its insertions,

@@ -2,9 +2,9 @@
 // agreed so far, and the differences are then restated as edits to the original draft.
 import unicode
 import ./brackets { Agreement, Version }
-import ./compare
 import ./edits { Edit, Span }
 import ./opening
+import ./revision
 import ./words { has_passage, space_after, space_before, trim_start }
 
 // An agreement or a new edit, at its place in the text as agreed so far.
@@ -49,6 +49,7 @@ fn is_replaced(span: Span, own: [Edit]) -> Bool {
   own.any(one => span.overlaps(one.span) and not span.covers(one.span))
 }
 
+// `edits_to_draft`, for a version that has to keep all of these agreements.
 fn restate(
   draft: Str,
   agreements: [Agreement],
@@ -56,17 +57,13 @@ fn restate(
   earlier: [Edit],
   text: Str,
 ) -> List<Edit>? {
-  // If the first words were struck out, `current` still has the space after them, which is
-  // `dropped`.
   made = opening.fit_openers(draft, agreements.map(Agreement.as_edit))
-  current = edits.apply(draft, Span.whole(draft), made)
-  dropped = if opening.drops_space(draft, made) { space_before(current) } else { "" }
-
-  agreed = spans_after(made)
+  (current, agreed) = (edits.apply(draft, Span.whole(draft), made), spans_after(made))
   changes = if space_before(draft).is_empty() {
-    changes_from_start(current, dropped, agreed, text)
+    dropped = if opening.drops_space(draft, made) { space_before(current) } else { "" }
+    revision.changes_from_start(current, dropped, agreed, text)
   } else {
-    changes_beside(current, agreed, text)
+    revision.changes_beside(current, agreed, text)
   }
 
   var placed =
@@ -85,42 +82,40 @@ fn restate(
       }
     }
 
-    from = cluster.span.from - shift
-    shift += made[passed..passed + met.size].sum(growth)
+    (first, from) = (passed, cluster.span.from - shift)
     passed += met.size
+    shift += made[first..passed].sum(growth)
     if own.is_empty() {
       restated += met.map(Agreement.as_edit)
       continue
     }
 
-    whole = Span { from, to: cluster.span.to - shift }
-    words = edits.apply(current, cluster.span, own)
-    if not cluster.span.is_empty() {
-      // A deletion from the start that ends inside agreed words leaves the rest, with its space.
-      is_cut = whole.from == 0 and own[0].words.is_empty()
-      spare = if is_cut { space_in_front(agreements[..passed - met.size], words, text) } else { "" }
-      new = Edit { span: whole, words: words.trim_prefix(spare) }
-      if not met.all(it => may_replace(whole, it, open)) { return none }
-      if agreements.any(it => restores_beside(draft, new, it)) and not earlier.has(new) {
+    var new = Edit {
+      span: Span { from, to: cluster.span.to - shift },
+      words: edits.apply(current, cluster.span, own),
+    }
+
+    spare = if from == 0 { space_in_front(agreements[..first], new.words, text) } else { "" }
+    if cluster.span.is_empty() {
+      if met.any(it => is_struck(it) and has_passage(new.words, it.span.text_in(draft))) {
         return none
       }
 
-      restated.push(new)
-      continue
+      restated += met.map(Agreement.as_edit)
+      new.span = point_among(agreements, first, passed, new, open)
+      if opening.is_opener(new.span) {
+        new.words = as_opener(new.words, spare, current[cluster.span.to..])
+      }
+    } else {
+      // A deletion from the start that ends inside agreed words leaves the rest, with its space.
+      if own[0].words.is_empty() { new.words = copy new.words.trim_prefix(spare) }
+      if not met.all(it => may_replace(new.span, it, open)) { return none }
+      if agreements.any(it => restores_beside(draft, new, it)) and not earlier.has(new) {
+        return none
+      }
     }
 
-    if met.any(it => is_struck(it) and has_passage(words, it.span.text_in(draft))) { return none }
-    restated += met.map(Agreement.as_edit)
-    point = point_among(agreements, passed - met.size, passed, whole, open, words)
-    if opening.is_opener(point) {
-      space = space_in_front(agreements[..passed], words, text)
-      restated.push(Edit {
-        span: point,
-        words: as_opener(words, space, current[cluster.span.to..]),
-      })
-    } else {
-      restated.push(Edit { span: point, words })
-    }
+    restated.push(new)
   }
 
   restated.sort_by(one => one.span.order())
@@ -130,68 +125,6 @@ fn restate(
   is_exact = opening.apply(draft, restated) == text
     or edits.apply(draft, Span.whole(draft), restated) == text
   if is_exact { restated } else { none }
-}
-
-// Like `changes_beside`, but as if the first word of each text had a space before it.
-fn changes_from_start(current: Str, dropped: Str, agreed: [Span], text: Str) -> List<Edit> {
-  if text.is_empty() or not space_before(text).is_empty() {
-    return changes_beside(current, agreed, text)
-  }
-
-  // New words where the whole draft was struck out follow it, and so have a space as usual.
-  if current.is_empty() and words.begins_with_word(text) {
-    return changes_beside("", agreed, " " + text)
-  }
-
-  if dropped.is_empty() {
-    if opening.needs_no_space(current) { return changes_beside(current, agreed, text) }
-    space = opening.imagined_space(current, text) else ""
-    padded = changes_beside(space + current, agreed.map(it => it.moved(space.size)), space + text)
-    return padded.map(change => {
-      real = if change.span.from == 0 { past_space(change, space) } else { copy change }
-      Edit { ..real, span: real.span.moved(-space.size) }
-    })
-  }
-
-  // Here the first word has a real space, which stays with whichever word takes its place.
-  start = current[dropped.size..]
-  is_same_word = words.split(start).first() == words.split(text).first()
-  space = if is_same_word { dropped } else { opening.imagined_space(start, text) else dropped }
-  var changes = changes_beside(current, agreed, space + text)
-  if edit changes.first() is some(first) and first.span.from == 0 and not first.words.is_empty() {
-    first.words = dropped + first.words.trim_prefix(space)
-  }
-
-  changes
-}
-
-// The edits that turn `current` into `text`, keeping out of its `agreed` spans if they can.
-fn changes_beside(current: Str, agreed: [Span], text: Str) -> List<Edit> {
-  var agreed_words = List<Span>(), spaced = Map<Int, Span>()
-  for span in agreed {
-    end = span.to - space_after(span.text_in(current)).size
-    if span.from < end { agreed_words.push(Span { from: span.from, to: end }) }
-    if end < span.to { spaced[end] = span }
-  }
-
-  compare.edits_between(current, text, avoid: agreed_words).map(change => {
-    match spaced.get(change.span.from) {
-      some(span) if span.overlaps(change.span) =>
-        past_space(change, current[change.span.from..span.to])
-      else => copy change
-    }
-  })
-}
-
-// A space at the end of agreed words is compared as part of the next word. This takes a change that
-// begins at such a space, and makes it begin after it.
-fn past_space(change: Edit, space: Str) -> Edit {
-  (from, words) = (change.span.from + space.size, change.words.trim_prefix(space))
-  if change.span.is_empty() {
-    return Edit { span: Span { from, to: from }, words: words + space }
-  }
-
-  Edit { span: Span { from, to: change.span.to }, words }
 }
 
 // The space that words at the draft's start don't have to carry. It's the one that the last of the
@@ -223,24 +156,16 @@ fn restores_beside(draft: Str, new: Edit, agreement: Agreement) -> Bool {
   (is_at_start or is_at_end) and has_passage(new.words, struck)
 }
 
-// Where to insert words at a place in the text, which is `whole` in the draft. The agreements
-// `first..end` left nothing there. It's after those, unless there's already a bracket before one,
-// or the words are spaced as an opener and can be one.
-fn point_among(
-  agreements: [Agreement],
-  first: Int,
-  end: Int,
-  whole: Span,
-  open: [Span],
-  words: Str,
-) -> Span {
+// The point for an insertion, at a place where the agreements `first..end` left nothing. It's after
+// those, unless there's already a bracket before one, or it's spaced as an opener and can be one.
+fn point_among(agreements: [Agreement], first: Int, end: Int, new: Edit, open: [Span]) -> Span {
   for at in first..end {
     point = point_before(agreements, at, agreements[at].span.from)
     can_open = opening.is_opener(point) and is_struck(agreements[at])
-    if open.has(point) or (can_open and not space_after(words).is_empty()) { return point }
+    if open.has(point) or (can_open and not space_after(new.words).is_empty()) { return point }
   }
 
-  point_before(agreements, end, whole.to)
+  point_before(agreements, end, new.span.to)
 }
 
 fn point_before(agreements: [Agreement], at: Int, offset: Size) -> Span {

@@ -68,7 +68,7 @@ fn unchanged_option(
 
 // This leaves out nested brackets that have closed, since everyone accepted how they ended.
 fn nested_wording(all: [Bracket], at: Int, agreements: [Agreement]) -> List<(Span, Str)> {
-  settled = agreements.map(it => it.span).filter(span => all[at].span.encloses(span))
+  settled = agreements.filter(it => all[at].span.encloses(it.span)).map(it => it.span)
   var wording = List<(Span, Str)>()
   for bracket in brackets.nested_in(all, at) {
     if settled.any(span => span.covers(bracket.span)) { continue }

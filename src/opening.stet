@@ -14,6 +14,11 @@ pub fn apply(draft: Str, made: [Edit]) -> Text {
   if drops_space(draft, made) { trim_start(text) } else { text }
 }
 
+// Whether the edits begin with an opener, or by deleting the draft's first word.
+pub fn may_move_spaces(made: [Edit]) -> Bool {
+  made.first() is some(it) and (is_opener(it.span) or (it.span.from == 0 and it.words.is_empty()))
+}
+
 // Whether the edits leave a later word at the start. A draft that begins with a space keeps one.
 pub fn drops_space(draft: Str, made: [Edit]) -> Bool {
   var deleted = 0

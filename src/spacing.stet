@@ -30,7 +30,10 @@ pub type Spacing {
 pub fn Spacing.new(paragraph: Paragraph) -> Spacing {
   (draft, whole) = (paragraph.draft, Span.whole(paragraph.draft))
   var spacing = Spacing {}
-  if paragraph.brackets.first()?.span.from != 0 { return spacing }
+  agreed = paragraph.agreements.map(Agreement.as_edit)
+  if not opening.may_move_spaces(agreed) and not paragraph.versions.any(it => opening.may_move_spaces(it.edits)) {
+    return spacing
+  }
 
   var readings = paragraph.versions.map(it => Reading {
     path: :of(it.delegation),
@@ -39,7 +42,6 @@ pub fn Spacing.new(paragraph: Paragraph) -> Spacing {
   })
 
   readings.push(Reading { path: :draft, edits: [], rest: draft })
-  agreed = paragraph.agreements.map(Agreement.as_edit)
   readings.push(Reading { path: :agreed, edits: agreed, rest: opening.apply(draft, agreed) })
   if readings.any(it => it.rest != edits.apply(draft, whole, it.edits)) {
     spacing.walk(draft, whole, paragraph.brackets, 0, readings)

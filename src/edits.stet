@@ -58,8 +58,11 @@ pub fn Span.covers(self, other: Span) -> Bool {
 pub fn Span.encloses(self, other: Span) -> Bool { @covers(other) and self != other }
 
 // Sorts spans in reading order, with each one before those that it encloses. In ASCII, "=" comes
-// between "<" and ">".
-pub fn Span.order(self) -> (Int, Bool, Int, Text) { (@from, not @is_empty(), -@to, @path + "=") }
+// between "<" and ">". Most spans have no path, and their keys allocate nothing.
+pub fn Span.order(self) -> (Int, Bool, Int, u8, Text) {
+  side = @path.get(0) else return (@from, not @is_empty(), -@to, '=', "")
+  (@from, false, -@to, side, @path + "=")
+}
 
 // The items `start..end` of a list, which overlap in a chain, and the span of them all.
 pub data Cluster { span: Span, start: Size, end: Size }

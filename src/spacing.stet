@@ -31,7 +31,8 @@ pub fn Spacing.new(paragraph: Paragraph) -> Spacing {
   (draft, whole) = (paragraph.draft, Span.whole(paragraph.draft))
   var spacing = Spacing {}
   agreed = paragraph.agreements.map(Agreement.as_edit)
-  if not opening.may_move_spaces(agreed) and not paragraph.versions.any(it => opening.may_move_spaces(it.edits)) {
+  if not opening.may_move_spaces(agreed)
+      and not paragraph.versions.any(it => opening.may_move_spaces(it.edits)) {
     return spacing
   }
 

@@ -98,5 +98,16 @@ fn main() {
     if version.text != wording(number) { panic("a version wasn't reproduced") }
   }
 
+  // Each delegation deletes more of a second paragraph's start, so the brackets nest 100 deep.
+  draft = wording(none)[1..]
+  _ = send(chair, "POST", "/measures/{id}/paragraphs", field("draft", draft))
+  for number, delegate in delegates {
+    text = draft[50 * (number + 1)..]
+    reply = send(delegate, "PUT", "/measures/{id}/paragraphs/2/version", field("text", text))
+    if reply.at("parts").item(1).at("text").text() != text {
+      panic("an unchanged word is in brackets")
+    }
+  }
+
   if exec.stop(server, :term, 10s) is not :exited(0) { panic("the server didn't stop cleanly") }
 }

@@ -101,6 +101,7 @@ fn restate(
         return none
       }
 
+      if from == 0 and agreements.any(it => restores_start(draft, new.words, it)) { return none }
       restated += met.map(Agreement.as_edit)
       new.span = point_among(agreements, first, passed, new, open)
       if opening.is_opener(new.span) {
@@ -154,6 +155,15 @@ fn restores_beside(draft: Str, new: Edit, agreement: Agreement) -> Bool {
   is_at_start = agreement.span.to == new.span.from and trim_start(new.words).starts_with(struck)
   is_at_end = agreement.span.from == new.span.to and new.words.ends_with(struck)
   (is_at_start or is_at_end) and has_passage(new.words, struck)
+}
+
+// An older saved agreement that strikes out the draft's first words also holds the next word. This
+// says whether an insertion before it puts them back.
+fn restores_start(draft: Str, words: Str, agreement: Agreement) -> Bool {
+  if agreement.span.from > 0 or agreement.words.is_empty() { return false }
+  struck = agreement.span.text_in(draft).strip_suffix(agreement.words) else return false
+  bare = unicode.trim(struck)
+  not bare.is_empty() and not space_after(struck).is_empty() and has_passage(words, bare)
 }
 
 // The point for an insertion, at a place where the agreements `first..end` left nothing. It's after

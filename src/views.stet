@@ -2,11 +2,10 @@
 // about who is behind an option.
 import json { Json }
 import ./brackets { Bracket }
-import ./edits { Span }
+import ./layout { Layout, ListedBracket, Part }
 import ./measure { DelegationId, Measure }
 import ./paragraph { Paragraph }
 import ./printing
-import ./spacing { Spacing, respace }
 
 // `text` is for people to read. For programs, `parts` has the same text exactly, and refers to
 // brackets by their positions, so that deep nesting doesn't make deep JSON.
@@ -14,12 +13,9 @@ pub data ParagraphView is Json {
   number: Int,
   draft: Text,
   text: Text,
-  parts: List<PartView>,
+  parts: List<Part>,
   brackets: List<BracketView>,
 }
-
-// It has one of these.
-pub data PartView { text: Text? = none, bracket: Int? = none }
 
 // A closed bracket has `agreed`, and keeps its options as a record.
 pub data BracketView { options: List<OptionView>, agreed: AgreementView? }
@@ -30,66 +26,44 @@ pub data AgreementView { words: Text, accepted_by: List<Text>? }
 pub data OptionView {
   id: Int,
   words: Text,
-  parts: List<PartView>?,
+  parts: List<Part>?,
   proposed_by: List<Text>?,
   supported_by: List<Text>?,
 }
 
 pub fn paragraph_view(number: Int, paragraph: Paragraph, names: Measure?) -> ParagraphView {
-  spacing = Spacing(paragraph)
+  shown = Layout(paragraph)
   ParagraphView {
     number,
     draft: paragraph.draft,
     text: printing.print(paragraph, names),
-    parts: part_views(paragraph, spacing, Span.whole(paragraph.draft), paragraph.brackets, 0),
+    parts: shown.parts,
     brackets: List.filled_by(
-      paragraph.brackets.size,
-      at => bracket_view(paragraph, spacing, at, names),
+      shown.brackets.size,
+      at => bracket_view(paragraph, paragraph.brackets[at], shown.brackets[at], names),
     ),
   }
 }
 
-// `first` is the position of `inside[0]` among all of the paragraph's brackets.
-fn part_views(
+fn bracket_view(
   paragraph: Paragraph,
-  spacing: Spacing,
-  span: Span,
-  inside: [Bracket],
-  first: Int,
-) -> List<PartView> {
-  brackets.parts(span, inside).flat_map(part => match part {
-    :text(text) => text_part(spacing.text_at(text.from, text.text_in(paragraph.draft)))
-    :bracket(at, _) => [PartView { bracket: first + at }]
-  })
-}
-
-fn text_part(text: Str) -> List<PartView> {
-  if text.is_empty() { [] } else { [PartView { text }] }
-}
-
-fn bracket_view(paragraph: Paragraph, spacing: Spacing, at: Int, names: Measure?) -> BracketView {
-  (bracket, nested) = (paragraph.brackets[at], brackets.nested_in(paragraph.brackets, at))
-  var options = List<OptionView>()
-  for position, option in bracket.options {
-    for (spaces, proposers) in spacing.groups(at, option.proposers) {
-      var parts: List<PartView>? = none
-      if position == 0 and not nested.is_empty() {
-        inner = part_views(paragraph, spacing, bracket.span, nested, at + 1)
-        parts = text_part(spaces?.before else "") + inner + text_part(spaces?.after else "")
-      }
-
-      options.push(OptionView {
-        id: option.id,
-        words: respace(option.words, bracket.span, spaces),
-        parts,
-        proposed_by: names.map(it => it.names_of(proposers)),
-        supported_by: names.map(it => it.names_of(paragraph.supporters(bracket.span, option))),
-      })
+  bracket: Bracket,
+  listed: ListedBracket,
+  names: Measure?,
+) -> BracketView {
+  options = listed.options.map(listing => {
+    option = bracket.options[listing.position]
+    OptionView {
+      id: option.id,
+      words: listing.words,
+      parts: listing.parts,
+      proposed_by: names.map(it => it.names_of(listing.proposers)),
+      supported_by: names.map(it => it.names_of(paragraph.supporters(bracket.span, option))),
     }
-  }
+  })
 
   agreed = paragraph.agreement_at(bracket.span).map(agreement => AgreementView {
-    words: respace(agreement.words, bracket.span, spacing.around(at, :agreed)),
+    words: listed.agreed_words else panic("a closed bracket is laid out with its words"),
     accepted_by: names.map(it => it.names_of(agreement.accepted_by)),
   })
 

@@ -65,12 +65,7 @@ fn without_spaces(text: Str) -> Text { text.words().list().join("") }
 fn has_name(names: List<Text>?, country: Str) -> Bool { names is some(all) and all.has(country) }
 
 // Takes the country's option in each bracket, or `changed.1` in place of the option `changed.0`.
-fn select(
-  view: ParagraphView,
-  parts: [PartView],
-  country: Str,
-  changed: (Int, Str)? = none,
-) -> Text {
+fn select(view: ParagraphView, parts: [Part], country: Str, changed: (Int, Str)? = none) -> Text {
   var text = ""
   for part in parts {
     text += part.text else ""
@@ -89,7 +84,7 @@ fn select(
   text
 }
 
-fn is_settled(view: ParagraphView, parts: [PartView]) -> Bool {
+fn is_settled(view: ParagraphView, parts: [Part]) -> Bool {
   parts.filter_map(part => part.bracket).all(at => view.brackets[at].agreed is not none)
 }
 

@@ -398,6 +398,14 @@ test "a word that only begins as a struck one does isn't putting it back" {
   expect printing.print(paragraph, none) == "Log [ | all] catch."
 }
 
+test "the last word can be changed once the space after it has been struck out" {
+  var paragraph = Paragraph("Log the catch\n")
+  paragraph.submit(chile, "Log the catch")
+  paragraph.agree_on("")
+  paragraph.submit(japan, "Log the haul")
+  expect paragraph.printed() == `Log the [catch {Chile} | haul {Japan}]`
+}
+
 test "a delegation that gives up deleting a passage is bound by what was agreed in it" {
   var paragraph = Paragraph("Fish. Tag bigeye and skipjack.")
   paragraph.submit(japan, "Fish.")

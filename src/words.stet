@@ -44,7 +44,7 @@ pub fn trim_end(text: Str) -> Str { text[..text.size - space_after(text).size] }
 
 // Whether `text` has the passage as whole words, and not just as part of longer ones.
 pub fn has_passage(text: Str, passage: Str) -> Bool {
-  if not text.contains(passage) { return false }
+  if passage.is_empty() or not text.contains(passage) { return false }
   (all, wanted) = (split(text), split(passage))
   for at in 0..=all.size - wanted.size {
     starts = all[at] == wanted[0] or trim_start(all[at]) == wanted[0]
@@ -55,7 +55,7 @@ pub fn has_passage(text: Str, passage: Str) -> Bool {
 }
 
 expect has_passage(" and a cod", " a cod") and has_passage(" A cod", "A")
-expect not has_passage(" all", " a") and not has_passage(" DNA", "A")
+expect not has_passage(" all", " a") and not has_passage(" DNA", "A") and not has_passage(" a", "")
 
 // Each word has the space that comes before it, so that deleting it leaves no double space. A mark
 // of punctuation counts as a word.

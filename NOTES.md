@@ -37,8 +37,8 @@
   grows because another edit overlaps it, and a passage whose nested alternatives change.
 - If one of several proposers rewords an option, the old words and their endorsements stay with the
   others. If the last proposer goes, the option goes too, whoever endorsed it.
-- New words for an option get a space before them if they'd otherwise run into the previous word.
-  Before a paragraph's first word, they get one after them.
+- New words for an option get a space on each side where they'd otherwise run into a word. If they
+  are empty, a space is left between the words that would meet.
 
 ### Closing
 - The chair closes brackets, from the list of those that are ready, and closing is final.

@@ -45,6 +45,13 @@ pub fn apply(text: Str, span: Span, edits: [Edit]) -> Text {
   edited + text[at..span.to]
 }
 
+// The text on each side of a span, with the edits made. They have to lie outside it, in order.
+pub fn around(text: Str, span: Span, edits: [Edit]) -> (Text, Text) {
+  count = edits.partition_point(it => it.span.order() < span.order())
+  before = apply(text, Span { from: 0, to: span.from }, edits[..count])
+  (before, apply(text, Span { from: span.to, to: text.size }, edits[count..]))
+}
+
 // Spans that only touch don't overlap, so an insertion at a passage's edge is outside it.
 pub fn Span.overlaps(self, other: Span) -> Bool {
   self == other or (@from < other.to and other.from < @to)

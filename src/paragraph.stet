@@ -8,7 +8,7 @@ import ./edits { Edit, Span }
 import ./measure { DelegationId }
 import ./opening
 import ./spacing { Spacing }
-import ./words { begins_with_word, trim_start }
+import ./words { begins_with_word, parted, trim_start }
 
 const max_bytes = 10_000
 
@@ -66,7 +66,8 @@ pub fn Paragraph.submit(edit self, delegation: DelegationId, text: Wording) {
 }
 
 // Changes an option that the delegation proposed, and so that part of its version. Any other
-// delegation that proposed the same words keeps them.
+// delegation that proposed the same words keeps them. Nobody means to run two words together, and
+// the printed text wouldn't show that they had, so the new words get the space that they need.
 pub fn Paragraph.reword(edit self, delegation: DelegationId, option_id: Int, words: Str) {
   claim @agreements == old @agreements
 
@@ -74,9 +75,10 @@ pub fn Paragraph.reword(edit self, delegation: DelegationId, option_id: Int, wor
   bracket = @brackets[at]
   if not bracket.options[position].proposers.has(delegation) { fail Refusal.not_proposer }
 
-  new = Edit { span: bracket.span, words: @spaced(at, words) }
   earlier = @version_of(delegation) else panic("a proposer has a version")
-  var changes = earlier.edits.filter(it => not new.span.covers(it.span))
+  var changes = earlier.edits.filter(it => not bracket.span.covers(it.span))
+  (before, after) = edits.around(@draft, bracket.span, changes)
+  new = Edit { span: bracket.span, words: parted(before, @spaced(at, words), after) }
   if new.words != new.span.text_in(@draft) { changes.push(new) }
   changes.sort_by(it => it.span.order())
   @refuse_turned_down(delegation, changes)
@@ -86,8 +88,7 @@ pub fn Paragraph.reword(edit self, delegation: DelegationId, option_id: Int, wor
   @set_version(delegation, Version { delegation, text, edits: changes, withdrawals })
 }
 
-// New words for `brackets[at]`, with the space that they need. Nobody means to run two words
-// together, and the printed text wouldn't show that they had.
+// New words for `brackets[at]`, spaced as its other options are.
 fn Paragraph.spaced(self, at: Int, words: Str) -> Text {
   (bracket, bare) = (@brackets[at], unicode.trim(words))
   if not bracket.space_after().is_empty() {

@@ -103,6 +103,20 @@ test "rewording an option changes its proposer's version, and clears only its en
   expect paragraph.behind(" 30") == [japan, ghana]
 }
 
+test "new words for a mark of punctuation don't run into the words beside it" {
+  (draft, version, was, new, wanted) = each(
+    ("Tag tuna and cod", "Tag tuna, and cod", ",", "daily", "Tag tuna daily and cod"),
+    ("Tag tuna/cod", "Tag tuna+cod", "+", "or", "Tag tuna or cod"),
+    ("Tag tuna/cod", "Tag tuna+cod", "+", "", "Tag tuna cod"),
+    ("(a) Log.", "[a) Log.", "[", "See", "See a) Log."),
+    ("Log (all) cod", "Log (some) cod", "some", "most", "Log (most) cod"),
+  )
+  var paragraph = Paragraph(draft)
+  paragraph.submit(chile, version)
+  paragraph.reword(chile, paragraph.id_of(was), new)
+  expect paragraph.selection(chile) == wanted
+}
+
 test "only its proposer can reword an option, within the limit on a version" {
   var paragraph = deadline()
   sixty = paragraph.id_of(" 60")

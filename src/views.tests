@@ -13,6 +13,8 @@ table Phrase | plain: Str   | odd: Str {
   cod        | " cod"       | " (cod) "
   ban        | " ban"       | ", ban"
   sentence   | " tuna ban." | "\ntuna ban."
+  mark       | ","          | "/"
+  unspaced   | " Cod"       | "cod"
 }
 
 // Where the draft has no space before its first word, that place needs more care.
@@ -60,7 +62,16 @@ fn Talks.lasting(self, words: Str) -> Text {
   if @setting is :indented { words } else { words.trim() }
 }
 
-fn without_spaces(text: Str) -> Text { text.words().list().join("") }
+// Each run of letters, and each mark. Two texts that have the same differ only in their spaces, and
+// in no space that parts two words.
+fn tokens(text: Str) -> List<Text> {
+  var spaced = ""
+  for c in text.chars {
+    spaced += if c is 'a'..='z' | 'A'..='Z' { "{c}" } else { " {c} " }
+  }
+
+  spaced.words().map(it => copy it)
+}
 
 fn has_name(names: List<Text>?, country: Str) -> Bool { names is some(all) and all.has(country) }
 
@@ -163,8 +174,9 @@ fn Talks.play(edit self, step: Step) {
       }
 
       wanted = select(view, view.parts, countries[by], (option.id, @words(phrase)))
+      apart = select(view, view.parts, countries[by], (option.id, " {@words(phrase)} "))
       reworded = @paragraph.selection(by)
-      expect without_spaces(reworded) == without_spaces(wanted)
+      expect tokens(reworded) == tokens(apart)
       @submitted[countries[by]] = if @setting is :indented { wanted } else { reworded }
       @withdrawn.retain(((country, _)) => country != countries[by])
     }

@@ -34,6 +34,24 @@ pub fn begins_with_word(text: Str) -> Bool { text.chars.first() is some(c) and i
 
 pub fn ends_with_word(text: Str) -> Bool { text.chars.last() is some(c) and is_joinable(c) }
 
+// `middle` with a blank at each end where a word would otherwise run into the next.
+pub fn parted(before: Str, middle: Str, after: Str) -> Text {
+  if middle.is_empty() { return blank_between(before, after) }
+  blank_between(before, middle) + middle + blank_between(middle, after)
+}
+
+fn blank_between(left: Str, right: Str) -> Text {
+  if ends_with_word(left) and begins_with_word(right) { " " } else { "" }
+}
+
+test parted {
+  "Tag", "all", "cod" => " all "
+  "Tag", "", "cod"    => " "
+  "(", "all", ")"     => "all"
+  "Tag", ",", " cod"  => ","
+  "金", "枪", "鱼"    => "枪"
+}
+
 pub fn space_before(text: Str) -> Str { unicode.split_prefix_where(text, c => c.is_space()).0 }
 
 pub fn space_after(text: Str) -> Str { unicode.split_suffix_where(text, c => c.is_space()).1 }

@@ -108,13 +108,16 @@ fn add_brackets(
     is_closed = inside.any(mark => mark.by is none and mark.span == cluster.span)
     replacing = if is_closed { Set.of(present) } else { replacers(inside, cluster.span) }
     options = pool(draft, cluster.span, inside, present, replacing, trimmed)
+
+    // These can include a replacer, if its edits cancel out.
+    keeping = copy options[0].proposers
     brackets.push(Bracket { span: cluster.span, options })
     if is_closed { continue }
 
     nested = inside.filter(mark => not mark.is_by(replacing))
 
-    // allow(may-not-terminate): each level has fewer of the measure's 100 delegations present.
-    add_brackets(edit brackets, draft, nested, present.filter(id => not replacing.has(id)), trimmed)
+    // allow(may-not-terminate): each level has marks from fewer of the measure's 100 delegations.
+    add_brackets(edit brackets, draft, nested, keeping, trimmed)
   }
 }
 

@@ -277,3 +277,13 @@ test "an option is listed twice if only some of its proposers have a space after
   expect options.map(it => "{it.id}: {it.words}{(it.proposed_by else []).join("")}")
     == ["1: Fish.Japan", "1: Fish. Ghana", "2: Chile"]
 }
+
+test "a delegation whose edits to a passage cancel out has an option in each bracket inside it" {
+  var talks = Talks { setting: :flush, paragraph: Paragraph("a b c d e f") }
+  talks.paragraph.submit(0, "a b e f")
+  talks.paragraph.submit(1, "a b c d X e f")
+  talks.paragraph.reword(0, talks.paragraph.brackets[1].options[0].id, " c d")
+  talks.paragraph.submit(2, "a b c f")
+  view = talks.view()
+  expect select(view, view.parts, "Chile") == "a b c d e f"
+}

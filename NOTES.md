@@ -45,6 +45,8 @@
 - Every listed delegation participates, whether or not it has submitted anything, unless the chair
   has marked it otherwise. The chair can do that only while it has proposed or endorsed nothing in
   an open bracket.
+- The agreed words are the accepted option's, with a space added on a side where they'd otherwise
+  run into a word of the text as agreed so far.
 - A passage can be deleted or replaced at any time, but kept only once the brackets inside it have
   closed. Deleting or replacing it also replaces what was agreed inside it.
 - A delegation that's listed later has a say in the open brackets, and none in the closed ones.

@@ -8,7 +8,7 @@ import ./edits { Edit, Span }
 import ./measure { DelegationId }
 import ./opening
 import ./spacing { Spacing }
-import ./words { begins_with_word, parted, trim_start }
+import ./words { begins_with_word, is_padded, parted, trim_start }
 
 const max_bytes = 10_000
 
@@ -266,10 +266,21 @@ pub fn Paragraph.obstacle(self, at: Int, position: Int, participants: [Delegatio
 // The words that closing on this option would put in the measure.
 pub fn Paragraph.closing_words(self, at: Int, position: Int) -> Text {
   bracket = @brackets[at]
-  if position > 0 { return bracket.options[position].words }
+  if position > 0 {
+    return @set_apart(bracket.span, bracket.options[position].words)
+  }
+
   inner = @agreements.filter(it => bracket.span.encloses(it.span)).map(Agreement.as_edit)
   kept = edits.apply(@draft, bracket.span, inner)
   if opening.drops_space(@draft, inner) { trim_start(kept) } else { kept }
+}
+
+// An option is spaced for its proposers' versions, where other words may be beside it than those
+// in the text as agreed so far.
+fn Paragraph.set_apart(self, span: Span, words: Str) -> Text {
+  outside = @agreements.filter(it => not span.covers(it.span)).map(Agreement.as_edit)
+  (before, after) = edits.around(@draft, span, outside)
+  parted(before, words, after)
 }
 
 pub fn Paragraph.close(edit self, option_id: Int, participants: [DelegationId]) {
@@ -282,7 +293,7 @@ pub fn Paragraph.close(edit self, option_id: Int, participants: [DelegationId]) 
           and every agreement in @agreements {
             (old @agreements).has(agreement)
               or (agreement.span == bracket.span
-                and (position == 0 or agreement.words == option.words))
+                and (position == 0 or is_padded(agreement.words, option.words)))
           }
       }
     }

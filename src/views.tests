@@ -155,6 +155,58 @@ fn Talks.close(edit self, id: Int) {
   }
 
   expect has_closed == is_ready
+  if has_closed { @check_closing(view, option) }
+}
+
+// The pieces of the text as agreed so far, with the draft's words in each open bracket but the one
+// that has the `chosen` option.
+fn pieces_with(view: ParagraphView, parts: [Part], chosen: OptionView) -> List<Text> {
+  var pieces = List<Text>()
+  for part in parts {
+    if part.text is some(text) { pieces.push(text) }
+    bracket = view.brackets[part.bracket else continue]
+    option = bracket.options.first_where(it => it.id == chosen.id) else bracket.options[0]
+    if bracket.agreed is some(agreed) {
+      pieces.push(agreed.words)
+    } else if option.parts is some(inner) {
+      pieces += pieces_with(view, inner, chosen)
+    } else {
+      pieces.push(option.words)
+    }
+  }
+
+  pieces
+}
+
+// The measure's text if nothing more is changed, so that each open bracket closes on the draft's.
+fn final_text(take paragraph: Paragraph) -> Text {
+  while paragraph.brackets.last_where(it => paragraph.agreement_at(it.span) is none) is some(last) {
+    id = last.options[0].id
+    for by in everyone { paragraph.endorse(by, id) }
+    paragraph.close(id, everyone)
+  }
+
+  printing.print(paragraph, none)
+}
+
+// A closing changes the text by just the option that everyone was shown. However its spaces had
+// moved, it joins no two words and splits none.
+fn Talks.check_closing(self, before: ParagraphView, option: OptionView) {
+  (pieces, text) = (pieces_with(before, before.parts, option), final_text(@paragraph))
+  expect tokens(text) == pieces.flat_map(piece => tokens(piece))
+  if @setting is :indented { expect text == pieces.join("") }
+  expect @view().brackets.filter_map(it => it.agreed).all(it => it.accepted_by == countries)
+}
+
+// Tries each option that's left, as if the talks had gone on to agree on it.
+fn Talks.check_endings(self) {
+  for bracket in @view().brackets.filter(it => it.agreed is none) {
+    for option in bracket.options {
+      var ending = copy self
+      for by in everyone { ending.endorse(by, option.id) }
+      ending.close(option.id)
+    }
+  }
 }
 
 fn Talks.play(edit self, step: Step) {
@@ -245,6 +297,8 @@ test "the rules hold throughout any negotiation" (
     talks.play(step)
     talks.check_rules()
   }
+
+  talks.check_endings()
 }
 
 fn after_versions(draft: Str, texts: [Str]) -> ParagraphView {
@@ -286,4 +340,21 @@ test "a delegation whose edits to a passage cancel out has an option in each bra
   talks.paragraph.submit(2, "a b c f")
   view = talks.view()
   expect select(view, view.parts, "Chile") == "a b c d e f"
+}
+
+test "an option whose space has moved doesn't run into the word before it when it's agreed" {
+  var talks = Talks { setting: :flush, paragraph: Paragraph("Log catch") }
+  talks.paragraph.submit(0, "catch")
+  talks.paragraph.submit(1, "Log, catch")
+  talks.paragraph.reword(0, talks.paragraph.brackets[1].options[0].id, " all")
+  for step in [Step.endorse_and_close(0), :endorse_and_close(2)] { talks.play(step) }
+  expect talks.view().text == "Log all catch"
+}
+
+test "neighboring brackets don't run together, whichever closes first" {
+  var talks = Talks { setting: :flush, paragraph: Paragraph("Tag tuna/* daily") }
+  talks.paragraph.submit(0, "Tag tuna and* daily")
+  talks.paragraph.submit(1, "Tag tuna/cod daily")
+  for step in [Step.endorse_and_close(each(1, 3)), :endorse_and_close(1)] { talks.play(step) }
+  expect talks.view().text == "Tag tuna and cod daily"
 }

@@ -34,8 +34,20 @@ pub fn begins_with_word(text: Str) -> Bool { text.chars.first() is some(c) and i
 
 pub fn ends_with_word(text: Str) -> Bool { text.chars.last() is some(c) and is_joinable(c) }
 
+// Whether `padded` is these words, with at most a blank added at each end that lacks a space.
+pub spec fn is_padded(padded: Str, words: Str) -> Bool {
+  (may_lead, may_trail) = (words.is_empty() or begins_with_word(words), ends_with_word(words))
+  padded == words
+    or (may_lead and padded == " " + words)
+    or (may_trail and padded == words + " ")
+    or (may_lead and may_trail and padded == " " + words + " ")
+}
+
 // `middle` with a blank at each end where a word would otherwise run into the next.
 pub fn parted(before: Str, middle: Str, after: Str) -> Text {
+  claim is_padded(result, middle)
+  claim if not ends_with_word(before) and not begins_with_word(after) { result == middle }
+
   if middle.is_empty() { return blank_between(before, after) }
   blank_between(before, middle) + middle + blank_between(middle, after)
 }

@@ -2,8 +2,9 @@
 import server/private_rows { Private }
 import server/saved_state { Tx }
 import server/store
-import ./brackets { Agreement, Version }
-import ./measure { DelegationId, Measure, Role, Seat }
+import ./brackets { Version }
+import ./conduct
+import ./measure { Measure, Role, Seat }
 import ./paragraph { Paragraph }
 
 pub data SeatIndexes { member: store.Index<Text>, chair: store.Index<Text> }
@@ -53,8 +54,8 @@ pub State is saved_state.Stored {
       (some(earlier), some(later)) = (opened(was), opened(now)) else return true
       later.agreements == earlier.agreements
         or (role_of(before, id, tx.user_id) == :chair
-          and opened(measures.get(id)) is some(measure)
-          and is_by_consensus(earlier, later.agreements, measure.participants()))
+          and opened(before.measures.get(id)) is some(measure)
+          and conduct.is_by_consensus(earlier, later.agreements, measure.participants()))
     })
 
     tx.guard_rule("agreements change only when the chair records a consensus", by_consensus)
@@ -124,23 +125,6 @@ fn others_endorsements(paragraph: Paragraph, role: Role?) -> Set<(Int, Int)> {
 
 fn others_versions(paragraph: Paragraph, role: Role?) -> List<Version> {
   paragraph.versions.filter(version => role != :delegate(version.delegation))
-}
-
-// Each new agreement is where every participant supported one option, and an earlier one is only
-// dropped for a new one around it.
-fn is_by_consensus(
-  before: Paragraph,
-  agreements: [Agreement],
-  participants: [DelegationId],
-) -> Bool {
-  added = agreements.filter(it => not before.agreements.has(it))
-  before.agreements.all(was => agreements.has(was) or added.any(it => it.span.encloses(was.span)))
-    and added.all(agreement => {
-      bracket = before.brackets.first_where(it => it.span == agreement.span) else return false
-      bracket.options.any(
-        option => participants.all(id => before.supports(id, bracket.span, option))
-      )
-    })
 }
 
 // Every write to a paragraph works through all of its edits and brackets while other writes wait,

@@ -67,8 +67,12 @@ test "a delegation submits and endorses only for itself" {
 fn force_close(edit state: State) { edit_paragraph(edit state, it => it.close(2, [1])) }
 
 test "agreements change only when the chair records a consensus" {
-  expect is_allowed_after(it => it.endorse(0, 2), "chair", force_close)
-  expect not is_allowed_after(it => it.endorse(0, 2), "carla", force_close)
+  member = each("chair", "carla")
+  allowed = is_allowed_after(it => it.endorse(0, 2), member, state => {
+    edit_paragraph(edit state, it => it.close(2, [0, 1]))
+  })
+
+  expect allowed == (member == "chair")
   expect not is_allowed("chair", force_close)
 
   var reopened = Paragraph("Vessels shall report.")
@@ -78,6 +82,16 @@ test "agreements change only when the chair records a consensus" {
     "chair",
     state => edit_paragraph(edit state, it => it = copy reopened),
   )
+}
+
+test "a change can't drop a delegation and close a bracket without it" {
+  var measure = Measure { title: "Bigeye tuna" }
+  for name in ["Chile", "Japan"] { _ = measure.find_or_add_delegation(name) }
+  measure.delegations[0].is_participating = false
+  expect not is_allowed("chair", state => {
+    state.measures.put("m", Private("m", measure))
+    edit_paragraph(edit state, it => it.close(2, [1]))
+  })
 }
 
 test "a measure has at most 1,000 paragraphs" {

@@ -1,6 +1,7 @@
 // Plays random negotiations, and checks the rules in NOTES.md on what the API would show. The
 // checks read only the views, and a ledger of what each delegation did.
 import ./agreed_text
+import ./conduct
 import ./words
 
 type Party = Int where 0 <= it <= 2
@@ -147,6 +148,7 @@ fn Talks.close(edit self, id: Int) {
   is_ready = option.supported_by == countries and is_settled(view, option.parts else [])
   expect ready_brackets(@paragraph, everyone).any(it => it.options.any(one => one.id == id))
     == is_ready
+  before = copy @paragraph
   has_closed = {
     @paragraph.close(id, everyone)
     true
@@ -155,7 +157,9 @@ fn Talks.close(edit self, id: Int) {
   }
 
   expect has_closed == is_ready
-  if has_closed { @check_closing(view, option) }
+  if not has_closed { return }
+  expect conduct.is_by_consensus(before, @paragraph.agreements, everyone)
+  @check_closing(view, option)
 }
 
 // The pieces of the text as agreed so far, with the draft's words in each open bracket but the one

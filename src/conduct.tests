@@ -1,0 +1,79 @@
+// These forge changes that the routes never make. views.tests checks that fair ones are allowed.
+import ./edits { Span }
+
+const chile = 0
+const japan = 1
+const both: List<DelegationId> = [chile, japan]
+
+fn id_of(paragraph: Paragraph, words: Str) -> Int {
+  option = paragraph.brackets.flat_map(it => it.options).first_where(it => it.words == words)
+  (option else panic("there's no such option")).id
+}
+
+fn accept(edit paragraph: Paragraph, words: Str) {
+  for delegation in both { paragraph.endorse(delegation, id_of(paragraph, words)) }
+}
+
+fn agree_on(edit paragraph: Paragraph, words: Str) {
+  accept(edit paragraph, words)
+  paragraph.close(id_of(paragraph, words), both)
+}
+
+// "[Vessels | Ships] [shall | may] report [in [30 | 60] days | ]."
+fn deadline() -> Paragraph {
+  var paragraph = Paragraph("Vessels shall report in 30 days.")
+  paragraph.submit(chile, "Ships shall report in 60 days.")
+  paragraph.submit(japan, "Vessels may report.")
+  paragraph
+}
+
+fn agreement(paragraph: Paragraph, at: Int, words: Str) -> Agreement {
+  Agreement { span: paragraph.brackets[at].span, words, accepted_by: both }
+}
+
+test "an agreement has to have the words that were accepted" {
+  var before = deadline()
+  accept(edit before, " may")
+  words = each(" may", " shall", " must", " may not", " m ay", "may", "")
+  expect is_by_consensus(before, [agreement(before, 1, words)], both) == (words == " may")
+}
+
+test "an agreement needs a participant, and names exactly those that there are" {
+  var before = deadline()
+  accept(edit before, " may")
+  choices: List<List<DelegationId>> = [[], [japan], both, [chile, japan, 2]]
+  (participants, named) = (choices[each(0..4)], choices[each(0..4)])
+  new = Agreement { ..agreement(before, 1, " may"), accepted_by: named }
+  expect is_by_consensus(before, [new], participants)
+    == (named == participants and named.size is 1 | 2)
+}
+
+test "a passage is kept with the words that were agreed inside it, and not before" {
+  var before = deadline()
+  accept(edit before, " in 30 days")
+  words = each(" in 60 days", " in 30 days", "in 60 days", "")
+  expect not is_by_consensus(before, [agreement(before, 2, words)], both)
+
+  agree_on(edit before, " 60")
+  expect is_by_consensus(before, [agreement(before, 2, words)], both) == (words == " in 60 days")
+}
+
+test "earlier agreements stay as they are, and in order" {
+  var before = deadline()
+  for words in ["Ships", " 60"] { agree_on(edit before, words) }
+  accept(edit before, " may")
+  (ships, may, sixty) = (before.agreements[0], agreement(before, 1, " may"), before.agreements[1])
+  expect is_by_consensus(before, [ships, may, sixty], both)
+
+  forged: List<List<Agreement>> = [
+    [ships, may],
+    [sixty, ships],
+    [may, ships, sixty],
+    [ships, sixty, may],
+    [ships, may, may, sixty],
+    [ships, may, Agreement { ..sixty, words: " 30" }],
+    [ships, Agreement { ..may, span: Span { from: 7, to: 20 } }, sixty],
+    [ships, Agreement { ..ships, words: "Ships " }, sixty],
+  ]
+  for agreements in forged { expect not is_by_consensus(before, agreements, both) }
+}

@@ -1,10 +1,75 @@
 // What one change may do to a paragraph. The store asks these of every change (state.stet), so they
 // look only at the paragraph before and after, and never rebuild it as the routes do.
-import ./brackets { Agreement, Bracket }
-import ./edits
-import ./measure { DelegationId }
+import ./brackets { Agreement, Bracket, Option, Version }
+import ./edits { Span }
+import ./measure { DelegationId, Role }
 import ./paragraph { Paragraph }
 import ./words { trim_start }
+
+// Other delegations' versions stay as they are, and so do their endorsements of unchanged words.
+pub fn speaks_only_for_self(actor: Role, before: Paragraph, after: Paragraph) -> Bool {
+  actor is not :observer
+    and after.draft == before.draft
+    and others_versions(after, actor) == others_versions(before, actor)
+    and follows_wording(actor, before, after)
+}
+
+fn others_versions(paragraph: Paragraph, actor: Role) -> List<Version> {
+  paragraph.versions.filter(version => actor != :delegate(version.delegation))
+}
+
+fn others_endorsing(option: Option, actor: Role) -> List<DelegationId> {
+  option.endorsers.filter(id => actor != :delegate(id))
+}
+
+// An option whose wording was there before has the id that it had, and the same endorsements from
+// others. Any other has an id that's never been used, and none of theirs.
+fn follows_wording(actor: Role, before: Paragraph, after: Paragraph) -> Bool {
+  places = Map.of_pairs(List.filled_by(before.brackets.size, at => (before.brackets[at].span, at)))
+  var new_ids = Set<Int>()
+  for at, bracket in after.brackets {
+    for position, option in bracket.options {
+      if places.get(bracket.span) is some(was)
+          and same_words(before.brackets[was], option, position) is some(earlier)
+          and (position > 0
+            or disputed_inside(before, was, after.agreements)
+              == disputed_inside(after, at, after.agreements)) {
+        if option.id != earlier.id { return false }
+        if others_endorsing(option, actor) != others_endorsing(earlier, actor) { return false }
+      } else {
+        if new_ids.has(option.id) or not others_endorsing(option, actor).is_empty() { return false }
+        new_ids.add(option.id)
+      }
+    }
+  }
+
+  before.first_unused_id() <= after.first_unused_id()
+    and new_ids.all(id => before.first_unused_id() <= id < after.first_unused_id())
+}
+
+// Most options haven't moved, so this looks at the `likely` position first.
+fn same_words(bracket: Bracket, option: Option, likely: Int) -> read Option? {
+  from bracket
+
+  if bracket.options.get(likely) is some(it) and it.words == option.words { return it }
+  bracket.options.first_where(it => it.words == option.words)
+}
+
+// The alternatives that are part of the wording of a bracket's first option.
+fn disputed_inside(
+  paragraph: Paragraph,
+  at: Int,
+  settled: [Agreement],
+) -> List<(Span, List<Text>)> {
+  outer = paragraph.brackets[at].span
+  var disputed = List<(Span, List<Text>)>()
+  for inner in brackets.nested_in(paragraph.brackets, at) {
+    if settled.any(it => it.span.covers(inner.span) and outer.encloses(it.span)) { continue }
+    disputed.push((inner.span, inner.options.map(it => it.words)))
+  }
+
+  disputed
+}
 
 // There's one new agreement, on an option that every participant supported. The others stay, in
 // their order, except for those inside it.

@@ -1,5 +1,5 @@
 // These forge changes that the routes never make. views.tests checks that fair ones are allowed.
-import ./edits { Span }
+import ./paragraph { forged }
 
 const chile = 0
 const japan = 1
@@ -76,4 +76,54 @@ test "earlier agreements stay as they are, and in order" {
     [ships, Agreement { ..ships, words: "Ships " }, sixty],
   ]
   for agreements in forged { expect not is_by_consensus(before, agreements, both) }
+}
+
+// Whether Chile, or the chair, may make this change to the brackets once Japan has endorsed every
+// option.
+fn is_fair(forge: fn(edit List<Bracket>)) -> Bool {
+  var before = deadline()
+  for id in before.brackets.flat_map(it => it.options).map(it => it.id) {
+    before.endorse(japan, id)
+  }
+
+  speaks_only_for_self(each(Role.delegate(chile), :chair), before, forged(before, forge))
+}
+
+test "nobody clears another delegation's endorsement of unchanged words" {
+  (at, position) = (each(0..4), each(0, 1))
+  expect is_fair(_ => {})
+  expect not is_fair(all => all[at].options[position].endorsers.clear())
+}
+
+test "nobody endorses for another delegation" {
+  expect not is_fair(all => all[0].options[1].endorsers.push(2))
+}
+
+test "words can't change under an option's id, or take its endorsements to a new one" {
+  var before = deadline()
+  before.endorse(japan, id_of(before, " 60"))
+  var after = copy before
+  after.reword(chile, id_of(before, " 60"), "90")
+  expect speaks_only_for_self(:delegate(chile), before, after)
+
+  // The changed option, and the one for keeping the passage that it's in.
+  (at, position) = each((3, 1), (2, 0))
+  old_id = before.brackets[at].options[position].id
+  for forgery in [
+    forged(after, all => all[at].options[position].id = old_id),
+    forged(after, all => all[at].options[position].endorsers.push(japan)),
+    forged(after, all => all[at].options[position].id = after.first_unused_id()),
+    forged(after, all => all[2].options[0].id = all[3].options[1].id),
+    forged(after, all => all[0].options[1].id = all[3].options[1].id),
+  ] {
+    expect not speaks_only_for_self(:delegate(chile), before, forgery)
+  }
+}
+
+test "nobody withdraws for another delegation" {
+  before = deadline()
+  var after = copy before
+  after.withdraw(japan, id_of(before, " may"))
+  actor = each(Role.delegate(chile), :delegate(japan), :chair, :observer)
+  expect speaks_only_for_self(actor, before, after) == (actor == :delegate(japan))
 }

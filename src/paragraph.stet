@@ -44,6 +44,9 @@ pub Paragraph is store.Row, Equal
 
 pub fn Paragraph.new(draft: Draft) -> Paragraph { Paragraph { draft } }
 
+// No option has had this id yet, or any greater one.
+pub fn Paragraph.first_unused_id(self) -> Int { @next_option_id }
+
 pub fn Paragraph.version_of(self, delegation: DelegationId) -> read Version? {
   @versions.first_where(version => version.delegation == delegation)
 }

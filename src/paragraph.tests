@@ -4,6 +4,12 @@ const chile = 0
 const japan = 1
 const ghana = 2
 
+// A paragraph that none of its methods would make, for tests of the store's rules.
+pub fn forged(take paragraph: Paragraph, forge: fn(edit List<Bracket>)) -> Paragraph {
+  forge(edit paragraph.brackets)
+  paragraph
+}
+
 // The id of the first option that has these words.
 fn Paragraph.id_of(self, words: Str) -> Int {
   option = @brackets.flat_map(it => it.options).first_where(it => it.words == words)

@@ -2,7 +2,6 @@
 import server/private_rows { Private }
 import server/saved_state { Tx }
 import server/store
-import ./brackets { Version }
 import ./conduct
 import ./measure { Measure, Role, Seat }
 import ./paragraph { Paragraph }
@@ -44,8 +43,16 @@ pub State is saved_state.Stored {
     ) and seats.all_changes(before.seats, ((id, _), _, _) => may_set_up(before, id, tx.user_id))
     tx.guard_rule("only its chair changes a measure's delegations and seats", by_chair)
 
+    tx.guard_rule(
+      "a delegation keeps its name and its place in the list",
+      measures.all_changes(
+        before.measures,
+        (_, was, now) => keeps_delegations(opened(was), opened(now)),
+      ),
+    )
+
     for_self = paragraphs.all_changes(before.paragraphs, ((id, _), was, now) => {
-      speaks_only_for_self(role_of(before, id, tx.user_id), opened(was), opened(now))
+      may_change(role_of(before, id, tx.user_id), opened(was), opened(now))
     })
 
     tx.guard_rule("the chair adds drafts, and a delegation speaks only for itself", for_self)
@@ -100,31 +107,18 @@ fn role_of(state: State, measure_id: Str, member_id: Str) -> Role? {
   opened(state.seats.get((measure_id, member_id)))?.role
 }
 
-fn speaks_only_for_self(role: Role?, before: Paragraph?, after: Paragraph?) -> Bool {
+fn may_change(role: Role?, before: Paragraph?, after: Paragraph?) -> Bool {
+  (some(actor), some(now)) = (role, after) else return false
+  was = before else return actor == :chair and now == Paragraph(now.draft)
+  conduct.speaks_only_for_self(actor, was, now)
+}
+
+// Paragraphs and seats know a delegation by its position, so another can never take that.
+fn keeps_delegations(before: Measure?, after: Measure?) -> Bool {
+  was = before else return true
   now = after else return false
-  was = before else return role == :chair and now == Paragraph(now.draft)
-  role is some(:chair | :delegate(_))
-    and now.draft == was.draft
-    and others_versions(now, role) == others_versions(was, role)
-    and others_endorsements(was, role).has_all(others_endorsements(now, role))
-}
-
-// Each as the option's id and its endorser. These may be cleared, but not added.
-fn others_endorsements(paragraph: Paragraph, role: Role?) -> Set<(Int, Int)> {
-  var found = Set<(Int, Int)>()
-  for bracket in paragraph.brackets {
-    for option in bracket.options {
-      for id in option.endorsers {
-        if role != :delegate(id) { found.add((option.id, id)) }
-      }
-    }
-  }
-
-  found
-}
-
-fn others_versions(paragraph: Paragraph, role: Role?) -> List<Version> {
-  paragraph.versions.filter(version => role != :delegate(version.delegation))
+  now.delegations.first_items(was.delegations.size).map(it => it.name)
+    == was.delegations.map(it => it.name)
 }
 
 // Every write to a paragraph works through all of its edits and brackets while other writes wait,

@@ -31,10 +31,21 @@ fn is_allowed_after(prepare: fn(edit Paragraph), member: Str, make_edit: fn(edit
   tx.broken_rule is none
 }
 
+fn list(edit state: State, names: [Text]) {
+  delegations = names.map(name => measure.Delegation { name })
+  state.measures.put("m", Private("m", Measure { title: "Bigeye tuna", delegations }))
+}
+
+test "a delegation keeps its name and its place in the list" {
+  lists: List<List<Text>> = [[], ["Chile"], ["Japan", "Chile"], ["Chile", "Ghana", "Japan"]]
+  expect not is_allowed(each("chair", "carla"), state => list(edit state, lists[each(0..4)]))
+  expect not is_allowed("chair", state => state.measures.remove("m"))
+}
+
 test "only its chair changes a measure's delegations and seats" {
   member = each("chair", "carla", "olga", "stranger")
-  emptied = Private("m", Measure { title: "Bigeye tuna" })
-  expect is_allowed(member, state => state.measures.put("m", emptied)) == (member == "chair")
+  expect is_allowed(member, state => list(edit state, ["Chile", "Japan", "Ghana"]))
+    == (member == "chair")
   expect is_allowed(member, state => seat(edit state, "m", "jun", :observer)) == (member == "chair")
 }
 

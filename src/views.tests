@@ -2,6 +2,8 @@
 // checks read only the views, and a ledger of what each delegation did.
 import ./agreed_text
 import ./conduct
+import ./measure { Role }
+import ./paragraph { Refusal }
 import ./words
 
 type Party = Int where 0 <= it <= 2
@@ -110,6 +112,15 @@ fn pick(view: ParagraphView, n: Int) -> OptionView? {
   if open.is_empty() { none } else { open[n % open.size] }
 }
 
+// Makes a change, which the store's rules have to allow.
+fn Talks.change(edit self, actor: Role, make: fn(edit Paragraph) fails Refusal) {
+  before = copy @paragraph
+  make(edit @paragraph)
+  expect conduct.speaks_only_for_self(actor, before, @paragraph)
+  expect @paragraph.agreements == before.agreements
+    or conduct.is_by_consensus(before, @paragraph.agreements, everyone)
+}
+
 fn Talks.submit(edit self, by: Party, from: Int, count: Int, phrase: Phrase) {
   draft = @setting.draft
   own = @paragraph.version_of(by) else brackets.Version { delegation: by, text: draft, edits: [] }
@@ -126,7 +137,7 @@ fn Talks.submit(edit self, by: Party, from: Int, count: Int, phrase: Phrase) {
     text = copy (before + space + after).trim_start()
   }
 
-  @paragraph.submit(by, text) catch refusal {
+  @change(:delegate(by), it => it.submit(by, text)) catch refusal {
     expect refusal is :changes_agreed and not @paragraph.agreements.is_empty()
     return
   }
@@ -136,7 +147,7 @@ fn Talks.submit(edit self, by: Party, from: Int, count: Int, phrase: Phrase) {
 }
 
 fn Talks.endorse(edit self, by: Party, id: Int) {
-  @paragraph.endorse(by, id)
+  @change(:delegate(by), it => it.endorse(by, id))
   @endorsed.add((countries[by], id))
   @withdrawn.swap_remove((countries[by], id))
 }
@@ -148,18 +159,15 @@ fn Talks.close(edit self, id: Int) {
   is_ready = option.supported_by == countries and is_settled(view, option.parts else [])
   expect ready_brackets(@paragraph, everyone).any(it => it.options.any(one => one.id == id))
     == is_ready
-  before = copy @paragraph
   has_closed = {
-    @paragraph.close(id, everyone)
+    @change(:chair, it => it.close(id, everyone))
     true
   } catch _ {
     false
   }
 
   expect has_closed == is_ready
-  if not has_closed { return }
-  expect conduct.is_by_consensus(before, @paragraph.agreements, everyone)
-  @check_closing(view, option)
+  if has_closed { @check_closing(view, option) }
 }
 
 // The pieces of the text as agreed so far, with the draft's words in each open bracket but the one
@@ -218,19 +226,20 @@ fn Talks.play(edit self, step: Step) {
   match step {
     :submit(by, from, count, phrase) => @submit(by, from, count, phrase)
     :withdraw_version(by) => {
-      @paragraph.withdraw_version(by)
+      @change(:delegate(by), it => it.withdraw_version(by))
       @submitted.swap_remove(countries[by])
     }
     :reword(by, n, phrase) => {
       option = pick(view, n) else return
       if not has_name(option.proposed_by, countries[by]) { return }
-      @paragraph.reword(by, option.id, @words(phrase)) catch refusal {
-        expect refusal is :changes_agreed and @turned_down.has(@words(phrase).trim())
+      new = @words(phrase)
+      @change(:delegate(by), it => it.reword(by, option.id, new)) catch refusal {
+        expect refusal is :changes_agreed and @turned_down.has(new.trim())
         return
       }
 
-      wanted = select(view, view.parts, countries[by], (option.id, @words(phrase)))
-      apart = select(view, view.parts, countries[by], (option.id, " {@words(phrase)} "))
+      wanted = select(view, view.parts, countries[by], (option.id, new))
+      apart = select(view, view.parts, countries[by], (option.id, " {new} "))
       reworded = @paragraph.selection(by)
       expect tokens(reworded) == tokens(apart)
       @submitted[countries[by]] = if @setting is :indented { wanted } else { reworded }
@@ -239,7 +248,7 @@ fn Talks.play(edit self, step: Step) {
     :endorse(by, n) => @endorse(by, pick(view, n)?.id else return)
     :withdraw(by, n) => {
       id = pick(view, n)?.id else return
-      @paragraph.withdraw(by, id)
+      @change(:delegate(by), it => it.withdraw(by, id))
       @endorsed.swap_remove((countries[by], id))
       @withdrawn.add((countries[by], id))
     }

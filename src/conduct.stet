@@ -2,9 +2,22 @@
 // look only at the paragraph before and after, and never rebuild it as the routes do.
 import ./brackets { Agreement, Bracket, Option, Version }
 import ./edits { Span }
+import ./joining
+import ./layout { Layout }
 import ./measure { DelegationId, Role }
 import ./paragraph { Paragraph }
 import ./words { trim_start }
+
+// The parts that a program is sent give every version exactly, so nobody is counted as proposing
+// what they didn't. An older build may have saved a paragraph whose parts don't. That can still be
+// endorsed, and the next version or closing lays it out afresh.
+pub fn reproduces_versions(before: Paragraph, after: Paragraph) -> Bool {
+  shown = Layout(after)
+  joining.is_exact(shown, after.versions)
+    or (shown == Layout(before)
+      and after.versions.map(it => it.text) == before.versions.map(it => it.text)
+      and not joining.is_exact(shown, before.versions))
+}
 
 // Other delegations' versions stay as they are, and so do their endorsements of unchanged words.
 pub fn speaks_only_for_self(actor: Role, before: Paragraph, after: Paragraph) -> Bool {

@@ -127,3 +127,16 @@ test "nobody withdraws for another delegation" {
   actor = each(Role.delegate(chile), :delegate(japan), :chair, :observer)
   expect speaks_only_for_self(actor, before, after) == (actor == :delegate(japan))
 }
+
+test "a paragraph that was saved with a proposer missing can be endorsed, and is then mended" {
+  saved = forged(deadline(), all => all[3].options[1].proposers.clear())
+  expect not reproduces_versions(deadline(), saved)
+
+  var endorsed = copy saved
+  endorsed.endorse(japan, id_of(saved, "Ships"))
+  expect reproduces_versions(saved, endorsed)
+  expect not reproduces_versions(saved, forged(saved, all => all[0].options[1].proposers.push(2)))
+
+  endorsed.close(id_of(saved, "Ships"), both)
+  expect joining.is_exact(Layout(endorsed), endorsed.versions)
+}

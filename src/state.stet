@@ -57,6 +57,16 @@ pub State is saved_state.Stored {
 
     tx.guard_rule("the chair adds drafts, and a delegation speaks only for itself", for_self)
 
+    is_exact = paragraphs.all_changes(before.paragraphs, (_, was, now) => {
+      (some(earlier), some(later)) = (opened(was), opened(now)) else return true
+      conduct.reproduces_versions(earlier, later)
+    })
+
+    tx.guard_rule(
+      "joining a delegation's options gives its version, and it has no others",
+      is_exact,
+    )
+
     by_consensus = paragraphs.all_changes(before.paragraphs, ((id, _), was, now) => {
       (some(earlier), some(later)) = (opened(was), opened(now)) else return true
       later.agreements == earlier.agreements
@@ -131,7 +141,9 @@ fn is_within_quota(before: Paragraph, after: Paragraph) -> Bool {
   })
 }
 
-fn opened<T: Copy + Owned>(row: Private<T>?) -> T? {
+fn opened<T: Copy + Owned>(row: Private<T>?) -> read T? {
+  from row
+
   stored = try row
   stored.read(private_rows.read_as(stored.owner))
 }

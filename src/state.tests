@@ -1,4 +1,5 @@
 // These tests break each rule in `State.rules` on purpose, since the routes never do.
+import ./paragraph { forged }
 
 fn seat(edit state: State, measure_id: Str, member: Str, role: Role) {
   state.seats.put((measure_id, member), Private(measure_id, Seat { member_name: member, role }))
@@ -50,7 +51,7 @@ test "only its chair changes a measure's delegations and seats" {
 }
 
 fn edit_paragraph(edit state: State, make_edit: fn(edit Paragraph)) {
-  var changed = opened(state.paragraphs.get(("m", 1))) else panic("the paragraph exists")
+  var changed: Paragraph = opened(state.paragraphs.get(("m", 1))) else panic("the paragraph exists")
   make_edit(edit changed)
   state.paragraphs.put(("m", 1), Private("m", changed))
 }
@@ -72,6 +73,13 @@ test "a delegation submits and endorses only for itself" {
   expect allowed == (member == "carla" and delegation == 0)
   expect allowed
     == is_allowed(member, state => edit_paragraph(edit state, it => it.endorse(delegation, 1)))
+}
+
+test "nobody is listed as a proposer of words that aren't in their version" {
+  (position, delegation) = each((0, 0), (1, 0), (0, 1))
+  expect not is_allowed(each("chair", "carla"), state => edit_paragraph(edit state, it => {
+    it = forged(it, all => all[0].options[position].proposers.push(delegation))
+  }))
 }
 
 // Closes the bracket on "should", which is option 2, as if only Japan took part.

@@ -116,6 +116,7 @@ fn pick(view: ParagraphView, n: Int) -> OptionView? {
 fn Talks.change(edit self, actor: Role, make: fn(edit Paragraph) fails Refusal) {
   before = copy @paragraph
   make(edit @paragraph)
+  expect conduct.reproduces_versions(before, @paragraph)
   expect conduct.speaks_only_for_self(actor, before, @paragraph)
   expect @paragraph.agreements == before.agreements
     or conduct.is_by_consensus(before, @paragraph.agreements, everyone)

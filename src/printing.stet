@@ -64,13 +64,17 @@ fn with_names(words: Str, supporters: [DelegationId], names: Measure?) -> Text {
   if words.is_empty() { list } else { "{words} {list}" }
 }
 
+const markup = ascii_set(`[]{}|\`)
+
 // So that nobody's wording can pass for a bracket, or for another delegation's support.
 fn escape(words: Str) -> Text {
-  var escaped = ""
-  for c in words.chars {
-    if c is '[' | ']' | '{' | '}' | '|' | '\\' { escaped.push('\\') }
-    escaped.push_char(c)
+  var escaped = "", rest = words
+  while rest.find_in(markup) is some(at) {
+    escaped.add(rest[..at])
+    escaped.push('\\')
+    escaped.add(rest[at..at + 1])
+    rest = rest[at + 1..]
   }
 
-  escaped
+  escaped + rest
 }

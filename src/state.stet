@@ -51,30 +51,23 @@ pub State is saved_state.Stored {
       ),
     )
 
-    for_self = paragraphs.all_changes(before.paragraphs, ((id, _), was, now) => {
-      may_change(role_of(before, id, tx.user_id), opened(was), opened(now))
+    // Each pass over a change copies its rows, and a paragraph can be large, so these share one.
+    var for_self = true, is_exact = true, by_consensus = true, within_quota = true, has_room = true
+    _ = paragraphs.all_changes(before.paragraphs, ((id, _), was, now) => {
+      role = role_of(before, id, tx.user_id)
+      for_self = for_self and may_change(role, opened(was), opened(now))
+      has_room = has_room and paragraphs.count_under(id) <= 1_000
+
+      (some(earlier), some(later)) = (opened(was), opened(now)) else return true
+      is_exact = is_exact and conduct.reproduces_versions(earlier, later)
+      by_consensus =
+        by_consensus and may_agree(role, opened(before.measures.get(id)), earlier, later)
+      within_quota = within_quota and is_within_quota(earlier, later)
+      true
     })
 
     tx.guard_rule("the chair adds drafts, and a delegation speaks only for itself", for_self)
-
-    is_exact = paragraphs.all_changes(before.paragraphs, (_, was, now) => {
-      (some(earlier), some(later)) = (opened(was), opened(now)) else return true
-      conduct.reproduces_versions(earlier, later)
-    })
-
-    tx.guard_rule(
-      "joining a delegation's options gives its version, and it has no others",
-      is_exact,
-    )
-
-    by_consensus = paragraphs.all_changes(before.paragraphs, ((id, _), was, now) => {
-      (some(earlier), some(later)) = (opened(was), opened(now)) else return true
-      later.agreements == earlier.agreements
-        or (role_of(before, id, tx.user_id) == :chair
-          and opened(before.measures.get(id)) is some(measure)
-          and conduct.is_by_consensus(earlier, later.agreements, measure.participants()))
-    })
-
+    tx.guard_rule("a delegation's options give its version, and it has no others", is_exact)
     tx.guard_rule("agreements change only when the chair records a consensus", by_consensus)
 
     tx.guard_rule(
@@ -91,19 +84,13 @@ pub State is saved_state.Stored {
 
     tx.guard_rule(
       "a measure has at most 1,000 paragraphs",
-      paragraphs.all_changes(
-        before.paragraphs,
-        ((id, _), _, _) => paragraphs.count_under(id) <= 1_000,
-      ),
+      has_room,
       message: "This measure has too many paragraphs.",
     )
 
     tx.guard_rule(
       "a version makes at most 500 changes, and a paragraph has at most 2,000 brackets",
-      paragraphs.all_changes(before.paragraphs, (_, was, now) => {
-        (some(earlier), some(later)) = (opened(was), opened(now)) else return true
-        is_within_quota(earlier, later)
-      }),
+      within_quota,
       message: "That version has too many separate changes.",
     )
   }
@@ -121,6 +108,13 @@ fn may_change(role: Role?, before: Paragraph?, after: Paragraph?) -> Bool {
   (some(actor), some(now)) = (role, after) else return false
   was = before else return actor == :chair and now == Paragraph(now.draft)
   conduct.speaks_only_for_self(actor, was, now)
+}
+
+fn may_agree(role: Role?, measure: Measure?, before: Paragraph, after: Paragraph) -> Bool {
+  after.agreements == before.agreements
+    or (role == :chair
+      and measure is some(known)
+      and conduct.is_by_consensus(before, after.agreements, known.participants()))
 }
 
 // Paragraphs and seats know a delegation by its position, so another can never take that.

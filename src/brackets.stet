@@ -210,6 +210,12 @@ pub fn parts(span: Span, inside: [Bracket]) -> List<Part> {
 
 // The brackets at any depth inside `brackets[at]`.
 pub fn nested_in(brackets: [Bracket], at: Int) -> [Bracket] {
+  claim result == brackets[at + 1..at + 1 + result.size]
+  claim every inner in result { brackets[at].span.encloses(inner.span) }
+  claim if brackets.get(at + 1 + result.size) is some(next) {
+    not brackets[at].span.encloses(next.span)
+  }
+
   later = brackets[at + 1..]
   later[..later.find_where(it => not brackets[at].span.encloses(it.span)) else later.size]
 }

@@ -35,14 +35,31 @@ pub fn Span.text_in(self, text: Str) -> Str { text[@from..@to] }
 
 // Returns that span of `text` with the edits made. They have to lie in it, apart and in order.
 pub fn apply(text: Str, span: Span, edits: [Edit]) -> Text {
+  claim result.bytes == spliced(text, span.from, span.to, edits)
+
   var edited = "", at = span.from
-  for one in edits {
+  for done, one in edits {
+    invariant at == (edits[..done].last()?.span.to else span.from)
+    invariant edited.bytes == spliced(text, span.from, at, edits[..done])
+
     edited.add(text[at..one.span.from])
     edited.add(one.words)
     at = one.span.to
   }
 
   edited + text[at..span.to]
+}
+
+// The bytes `from..to` of the text, with each edit's words in place of its span.
+pub spec fn spliced(text: [u8], from: Int, to: Int, edits: [Edit]) -> [u8] {
+  last = edits.last() else return stretch(text, from, to)
+  spliced(text, from, last.span.from, edits[..edits.size - 1])
+    + last.words.bytes
+    + stretch(text, last.span.to, to)
+}
+
+spec fn stretch(text: [u8], from: Int, to: Int) -> [u8] {
+  if 0 <= from <= to <= text.size { text[from..to] } else { [] }
 }
 
 // The text on each side of a span, with the edits made. They have to lie outside it, in order.
@@ -62,7 +79,16 @@ pub fn Span.covers(self, other: Span) -> Bool {
 }
 
 // Whether it covers `other` and more.
-pub fn Span.encloses(self, other: Span) -> Bool { @covers(other) and self != other }
+pub fn Span.encloses(self, other: Span) -> Bool {
+  // It never takes in a byte outside it, or an insertion at its edge.
+  claim if result {
+    @from <= other.from and other.to <= @to and @from < other.to and other.from < @to
+  }
+
+  claim if @from < other.from and other.to < @to { result }
+
+  @covers(other) and self != other
+}
 
 // Sorts spans in reading order, with each one before those that it encloses. In ASCII, "=" comes
 // between "<" and ">". Most spans have no path, and their keys allocate nothing.

@@ -21,6 +21,10 @@ pub fn may_move_spaces(made: [Edit]) -> Bool {
 
 // Whether the edits leave a later word at the start. A draft that begins with a space keeps one.
 pub fn drops_space(draft: Str, made: [Edit]) -> Bool {
+  claim if result {
+    any one in made { one.span.from == 0 < one.span.to and one.words == "" }
+  }
+
   var deleted = 0
   for one in made {
     if one.span.from > deleted or not one.words.is_empty() { break }

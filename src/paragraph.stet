@@ -246,10 +246,24 @@ spec fn Paragraph.is_unanimous(
   participants.size > 0 and every id in participants { @supports(id, span, option) }
 }
 
+spec fn Paragraph.is_closed(self, span: Span) -> Bool {
+  any agreement in @agreements { agreement.span == span }
+}
+
+spec fn Paragraph.is_ready(self, at: Int, position: Int, participants: [DelegationId]) -> Bool {
+  0 <= at < @brackets.size
+    and 0 <= position < @brackets[at].options.size
+    and @is_unanimous(@brackets[at].span, @brackets[at].options[position], participants)
+    and not @is_closed(@brackets[at].span)
+    and (position > 0
+      or every inner in brackets.nested_in(@brackets, at) { @is_closed(inner.span) })
+}
+
 // Why `brackets[at]` can't close on the option at `position`, or none if it's ready to.
 pub fn Paragraph.obstacle(self, at: Int, position: Int, participants: [DelegationId]) -> Refusal? {
   claim (result == :no_consensus)
     == not @is_unanimous(@brackets[at].span, @brackets[at].options[position], participants)
+  claim (result is none) == @is_ready(at, position, participants)
 
   (span, option) = (@brackets[at].span, @brackets[at].options[position])
   if participants.is_empty() or not participants.all(id => @supports(id, span, option)) {
@@ -266,8 +280,26 @@ pub fn Paragraph.obstacle(self, at: Int, position: Int, participants: [Delegatio
   none
 }
 
+// Whether these are an option's words. Those of the first are the draft's, with what was agreed
+// inside it. If that struck out the paragraph's first words, the space after them may go too.
+spec fn Paragraph.is_wording_of(self, words: Str, at: Int, position: Int) -> Bool {
+  if not (0 <= at < @brackets.size and 0 <= position < @brackets[at].options.size) { return false }
+  if position > 0 {
+    return is_padded(words, @brackets[at].options[position].words)
+  }
+
+  span = @brackets[at].span
+  inner = @agreements.filter(it => span.encloses(it.span)).map(Agreement.as_edit)
+  kept = edits.spliced(@draft, span.from, span.to, inner)
+  words.bytes == kept
+    or ((any whole: Text { whole.bytes == kept and words == trim_start(whole) })
+      and any one in inner { one.span.from == 0 and one.words == "" })
+}
+
 // The words that closing on this option would put in the measure.
 pub fn Paragraph.closing_words(self, at: Int, position: Int) -> Text {
+  claim if 0 <= position < @brackets[at].options.size { @is_wording_of(result, at, position) }
+
   bracket = @brackets[at]
   if position > 0 {
     return @set_apart(bracket.span, bracket.options[position].words)
@@ -286,19 +318,48 @@ fn Paragraph.set_apart(self, span: Span, words: Str) -> Text {
   parted(before, words, after)
 }
 
+// The earlier agreements all stay, except for those inside the new one, and there are no others.
+spec fn adds_only(new: Agreement, earlier: [Agreement], later: [Agreement]) -> Bool {
+  (every it in earlier { later.has(it) == not new.span.encloses(it.span) })
+    and every it in later { it == new or earlier.has(it) }
+}
+
+spec fn Paragraph.has_option(self, id: Int) -> Bool {
+  any bracket in @brackets {
+    any option in bracket.options { option.id == id }
+  }
+}
+
 pub fn Paragraph.close(edit self, option_id: Int, participants: [DelegationId]) {
   claim if fails { identical(self, old self) }
+  claim @versions == old @versions
   claim if succeeds {
-    any bracket in old @brackets {
+    any at, bracket in old @brackets {
       any position, option in bracket.options {
         option.id == option_id
-          and (old self).is_unanimous(bracket.span, option, participants)
-          and every agreement in @agreements {
-            (old @agreements).has(agreement)
-              or (agreement.span == bracket.span
-                and (position == 0 or is_padded(agreement.words, option.words)))
+          and (old self).is_ready(at, position, participants)
+          and any new in @agreements {
+            new.span == bracket.span
+              and new.accepted_by == participants
+              and (old self).is_wording_of(new.words, at, position)
+              and adds_only(new, old @agreements, @agreements)
           }
       }
+    }
+  }
+
+  // It's refused only if there's no such option, or it isn't ready.
+  claim if fails and (old self).has_option(option_id) {
+    any at, bracket in @brackets {
+      any position, option in bracket.options {
+        option.id == option_id and not @is_ready(at, position, participants)
+      }
+    }
+  }
+
+  claim if succeeds {
+    every i in 1..@agreements.size {
+      @agreements[i - 1].span.order() <= @agreements[i].span.order()
     }
   }
 

@@ -75,6 +75,24 @@ pub data ReadyBracket is Json { bracket: Int, options: List<ReadyOption> }
 pub data ReadyOption { id: Int, words: Text }
 
 pub fn ready_brackets(paragraph: Paragraph, participants: [DelegationId]) -> List<ReadyBracket> {
+  claim every at, bracket in paragraph.brackets {
+    every position, option in bracket.options {
+      if paragraph.obstacle(at, position, participants) is none {
+        any listed in result {
+          listed.bracket == at and any it in listed.options { it.id == option.id }
+        }
+      }
+    }
+  }
+
+  claim every listed in result {
+    0 <= listed.bracket < paragraph.brackets.size and every it in listed.options {
+      any position, option in paragraph.brackets[listed.bracket].options {
+        option.id == it.id and paragraph.obstacle(listed.bracket, position, participants) is none
+      }
+    }
+  }
+
   var ready = List<ReadyBracket>()
   for at, bracket in paragraph.brackets {
     var options = List<ReadyOption>()

@@ -17,6 +17,9 @@ pub fn carry_over(
     }
   }
 
+  claim result.size == fresh.size
+  claim every at, bracket in result { has_same_wording(bracket, fresh[at]) }
+
   var carried = List<Bracket>()
   for at, bracket in fresh {
     var options = List<Option>()
@@ -33,6 +36,12 @@ pub fn carry_over(
   }
 
   carried
+}
+
+spec fn has_same_wording(a: Bracket, b: Bracket) -> Bool {
+  a.span == b.span and a.options.size == b.options.size and every position, option in a.options {
+    option.words == b.options[position].words and option.proposers == b.options[position].proposers
+  }
 }
 
 spec fn is_new(option: Option, first_new_id: Int) -> Bool {

@@ -39,6 +39,53 @@ pub type Paragraph {
 
   next_option_id: Int = 1,
 }
+  claim every method { @draft == old @draft }
+  claim every method except [close] { @agreements == old @agreements }
+  claim every method except [endorse] { adds_no_endorsement(old @brackets, @brackets) }
+
+// Whoever endorses an option now did so before, under the same id, with the same words and place.
+spec fn adds_no_endorsement(earlier: [Bracket], later: [Bracket]) -> Bool {
+  every bracket in later {
+    every option in bracket.options {
+      every id in option.endorsers { had_endorsed(earlier, id, bracket.span, option) }
+    }
+  }
+}
+
+spec fn had_endorsed(earlier: [Bracket], delegation: Int, span: Span, option: Option) -> Bool {
+  any bracket in earlier {
+    bracket.span == span and any was in bracket.options {
+      was.id == option.id and was.words == option.words and was.endorsers.has(delegation)
+    }
+  }
+}
+
+// Every other delegation has the same version as before, with the same withdrawals.
+spec fn keeps_others(earlier: [Version], later: [Version], delegation: DelegationId) -> Bool {
+  (every it in earlier { it.delegation == delegation or later.has(it) })
+    and every it in later { it.delegation == delegation or earlier.has(it) }
+}
+
+// The brackets are the same, except perhaps in whether this delegation endorses that option.
+spec fn differ_only_in(
+  earlier: [Bracket],
+  later: [Bracket],
+  delegation: DelegationId,
+  option_id: Int,
+) -> Bool {
+  earlier.size == later.size and every at, bracket in later {
+    bracket.span == earlier[at].span
+      and bracket.options.size == earlier[at].options.size
+      and every position, option in bracket.options {
+        was = earlier[at].options[position]
+        (option.id, option.words, option.proposers) == (was.id, was.words, was.proposers)
+          and every id: DelegationId {
+            option.endorsers.has(id) == was.endorsers.has(id)
+              or (id == delegation and option.id == option_id)
+          }
+      }
+  }
+}
 
 pub Paragraph is store.Row, Equal
 
@@ -58,7 +105,9 @@ pub fn Paragraph.selection(self, delegation: DelegationId) -> Text {
 
 // Replaces any version that the delegation submitted earlier.
 pub fn Paragraph.submit(edit self, delegation: DelegationId, text: Wording) {
-  claim @agreements == old @agreements
+  claim if fails { identical(self, old self) }
+  claim if succeeds { @version_of(delegation)?.text == text }
+  claim keeps_others(old @versions, @versions, delegation)
 
   open = @brackets.map(it => it.span).filter(span => @agreement_at(span) is none)
   earlier = @version_of(delegation)?.edits else []
@@ -72,7 +121,8 @@ pub fn Paragraph.submit(edit self, delegation: DelegationId, text: Wording) {
 // delegation that proposed the same words keeps them. Nobody means to run two words together, and
 // the printed text wouldn't show that they had, so the new words get the space that they need.
 pub fn Paragraph.reword(edit self, delegation: DelegationId, option_id: Int, words: Str) {
-  claim @agreements == old @agreements
+  claim if fails { identical(self, old self) }
+  claim keeps_others(old @versions, @versions, delegation)
 
   (at, position) = @locate(option_id)
   bracket = @brackets[at]
@@ -107,7 +157,8 @@ fn Paragraph.spaced(self, at: Int, words: Str) -> Text {
 }
 
 pub fn Paragraph.withdraw_version(edit self, delegation: DelegationId) {
-  claim @agreements == old @agreements
+  claim @version_of(delegation) is none
+  claim keeps_others(old @versions, @versions, delegation)
 
   @set_version(delegation, none)
 }
@@ -150,6 +201,8 @@ fn Paragraph.set_version(edit self, delegation: DelegationId, take version: Vers
 }
 
 fn Paragraph.recombine(edit self) {
+  claim every version in @versions { @selection(version.delegation) == version.text }
+
   @turned_down = @all_turned_down()
   fresh = brackets.combine(@draft, @versions, @agreements)
   @brackets = continuity.carry_over(@brackets, fresh, @agreements, edit @next_option_id)
@@ -166,6 +219,14 @@ pub fn Paragraph.supports(self, delegation: DelegationId, span: Span, option: Op
   // Silence is never taken for consent.
   claim if result {
     option.endorsers.has(delegation) or option.proposers.has(delegation)
+  }
+
+  // Nor is consent ever ignored.
+  claim if option.endorsers.has(delegation) { result }
+  claim if option.proposers.has(delegation) and not result {
+    any version in @versions {
+      version.delegation == delegation and version.withdrawals.size > 0
+    }
   }
 
   option.endorsers.has(delegation)
@@ -190,7 +251,15 @@ pub fn Paragraph.supporters(self, span: Span, option: Option) -> List<Delegation
 
 // A delegation may support several of a bracket's options at once.
 pub fn Paragraph.endorse(edit self, delegation: DelegationId, option_id: Int) {
-  claim @agreements == old @agreements
+  claim @versions == old @versions
+  claim differ_only_in(old @brackets, @brackets, delegation, option_id)
+  claim if succeeds {
+    any bracket in @brackets {
+      any option in bracket.options {
+        option.id == option_id and @supports(delegation, bracket.span, option)
+      }
+    }
+  }
 
   (at, position) = @locate(option_id)
   @brackets[at].options[position].endorsers.push_unique(delegation)
@@ -198,7 +267,8 @@ pub fn Paragraph.endorse(edit self, delegation: DelegationId, option_id: Int) {
 
 // Ends the delegation's support for an option, whether it endorsed it or proposed it.
 pub fn Paragraph.withdraw(edit self, delegation: DelegationId, option_id: Int) {
-  claim @agreements == old @agreements
+  claim keeps_others(old @versions, @versions, delegation)
+  claim differ_only_in(old @brackets, @brackets, delegation, option_id)
   claim if succeeds {
     any bracket in @brackets {
       any option in bracket.options {
@@ -227,6 +297,12 @@ pub fn Paragraph.withdraw(edit self, delegation: DelegationId, option_id: Int) {
 
 // Whether the delegation has proposed or endorsed anything in a bracket that's still open.
 pub fn Paragraph.has_open_position(self, delegation: DelegationId) -> Bool {
+  claim every bracket in @brackets {
+    every option in bracket.options {
+      result or @is_closed(bracket.span) or not @supports(delegation, bracket.span, option)
+    }
+  }
+
   @brackets.any(bracket => {
     bracket.options.any(it => it.proposers.has(delegation) or it.endorsers.has(delegation))
       and @agreement_at(bracket.span) is none

@@ -4,7 +4,7 @@ import ./brackets { Bracket }
 import ./edits { Span }
 import ./measure { DelegationId }
 import ./paragraph { Paragraph }
-import ./spacing { Spacing, respace }
+import ./spacing { Spacing, is_respaced, respace }
 
 // `brackets` are in the same order as the paragraph's.
 pub data Layout { parts: List<Part>, brackets: List<ListedBracket> }
@@ -18,7 +18,18 @@ pub data ListedBracket { options: List<Listing>, agreed_words: Text? }
 // has `parts` if there are brackets inside its words.
 pub data Listing { position: Int, words: Text, parts: List<Part>?, proposers: List<DelegationId> }
 
+// Each listing has the words of the option that it stands for.
+spec fn lists(listed: ListedBracket, bracket: Bracket) -> Bool {
+  every it in listed.options {
+    0 <= it.position < bracket.options.size
+      and is_respaced(it.words, bracket.options[it.position].words)
+  }
+}
+
 pub fn Layout.new(paragraph: Paragraph) -> Layout {
+  claim result.brackets.size == paragraph.brackets.size
+  claim every at, listed in result.brackets { lists(listed, paragraph.brackets[at]) }
+
   spacing = Spacing(paragraph)
   Layout {
     parts: parts_of(paragraph, spacing, Span.whole(paragraph.draft), paragraph.brackets, 0),
@@ -45,6 +56,11 @@ fn text_part(text: Str) -> List<Part> {
 }
 
 fn list_bracket(paragraph: Paragraph, spacing: Spacing, at: Int) -> ListedBracket {
+  claim lists(result, paragraph.brackets[at])
+  claim if paragraph.agreement_at(paragraph.brackets[at].span) is some(agreement) {
+    result.agreed_words is some(words) and is_respaced(words, agreement.words)
+  }
+
   (bracket, nested) = (paragraph.brackets[at], brackets.nested_in(paragraph.brackets, at))
   var options = List<Listing>()
   for position, option in bracket.options {

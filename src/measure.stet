@@ -45,7 +45,13 @@ pub fn Measure.participants(self) -> List<DelegationId> {
   ids
 }
 
+pub spec fn Measure.names_are(self, names: [Text], ids: [DelegationId]) -> Bool {
+  names.size == ids.size and every at, id in ids { @delegations.get(id)?.name == names[at] }
+}
+
 pub fn Measure.names_of(self, ids: [DelegationId]) -> List<Text> {
+  claim @names_are(result, ids)
+
   ids.map(id => @delegations[id].name)
 }
 

@@ -2,18 +2,18 @@
 // the spaces that opening.stet drops. So until the first word that everyone has, this moves each
 // space from the start of a part to the end of the bracket before it, where it can differ by
 // option.
-import unicode
 import ./brackets { Agreement, Bracket }
 import ./edits { Edit, Span }
 import ./measure { DelegationId }
 import ./opening
 import ./paragraph { Paragraph }
-import ./words { space_before, trim_start }
+import ./words { space_before, trim_end, trim_start }
 
 // A way through the brackets, by the draft's options, the agreed ones or a delegation's.
 pub type Path = draft | agreed | of(DelegationId)
 
-pub data Spaces { before: Text, after: Text }
+pub type Gap = Text where it.chars.all(c => c.is_space())
+pub data Spaces { before: Gap, after: Gap }
 
 // What's left of a path: its edits, and the text that they give.
 data Reading { path: Path, edits: List<Edit>, rest: Str }
@@ -116,7 +116,7 @@ fn Reading.take_space(edit self) -> Text {
 fn bare(words: Str, span: Span) -> Str {
   from words
 
-  if opening.is_opener(span) { unicode.trim(words) } else { trim_start(words) }
+  if opening.is_opener(span) { trim_end(trim_start(words)) } else { trim_start(words) }
 }
 
 // The spaces around this path's option in `brackets[at]`, or none if that bracket's haven't moved.
@@ -137,8 +137,20 @@ pub fn Spacing.groups(
     .sorted_by(((spaces, _)) => (spaces?.before else "", spaces?.after else ""))
 }
 
+// Whether `shown` differs from the words only in the space at its ends. All that's between the
+// first word and the last is the same, byte for byte, so no word in it is joined to another or
+// split.
+pub spec fn is_respaced(shown: Str, words: Str) -> Bool {
+  shown == words or any spaces: Spaces {
+    shown == spaces.before + trim_start(words) + spaces.after
+      or shown == spaces.before + trim_end(trim_start(words)) + spaces.after
+  }
+}
+
 // How to show the words of an option or an agreement, in a bracket that has this span.
 pub fn respace(words: Str, span: Span, spaces: Spaces?) -> Text {
+  claim is_respaced(result, words)
+
   if spaces is some(it) { it.before + bare(words, span) + it.after } else { words }
 }
 

@@ -6,6 +6,7 @@ import ./layout { Layout, ListedBracket, Part }
 import ./measure { DelegationId, Measure }
 import ./paragraph { Paragraph }
 import ./printing
+import ./spacing { is_respaced }
 
 // `text` is for people to read. For programs, `parts` has the same text exactly, and refers to
 // brackets by their positions, so that deep nesting doesn't make deep JSON.
@@ -31,7 +32,37 @@ pub data OptionView {
   supported_by: List<Text>?,
 }
 
+// Without `names`, it has no list of delegations at all.
+spec fn shows(view: BracketView, listed: ListedBracket, names: Measure?) -> Bool {
+  view.options.size == listed.options.size
+    and (names is not none or view.agreed?.accepted_by is none)
+    and every position, option in view.options {
+      listing = listed.options[position]
+      option.words == listing.words and option.parts == listing.parts and match names {
+        some(measure) =>
+          option.proposed_by is some(named) and measure.names_are(named, listing.proposers)
+        none => option.proposed_by is none and option.supported_by is none
+      }
+    }
+}
+
 pub fn paragraph_view(number: Int, paragraph: Paragraph, names: Measure?) -> ParagraphView {
+  // Whoever endorses an id is endorsing the words that were shown with it.
+  claim result.brackets.size == paragraph.brackets.size
+  claim every at, bracket in result.brackets {
+    every shown in bracket.options {
+      any option in paragraph.brackets[at].options {
+        shown.id == option.id and is_respaced(shown.words, option.words)
+      }
+    }
+  }
+
+  // What's sent is the layout that the store's rule has joined.
+  claim result.parts == Layout(paragraph).parts
+  claim every at, bracket in result.brackets {
+    shows(bracket, Layout(paragraph).brackets[at], names)
+  }
+
   shown = Layout(paragraph)
   ParagraphView {
     number,
@@ -51,6 +82,11 @@ fn bracket_view(
   listed: ListedBracket,
   names: Measure?,
 ) -> BracketView {
+  claim shows(result, listed, names)
+  claim every position, option in result.options {
+    option.id == bracket.options[listed.options[position].position].id
+  }
+
   options = listed.options.map(listing => {
     option = bracket.options[listing.position]
     OptionView {

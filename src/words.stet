@@ -117,3 +117,12 @@ test "no character is lost, and no word is empty" (text: Text) {
   expect split(text).join("") == text
   expect not split(text).has("")
 }
+
+test "trimming takes all of the space at that end, and nothing else" (middle: Text) {
+  text = each("", " ", "\u{a0}\n") + middle + each("", " ", "\n\u{3000}")
+  chars = text.char_list()
+  (first, last) =
+    (chars.find_where(c => not c.is_space()), chars.find_last_where(c => not c.is_space()))
+  expect trim_start(text).char_list() == chars[(first else chars.size)..]
+  expect trim_end(text).char_list() == chars[..(last else -1) + 1]
+}

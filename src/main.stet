@@ -19,6 +19,7 @@ import ./access
 import ./accounts
 import ./measure_routes
 import ./paragraph_routes
+import ./privacy
 import ./state { database }
 
 // A stored row can be read only for someone who has a seat at its measure, or by the store's rules.

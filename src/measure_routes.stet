@@ -20,7 +20,7 @@ pub fn add_routes(edit router: http.Router<Text>) {
   router.write("DELETE /measures/:id/seats/:member", remove_seat)
 }
 
-type RoleName = chair | delegate | observer
+pub type RoleName = chair | delegate | observer
 
 table role_name(role: Role) -> RoleName {
   :chair       => :chair
@@ -28,10 +28,10 @@ table role_name(role: Role) -> RoleName {
   :observer    => :observer
 }
 
-data DelegationView is Json { name: DelegationName, participating: Bool = true }
+pub data DelegationView is Json { name: DelegationName, participating: Bool = true }
 
 // `role` and `delegation` are the caller's own. Observers aren't sent `delegations`.
-data MeasureView is Json {
+pub data MeasureView is Json {
   id: Text,
   title: Text,
   role: RoleName,
@@ -39,7 +39,7 @@ data MeasureView is Json {
   delegations: List<DelegationView>?,
 }
 
-fn measure_view(state: State, id: Str, member_id: Str) -> MeasureView {
+pub fn measure_view(state: State, id: Str, member_id: Str) -> MeasureView {
   viewer = access.viewer_for(state, id, member_id)
   named = viewer.named_measure(state)
   MeasureView {

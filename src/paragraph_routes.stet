@@ -30,19 +30,21 @@ pub fn add_routes(edit router: http.Router<Text>) {
 const page_rows = 1_000
 
 data Wanted is http.Query { from: Text = "" }
-data PrintedParagraph is Json { number: Int, text: Text }
-data CombinedText is Json { title: Text, paragraphs: List<PrintedParagraph>, next: Text? }
+pub data PrintedParagraph is Json { number: Int, text: Text }
+pub data CombinedText is Json { title: Text, paragraphs: List<PrintedParagraph>, next: Text? }
 
 fn show_text(caller: SignedIn<Text>, request: Request, id: Str, wanted: Wanted) -> CombinedText {
-  database.read(request, state => {
-    viewer = access.viewer_for(state, id, caller.id)
-    names = viewer.named_measure(state)
-    page = state.paragraphs.all().under(id).page(wanted.from, page_rows, ((_, number), stored) => {
-      PrintedParagraph { number, text: printing.print(viewer.read_paragraph(stored), names) }
-    })
+  database.read(request, state => combined_text(state, id, caller.id, wanted.from))
+}
 
-    CombinedText { title: viewer.title(state), paragraphs: page.items, next: page.next }
+pub fn combined_text(state: State, id: Str, member_id: Str, from: Str) -> CombinedText {
+  viewer = access.viewer_for(state, id, member_id)
+  names = viewer.named_measure(state)
+  page = state.paragraphs.all().under(id).page(from, page_rows, ((_, number), stored) => {
+    PrintedParagraph { number, text: printing.print(viewer.read_paragraph(stored), names) }
   })
+
+  CombinedText { title: viewer.title(state), paragraphs: page.items, next: page.next }
 }
 
 data ReadyParagraph is Json { number: Int, brackets: List<ReadyBracket> }
@@ -75,10 +77,12 @@ fn add(caller: SignedIn<Text>, request: Request, id: Str, new: NewParagraph) -> 
 }
 
 fn show(caller: SignedIn<Text>, request: Request, id: Str, number: Int) -> ParagraphView {
-  database.read(request, state => {
-    viewer = access.viewer_for(state, id, caller.id)
-    views.paragraph_view(number, viewer.paragraph(state, number), viewer.named_measure(state))
-  })
+  database.read(request, state => one_paragraph(state, id, caller.id, number))
+}
+
+pub fn one_paragraph(state: State, id: Str, member_id: Str, number: Int) -> ParagraphView {
+  viewer = access.viewer_for(state, id, member_id)
+  views.paragraph_view(number, viewer.paragraph(state, number), viewer.named_measure(state))
 }
 
 data Whose is http.Query { delegation: DelegationName }

@@ -325,6 +325,75 @@ test "an observer can't tell which delegation proposed some wording" with scenar
   })
 }
 
+// Does one thing in each of four paragraphs, so that none hides what another might give away. Their
+// options 1, 2 and 3 are "shall", "should" and "may".
+fn act_on_each(delegate: TestClient, measure: Str) -> Reply {
+  path = "{measure}/paragraphs"
+  replies = [
+    delegate.put("{path}/1/options/3/support", ""),
+    delegate.delete("{path}/2/options/2/support"),
+    delegate.put("{path}/3/options/2", `{"words":"must"}`),
+    delegate.delete("{path}/4/version"),
+  ]
+
+  expect replies.all(it => it.status() == 200)
+  replies[3]
+}
+
+test "an observer can't tell which delegation endorsed, withdrew or reworded" with scenarios {
+  set_time_limit(2m)
+  two_worlds.run(with_server, worlds => {
+    Talks { measure, first, chair, chile, japan, observer } = open_talks()
+    for _ in 2..=4 {
+      _ = chair.post("{measure}/paragraphs", `{"draft":"Vessels shall report."}`)
+    }
+
+    ghana = seat_delegate(chair, measure, "gifty", "Ghana")
+    paths = List.filled_by(4, at => "{measure}/paragraphs/{at + 1}")
+    for path in paths {
+      for delegate in [chile, japan] { _ = send_version(delegate, path, "Vessels should report.") }
+      _ = send_version(ghana, path, "Vessels may report.")
+    }
+
+    _ = worlds.secretly_either(
+      owner: chair,
+      outsiders: [observer],
+      () => act_on_each(chile, measure),
+      () => act_on_each(japan, measure),
+    )
+    _ = observer.post("{first}/options/3/close", "")
+    worlds.also_get(paths)
+  })
+}
+
+test "an observer can't tell who is behind each listing of an option that's listed twice"
+    with scenarios {
+  set_time_limit(2m)
+  two_worlds.run(with_server, worlds => {
+    Talks { measure, chair, chile, japan, observer, .. } = open_talks()
+    ghana = seat_delegate(chair, measure, "gifty", "Ghana")
+    second = "{measure}/paragraphs/2"
+    _ = chair.post("{measure}/paragraphs", `{"draft":"Fish. Log."}`)
+    _ = send_version(ghana, second, "Log.")
+    _ = worlds.secretly_either(
+      owner: chair,
+      outsiders: [observer],
+      () => {
+        _ = send_version(chile, second, "Fish.")
+        send_version(japan, second, "Fish. Log.")
+      },
+      () => {
+        _ = send_version(japan, second, "Fish.")
+        send_version(chile, second, "Fish. Log.")
+      },
+    )
+
+    _ = observer.post("{second}/options/1/close", "")
+    seen = observer.get(second)
+    expect seen.int_at("brackets.0.options.0.id") == seen.int_at("brackets.0.options.1.id")
+  })
+}
+
 // The next tests find each route by themselves, and copy the requests that are sent here.
 fn set_up_customer(name: Str) -> Customer {
   talks = open_talks(name)

@@ -44,6 +44,10 @@ const everyone: List<DelegationId> = [0, 1, 2]
 type Talks {
   setting: Setting,
   paragraph: Paragraph,
+
+  // The same talks, with the delegations listed in the opposite order.
+  mirrored: Paragraph? = none,
+
   submitted: Map<Text, Text> = Map(),
   endorsed: Set<(Text, Int)> = Set(),
   withdrawn: Set<(Text, Int)> = Set(),
@@ -112,15 +116,24 @@ fn pick(view: ParagraphView, n: Int) -> OptionView? {
   if open.is_empty() { none } else { open[n % open.size] }
 }
 
-// Makes a change, which the store's rules have to allow.
-fn Talks.change(edit self, actor: Role, make: fn(edit Paragraph) fails Refusal) {
+// Makes a change for a delegation, or with no `by`, for the chair. The store's rules have to allow
+// it, and an observer has to see the same whichever delegation it was.
+fn Talks.change(edit self, by: Party?, make: fn(edit Paragraph, DelegationId) fails Refusal) {
   before = copy @paragraph
-  make(edit @paragraph)
+  make(edit @paragraph, by else 0)
+  actor: Role = if by is some(id) { :delegate(id) } else { :chair }
   expect conduct.reproduces_versions(before, @paragraph)
   expect conduct.speaks_only_for_self(actor, before, @paragraph)
   expect @paragraph.agreements == before.agreements
     or conduct.is_by_consensus(before, @paragraph.agreements, everyone)
+
+  if edit @mirrored is some(mirrored) {
+    make(edit mirrored, 2 - (by else 0)) catch refusal { panic("only the mirror got {refusal}") }
+    expect observed(mirrored) == observed(@paragraph)
+  }
 }
+
+fn observed(paragraph: Paragraph) -> Text { json.encode(paragraph_view(1, paragraph, none)) }
 
 fn Talks.submit(edit self, by: Party, from: Int, count: Int, phrase: Phrase) {
   draft = @setting.draft
@@ -138,7 +151,7 @@ fn Talks.submit(edit self, by: Party, from: Int, count: Int, phrase: Phrase) {
     text = copy (before + space + after).trim_start()
   }
 
-  @change(:delegate(by), it => it.submit(by, text)) catch refusal {
+  @change(by, (it, who) => it.submit(who, text)) catch refusal {
     expect refusal is :changes_agreed and not @paragraph.agreements.is_empty()
     return
   }
@@ -148,7 +161,7 @@ fn Talks.submit(edit self, by: Party, from: Int, count: Int, phrase: Phrase) {
 }
 
 fn Talks.endorse(edit self, by: Party, id: Int) {
-  @change(:delegate(by), it => it.endorse(by, id))
+  @change(by, (it, who) => it.endorse(who, id))
   @endorsed.add((countries[by], id))
   @withdrawn.swap_remove((countries[by], id))
 }
@@ -161,7 +174,7 @@ fn Talks.close(edit self, id: Int) {
   expect ready_brackets(@paragraph, everyone).any(it => it.options.any(one => one.id == id))
     == is_ready
   has_closed = {
-    @change(:chair, it => it.close(id, everyone))
+    @change(none, (it, _) => it.close(id, everyone))
     true
   } catch _ {
     false
@@ -211,10 +224,18 @@ fn Talks.check_closing(self, before: ParagraphView, option: OptionView) {
   expect @view().brackets.filter_map(it => it.agreed).all(it => it.accepted_by == countries)
 }
 
+fn observed_after_endorsing(take paragraph: Paragraph, by: DelegationId, option_id: Int) -> Text {
+  paragraph.endorse(by, option_id)
+  observed(paragraph)
+}
+
 // Tries each option that's left, as if the talks had gone on to agree on it.
 fn Talks.check_endings(self) {
   for bracket in @view().brackets.filter(it => it.agreed is none) {
     for option in bracket.options {
+      seen = everyone.map(by => observed_after_endorsing(@paragraph, by, option.id))
+      expect seen[0] == seen[1] == seen[2]
+
       var ending = copy self
       for by in everyone { ending.endorse(by, option.id) }
       ending.close(option.id)
@@ -227,14 +248,14 @@ fn Talks.play(edit self, step: Step) {
   match step {
     :submit(by, from, count, phrase) => @submit(by, from, count, phrase)
     :withdraw_version(by) => {
-      @change(:delegate(by), it => it.withdraw_version(by))
+      @change(by, (it, who) => it.withdraw_version(who))
       @submitted.swap_remove(countries[by])
     }
     :reword(by, n, phrase) => {
       option = pick(view, n) else return
       if not has_name(option.proposed_by, countries[by]) { return }
       new = @words(phrase)
-      @change(:delegate(by), it => it.reword(by, option.id, new)) catch refusal {
+      @change(by, (it, who) => it.reword(who, option.id, new)) catch refusal {
         expect refusal is :changes_agreed and @turned_down.has(new.trim())
         return
       }
@@ -249,7 +270,7 @@ fn Talks.play(edit self, step: Step) {
     :endorse(by, n) => @endorse(by, pick(view, n)?.id else return)
     :withdraw(by, n) => {
       id = pick(view, n)?.id else return
-      @change(:delegate(by), it => it.withdraw(by, id))
+      @change(by, (it, who) => it.withdraw(who, id))
       @endorsed.swap_remove((countries[by], id))
       @withdrawn.add((countries[by], id))
     }
@@ -296,7 +317,7 @@ fn Talks.check_rules(edit self) {
     expect agreed.filter_map(words => words).join("") == view.text
   }
 
-  seen_by_observer = json.encode(paragraph_view(1, @paragraph, none))
+  seen_by_observer = observed(@paragraph)
   expect not countries.any(country => seen_by_observer.contains(country))
 }
 
@@ -305,7 +326,8 @@ test "the rules hold throughout any negotiation" (
   steps: List<Step>,
 ) {
   setting = each(Setting.all)
-  var talks = Talks { setting, paragraph: Paragraph(setting.draft) }
+  paragraph = Paragraph(setting.draft)
+  var talks = Talks { setting, paragraph, mirrored: paragraph }
   for at, (from, count, phrase) in openings { talks.submit(at % 3, from, count, phrase) }
   for step in steps {
     talks.play(step)

@@ -1,5 +1,10 @@
 # Notes
 
+## Open question
+- Should a closing add a space where the accepted words would run into a neighboring word, or be
+  refused until the option is reworded? The spec doesn't say. It adds the space, so that everyone
+  needn't endorse the same words again.
+
 ## Rules that must always hold
 1. Selecting my delegation's alternatives gives back exactly what we submitted, spaces included.
 2. No bracket closes unless every participating delegation accepts the same option.

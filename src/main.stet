@@ -4,7 +4,7 @@
 // compared with the draft (compare.stet, agreed_text.stet), and everyone's edits are combined
 // (brackets.stet, continuity.stet). opening.stet and spacing.stet see to the spaces at the start.
 // paragraph.stet has the rules for support and closing, access.stet says who may do what, and
-// state.stet checks every change before it's saved.
+// state.stet checks every change before it's saved, with conduct.stet and joining.stet.
 
 import cores
 import settings

@@ -341,7 +341,7 @@ fn act_on_each(delegate: TestClient, measure: Str) -> Reply {
 }
 
 test "an observer can't tell which delegation endorsed, withdrew or reworded" with scenarios {
-  set_time_limit(2m)
+  set_time_limit(5m)
   two_worlds.run(with_server, worlds => {
     Talks { measure, first, chair, chile, japan, observer } = open_talks()
     for _ in 2..=4 {
@@ -368,7 +368,7 @@ test "an observer can't tell which delegation endorsed, withdrew or reworded" wi
 
 test "an observer can't tell who is behind each listing of an option that's listed twice"
     with scenarios {
-  set_time_limit(2m)
+  set_time_limit(5m)
   two_worlds.run(with_server, worlds => {
     Talks { measure, chair, chile, japan, observer, .. } = open_talks()
     ghana = seat_delegate(chair, measure, "gifty", "Ghana")

@@ -109,6 +109,15 @@ test "rewording an option changes its proposer's version, and clears only its en
   expect paragraph.behind(" 30") == [japan, ghana]
 }
 
+test "rewording one option leaves the delegation's endorsement of another" {
+  var paragraph = Paragraph("Vessels shall report in 30 days.")
+  paragraph.submit(chile, "Vessels should report in 60 days.")
+  paragraph.withdraw(chile, paragraph.id_of(" 60"))
+  paragraph.endorse(chile, paragraph.id_of(" 60"))
+  paragraph.reword(chile, paragraph.id_of(" should"), " may")
+  expect paragraph.behind(" 60") == [chile]
+}
+
 test "new words for a mark of punctuation don't run into the words beside it" {
   (draft, version, was, new, wanted) = each(
     ("Tag tuna and cod", "Tag tuna, and cod", ",", "daily", "Tag tuna daily and cod"),

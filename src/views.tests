@@ -119,8 +119,9 @@ fn pick(view: ParagraphView, n: Int) -> OptionView? {
 // Makes a change for a delegation, or with no `by`, for the chair. The store's rules have to allow
 // it, and an observer has to see the same whichever delegation it was.
 fn Talks.change(edit self, by: Party?, make: fn(edit Paragraph, DelegationId) fails Refusal) {
-  before = copy @paragraph
+  (before, was) = (copy @paragraph, @view())
   make(edit @paragraph, by else 0)
+  if by is some(id) { @forget_abandoned(countries[id], was) }
   actor: Role = if by is some(id) { :delegate(id) } else { :chair }
   expect conduct.reproduces_versions(before, @paragraph)
   expect conduct.speaks_only_for_self(actor, before, @paragraph)
@@ -130,6 +131,19 @@ fn Talks.change(edit self, by: Party?, make: fn(edit Paragraph, DelegationId) fa
   if edit @mirrored is some(mirrored) {
     make(edit mirrored, 2 - (by else 0)) catch refusal { panic("only the mirror got {refusal}") }
     expect observed(mirrored) == observed(@paragraph)
+  }
+}
+
+// The ids of the options that the country's version has.
+fn own_ids(view: ParagraphView, country: Str) -> Set<Int> {
+  options = view.brackets.flat_map(it => it.options)
+  Set.of(options.filter(it => has_name(it.proposed_by, country)).map(it => it.id))
+}
+
+// A delegation that takes an option out of its version no longer endorses it.
+fn Talks.forget_abandoned(edit self, country: Str, was: ParagraphView) {
+  for id in own_ids(was, country).difference(own_ids(@view(), country)) {
+    @endorsed.swap_remove((country, id))
   }
 }
 
@@ -164,6 +178,12 @@ fn Talks.endorse(edit self, by: Party, id: Int) {
   @change(by, (it, who) => it.endorse(who, id))
   @endorsed.add((countries[by], id))
   @withdrawn.swap_remove((countries[by], id))
+}
+
+fn Talks.withdraw(edit self, by: Party, id: Int) {
+  @change(by, (it, who) => it.withdraw(who, id))
+  @endorsed.swap_remove((countries[by], id))
+  @withdrawn.add((countries[by], id))
 }
 
 fn Talks.close(edit self, id: Int) {
@@ -268,12 +288,7 @@ fn Talks.play(edit self, step: Step) {
       @withdrawn.retain(((country, _)) => country != countries[by])
     }
     :endorse(by, n) => @endorse(by, pick(view, n)?.id else return)
-    :withdraw(by, n) => {
-      id = pick(view, n)?.id else return
-      @change(by, (it, who) => it.withdraw(who, id))
-      @endorsed.swap_remove((countries[by], id))
-      @withdrawn.add((countries[by], id))
-    }
+    :withdraw(by, n) => @withdraw(by, pick(view, n)?.id else return)
     :close(n) => @close(pick(view, n)?.id else return)
     :endorse_and_close(n) => {
       id = pick(view, n)?.id else return
@@ -299,6 +314,10 @@ fn Talks.check_rules(edit self) {
         or options.any(it => it.id == option.id and has_name(it.proposed_by, country))
       expect not @withdrawn.has((country, option.id))
     }
+
+    for country in countries {
+      if @endorsed.has((country, option.id)) { expect has_name(option.supported_by, country) }
+    }
   }
 
   for bracket in view.brackets {
@@ -321,20 +340,42 @@ fn Talks.check_rules(edit self) {
   expect not countries.any(country => seen_by_observer.contains(country))
 }
 
+fn Talks.after(setting: Setting, openings: [(Small, Few, Phrase)]) -> Talks {
+  paragraph = Paragraph(setting.draft)
+  var talks = Talks { setting, paragraph, mirrored: paragraph }
+  for at, (from, count, phrase) in openings { talks.submit(at % 3, from, count, phrase) }
+  talks
+}
+
 test "the rules hold throughout any negotiation" (
   openings: [(Small, Few, Phrase); 6],
   steps: List<Step>,
 ) {
-  setting = each(Setting.all)
-  paragraph = Paragraph(setting.draft)
-  var talks = Talks { setting, paragraph, mirrored: paragraph }
-  for at, (from, count, phrase) in openings { talks.submit(at % 3, from, count, phrase) }
+  var talks = Talks.after(each(Setting.all), openings)
   for step in steps {
     talks.play(step)
     talks.check_rules()
   }
 
   talks.check_endings()
+}
+
+test "an endorsement lasts for as long as its option, whatever anyone does to another" (
+  openings: [(Small, Few, Phrase); 6],
+  step: Step,
+) {
+  var talks = Talks.after(each(Setting.all), openings)
+
+  // From here on, all support rests on endorsements, and none on the versions.
+  for option in talks.view().brackets.flat_map(it => it.options) {
+    for by in everyone {
+      talks.withdraw(by, option.id)
+      talks.endorse(by, option.id)
+    }
+  }
+
+  talks.play(step)
+  talks.check_rules()
 }
 
 fn after_versions(draft: Str, texts: [Str]) -> ParagraphView {

@@ -35,7 +35,10 @@
 - A delegation supports the options that its version has, including the draft's where it changed
   nothing. It may support several options in one bracket.
 - Withdrawing from its own wording leaves its version on record. It also ends its support for its
-  own wording in the brackets around and inside that one, until it endorses those or submits again.
+  own wording in the brackets around and inside that one, unless it endorses those, or until it
+  submits again. That goes for words that it gives to an option inside that one, too.
+- A delegation that takes an option out of its version no longer endorses it. Its other endorsements
+  stay.
 - An option that nobody supports is left out of the printed text, unless it's the draft's. The
   bracket still has to be closed.
 - An option whose words change gets a new id, and the old id gets 404. That includes an option that

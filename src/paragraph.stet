@@ -188,16 +188,30 @@ fn Paragraph.all_turned_down(self) -> List<Edit> {
 }
 
 fn Paragraph.set_version(edit self, delegation: DelegationId, take version: Version?) {
-  // Its support for what used to be its own wording now depends on the new version alone.
-  for edit bracket in @brackets {
-    for edit option in bracket.options {
-      if option.proposers.has(delegation) { option.endorsers.retain(id => id != delegation) }
-    }
-  }
-
+  were_own = @options_proposed_by(delegation)
   @versions.retain(it => it.delegation != delegation)
   if take version is some(new) { @versions.push(new) }
   @recombine()
+
+  // It no longer endorses the wording that it has taken out of its version.
+  for edit bracket in @brackets {
+    for edit option in bracket.options {
+      if were_own.has(option.id) and not option.proposers.has(delegation) {
+        option.endorsers.retain(id => id != delegation)
+      }
+    }
+  }
+}
+
+fn Paragraph.options_proposed_by(self, delegation: DelegationId) -> Set<Int> {
+  var ids = Set<Int>()
+  for bracket in @brackets {
+    for option in bracket.options {
+      if option.proposers.has(delegation) { ids.add(option.id) }
+    }
+  }
+
+  ids
 }
 
 fn Paragraph.recombine(edit self) {

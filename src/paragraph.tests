@@ -132,6 +132,17 @@ test "new words for a mark of punctuation don't run into the words beside it" {
   expect paragraph.selection(chile) == wanted
 }
 
+test "new words keep the space that was before the option" {
+  (draft, version, was, new, wanted) = each(
+    ("Fines are $50.", "Fines are low.", " low", "$70", "Fines are $70."),
+    ("Fish.\nLog it.", "Fish.\nTag it.", "\nTag", "Ban", "Fish.\nBan it."),
+  )
+  var paragraph = Paragraph(draft)
+  paragraph.submit(chile, version)
+  paragraph.reword(chile, paragraph.id_of(was), new)
+  expect paragraph.selection(chile) == wanted
+}
+
 test "only its proposer can reword an option, within the limit on a version" {
   var paragraph = deadline()
   sixty = paragraph.id_of(" 60")

@@ -143,6 +143,27 @@ test "new words keep the space that was before the option" {
   expect paragraph.selection(chile) == wanted
 }
 
+test "whatever begins a phrase takes the option's place, after the same kind of space" {
+  space = each(" ", "  ", "\n", "\u{a0}")
+  new = each("cod", "5 t", "$5", "€5", "≥ 5", "½", "§ 2", "(a)", "[a]", `"a"`, "'a'", "“a”", "«a»")
+
+  // Japan may delete the first word, which moves the spaces that are shown.
+  var paragraph = Paragraph("Tag{space}tuna daily.")
+  paragraph.submit(chile, "Tag{each("{space}shark", "")} daily.")
+  if each(true, false) { paragraph.submit(japan, "tuna daily.") }
+  own = paragraph.brackets.last()?.options else panic("there's a bracket")
+  paragraph.reword(chile, own[1].id, new)
+  expect paragraph.selection(chile) == "Tag{space}{new} daily."
+}
+
+test "a mark that follows a word closely gets no space" {
+  new = each(",", ";", ".", ")", "%", "?", "”", "/day")
+  var paragraph = Paragraph("Keep 5 percent")
+  paragraph.submit(chile, "Keep 5 tonnes")
+  paragraph.reword(chile, paragraph.id_of(" tonnes"), new)
+  expect paragraph.selection(chile) == "Keep 5{new}"
+}
+
 test "only its proposer can reword an option, within the limit on a version" {
   var paragraph = deadline()
   sixty = paragraph.id_of(" 60")

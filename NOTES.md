@@ -45,8 +45,10 @@
   grows because another edit overlaps it, and a passage whose nested alternatives change.
 - If one of several proposers rewords an option, the old words and their endorsements stay with the
   others. If the last proposer goes, the option goes too, whoever endorsed it.
-- New words for an option get a space on each side where they'd otherwise run into a word. If they
-  are empty, a space is left between the words that would meet.
+- New words for an option that start with a word, an opening bracket or quote, or a sign such as "$"
+  get the space or line break that was before the option, unless they bring their own. They also get
+  a space on each side where they'd otherwise run into a word. If they are empty, a space is left
+  between the words that would meet.
 
 ### Closing
 - The chair closes brackets, from the list of those that are ready, and closing is final.

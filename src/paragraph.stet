@@ -8,7 +8,7 @@ import ./edits { Edit, Span }
 import ./measure { DelegationId }
 import ./opening
 import ./spacing { Spacing }
-import ./words { begins_with_word, is_padded, parted, trim_start }
+import ./words { begins_phrase, is_padded, parted, space_before, trim_start }
 
 const max_bytes = 10_000
 
@@ -131,7 +131,7 @@ pub fn Paragraph.reword(edit self, delegation: DelegationId, option_id: Int, wor
   earlier = @version_of(delegation) else panic("a proposer has a version")
   var changes = earlier.edits.filter(it => not bracket.span.covers(it.span))
   (before, after) = edits.around(@draft, bracket.span, changes)
-  new = Edit { span: bracket.span, words: parted(before, @spaced(at, words), after) }
+  new = Edit { span: bracket.span, words: parted(before, @spaced(at, position, words), after) }
   if new.words != new.span.text_in(@draft) { changes.push(new) }
   changes.sort_by(it => it.span.order())
   @refuse_turned_down(delegation, changes)
@@ -141,8 +141,9 @@ pub fn Paragraph.reword(edit self, delegation: DelegationId, option_id: Int, wor
   @set_version(delegation, Version { delegation, text, edits: changes, withdrawals })
 }
 
-// New words for `brackets[at]`, spaced as its other options are.
-fn Paragraph.spaced(self, at: Int, words: Str) -> Text {
+// New words for an option of `brackets[at]`, spaced as it was, or else as the draft or the others
+// are.
+fn Paragraph.spaced(self, at: Int, position: Int, words: Str) -> Text {
   (bracket, bare) = (@brackets[at], unicode.trim(words))
   if not bracket.space_after().is_empty() {
     return if bare.is_empty() { "" } else { bare + bracket.space_after() }
@@ -153,7 +154,13 @@ fn Paragraph.spaced(self, at: Int, words: Str) -> Text {
     return if opening.needs_no_space(bare) { bare } else { bracket.space_before() + bare }
   }
 
-  if bracket.follows_space() and begins_with_word(words) { " " + words } else { words }
+  if not begins_phrase(words) { return words }
+  for model in [position, 0] {
+    was = bracket.options[model].words
+    if begins_phrase(trim_start(was)) { return space_before(was) + words }
+  }
+
+  if bracket.follows_space() { " " + words } else { bracket.space_before() + words }
 }
 
 pub fn Paragraph.withdraw_version(edit self, delegation: DelegationId) {

@@ -156,6 +156,14 @@ test "whatever begins a phrase takes the option's place, after the same kind of 
   expect paragraph.selection(chile) == "Tag{space}{new} daily."
 }
 
+test "an option that had no space before it gets none from another delegation's" {
+  var paragraph = Paragraph("Tag the vessel")
+  paragraph.submit(chile, "Tag the vessel(s)")
+  paragraph.submit(japan, "Tag the vessel daily")
+  paragraph.reword(chile, paragraph.id_of("(s)"), "(es)")
+  expect paragraph.selection(chile) == "Tag the vessel(es)"
+}
+
 test "a mark that follows a word closely gets no space" {
   new = each(",", ";", ".", ")", "%", "?", "”", "/day")
   var paragraph = Paragraph("Keep 5 percent")

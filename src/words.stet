@@ -32,6 +32,15 @@ fn continues_word(chars: [Char], at: Int) -> Bool {
 
 pub fn begins_with_word(text: Str) -> Bool { text.chars.first() is some(c) and is_joinable(c) }
 
+// Whether it starts as "cod", "$5" or "(a)" does, which have a space before them in running text.
+pub fn begins_phrase(text: Str) -> Bool {
+  first = text.chars.first() else return false
+  is_joinable(first)
+    or first is '"' | '\'' | '§' | '#' | '&'
+    or unicode.category(first)
+      is :open_punctuation | :initial_punctuation | :currency_symbol | :math_symbol | :other_number
+}
+
 pub fn ends_with_word(text: Str) -> Bool { text.chars.last() is some(c) and is_joinable(c) }
 
 // Whether `padded` is these words, with at most a blank added at each end that lacks a space.

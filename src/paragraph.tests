@@ -253,6 +253,25 @@ test "a later version can't put back words that were struck out" {
   expect printing.print(paragraph, none) == "Vessels [shall report | may notify]."
 }
 
+test "a rewording can't put back words that were struck out" {
+  var paragraph = Paragraph("Vessels shall promptly report.")
+  paragraph.submit(chile, "Vessels shall report.")
+  paragraph.agree_on("")
+  paragraph.submit(japan, "Vessels shall daily report.")
+  expect paragraph.reword(japan, paragraph.id_of(" daily"), "promptly") fails :changes_agreed
+}
+
+test "a proposal can stay when one of its words is struck out beside it" {
+  var paragraph = Paragraph("Tag tuna and cod.")
+  paragraph.submit(chile, "Tag tuna cod.")
+  paragraph.submit(japan, "Tag tuna, sharks and rays and cod.")
+  deletion = paragraph.brackets[1].options[1].id
+  paragraph.endorse(japan, deletion)
+  paragraph.close(deletion, [chile, japan])
+  paragraph.submit(japan, "Log tuna, sharks and rays cod.")
+  expect printing.print(paragraph, none) == "[Tag | Log] tuna[ | , sharks and rays] cod."
+}
+
 test "an insertion next to words that were struck out can be submitted again" {
   var paragraph = Paragraph("Fish. Rest. Log.")
   paragraph.submit(chile, "Fish. Log.")

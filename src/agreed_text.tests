@@ -139,3 +139,50 @@ test "a version is either refused or has all of its changes in open brackets" (
   settle(edit paragraph, japan)
   expect printed(paragraph) == text
 }
+
+// Where Japan's words go, in "Now log{struck} tuna daily".
+table Site | left: Str | right: Str    | beside_struck: Str {
+  before   | "Now"     | " tuna daily" | "Now x_ tuna daily"
+  between  | "Now log" | " tuna daily" | "Now log x_ tuna daily"
+  after    | "Now log" | " daily"      | "Now log_ x daily"
+}
+
+fn id_of(paragraph: Paragraph, words: Str) -> Int {
+  option = paragraph.brackets.flat_map(it => it.options).first_where(it => it.words == words)
+  (option else panic("there's no such option")).id
+}
+
+test "struck words can't be proposed anew by any route, but an earlier proposal may keep them" {
+  (site, struck) = (each(Site.all), each(" all", " all cod", ","))
+  (lead, tail) = (each("", " new"), each("", " more"))
+  new = lead + struck + tail
+  puts_back = match site {
+    :before => tail.is_empty()
+    :between => true
+    :after => lead.is_empty()
+  }
+
+  var paragraph = Paragraph("Now log{struck} tuna daily")
+  paragraph.submit(chile, "Now log tuna daily")
+  deletion = id_of(paragraph, "")
+  paragraph.submit(japan, site.beside_struck.replace("_", struck))
+  is_earlier = each(false, true)
+  if is_earlier { paragraph.reword(japan, id_of(paragraph, " x"), new) }
+  paragraph.endorse(japan, deletion)
+  paragraph.close(deletion, both)
+
+  is_refused = {
+    if is_earlier or each(true, false) {
+      paragraph.submit(japan, "{site.left}{new}{site.right} please")
+    } else {
+      paragraph.reword(japan, id_of(paragraph, " x"), new)
+    }
+
+    false
+  } catch refusal {
+    expect refusal is :changes_agreed
+    true
+  }
+
+  expect is_refused == (puts_back and not is_earlier)
+}

@@ -65,7 +65,8 @@
 - A later version has to keep the agreed words, and mustn't put back words that were struck out, or
   it gets 409 `changes_agreed`. It may still delete or replace a passage that's in open brackets.
   Struck words count as put back if an insertion at their place has them, or if a change to the
-  words beside that place has them at its edge.
+  words beside that place has them at its edge. That goes for rewording an option too, but a
+  delegation may keep a proposal that it has already made.
 - New words may go before, after or between agreed insertions, or where one was turned down, any
   number of times. They make an ordinary open bracket there.
 - Where a bracket closed on inserting nothing, nobody can put back exactly one of its insertions,

@@ -22,7 +22,7 @@ pub fn bring_up_to_date(draft: Str, agreements: [Agreement], version: Version) -
   version.apply(draft, made)
 }
 
-// The edits that turn the draft into `text`, or none if `text` goes back on an agreement. An edit
+// The edits that turn the draft into `text`, or none if `text` changes agreed words. An edit
 // may replace a wider passage around an agreement if that loses no agreed words, or if the
 // agreement is inside one of the `open` spans, whose fate is still undecided.
 //
@@ -38,7 +38,7 @@ pub fn edits_to_draft(
   var excused = Set.of(agreements.map(it => it.span).filter(span => is_replaced(span, earlier)))
   loop {
     binding = agreements.filter(it => not excused.has(it.span))
-    found = try restate(draft, binding, open, earlier, text)
+    found = try restate(draft, binding, open, text)
     if excused.all(span => is_replaced(span, found)) { return found }
     excused.retain(span => is_replaced(span, found))
   }
@@ -50,13 +50,7 @@ fn is_replaced(span: Span, own: [Edit]) -> Bool {
 }
 
 // `edits_to_draft`, for a version that has to keep all of these agreements.
-fn restate(
-  draft: Str,
-  agreements: [Agreement],
-  open: [Span],
-  earlier: [Edit],
-  text: Str,
-) -> List<Edit>? {
+fn restate(draft: Str, agreements: [Agreement], open: [Span], text: Str) -> List<Edit>? {
   made = opening.fit_openers(draft, agreements.map(Agreement.as_edit))
   (current, agreed) = (edits.apply(draft, Span.whole(draft), made), spans_after(made))
   changes = if space_before(draft).is_empty() {
@@ -97,11 +91,6 @@ fn restate(
 
     spare = if from == 0 { space_in_front(agreements[..first], new.words, text) } else { "" }
     if cluster.span.is_empty() {
-      if met.any(it => is_struck(it) and has_passage(new.words, it.span.text_in(draft))) {
-        return none
-      }
-
-      if from == 0 and agreements.any(it => restores_start(draft, new.words, it)) { return none }
       restated += met.map(Agreement.as_edit)
       new.span = point_among(agreements, first, passed, new, open)
       if opening.is_opener(new.span) {
@@ -111,9 +100,6 @@ fn restate(
       // A deletion from the start that ends inside agreed words leaves the rest, with its space.
       if own[0].words.is_empty() { new.words = copy new.words.trim_prefix(spare) }
       if not met.all(it => may_replace(new.span, it, open)) { return none }
-      if agreements.any(it => restores_beside(draft, new, it)) and not earlier.has(new) {
-        return none
-      }
     }
 
     restated.push(new)
@@ -146,6 +132,24 @@ fn as_opener(words: Str, space: Str, following: Str) -> Text {
 
 fn is_struck(agreement: Agreement) -> Bool {
   agreement.words.is_empty() and not agreement.span.is_empty()
+}
+
+// Whether a new edit puts back words that were struck out at that place.
+pub fn restores(draft: Str, new: Edit, agreements: [Agreement]) -> Bool {
+  if not new.span.is_empty() { return agreements.any(it => restores_beside(draft, new, it)) }
+  if new.span.from == 0 and agreements.any(it => restores_start(draft, new.words, it)) {
+    return true
+  }
+
+  place = offset_in_agreed(new.span, agreements)
+  var shift = 0
+  for it in agreements {
+    is_there = is_struck(it) and it.span.from + shift == place
+    if is_there and has_passage(new.words, it.span.text_in(draft)) { return true }
+    shift += growth(it.as_edit())
+  }
+
+  false
 }
 
 // Whether a replacement puts back, at its start or its end, the words that were struck out there.

@@ -113,7 +113,7 @@ pub fn Paragraph.submit(edit self, delegation: DelegationId, text: Wording) {
   earlier = @version_of(delegation)?.edits else []
   changes = agreed_text.edits_to_draft(@draft, @agreements, open, earlier, text)
     else fail Refusal.changes_agreed
-  @refuse_turned_down(delegation, changes)
+  @refuse_rejected_words(delegation, changes)
   @set_version(delegation, Version { delegation, text, edits: changes })
 }
 
@@ -134,7 +134,7 @@ pub fn Paragraph.reword(edit self, delegation: DelegationId, option_id: Int, wor
   new = Edit { span: bracket.span, words: parted(before, @spaced(at, position, words), after) }
   if new.words != new.span.text_in(@draft) { changes.push(new) }
   changes.sort_by(it => it.span.order())
-  @refuse_turned_down(delegation, changes)
+  @refuse_rejected_words(delegation, changes)
 
   text = Wording.of(earlier.apply(@draft, changes)) else fail Refusal.too_long
   withdrawals = earlier.withdrawals.filter(it => not bracket.span.covers(it.span))
@@ -170,12 +170,17 @@ pub fn Paragraph.withdraw_version(edit self, delegation: DelegationId) {
   @set_version(delegation, none)
 }
 
-// An edit that's already agreed, or already in the delegation's version, brings nothing back.
-fn Paragraph.refuse_turned_down(self, delegation: DelegationId, changes: [Edit]) {
+// Words that were struck out or turned down can't come back. An edit that's already agreed, or
+// already in the delegation's version, brings nothing back.
+fn Paragraph.refuse_rejected_words(self, delegation: DelegationId, changes: [Edit]) {
   known = Set.of((@version_of(delegation)?.edits else []) + @agreements.map(Agreement.as_edit))
   turned_down = @all_turned_down()
-  if changes.any(it => not known.has(it) and agreed_text.revives(it, turned_down, @agreements)) {
-    fail Refusal.changes_agreed
+  for new in changes {
+    if known.has(new) { continue }
+    if agreed_text.restores(@draft, new, @agreements)
+        or agreed_text.revives(new, turned_down, @agreements) {
+      fail Refusal.changes_agreed
+    }
   }
 }
 

@@ -110,6 +110,17 @@ fn Talks.agreed_words(self, view: ParagraphView) -> List<Text> {
   view.brackets.filter_map(it => it.agreed?.words).map(words => @lasting(words))
 }
 
+// Whether `new` has all the words of a passage that was struck out.
+fn has_struck_words(view: ParagraphView, new: Str) -> Bool {
+  view.brackets.any(it => {
+    struck = tokens(it.options[0].words)
+    it.agreed is some(agreed)
+      and agreed.words.is_blank()
+      and not struck.is_empty()
+      and " {tokens(new).join(" ")} ".contains(" {struck.join(" ")} ")
+  })
+}
+
 // An option of an open bracket.
 fn pick(view: ParagraphView, n: Int) -> OptionView? {
   open = view.brackets.filter(it => it.agreed is none).flat_map(it => it.options)
@@ -276,7 +287,8 @@ fn Talks.play(edit self, step: Step) {
       if not has_name(option.proposed_by, countries[by]) { return }
       new = @words(phrase)
       @change(by, (it, who) => it.reword(who, option.id, new)) catch refusal {
-        expect refusal is :changes_agreed and @turned_down.has(new.trim())
+        expect refusal is :changes_agreed
+        expect @turned_down.has(new.trim()) or has_struck_words(view, new)
         return
       }
 

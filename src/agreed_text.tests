@@ -186,3 +186,21 @@ test "struck words can't be proposed anew by any route, but an earlier proposal 
 
   expect is_refused == (puts_back and not is_earlier)
 }
+
+fn up_to_date(paragraph: Paragraph, delegation: DelegationId) -> Text {
+  version = paragraph.version_of(delegation) else panic("it has no version")
+  bring_up_to_date(paragraph.draft, paragraph.agreements, version)
+}
+
+fn agree_on(edit paragraph: Paragraph, id: Int) {
+  for delegation in both { paragraph.endorse(delegation, id) }
+  paragraph.close(id, both)
+}
+
+test "a version that's brought up to date doesn't run into the agreed words" {
+  var paragraph = Paragraph("Tag tuna/* daily")
+  paragraph.submit(chile, "Tag tuna and* daily")
+  paragraph.submit(japan, "Tag tuna/cod daily")
+  agree_on(edit paragraph, id_of(paragraph, " and"))
+  expect up_to_date(paragraph, japan) == "Tag tuna and cod daily"
+}

@@ -204,3 +204,34 @@ test "a version that's brought up to date doesn't run into the agreed words" {
   agree_on(edit paragraph, id_of(paragraph, " and"))
   expect up_to_date(paragraph, japan) == "Tag tuna and cod daily"
 }
+
+table Filler | words: Str {
+  nothing    | ""
+  spaced     | " and"
+  unspaced   | "cod"
+  mark       | ","
+}
+
+test "a version that's brought up to date reads as it would if all of its options were agreed" {
+  var paragraph = Paragraph("Tag tuna/*+daily")
+  marks: List<Text> = ["/", "*", "+"]
+
+  // Others open a bracket on each mark. Japan rewords them all, and one closes on Chile's words.
+  for at, mark in marks { paragraph.submit(2 + at, paragraph.draft.replace(mark, "!")) }
+
+  paragraph.submit(japan, paragraph.draft)
+  for mark in marks {
+    paragraph.reword(japan, id_of(paragraph, mark), each(Filler.all).words)
+  }
+
+  settled = each(0..3)
+  paragraph.submit(chile, paragraph.draft)
+  paragraph.reword(chile, id_of(paragraph, marks[settled]), each(Filler.all).words)
+  own = paragraph.brackets[settled].options.first_where(it => it.proposers.has(chile))
+  agree_on(edit paragraph, own?.id else panic("Chile has an option"))
+
+  text = up_to_date(paragraph, japan)
+  settle(edit paragraph, japan)
+  expect text.words().list() == printed(paragraph).words().list()
+  expect not text.contains("  ") or printed(paragraph).contains("  ")
+}

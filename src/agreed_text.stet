@@ -5,7 +5,7 @@ import ./brackets { Agreement, Version }
 import ./edits { Edit, Span }
 import ./opening
 import ./revision
-import ./words { has_passage, space_after, space_before, trim_start }
+import ./words { has_passage, parted, space_after, space_before, trim_start }
 
 // An agreement or a new edit, at its place in the text as agreed so far.
 data Placed { span: Span, what: Placement }
@@ -19,7 +19,23 @@ pub fn bring_up_to_date(draft: Str, agreements: [Agreement], version: Version) -
     .filter(it => not made.any(one => one.span.overlaps(it.span)))
     .map(Agreement.as_edit)
   made.sort_by(one => one.span.order())
-  version.apply(draft, made)
+  version.apply(draft, set_apart(draft, made, agreements))
+}
+
+// A version's edits are spaced for the words that it had beside them, and not for agreed ones.
+fn set_apart(draft: Str, take made: List<Edit>, agreements: [Agreement]) -> List<Edit> {
+  (whole, places) = (edits.apply(draft, Span.whole(draft), made), spans_after(made))
+  agreed = Set.of(agreements.map(it => it.span))
+  var before = "", done = 0
+  for at, place in places {
+    before += whole[done..place.from]
+    edit one = made[at]
+    if not agreed.has(one.span) { one.words = parted(before, one.words, whole[place.to..]) }
+    before += one.words
+    done = place.to
+  }
+
+  made
 }
 
 // The edits that turn the draft into `text`, or none if `text` changes agreed words. An edit

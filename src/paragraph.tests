@@ -172,6 +172,25 @@ test "a mark that follows a word closely gets no space" {
   expect paragraph.selection(chile) == "Keep 5{new}"
 }
 
+test "identical versions are pooled, though one of them came from a rewording" {
+  var paragraph = deadline()
+  text = "Vessels shall report in 30 working days."
+  is_reworded_first = each(true, false)
+  if not is_reworded_first { paragraph.submit(japan, text) }
+  paragraph.reword(chile, paragraph.id_of(" 60"), "30 working")
+  if is_reworded_first { paragraph.submit(japan, text) }
+  expect paragraph.brackets.size == 1
+  expect paragraph.brackets[0].options[1].proposers == [chile, japan]
+}
+
+test "submitting a reworded version again leaves its endorsements" {
+  var paragraph = deadline()
+  paragraph.reword(chile, paragraph.id_of(" 60"), "30 working")
+  paragraph.endorse(ghana, paragraph.id_of(" 30 working"))
+  paragraph.submit(chile, paragraph.selection(chile))
+  expect paragraph.brackets.any(it => it.options.any(option => option.endorsers == [ghana]))
+}
+
 test "only its proposer can reword an option, within the limit on a version" {
   var paragraph = deadline()
   sixty = paragraph.id_of(" 60")

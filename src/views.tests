@@ -274,6 +274,21 @@ fn Talks.check_endings(self) {
   }
 }
 
+// A delegation can always submit its version brought up to date. If that's the text that it had,
+// every open option stays, and so do their endorsements.
+fn Talks.check_resubmitting(self) {
+  for version in @paragraph.versions {
+    text = agreed_text.bring_up_to_date(@paragraph.draft, @paragraph.agreements, version)
+    var ending = copy self
+    ending.change(version.delegation, (it, who) => it.submit(who, text))
+    if text == version.text { expect open_ids(ending.view()) == open_ids(@view()) }
+  }
+}
+
+fn open_ids(view: ParagraphView) -> List<Int> {
+  view.brackets.filter(it => it.agreed is none).flat_map(it => it.options).map(it => it.id)
+}
+
 fn Talks.play(edit self, step: Step) {
   view = @view()
   match step {
@@ -370,6 +385,7 @@ test "the rules hold throughout any negotiation" (
   }
 
   talks.check_endings()
+  talks.check_resubmitting()
 }
 
 test "an endorsement lasts for as long as its option, whatever anyone does to another" (
@@ -388,6 +404,43 @@ test "an endorsement lasts for as long as its option, whatever anyone does to an
 
   talks.play(step)
   talks.check_rules()
+}
+
+test "a version that came from rewordings can be submitted again" (
+  openings: [(Small, Few, Phrase); 3],
+  rewordings: [(Party, Small, Phrase); 4],
+  closed: Small?,
+) {
+  var talks = Talks.after(each(Setting.all), openings)
+  for (by, option, phrase) in rewordings { talks.play(:reword(by, option, phrase)) }
+  if closed is some(option) { talks.play(:endorse_and_close(option)) }
+  talks.check_resubmitting()
+}
+
+test "the same words for a passage are pooled, whether they're reworded or submitted" {
+  // Each of the passage's words may stay or go, and new ones may come before, between or after.
+  pieces = [
+    each("", " now"),
+    each("", " tuna"),
+    each("", " or"),
+    each("", " cod"),
+    each("", " too"),
+  ]
+  (head, new) = (each("Tag", ""), pieces.join(""))
+  (own_end, other_end) = (" at sea.", each(" at sea.", " at port."))
+  var talks = Talks { setting: :flush, paragraph: Paragraph("{head} tuna cod{own_end}".trim()) }
+  submitted = "{head}{new}{other_end}".trim()
+  talks.paragraph.submit(0, "{head} shark{own_end}".trim())
+  is_reworded_first = each(true, false)
+  if not is_reworded_first { talks.paragraph.submit(1, submitted) }
+  shark = talks.paragraph.brackets
+    .flat_map(it => it.options)
+    .first_where(it => it.words.contains("shark"))
+  talks.paragraph.reword(0, shark?.id else panic("Chile has an option"), new.trim())
+  if is_reworded_first { talks.paragraph.submit(1, submitted) }
+
+  apart = own_ids(talks.view(), "Chile").difference(own_ids(talks.view(), "Japan"))
+  expect apart.size == if own_end == other_end { 0 } else { 1 }
 }
 
 fn after_versions(draft: Str, texts: [Str]) -> ParagraphView {

@@ -28,6 +28,9 @@
   come to be first still has the kind of space that it had, should words be put before it.
 - Edits that overlap share a bracket. Smaller edits nest inside a deletion, and also inside a
   replacement, since that deletes the draft's words too.
+- A submission and a rewording that give a passage the same words are pooled, in the shape of
+  whichever came first, unless the passage touches agreed words.
+- A delegation's own `up_to_date` text is read as the options that it already has.
 - After the draft's, a bracket's options are in the order of their words, and not of who came first.
 - An empty version proposes to delete the paragraph. The chair's draft can't be edited or removed.
 

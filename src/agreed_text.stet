@@ -11,15 +11,20 @@ import ./words { has_passage, parted, space_after, space_before, trim_start }
 data Placed { span: Span, what: Placement }
 type Placement = agreement(read Agreement) | change(read Edit)
 
-// The draft with the agreements made, and the version's edits too. An edit that an agreement has
-// settled is left out, and so is an agreement in a passage that an edit replaces.
+// The draft with the agreements made, and the version's edits too.
 pub fn bring_up_to_date(draft: Str, agreements: [Agreement], version: Version) -> Text {
+  version.apply(draft, edits_up_to_date(draft, agreements, version))
+}
+
+// An edit that an agreement has settled is left out, and so is an agreement in a passage that an
+// edit replaces.
+pub fn edits_up_to_date(draft: Str, agreements: [Agreement], version: Version) -> List<Edit> {
   var made = version.edits.filter(one => not agreements.any(it => it.span.covers(one.span)))
   made += agreements
     .filter(it => not made.any(one => one.span.overlaps(it.span)))
     .map(Agreement.as_edit)
   made.sort_by(one => one.span.order())
-  version.apply(draft, set_apart(draft, made, agreements))
+  set_apart(draft, made, agreements).filter(one => one.words != one.span.text_in(draft))
 }
 
 // A version's edits are spaced for the words that it had beside them, and not for agreed ones.

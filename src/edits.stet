@@ -69,6 +69,12 @@ pub fn around(text: Str, span: Span, edits: [Edit]) -> (Text, Text) {
   (before, apply(text, Span { from: span.to, to: text.size }, edits[count..]))
 }
 
+// The edits that overlap a span or touch it. They have to be apart and in order.
+pub fn touching(edits: [Edit], span: Span) -> [Edit] {
+  later = edits[edits.partition_point(it => it.span.to < span.from)..]
+  later[..later.partition_point(it => it.span.from <= span.to)]
+}
+
 // Spans that only touch don't overlap, so an insertion at a passage's edge is outside it.
 pub fn Span.overlaps(self, other: Span) -> Bool {
   self == other or (@from < other.to and other.from < @to)

@@ -7,6 +7,7 @@ import ./continuity
 import ./edits { Edit, Span }
 import ./measure { DelegationId }
 import ./opening
+import ./pooling { Floor }
 import ./spacing { Spacing }
 import ./words { begins_phrase, is_padded, parted, space_before, trim_start }
 
@@ -109,12 +110,23 @@ pub fn Paragraph.submit(edit self, delegation: DelegationId, text: Wording) {
   claim if succeeds { @version_of(delegation)?.text == text }
   claim keeps_others(old @versions, @versions, delegation)
 
-  open = @brackets.map(it => it.span).filter(span => @agreement_at(span) is none)
-  earlier = @version_of(delegation)?.edits else []
-  changes = agreed_text.edits_to_draft(@draft, @agreements, open, earlier, text)
-    else fail Refusal.changes_agreed
+  changes = @edits_for(delegation, text) else fail Refusal.changes_agreed
   @refuse_rejected_words(delegation, changes)
   @set_version(delegation, Version { delegation, text, edits: changes })
+}
+
+// The edits that a submission makes, or none if it changes agreed words.
+fn Paragraph.edits_for(self, delegation: DelegationId, text: Str) -> List<Edit>? {
+  // Its own version needs no comparing, which could cut it differently or misread it.
+  if @version_of(delegation) is some(own)
+      and agreed_text.bring_up_to_date(@draft, @agreements, own) == text {
+    return agreed_text.edits_up_to_date(@draft, @agreements, own)
+  }
+
+  open = @brackets.map(it => it.span).filter(span => @agreement_at(span) is none)
+  earlier = @version_of(delegation)?.edits else []
+  changes = try agreed_text.edits_to_draft(@draft, @agreements, open, earlier, text)
+  Floor(@draft, @versions, @agreements).joined(changes, text)
 }
 
 // Changes an option that the delegation proposed, and so that part of its version. Any other
@@ -138,7 +150,9 @@ pub fn Paragraph.reword(edit self, delegation: DelegationId, option_id: Int, wor
 
   text = Wording.of(earlier.apply(@draft, changes)) else fail Refusal.too_long
   withdrawals = earlier.withdrawals.filter(it => not bracket.span.covers(it.span))
-  @set_version(delegation, Version { delegation, text, edits: changes, withdrawals })
+  var version = Version { delegation, text, edits: changes, withdrawals }
+  if Floor(@draft, @versions, @agreements).cut_up(version, new) is some(cut) { version.edits = cut }
+  @set_version(delegation, version)
 }
 
 // New words for an option of `brackets[at]`, spaced as it was, or else as the draft or the others

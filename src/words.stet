@@ -37,8 +37,8 @@ pub fn begins_phrase(text: Str) -> Bool {
   first = text.chars.first() else return false
   is_joinable(first)
     or first is '"' | '\'' | '§' | '#' | '&'
-    or unicode.category(first)
-      is :open_punctuation | :initial_punctuation | :currency_symbol | :math_symbol | :other_number
+    or unicode.category(first) is :open_punctuation | :initial_punctuation | :currency_symbol
+      | :math_symbol | :other_number
 }
 
 pub fn ends_with_word(text: Str) -> Bool { text.chars.last() is some(c) and is_joinable(c) }

@@ -1,9 +1,25 @@
 # Notes
 
-## Open question
+## Open questions
 - Should a closing add a space where the accepted words would run into a neighboring word, or be
   refused until the option is reworded? The spec doesn't say. It adds the space, so that everyone
   needn't endorse the same words again.
+- Should the chair alone decide who speaks for a delegation? It does, so a chair can seat an account
+  of its own as Japan's delegate and endorse for Japan. It can also drop a silent delegation, close
+  a bracket and list it again. Seats could need the delegation's consent, or be shown to delegates.
+- Should identical versions always be pooled? They can stay in different brackets where one has
+  reworded two neighboring options, or the passage touches agreed words. Each delegation then has to
+  endorse one shape, or the words could go in twice. Pooling them all would let one delegation
+  choose how another's version is cut up, or would clear endorsements.
+- Should programs be sent the text as agreed so far? Near a paragraph's start, joining a mix of
+  options can give "andlog" for "and log". The printed text and each delegation's version are right.
+- Should the printed text show a difference in the space before an option? It doesn't, so a version
+  with "are$70" prints as "are [$50 | $70]". The option's `words` and the chair's list are exact.
+- Should striking out a small word such as "and" rule out every new insertion there that has it? It
+  does. The alternative is to refuse only the struck words by themselves.
+- What should happen when agreements take a paragraph past 10,000 bytes? The closing goes through,
+  and no version that keeps them all then fits. The closing could be refused, or the limit could
+  grow.
 
 ## Rules that must always hold
 1. Selecting my delegation's alternatives gives back exactly what we submitted, spaces included.
@@ -65,11 +81,11 @@
 - A delegation that's listed later has a say in the open brackets, and none in the closed ones.
 - Selecting a delegation's alternatives gives what it submitted, even where a bracket has closed on
   other words.
-- A later version has to keep the agreed words, and mustn't put back words that were struck out, or
-  it gets 409 `changes_agreed`. It may still delete or replace a passage that's in open brackets.
-  Struck words count as put back if an insertion at their place has them, or if a change to the
-  words beside that place has them at its edge. That goes for rewording an option too, but a
-  delegation may keep a proposal that it has already made.
+- A later version has to keep the agreed words, with the space before them, and mustn't put back
+  words that were struck out, or it gets 409 `changes_agreed`. It may still delete or replace a
+  passage that's in open brackets. Struck words count as put back if an insertion at their place has
+  them, or if a change to the words beside that place has them at its edge. That goes for rewording
+  an option too, but a delegation may keep a proposal that it has already made.
 - New words may go before, after or between agreed insertions, or where one was turned down, any
   number of times. They make an ordinary open bracket there.
 - Where a bracket closed on inserting nothing, nobody can put back exactly one of its insertions,
@@ -80,6 +96,7 @@
 - Anyone can open an account and chair a measure, and a chair can seat any account by its name. An
   account has one seat at a measure, and the chair's can't be given up. Delegates see every name.
 - A draft or a version has at most 10,000 bytes, and a version makes at most 500 separate changes.
-  A version is refused if it would take its paragraph past 2,000 brackets.
+  A version is refused if it would take its paragraph past 2,000 brackets. Withdrawing one is never
+  refused for that, though it can uncover more.
 - A measure has at most 1,000 paragraphs, 100 delegations and 2,000 seats. An account chairs at most
   100 measures.

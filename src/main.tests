@@ -248,6 +248,80 @@ test "a silent delegation blocks a closing until it stops participating" with sc
   })
 }
 
+// Chile wants "should" in the first paragraph, and the chair gets it agreed by speaking for Japan
+// through another account, which is returned too.
+fn bypass_japan() -> (Talks, TestClient) {
+  chair = sign_up("chair")
+  (chile, japan, observer) = (sign_up("chile"), sign_up("japan"), sign_up("ngo"))
+  measure = "/measures/{chair.post("/measures", `{"title":"Bigeye tuna"}`).text_at("id")}"
+  _ = chair.put("{measure}/delegations", `{"name":"Chile"}`)
+  _ = chair.put("{measure}/delegations", `{"name":"Japan"}`)
+  _ = chair.put("{measure}/seats/chile", `{"role":"delegate","delegation":"Chile"}`)
+  _ = chair.put("{measure}/seats/japan", `{"role":"delegate","delegation":"Japan"}`)
+  _ = chair.put("{measure}/seats/ngo", `{"role":"observer"}`)
+  _ = chair.post("{measure}/paragraphs", `{"draft":"Vessels shall report."}`)
+  first = "{measure}/paragraphs/1"
+  _ = send_version(chile, first, "Vessels should report.")
+
+  extra = seat_delegate(chair, measure, "extra", "Japan")
+  _ = extra.put("{first}/options/2/support", "")
+  expect chair.post("{first}/options/2/close", "").status() == 200
+  _ = chair.delete("{measure}/seats/extra")
+  (Talks { measure, first, chair, chile, japan, observer }, extra)
+}
+
+// The JSON of each entry on the first page of the roll.
+fn roll_of(reader: TestClient, measure: Str) -> List<Text> {
+  page = reader.get("{measure}/roll")
+  expect page.status() == 200
+  List.filled_by(page.int_at("entries.size"), at => page.json_at("entries.{at}"))
+}
+
+test "a delegation can find out who spoke for it" with scenarios {
+  with_server(() => {
+    (talks, extra) = bypass_japan()
+    entries = roll_of(talks.japan, talks.measure)
+    expect entries == [
+      `{"event":"listed","delegation":"Chile","participating":true}`,
+      `{"event":"listed","delegation":"Japan","participating":true}`,
+      `{"event":"seated","member":"chile","role":"delegate","delegation":"Chile"}`,
+      `{"event":"seated","member":"japan","role":"delegate","delegation":"Japan"}`,
+      `{"event":"seated","member":"ngo","role":"observer"}`,
+      `{"event":"seated","member":"extra","role":"delegate","delegation":"Japan"}`,
+      `{"event":"closed","paragraph":1,"option":2}`,
+      `{"event":"unseated","member":"extra"}`,
+    ]
+    expect talks.observer.get("{talks.measure}/roll").status() == 403
+    expect extra.get("{talks.measure}/roll").status() == 404
+
+    power_loss()
+    start([])
+    expect roll_of(talks.chair, talks.measure) == entries
+  })
+}
+
+test "a delegation can find out that a bracket closed while it was marked absent" with scenarios {
+  with_server(() => {
+    Talks { measure, chair, chile, japan, .. } = bypass_japan().0
+    second = "{measure}/paragraphs/2"
+    _ = chair.post("{measure}/paragraphs", `{"draft":"Logs are kept."}`)
+    _ = send_version(chile, second, "Logs are public.")
+    expect chair.post("{second}/options/2/close", "").status() == 409
+    for _ in 0..2 {
+      _ = chair.put("{measure}/delegations", `{"name":"Japan","participating":false}`)
+    }
+
+    expect chair.post("{second}/options/2/close", "").status() == 200
+    expect roll_of(japan, measure).size == 10
+    _ = chair.put("{measure}/delegations", `{"name":"Japan","participating":true}`)
+    expect roll_of(japan, measure)[8..] == [
+      `{"event":"listed","delegation":"Japan","participating":false}`,
+      `{"event":"closed","paragraph":2,"option":2}`,
+      `{"event":"listed","delegation":"Japan","participating":true}`,
+    ]
+  })
+}
+
 test "when a closing races a withdrawal, exactly one of them succeeds" with scenarios {
   with_server(() => {
     talks = open_talks()

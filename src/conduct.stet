@@ -93,24 +93,28 @@ pub fn is_by_consensus(
 ) -> Bool {
   at = agreements.find_where(it => not before.agreements.has(it)) else return false
   (earlier, new, later) = (copy agreements[..at], agreements[at], copy agreements[at + 1..])
-  bracket = before.brackets.first_where(it => it.span == new.span) else return false
   earlier.all(it => it.span.order() < new.span.order())
     and later.all(it => new.span.order() < it.span.order())
     and earlier + later == before.agreements.filter(it => not new.span.encloses(it.span))
     and new.accepted_by == participants
-    and has_accepted(before, bracket, new)
+    and not accepted_options(before, agreements).is_empty()
 }
 
-// Whether all of those that the agreement names, and at least one, supported its words.
-fn has_accepted(paragraph: Paragraph, bracket: Bracket, new: Agreement) -> Bool {
-  if new.accepted_by.is_empty() { return false }
+// The ids of the options that have the new agreement's words, and were supported by all of those
+// that it names. It has to name at least one.
+pub fn accepted_options(before: Paragraph, agreements: [Agreement]) -> List<Int> {
+  new = agreements.first_where(it => not before.agreements.has(it)) else return []
+  bracket = before.brackets.first_where(it => it.span == new.span) else return []
+  if new.accepted_by.is_empty() { return [] }
+
+  var ids = List<Int>()
   for position, option in bracket.options {
-    if not new.accepted_by.all(id => paragraph.supports(id, bracket.span, option)) { continue }
-    if position == 0 and keeps_passage(paragraph, new) { return true }
-    if position > 0 and is_spaced_copy(new.words, option.words) { return true }
+    if not new.accepted_by.all(id => before.supports(id, bracket.span, option)) { continue }
+    if position == 0 and keeps_passage(before, new) { ids.push(option.id) }
+    if position > 0 and is_spaced_copy(new.words, option.words) { ids.push(option.id) }
   }
 
-  false
+  ids
 }
 
 fn is_spaced_copy(agreed: Str, words: Str) -> Bool {

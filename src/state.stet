@@ -5,6 +5,7 @@ import server/store
 import ./conduct
 import ./measure { Measure, Role, Seat }
 import ./paragraph { Paragraph }
+import ./roll { Entry, Tally }
 
 pub data SeatIndexes { member: store.Index<Text>, chair: store.Index<Text> }
 
@@ -24,6 +25,14 @@ pub type State {
 
   // By measure and number, which counts from 1.
   pub paragraphs: store.Table<(Text, Int), Private<Paragraph>> = store.Table(),
+
+  // By measure and number, which counts from 1.
+  pub roll: store.Table<(Text, Int), Private<Entry>> = store.Table(),
+}
+
+// Adds an entry at the end of a measure's roll.
+pub fn State.record(edit self, measure_id: Str, take entry: Entry) {
+  @roll.insert((measure_id, @roll.count_under(measure_id) + 1), Private(measure_id, entry))
 }
 
 pub State is store.Tables
@@ -35,7 +44,7 @@ pub State is saved_state.Stored {
 
   fn rules(before: State, after: State, edit tx: Tx) {
     // A new table won't compile until it's listed here.
-    State { measures, seats, paragraphs } = after
+    State { measures, seats, paragraphs, roll } = after
 
     by_chair = measures.all_changes(
       before.measures,
@@ -51,9 +60,23 @@ pub State is saved_state.Stored {
       ),
     )
 
+    tx.guard_rule(
+      "nobody alters or removes an entry of the roll",
+      roll.all_old_rows(before.roll, _ => false),
+    )
+
+    var tally = Tally()
+    at_end = roll.all_changes(before.roll, ((id, number), _, now) => {
+      if opened(now) is some(entry) { tally.add(id, entry) }
+      before.roll.count_under(id) < number <= roll.count_under(id)
+    })
+
+    tx.guard_rule("a new entry goes at the end of the roll", at_end)
+    tick_off_set_up(edit tally, before, after)
+
     // Each pass over a change copies its rows, and a paragraph can be large, so these share one.
     var for_self = true, is_exact = true, by_consensus = true, within_quota = true, has_room = true
-    _ = paragraphs.all_changes(before.paragraphs, ((id, _), was, now) => {
+    _ = paragraphs.all_changes(before.paragraphs, ((id, number), was, now) => {
       role = role_of(before, id, tx.user_id)
       for_self = for_self and may_change(role, opened(was), opened(now))
       has_room = has_room and paragraphs.count_under(id) <= 1_000
@@ -63,12 +86,18 @@ pub State is saved_state.Stored {
       by_consensus =
         by_consensus and may_agree(role, opened(before.measures.get(id)), earlier, later)
       within_quota = within_quota and is_within_quota(earlier, later)
+      if later.agreements != earlier.agreements {
+        accepted = conduct.accepted_options(earlier, later.agreements)
+        tally.tick_off(id, it => accepted.any(option_id => it == :closed(number, option_id)))
+      }
+
       true
     })
 
     tx.guard_rule("the chair adds drafts, and a delegation speaks only for itself", for_self)
     tx.guard_rule("a delegation's options give its version, and it has no others", is_exact)
     tx.guard_rule("agreements change only when the chair records a consensus", by_consensus)
+    tx.guard_rule("the roll gains each seat, listing and closing, and no more", tally.adds_up())
 
     tx.guard_rule(
       "a member chairs at most 100 measures",
@@ -98,6 +127,20 @@ pub State is saved_state.Stored {
 
 fn may_set_up(before: State, measure_id: Str, member_id: Str) -> Bool {
   not before.measures.has(measure_id) or role_of(before, measure_id, member_id) == :chair
+}
+
+// Nobody gives the chair its seat, which comes with the measure.
+fn tick_off_set_up(edit tally: Tally, before: State, after: State) {
+  _ = after.measures.all_changes(before.measures, (id, was, now) => {
+    if opened(now) is some(later) { tally.tick_off_delegations(id, opened(was), later) }
+    true
+  })
+
+  _ = after.seats.all_changes(before.seats, ((id, _), was, now) => {
+    is_opening = not before.measures.has(id) and opened(now)?.role == :chair
+    if not is_opening { tally.tick_off_seat(id, opened(was), opened(now)) }
+    true
+  })
 }
 
 fn role_of(state: State, measure_id: Str, member_id: Str) -> Role? {

@@ -1,14 +1,18 @@
 // These tests break each rule in `State.rules` on purpose, since the routes never do.
+import ./measure { DelegationId }
 import ./paragraph { forged }
 
 fn seat(edit state: State, measure_id: Str, member: Str, role: Role) {
-  state.seats.put((measure_id, member), Private(measure_id, Seat { member_name: member, role }))
+  given = Seat { member_name: member, role }
+  state.seats.put((measure_id, member), Private(measure_id, given))
+  if role is not :chair { state.record(measure_id, :seated(given)) }
 }
 
 fn open_measure(edit state: State, id: Str) {
   var opened = Measure { title: "Bigeye tuna" }
   for name in ["Chile", "Japan"] { _ = opened.find_or_add_delegation(name) }
   state.measures.put(id, Private(id, opened))
+  for delegation in 0..2 { state.record(id, :listed(delegation, true)) }
   seat(edit state, id, "chair", :chair)
 }
 
@@ -18,6 +22,11 @@ fn is_allowed(member: Str, make_edit: fn(edit State)) -> Bool {
 }
 
 fn is_allowed_after(prepare: fn(edit Paragraph), member: Str, make_edit: fn(edit State)) -> Bool {
+  broken_rule(prepare, member, make_edit) is none
+}
+
+// The first rule that the edit breaks.
+fn broken_rule(prepare: fn(edit Paragraph), member: Str, make_edit: fn(edit State)) -> Text? {
   var before = State {}
   open_measure(edit before, "m")
   seat(edit before, "m", "carla", :delegate(0))
@@ -29,17 +38,21 @@ fn is_allowed_after(prepare: fn(edit Paragraph), member: Str, make_edit: fn(edit
   var after = copy before, tx = saved_state.fake_tx(member, Moment.epoch())
   make_edit(edit after)
   saved_state.run_rules(before, after, edit tx)
-  tx.broken_rule is none
+  tx.broken_rule.map(it => "{it.text()}")
 }
 
 fn list(edit state: State, names: [Text]) {
   delegations = names.map(name => measure.Delegation { name })
   state.measures.put("m", Private("m", Measure { title: "Bigeye tuna", delegations }))
+  for delegation in 2..names.size { state.record("m", :listed(delegation, true)) }
 }
 
 test "a delegation keeps its name and its place in the list" {
   lists: List<List<Text>> = [[], ["Chile"], ["Japan", "Chile"], ["Chile", "Ghana", "Japan"]]
-  expect not is_allowed(each("chair", "carla"), state => list(edit state, lists[each(0..4)]))
+  names = lists[each(0..4)]
+  expect not is_allowed(each("chair", "carla"), state => list(edit state, names))
+  expect broken_rule(_ => {}, "chair", state => list(edit state, names))
+    == "a delegation keeps its name and its place in the list"
   expect not is_allowed("chair", state => state.measures.remove("m"))
 }
 
@@ -82,25 +95,26 @@ test "nobody is listed as a proposer of words that aren't in their version" {
   }))
 }
 
-// Closes the bracket on "should", which is option 2, as if only Japan took part.
-fn force_close(edit state: State) { edit_paragraph(edit state, it => it.close(2, [1])) }
+// Closes the bracket on "should", which is option 2, as if these delegations took part.
+fn close_with(edit state: State, participants: [DelegationId]) {
+  edit_paragraph(edit state, it => it.close(2, participants))
+  state.record("m", :closed(1, 2))
+}
 
 test "agreements change only when the chair records a consensus" {
   member = each("chair", "carla")
-  allowed = is_allowed_after(it => it.endorse(0, 2), member, state => {
-    edit_paragraph(edit state, it => it.close(2, [0, 1]))
-  })
-
+  allowed =
+    is_allowed_after(it => it.endorse(0, 2), member, state => close_with(edit state, [0, 1]))
   expect allowed == (member == "chair")
-  expect not is_allowed("chair", force_close)
+  expect not is_allowed("chair", state => close_with(edit state, [1]))
 
   var reopened = Paragraph("Vessels shall report.")
   reopened.submit(1, "Vessels should report.")
-  expect not is_allowed_after(
+  expect broken_rule(
     it => it.close(2, [1]),
     "chair",
     state => edit_paragraph(edit state, it => it = copy reopened),
-  )
+  ) == "agreements change only when the chair records a consensus"
 }
 
 test "a change can't drop a delegation and close a bracket without it" {
@@ -109,8 +123,79 @@ test "a change can't drop a delegation and close a bracket without it" {
   measure.delegations[0].is_participating = false
   expect not is_allowed("chair", state => {
     state.measures.put("m", Private("m", measure))
-    edit_paragraph(edit state, it => it.close(2, [1]))
+    state.record("m", :listed(0, false))
+    close_with(edit state, [1])
   })
+}
+
+type Act = nothing | seat | reseat | unseat | list | excuse | close
+
+// Does it without touching the roll.
+fn Act.carry_out(self, edit state: State) {
+  var listed: Measure = opened(state.measures.get("m")) else panic("the measure exists")
+  member_name = if self is :seat { "jun" } else { "olga" }
+  match self {
+    :nothing => {}
+    :seat | :reseat =>
+      state.seats.put(("m", member_name), Private("m", Seat { member_name, role: :delegate(1) }))
+    :unseat => state.seats.remove(("m", member_name))
+    :list => _ = listed.find_or_add_delegation("Ghana")
+    :excuse => listed.delegations[1].is_participating = false
+    :close => edit_paragraph(edit state, it => it.close(2, [0, 1]))
+  }
+
+  state.measures.put("m", Private("m", listed))
+}
+
+table entry_for(act: Act) -> Entry? {
+  :nothing => none
+  :seat    => Entry.seated(Seat { member_name: "jun", role: :delegate(1) })
+  :reseat  => Entry.seated(Seat { member_name: "olga", role: :delegate(1) })
+  :unseat  => Entry.unseated("olga")
+  :list    => Entry.listed(2, true)
+  :excuse  => Entry.listed(1, false)
+  :close   => Entry.closed(1, 2)
+}
+
+test "a change adds to its measure's roll exactly what it did" {
+  near_misses: List<Entry> = [
+    :seated(Seat { member_name: "jun", role: :delegate(0) }),
+    :unseated("carla"),
+    :listed(1, true),
+    :closed(1, 1),
+    :closed(2, 2),
+  ]
+  entries = Act.all.filter_map(entry_for) + near_misses
+  (act, entry) = (each(Act.all), entries[each(0..entries.size)])
+  (measure_id, copies) = each(("m", 0), ("m", 1), ("m", 2), ("other", 1))
+  allowed = is_allowed_after(it => it.endorse(0, 2), "chair", state => {
+    act.carry_out(edit state)
+    for _ in 0..copies { state.record(measure_id, entry) }
+  })
+
+  expect allowed == match entry_for(act) {
+    none => copies == 0
+    some(wanted) => (measure_id, copies, entry) == ("m", 1, wanted)
+  }
+}
+
+test "nobody alters or removes an entry of the roll" {
+  (member, number) = (each("chair", "carla", "olga", "stranger"), each(1..=4))
+  expect broken_rule(_ => {}, member, state => if each(true, false) {
+    state.roll.remove(("m", number))
+  } else {
+    state.roll.put(("m", number), Private("m", Entry.unseated("olga")))
+  }) == "nobody alters or removes an entry of the roll"
+}
+
+test "a new entry goes at the end of the roll" {
+  number = each(-1, 0, 5, 6)
+  allowed = is_allowed("chair", state => {
+    Act.unseat.carry_out(edit state)
+    state.roll.insert(("m", number), Private("m", Entry.unseated("olga")))
+  })
+
+  expect allowed == (number == 5)
 }
 
 test "a measure has at most 1,000 paragraphs" {

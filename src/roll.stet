@@ -1,0 +1,41 @@
+// The record of how the chair has used its powers, so that a delegation can find out who spoke for
+// it, and what closed while it was marked absent.
+import ./measure { DelegationId, Measure, Seat }
+
+pub type Entry =
+  | seated(Seat)
+  | unseated(member_name: Text)
+  | listed(delegation: DelegationId, is_participating: Bool)
+  | closed(paragraph: Int, option_id: Int)
+
+// The entries that one change adds, by measure. The store's rules tick each off against something
+// that the change did, and none may be missing or left over.
+pub type Tally { left: List<(Text, Entry)> = [], has_gap: Bool = false }
+
+pub fn Tally.new() -> Tally { Tally {} }
+
+pub fn Tally.add(edit self, measure_id: Str, entry: Entry) { @left.push((measure_id, entry)) }
+
+pub fn Tally.adds_up(self) -> Bool { @left.is_empty() and not @has_gap }
+
+pub fn Tally.tick_off(edit self, measure_id: Str, is_wanted: fn(Entry) -> Bool) {
+  match @left.find_where(((id, entry)) => id == measure_id and is_wanted(entry)) {
+    some(at) => _ = @left.remove(at)
+    none => @has_gap = true
+  }
+}
+
+pub fn Tally.tick_off_delegations(edit self, measure_id: Str, before: Measure?, after: Measure) {
+  for id, delegation in after.delegations {
+    if before?.delegations.get(id) == delegation { continue }
+    @tick_off(measure_id, it => it == :listed(id, delegation.is_participating))
+  }
+}
+
+pub fn Tally.tick_off_seat(edit self, measure_id: Str, before: Seat?, after: Seat?) {
+  if after is some(seat) {
+    if before != seat { @tick_off(measure_id, it => it == :seated(seat)) }
+  } else if before is some(seat) {
+    @tick_off(measure_id, it => it == :unseated(seat.member_name))
+  }
+}

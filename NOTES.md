@@ -4,9 +4,6 @@
 - Should a closing add a space where the accepted words would run into a neighboring word, or be
   refused until the option is reworded? The spec doesn't say. It adds the space, so that everyone
   needn't endorse the same words again.
-- Should the chair alone decide who speaks for a delegation? It does, so a chair can seat an account
-  of its own as Japan's delegate and endorse for Japan. It can also drop a silent delegation, close
-  a bracket and list it again. Seats could need the delegation's consent, or be shown to delegates.
 - Should identical versions always be pooled? They can stay in different brackets where one has
   reworded two neighboring options, or the passage touches agreed words. Each delegation then has to
   endorse one shape, or the words could go in twice. Pooling them all would let one delegation
@@ -32,6 +29,8 @@
    wording itself stays.
 6. Only our own delegates speak for our delegation, and nobody without a seat sees the measure.
 7. A submission, an endorsement or a closing that was acknowledged is never lost.
+8. Every seat given or taken away, every change in who participates and every closing is on the
+   roll, in order, and nobody can alter or remove an entry.
 
 ## Other rules
 
@@ -91,6 +90,13 @@
 - Where a bracket closed on inserting nothing, nobody can put back exactly one of its insertions,
   whatever the space around it, by a version or by rewording an option. That goes for both sides of
   any words that are agreed there later.
+
+### The roll
+- The chair's own seat comes with the measure, and isn't on the roll. A seat that's changed makes
+  one `seated` entry, and no `unseated`.
+- A delegate can read the roll while its delegation isn't participating.
+- An entry has the account's name and the delegation's as they're listed, however the chair typed
+  them. The roll has no limit on its length.
 
 ### Accounts and limits
 - Anyone can open an account and chair a measure, and a chair can seat any account by its name. An

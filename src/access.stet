@@ -3,6 +3,7 @@ import error
 import server/private_rows { Private, Reader }
 import ./measure { DelegationId, Measure, Role, Seat }
 import ./paragraph { Paragraph }
+import ./roll { Entry }
 import ./state { State }
 
 // A member who has a seat at one measure.
@@ -53,6 +54,14 @@ pub fn Viewer.read_paragraph(self, stored: Private<Paragraph>) -> read Paragraph
   @open(stored)
 }
 
+// Fails for an observer.
+pub fn Viewer.roll_entry(self, stored: Private<Entry>) -> Entry {
+  claim if @role is :observer { fails }
+
+  if @role is :observer { fail not_for_observers() }
+  @open(stored)
+}
+
 pub fn Viewer.title(self, state: State) -> Text { @whole_measure(state).title }
 
 // The measure with its delegations' names, which is the only source of those.
@@ -66,7 +75,11 @@ pub fn Viewer.named_measure(self, state: State) -> Measure? {
 pub fn Viewer.measure(self, state: State) -> Measure {
   claim if @role is :observer { fails }
 
-  @named_measure(state) else fail error.forbidden("Observers may not see that.", code: "observer")
+  @named_measure(state) else fail not_for_observers()
+}
+
+fn not_for_observers() -> error.Error {
+  error.forbidden("Observers may not see that.", code: "observer")
 }
 
 // Everyone's seats are for the chair alone.

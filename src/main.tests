@@ -399,44 +399,38 @@ test "an observer can't tell which delegation proposed some wording" with scenar
   })
 }
 
-// Does one thing in each of four paragraphs, so that none hides what another might give away. Their
-// options 1, 2 and 3 are "shall", "should" and "may".
-fn act_on_each(delegate: TestClient, measure: Str) -> Reply {
-  path = "{measure}/paragraphs"
-  replies = [
-    delegate.put("{path}/1/options/3/support", ""),
-    delegate.delete("{path}/2/options/2/support"),
-    delegate.put("{path}/3/options/2", `{"words":"must"}`),
-    delegate.delete("{path}/4/version"),
-  ]
+type Move = endorse | withdraw | reword | withdraw_version
 
-  expect replies.all(it => it.status() == 200)
-  replies[3]
+// The paragraph's options 1, 2 and 3 are "shall", "should" and "may".
+fn Move.make(self, delegate: TestClient, path: Str) -> Reply {
+  reply = match self {
+    :endorse => delegate.put("{path}/options/3/support", "")
+    :withdraw => delegate.delete("{path}/options/2/support")
+    :reword => delegate.put("{path}/options/2", `{"words":"must"}`)
+    :withdraw_version => delegate.delete("{path}/version")
+  }
+
+  expect reply.status() == 200
+  reply
 }
 
+// Each move has a scene of its own, so that none hides what another might give away.
 test "an observer can't tell which delegation endorsed, withdrew or reworded" with scenarios {
   set_time_limit(5m)
+  move = each(Move.all)
   two_worlds.run(with_server, worlds => {
     Talks { measure, first, chair, chile, japan, observer } = open_talks()
-    for _ in 2..=4 {
-      _ = chair.post("{measure}/paragraphs", `{"draft":"Vessels shall report."}`)
-    }
-
     ghana = seat_delegate(chair, measure, "gifty", "Ghana")
-    paths = List.filled_by(4, at => "{measure}/paragraphs/{at + 1}")
-    for path in paths {
-      for delegate in [chile, japan] { _ = send_version(delegate, path, "Vessels should report.") }
-      _ = send_version(ghana, path, "Vessels may report.")
-    }
-
+    for delegate in [chile, japan] { _ = send_version(delegate, first, "Vessels should report.") }
+    _ = send_version(ghana, first, "Vessels may report.")
     _ = worlds.secretly_either(
       owner: chair,
       outsiders: [observer],
-      () => act_on_each(chile, measure),
-      () => act_on_each(japan, measure),
+      () => move.make(chile, first),
+      () => move.make(japan, first),
     )
     _ = observer.post("{first}/options/3/close", "")
-    worlds.also_get(paths)
+    worlds.also_get([first])
   })
 }
 
@@ -498,6 +492,7 @@ fn set_up_customer(name: Str) -> Customer {
       (chile, "POST /measures/:id/paragraphs/*"),
       (chile, "/measures/:id/ready"),
       (observer, "/measures/:id/ready"),
+      (observer, "/measures/:id/roll"),
       (observer, "/measures/:id/paragraphs/:number/version"),
       (observer, "POST PUT DELETE /measures/:id/*"),
     ],

@@ -8,6 +8,7 @@ import server/saved_state { Tx }
 import server/verbs { Verbs }
 import ./access
 import ./measure { DelegationId, DelegationName, Measure, Role, Seat, Title }
+import ./roll { Entry }
 import ./state { database, State }
 
 pub fn add_routes(edit router: http.Router<Text>) {
@@ -18,6 +19,7 @@ pub fn add_routes(edit router: http.Router<Text>) {
   router.read("GET /measures/:id/seats", list_seats)
   router.write("PUT /measures/:id/seats/:member", put_seat)
   router.write("DELETE /measures/:id/seats/:member", remove_seat)
+  router.read("GET /measures/:id/roll", show_roll)
 }
 
 pub type RoleName = chair | delegate | observer
@@ -94,7 +96,8 @@ fn put_delegation(
   database.write(request, caller, (state, tx) => {
     viewer = access.viewer_for(state, id, tx.user_id)
     viewer.require_chair()
-    var changed = viewer.measure(state)
+    earlier = viewer.measure(state)
+    var changed = copy earlier
     delegation = changed.find_or_add_delegation(wanted.name) else fail error.conflict(
       "This measure has too many delegations.",
       code: "too_many_delegations",
@@ -106,6 +109,7 @@ fn put_delegation(
     }
 
     changed.delegations[delegation].is_participating = wanted.participating
+    if changed != earlier { state.record(id, :listed(delegation, wanted.participating)) }
     state.measures.put(id, Private(id, changed))
     http.json_of(200, measure_view(state, id, tx.user_id))
   })
@@ -158,8 +162,9 @@ fn put_seat(
       else => fail error.bad_request("Seat an observer, or a delegate with a delegation.")
     }
 
-    holder = vacate_seat(edit state, edit tx, id, member)
+    (holder, earlier) = vacate_seat(edit state, edit tx, id, member)
     seat = Seat { member_name: holder.name, role }
+    if earlier != Private(id, seat) { state.record(id, :seated(seat)) }
     state.seats.insert((id, holder.id), Private(id, seat))
     http.json_of(200, seat_view(named, seat))
   })
@@ -168,22 +173,63 @@ fn put_seat(
 fn remove_seat(caller: SignedIn<Text>, request: Request, id: Str, member: Str) -> Response {
   database.write(request, caller, (state, tx) => {
     access.viewer_for(state, id, tx.user_id).require_chair()
-    _ = vacate_seat(edit state, edit tx, id, member)
+    (holder, earlier) = vacate_seat(edit state, edit tx, id, member)
+    if earlier is not none {
+      state.record(id, :unseated(holder.name))
+      tx.allow_when_full()  // The entry takes room, and that mustn't keep anyone in their seat.
+    }
+
     http.empty(204)
   })
 }
 
-// Takes away any seat that this member has, in a change that the chair is making.
-fn vacate_seat(edit state: State, edit tx: Tx, id: Str, member_name: Str) -> members.Member {
+// Takes away and returns any seat that this member has, in a change that the chair is making.
+fn vacate_seat(
+  edit state: State,
+  edit tx: Tx,
+  id: Str,
+  member_name: Str,
+) -> (members.Member, Private<Seat>?) {
   holder = tx.members.by_name(member_name) else fail error.not_found("Nobody has that name.")
   if holder.id == tx.user_id {
     fail error.conflict("The chair keeps the chair.", code: "is_chair")
   }
 
-  if state.seats.has((id, holder.id)) {
+  earlier = state.seats.get((id, holder.id))
+  if earlier is not none {
     state.seats.remove((id, holder.id))
     tx.withhold_stored_responses(holder.id)  // A repeated request mustn't show what the seat could.
   }
 
-  holder
+  (holder, earlier)
+}
+
+type EntryView = seated(SeatView) | unseated(Unseating) | listed(Listing) | closed(Closing)
+EntryView is Json { tag = :member("event") }
+
+data Unseating { member: Text }
+data Listing { delegation: Text, participating: Bool }
+data Closing { paragraph: Int, option: Int }
+data Roll is Json { entries: List<EntryView>, next: Text? }
+
+fn entry_view(named: Measure, entry: Entry) -> EntryView {
+  match entry {
+    :seated(seat) => :seated(seat_view(named, seat))
+    :unseated(member) => :unseated(Unseating { member })
+    :listed(id, participating) =>
+      :listed(Listing { delegation: named.delegations[id].name, participating })
+    :closed(paragraph, option) => :closed(Closing { paragraph, option })
+  }
+}
+
+fn show_roll(caller: SignedIn<Text>, request: Request, id: Str, wanted: Wanted) -> Roll {
+  database.read(request, state => {
+    viewer = access.viewer_for(state, id, caller.id)
+    named = viewer.measure(state)
+    page = state.roll.all()
+      .under(id)
+      .page(wanted.from, 1_000, (_, stored) => { entry_view(named, viewer.roll_entry(stored)) })
+
+    Roll { entries: page.items, next: page.next }
+  })
 }

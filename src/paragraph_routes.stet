@@ -167,7 +167,9 @@ fn close(caller: SignedIn<Text>, request: Request, id: Str, number: Int, option:
     viewer = access.viewer_for(state, id, tx.user_id)
     viewer.require_chair()
     participants = viewer.measure(state).participants()
-    change(edit state, viewer, number, it => it.close(option, participants))
+    response = change(edit state, viewer, number, it => it.close(option, participants))
+    state.record(id, :closed(number, option))
+    response
   })
 }
 

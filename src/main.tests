@@ -322,6 +322,94 @@ test "a delegation can find out that a bracket closed while it was marked absent
   })
 }
 
+test "a request that's refused, changes nothing or is a retry adds nothing to the roll"
+    with scenarios {
+  with_server(() => {
+    Talks { measure, first, chair, japan, .. } = bypass_japan().0
+    with_key = chair.with_header("idempotency-key", "seat-extra-as-an-observer")
+    _ = with_key.put("{measure}/seats/EXTRA", `{"role":"observer"}`)
+    _ = chair.put("{measure}/seats/extra", `{"role":"delegate","delegation":"CHILE"}`)
+    _ = chair.put("{measure}/delegations", `{"name":"Ghana","participating":false}`)
+    _ = chair.delete("{measure}/seats/ngo")
+    entries = roll_of(japan, measure)
+    expect entries[8..] == [
+      `{"event":"seated","member":"extra","role":"observer"}`,
+      `{"event":"seated","member":"extra","role":"delegate","delegation":"Chile"}`,
+      `{"event":"listed","delegation":"Ghana","participating":false}`,
+      `{"event":"unseated","member":"ngo"}`,
+    ]
+
+    replies = [
+      with_key.put("{measure}/seats/EXTRA", `{"role":"observer"}`),
+      chair.put("{measure}/seats/japan", `{"role":"delegate","delegation":"japan"}`),
+      chair.put("{measure}/delegations", `{"name":"JAPAN"}`),
+      chair.delete("{measure}/seats/ngo"),
+      chair.put("{measure}/seats/japan", `{"role":"delegate","delegation":"Peru"}`),
+      japan.delete("{measure}/seats/chile"),
+      chair.delete("{measure}/seats/chair"),
+      chair.post("{first}/options/2/close", ""),
+    ]
+
+    expect replies.map(it => it.status()) == [200, 200, 200, 204, 400, 403, 409, 409]
+    expect roll_of(japan, measure) == entries
+  })
+}
+
+test "each measure's roll starts empty, and a long one comes in pages" with scenarios {
+  set_time_limit(2m)
+  with_server(() => {
+    Talks { chair, .. } = open_talks()
+    measure = "/measures/{chair.post("/measures", `{"title":"Sharks"}`).text_at("id")}"
+    expect chair.get("{measure}/roll").body == `{"entries":[]}`
+    _ = chair.put("{measure}/seats/olga", `{"role":"observer"}`)
+    for at in 0..1_001 {
+      listing = json.object().put("name", "Peru").put("participating", at % 2 == 0).finish()
+      expect chair.put("{measure}/delegations", listing).status() == 200
+    }
+
+    page = chair.get("{measure}/roll")
+    expect page.int_at("entries.size") == 1_000 and page.text_at("entries.0.event") == "seated"
+    expect chair.get("{measure}/roll?from={page.text_at("next").percent_encode()}").body
+      == `{"entries":[{"event":"listed","delegation":"Peru","participating":false},`
+        + `{"event":"listed","delegation":"Peru","participating":true}]}`
+  })
+}
+
+test "whatever races or fails, the roll has what took effect, in that order" with scenarios {
+  with_server(() => {
+    Talks { measure, first, chair, chile, japan, .. } = open_talks()
+    _ = send_version(chile, first, "Vessels should report.")
+    earlier = roll_of(japan, measure)
+    replies = simulate(() => tasks.map_index(3, i => match i {
+      0 => chair.put("{measure}/delegations", `{"name":"Japan","participating":false}`)
+      1 => chair.post("{first}/options/2/close", "")
+      else => chair.delete("{measure}/seats/olga")
+    }))
+
+    power_loss()
+    start([])
+    took_effect = [
+      chair.get(measure).json_at("delegations.1.participating") == "false",
+      chair.get(first).contains("agreed"),
+      not chair.get("{measure}/seats").contains("olga"),
+    ]
+    entries = roll_of(japan, measure)
+    places = [`"participating":false`, "closed", "unseated"].map(
+      word => entries.find_where(it => it.contains(word))
+    )
+    for at, reply in replies {
+      if reply.end is :status(200 | 204) { expect took_effect[at] }
+      expect (places[at] is not none) == took_effect[at]
+    }
+
+    expect entries[..earlier.size] == earlier[..]
+    expect entries.size == earlier.size + took_effect.count(it => it)
+
+    // Japan is silent, so the bracket can only have closed after it was marked absent.
+    if places[1] is some(closed) { expect places[0] is some(marked) and marked < closed }
+  })
+}
+
 test "when a closing races a withdrawal, exactly one of them succeeds" with scenarios {
   with_server(() => {
     talks = open_talks()

@@ -29,3 +29,41 @@ test "wording can't forge a bracket or another delegation's support" {
   paragraph.submit(0, `See [1]. {Japan} | x\`)
   expect print(paragraph, chile_and_japan()) == `See \[1\]. [ | \{Japan\} \| x\\ {Chile}]`
 }
+
+// The paragraph once Chile, and then Japan, have submitted these.
+fn after_versions(draft: Str, texts: [Str]) -> Paragraph {
+  var paragraph = Paragraph(draft)
+  for delegation, text in texts { paragraph.submit(delegation, text) }
+  paragraph
+}
+
+fn printed(draft: Str, texts: [Str]) -> Text {
+  print(after_versions(draft, texts), chile_and_japan())
+}
+
+test "options that differ only in the space before them print differently" {
+  paragraph = after_versions("See paragraph 5(b) below.", ["See paragraph 5 (b) below."])
+  expect print(paragraph, chile_and_japan()) == `See paragraph 5 [⁀( | ( {Chile}]b) below.`
+  expect print(paragraph, none) == "See paragraph 5 [⁀( | (]b) below."
+  expect paragraph.brackets[0].options.map(it => it.words) == ["(", " ("]
+}
+
+test "an option that lacks the space that's printed before its bracket has a close-up mark" {
+  expect printed("Fines are $50 a day.", ["Fines are$70 a day."])
+    == `Fines are [$50 | ⁀$70 {Chile}] a day.`
+  expect printed("Report catch and effort.", ["Report catch, effort."])
+    == `Report catch [and | ⁀, {Chile}] effort.`
+}
+
+test "there's no mark where no space is printed, or on an option that's empty or comes first" {
+  expect printed("This applies to bigeye and skipjack.", [
+    "This applies to bigeye, yellowfin and skipjack.",
+  ]) == `This applies to bigeye[ | , yellowfin {Chile}] and skipjack.`
+  expect printed("Tag log daily.", ["log daily.", "Tag and log daily."])
+    == `[Tag {Japan} | {Chile}] [{Chile} | and {Japan}] log daily.`
+  expect printed(" Tag daily.", ["Log daily."]) == ` [Tag | Log {Chile}] daily.`
+}
+
+test "wording can't forge a close-up mark" {
+  expect printed("a⁀b c", ["a⁀b ⁀c"]) == `a\⁀b [c | \⁀c {Chile}]`
+}

@@ -64,6 +64,45 @@ test "there's no mark where no space is printed, or on an option that's empty or
   expect printed(" Tag daily.", ["Log daily."]) == ` [Tag | Log {Chile}] daily.`
 }
 
+test "nested options are marked too, even at the start of the passage that they're in" {
+  (draft, spaced) = ("See rule 5(b) below.", "See rule 5 (b) below.")
+  expect printed(draft, [spaced, "See."])
+    == `See [rule 5 [⁀( | ( {Chile}]b) below {Chile} | {Japan}].`
+  expect printed(draft, [spaced, "See rule 5 below."])
+    == `See rule 5 [[⁀( | ( {Chile}]b) {Chile} | {Japan}] below.`
+  expect printed("Fines are $50 a day.", ["Fines are$70 a day.", "Fines are."])
+    == `Fines are [[$50 | ⁀$70 {Chile}] a day {Chile} | {Japan}].`
+
+  // Here the passage lacks the space whichever nested option is taken.
+  expect printed(draft, ["See rule 5/b) below.", "See rule 5 bis below."])
+    == `See rule 5 [⁀[( | / {Chile}]b) {Chile} | bis {Japan}] below.`
+}
+
+test "after an opening, only an option that would take away its space or line break is marked" {
+  space = each(" ", "\n")
+  var paragraph = after_versions("Tag cod.", ["Now{space}Tag cod."])
+  if each(true, false) {
+    paragraph.submit(1, ", log cod.")
+    expect print(paragraph, none) == "[ | Now]{space}[Tag | ⁀, log] cod."
+
+    paragraph.withdraw(0, 2)
+    expect print(paragraph, none) == "[]{space}[Tag | , log] cod."
+  } else {
+    paragraph.close(2, [0])
+    paragraph.submit(1, "Now, log cod.")
+    expect print(paragraph, none) == "Now{space}[Tag | ⁀, log] cod."
+  }
+}
+
+test "an option isn't marked if it has a line break, or the agreed words before it end in a space" {
+  expect printed("Fish. Tag it.", ["Fish.\nTag it."]) == "Fish. [Tag | \nTag \{Chile}] it."
+
+  var paragraph = after_versions("Fish.", ["Fish. Log. "])
+  paragraph.close(2, [0])
+  paragraph.submit(1, "Fish. Log. Tag.")
+  expect print(paragraph, none) == "Fish. Log. [ | Tag.]"
+}
+
 test "wording can't forge a close-up mark" {
   expect printed("a⁀b c", ["a⁀b ⁀c"]) == `a\⁀b [c | \⁀c {Chile}]`
 }

@@ -443,6 +443,96 @@ test "the same words for a passage are pooled, whether they're reworded or submi
   expect apart.size == if own_end == other_end { 0 } else { 1 }
 }
 
+// Reads the printed text with the option at `position` in its bracket `number`, and the draft's in
+// the others. Returns what's before that option, and then its own words. Marks stay, and so does
+// the end of each bracket.
+fn read_to_option(printed: Str, number: Int, position: Int) -> (Text, Text) {
+  var before = "", own = "", seen = 0, levels = List<(Int, Int)>()
+  for c in printed.replace(" | ", "|").chars {
+    if c == '[' {
+      levels.push((seen, 0))
+      seen += 1
+    } else if c == '|' {
+      levels[levels.size - 1].1 += 1
+    } else {
+      if c == ']' and levels.pop()?.0 == number { break }
+      if not levels.all(((at, option)) => option == if at == number { position } else { 0 }) {
+        continue
+      }
+
+      if seen > number { own.push_char(c) } else { before.push_char(c) }
+    }
+  }
+
+  (before, own)
+}
+
+// Cuts the text after this many characters, not counting spaces.
+fn cut_after(text: Str, count: Int) -> (Text, Text) {
+  var head = "", left = count
+  for c in text.chars {
+    if left == 0 { break }
+    if not c.is_space() { left -= 1 }
+    head.push_char(c)
+  }
+
+  (head, text[head.size..])
+}
+
+// `agreed` is the measure's text if that option is accepted. A reader has to be able to tell
+// whether it will be parted from the words before it.
+fn check_gap(before: Str, own: Str, agreed: Str) {
+  marks = "{before.chars.last() else ' '}{own.chars.first() else ' '}".count("⁀")
+  (lead, wording) = (before.trim_suffix("⁀"), own.trim_prefix("⁀"))
+  if marks > 0 { expect marks == 1 and not words.space_after(lead).is_empty() }
+  if wording.is_empty() { expect not own.starts_with("⁀") }
+
+  count = lead.char_list().count(c => not c.is_space() and c != '⁀' and c != ']')
+  if count == 0 or wording.is_blank() or wording.trim_start().starts_with("]") { return }
+  (head, tail) = cut_after(agreed, count)
+  has_own_space = not words.space_before(wording).is_empty()
+  if words.space_before(tail).is_empty() {
+    expect marks == 1 or (words.space_after(lead).is_empty() and not has_own_space)
+  } else if not words.ends_with_word(head) or not words.begins_with_word(tail.trim_start()) {
+    // Between two words, it may be the closing that added the space.
+    expect marks == 0
+    expect has_own_space or not words.space_after(lead.trim_chars("]")).is_empty()
+  }
+}
+
+fn Talks.check_printed_gaps(self) {
+  printed = printing.print(@paragraph, none)
+  open = @paragraph.brackets.filter(it => @paragraph.agreement_at(it.span) is none)
+  for number, bracket in open {
+    supported =
+      bracket.options[1..].filter(it => not @paragraph.supporters(bracket.span, it).is_empty())
+    for position, option in (copy bracket.options[..1]) + supported {
+      var ending = copy @paragraph
+      if position > 0 {
+        for by in everyone { ending.endorse(by, option.id) }
+        ending.close(option.id, everyone)
+      }
+
+      (before, own) = read_to_option(printed, number, position)
+      check_gap(before, own, final_text(ending))
+    }
+  }
+}
+
+test "the printed text shows whether each option would be parted from the words before it" (
+  openings: [(Small, Few, Phrase); 6],
+  steps: List<Step>,
+) {
+  var talks = Talks.after(each(Setting.all), openings)
+  talks.check_printed_gaps()
+  for step in steps {
+    talks.play(step)
+    talks.check_rules()
+  }
+
+  talks.check_printed_gaps()
+}
+
 fn after_versions(draft: Str, texts: [Str]) -> ParagraphView {
   var talks = Talks { setting: :flush, paragraph: Paragraph(draft) }
   for by, text in texts { talks.paragraph.submit(by, text) }

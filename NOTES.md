@@ -10,8 +10,6 @@
   choose how another's version is cut up, or would clear endorsements.
 - Should programs be sent the text as agreed so far? Near a paragraph's start, joining a mix of
   options can give "andlog" for "and log". The printed text and each delegation's version are right.
-- Should the printed text show a difference in the space before an option? It doesn't, so a version
-  with "are$70" prints as "are [$50 | $70]". The option's `words` and the chair's list are exact.
 - Should striking out a small word such as "and" rule out every new insertion there that has it? It
   does. The alternative is to refuse only the struck words by themselves.
 - What should happen when agreements take a paragraph past 10,000 bytes? The closing goes through,
@@ -47,6 +45,11 @@
   whichever came first, unless the passage touches agreed words.
 - A delegation's own `up_to_date` text is read as the options that it already has.
 - After the draft's, a bracket's options are in the order of their words, and not of who came first.
+- If a passage begins with a nested bracket, that one's space is printed before the outer bracket,
+  as in "5 [[⁀( | (]b) | ]". The passage gets the close-up mark if it needs it however it begins, and
+  otherwise the nested options get their own.
+- The mark counts the words in earlier brackets, whoever supports them, and doesn't count the space
+  that a closing would add.
 - An empty version proposes to delete the paragraph. The chair's draft can't be edited or removed.
 
 ### Support

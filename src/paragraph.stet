@@ -130,8 +130,8 @@ fn Paragraph.edits_for(self, delegation: DelegationId, text: Str) -> List<Edit>?
 }
 
 // Changes an option that the delegation proposed, and so that part of its version. Any other
-// delegation that proposed the same words keeps them. Nobody means to run two words together, and
-// the printed text wouldn't show that they had, so the new words get the space that they need.
+// delegation that proposed the same words keeps them. Nobody means to run two words together, so
+// the new words get the space that they need.
 pub fn Paragraph.reword(edit self, delegation: DelegationId, option_id: Int, words: Str) {
   claim if fails { identical(self, old self) }
   claim keeps_others(old @versions, @versions, delegation)

@@ -4,24 +4,59 @@ import ./edits { Edit, Span }
 import ./measure { DelegationId, Measure }
 import ./opening
 import ./paragraph { Paragraph }
+import ./words { space_after, space_before, trim_start }
+
+// The proofreader's mark for "no space here". A bracket's options share the space that's printed
+// before it, so an option that would do without that begins with this.
+const close_up = "⁀"
+
+// What comes before an option: no words or a space that stays, words, or an opener's space, which
+// goes if what follows doesn't need it.
+type Neighbor = gap | words | opener
+
+// What the text that's been printed so far ends in.
+data Lead { neighbor: Neighbor = :gap, shows_space: Bool = false }
+
+fn Lead.pass(edit self, part: Edit, has_words: Bool) {
+  if part.words.is_empty() { return }
+  @shows_space = not space_after(part.words).is_empty()
+  if @shows_space and not opening.is_opener(part.span) {
+    @neighbor = :gap
+  } else if has_words {
+    @neighbor = if @shows_space { :opener } else { :words }
+  }
+}
+
+fn Lead.needs_mark(self, words: Str) -> Bool {
+  if not @shows_space or words.is_empty() or not space_before(words).is_empty() { return false }
+  @neighbor is :words or (@neighbor is :opener and opening.needs_no_space(words))
+}
 
 // Without `names`, the text doesn't say who supports each option.
 pub fn print(paragraph: Paragraph, names: Measure?) -> Text {
-  print_span(paragraph, Span.whole(paragraph.draft), paragraph.brackets, names)
+  print_span(paragraph, Span.whole(paragraph.draft), paragraph.brackets, Lead {}, names)
 }
 
-fn print_span(paragraph: Paragraph, span: Span, inside: [Bracket], names: Measure?) -> Text {
+fn print_span(
+  paragraph: Paragraph,
+  span: Span,
+  inside: [Bracket],
+  first: Lead,
+  names: Measure?,
+) -> Text {
   // Each part as an edit, so that the spaces at the start are treated as in any other text.
-  var printed = List<Edit>()
+  var printed = List<Edit>(), lead = first
   for part in brackets.parts(span, inside) {
-    printed.push(match part {
-      :text(text) => Edit { span: text, words: escape(text.text_in(paragraph.draft)) }
+    (place, (words, has_words)) = match part {
+      :text(text) => (text, print_wording(text.text_in(paragraph.draft)))
       // allow(may-not-terminate): `nested` is shorter, and there's at most a level per delegation.
-      :bracket(at, nested) => Edit {
-        span: inside[at].span,
-        words: print_bracket(paragraph, inside[at], nested, names),
-      }
-    })
+      :bracket(at, nested) =>
+        (inside[at].span, print_bracket(paragraph, inside[at], nested, lead, names))
+    }
+
+    one = Edit { span: place, words }
+    lead.pass(one, has_words)
+    printed.push(one)
   }
 
   if span.from == 0 {
@@ -31,30 +66,72 @@ fn print_span(paragraph: Paragraph, span: Span, inside: [Bracket], names: Measur
   }
 }
 
+// This and `print_bracket` also say whether they printed any words.
+fn print_wording(words: Str) -> (Text, Bool) { (escape(words), not trim_start(words).is_empty()) }
+
 fn print_bracket(
   paragraph: Paragraph,
   bracket: Bracket,
   nested: [Bracket],
+  outside: Lead,
   names: Measure?,
-) -> Text {
-  if paragraph.agreement_at(bracket.span) is some(agreement) { return escape(agreement.words) }
+) -> (Text, Bool) {
+  if paragraph.agreement_at(bracket.span) is some(agreement) {
+    return print_wording(agreement.words)
+  }
+
+  // If the draft's option begins with a nested bracket, that one's space is printed out here.
+  starts = beginnings(paragraph, bracket.span, nested)
+  has_space = bracket.follows_space() or (outside.neighbor is :words and starts.has(' '))
+  lead = Lead { ..outside, shows_space: outside.shows_space or has_space }
 
   after = bracket.space_after()
-  var options = List<Text>()
+  var options = List<Text>(), has_words = false
   for at, option in bracket.options {
     supporters = paragraph.supporters(bracket.span, option)
     if at > 0 and supporters.is_empty() { continue }  // It has been withdrawn.
-    words = if at == 0 {
-      print_span(paragraph, bracket.span, nested, names)
+    (words, is_marked) = if at == 0 {
+      // Unless the mark is right however it begins, the nested options get their own.
+      is_shared = not starts.is_empty() and starts.all(c => lead.needs_mark("{c}"))
+      inner = Lead { ..lead, shows_space: lead.shows_space and not is_shared }
+      (print_span(paragraph, bracket.span, nested, inner, names), is_shared)
     } else {
-      escape(option.words)
+      (escape(option.words), lead.needs_mark(option.words))
     }
 
-    options.push(with_names(words.trim_prefix(" ").trim_suffix(after), supporters, names))
+    has_words = has_words or not trim_start(words).is_empty()
+    bare = words.trim_prefix(" ").trim_suffix(after)
+    shown = with_names(bare, supporters, names)
+    options.push(if is_marked { close_up + shown } else { shown })
   }
 
-  space = if bracket.follows_space() { " " } else { "" }
-  "{space}[{options.join(" | ")}]{after}"
+  ("{if has_space { " " } else { "" }}[{options.join(" | ")}]{after}", has_words)
+}
+
+// The characters that a span of the draft can begin with, given the brackets inside it.
+fn beginnings(paragraph: Paragraph, span: Span, inside: [Bracket]) -> List<Char> {
+  var found = List<Char>()
+  for part in brackets.parts(span, inside) {
+    kept = match part {
+      :text(text) => beginning(text.text_in(paragraph.draft))
+      :bracket(at, nested) => if paragraph.agreement_at(inside[at].span) is some(agreement) {
+        beginning(agreement.words)
+      } else {
+        found += inside[at].options[1..].flat_map(it => beginning(it.words))
+
+        // allow(may-not-terminate): `nested` is shorter, and there's at most a level per delegation.
+        beginnings(paragraph, inside[at].span, nested)
+      }
+    }
+
+    if not kept.is_empty() { return found + kept }
+  }
+
+  found
+}
+
+fn beginning(words: Str) -> List<Char> {
+  if words.chars.first() is some(c) { [c] } else { [] }
 }
 
 fn with_names(words: Str, supporters: [DelegationId], names: Measure?) -> Text {
@@ -66,7 +143,7 @@ fn with_names(words: Str, supporters: [DelegationId], names: Measure?) -> Text {
 
 const markup = ascii_set(`[]{}|\`)
 
-// So that nobody's wording can pass for a bracket, or for another delegation's support.
+// So that nobody's wording can pass for a bracket, a mark or another delegation's support.
 fn escape(words: Str) -> Text {
   var escaped = "", rest = words
   while rest.find_in(markup) is some(at) {
@@ -76,5 +153,6 @@ fn escape(words: Str) -> Text {
     rest = rest[at + 1..]
   }
 
-  escaped + rest
+  escaped.add(rest)
+  if words.contains(close_up) { escaped.replace(close_up, "\\{close_up}") } else { escaped }
 }

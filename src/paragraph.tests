@@ -514,6 +514,43 @@ test "a word that only begins as a struck one does isn't putting it back" {
   expect printing.print(paragraph, none) == "Log [ | all] catch."
 }
 
+// Chile has struck some words out of the draft, which leaves this text.
+fn after_striking(draft: Draft, text: Str) -> Paragraph {
+  var paragraph = Paragraph(draft)
+  paragraph.submit(chile, text)
+  paragraph.settle("")
+  paragraph
+}
+
+test "a new proposal may have a struck word in its middle, but not at its edge" {
+  var paragraph =
+    after_striking("Vessels shall report all catches.", "Vessels shall report catches.")
+  for rest in ["all catches", "all tuna catches", "nearly all catches", "all landings"] {
+    expect paragraph.submit(japan, "Vessels shall report {rest}.") fails :changes_agreed
+  }
+
+  paragraph.submit(japan, "Vessels shall report to all coastal States their catches.")
+  expect paragraph.printed()
+    == `Vessels shall report [{Chile} | to all coastal States their {Japan}] catches.`
+
+  (coastal, flag) = ("to all coastal States their", "to all flag States their")
+  paragraph.reword(japan, paragraph.open_id(coastal), flag)
+  expect paragraph.reword(japan, paragraph.open_id(flag), "all their") fails :changes_agreed
+}
+
+test "a struck comma can come back with new words, but not by itself" {
+  var paragraph = after_striking("Report catch, and effort.", "Report catch and effort.")
+  expect paragraph.submit(japan, "Report catch, and effort.") fails :changes_agreed
+  paragraph.submit(japan, "Report catch, bycatch and effort.")
+  expect paragraph.printed() == `Report catch[{Chile} | , bycatch {Japan}] and effort.`
+}
+
+test "a new sentence can go where a full stop was struck" {
+  var paragraph = after_striking("Report catch.", "Report catch")
+  paragraph.submit(japan, "Report catch. Log it.")
+  expect paragraph.printed() == `Report catch[{Chile} | . Log it. {Japan}]`
+}
+
 test "the last word can be changed once the space after it has been struck out" {
   var paragraph = Paragraph("Log the catch\n")
   paragraph.submit(chile, "Log the catch")

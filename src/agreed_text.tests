@@ -152,13 +152,14 @@ fn id_of(paragraph: Paragraph, words: Str) -> Int {
   (option else panic("there's no such option")).id
 }
 
-test "struck words can't be proposed anew by any route, but an earlier proposal may keep them" {
-  (site, struck) = (each(Site.all), each(" all", " all cod", ","))
+test "struck words can't come back by any route, but new and earlier proposals may have them" {
+  (site, struck) = (each(Site.all), each(" all", " all cod", ", all", " 5%", ",", ".", "),"))
   (lead, tail) = (each("", " new"), each("", " more"))
   new = lead + struck + tail
   puts_back = match site {
+    _ if not struck.contains(" ") => new == struck  // It's only punctuation.
     :before => tail.is_empty()
-    :between => true
+    :between => lead.is_empty() or tail.is_empty()
     :after => lead.is_empty()
   }
 
@@ -185,6 +186,51 @@ test "struck words can't be proposed anew by any route, but an earlier proposal 
   }
 
   expect is_refused == (puts_back and not is_earlier)
+}
+
+fn is_accepted(take paragraph: Paragraph, text: Str) -> Bool {
+  paragraph.submit(japan, text) catch refusal {
+    expect refusal is :changes_agreed
+    return false
+  }
+
+  // Nothing enters the measure until everyone accepts it.
+  expect printed(paragraph).contains("[")
+  true
+}
+
+test "an insertion is judged by its first and last words, wherever the struck ones were" {
+  (head, rest) = each(("", " daily"), ("Log", " daily"), ("Log", ""))
+  var paragraph = Paragraph("{head} all cod{rest}".trim())
+  paragraph.submit(chile, "{head}{rest}".trim())
+  settle(edit paragraph, chile)
+
+  (middle, has_them) = each(
+    (" all cod", true),
+    (" all", false),
+    (" cod", false),
+    (" all cods", false),
+    (" small cod", false),
+    (" all big cod", false),
+  )
+  (lead, tail) = (each("", " new", " new all cod"), each("", " more"))
+  ends_with_them = tail.is_empty() and has_them
+  expect is_accepted(paragraph, "{head}{lead}{middle}{tail}{rest}".trim())
+    == not (ends_with_them or (lead.is_empty() and has_them))
+}
+
+test "neighbors that were struck out one at a time can't come back together" {
+  (first, second) = each((",", " and"), (")", ","), (" and", ","))
+  var paragraph = Paragraph("Log cod{first}{second} daily")
+  for left in [second, ""] {
+    paragraph.submit(chile, "Log cod{left} daily")
+    settle(edit paragraph, chile)
+  }
+
+  (lead, tail) = (each("", " new"), each("", " more"))
+  is_punctuation = first == ")"
+  expect is_accepted(paragraph, "Log cod{lead}{first}{second}{tail} daily")
+    == if is_punctuation { lead + tail != "" } else { lead != "" and tail != "" }
 }
 
 fn up_to_date(paragraph: Paragraph, delegation: DelegationId) -> Text {

@@ -703,6 +703,7 @@ test "a paragraph that was saved with the next word in its bracket can still be 
 
   paragraph.settle("Logs")
   expect paragraph.submit(japan, two_sentences) fails :changes_agreed
+  paragraph.submit(japan, "Fish. Vessels shall report. Tag. Logs are kept.")
   paragraph.submit(japan, "Fish. Logs are sent.")
   expect paragraph.printed() == `[{Chile} | Fish. {Japan}] Logs are [kept {Chile} | sent {Japan}].`
   expect paragraph.selection(chile) == "Logs are kept."

@@ -110,14 +110,15 @@ fn Talks.agreed_words(self, view: ParagraphView) -> List<Text> {
   view.brackets.filter_map(it => it.agreed?.words).map(words => @lasting(words))
 }
 
-// Whether `new` has all the words of a passage that was struck out.
+// Whether `new` begins or ends with all the words of a passage that was struck out.
 fn has_struck_words(view: ParagraphView, new: Str) -> Bool {
+  all = tokens(new)
   view.brackets.any(it => {
     struck = tokens(it.options[0].words)
     it.agreed is some(agreed)
       and agreed.words.is_blank()
       and not struck.is_empty()
-      and " {tokens(new).join(" ")} ".contains(" {struck.join(" ")} ")
+      and (all.first_items(struck.size) == struck[..] or all.last_items(struck.size) == struck[..])
   })
 }
 

@@ -10,8 +10,9 @@
   choose how another's version is cut up, or would clear endorsements.
 - Should programs be sent the text as agreed so far? Near a paragraph's start, joining a mix of
   options can give "andlog" for "and log". The printed text and each delegation's version are right.
-- Should striking out a small word such as "and" rule out every new insertion there that has it? It
-  does. The alternative is to refuse only the struck words by themselves.
+- Once a comma is struck from "catch, and", may a version have "catch, or"? The ticket says that a
+  change beside struck words is judged as before, which refuses it, and that punctuation is put back
+  only when it comes by itself, which allows it. It's allowed, since everyone still has to accept it.
 - What should happen when agreements take a paragraph past 10,000 bytes? The closing goes through,
   and no version that keeps them all then fits. The closing could be refused, or the limit could
   grow.
@@ -85,9 +86,14 @@
   other words.
 - A later version has to keep the agreed words, with the space before them, and mustn't put back
   words that were struck out, or it gets 409 `changes_agreed`. It may still delete or replace a
-  passage that's in open brackets. Struck words count as put back if an insertion at their place has
-  them, or if a change to the words beside that place has them at its edge. That goes for rewording
-  an option too, but a delegation may keep a proposal that it has already made.
+  passage that's in open brackets.
+- Struck words count as put back if an insertion at their place begins or ends with all of them, or
+  if a change to the words beside that place has them at the edge that touches it. Punctuation, which
+  is anything without a letter or a digit, counts only if it's all that the insertion or change has.
+  Anything else makes an ordinary open bracket. That goes for rewording an option too, but a
+  delegation may keep a proposal that it has already made.
+- Where neighbors were struck out one at a time, an insertion is held against each of them, and
+  against all of them together.
 - New words may go before, after or between agreed insertions, or where one was turned down, any
   number of times. They make an ordinary open bracket there.
 - Where a bracket closed on inserting nothing, nobody can put back exactly one of its insertions,

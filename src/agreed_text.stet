@@ -5,7 +5,9 @@ import ./brackets { Agreement, Version }
 import ./edits { Edit, Span }
 import ./opening
 import ./revision
-import ./words { has_passage, parted, space_after, space_before, trim_start }
+import ./words {
+  has_at_edge, has_passage, is_punctuation, parted, space_after, space_before, trim_start,
+}
 
 // An agreement or a new edit, at its place in the text as agreed so far.
 data Placed { span: Span, what: Placement }
@@ -163,14 +165,21 @@ pub fn restores(draft: Str, new: Edit, agreements: [Agreement]) -> Bool {
   }
 
   place = offset_in_agreed(new.span, agreements)
-  var shift = 0
+  var struck = List<Text>(), shift = 0
   for it in agreements {
-    is_there = is_struck(it) and it.span.from + shift == place
-    if is_there and has_passage(new.words, it.span.text_in(draft)) { return true }
+    if is_struck(it) and it.span.from + shift == place { struck.push(it.span.text_in(draft)) }
     shift += growth(it.as_edit())
   }
 
-  false
+  // Neighbors that were struck out one at a time can't come back together either.
+  if struck.size > 1 { struck.push(struck.join("")) }
+  struck.any(it => has_struck(new.words, it) and has_at_edge(new.words, it))
+}
+
+// Whether these words have the struck ones. Punctuation only counts if it's by itself.
+fn has_struck(words: Str, struck: Str) -> Bool {
+  has_passage(words, struck)
+    and (not is_punctuation(struck) or unicode.trim(words) == unicode.trim(struck))
 }
 
 // Whether a replacement puts back, at its start or its end, the words that were struck out there.
@@ -179,7 +188,7 @@ fn restores_beside(draft: Str, new: Edit, agreement: Agreement) -> Bool {
   struck = trim_start(agreement.span.text_in(draft))
   is_at_start = agreement.span.to == new.span.from and trim_start(new.words).starts_with(struck)
   is_at_end = agreement.span.from == new.span.to and new.words.ends_with(struck)
-  (is_at_start or is_at_end) and has_passage(new.words, struck)
+  (is_at_start or is_at_end) and has_struck(new.words, struck)
 }
 
 // An older saved agreement that strikes out the draft's first words also holds the next word. This
@@ -188,7 +197,10 @@ fn restores_start(draft: Str, words: Str, agreement: Agreement) -> Bool {
   if agreement.span.from > 0 or agreement.words.is_empty() { return false }
   struck = agreement.span.text_in(draft).strip_suffix(agreement.words) else return false
   bare = unicode.trim(struck)
-  not bare.is_empty() and not space_after(struck).is_empty() and has_passage(words, bare)
+  not bare.is_empty()
+    and not space_after(struck).is_empty()
+    and has_struck(words, bare)
+    and has_at_edge(words, bare)
 }
 
 // The point for an insertion, at a place where the agreements `first..end` left nothing. It's after

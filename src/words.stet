@@ -96,6 +96,21 @@ pub fn has_passage(text: Str, passage: Str) -> Bool {
 expect has_passage(" and a cod", " a cod") and has_passage(" A cod", "A")
 expect not has_passage(" all", " a") and not has_passage(" DNA", "A") and not has_passage(" a", "")
 
+// Whether `text` begins or ends with the passage as whole words, whatever space is around them.
+pub fn has_at_edge(text: Str, passage: Str) -> Bool {
+  wanted = unicode.trim(passage)
+  (all, count) = (split(trim_end(text)), split(wanted).size)
+  [all.first_items(count), all.last_items(count)].any(edge => trim_start(edge.join("")) == wanted)
+}
+
+expect has_at_edge(" a cod or", " a cod") and has_at_edge("Tag a cod ", " a cod")
+expect not has_at_edge(" or a cod or", " a cod") and not has_at_edge(" all a-z", " a")
+
+// Whether it has no letter or digit.
+pub fn is_punctuation(text: Str) -> Bool { not text.chars.any(is_word_char) }
+
+expect is_punctuation(" (),") and not is_punctuation(", 5") and not is_punctuation("鱼。")
+
 // Each word has the space that comes before it, so that deleting it leaves no double space. A mark
 // of punctuation counts as a word.
 pub fn split(text: Str) -> List<Str> {

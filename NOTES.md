@@ -1,21 +1,9 @@
 # Notes
 
 ## Open questions
-- Should a closing add a space where the accepted words would run into a neighboring word, or be
-  refused until the option is reworded? The spec doesn't say. It adds the space, so that everyone
-  needn't endorse the same words again.
-- Should identical versions always be pooled? They can stay in different brackets where one has
-  reworded two neighboring options, or the passage touches agreed words. Each delegation then has to
-  endorse one shape, or the words could go in twice. Pooling them all would let one delegation
-  choose how another's version is cut up, or would clear endorsements.
-- Should programs be sent the text as agreed so far? Near a paragraph's start, joining a mix of
-  options can give "andlog" for "and log". The printed text and each delegation's version are right.
 - Once a comma is struck from "catch, and", may a version have "catch, or"? The ticket says that a
   change beside struck words is judged as before, which refuses it, and that punctuation is put back
   only when it comes by itself, which allows it. It's allowed, since everyone still has to accept it.
-- What should happen when agreements take a paragraph past 10,000 bytes? The closing goes through,
-  and no version that keeps them all then fits. The closing could be refused, or the limit could
-  grow.
 
 ## Rules that must always hold
 1. Selecting my delegation's alternatives gives back exactly what we submitted, spaces included.
@@ -77,8 +65,6 @@
 - Every listed delegation participates, whether or not it has submitted anything, unless the chair
   has marked it otherwise. The chair can do that only while it has proposed or endorsed nothing in
   an open bracket.
-- The agreed words are the accepted option's, with a space added on a side where they'd otherwise
-  run into a word of the text as agreed so far.
 - A passage can be deleted or replaced at any time, but kept only once the brackets inside it have
   closed. Deleting or replacing it also replaces what was agreed inside it.
 - A delegation that's listed later has a say in the open brackets, and none in the closed ones.

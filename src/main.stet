@@ -4,7 +4,8 @@
 // compared with the draft (compare.stet, agreed_text.stet), and everyone's edits are combined
 // (pooling.stet, brackets.stet, continuity.stet). opening.stet and spacing.stet see to the spaces
 // at the start. paragraph.stet has the rules for support and closing, access.stet says who may do
-// what, and state.stet checks every change before it's saved, with conduct.stet and joining.stet.
+// what, and state.stet checks every change before it's saved, with conduct.stet, joining.stet
+// and roll.stet.
 
 import cores
 import settings

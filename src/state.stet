@@ -60,10 +60,11 @@ pub State is saved_state.Stored {
       ),
     )
 
-    tx.guard_rule(
+    kept_entries = tx.keeps_rule(
       "nobody alters or removes an entry of the roll",
       roll.all_old_rows(before.roll, _ => false),
     )
+    proved require kept_entries
 
     var tally = Tally()
     at_end = roll.all_changes(before.roll, ((id, number), _, now) => {

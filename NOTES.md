@@ -92,6 +92,7 @@
 - A delegate can read the roll while its delegation isn't participating.
 - An entry has the account's name and the delegation's as they're listed, however the chair typed
   them. The roll has no limit on its length.
+- When the store is full, a change that needs an entry gets 507, except for taking a seat away.
 
 ### Accounts and limits
 - Anyone can open an account and chair a measure, and a chair can seat any account by its name. An

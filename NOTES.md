@@ -1,14 +1,13 @@
 # Notes
 
 ## Open questions
-- Once a comma is struck from "catch, and", may a version have "catch, or"? The ticket says that a
-  change beside struck words is judged as before, which refuses it, and that punctuation is put back
-  only when it comes by itself, which allows it. It's allowed, since everyone still has to accept it.
+None.
 
 ## Rules that must always hold
 1. Selecting my delegation's alternatives gives back exactly what we submitted, spaces included.
-2. No bracket closes unless every participating delegation accepts the same option.
-3. We are never counted as endorsing words that changed after we endorsed them.
+2. No bracket closes unless every participating delegation accepts the same option, singly or in the
+   package that closes it.
+3. We are never counted as endorsing or accepting words that changed after we did so.
 4. Wording that has been agreed doesn't change unless everyone agrees again. It keeps its words and
    its order whatever is proposed beside it, and words added there enter the measure only when every
    participating delegation accepts them in their own bracket.
@@ -18,6 +17,8 @@
 7. A submission, an endorsement or a closing that was acknowledged is never lost.
 8. Every seat given or taken away, every change in who participates and every closing is on the
    roll, in order, and nobody can alter or remove an entry.
+9. A package closes whole or not at all, and our acceptance of it is never counted towards any other
+   closing.
 
 ## Other rules
 
@@ -49,8 +50,8 @@
   submits again. That goes for words that it gives to an option inside that one, too.
 - A delegation that takes an option out of its version no longer endorses it. Its other endorsements
   stay.
-- An option that nobody supports is left out of the printed text, unless it's the draft's. The
-  bracket still has to be closed.
+- An option that nobody supports is left out of the printed text, unless it's the draft's or is in
+  an open package. The bracket still has to be closed.
 - An option whose words change gets a new id, and the old id gets 404. That includes an option that
   grows because another edit overlaps it, and a passage whose nested alternatives change.
 - If one of several proposers rewords an option, the old words and their endorsements stay with the
@@ -64,9 +65,9 @@
 - The chair closes brackets, from the list of those that are ready, and closing is final.
 - Every listed delegation participates, whether or not it has submitted anything, unless the chair
   has marked it otherwise. The chair can do that only while it has proposed or endorsed nothing in
-  an open bracket.
+  an open bracket, and accepts no open package.
 - A passage can be deleted or replaced at any time, but kept only once the brackets inside it have
-  closed. Deleting or replacing it also replaces what was agreed inside it.
+  closed, or in a package that settles them. Deleting or replacing it also replaces what was agreed inside it.
 - A delegation that's listed later has a say in the open brackets, and none in the closed ones.
 - Selecting a delegation's alternatives gives what it submitted, even where a bracket has closed on
   other words.
@@ -76,8 +77,9 @@
 - Struck words count as put back if an insertion at their place begins or ends with all of them, or
   if a change to the words beside that place has them at the edge that touches it. Punctuation, which
   is anything without a letter or a digit, counts only if it's all that the insertion or change has.
-  Anything else makes an ordinary open bracket. That goes for rewording an option too, but a
-  delegation may keep a proposal that it has already made.
+  So once a comma is struck from "catch, and", a version may have "catch, or". Anything else makes
+  an ordinary open bracket. That goes for rewording an option too, but a delegation may keep a
+  proposal that it has already made.
 - Where neighbors were struck out one at a time, an insertion is held against each of them, and
   against all of them together.
 - New words may go before, after or between agreed insertions, or where one was turned down, any
@@ -85,6 +87,22 @@
 - Where a bracket closed on inserting nothing, nobody can put back exactly one of its insertions,
   whatever the space around it, by a version or by rewording an option. That goes for both sides of
   any words that are agreed there later.
+
+### Packages
+- An offer's refusals go in order across all of its paragraphs, and 404 comes before
+  `already_closed`. Listing the same option twice names its bracket twice.
+- A package that keeps a passage needn't choose for the brackets in a smaller passage that it deletes
+  or replaces, and mustn't.
+- An option's `words` are those that its paragraph showed when the package was offered, or the first
+  of them if it was listed twice. So a kept passage has the draft's, whatever is chosen inside it.
+- `accepted_by` and `waiting_for` are in the order that the delegations are listed in.
+- A delegation can withdraw its acceptance of its own package, which stays open. The offer alone
+  isn't a position. Accepting twice, or withdrawing without having accepted, changes nothing.
+- The chair can't accept a package, or take back a delegation's. A 403 comes before `package_ended`.
+- Neighboring options in a package are spaced for each other's words, and not for the draft's that
+  they replace. The order that they were listed in makes no difference to the text.
+- Every page of the ready list has all of the packages that can close.
+- Only open packages are limited. A measure keeps any number that have ended.
 
 ### The roll
 - The chair's own seat comes with the measure, and isn't on the roll. A seat that's changed makes

@@ -2,6 +2,7 @@
 import error
 import server/private_rows { Private, Reader }
 import ./measure { DelegationId, Measure, Role, Seat }
+import ./packages { Package }
 import ./paragraph { Paragraph }
 import ./roll { Entry }
 import ./state { State }
@@ -41,6 +42,11 @@ pub fn Viewer.delegation(self, state: State) -> DelegationId {
   id
 }
 
+// Whose offer it is if the viewer offers a package: a delegation's, or with none, the chair's.
+pub fn Viewer.offerer(self, state: State) -> DelegationId? {
+  if @role is :chair { none } else { @delegation(state) }
+}
+
 pub fn Viewer.measure_id(self) -> Str { @reader.owner }
 
 pub fn Viewer.paragraph(self, state: State, number: Int) -> Paragraph {
@@ -52,6 +58,26 @@ pub fn Viewer.read_paragraph(self, stored: Private<Paragraph>) -> read Paragraph
   from stored
 
   @open(stored)
+}
+
+pub fn Viewer.read_package(self, stored: Private<Package>) -> read Package {
+  from stored
+
+  @open(stored)
+}
+
+// By number, oldest first.
+pub fn Viewer.open_packages(self, state: State) -> Map<Int, Package> {
+  var found = Map<Int, Package>()
+  for row in state.packages.all_with_key(it => it.open, @reader.owner) {
+    found[row.key().1] = @open(row.value())
+  }
+
+  found
+}
+
+pub fn Viewer.offered_words(self, state: State, number: Int) -> List<Text> {
+  @open(state.offered_words.get((@reader.owner, number)) else panic("a package has its words"))
 }
 
 // Fails for an observer.

@@ -19,6 +19,7 @@ import server/saved_state
 import ./access
 import ./accounts
 import ./measure_routes
+import ./package_routes
 import ./paragraph_routes
 import ./privacy
 import ./state { database }
@@ -30,6 +31,7 @@ fn add_routes(edit router: http.Router<Text>) {
   accounts.add_routes(edit router)
   measure_routes.add_routes(edit router)
   paragraph_routes.add_routes(edit router)
+  package_routes.add_routes(edit router)
   router.health("/healthz", () => true)
 }
 

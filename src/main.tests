@@ -6,9 +6,9 @@ import server/request_search
 import server/scenarios { Reply, TestClient, anonymous, as_user, power_loss, start }
 import server/two_worlds
 
-fn with_server(scenario: fn()) { scenarios.run(main, scenario) }
+pub fn with_server(scenario: fn()) { scenarios.run(main, scenario) }
 
-fn sign_up(name: Str) -> TestClient {
+pub fn sign_up(name: Str) -> TestClient {
   as_user(name).with_login(anonymous().post("/join", "name={name}&password={name}+password", :form))
 }
 
@@ -36,11 +36,11 @@ fn open_talks(prefix: Str = "") -> Talks {
   Talks { measure, first: "{measure}/paragraphs/1", chair, chile, japan, observer }
 }
 
-fn send_version(delegate: TestClient, paragraph_path: Str, text: Str) -> Reply {
+pub fn send_version(delegate: TestClient, paragraph_path: Str, text: Str) -> Reply {
   delegate.put("{paragraph_path}/version", json.object().put("text", text).finish())
 }
 
-fn seat_delegate(chair: TestClient, measure: Str, name: Str, delegation: Str) -> TestClient {
+pub fn seat_delegate(chair: TestClient, measure: Str, name: Str, delegation: Str) -> TestClient {
   delegate = sign_up(name)
   listed = json.object().put("name", delegation).finish()
   expect chair.put("{measure}/delegations", listed).status() == 200
@@ -271,7 +271,7 @@ fn bypass_japan() -> (Talks, TestClient) {
 }
 
 // The JSON of each entry on the first page of the roll.
-fn roll_of(reader: TestClient, measure: Str) -> List<Text> {
+pub fn roll_of(reader: TestClient, measure: Str) -> List<Text> {
   page = reader.get("{measure}/roll")
   expect page.status() == 200
   List.filled_by(page.int_at("entries.size"), at => page.json_at("entries.{at}"))
@@ -473,9 +473,11 @@ test "a version has to be a delegate's, and of a paragraph that exists" with sce
   })
 }
 
+const offer_in_first = `{"options":[{"paragraph":1,"option":1},{"paragraph":1,"option":2}]}`
+
 test "an observer can't tell which delegation proposed some wording" with scenarios {
   two_worlds.run(with_server, worlds => {
-    Talks { first, chair, chile, japan, observer, .. } = open_talks()
+    Talks { measure, first, chair, chile, japan, observer } = open_talks()
     _ = worlds.secretly_either(
       owner: chair,
       outsiders: [observer],
@@ -483,6 +485,7 @@ test "an observer can't tell which delegation proposed some wording" with scenar
       () => send_version(japan, first, "Vessels should report."),
     )
     _ = observer.post("{first}/options/2/close", "")
+    _ = observer.post("{measure}/packages", offer_in_first)
     worlds.also_get(["{first}/version?delegation=Chile", "{first}/version?delegation=Japan"])
   })
 }
@@ -502,24 +505,29 @@ fn Move.make(self, delegate: TestClient, path: Str) -> Reply {
   reply
 }
 
-// Each move has a scene of its own, so that none hides what another might give away.
+// Each move has a scene of its own, so that none hides what another might give away. An offer would
+// take these scenes past the test runner's size limit, so the observer makes it in the others.
 test "an observer can't tell which delegation endorsed, withdrew or reworded" with scenarios {
   set_time_limit(5m)
   move = each(Move.all)
-  two_worlds.run(with_server, worlds => {
-    Talks { measure, first, chair, chile, japan, observer } = open_talks()
-    ghana = seat_delegate(chair, measure, "gifty", "Ghana")
-    for delegate in [chile, japan] { _ = send_version(delegate, first, "Vessels should report.") }
-    _ = send_version(ghana, first, "Vessels may report.")
-    _ = worlds.secretly_either(
-      owner: chair,
-      outsiders: [observer],
-      () => move.make(chile, first),
-      () => move.make(japan, first),
-    )
-    _ = observer.post("{first}/options/3/close", "")
-    worlds.also_get([first])
-  })
+  two_worlds.run(
+    with_server,
+    worlds => {
+      Talks { measure, first, chair, chile, japan, observer } = open_talks()
+      ghana = seat_delegate(chair, measure, "gifty", "Ghana")
+      for delegate in [chile, japan] { _ = send_version(delegate, first, "Vessels should report.") }
+      _ = send_version(ghana, first, "Vessels may report.")
+      _ = worlds.secretly_either(
+        owner: chair,
+        outsiders: [observer],
+        () => move.make(chile, first),
+        () => move.make(japan, first),
+      )
+      _ = observer.post("{first}/options/3/close", "")
+      worlds.also_get([first])
+    },
+    except: ["POST /measures/:id/packages"],
+  )
 }
 
 test "an observer can't tell who is behind each listing of an option that's listed twice"
@@ -545,6 +553,7 @@ test "an observer can't tell who is behind each listing of an option that's list
     )
 
     _ = observer.post("{second}/options/1/close", "")
+    _ = observer.post("{measure}/packages", offer_in_first)
     seen = observer.get(second)
     expect seen.int_at("brackets.0.options.0.id") == seen.int_at("brackets.0.options.1.id")
   })
@@ -569,6 +578,11 @@ fn set_up_customer(name: Str) -> Customer {
   second = "{measure}/paragraphs/2"
   _ = chair.post("{measure}/paragraphs", `{"draft":"Fish."}`)
   for delegate in [chile, japan] { _ = send_version(delegate, second, "{name} fishes.") }
+
+  // A package, of that bracket and the one that's open in the first paragraph.
+  ships = chair.get(first).int_at("brackets.0.options.1.id")
+  offer = `{"options":[{"paragraph":2,"option":2},{"paragraph":1,"option":` + "{ships}}]}"
+  expect chile.post("{measure}/packages", offer).status() == 201
 
   _ = chair.put("{measure}/delegations", `{"name":"Ghana","participating":false}`)
   spare = seat_delegate(chair, measure, "{name}spare", "Chile")

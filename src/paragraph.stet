@@ -25,6 +25,7 @@ pub type Refusal =
   | changes_agreed
   | not_proposer
   | too_long
+  | clashing_options
 
 pub type Paragraph {
   pub readonly draft: Draft,
@@ -487,6 +488,34 @@ pub fn Paragraph.close(edit self, option_id: Int, participants: [DelegationId]) 
   @agreements.push(Agreement { span, words, accepted_by: participants })
   @agreements.sort_by(it => it.span.order())
   @recombine()
+}
+
+// Locates options that can be agreed together, whoever accepts them.
+pub fn Paragraph.locate_together(self, option_ids: [Int]) -> List<(Size, Size)> {
+  if not option_ids.all(id => @brackets.any(it => it.options.any(option => option.id == id))) {
+    fail Refusal.no_such_option
+  }
+
+  places = option_ids.map(id => @locate(id))
+  var kept = List<Span>(), replaced = List<Span>()
+  for (at, position) in places {
+    if position == 0 { kept.push(@brackets[at].span) } else { replaced.push(@brackets[at].span) }
+  }
+
+  chosen = Set.of(kept + replaced)
+  if chosen.size < places.size or chosen.any(span => replaced.any(it => it.encloses(span))) {
+    fail Refusal.clashing_options
+  }
+
+  for bracket in @brackets {
+    span = bracket.span
+    is_settled = chosen.has(span) or replaced.any(it => it.encloses(span))
+    if kept.any(it => it.encloses(span)) and not is_settled and @agreement_at(span) is none {
+      fail Refusal.open_inside
+    }
+  }
+
+  places
 }
 
 // The position of an option's bracket, which has to be open, and its own position in that.

@@ -202,7 +202,7 @@ fn change(
   http.json_of(200, view)
 }
 
-fn error_for(refusal: Refusal) -> error.Error {
+pub fn error_for(refusal: Refusal) -> error.Error {
   match refusal {
     :no_such_option =>
       error.new(404, "There's no such option. Its words may have changed.", code: "no_such_option")
@@ -216,5 +216,7 @@ fn error_for(refusal: Refusal) -> error.Error {
     :too_long => error.conflict("That would make your version too long.", code: "too_long")
     :open_inside =>
       error.conflict("Close the brackets inside that option first.", code: "open_inside")
+    :clashing_options =>
+      error.conflict("Those options can't all be agreed.", code: "clashing_options")
   }
 }

@@ -4,6 +4,7 @@ import server/saved_state { Tx }
 import server/store
 import ./conduct
 import ./measure { Measure, Role, Seat }
+import ./packages { Package }
 import ./paragraph { Paragraph }
 import ./roll { Entry, Tally }
 
@@ -13,6 +14,15 @@ pub SeatIndexes is store.Indexes<(Text, Text), Private<Seat>> {
   fn add_keys(edit self, key: (Text, Text), seat: Private<Seat>) {
     @member.add(key.1)
     if seat.read_for_index(@chair).role is :chair { @chair.add(key.1) }
+  }
+}
+
+// The packages that are open, by measure.
+pub data PackageIndexes { open: store.Index<Text> }
+
+pub PackageIndexes is store.Indexes<(Text, Int), Private<Package>> {
+  fn add_keys(edit self, key: (Text, Int), package: Private<Package>) {
+    if package.read_for_index(@open).status is :open { @open.add(key.0) }
   }
 }
 
@@ -28,6 +38,14 @@ pub type State {
 
   // By measure and number, which counts from 1.
   pub roll: store.Table<(Text, Int), Private<Entry>> = store.Table(),
+
+  // By measure and number, which counts from 1.
+  pub packages: store.Table<(Text, Int), Private<Package>, store.InMemory, PackageIndexes> =
+    store.Table(),
+
+  // The words of each package's options. They can be long, and one rewording may end thousands of
+  // packages, so they're kept apart from the rows that it has to save.
+  pub offered_words: store.Table<(Text, Int), Private<List<Text>>> = store.Table(),
 }
 
 // Adds an entry at the end of a measure's roll.
@@ -44,7 +62,7 @@ pub State is saved_state.Stored {
 
   fn rules(before: State, after: State, edit tx: Tx) {
     // A new table won't compile until it's listed here.
-    State { measures, seats, paragraphs, roll } = after
+    State { measures, seats, paragraphs, roll, packages, offered_words } = after
 
     by_chair = measures.all_changes(
       before.measures,
@@ -74,6 +92,12 @@ pub State is saved_state.Stored {
 
     tx.guard_rule("a new entry goes at the end of the roll", at_end)
     tick_off_set_up(edit tally, before, after)
+
+    tx.guard_rule(
+      "a package keeps the words that it was offered with",
+      offered_words.all_old_rows(before.offered_words, _ => false)
+        and packages.all_changes(before.packages, (key, _, _) => offered_words.has(key)),
+    )
 
     // Each pass over a change copies its rows, and a paragraph can be large, so these share one.
     var for_self = true, is_exact = true, by_consensus = true, within_quota = true, has_room = true

@@ -1,5 +1,6 @@
 // These tests break each rule in `State.rules` on purpose, since the routes never do.
 import ./measure { DelegationId }
+import ./packages { Choice }
 import ./paragraph { forged }
 
 fn seat(edit state: State, measure_id: Str, member: Str, role: Role) {
@@ -243,4 +244,31 @@ test "a version makes at most 500 changes, and a paragraph has at most 2,000 bra
   })
 
   expect one_more == (first == 0)
+}
+
+// A package of "should", and of option 2 in a second paragraph.
+fn trade(offered_by: DelegationId?) -> Package {
+  Package([1, 2].map(paragraph => Choice { paragraph, option_id: 2 }), offered_by)
+}
+
+fn put_words(edit state: State, number: Int, words: [Text]) {
+  state.offered_words.put(("m", number), Private("m", copy words))
+}
+
+test "a package keeps the words that it was offered with" {
+  var before = State {}
+  open_measure(edit before, "m")
+  before.packages.put(("m", 1), Private("m", trade(none)))
+  put_words(edit before, 1, [" should", " may"])
+
+  var after = copy before, tx = saved_state.fake_tx("chair", Moment.epoch())
+  match each(0..3) {
+    0 => put_words(edit after, 1, [" should", " must"])
+    1 => after.offered_words.remove(("m", 1))
+    else => after.packages.put(("m", 2), Private("m", trade(none)))
+  }
+
+  saved_state.run_rules(before, after, edit tx)
+  expect tx.broken_rule.map(it => "{it.text()}")
+    == "a package keeps the words that it was offered with"
 }

@@ -1,0 +1,124 @@
+// The routes for agreeing several brackets together.
+import error
+import json { Json }
+import server/http { Created, Reply, Request, Response, SignedIn }
+import server/private_rows { Private }
+import server/verbs { Verbs }
+import ./access { Viewer }
+import ./layout { Layout }
+import ./packages { Choice, Package, Status }
+import ./paragraph { Refusal }
+import ./paragraph_routes
+import ./state { database, State }
+
+pub fn add_routes(edit router: http.Router<Text>) {
+  router.read("GET /measures/:id/packages", list)
+  router.write("POST /measures/:id/packages", offer)
+}
+
+// For the chair, and for each delegation.
+const max_open = 20
+
+pub data OfferedOption { paragraph: Int, option: Int, words: Text }
+
+// Observers are sent none of the last three.
+pub data PackageView is Json {
+  number: Int,
+  status: Status,
+  options: List<OfferedOption>,
+  offered_by: Text? = none,
+  accepted_by: List<Text>? = none,
+  waiting_for: List<Text>? = none,
+}
+
+fn package_view(state: State, viewer: Viewer, number: Int, package: Package) -> PackageView {
+  words = viewer.offered_words(state, number)
+  options = List.filled_by(package.choices.size, at => OfferedOption {
+    paragraph: package.choices[at].paragraph,
+    option: package.choices[at].option_id,
+    words: words[at],
+  })
+
+  var view = PackageView { number, status: package.status, options }
+  if viewer.named_measure(state) is some(named) {
+    view.offered_by = package.offered_by.map(id => named.delegations[id].name)
+    view.accepted_by = named.names_of(package.accepted_by)
+    if package.status is :open {
+      view.waiting_for = named.names_of(package.waiting_for(named.participants()))
+    }
+  }
+
+  view
+}
+
+data Wanted is http.Query { from: Text = "" }
+pub data PackageList is Json { packages: List<PackageView>, next: Text? }
+
+fn list(caller: SignedIn<Text>, request: Request, id: Str, wanted: Wanted) -> PackageList {
+  database.read(request, state => package_list(state, id, caller.id, wanted.from))
+}
+
+pub fn package_list(state: State, id: Str, member_id: Str, from: Str) -> PackageList {
+  viewer = access.viewer_for(state, id, member_id)
+  page = state.packages.all().under(id).page(from, 1_000, ((_, number), stored) => {
+    package_view(state, viewer, number, viewer.read_package(stored))
+  })
+
+  PackageList { packages: page.items, next: page.next }
+}
+
+data Pair { paragraph: Int, option: Int }
+type Pairs = List<Pair> where 2 <= it.size <= 50, "must list 2 to 50 options"
+data Offer is Json { options: Pairs }
+
+fn offer(caller: SignedIn<Text>, request: Request, id: Str, new: Offer) -> Response {
+  database.write(request, caller, (state, tx) => {
+    viewer = access.viewer_for(state, id, tx.user_id)
+    choices = new.options.map(it => Choice { paragraph: it.paragraph, option_id: it.option })
+    package = Package(choices, viewer.offerer(state))
+    words = words_to_offer(state, viewer, package)
+    own = viewer.open_packages(state).count((_, it) => it.offered_by == package.offered_by)
+    if own >= max_open {
+      fail error.conflict("You have too many open packages.", code: "too_many_packages")
+    }
+
+    number = state.packages.count_under(id) + 1
+    state.packages.insert((id, number), Private(id, package))
+    state.offered_words.insert((id, number), Private(id, words))
+    Created(package_view(state, viewer, number, package)).respond()
+  })
+}
+
+// An offer gets the first of these that any of its paragraphs gives.
+const refusal_order: List<Refusal> = [
+  :no_such_option,
+  :already_closed,
+  :clashing_options,
+  :open_inside,
+]
+
+// The words that are shown for each of its options. Fails unless they can be agreed together.
+fn words_to_offer(state: State, viewer: Viewer, package: Package) -> List<Text> {
+  var words = Map<Choice, Text>(), refusals = List<Refusal>()
+  for number in package.paragraphs() {
+    found = viewer.paragraph(state, number)
+    places = found.locate_together(package.option_ids_in(number)) catch refusal {
+      refusals.push(refusal)
+      continue
+    }
+
+    shown = Layout(found)
+    for (at, position) in places {
+      listing = shown.brackets[at].options.first_where(it => it.position == position)
+        else panic("every option is listed")
+      option_id = found.brackets[at].options[position].id
+      words[Choice { paragraph: number, option_id }] = listing.words
+    }
+  }
+
+  if refusal_order.first_where(it => refusals.has(it)) is some(first) {
+    fail paragraph_routes.error_for(first)
+  }
+
+  package.choices.map(it => words.get(it) else panic("every option was found"))
+}

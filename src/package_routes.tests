@@ -1,0 +1,153 @@
+// These tests run the real server, as those in main.tests do.
+import server/scenarios { TestClient }
+import ./main { send_version, sign_up, with_server }
+
+// A measure in which Chile and Japan participate. `measure` is its path.
+data Talks {
+  measure: Text,
+  chair: TestClient,
+  chile: TestClient,
+  japan: TestClient,
+  ngo: TestClient,
+}
+
+fn open_talks(drafts: [Str]) -> Talks {
+  chair = sign_up("chair")
+  (chile, japan, ngo) = (sign_up("chile"), sign_up("japan"), sign_up("ngo"))
+  measure = "/measures/{chair.post("/measures", `{"title":"Bigeye tuna"}`).text_at("id")}"
+  _ = chair.put("{measure}/delegations", `{"name":"Chile"}`)
+  _ = chair.put("{measure}/delegations", `{"name":"Japan"}`)
+  _ = chair.put("{measure}/seats/chile", `{"role":"delegate","delegation":"Chile"}`)
+  _ = chair.put("{measure}/seats/japan", `{"role":"delegate","delegation":"Japan"}`)
+  _ = chair.put("{measure}/seats/ngo", `{"role":"observer"}`)
+  talks = Talks { measure, chair, chile, japan, ngo }
+  for draft in drafts { talks.add(draft) }
+  talks
+}
+
+fn Talks.add(self, draft: Str) {
+  body = json.object().put("draft", draft).finish()
+  expect @chair.post("{@measure}/paragraphs", body).status() == 201
+}
+
+fn Talks.submit(self, by: TestClient, number: Int, text: Str) {
+  expect send_version(by, "{@measure}/paragraphs/{number}", text).status() == 200
+}
+
+// In each paragraph, option 1 is the draft's and option 2 is the new one.
+fn the_trade() -> Talks {
+  talks = open_talks(["The catch limit is 60,000 tonnes.", "The closure lasts 72 days."])
+  talks.submit(talks.chile, 1, "The catch limit is 70,000 tonnes.")
+  talks.submit(talks.japan, 2, "The closure lasts 90 days.")
+  talks
+}
+
+// The options are 1 "shall", 2 "should", 3 "2", 4 "5", 5 keeping the second sentence and 6
+// deleting it.
+fn the_logs() -> Talks {
+  talks = open_talks(["Vessels shall report. Logs are kept 2 years."])
+  talks.submit(talks.chile, 1, "Vessels should report. Logs are kept 5 years.")
+  talks.submit(talks.japan, 1, "Vessels shall report.")
+  talks
+}
+
+// In `options`, "2/1" is paragraph 2's option 1.
+fn Talks.offer(self, by: TestClient, options: Str) -> scenarios.Reply {
+  pairs = options.words().map(pair => { `{"paragraph":` + pair.replace("/", `,"option":`) + "}" })
+
+  by.post("{@measure}/packages", `{"options":[` + pairs.join(",") + "]}")
+}
+
+fn Talks.option(self, pair: Str) -> Text {
+  "{@measure}/paragraphs/{pair.replace("/", "/options/")}"
+}
+
+fn Talks.agree_singly(self, pair: Str) {
+  for delegate in [@chile, @japan] { _ = delegate.put("{@option(pair)}/support", "") }
+  expect @chair.post("{@option(pair)}/close", "").status() == 200
+}
+
+fn refusal(reply: scenarios.Reply) -> Text { "{reply.status()} {reply.text_at("error")}" }
+
+test "an offer is listed for every seat, and without names for an observer" with scenarios {
+  with_server(() => {
+    talks = the_trade()
+    Talks { measure, chile, japan, ngo, .. } = talks
+    expect japan.get("{measure}/packages").body == `{"packages":[]}`
+
+    offered = talks.offer(chile, "1/2 2/2")
+    public = `{"number":1,"status":"open","options":[{"paragraph":1,"option":2,"words":" 70,000"},`
+      + `{"paragraph":2,"option":2,"words":" 90"}]`
+    expect offered.status() == 201
+    expect offered.body
+      == public + `,"offered_by":"Chile","accepted_by":["Chile"],"waiting_for":["Japan"]}`
+    expect japan.get("{measure}/packages").json_at("packages") == "[{offered.body}]"
+    expect ngo.get("{measure}/packages").json_at("packages") == "[{public}}]"
+    expect talks.offer(ngo, "1/2 2/2").status() == 403
+  })
+}
+
+test "an offer needs 2 to 50 options that can be agreed together" with scenarios {
+  with_server(() => {
+    talks = the_logs()
+    chair = talks.chair
+    expect talks.offer(chair, "1/2").status() == 400
+    expect talks.offer(chair, "1/2 ".repeat(51)).status() == 400
+    expect talks.offer(chair, "1/2 1/99").status() == 404
+    expect talks.offer(chair, "1/2 2/1").status() == 404
+    for options in ["1/1 1/2", "1/6 1/4", "1/3 1/6", "1/2 ".repeat(50)] {
+      expect refusal(talks.offer(chair, options)) == "409 clashing_options"
+    }
+
+    expect refusal(talks.offer(chair, "1/2 1/5")) == "409 open_inside"
+    expect talks.offer(chair, "1/5 1/4").body
+      == `{"number":1,"status":"open","options":[`
+        + `{"paragraph":1,"option":5,"words":" Logs are kept 2 years."},`
+        + `{"paragraph":1,"option":4,"words":" 5"}],`
+        + `"accepted_by":[],"waiting_for":["Chile","Japan"]}`
+
+    talks.agree_singly("1/4")
+    expect talks.offer(chair, "1/2 1/5").status() == 201
+  })
+}
+
+test "an offer's refusals go in order, wherever they are in its list" with scenarios {
+  with_server(() => {
+    talks = the_logs()
+    for number in 2..=3 {
+      talks.add("Tag cod.")
+      talks.submit(talks.chile, number, "Log tuna daily.")
+    }
+
+    talks.agree_singly("3/2")
+    expect refusal(talks.offer(talks.chair, "1/5 2/1 2/2")) == "409 clashing_options"
+    expect refusal(talks.offer(talks.chair, "1/5 2/1 2/2 3/2")) == "409 already_closed"
+    for unknown in ["3/99", "1/99", "4/1"] {
+      expect talks.offer(talks.chair, "1/5 2/1 2/2 3/2 {unknown}").status() == 404
+    }
+  })
+}
+
+test "an option is offered with the words that its paragraph shows" with scenarios {
+  with_server(() => {
+    talks = open_talks(["Fish. Log it."])
+    talks.submit(talks.chile, 1, "Log it.")
+    talks.submit(talks.japan, 1, "Fish. Tag it.")
+    expect talks.offer(talks.japan, "1/4 1/1").json_at("options")
+      == `[{"paragraph":1,"option":4,"words":"Tag"},{"paragraph":1,"option":1,"words":"Fish. "}]`
+  })
+}
+
+test "the chair and each delegation may have 20 open packages" with scenarios {
+  with_server(() => {
+    talks = the_trade()
+    for at, offerer in [talks.chile, talks.japan, talks.chair] {
+      for count in 1..=20 {
+        expect talks.offer(offerer, "1/2 2/2").int_at("number") == 20 * at + count
+      }
+
+      expect refusal(talks.offer(offerer, "1/2 2/2")) == "409 too_many_packages"
+      expect refusal(talks.offer(offerer, "1/1 1/2")) == "409 clashing_options"
+    }
+  })
+}

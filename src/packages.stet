@@ -1,0 +1,38 @@
+// A package is a choice of options in several brackets, which are agreed together or not at all.
+import server/store
+import ./measure { DelegationId }
+
+// An option's id stands for its words, since it gets a new one when they change.
+pub data Choice { paragraph: Int, option_id: Int }
+
+pub type Status = open | agreed | lapsed
+
+pub type Package {
+  pub readonly choices: List<Choice>,
+
+  // None if the chair offered it.
+  pub readonly offered_by: DelegationId?,
+
+  // In the order that the delegations are listed in.
+  pub readonly accepted_by: List<DelegationId>,
+
+  pub readonly status: Status,
+}
+
+pub Package is store.Row, Equal
+
+pub fn Package.new(choices: [Choice], offered_by: DelegationId?) -> Package {
+  accepted_by: List<DelegationId> = if offered_by is some(id) { [id] } else { [] }
+  Package { choices, offered_by, accepted_by, status: :open }
+}
+
+// Each paragraph that it names, once.
+pub fn Package.paragraphs(self) -> List<Int> { Set.of(@choices.map(it => it.paragraph)).keys() }
+
+pub fn Package.option_ids_in(self, paragraph: Int) -> List<Int> {
+  @choices.filter(it => it.paragraph == paragraph).map(it => it.option_id)
+}
+
+pub fn Package.waiting_for(self, participants: [DelegationId]) -> List<DelegationId> {
+  participants.filter(id => not @accepted_by.has(id))
+}

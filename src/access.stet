@@ -47,6 +47,12 @@ pub fn Viewer.offerer(self, state: State) -> DelegationId? {
   if @role is :chair { none } else { @delegation(state) }
 }
 
+pub fn Viewer.require_offerer(self, state: State, number: Int) {
+  if @offerer(state) != @package(state, number).offered_by {
+    fail error.forbidden("Only whoever offered a package may do that.", code: "not_offerer")
+  }
+}
+
 pub fn Viewer.measure_id(self) -> Str { @reader.owner }
 
 pub fn Viewer.paragraph(self, state: State, number: Int) -> Paragraph {
@@ -58,6 +64,10 @@ pub fn Viewer.read_paragraph(self, stored: Private<Paragraph>) -> read Paragraph
   from stored
 
   @open(stored)
+}
+
+pub fn Viewer.package(self, state: State, number: Int) -> Package {
+  @open(error.found(state.packages.get((@reader.owner, number))))
 }
 
 pub fn Viewer.read_package(self, stored: Private<Package>) -> read Package {

@@ -583,6 +583,8 @@ fn set_up_customer(name: Str) -> Customer {
   ships = chair.get(first).int_at("brackets.0.options.1.id")
   offer = `{"options":[{"paragraph":2,"option":2},{"paragraph":1,"option":` + "{ships}}]}"
   expect chile.post("{measure}/packages", offer).status() == 201
+  accepted = "{measure}/packages/1/support"
+  _ = (japan.put(accepted, ""), japan.delete(accepted), japan.put(accepted, ""))
 
   _ = chair.put("{measure}/delegations", `{"name":"Ghana","participating":false}`)
   spare = seat_delegate(chair, measure, "{name}spare", "Chile")

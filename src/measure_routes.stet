@@ -105,7 +105,7 @@ fn put_delegation(
 
     // Otherwise the chair could reach consensus by dropping whoever disagrees.
     if not wanted.participating and has_open_position(state, viewer, delegation) {
-      fail error.conflict("It has a position in an open bracket.", code: "has_position")
+      fail error.conflict("It has a position in an open bracket or package.", code: "has_position")
     }
 
     changed.delegations[delegation].is_participating = wanted.participating
@@ -116,6 +116,8 @@ fn put_delegation(
 }
 
 fn has_open_position(state: State, viewer: access.Viewer, delegation: DelegationId) -> Bool {
+  if viewer.open_packages(state).any((_, it) => it.accepted_by.has(delegation)) { return true }
+
   for row in state.paragraphs.all().under(viewer.measure_id()) {
     stored = row.value()
     if viewer.read_paragraph(stored).has_open_position(delegation) { return true }

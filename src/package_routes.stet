@@ -6,6 +6,7 @@ import server/private_rows { Private }
 import server/verbs { Verbs }
 import ./access { Viewer }
 import ./layout { Layout }
+import ./measure { DelegationId }
 import ./packages { Choice, Package, Status }
 import ./paragraph { Refusal }
 import ./paragraph_routes
@@ -14,6 +15,9 @@ import ./state { database, State }
 pub fn add_routes(edit router: http.Router<Text>) {
   router.read("GET /measures/:id/packages", list)
   router.write("POST /measures/:id/packages", offer)
+  router.write("DELETE /measures/:id/packages/:number", take_back)
+  router.write("PUT /measures/:id/packages/:number/support", accept)
+  router.write("DELETE /measures/:id/packages/:number/support", withdraw)
 }
 
 // For the chair, and for each delegation.
@@ -121,4 +125,55 @@ fn words_to_offer(state: State, viewer: Viewer, package: Package) -> List<Text> 
   }
 
   package.choices.map(it => words.get(it) else panic("every option was found"))
+}
+
+fn take_back(caller: SignedIn<Text>, request: Request, id: Str, number: Int) -> Response {
+  database.write(request, caller, (state, tx) => {
+    viewer = access.viewer_for(state, id, tx.user_id)
+    viewer.require_offerer(state, number)
+    change(edit state, viewer, number, it => it.lapse())
+  })
+}
+
+fn accept(caller: SignedIn<Text>, request: Request, id: Str, number: Int) -> Response {
+  as_delegate(caller, request, id, number, (it, delegation) => it.accept(delegation))
+}
+
+fn withdraw(caller: SignedIn<Text>, request: Request, id: Str, number: Int) -> Response {
+  as_delegate(caller, request, id, number, (it, delegation) => it.withdraw(delegation))
+}
+
+// Edits a package on behalf of the caller's delegation.
+fn as_delegate(
+  caller: SignedIn<Text>,
+  request: Request,
+  id: Str,
+  number: Int,
+  make_edit: pure fn(edit Package, DelegationId) fails packages.Refusal,
+) -> Response {
+  database.write(request, caller, (state, tx) => {
+    viewer = access.viewer_for(state, id, tx.user_id)
+    delegation = viewer.delegation(state)
+    change(edit state, viewer, number, it => make_edit(edit it, delegation))
+  })
+}
+
+// Saves an edit to a package, and replies with the package as it then stands.
+fn change(
+  edit state: State,
+  viewer: Viewer,
+  number: Int,
+  make_edit: fn(edit Package) fails packages.Refusal,
+) -> Response {
+  var changed = viewer.package(state, number)
+  make_edit(edit changed) catch refusal { fail error_for(refusal) }
+  view = package_view(state, viewer, number, changed)
+  state.packages.put((viewer.measure_id(), number), Private(viewer.measure_id(), changed))
+  http.json_of(200, view)
+}
+
+fn error_for(refusal: packages.Refusal) -> error.Error {
+  match refusal {
+    :package_ended => error.conflict("That package has ended.", code: "package_ended")
+  }
 }

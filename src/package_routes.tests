@@ -1,6 +1,6 @@
 // These tests run the real server, as those in main.tests do.
 import server/scenarios { TestClient }
-import ./main { send_version, sign_up, with_server }
+import ./main { seat_delegate, send_version, sign_up, with_server }
 
 // A measure in which Chile and Japan participate. `measure` is its path.
 data Talks {
@@ -65,6 +65,28 @@ fn Talks.option(self, pair: Str) -> Text {
 fn Talks.agree_singly(self, pair: Str) {
   for delegate in [@chile, @japan] { _ = delegate.put("{@option(pair)}/support", "") }
   expect @chair.post("{@option(pair)}/close", "").status() == 200
+}
+
+fn Talks.accept(self, by: TestClient, number: Int) -> scenarios.Reply {
+  by.put("{@measure}/packages/{number}/support", "")
+}
+
+fn Talks.withdraw(self, by: TestClient, number: Int) -> scenarios.Reply {
+  by.delete("{@measure}/packages/{number}/support")
+}
+
+fn Talks.take_back(self, by: TestClient, number: Int) -> scenarios.Reply {
+  by.delete("{@measure}/packages/{number}")
+}
+
+// A package's JSON, as the chair reads it.
+fn Talks.listed(self, number: Int) -> Text {
+  @chair.get("{@measure}/packages").json_at("packages.{number - 1}")
+}
+
+fn Talks.excuse(self, delegation: Str) -> scenarios.Reply {
+  body = json.object().put("name", delegation).put("participating", false).finish()
+  @chair.put("{@measure}/delegations", body)
 }
 
 fn refusal(reply: scenarios.Reply) -> Text { "{reply.status()} {reply.text_at("error")}" }
@@ -148,6 +170,88 @@ test "the chair and each delegation may have 20 open packages" with scenarios {
 
       expect refusal(talks.offer(offerer, "1/2 2/2")) == "409 too_many_packages"
       expect refusal(talks.offer(offerer, "1/1 1/2")) == "409 clashing_options"
+    }
+
+    _ = talks.take_back(talks.chile, 7)
+    expect talks.offer(talks.chile, "1/2 2/2").int_at("number") == 61
+  })
+}
+
+test "accepting a package and supporting its options are separate" with scenarios {
+  with_server(() => {
+    talks = the_trade()
+    Talks { measure, chair, chile, japan, ngo } = talks
+    text = chair.get("{measure}/text").body
+    _ = talks.offer(japan, "1/2 2/2")
+    for _ in 0..2 {
+      expect talks.accept(chile, 1).body
+        .ends_with(`"offered_by":"Japan","accepted_by":["Chile","Japan"],"waiting_for":[]}`)
+    }
+
+    expect chair.get("{measure}/text").body == text
+    for _ in 0..2 {
+      expect talks.withdraw(japan, 1).json_at("waiting_for") == `["Japan"]`
+    }
+
+    expect chair.get("{measure}/text").body == text
+
+    listed = talks.listed(1)
+    for pair in ["1/2", "2/2"] {
+      expect japan.put("{talks.option(pair)}/support", "").status() == 200
+      expect chile.delete("{talks.option(pair)}/support").status() == 200
+    }
+
+    for other in [chair, ngo] {
+      expect talks.accept(other, 1).status() == 403 and talks.withdraw(other, 1).status() == 403
+    }
+
+    expect talks.accept(chile, 2).status() == 404
+    expect talks.listed(1) == listed
+  })
+}
+
+test "only whoever offered a package takes it back, and it then stays as it ended" with scenarios {
+  with_server(() => {
+    talks = the_trade()
+    Talks { measure, chair, chile, japan, ngo } = talks
+    for at, offerer in [chile, chair] {
+      number = talks.offer(offerer, "1/2 2/2").int_at("number")
+      for other in [[chair, chile][at], japan, ngo] {
+        expect talks.take_back(other, number).status() == 403
+      }
+    }
+
+    colleague = seat_delegate(chair, measure, "carla", "Chile")
+    ended = talks.take_back(colleague, 1)
+    expect ended.text_at("status") == "lapsed" and ended.body.ends_with(`"accepted_by":["Chile"]}`)
+    for reply in [talks.accept(japan, 1), talks.withdraw(chile, 1), talks.take_back(chile, 1)] {
+      expect refusal(reply) == "409 package_ended"
+    }
+
+    expect talks.listed(1) == ended.body
+    expect talks.take_back(chair, 2).text_at("status") == "lapsed"
+    expect talks.take_back(chair, 3).status() == 404
+  })
+}
+
+test "accepting a package is a position for as long as it's open" with scenarios {
+  with_server(() => {
+    talks = the_trade()
+    ghana = seat_delegate(talks.chair, talks.measure, "ghana", "Ghana")
+    for _ in 0..2 { _ = talks.offer(ghana, "1/2 2/2") }
+    _ = talks.take_back(ghana, 1)
+    expect refusal(talks.excuse("Ghana")) == "409 has_position"
+
+    _ = talks.withdraw(ghana, 2)
+    expect talks.excuse("Ghana").status() == 200
+    expect talks.listed(2).ends_with(`"accepted_by":[],"waiting_for":["Chile","Japan"]}`)
+    for reply in [
+      talks.offer(ghana, "1/2 2/2"),
+      talks.accept(ghana, 2),
+      talks.withdraw(ghana, 2),
+      talks.take_back(ghana, 2),
+    ] {
+      expect refusal(reply) == "403 not_participating"
     }
   })
 }

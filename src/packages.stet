@@ -7,6 +7,8 @@ pub data Choice { paragraph: Int, option_id: Int }
 
 pub type Status = open | agreed | lapsed
 
+pub type Refusal = package_ended
+
 pub type Package {
   pub readonly choices: List<Choice>,
 
@@ -35,4 +37,24 @@ pub fn Package.option_ids_in(self, paragraph: Int) -> List<Int> {
 
 pub fn Package.waiting_for(self, participants: [DelegationId]) -> List<DelegationId> {
   participants.filter(id => not @accepted_by.has(id))
+}
+
+pub fn Package.accept(edit self, delegation: DelegationId) {
+  @require_open()
+  @accepted_by.push_unique(delegation)
+  @accepted_by.sort()
+}
+
+pub fn Package.withdraw(edit self, delegation: DelegationId) {
+  @require_open()
+  @accepted_by.retain(id => id != delegation)
+}
+
+pub fn Package.lapse(edit self) {
+  @require_open()
+  @status = :lapsed
+}
+
+fn Package.require_open(self) {
+  if @status is not :open { fail Refusal.package_ended }
 }

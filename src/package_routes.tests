@@ -1,6 +1,6 @@
 // These tests run the real server, as those in main.tests do.
 import server/scenarios { TestClient }
-import ./main { seat_delegate, send_version, sign_up, with_server }
+import ./main { roll_of, seat_delegate, send_version, sign_up, with_server }
 
 // A measure in which Chile and Japan participate. `measure` is its path.
 data Talks {
@@ -82,6 +82,15 @@ fn Talks.take_back(self, by: TestClient, number: Int) -> scenarios.Reply {
 // A package's JSON, as the chair reads it.
 fn Talks.listed(self, number: Int) -> Text {
   @chair.get("{@measure}/packages").json_at("packages.{number - 1}")
+}
+
+fn Talks.statuses(self) -> List<Text> {
+  page = @chair.get("{@measure}/packages")
+  List.filled_by(page.int_at("packages.size"), at => page.text_at("packages.{at}.status"))
+}
+
+fn Talks.text(self, number: Int) -> Text {
+  @chair.get("{@measure}/text").text_at("paragraphs.{number - 1}.text")
 }
 
 fn Talks.excuse(self, delegation: Str) -> scenarios.Reply {
@@ -253,5 +262,55 @@ test "accepting a package is a position for as long as it's open" with scenarios
     ] {
       expect refusal(reply) == "403 not_participating"
     }
+  })
+}
+
+test "a package lapses when one of its options goes or loses its id, and not before"
+    with scenarios {
+  with_server(() => {
+    talks = the_logs()
+    Talks { measure, chair, chile, japan, .. } = talks
+    for options in ["1/5 1/3", "1/2 1/6", "1/1 1/3", "1/2 1/4"] { _ = talks.offer(japan, options) }
+
+    // The passage that's kept gets a new id too, since its alternatives change.
+    _ = chile.put(talks.option("1/4"), `{"words":"7"}`)
+    expect talks.statuses() == ["lapsed", "open", "open", "lapsed"]
+
+    // Deleting more is another option.
+    talks.submit(japan, 1, "Vessels shall")
+    expect talks.statuses() == ["lapsed", "lapsed", "open", "lapsed"]
+    expect talks.listed(3).ends_with(`"accepted_by":["Japan"],"waiting_for":["Chile"]}`)
+
+    _ = chile.delete("{measure}/paragraphs/1/version")
+    expect talks.statuses() == ["lapsed", "lapsed", "lapsed", "lapsed"]
+    expect refusal(talks.accept(chile, 3)) == "409 package_ended"
+    expect talks.offer(chair, "1/1 1/3").status() == 404
+  })
+}
+
+test "a package lapses when the passage around one of its brackets is deleted" with scenarios {
+  with_server(() => {
+    talks = the_logs()
+    _ = talks.offer(talks.chile, "1/2 1/4")
+    talks.agree_singly("1/6")
+    expect talks.statuses() == ["lapsed"]
+  })
+}
+
+test "a package lapses when one of its brackets closes without it, even on the same option"
+    with scenarios {
+  with_server(() => {
+    talks = the_trade()
+    Talks { measure, chair, chile, japan, .. } = talks
+    for _ in 0..20 { expect talks.offer(chile, "1/2 2/2").status() == 201 }
+    expect refusal(talks.offer(chile, "1/2 2/2")) == "409 too_many_packages"
+    expect talks.offer(japan, "1/2 2/2").int_at("number") == 21
+
+    _ = chile.put("{talks.option("2/2")}/support", "")
+    expect chair.post("{talks.option("2/2")}/close", "").status() == 200
+    expect roll_of(japan, measure).last() == `{"event":"closed","paragraph":2,"option":2}`
+    expect talks.statuses() == List.filled(21, "lapsed")
+    expect talks.text(1) == `The catch limit is [60,000 | 70,000 {Chile}] tonnes.`
+    expect refusal(talks.offer(chile, "1/2 2/2")) == "409 already_closed"
   })
 }

@@ -55,6 +55,12 @@ pub fn Package.lapse(edit self) {
   @status = :lapsed
 }
 
+// Whether it chooses an option in this paragraph that isn't among the `open_ids`. An id is never
+// used again, and a bracket never reopens, so that's for good.
+pub fn Package.is_outdated(self, paragraph: Int, open_ids: Set<Int>) -> Bool {
+  @choices.any(it => it.paragraph == paragraph and not open_ids.has(it.option_id))
+}
+
 fn Package.require_open(self) {
   if @status is not :open { fail Refusal.package_ended }
 }

@@ -350,6 +350,17 @@ pub fn Paragraph.has_open_position(self, delegation: DelegationId) -> Bool {
   })
 }
 
+// The ids of the options in its open brackets.
+pub fn Paragraph.open_option_ids(self) -> Set<Int> {
+  var ids = Set<Int>()
+  for bracket in @brackets {
+    if @agreement_at(bracket.span) is not none { continue }
+    for option in bracket.options { ids.add(option.id) }
+  }
+
+  ids
+}
+
 pub fn Paragraph.agreement_at(self, span: Span) -> read Agreement? {
   @agreements.first_where(agreement => agreement.span == span)
 }

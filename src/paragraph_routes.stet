@@ -197,9 +197,23 @@ fn change(
 ) -> Response {
   var changed = viewer.paragraph(state, number)
   make_edit(edit changed) catch refusal { fail error_for(refusal) }
+  lapse_outdated(edit state, viewer, number, changed)
   view = views.paragraph_view(number, changed, viewer.named_measure(state))
   state.paragraphs.put((viewer.measure_id(), number), Private(viewer.measure_id(), changed))
   http.json_of(200, view)
+}
+
+// Ends each open package that has lost one of its options in this paragraph.
+fn lapse_outdated(edit state: State, viewer: Viewer, number: Int, changed: Paragraph) {
+  var open = viewer.open_packages(state)
+  if open.is_empty() { return }
+
+  (id, open_ids) = (viewer.measure_id(), changed.open_option_ids())
+  for package_number, edit package in open {
+    if not package.is_outdated(number, open_ids) { continue }
+    package.lapse() catch _ { panic("the package is open") }
+    state.packages.put((id, package_number), Private(id, package))
+  }
 }
 
 pub fn error_for(refusal: Refusal) -> error.Error {

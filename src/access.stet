@@ -86,6 +86,16 @@ pub fn Viewer.open_packages(self, state: State) -> Map<Int, Package> {
   found
 }
 
+// The ids of the options that are in open packages, by their paragraph's number.
+pub fn Viewer.packaged_options(self, state: State) -> Map<Int, Set<Int>> {
+  var ids = Map<Int, Set<Int>>()
+  for _, package in @open_packages(state) {
+    for it in package.choices { ids.get_or_insert(it.paragraph, Set()).add(it.option_id) }
+  }
+
+  ids
+}
+
 pub fn Viewer.offered_words(self, state: State, number: Int) -> List<Text> {
   @open(state.offered_words.get((@reader.owner, number)) else panic("a package has its words"))
 }

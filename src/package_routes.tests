@@ -314,3 +314,35 @@ test "a package lapses when one of its brackets closes without it, even on the s
     expect refusal(talks.offer(chile, "1/2 2/2")) == "409 already_closed"
   })
 }
+
+const transshipment = "A vessel may transship at sea only with an observer."
+
+// Chile has offered its three changes as package 1, and withdrawn from each of them singly.
+fn the_rewrite() -> Talks {
+  talks = open_talks(["No vessel shall transship at sea without an observer."])
+  talks.submit(talks.chile, 1, transshipment)
+  _ = talks.offer(talks.chile, "1/2 1/4 1/6")
+  for pair in ["1/2", "1/4", "1/6"] { _ = talks.chile.delete("{talks.option(pair)}/support") }
+  talks
+}
+
+test "an option that nobody supports singly is printed while it's in an open package"
+    with scenarios {
+  with_server(() => {
+    talks = the_rewrite()
+    Talks { measure, chair, chile, japan, ngo } = talks
+    printed = "[No | A] vessel [shall | may] transship at sea [without | only with] an observer."
+    expect talks.listed(1).contains(`"accepted_by":["Chile"]`)
+    for reader in [chair, chile, japan, ngo] {
+      expect reader.get("{measure}/text").text_at("paragraphs.0.text") == printed
+      expect reader.get("{measure}/paragraphs/1").text_at("text") == printed
+    }
+
+    expect chile.delete("{talks.option("1/2")}/support").text_at("text") == printed
+
+    // The reply to the write that ends the package already leaves its options out.
+    for delegate in [chile, japan] { _ = delegate.put("{talks.option("1/1")}/support", "") }
+    expect chair.post("{talks.option("1/1")}/close", "").text_at("text")
+      == "No vessel [shall] transship at sea [without] an observer."
+  })
+}

@@ -39,9 +39,10 @@ fn show_text(caller: SignedIn<Text>, request: Request, id: Str, wanted: Wanted) 
 
 pub fn combined_text(state: State, id: Str, member_id: Str, from: Str) -> CombinedText {
   viewer = access.viewer_for(state, id, member_id)
-  names = viewer.named_measure(state)
+  (names, packaged) = (viewer.named_measure(state), viewer.packaged_options(state))
   page = state.paragraphs.all().under(id).page(from, page_rows, ((_, number), stored) => {
-    PrintedParagraph { number, text: printing.print(viewer.read_paragraph(stored), names) }
+    text = printing.print(viewer.read_paragraph(stored), names, packaged.get(number) else Set())
+    PrintedParagraph { number, text }
   })
 
   CombinedText { title: viewer.title(state), paragraphs: page.items, next: page.next }
@@ -82,7 +83,12 @@ fn show(caller: SignedIn<Text>, request: Request, id: Str, number: Int) -> Parag
 
 pub fn one_paragraph(state: State, id: Str, member_id: Str, number: Int) -> ParagraphView {
   viewer = access.viewer_for(state, id, member_id)
-  views.paragraph_view(number, viewer.paragraph(state, number), viewer.named_measure(state))
+  view_of(state, viewer, number, viewer.paragraph(state, number))
+}
+
+fn view_of(state: State, viewer: Viewer, number: Int, shown: Paragraph) -> ParagraphView {
+  packaged = viewer.packaged_options(state).get(number) else Set()
+  views.paragraph_view(number, shown, viewer.named_measure(state), packaged)
 }
 
 data Whose is http.Query { delegation: DelegationName }
@@ -198,7 +204,7 @@ fn change(
   var changed = viewer.paragraph(state, number)
   make_edit(edit changed) catch refusal { fail error_for(refusal) }
   lapse_outdated(edit state, viewer, number, changed)
-  view = views.paragraph_view(number, changed, viewer.named_measure(state))
+  view = view_of(state, viewer, number, changed)
   state.paragraphs.put((viewer.measure_id(), number), Private(viewer.measure_id(), changed))
   http.json_of(200, view)
 }

@@ -32,9 +32,10 @@ fn Lead.needs_mark(self, words: Str) -> Bool {
   @neighbor is :words or (@neighbor is :opener and opening.needs_no_space(words))
 }
 
-// Without `names`, the text doesn't say who supports each option.
-pub fn print(paragraph: Paragraph, names: Measure?) -> Text {
-  print_span(paragraph, Span.whole(paragraph.draft), paragraph.brackets, Lead {}, names)
+// Without `names`, the text doesn't say who supports each option. `packaged` are the ids of the
+// options that are in open packages.
+pub fn print(paragraph: Paragraph, names: Measure?, packaged: Set<Int> = Set()) -> Text {
+  print_span(paragraph, Span.whole(paragraph.draft), paragraph.brackets, Lead {}, names, packaged)
 }
 
 fn print_span(
@@ -43,6 +44,7 @@ fn print_span(
   inside: [Bracket],
   first: Lead,
   names: Measure?,
+  packaged: Set<Int>,
 ) -> Text {
   // Each part as an edit, so that the spaces at the start are treated as in any other text.
   var printed = List<Edit>(), lead = first
@@ -51,7 +53,7 @@ fn print_span(
       :text(text) => (text, print_wording(text.text_in(paragraph.draft)))
       // allow(may-not-terminate): `nested` is shorter, and there's at most a level per delegation.
       :bracket(at, nested) =>
-        (inside[at].span, print_bracket(paragraph, inside[at], nested, lead, names))
+        (inside[at].span, print_bracket(paragraph, inside[at], nested, lead, names, packaged))
     }
 
     one = Edit { span: place, words }
@@ -75,6 +77,7 @@ fn print_bracket(
   nested: [Bracket],
   outside: Lead,
   names: Measure?,
+  packaged: Set<Int>,
 ) -> (Text, Bool) {
   if paragraph.agreement_at(bracket.span) is some(agreement) {
     return print_wording(agreement.words)
@@ -89,12 +92,13 @@ fn print_bracket(
   var options = List<Text>(), has_words = false
   for at, option in bracket.options {
     supporters = paragraph.supporters(bracket.span, option)
-    if at > 0 and supporters.is_empty() { continue }  // It has been withdrawn.
+    is_withdrawn = at > 0 and supporters.is_empty() and not packaged.has(option.id)
+    if is_withdrawn { continue }
     (words, is_marked) = if at == 0 {
       // Unless the mark is right however it begins, the nested options get their own.
       is_shared = not starts.is_empty() and starts.all(c => lead.needs_mark("{c}"))
       inner = Lead { ..lead, shows_space: lead.shows_space and not is_shared }
-      (print_span(paragraph, bracket.span, nested, inner, names), is_shared)
+      (print_span(paragraph, bracket.span, nested, inner, names, packaged), is_shared)
     } else {
       (escape(option.words), lead.needs_mark(option.words))
     }

@@ -106,3 +106,11 @@ test "an option isn't marked if it has a line break, or the agreed words before 
 test "wording can't forge a close-up mark" {
   expect printed("a⁀b c", ["a⁀b ⁀c"]) == `a\⁀b [c | \⁀c {Chile}]`
 }
+
+test "an option that nobody supports is printed if it's in a package, even a nested one" {
+  var paragraph = after_versions("Fines are $50 a day.", ["Fines are$70 a day.", "Fines are."])
+  seventy = paragraph.brackets[1].options[1].id
+  paragraph.withdraw(0, seventy)
+  expect print(paragraph, none) == "Fines are [[$50] a day | ]."
+  expect print(paragraph, none, Set.of([seventy])) == "Fines are [[$50 | ⁀$70] a day | ]."
+}

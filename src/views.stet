@@ -46,7 +46,13 @@ spec fn shows(view: BracketView, listed: ListedBracket, names: Measure?) -> Bool
     }
 }
 
-pub fn paragraph_view(number: Int, paragraph: Paragraph, names: Measure?) -> ParagraphView {
+// `packaged` are the ids of its options that are in open packages.
+pub fn paragraph_view(
+  number: Int,
+  paragraph: Paragraph,
+  names: Measure?,
+  packaged: Set<Int> = Set(),
+) -> ParagraphView {
   // Whoever endorses an id is endorsing the words that were shown with it.
   claim result.brackets.size == paragraph.brackets.size
   claim every at, bracket in result.brackets {
@@ -67,7 +73,7 @@ pub fn paragraph_view(number: Int, paragraph: Paragraph, names: Measure?) -> Par
   ParagraphView {
     number,
     draft: paragraph.draft,
-    text: printing.print(paragraph, names),
+    text: printing.print(paragraph, names, packaged),
     parts: shown.parts,
     brackets: List.filled_by(
       shown.brackets.size,

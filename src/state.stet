@@ -4,6 +4,7 @@ import server/saved_state { Tx }
 import server/store
 import ./conduct
 import ./measure { Measure, Role, Seat }
+import ./package_conduct
 import ./packages { Package }
 import ./paragraph { Paragraph }
 import ./roll { Entry, Tally }
@@ -94,6 +95,20 @@ pub State is saved_state.Stored {
     tick_off_set_up(edit tally, before, after)
 
     tx.guard_rule(
+      "a package that has ended stays as it is",
+      packages.all_old_rows(before.packages, was => opened(was)?.status == :open),
+    )
+
+    tx.guard_rule(
+      "a package keeps its options, and a delegation offers and accepts only for itself",
+      packages.all_changes(before.packages, ((id, _), was, now) => {
+        (some(actor), some(later)) =
+          (role_of(before, id, tx.user_id), opened(now)) else return false
+        package_conduct.speaks_only_for_self(actor, opened(was), later)
+      }),
+    )
+
+    tx.guard_rule(
       "a package keeps the words that it was offered with",
       offered_words.all_old_rows(before.offered_words, _ => false)
         and packages.all_changes(before.packages, (key, _, _) => offered_words.has(key)),
@@ -101,6 +116,7 @@ pub State is saved_state.Stored {
 
     // Each pass over a change copies its rows, and a paragraph can be large, so these share one.
     var for_self = true, is_exact = true, by_consensus = true, within_quota = true, has_room = true
+    var outdated = Set<(Text, Int)>()
     _ = paragraphs.all_changes(before.paragraphs, ((id, number), was, now) => {
       role = role_of(before, id, tx.user_id)
       for_self = for_self and may_change(role, opened(was), opened(now))
@@ -111,6 +127,7 @@ pub State is saved_state.Stored {
       by_consensus =
         by_consensus and may_agree(role, opened(before.measures.get(id)), earlier, later)
       within_quota = within_quota and is_within_quota(earlier, later)
+      outdated.extend(outdated_packages(before, id, number, later))
       if later.agreements != earlier.agreements {
         accepted = conduct.accepted_options(earlier, later.agreements)
         tally.tick_off(id, it => accepted.any(option_id => it == :closed(number, option_id)))
@@ -123,6 +140,25 @@ pub State is saved_state.Stored {
     tx.guard_rule("a delegation's options give its version, and it has no others", is_exact)
     tx.guard_rule("agreements change only when the chair records a consensus", by_consensus)
     tx.guard_rule("the roll gains each seat, listing and closing, and no more", tally.adds_up())
+
+    tx.guard_rule(
+      "an open package's options are all in open brackets",
+      outdated.all(key => opened(packages.get(key))?.status != :open)
+        and packages.all_changes(before.packages, ((id, _), was, now) => {
+          was is not none or (opened(now) is some(new) and has_open_options(after, id, new))
+        }),
+    )
+
+    tx.guard_rule(
+      "a package lapses only if it loses an option, or is taken back",
+      packages.all_changes(before.packages, (key, _, now) => {
+        later = opened(now) else return true
+        later.status is not :lapsed
+          or outdated.has(key)
+          or (role_of(before, key.0, tx.user_id) is some(actor)
+            and package_conduct.is_offerer(actor, later))
+      }),
+    )
 
     tx.guard_rule(
       "a member chairs at most 100 measures",
@@ -183,6 +219,29 @@ fn may_agree(role: Role?, measure: Measure?, before: Paragraph, after: Paragraph
     or (role == :chair
       and measure is some(known)
       and conduct.is_by_consensus(before, after.agreements, known.participants()))
+}
+
+// The keys of the open packages that lose an option if a paragraph is changed to this.
+fn outdated_packages(
+  before: State,
+  measure_id: Str,
+  number: Int,
+  changed: Paragraph,
+) -> List<(Text, Int)> {
+  open = before.packages.all_with_key(it => it.open, measure_id).to_list()
+  if open.is_empty() { return [] }
+
+  open_ids = changed.open_option_ids()
+  open
+    .filter(((_, row)) => opened(row) is some(it) and it.is_outdated(number, open_ids))
+    .map(it => it.0)
+}
+
+fn has_open_options(state: State, measure_id: Str, package: Package) -> Bool {
+  package.paragraphs().all(number => {
+    opened(state.paragraphs.get((measure_id, number))) is some(it)
+      and not package.is_outdated(number, it.open_option_ids())
+  })
 }
 
 // Paragraphs and seats know a delegation by its position, so another can never take that.

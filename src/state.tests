@@ -35,7 +35,10 @@ fn broken_rule(prepare: fn(edit Paragraph), member: Str, make_edit: fn(edit Stat
   before.paragraphs.put(("m", 1), Private("m", Paragraph("Vessels shall report.")))
   edit_paragraph(edit before, it => it.submit(1, "Vessels should report."))
   edit_paragraph(edit before, prepare)
+  first_broken(before, member, make_edit)
+}
 
+fn first_broken(before: State, member: Str, make_edit: fn(edit State)) -> Text? {
   var after = copy before, tx = saved_state.fake_tx(member, Moment.epoch())
   make_edit(edit after)
   saved_state.run_rules(before, after, edit tx)
@@ -246,29 +249,95 @@ test "a version makes at most 500 changes, and a paragraph has at most 2,000 bra
   expect one_more == (first == 0)
 }
 
-// A package of "should", and of option 2 in a second paragraph.
-fn trade(offered_by: DelegationId?) -> Package {
-  Package([1, 2].map(paragraph => Choice { paragraph, option_id: 2 }), offered_by)
+// A package of option 2 in the first paragraph, and this option in the second.
+fn trade(offered_by: DelegationId?, option_id: Int = 2) -> Package {
+  Package([Choice { paragraph: 1, option_id: 2 }, Choice { paragraph: 2, option_id }], offered_by)
+}
+
+fn offer(edit state: State, number: Int, package: Package) {
+  state.packages.put(("m", number), Private("m", package))
+  put_words(edit state, number, [" should", " should"])
 }
 
 fn put_words(edit state: State, number: Int, words: [Text]) {
   state.offered_words.put(("m", number), Private("m", copy words))
 }
 
+fn edit_package(edit state: State, make_edit: fn(edit Package)) {
+  var changed: Package = opened(state.packages.get(("m", 1))) else panic("the package exists")
+  make_edit(edit changed)
+  state.packages.put(("m", 1), Private("m", changed))
+}
+
+// Japan has proposed "should" in two paragraphs, and offered both as package 1.
+fn with_package() -> State {
+  var state = State {}, proposed = Paragraph("Vessels shall report.")
+  open_measure(edit state, "m")
+  seat(edit state, "m", "carla", :delegate(0))
+  seat(edit state, "m", "jun", :delegate(1))
+  seat(edit state, "m", "olga", :observer)
+  proposed.submit(1, "Vessels should report.")
+  for number in 1..=2 { state.paragraphs.put(("m", number), Private("m", proposed)) }
+  offer(edit state, 1, trade(1))
+  state
+}
+
+const members: List<Text> = ["chair", "carla", "jun", "olga", "stranger"]
+
+test "a package is offered, accepted and taken back only in one's own name" {
+  (before, member) = (with_package(), each(members))
+  expect (first_broken(before, member, state => offer(edit state, 2, trade(none))) is none)
+    == (member == "chair")
+  expect (first_broken(before, member, state => offer(edit state, 2, trade(0))) is none)
+    == (member == "carla")
+  expect (first_broken(before, member, state => edit_package(edit state, it => it.accept(0)))
+      is none)
+    == (member == "carla")
+  expect (first_broken(before, member, state => edit_package(edit state, it => {
+    if each(true, false) { it.withdraw(1) } else { it.lapse() }
+  })) is none) == (member == "jun")
+}
+
+test "nobody changes a package's options or its offerer, or offers one that others have accepted" {
+  var accepted = trade(1)
+  accepted.accept(0)
+  expect first_broken(with_package(), "jun", state => match each(0..3) {
+    0 => edit_package(edit state, it => it = trade(1, option_id: 1))
+    1 => edit_package(edit state, it => it = trade(none))
+    else => offer(edit state, 2, accepted)
+  }) == "a package keeps its options, and a delegation offers and accepts only for itself"
+}
+
 test "a package keeps the words that it was offered with" {
-  var before = State {}
-  open_measure(edit before, "m")
-  before.packages.put(("m", 1), Private("m", trade(none)))
-  put_words(edit before, 1, [" should", " may"])
+  expect first_broken(with_package(), "jun", state => match each(0..3) {
+    0 => put_words(edit state, 1, [" should", " must"])
+    1 => state.offered_words.remove(("m", 1))
+    else => state.packages.put(("m", 2), Private("m", trade(1)))
+  }) == "a package keeps the words that it was offered with"
+}
 
-  var after = copy before, tx = saved_state.fake_tx("chair", Moment.epoch())
-  match each(0..3) {
-    0 => put_words(edit after, 1, [" should", " must"])
-    1 => after.offered_words.remove(("m", 1))
-    else => after.packages.put(("m", 2), Private("m", trade(none)))
-  }
+test "a package that has ended stays as it is" {
+  var before = with_package()
+  edit_package(edit before, it => it.lapse())
+  expect first_broken(before, each(members), state => if each(true, false) {
+    edit_package(edit state, it => it = trade(1))
+  } else {
+    state.packages.remove(("m", 1))
+  }) == "a package that has ended stays as it is"
+}
 
-  saved_state.run_rules(before, after, edit tx)
-  expect tx.broken_rule.map(it => "{it.text()}")
-    == "a package keeps the words that it was offered with"
+test "an open package's options are all in open brackets" {
+  rule = "an open package's options are all in open brackets"
+  expect first_broken(with_package(), "jun", state => offer(edit state, 2, trade(1, option_id: 3)))
+    == rule
+
+  var before = with_package()
+  offer(edit before, 1, trade(0))
+  lapses = each(true, false)
+  broken = first_broken(before, "jun", state => {
+    edit_paragraph(edit state, it => it.reword(1, 2, "may"))
+    if lapses { edit_package(edit state, it => it.lapse()) }
+  })
+
+  expect broken == if lapses { none } else { rule }
 }

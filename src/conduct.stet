@@ -1,7 +1,7 @@
 // What one change may do to a paragraph. The store asks these of every change (state.stet), so they
 // look only at the paragraph before and after, and never rebuild it as the routes do.
 import ./brackets { Agreement, Bracket, Option, Version }
-import ./edits { Span }
+import ./edits { Edit, Span }
 import ./joining
 import ./layout { Layout }
 import ./measure { DelegationId, Role }
@@ -111,15 +111,13 @@ pub fn accepted_options(before: Paragraph, agreements: [Agreement]) -> List<Int>
   for position, option in bracket.options {
     if not new.accepted_by.all(id => before.supports(id, bracket.span, option)) { continue }
     if position == 0 and keeps_passage(before, new) { ids.push(option.id) }
-    if position > 0 and is_spaced_copy(new.words, option.words) { ids.push(option.id) }
+    if position > 0 and spaced_copies(option.words).has(new.words) { ids.push(option.id) }
   }
 
   ids
 }
 
-fn is_spaced_copy(agreed: Str, words: Str) -> Bool {
-  [copy words, " {words}", "{words} ", " {words} "].has(agreed)
-}
+fn spaced_copies(words: Str) -> List<Text> { [copy words, " {words}", "{words} ", " {words} "] }
 
 // Whether it has the draft's words as they were settled inside, where no bracket is still open.
 fn keeps_passage(paragraph: Paragraph, new: Agreement) -> Bool {
@@ -128,4 +126,82 @@ fn keeps_passage(paragraph: Paragraph, new: Agreement) -> Bool {
   kept = edits.apply(paragraph.draft, new.span, inner.map(Agreement.as_edit))
   nested == inner.map(it => it.span)
     and (new.words == kept or (new.span.from == 0 and new.words == trim_start(kept)))
+}
+
+// The agreements are what closing all of these options' brackets on them leaves, and nothing else.
+// Whether everyone accepted the package is for package_conduct.stet to say.
+pub fn is_by_package(
+  before: Paragraph,
+  agreements: [Agreement],
+  option_ids: [Int],
+  participants: [DelegationId],
+) -> Bool {
+  var chosen = List<Span>(), replacements = List<Edit>()
+  for bracket in before.brackets {
+    position = bracket.options.find_where(it => option_ids.has(it.id)) else continue
+    if before.agreement_at(bracket.span) is not none or is_replaced(replacements, bracket.span) {
+      return false
+    }
+
+    chosen.push(bracket.span)
+    words = bracket.options[position].words
+    if position > 0 { replacements.push(Edit { span: bracket.span, words }) }
+  }
+
+  outermost = chosen.filter(span => not chosen.any(it => it.encloses(span)))
+  new = agreements.filter(it => outermost.has(it.span))
+  chosen.size == option_ids.size
+    and agreements.map(it => it.span.order()).is_sorted()
+    and new.map(it => it.span) == outermost
+    and agreements.filter(it => not outermost.has(it.span))
+      == before.agreements.filter(it => not outermost.any(span => span.encloses(it.span)))
+    and new.all(it => it.accepted_by == participants and settles(before, it, chosen, replacements))
+}
+
+fn is_replaced(replacements: [Edit], span: Span) -> Bool {
+  replacements.any(it => it.span.encloses(span))
+}
+
+// Whether it has the draft's words with the replacements made, and with what was agreed in between.
+// Every other bracket in it has to be `chosen`, and so kept.
+fn settles(paragraph: Paragraph, new: Agreement, chosen: [Span], replacements: [Edit]) -> Bool {
+  var ends = Ends { words: new.words, is_first: new.span.from == 0 }, from = new.span.from
+  for bracket in paragraph.brackets {
+    span = bracket.span
+    if not new.span.covers(span) or is_replaced(replacements, span) { continue }
+    forms = if replacements.first_where(it => it.span == span) is some(replacement) {
+      spaced_copies(replacement.words)
+    } else if paragraph.agreement_at(span) is some(earlier) {
+      [earlier.words]
+    } else if chosen.has(span) {
+      continue
+    } else {
+      return false
+    }
+
+    ends.pass([paragraph.draft[from..span.from]])
+    ends.pass(forms)
+    from = span.to
+  }
+
+  ends.pass([paragraph.draft[from..new.span.to]])
+  ends.offsets.has(new.words.size)
+}
+
+// The `offsets` in the words at which the pieces so far can end. If they're the paragraph's first,
+// they may have lost the space before them.
+data Ends { words: Str, is_first: Bool, offsets: Set<Int> = Set.of([0]) }
+
+// The next piece has one of these forms.
+fn Ends.pass(edit self, forms: [Text]) {
+  var reached = Set<Int>()
+  for offset in @offsets {
+    for form in forms {
+      if @words[offset..].starts_with(form) { reached.add(offset + form.size) }
+      bare = trim_start(form)
+      if @is_first and offset == 0 and @words.starts_with(bare) { reached.add(bare.size) }
+    }
+  }
+
+  @offsets = reached
 }

@@ -140,3 +140,46 @@ test "a paragraph that was saved with a proposer missing can be endorsed, and is
   endorsed.close(id_of(saved, "Ships"), both)
   expect joining.is_exact(Layout(endorsed), endorsed.versions)
 }
+
+test "a package's agreements have the words of all of its options, and there are no others" {
+  var before = deadline()
+  agree_on(edit before, "Ships")
+  ids = [" in 30 days", " may", " 60"].map(words => id_of(before, words))
+  (ships, may) = (before.agreements[0], agreement(before, 1, " may"))
+  kept = agreement(before, 2, " in 60 days")
+  expect is_by_package(before, [ships, may, kept], ids, both)
+
+  forged: List<List<Agreement>> = [
+    [ships],
+    [ships, may],
+    [may, kept],
+    [may, ships, kept],
+    [ships, may, may, kept],
+    [ships, may, agreement(before, 3, " 60")],
+    [ships, may, kept, agreement(before, 3, " 60")],
+    [ships, Agreement { ..may, words: " shall" }, kept],
+    [ships, Agreement { ..may, accepted_by: [chile] }, kept],
+    [Agreement { ..ships, words: "Vessels" }, may, kept],
+  ]
+  for agreements in forged { expect not is_by_package(before, agreements, ids, both) }
+  for words in [" in 30 days", "in 60 days", " in60 days", " in 6 0 days", " in 60 days."] {
+    expect not is_by_package(before, [ships, may, Agreement { ..kept, words }], ids, both)
+  }
+
+  expect not is_by_package(before, [ships, may, kept], [ids[0], ids[2]], both)
+}
+
+test "a package can't close on options that clash, are closed or leave a bracket open inside" {
+  var before = deadline()
+  agree_on(edit before, "Ships")
+  (ships, may) = (before.agreements[0], agreement(before, 1, " may"))
+  cases: List<(List<Text>, List<Agreement>)> = [
+    ([" may", " shall"], [ships, agreement(before, 1, each(" may", " shall"))]),
+    ([" may", "Ships"], [ships, may]),
+    (["", " 60"], [ships, agreement(before, 2, "")]),
+    ([" may", " in 30 days"], [ships, may, agreement(before, 2, " in 30 days")]),
+  ]
+  for (options, agreements) in cases {
+    expect not is_by_package(before, agreements, options.map(it => id_of(before, it)), both)
+  }
+}

@@ -42,7 +42,7 @@ pub type Paragraph {
   next_option_id: Int = 1,
 }
   claim every method { @draft == old @draft }
-  claim every method except [close] { @agreements == old @agreements }
+  claim every method except [close, close_together] { @agreements == old @agreements }
   claim every method except [endorse] { adds_no_endorsement(old @brackets, @brackets) }
 
 // Whoever endorses an option now did so before, under the same id, with the same words and place.
@@ -495,10 +495,36 @@ pub fn Paragraph.close(edit self, option_id: Int, participants: [DelegationId]) 
   if @obstacle(at, position, participants) is some(refusal) { fail refusal }
 
   (span, words) = (@brackets[at].span, @closing_words(at, position))
-  @agreements.retain(it => not span.encloses(it.span))
-  @agreements.push(Agreement { span, words, accepted_by: participants })
-  @agreements.sort_by(it => it.span.order())
+  put_agreement(edit @agreements, Agreement { span, words, accepted_by: participants })
   @recombine()
+}
+
+// Closes each option's bracket on it, for a package that all of the participants have accepted.
+pub fn Paragraph.close_together(edit self, option_ids: [Int], participants: [DelegationId]) {
+  places = @locate_together(option_ids).sorted()
+
+  // The new words go in first, so that neighbors are spaced for each other and not for the draft.
+  for (at, position) in places {
+    if position == 0 { continue }
+    (span, words) = (@brackets[at].span, @brackets[at].options[position].words)
+    put_agreement(edit @agreements, Agreement { span, words, accepted_by: participants })
+  }
+
+  // Going backwards settles what's inside a passage before the passage.
+  for (at, position) in reverse places {
+    (span, words) = (@brackets[at].span, @closing_words(at, position))
+    put_agreement(edit @agreements, Agreement { span, words, accepted_by: participants })
+    @turned_down = @all_turned_down()
+  }
+
+  @recombine()
+}
+
+// It replaces the agreements in its span.
+fn put_agreement(edit agreements: List<Agreement>, take new: Agreement) {
+  agreements.retain(it => not new.span.covers(it.span))
+  agreements.push(new)
+  agreements.sort_by(it => it.span.order())
 }
 
 // Locates options that can be agreed together, whoever accepts them.

@@ -591,3 +591,95 @@ test "neighboring brackets don't run together, whichever closes first" {
   for step in [Step.endorse_and_close(each(1, 3)), :endorse_and_close(1)] { talks.play(step) }
   expect talks.view().text == "Tag tuna and cod daily"
 }
+
+// The ids of a choice of options in these parts, innermost first. `picks` says which to take in
+// each bracket, or with none to leave it open, unless it's inside a passage that's kept.
+fn choose(view: ParagraphView, parts: [Part], picks: [Few?], is_inside: Bool) -> List<Int> {
+  var ids = List<Int>()
+  for at in parts.filter_map(it => it.bracket) {
+    (options, pick) = (view.brackets[at].options, picks[at % picks.size])
+    if view.brackets[at].agreed is not none { continue }
+    if pick is none and not is_inside {
+      ids += choose(view, options[0].parts else [], picks, is_inside: false)
+      continue
+    }
+
+    option = options[(pick else 0) % options.size]
+    ids += choose(view, option.parts else [], picks, is_inside: true) + [option.id]
+  }
+
+  ids
+}
+
+// The store's rules have to allow it.
+fn closed_together(before: Paragraph, ids: [Int]) -> Paragraph {
+  var after = copy before
+  after.close_together(ids, everyone)
+  expect conduct.is_by_package(before, after.agreements, ids, everyone)
+  expect conduct.reproduces_versions(before, after)
+  expect conduct.speaks_only_for_self(:chair, before, after)
+  after
+}
+
+test "closing options together is like closing each of them singly, in any order of listing" (
+  openings: [(Small, Few, Phrase); 6],
+  steps: [Step; 4],
+  picks: [Few?; 6],
+  later: (Party, Small, Few, Phrase),
+) {
+  var singly = Talks.after(each(Setting.all), openings)
+  for step in steps { singly.play(step) }
+  singly.mirrored = none
+
+  (before, view) = (copy singly.paragraph, singly.view())
+  ids = choose(view, view.parts, picks, is_inside: false)
+  var together = Talks { ..singly, paragraph: closed_together(before, ids) }
+  expect together.paragraph == closed_together(before, ids.reversed())
+  together.check_rules()
+
+  for id in ids {
+    for by in everyone { singly.endorse(by, id) }
+    singly.close(id)
+  }
+
+  expect open_ids(together.view()) == open_ids(singly.view())
+  expect together.paragraph.agreements.map(it => (it.span, tokens(it.words), it.accepted_by))
+    == singly.paragraph.agreements.map(it => (it.span, tokens(it.words), it.accepted_by))
+  expect tokens(final_text(together.paragraph)) == tokens(final_text(singly.paragraph))
+
+  // Only a space between neighbors can differ, and here no option needs one.
+  if singly.setting is :indented {
+    expect together.paragraph.agreements == singly.paragraph.agreements
+    together.submit(later.0, later.1, later.2, later.3)
+    singly.submit(later.0, later.1, later.2, later.3)
+    expect together.submitted == singly.submitted
+  }
+}
+
+test "a package of all of a delegation's options gives the words that it submitted" (
+  openings: [(Small, Few, Phrase); 6],
+  by: Party,
+) {
+  talks = Talks.after(each(Setting.all), openings)
+  ids = own_ids(talks.view(), countries[by]).keys()
+  agreed = printing.print(closed_together(talks.paragraph, ids), none)
+  submitted = talks.submitted.get(countries[by]) else panic("it has a version")
+  expect tokens(agreed) == tokens(submitted)
+  if talks.setting is :indented { expect agreed == submitted }
+}
+
+test "neighbors in a package don't run together" {
+  var paragraph = Paragraph("Tag tuna/* daily")
+  paragraph.submit(0, "Tag tuna and* daily")
+  paragraph.submit(1, "Tag tuna/cod daily")
+  expect printing.print(closed_together(paragraph, [2, 4]), none) == "Tag tuna and cod daily"
+}
+
+test "neighbors in a package get no space for the draft's words that they replace" {
+  var paragraph = Paragraph("Tag tuna/cod daily")
+  paragraph.submit(0, "Tag (/cod daily")
+  paragraph.submit(1, "Tag tuna+cod daily")
+  paragraph.reword(0, 3, "red")
+  expect printing.print(paragraph, none) == "Tag [tuna | (][/ | + | red ]cod daily"
+  expect printing.print(closed_together(paragraph, [2, 5]), none) == "Tag (red cod daily"
+}

@@ -579,12 +579,15 @@ fn set_up_customer(name: Str) -> Customer {
   _ = chair.post("{measure}/paragraphs", `{"draft":"Fish."}`)
   for delegate in [chile, japan] { _ = send_version(delegate, second, "{name} fishes.") }
 
-  // A package, of that bracket and the one that's open in the first paragraph.
-  ships = chair.get(first).int_at("brackets.0.options.1.id")
-  offer = `{"options":[{"paragraph":2,"option":2},{"paragraph":1,"option":` + "{ships}}]}"
-  expect chile.post("{measure}/packages", offer).status() == 201
-  accepted = "{measure}/packages/1/support"
+  // A package that stays ready to close, one that stays open, and one that's taken back.
+  (third, packages) = ("{measure}/paragraphs/3", "{measure}/packages")
+  _ = chair.post("{measure}/paragraphs", `{"draft":"Tag all cod."}`)
+  _ = send_version(chile, third, "{name} all tuna.")
+  offer = `{"options":[{"paragraph":3,"option":2},{"paragraph":3,"option":4}]}`
+  for offerer in [chile, chair, chair] { expect offerer.post(packages, offer).status() == 201 }
+  accepted = "{packages}/1/support"
   _ = (japan.put(accepted, ""), japan.delete(accepted), japan.put(accepted, ""))
+  _ = chair.delete("{packages}/3")
 
   _ = chair.put("{measure}/delegations", `{"name":"Ghana","participating":false}`)
   spare = seat_delegate(chair, measure, "{name}spare", "Chile")
@@ -594,6 +597,7 @@ fn set_up_customer(name: Str) -> Customer {
       (chile, "/measures/:id/seats/*"),
       (chile, "/measures/:id/delegations"),
       (chile, "POST /measures/:id/paragraphs/*"),
+      (chile, "/measures/:id/packages/:number/close"),
       (chile, "/measures/:id/ready"),
       (observer, "/measures/:id/ready"),
       (observer, "/measures/:id/roll"),

@@ -211,7 +211,7 @@ EntryView is Json { tag = :member("event") }
 
 data Unseating { member: Text }
 data Listing { delegation: Text, participating: Bool }
-data Closing { paragraph: Int, option: Int }
+data Closing { paragraph: Int, option: Int, package: Int? = none }
 data Roll is Json { entries: List<EntryView>, next: Text? }
 
 fn entry_view(named: Measure, entry: Entry) -> EntryView {
@@ -221,6 +221,8 @@ fn entry_view(named: Measure, entry: Entry) -> EntryView {
     :listed(id, participating) =>
       :listed(Listing { delegation: named.delegations[id].name, participating })
     :closed(paragraph, option) => :closed(Closing { paragraph, option })
+    :closed_in_package(paragraph, option, package) =>
+      :closed(Closing { paragraph, option, package })
   }
 }
 

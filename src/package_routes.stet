@@ -18,6 +18,7 @@ pub fn add_routes(edit router: http.Router<Text>) {
   router.write("DELETE /measures/:id/packages/:number", take_back)
   router.write("PUT /measures/:id/packages/:number/support", accept)
   router.write("DELETE /measures/:id/packages/:number/support", withdraw)
+  router.write("POST /measures/:id/packages/:number/close", close)
 }
 
 // For the chair, and for each delegation.
@@ -143,6 +144,32 @@ fn withdraw(caller: SignedIn<Text>, request: Request, id: Str, number: Int) -> R
   as_delegate(caller, request, id, number, (it, delegation) => it.withdraw(delegation))
 }
 
+fn close(caller: SignedIn<Text>, request: Request, id: Str, number: Int) -> Response {
+  database.write(request, caller, (state, tx) => {
+    viewer = access.viewer_for(state, id, tx.user_id)
+    viewer.require_chair()
+    (package, participants) = (viewer.package(state, number), viewer.measure(state).participants())
+
+    // It's agreed first, so that it doesn't lapse with the others as its brackets close.
+    response = change(edit state, viewer, number, it => it.agree(participants))
+    for paragraph_number in package.paragraphs() {
+      var changed = viewer.paragraph(state, paragraph_number)
+      changed.close_together(package.option_ids_in(paragraph_number), participants) catch _ {
+        panic("an open package's options can be agreed together")
+      }
+
+      paragraph_routes.lapse_outdated(edit state, viewer, paragraph_number, changed)
+      state.paragraphs.put((id, paragraph_number), Private(id, changed))
+    }
+
+    for it in package.choices {
+      state.record(id, :closed_in_package(it.paragraph, it.option_id, number))
+    }
+
+    response
+  })
+}
+
 // Edits a package on behalf of the caller's delegation.
 fn as_delegate(
   caller: SignedIn<Text>,
@@ -175,5 +202,7 @@ fn change(
 fn error_for(refusal: packages.Refusal) -> error.Error {
   match refusal {
     :package_ended => error.conflict("That package has ended.", code: "package_ended")
+    :no_consensus =>
+      error.conflict("Not every delegation accepts that package.", code: "no_consensus")
   }
 }

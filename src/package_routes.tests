@@ -1,5 +1,5 @@
 // These tests run the real server, as those in main.tests do.
-import server/scenarios { TestClient }
+import server/scenarios { TestClient, power_loss, start }
 import ./main { roll_of, seat_delegate, send_version, sign_up, with_server }
 
 // A measure in which Chile and Japan participate. `measure` is its path.
@@ -78,6 +78,12 @@ fn Talks.withdraw(self, by: TestClient, number: Int) -> scenarios.Reply {
 fn Talks.take_back(self, by: TestClient, number: Int) -> scenarios.Reply {
   by.delete("{@measure}/packages/{number}")
 }
+
+fn Talks.close(self, number: Int) -> scenarios.Reply {
+  @chair.post("{@measure}/packages/{number}/close", "")
+}
+
+fn Talks.ready(self) -> Text { @chair.get("{@measure}/ready").body }
 
 // A package's JSON, as the chair reads it.
 fn Talks.listed(self, number: Int) -> Text {
@@ -344,5 +350,153 @@ test "an option that nobody supports singly is printed while it's in an open pac
     for delegate in [chile, japan] { _ = delegate.put("{talks.option("1/1")}/support", "") }
     expect chair.post("{talks.option("1/1")}/close", "").text_at("text")
       == "No vessel [shall] transship at sea [without] an observer."
+  })
+}
+
+test "a trade closes as one, once everyone accepts it" with scenarios {
+  with_server(() => {
+    talks = the_trade()
+    Talks { measure, chair, chile, japan, ngo } = talks
+    _ = talks.offer(chile, "1/2 2/2")
+    expect refusal(talks.close(1)) == "409 no_consensus"
+    _ = talks.accept(japan, 1)
+    expect talks.ready() == `{"paragraphs":[],"packages":[1]}`
+    expect refusal(chair.post("{talks.option("2/2")}/close", "")) == "409 no_consensus"
+    expect japan.post("{measure}/packages/1/close", "").status() == 403
+
+    public =
+      `{"number":1,"status":"agreed","options":[{"paragraph":1,"option":2,"words":" 70,000"},`
+        + `{"paragraph":2,"option":2,"words":" 90"}]`
+    agreed = public + `,"offered_by":"Chile","accepted_by":["Chile","Japan"]}`
+    expect talks.close(1).body == agreed
+    for _ in 0..2 {
+      expect talks.text(1) == "The catch limit is 70,000 tonnes."
+      expect talks.text(2) == "The closure lasts 90 days."
+      expect roll_of(japan, measure)[5..] == [
+        `{"event":"closed","paragraph":1,"option":2,"package":1}`,
+        `{"event":"closed","paragraph":2,"option":2,"package":1}`,
+      ]
+      expect japan.get("{measure}/paragraphs/2/version?delegation=Japan").text_at("text")
+        == "The closure lasts 90 days."
+      expect refusal(
+        send_version(japan, "{measure}/paragraphs/1", "The catch limit is 60,000 tonnes.")
+      ) == "409 changes_agreed"
+      for reply in [talks.close(1), talks.withdraw(japan, 1), talks.take_back(chile, 1)] {
+        expect refusal(reply) == "409 package_ended"
+      }
+
+      expect talks.listed(1) == agreed and talks.ready() == `{"paragraphs":[],"packages":[]}`
+      expect ngo.get("{measure}/packages").json_at("packages.0") == public + "}"
+      power_loss()
+      start([])
+    }
+  })
+}
+
+test "a package stays ready through other changes, but never outlives its words" with scenarios {
+  with_server(() => {
+    talks = the_trade()
+    Talks { measure, chile, japan, .. } = talks
+    _ = (talks.offer(chile, "1/2 2/2"), talks.accept(japan, 1))
+    talks.submit(chile, 2, "The fishing closure lasts 72 days.")
+    expect talks.statuses() == ["open"] and talks.ready().ends_with(`"packages":[1]}`)
+
+    eighty = japan.put(talks.option("2/2"), `{"words":"80"}`).int_at("brackets.1.options.1.id")
+    expect talks.statuses() == ["lapsed"] and talks.ready().ends_with(`"packages":[]}`)
+    expect talks.listed(1).contains(`"words":" 90"`)
+
+    expect japan.put(talks.option("2/{eighty}"), `{"words":"90"}`).status() == 200
+    for reply in [talks.accept(japan, 1), talks.close(1)] {
+      expect refusal(reply) == "409 package_ended"
+    }
+
+    expect talks.text(1) == `The catch limit is [60,000 | 70,000 {Chile}] tonnes.`
+  })
+}
+
+test "supporting every option singly isn't accepting the package" with scenarios {
+  with_server(() => {
+    talks = the_rewrite()
+    for pair in ["1/2", "1/4", "1/6"] { _ = talks.japan.put("{talks.option(pair)}/support", "") }
+    expect talks.listed(1).ends_with(`"waiting_for":["Japan"]}`)
+    expect talks.ready() == `{"paragraphs":[],"packages":[]}`
+    expect refusal(talks.close(1)) == "409 no_consensus"
+
+    _ = (talks.accept(talks.japan, 1), talks.close(1))
+    expect talks.text(1) == transshipment
+  })
+}
+
+test "a package keeps a passage with what it chooses inside" with scenarios {
+  with_server(() => {
+    talks = the_logs()
+    Talks { measure, chair, chile, japan, .. } = talks
+    _ = (talks.offer(chair, "1/5 1/4"), talks.accept(chile, 1), talks.accept(japan, 1))
+    expect talks.close(1).text_at("status") == "agreed"
+    expect talks.text(1)
+      == `Vessels [shall {Japan} | should {Chile}] report. Logs are kept 5 years.`
+    expect roll_of(japan, measure)[5..] == [
+      `{"event":"closed","paragraph":1,"option":5,"package":1}`,
+      `{"event":"closed","paragraph":1,"option":4,"package":1}`,
+    ]
+  })
+}
+
+test "words that a package struck out or turned down can't come back" with scenarios {
+  with_server(() => {
+    talks = open_talks(["Tag all cod.", "Log tuna."])
+    Talks { measure, chile, japan, .. } = talks
+    talks.submit(chile, 1, "Tag cod.")
+    talks.submit(japan, 2, "Log tuna daily.")
+    _ = (talks.offer(chile, "1/2 2/1"), talks.accept(japan, 1), talks.close(1))
+    talks.submit(japan, 2, "Log tuna.")
+    for at, text in ["Tag all cod.", "Log tuna daily."] {
+      expect refusal(send_version(japan, "{measure}/paragraphs/{at + 1}", text))
+        == "409 changes_agreed"
+    }
+  })
+}
+
+test "a package waits for a delegation that's listed later" with scenarios {
+  with_server(() => {
+    talks = the_trade()
+    _ = (talks.offer(talks.chile, "1/2 2/2"), talks.accept(talks.japan, 1))
+    ghana = seat_delegate(talks.chair, talks.measure, "ghana", "Ghana")
+    expect talks.listed(1).ends_with(`"waiting_for":["Ghana"]}`)
+    expect refusal(talks.close(1)) == "409 no_consensus"
+
+    _ = talks.accept(ghana, 1)
+    expect refusal(talks.excuse("Ghana")) == "409 has_position"
+    _ = talks.withdraw(ghana, 1)
+    expect talks.excuse("Ghana").status() == 200
+    expect talks.accept(ghana, 1).status() == 403
+    expect talks.close(1).json_at("accepted_by") == `["Chile","Japan"]`
+  })
+}
+
+test "closing a package ends those that share a bracket with it" with scenarios {
+  with_server(() => {
+    talks = the_trade()
+    Talks { chair, chile, japan, ngo, .. } = talks
+    _ = (
+      talks.offer(chile, "1/2 2/2"),
+      talks.offer(japan, "1/1 2/2"),
+      talks.offer(chair, "1/1 2/1"),
+    )
+    for reply in [
+      talks.take_back(chile, 2),
+      talks.take_back(chair, 2),
+      talks.offer(ngo, "1/2 2/2"),
+      talks.accept(ngo, 2),
+    ] {
+      expect reply.status() == 403
+    }
+
+    expect talks.take_back(chair, 3).text_at("status") == "lapsed"
+    _ = (talks.accept(chile, 2), talks.close(2))
+    expect talks.statuses() == ["lapsed", "agreed", "lapsed"]
+    expect talks.listed(1).ends_with(`"offered_by":"Chile","accepted_by":["Chile"]}`)
+    expect talks.text(1) == "The catch limit is 60,000 tonnes."
+    expect talks.text(2) == "The closure lasts 90 days."
   })
 }

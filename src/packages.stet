@@ -7,7 +7,7 @@ pub data Choice { paragraph: Int, option_id: Int }
 
 pub type Status = open | agreed | lapsed
 
-pub type Refusal = package_ended
+pub type Refusal = package_ended | no_consensus
 
 pub type Package {
   pub readonly choices: List<Choice>,
@@ -50,6 +50,16 @@ pub fn Package.withdraw(edit self, delegation: DelegationId) {
   @accepted_by.retain(id => id != delegation)
 }
 
+pub fn Package.is_ready(self, participants: [DelegationId]) -> Bool {
+  @status is :open and not participants.is_empty() and @waiting_for(participants).is_empty()
+}
+
+pub fn Package.agree(edit self, participants: [DelegationId]) {
+  @require_open()
+  if not @is_ready(participants) { fail Refusal.no_consensus }
+  @status = :agreed
+}
+
 pub fn Package.lapse(edit self) {
   @require_open()
   @status = :lapsed
@@ -63,4 +73,9 @@ pub fn Package.is_outdated(self, paragraph: Int, open_ids: Set<Int>) -> Bool {
 
 fn Package.require_open(self) {
   if @status is not :open { fail Refusal.package_ended }
+}
+
+test "a package can't close while nobody participates" {
+  var package = Package([1, 2].map(paragraph => Choice { paragraph, option_id: 2 }), none)
+  expect package.agree([]) fails :no_consensus
 }

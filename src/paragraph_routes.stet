@@ -49,7 +49,7 @@ pub fn combined_text(state: State, id: Str, member_id: Str, from: Str) -> Combin
 }
 
 data ReadyParagraph is Json { number: Int, brackets: List<ReadyBracket> }
-data ReadyList is Json { paragraphs: List<ReadyParagraph>, next: Text? }
+data ReadyList is Json { paragraphs: List<ReadyParagraph>, packages: List<Int>, next: Text? }
 
 fn list_ready(caller: SignedIn<Text>, request: Request, id: Str, wanted: Wanted) -> ReadyList {
   database.read(request, state => {
@@ -61,7 +61,10 @@ fn list_ready(caller: SignedIn<Text>, request: Request, id: Str, wanted: Wanted)
       if brackets.is_empty() { none } else { ReadyParagraph { number, brackets } }
     })
 
-    ReadyList { paragraphs: page.items, next: page.next }
+    open = viewer.open_packages(state)
+    packages =
+      open.filter_map((number, it) => if it.is_ready(participants) { number } else { none })
+    ReadyList { paragraphs: page.items, packages, next: page.next }
   })
 }
 
@@ -210,7 +213,7 @@ fn change(
 }
 
 // Ends each open package that has lost one of its options in this paragraph.
-fn lapse_outdated(edit state: State, viewer: Viewer, number: Int, changed: Paragraph) {
+pub fn lapse_outdated(edit state: State, viewer: Viewer, number: Int, changed: Paragraph) {
   var open = viewer.open_packages(state)
   if open.is_empty() { return }
 

@@ -1,12 +1,14 @@
 // The record of how the chair has used its powers, so that a delegation can find out who spoke for
 // it, and what closed while it was marked absent.
 import ./measure { DelegationId, Measure, Seat }
+import ./packages { Package }
 
 pub type Entry =
   | seated(Seat)
   | unseated(member_name: Text)
   | listed(delegation: DelegationId, is_participating: Bool)
   | closed(paragraph: Int, option_id: Int)
+  | closed_in_package(paragraph: Int, option_id: Int, package: Int)
 
 // The entries that one change adds, by measure. The store's rules tick each off against something
 // that the change did, and none may be missing or left over.
@@ -37,5 +39,18 @@ pub fn Tally.tick_off_seat(edit self, measure_id: Str, before: Seat?, after: Sea
     if before != seat { @tick_off(measure_id, it => it == :seated(seat)) }
   } else if before is some(seat) {
     @tick_off(measure_id, it => it == :unseated(seat.member_name))
+  }
+}
+
+// Its entries have to come in its own order, with no others between.
+pub fn Tally.tick_off_package(edit self, measure_id: Str, number: Int, package: Package) {
+  wanted = package.choices.map(it => {
+    (copy measure_id, Entry.closed_in_package(it.paragraph, it.option_id, number))
+  })
+
+  match @left.find(wanted[0]) {
+    some(at) if @left[at..].first_items(wanted.size) == wanted[..] =>
+      @left.remove_range(at, at + wanted.size)
+    else => @has_gap = true
   }
 }

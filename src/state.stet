@@ -114,8 +114,24 @@ pub State is saved_state.Stored {
         and packages.all_changes(before.packages, (key, _, _) => offered_words.has(key)),
     )
 
+    // The options that packages close on, by paragraph. The pass below takes out each that it sees.
+    var closing = Map<(Text, Int), List<Int>>(), by_consensus = true
+    _ = packages.all_changes(before.packages, ((id, number), was, now) => {
+      later = opened(now) else return true
+      if later.status is not :agreed { return true }
+      role = role_of(before, id, tx.user_id)
+      by_consensus =
+        by_consensus and may_agree_package(role, opened(before.measures.get(id)), opened(was))
+      tally.tick_off_package(id, number, later)
+      for it in later.choices {
+        closing.get_or_insert((id, it.paragraph), []).push(it.option_id)
+      }
+
+      true
+    })
+
     // Each pass over a change copies its rows, and a paragraph can be large, so these share one.
-    var for_self = true, is_exact = true, by_consensus = true, within_quota = true, has_room = true
+    var for_self = true, is_exact = true, within_quota = true, has_room = true
     var outdated = Set<(Text, Int)>()
     _ = paragraphs.all_changes(before.paragraphs, ((id, number), was, now) => {
       role = role_of(before, id, tx.user_id)
@@ -124,11 +140,16 @@ pub State is saved_state.Stored {
 
       (some(earlier), some(later)) = (opened(was), opened(now)) else return true
       is_exact = is_exact and conduct.reproduces_versions(earlier, later)
-      by_consensus =
-        by_consensus and may_agree(role, opened(before.measures.get(id)), earlier, later)
       within_quota = within_quota and is_within_quota(earlier, later)
       outdated.extend(outdated_packages(before, id, number, later))
-      if later.agreements != earlier.agreements {
+
+      measure = before.measures.get(id)
+      if closing.swap_remove((id, number)) is some(option_ids) {
+        by_consensus = by_consensus
+          and opened(measure) is some(known)
+          and conduct.is_by_package(earlier, later.agreements, option_ids, known.participants())
+      } else if later.agreements != earlier.agreements {
+        by_consensus = by_consensus and may_agree(role, opened(measure), earlier, later)
         accepted = conduct.accepted_options(earlier, later.agreements)
         tally.tick_off(id, it => accepted.any(option_id => it == :closed(number, option_id)))
       }
@@ -139,6 +160,7 @@ pub State is saved_state.Stored {
     tx.guard_rule("the chair adds drafts, and a delegation speaks only for itself", for_self)
     tx.guard_rule("a delegation's options give its version, and it has no others", is_exact)
     tx.guard_rule("agreements change only when the chair records a consensus", by_consensus)
+    tx.guard_rule("a package closes whole", closing.is_empty())
     tx.guard_rule("the roll gains each seat, listing and closing, and no more", tally.adds_up())
 
     tx.guard_rule(
@@ -215,10 +237,14 @@ fn may_change(role: Role?, before: Paragraph?, after: Paragraph?) -> Bool {
 }
 
 fn may_agree(role: Role?, measure: Measure?, before: Paragraph, after: Paragraph) -> Bool {
-  after.agreements == before.agreements
-    or (role == :chair
-      and measure is some(known)
-      and conduct.is_by_consensus(before, after.agreements, known.participants()))
+  role == :chair
+    and measure is some(known)
+    and conduct.is_by_consensus(before, after.agreements, known.participants())
+}
+
+fn may_agree_package(role: Role?, measure: Measure?, before: Package?) -> Bool {
+  (some(known), some(was)) = (measure, before) else return false
+  role == :chair and package_conduct.is_by_consensus(was, known.participants())
 }
 
 // The keys of the open packages that lose an option if a paragraph is changed to this.

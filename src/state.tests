@@ -341,3 +341,62 @@ test "an open package's options are all in open brackets" {
 
   expect broken == if lapses { none } else { rule }
 }
+
+fn close_paragraph(edit state: State, number: Int, option_id: Int) {
+  var changed: Paragraph = opened(state.paragraphs.get(("m", number))) else panic("it exists")
+  changed.close_together([option_id], [0, 1])
+  state.paragraphs.put(("m", number), Private("m", changed))
+}
+
+// Marks package 1 as agreed, closes these (paragraph, option) pairs, and puts these paragraphs on
+// the roll.
+fn close_package(edit state: State, closed: [(Int, Int)], recorded: [Int] = [1, 2]) {
+  edit_package(edit state, it => it.agree([1]))
+  for (number, option_id) in closed { close_paragraph(edit state, number, option_id) }
+  for number in recorded { state.record("m", :closed_in_package(number, 2, 1)) }
+}
+
+fn with_accepted_package() -> State {
+  var state = with_package()
+  edit_package(edit state, it => it.accept(0))
+  state
+}
+
+const needs_consensus = "agreements change only when the chair records a consensus"
+
+test "only the chair closes a package, and only once everyone has accepted it" {
+  (member, is_accepted) = (each("chair", "jun"), each(true, false))
+  var before = if is_accepted { with_accepted_package() } else { with_package() }
+
+  // Single support doesn't count.
+  edit_paragraph(edit before, it => it.endorse(0, 2))
+  expect first_broken(before, member, state => close_package(edit state, [(1, 2), (2, 2)]))
+    == if member == "chair" and is_accepted { none } else { needs_consensus }
+}
+
+test "a package closes whole, and on its own options" {
+  before = with_accepted_package()
+  expect first_broken(before, "chair", state => close_package(edit state, [(each(1, 2), 2)]))
+    == "a package closes whole"
+  expect first_broken(before, "chair", state => close_package(edit state, [(1, 2), (2, 1)]))
+    == needs_consensus
+}
+
+test "accepting a package counts towards no other closing" {
+  var before = with_accepted_package()
+  before.paragraphs.put(("m", 3), before.paragraphs.get(("m", 1)) else panic("it exists"))
+  expect first_broken(before, "chair", state => if each(true, false) {
+    close_package(edit state, [(1, 2), (2, 2), (3, 2)])
+  } else {
+    close_paragraph(edit state, 1, 2)
+    edit_package(edit state, it => it.lapse())
+    state.record("m", :closed(1, 2))
+  }) == needs_consensus
+}
+
+test "the roll gains a package's options in their order" {
+  rolls: List<List<Int>> = [[], [1], [2, 1], [1, 2, 2], [1, 3, 2]]
+  expect first_broken(with_accepted_package(), "chair", state => {
+    close_package(edit state, [(1, 2), (2, 2)], rolls[each(0..rolls.size)])
+  }) == "the roll gains each seat, listing and closing, and no more"
+}

@@ -1,6 +1,9 @@
 // These tests run the real server, as those in main.tests do.
+import tasks
 import server/scenarios { TestClient, power_loss, start }
+import server/two_worlds
 import ./main { roll_of, seat_delegate, send_version, sign_up, with_server }
+import ./views { ParagraphView }
 
 // A measure in which Chile and Japan participate. `measure` is its path.
 data Talks {
@@ -498,5 +501,286 @@ test "closing a package ends those that share a bracket with it" with scenarios 
     expect talks.listed(1).ends_with(`"offered_by":"Chile","accepted_by":["Chile"]}`)
     expect talks.text(1) == "The catch limit is 60,000 tonnes."
     expect talks.text(2) == "The closure lasts 90 days."
+  })
+}
+
+test "a long list of packages comes in pages, and each measure counts its own" with scenarios {
+  set_time_limit(2m)
+  with_server(() => {
+    talks = the_trade()
+    Talks { measure, chair, ngo, .. } = talks
+    for number in 1..=1_001 {
+      _ = (talks.offer(chair, "1/2 2/2"), talks.take_back(chair, number))
+    }
+
+    page = ngo.get("{measure}/packages")
+    expect page.int_at("packages.size") == 1_000 and page.int_at("packages.0.number") == 1
+    rest = ngo.get("{measure}/packages?from={page.text_at("next").percent_encode()}")
+    expect rest.int_at("packages.0.number") == 1_001 and not rest.contains("next")
+
+    id = chair.post("/measures", `{"title":"Sharks"}`).text_at("id")
+    other = Talks { ..talks, measure: "/measures/{id}" }
+    delegate = seat_delegate(chair, other.measure, "ghana", "Ghana")
+    other.add("Tag all cod.")
+    other.submit(delegate, 1, "Log all tuna.")
+    expect other.offer(delegate, "1/2 1/4").int_at("number") == 1
+    expect talks.ready().ends_with(`"packages":[]}`) and other.ready().ends_with(`"packages":[1]}`)
+  })
+}
+
+test "when a package's closing races a change that would stop it, just one succeeds"
+    with scenarios {
+  rival = each(0..4)
+  with_server(() => {
+    talks = the_trade()
+    Talks { chile, japan, .. } = talks
+    for options in ["1/2 2/2", "1/1 2/1"] {
+      _ = talks.accept(japan, talks.offer(chile, options).int_at("number"))
+    }
+
+    statuses = simulate(only: [], () => tasks.map_index(2, i => match (i, rival) {
+      (0, _) => talks.close(1).status()
+      (_, 0) => talks.withdraw(japan, 1).status()
+      (_, 1) => talks.take_back(chile, 1).status()
+      (_, 2) => japan.put(talks.option("2/2"), `{"words":"80"}`).status()
+      else => talks.close(2).status()
+    }))
+
+    expect statuses.sorted() == [200, 409]
+    expect (talks.text(1) == "The catch limit is 70,000 tonnes.") == (statuses[0] == 200)
+    expect (talks.text(2) == "The closure lasts 90 days.") == (statuses[0] == 200)
+  })
+}
+
+test "whatever fails, a package closes whole or not at all" with scenarios {
+  with_server(() => {
+    talks = the_trade()
+    Talks { measure, chile, japan, .. } = talks
+    _ = (talks.offer(chile, "1/2 2/2"), talks.offer(japan, "1/1 2/2"))
+    replies = simulate(() => [talks.accept(japan, 1), talks.close(1)])
+
+    power_loss()
+    start([])
+    is_agreed = talks.statuses()[0] == "agreed"
+    if replies[0].end is :status(200) { expect talks.listed(1).contains(`["Chile","Japan"]`) }
+    if replies[1].end is :status(200) { expect is_agreed }
+    expect talks.statuses() == if is_agreed { ["agreed", "lapsed"] } else { ["open", "open"] }
+    for number in 1..=2 { expect talks.text(number).contains("[") == not is_agreed }
+    expect roll_of(japan, measure).size == if is_agreed { 7 } else { 5 }
+  })
+}
+
+test "an observer can't tell who offered a package, or who accepts it" with scenarios {
+  set_time_limit(5m)
+  two_worlds.run(with_server, worlds => {
+    talks = the_trade()
+    Talks { chair, chile, japan, ngo, .. } = talks
+    _ = worlds.secretly_either(
+      owner: chair,
+      outsiders: [ngo],
+      () => talks.offer(chile, "1/2 2/2"),
+      () => {
+        _ = talks.offer(japan, "1/2 2/2")
+        talks.accept(chile, 1)
+      },
+    )
+
+    _ = talks.offer(ngo, "1/2 2/2")
+    for path in [talks.option("1/2"), "{talks.measure}/packages/1"] {
+      _ = ngo.post("{path}/close", "")
+    }
+  })
+}
+
+// The rest plays random negotiations through the API, beside a model that follows the ticket's
+// words and reads only the paragraphs that the API shows.
+type Party = chile | japan
+type Small = Int where 0 <= it <= 11
+
+// Each `Small` picks among the versions, the options of both paragraphs, or the packages.
+type Step =
+  | submit(by: Party, version: Small)
+  | endorse(by: Party, option: Small)
+  | close_singly(option: Small)
+  | offer(by: Party?, options: [Small; 2], third: Small?)
+  | accept(by: Party, package: Small)
+  | withdraw(by: Party, package: Small)
+  | take_back(by: Party?, package: Small)
+  | close(package: Small, after_accepting: Bool)
+
+const versions: List<Text> = [
+  "Ships shall report. Logs are kept 2 years.",
+  "Vessels should report. Logs are kept 5 years.",
+  "Vessels shall report.",
+  "Vessels should report. Logs are public 5 years.",
+  "Vessels may report. Logs are kept.",
+  "Vessels shall report. Logs are kept 2 years.",
+]
+
+// An option of an open bracket. `inside` are the open brackets nested in its bracket, at any depth.
+data Shown {
+  pair: Text,
+  bracket: (Int, Int),
+  is_draft: Bool,
+  inside: List<(Int, Int)>,
+  support: Int,
+}
+
+fn open_inside(view: ParagraphView, at: Int) -> List<(Int, Int)> {
+  nested = (view.brackets[at].options[0].parts else []).filter_map(it => it.bracket)
+  nested
+    .filter(inner => view.brackets[inner].agreed is none)
+    .flat_map(inner => open_inside(view, inner) + [(view.number, inner)])
+}
+
+fn Talks.open_options(self) -> List<Shown> {
+  var found = List<Shown>()
+  for number in 1..=2 {
+    view = json.decode<ParagraphView>(@chair.get("{@measure}/paragraphs/{number}").body)
+    for at, bracket in view.brackets {
+      if bracket.agreed is not none { continue }
+      for option in bracket.options {
+        found.push(Shown {
+          pair: "{number}/{option.id}",
+          bracket: (number, at),
+          is_draft: option.id == bracket.options[0].id,
+          inside: open_inside(view, at),
+          support: option.supported_by?.size else 0,
+        })
+      }
+    }
+  }
+
+  found
+}
+
+fn offer_refusal(options: [Shown]) -> Text? {
+  named = options.map(it => it.bracket)
+  removed = options.filter(it => not it.is_draft).flat_map(it => it.inside)
+  if Set.of(named).size < named.size or named.any(it => removed.has(it)) {
+    return "409 clashing_options"
+  }
+
+  unsettled = options.flat_map(it => it.inside).filter(it => not (named + removed).has(it))
+  if unsettled.is_empty() { none } else { "409 open_inside" }
+}
+
+data Modeled { pairs: List<Text>, by: Party?, accepted: Set<Party>, status: Status = :open }
+type Model { talks: Talks, packages: List<Modeled> = [] }
+
+fn Model.client(self, by: Party?) -> TestClient {
+  match by {
+    some(:chile) => @talks.chile
+    some(:japan) => @talks.japan
+    none => @talks.chair
+  }
+}
+
+fn outcome(reply: scenarios.Reply) -> Text {
+  if reply.status() < 300 { "done" } else { refusal(reply) }
+}
+
+// Expects a write to a package to get this answer while it's open. Returns whether it was done.
+fn Model.is_done(self, at: Int, reply: scenarios.Reply, while_open: Str = "done") -> Bool {
+  wanted = if @packages[at].status is :open { while_open } else { "409 package_ended" }
+  expect outcome(reply) == wanted
+  wanted == "done"
+}
+
+fn Model.play(edit self, step: Step) {
+  (options, count) = (@talks.open_options(), @packages.size)
+  match step {
+    :submit(by, n) =>
+      _ = send_version(@client(by), "{@talks.measure}/paragraphs/{n / 6 + 1}", versions[n % 6])
+    :endorse(by, n) if not options.is_empty() =>
+      _ = @client(by).put("{@talks.option(options[n % options.size].pair)}/support", "")
+    :close_singly(n) if not options.is_empty() => {
+      option = options[n % options.size]
+      reply = @talks.chair.post("{@talks.option(option.pair)}/close", "")
+      expect (reply.status() == 200)
+        == (option.support == 2 and (not option.is_draft or option.inside.is_empty()))
+    }
+    :offer(by, two, third) if not options.is_empty() => {
+      picks = [some(two[0]), some(two[1]), third].filter_map(it => it)
+      chosen = picks.map(n => options[n * options.size / 12])
+      pairs = chosen.map(it => it.pair)
+      open = @packages.count(it => it.by == by and it.status is :open)
+      wanted = offer_refusal(chosen) else if open < 20 { "done" } else { "409 too_many_packages" }
+      expect outcome(@talks.offer(@client(by), pairs.join(" "))) == wanted
+      accepted = Set.of(Party.all.filter(it => it == by))
+      if wanted == "done" { @packages.push(Modeled { pairs, by, accepted }) }
+    }
+    :accept(by, n) if count > 0 => if @is_done(
+      n % count,
+      @talks.accept(@client(by), n % count + 1),
+    ) {
+      @packages[n % count].accepted.add(by)
+    }
+    :withdraw(by, n) if count > 0 => if @is_done(
+      n % count,
+      @talks.withdraw(@client(by), n % count + 1),
+    ) {
+      @packages[n % count].accepted.swap_remove(by)
+    }
+    :take_back(by, n) if count > 0 => {
+      reply = @talks.take_back(@client(by), n % count + 1)
+      if @packages[n % count].by != by {
+        expect reply.status() == 403
+      } else if @is_done(n % count, reply) {
+        @packages[n % count].status = :lapsed
+      }
+    }
+    :close(n, after_accepting) if count > 0 => {
+      if after_accepting {
+        for by in Party.all { @play(:accept(by, n)) }
+      }
+
+      wanted = if @packages[n % count].accepted.size == 2 { "done" } else { "409 no_consensus" }
+      if @is_done(n % count, @talks.close(n % count + 1), wanted) {
+        @packages[n % count].status = :agreed
+      }
+    }
+    else => {}
+  }
+}
+
+fn Model.check(edit self) {
+  open = @talks.open_options().map(it => it.pair)
+  listed = json.decode<PackageList>(@talks.chair.get("{@talks.measure}/packages").body).packages
+  var ready = List<Int>()
+  expect listed.size == @packages.size
+  for at, edit it in @packages {
+    if it.status is :open and not it.pairs.all(pair => open.has(pair)) { it.status = :lapsed }
+    if it.status is :agreed { expect not it.pairs.any(pair => open.has(pair)) }
+    if it.status is :open and it.accepted.size == 2 { ready.push(at + 1) }
+    expect listed[at].status == it.status
+    expect (listed[at].accepted_by else []).map(name => name.lower_ascii())
+      == Party.all.filter(party => it.accepted.has(party)).map(party => copy party.name)
+  }
+
+  expect @talks.ready().ends_with(`"packages":` + json.encode(ready) + "}")
+}
+
+test "packages follow the model throughout any negotiation" (
+  offers: [(Party?, [Small; 2], Small?); 4],
+  steps: [Step; 12],
+) with scenarios {
+  set_time_limit(2m)
+  with_server(() => {
+    var model = Model { talks: open_talks([versions[5], versions[5]]) }
+    for step in [
+      Step.submit(:chile, 1),
+      :submit(:japan, 2),
+      :submit(:chile, 9),
+      :submit(:japan, 10),
+    ] {
+      model.play(step)
+    }
+
+    for (by, two, third) in offers { model.play(:offer(by, two, third)) }
+    for step in steps {
+      model.play(step)
+      model.check()
+    }
   })
 }

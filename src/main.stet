@@ -47,7 +47,9 @@ fn main() {
 
   // Check the settings first, since opening the data may upgrade it, and that can't be undone.
   http_config.validate(host)
-  with saved_state.Store = database.open() {
+
+  // Closing a package saves up to 50 paragraphs, and each can take several megabytes.
+  with saved_state.Store = database.open(saved_state.Options { max_change_bytes: 512 << 20 }) {
     cores.each(config.core_count(port), _ => {
       http.serve(
         host,

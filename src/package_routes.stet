@@ -6,7 +6,7 @@ import server/private_rows { Private }
 import server/verbs { Verbs }
 import ./access { Viewer }
 import ./layout { Layout }
-import ./measure { DelegationId }
+import ./measure { DelegationId, Measure }
 import ./packages { Choice, Package, Status }
 import ./paragraph { Refusal }
 import ./paragraph_routes
@@ -14,11 +14,15 @@ import ./state { database, State }
 
 pub fn add_routes(edit router: http.Router<Text>) {
   router.read("GET /measures/:id/packages", list)
-  router.write("POST /measures/:id/packages", offer)
   router.write("DELETE /measures/:id/packages/:number", take_back)
   router.write("PUT /measures/:id/packages/:number/support", accept)
   router.write("DELETE /measures/:id/packages/:number/support", withdraw)
-  router.write("POST /measures/:id/packages/:number/close", close)
+
+  // These work through up to 50 paragraphs, where other writes have one.
+  router.with(http.Options { cpu: 25s, memory: 2 << 30 }, group => {
+    group.write("POST /measures/:id/packages", offer)
+    group.write("POST /measures/:id/packages/:number/close", close)
+  })
 }
 
 // For the chair, and for each delegation.
@@ -36,8 +40,12 @@ pub data PackageView is Json {
   waiting_for: List<Text>? = none,
 }
 
-fn package_view(state: State, viewer: Viewer, number: Int, package: Package) -> PackageView {
-  words = viewer.offered_words(state, number)
+// `names` is none for an observer.
+fn package_view(number: Int, package: Package, words: [Text], names: Measure?) -> PackageView {
+  claim if names is none {
+    result.offered_by is none and result.accepted_by is none and result.waiting_for is none
+  }
+
   options = List.filled_by(package.choices.size, at => OfferedOption {
     paragraph: package.choices[at].paragraph,
     option: package.choices[at].option_id,
@@ -45,7 +53,7 @@ fn package_view(state: State, viewer: Viewer, number: Int, package: Package) -> 
   })
 
   var view = PackageView { number, status: package.status, options }
-  if viewer.named_measure(state) is some(named) {
+  if names is some(named) {
     view.offered_by = package.offered_by.map(id => named.delegations[id].name)
     view.accepted_by = named.names_of(package.accepted_by)
     if package.status is :open {
@@ -65,8 +73,9 @@ fn list(caller: SignedIn<Text>, request: Request, id: Str, wanted: Wanted) -> Pa
 
 pub fn package_list(state: State, id: Str, member_id: Str, from: Str) -> PackageList {
   viewer = access.viewer_for(state, id, member_id)
+  names = viewer.named_measure(state)
   page = state.packages.all().under(id).page(from, 1_000, ((_, number), stored) => {
-    package_view(state, viewer, number, viewer.read_package(stored))
+    package_view(number, viewer.read_package(stored), viewer.offered_words(state, number), names)
   })
 
   PackageList { packages: page.items, next: page.next }
@@ -90,7 +99,7 @@ fn offer(caller: SignedIn<Text>, request: Request, id: Str, new: Offer) -> Respo
     number = state.packages.count_under(id) + 1
     state.packages.insert((id, number), Private(id, package))
     state.offered_words.insert((id, number), Private(id, words))
-    Created(package_view(state, viewer, number, package)).respond()
+    Created(package_view(number, package, words, viewer.named_measure(state))).respond()
   })
 }
 
@@ -194,7 +203,8 @@ fn change(
 ) -> Response {
   var changed = viewer.package(state, number)
   make_edit(edit changed) catch refusal { fail error_for(refusal) }
-  view = package_view(state, viewer, number, changed)
+  words = viewer.offered_words(state, number)
+  view = package_view(number, changed, words, viewer.named_measure(state))
   state.packages.put((viewer.measure_id(), number), Private(viewer.measure_id(), changed))
   http.json_of(200, view)
 }

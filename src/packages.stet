@@ -20,10 +20,17 @@ pub type Package {
 
   pub readonly status: Status,
 }
+  claim every method { @choices == old @choices and @offered_by == old @offered_by }
+  claim every method { old @status == :open or identical(self, old self) }
+  claim every method except [accept, withdraw] { @accepted_by == old @accepted_by }
+  claim every method except [agree, lapse] { @status == old @status }
 
 pub Package is store.Row, Equal
 
 pub fn Package.new(choices: [Choice], offered_by: DelegationId?) -> Package {
+  claim result.status is :open and result.choices == choices and result.offered_by == offered_by
+  claim every id: DelegationId { result.accepted_by.has(id) == (offered_by == id) }
+
   accepted_by: List<DelegationId> = if offered_by is some(id) { [id] } else { [] }
   Package { choices, offered_by, accepted_by, status: :open }
 }
@@ -40,27 +47,48 @@ pub fn Package.waiting_for(self, participants: [DelegationId]) -> List<Delegatio
 }
 
 pub fn Package.accept(edit self, delegation: DelegationId) {
+  claim succeeds == (@status is :open)
+  claim every id: DelegationId {
+    @accepted_by.has(id) == ((old @accepted_by).has(id) or (succeeds and id == delegation))
+  }
+
   @require_open()
   @accepted_by.push_unique(delegation)
   @accepted_by.sort()
 }
 
 pub fn Package.withdraw(edit self, delegation: DelegationId) {
+  claim succeeds == (@status is :open)
+  claim every id: DelegationId {
+    @accepted_by.has(id) == ((old @accepted_by).has(id) and (fails or id != delegation))
+  }
+
   @require_open()
   @accepted_by.retain(id => id != delegation)
 }
 
+spec fn Package.is_unanimous(self, participants: [DelegationId]) -> Bool {
+  participants.size > 0 and every id in participants { @accepted_by.has(id) }
+}
+
 pub fn Package.is_ready(self, participants: [DelegationId]) -> Bool {
+  claim result == (@status is :open and @is_unanimous(participants))
+
   @status is :open and not participants.is_empty() and @waiting_for(participants).is_empty()
 }
 
 pub fn Package.agree(edit self, participants: [DelegationId]) {
+  claim succeeds == (old @status == :open and @is_unanimous(participants))
+  claim @status == if succeeds { :agreed } else { old @status }
+
   @require_open()
   if not @is_ready(participants) { fail Refusal.no_consensus }
   @status = :agreed
 }
 
 pub fn Package.lapse(edit self) {
+  claim if old @status == :open { succeeds and @status is :lapsed } else { fails }
+
   @require_open()
   @status = :lapsed
 }

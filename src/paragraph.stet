@@ -499,8 +499,30 @@ pub fn Paragraph.close(edit self, option_id: Int, participants: [DelegationId]) 
   @recombine()
 }
 
+// Whether the bracket at this span has one of these options.
+spec fn is_chosen(all: [Bracket], option_ids: [Int], span: Span) -> Bool {
+  any bracket in all {
+    bracket.span == span and any option in bracket.options { option_ids.has(option.id) }
+  }
+}
+
 // Closes each option's bracket on it, for a package that all of the participants have accepted.
 pub fn Paragraph.close_together(edit self, option_ids: [Int], participants: [DelegationId]) {
+  claim if fails { identical(self, old self) }
+  claim @versions == old @versions
+
+  // Only the brackets of these options close, and what was agreed outside them stays.
+  claim every it in @agreements {
+    (old @agreements).has(it)
+      or (it.accepted_by == participants and is_chosen(old @brackets, option_ids, it.span))
+  }
+
+  claim every it in old @agreements {
+    @agreements.has(it) or any bracket in old @brackets {
+      is_chosen(old @brackets, option_ids, bracket.span) and bracket.span.covers(it.span)
+    }
+  }
+
   places = @locate_together(option_ids).sorted()
 
   // The new words go in first, so that neighbors are spaced for each other and not for the draft.
@@ -529,6 +551,14 @@ fn put_agreement(edit agreements: List<Agreement>, take new: Agreement) {
 
 // Locates options that can be agreed together, whoever accepts them.
 pub fn Paragraph.locate_together(self, option_ids: [Int]) -> List<(Size, Size)> {
+  claim if succeeds {
+    every (at, position) in result {
+      at < @brackets.size
+        and position < @brackets[at].options.size
+        and option_ids.has(@brackets[at].options[position].id)
+    }
+  }
+
   if not option_ids.all(id => @brackets.any(it => it.options.any(option => option.id == id))) {
     fail Refusal.no_such_option
   }

@@ -6,17 +6,19 @@ import server/private_rows { Private }
 import ./access
 import ./measure { Delegation, Measure }
 import ./measure_routes { MeasureView }
+import ./package_routes { PackageList }
 import ./paragraph_routes { CombinedText }
 import ./state { State }
 import ./views { ParagraphView }
 
 // Each read of one measure that an observer may make. Add a case for each new one.
-pub type Read = measure | text(from: Text) | paragraph(number: Int)
+pub type Read = measure | text(from: Text) | paragraph(number: Int) | packages(from: Text)
 
 type Outcome =
   | measure(MeasureView)
   | text(CombinedText)
   | paragraph(ParagraphView)
+  | packages(PackageList)
   | refused(error.Error)
 
 fn outcome_of(state: State, id: Str, member_id: Str, wanted: Read) -> Outcome {
@@ -26,6 +28,7 @@ fn outcome_of(state: State, id: Str, member_id: Str, wanted: Read) -> Outcome {
       :text(from) => Outcome.text(paragraph_routes.combined_text(state, id, member_id, from))
       :paragraph(number) =>
         Outcome.paragraph(paragraph_routes.one_paragraph(state, id, member_id, number))
+      :packages(from) => Outcome.packages(package_routes.package_list(state, id, member_id, from))
     }
   } catch refusal {
     :refused(refusal)

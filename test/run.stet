@@ -3,52 +3,12 @@
 import exec
 import json { Json }
 import settings
-import web
+import ./client {
+  agree, country, delegations, field, join, last_options, offer, printed, send, start, wording,
+}
 
-data Login is Json { name: Text, password: Text }
-data Joined is Json { token: Text }
 data Measure is Json { id: Text }
 data Version is Json { text: Text }
-
-const delegations = 100
-
-// Starts the server, and waits until it says that it's ready.
-fn start() -> exec.Child {
-  program = settings.program("PROGRAM") else panic("PROGRAM isn't set")
-  options = exec.Start { output: :pipe, error: :inherit, overrides: exec.any_environment() }
-  :started(server) = exec.start(program, options) else panic("the server didn't start")
-  if Exec.stream(server, :output)?.next() is none { panic("the server didn't start") }
-  server
-}
-
-fn join(url: Url, name: Str) -> web.Client {
-  var api = web.Client { site: web.site(url) }
-  login = json.encode(Login { name, password: "a long password" })
-  api.auth = web.bearer_from_secret(api.post_json<Joined>("/join", login).token, url)
-  api
-}
-
-fn send(api: web.Client, method: Str, path: Url, body: Str = "") -> json.Doc {
-  request = web.Request { method, body: :bytes("application/json", body), max_body: 100 << 20 }
-  api.request(path, request).json()
-}
-
-fn field(name: Str, value: Str) -> Text { json.object().put(name, value).finish() }
-
-fn country(number: Int) -> Text { "Country{number}".pad_end(80, 'x') }
-
-// 2,000 words of five bytes. A delegation's version has its own word in place of every fourth.
-fn wording(delegation: Int?) -> Text {
-  List
-    .filled_by(2_000, at => {
-      if delegation is some(number) and at % 4 == 0 {
-        " x{number.zero_pad(3)}"
-      } else {
-        " {at.zero_pad(4)}"
-      }
-    })
-    .join("")
-}
 
 fn main() {
   url = settings.url("URL") else panic("URL isn't set")
@@ -57,14 +17,7 @@ fn main() {
   id = chair.post_json<Measure>("/measures", field("title", "Bigeye tuna")).id
   _ = send(chair, "POST", "/measures/{id}/paragraphs", field("draft", wording(none)))
 
-  var delegates = List<web.Client>()
-  for number in 0..delegations {
-    name = "delegate{number}"
-    delegates.push(join(url, name))
-    _ = send(chair, "PUT", "/measures/{id}/delegations", field("name", country(number)))
-    seat = json.object().put("role", "delegate").put("delegation", country(number)).finish()
-    _ = send(chair, "PUT", "/measures/{id}/seats/{name}", seat)
-  }
+  delegates = client.seat_delegates(url, chair, id)
 
   // Everyone accepts the first delegation's first word, and then submits a version too.
   version_path: Url = "/measures/{id}/paragraphs/1/version"
@@ -108,6 +61,15 @@ fn main() {
       panic("an unchanged word is in brackets")
     }
   }
+
+  // A package of 50 options closes in each of them.
+  agree(chair, delegates, id, offer(chair, id, last_options(chair, id, 1, 50, 1)))
+  if not printed(chair, id, 1).ends_with(wording(0).last_bytes(1_000)) {
+    panic("the package didn't close whole")
+  }
+
+  agree(chair, delegates, id, offer(chair, id, last_options(chair, id, 2, 50, 0)))
+  if printed(chair, id, 2).count("[") != 50 { panic("the nested passages weren't kept") }
 
   if exec.stop(server, :term, 10s) is not :exited(0) { panic("the server didn't stop cleanly") }
 }

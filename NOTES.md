@@ -67,7 +67,8 @@ None.
   has marked it otherwise. The chair can do that only while it has proposed or endorsed nothing in
   an open bracket, and accepts no open package.
 - A passage can be deleted or replaced at any time, but kept only once the brackets inside it have
-  closed, or in a package that settles them. Deleting or replacing it also replaces what was agreed inside it.
+  closed, or in a package that settles them. Deleting or replacing it also replaces what was agreed
+  inside it.
 - A delegation that's listed later has a say in the open brackets, and none in the closed ones.
 - Selecting a delegation's alternatives gives what it submitted, even where a bracket has closed on
   other words.
@@ -91,8 +92,8 @@ None.
 ### Packages
 - An offer's refusals go in order across all of its paragraphs, and 404 comes before
   `already_closed`. Listing the same option twice names its bracket twice.
-- A package that keeps a passage needn't choose for the brackets in a smaller passage that it deletes
-  or replaces, and mustn't.
+- A package that keeps a passage needn't choose for the brackets in a smaller passage that it
+  deletes or replaces, and mustn't.
 - An option's `words` are those that its paragraph showed when the package was offered, or the first
   of them if it was listed twice. So a kept passage has the draft's, whatever is chosen inside it.
 - `accepted_by` and `waiting_for` are in the order that the delegations are listed in.

@@ -1,7 +1,10 @@
 # Notes
 
 ## Open questions
-None.
+- Should a renaming be on the roll? The ticket adds no entry for it, so there's none, and by rule 8
+  each entry keeps the name that it was made with. So the roll doesn't say that `Turkey` and
+  `Türkiye` are one delegation. Worse, a chair can rename Japan, seat an account for it and rename
+  it back, and that entry won't say `Japan`. A `renamed` entry would show both.
 
 ## Rules that must always hold
 1. Selecting my delegation's alternatives gives back exactly what we submitted, spaces included.
@@ -19,8 +22,20 @@ None.
    roll, in order, and nobody can alter or remove an entry.
 9. A package closes whole or not at all, and our acceptance of it is never counted towards any other
    closing.
+10. Renaming a delegation gives it no version, endorsement or acceptance, and takes none away.
+11. Renaming changes no wording, even where the wording names the country.
+12. No two of a measure's delegations have the same name.
 
 ## Other rules
+
+### Delegations' names
+- Names are the same if they differ only in case, in spaces at their ends, or in the number or kind
+  of spaces between their words. That goes for listing, seating and asking for a version too.
+  Accents count, and so does a space inside a word, as in "Viet Nam" and "Vietnam".
+- An older build could list both "New Zealand" and "New  Zealand". Such a pair stays until the chair
+  renames one, and each is found by its own spacing.
+- A renaming's refusals go in the order 403, 400, 404, 409.
+- A name that a delegation has given up is free for another.
 
 ### Brackets
 - Words are compared exactly, with their case and the space before them. Punctuation is a word of
@@ -109,8 +124,9 @@ None.
 - The chair's own seat comes with the measure, and isn't on the roll. A seat that's changed makes
   one `seated` entry, and no `unseated`.
 - A delegate can read the roll while its delegation isn't participating.
-- An entry has the account's name and the delegation's as they're listed, however the chair typed
-  them. The roll has no limit on its length.
+- An entry has the account's name and the delegation's as they were listed when it was made, however
+  the chair typed them. A renaming alters no entry, and adds none.
+- The roll has no limit on its length.
 - When the store is full, a change that needs an entry gets 507, except for taking a seat away.
 
 ### Accounts and limits

@@ -27,10 +27,15 @@ fn is_one_line(text: Str) -> Bool {
     and text.chars.all(c => not c.is_unsafe_to_print() and c != '\n')
 }
 
-// Names that differ only in case or spacing are the same delegation.
+// Names that differ only in case or spacing have the same key, and are the same delegation.
+pub fn key_of(name: Str) -> Text { unicode.name_key(unicode.words(name).join(" ")) }
+
+// An older build could list names that differ only in the spaces between their words, so one that's
+// spaced just like `name` comes first.
 pub fn Measure.find_delegation(self, name: Str) -> DelegationId? {
-  wanted = unicode.name_key(name)
-  try @delegations.find_where(delegation => unicode.name_key(delegation.name) == wanted)
+  (as_spaced, key) = (unicode.name_key(name), key_of(name))
+  try (@delegations.find_where(it => unicode.name_key(it.name) == as_spaced)
+    else @delegations.find_where(it => key_of(it.name) == key))
 }
 
 // The delegations whose consent it takes to close a bracket.
@@ -69,6 +74,20 @@ test "a delegation is listed once, however its name is typed" {
   expect measure.find_or_add_delegation("Côte d'Ivoire") == 1
   expect measure.find_or_add_delegation("CÔTE D'IVOIRE") == 1
   expect measure.find_delegation("Japan") is none
+}
+
+test "the spaces around and between a name's words make no difference" {
+  measure = Measure { title: "Bigeye tuna", delegations: [Delegation { name: "New Zealand" }] }
+  name = each(" new zealand ", "New  Zealand", "New\u{a0}Zealand", "NEW \u{3000}ZEALAND")
+  expect measure.find_delegation(name) == 0
+  expect measure.find_delegation("NewZealand") is none
+}
+
+test "names that an older build listed apart are each found by their own spacing" {
+  delegations = [Delegation { name: "New Zealand" }, Delegation { name: "New  Zealand" }]
+  measure = Measure { title: "Bigeye tuna", delegations }
+  expect measure.find_delegation("new zealand") == 0
+  expect measure.find_delegation("new  zealand") == 1
 }
 
 test "a measure has room for 100 delegations" {

@@ -3,7 +3,7 @@ import server/private_rows { Private }
 import server/saved_state { Tx }
 import server/store
 import ./conduct
-import ./measure { Measure, Role, Seat }
+import ./measure { Measure, Role, Seat, key_of }
 import ./package_conduct
 import ./packages { Package }
 import ./paragraph { Paragraph }
@@ -76,6 +76,14 @@ pub State is saved_state.Stored {
       measures.all_changes(
         before.measures,
         (_, was, now) => keeps_delegations(opened(was), opened(now)),
+      ),
+    )
+
+    tx.guard_rule(
+      "no two of a measure's delegations have the same name",
+      measures.all_changes(
+        before.measures,
+        (_, was, now) => gives_unique_names(opened(was), opened(now)),
       ),
     )
 
@@ -276,6 +284,18 @@ fn keeps_delegations(before: Measure?, after: Measure?) -> Bool {
   now = after else return false
   now.delegations.first_items(was.delegations.size).map(it => it.name)
     == was.delegations.map(it => it.name)
+}
+
+// An older build could list one name in two spacings, so only the names that are new are tested.
+fn gives_unique_names(before: Measure?, after: Measure?) -> Bool {
+  now = after else return true
+  keys = now.delegations.map(it => key_of(it.name))
+  for id, delegation in now.delegations {
+    is_given = before?.delegations.get(id)?.name != delegation.name
+    if is_given and keys.count(it => it == keys[id]) > 1 { return false }
+  }
+
+  true
 }
 
 // Every write to a paragraph works through all of its edits and brackets while other writes wait,

@@ -60,6 +60,29 @@ test "a delegation keeps its name and its place in the list" {
   expect not is_allowed("chair", state => state.measures.remove("m"))
 }
 
+const needs_unique_names = "no two of a measure's delegations have the same name"
+
+test "no delegation is listed under another's name" {
+  lists: List<List<Text>> = [
+    ["Japan"],
+    ["JAPAN"],
+    [" Chile"],
+    ["Peru", "Peru"],
+    ["New Zealand", "New  Zealand"],
+  ]
+  names: List<Text> = ["Chile", "Japan"] + lists[each(0..lists.size)]
+  expect broken_rule(_ => {}, "chair", state => list(edit state, names)) == needs_unique_names
+}
+
+test "a measure can still change if an older build listed one name twice" {
+  var before = State {}
+  open_measure(edit before, "m")
+  list(edit before, ["New Zealand", "New  Zealand"])
+  expect first_broken(before, "chair", state => {
+    list(edit state, ["New Zealand", "New  Zealand", "Ghana"])
+  }) is none
+}
+
 test "only its chair changes a measure's delegations and seats" {
   member = each("chair", "carla", "olga", "stranger")
   expect is_allowed(member, state => list(edit state, ["Chile", "Japan", "Ghana"]))

@@ -68,6 +68,19 @@ pub fn Measure.find_or_add_delegation(edit self, name: DelegationName) -> Delega
   id
 }
 
+pub data NameTaken {}
+
+pub fn Measure.rename(edit self, id: DelegationId, new_name: DelegationName) {
+  if new_name == @delegations[id].name { return }
+
+  key = key_of(new_name)
+  for other, delegation in @delegations {
+    if other != id and key_of(delegation.name) == key { fail NameTaken {} }
+  }
+
+  @delegations[id].name = new_name
+}
+
 test "a delegation is listed once, however its name is typed" {
   var measure = Measure { title: "Bigeye tuna" }
   expect measure.find_or_add_delegation("Chile") == 0
@@ -88,6 +101,25 @@ test "names that an older build listed apart are each found by their own spacing
   measure = Measure { title: "Bigeye tuna", delegations }
   expect measure.find_delegation("new zealand") == 0
   expect measure.find_delegation("new  zealand") == 1
+}
+
+test "a delegation can take any name but another's" {
+  var measure = Measure { title: "Bigeye tuna" }
+  for name in ["Turkey", "New Zealand"] { _ = measure.find_or_add_delegation(name) }
+  expect measure.rename(0, each("New Zealand", " new  ZEALAND")) fails NameTaken {}
+
+  name: DelegationName = each("Türkiye", "Turkey", " TURKEY ")
+  measure.rename(0, name)
+  expect measure.names_of([0, 1]) == [name, "New Zealand"]
+}
+
+test "names that an older build listed apart can be kept, or parted by a renaming" {
+  delegations = [Delegation { name: "New Zealand" }, Delegation { name: "New  Zealand" }]
+  var measure = Measure { title: "Bigeye tuna", delegations }
+  measure.rename(1, "New  Zealand")
+  expect measure.rename(1, "NEW  ZEALAND") fails NameTaken {}
+  measure.rename(1, "Tokelau")
+  expect measure.names_of([0, 1]) == ["New Zealand", "Tokelau"]
 }
 
 test "a measure has room for 100 delegations" {

@@ -29,7 +29,7 @@ pub fn Tally.tick_off(edit self, measure_id: Str, is_wanted: fn(Entry) -> Bool) 
 
 pub fn Tally.tick_off_delegations(edit self, measure_id: Str, before: Measure?, after: Measure) {
   for id, delegation in after.delegations {
-    if before?.delegations.get(id) == delegation { continue }
+    if before?.delegations.get(id)?.is_participating == delegation.is_participating { continue }
     @tick_off(measure_id, it => it == :listed(id, delegation.is_participating))
   }
 }

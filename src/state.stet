@@ -3,7 +3,7 @@ import server/private_rows { Private }
 import server/saved_state { Tx }
 import server/store
 import ./conduct
-import ./measure { Measure, Role, Seat, key_of }
+import ./measure { DelegationId, DelegationName, Measure, Role, Seat, key_of }
 import ./package_conduct
 import ./packages { Package }
 import ./paragraph { Paragraph }
@@ -40,6 +40,10 @@ pub type State {
   // By measure and number, which counts from 1.
   pub roll: store.Table<(Text, Int), Private<Entry>> = store.Table(),
 
+  // The names that the roll still shows, since its entries hold only a delegation's id. By measure,
+  // delegation and the number of entries that the roll had when the name was given up.
+  pub former_names: store.Table<(Text, Int, Int), Private<DelegationName>> = store.Table(),
+
   // By measure and number, which counts from 1.
   pub packages: store.Table<(Text, Int), Private<Package>, store.InMemory, PackageIndexes> =
     store.Table(),
@@ -54,6 +58,37 @@ pub fn State.record(edit self, measure_id: Str, take entry: Entry) {
   @roll.insert((measure_id, @roll.count_under(measure_id) + 1), Private(measure_id, entry))
 }
 
+// Renames a delegation of `measure`, which is the one that's stored under `measure_id`.
+pub fn State.rename_delegation(
+  edit self,
+  measure_id: Str,
+  measure: Measure,
+  id: DelegationId,
+  new_name: DelegationName,
+) {
+  var changed = copy measure
+  changed.rename(id, new_name)
+  if changed == measure { return }
+  @measures.put(measure_id, Private(measure_id, changed))
+
+  // If it has already been renamed since the last entry, no entry has the name that it's giving up.
+  key = (copy measure_id, Int(id), @roll.count_under(measure_id))
+  if not @former_names.has(key) {
+    @former_names.insert(key, Private(measure_id, measure.delegations[id].name))
+  }
+}
+
+// The name that a delegation had when an entry of the roll was made, if it has been renamed since.
+pub fn State.former_name(
+  self,
+  measure_id: Str,
+  id: DelegationId,
+  entry_number: Int,
+) -> Private<DelegationName>? {
+  since = @former_names.all().under((measure_id, id)).from((measure_id, id, entry_number))
+  since.limit(1).values().first()
+}
+
 pub State is store.Tables
 
 pub const database = saved_state.Database<State>.new()
@@ -63,7 +98,7 @@ pub State is saved_state.Stored {
 
   fn rules(before: State, after: State, edit tx: Tx) {
     // A new table won't compile until it's listed here.
-    State { measures, seats, paragraphs, roll, packages, offered_words } = after
+    State { measures, seats, paragraphs, roll, former_names, packages, offered_words } = after
 
     by_chair = measures.all_changes(
       before.measures,
@@ -72,7 +107,7 @@ pub State is saved_state.Stored {
     tx.guard_rule("only its chair changes a measure's delegations and seats", by_chair)
 
     tx.guard_rule(
-      "a delegation keeps its name and its place in the list",
+      "a delegation keeps its place in the list",
       measures.all_changes(
         before.measures,
         (_, was, now) => keeps_delegations(opened(was), opened(now)),
@@ -92,6 +127,12 @@ pub State is saved_state.Stored {
       roll.all_old_rows(before.roll, _ => false),
     )
     proved require kept_entries
+
+    tx.guard_rule(
+      "an entry of the roll keeps the name that it was made with",
+      former_names.all_old_rows(before.former_names, _ => false)
+        and keeps_former_names(before, after),
+    )
 
     var tally = Tally()
     at_end = roll.all_changes(before.roll, ((id, number), _, now) => {
@@ -278,12 +319,43 @@ fn has_open_options(state: State, measure_id: Str, package: Package) -> Bool {
   })
 }
 
-// Paragraphs and seats know a delegation by its position, so another can never take that.
+// Paragraphs and seats know a delegation by its position, so another can never take that. A change
+// that renames one does nothing else to the list, or it could be moving them.
 fn keeps_delegations(before: Measure?, after: Measure?) -> Bool {
   was = before else return true
   now = after else return false
-  now.delegations.first_items(was.delegations.size).map(it => it.name)
-    == was.delegations.map(it => it.name)
+  if now.delegations.size < was.delegations.size { return false }
+  id = renamed(was, now).first() else return true
+
+  var expected = copy was.delegations
+  expected[id].name = now.delegations[id].name
+  now.delegations == expected
+}
+
+// The delegations that no longer have the name that they had.
+fn renamed(before: Measure, after: Measure) -> List<DelegationId> {
+  var ids = List<DelegationId>()
+  for id, delegation in before.delegations {
+    if after.delegations.get(id)?.name != delegation.name { ids.push(id) }
+  }
+
+  ids
+}
+
+// A new former name is the one that was in use at the end of the roll, and no renaming lacks one.
+fn keeps_former_names(before: State, after: State) -> Bool {
+  are_true = after.former_names.all_changes(
+    before.former_names,
+    ((id, delegation, end), _, now) => {
+      end == before.roll.count_under(id)
+        and opened(now) == opened(before.measures.get(id))?.delegations.get(delegation)?.name
+    },
+  )
+
+  are_true and after.measures.all_changes(before.measures, (id, was, now) => {
+    (some(earlier), some(later)) = (opened(was), opened(now)) else return true
+    renamed(earlier, later).all(it => after.former_names.has((id, it, before.roll.count_under(id))))
+  })
 }
 
 // An older build could list one name in two spacings, so only the names that are new are tested.

@@ -51,12 +51,12 @@ fn list(edit state: State, names: [Text]) {
   for delegation in 2..names.size { state.record("m", :listed(delegation, true)) }
 }
 
-test "a delegation keeps its name and its place in the list" {
+test "a delegation keeps its place in the list" {
   lists: List<List<Text>> = [[], ["Chile"], ["Japan", "Chile"], ["Chile", "Ghana", "Japan"]]
   names = lists[each(0..4)]
   expect not is_allowed(each("chair", "carla"), state => list(edit state, names))
   expect broken_rule(_ => {}, "chair", state => list(edit state, names))
-    == "a delegation keeps its name and its place in the list"
+    == "a delegation keeps its place in the list"
   expect not is_allowed("chair", state => state.measures.remove("m"))
 }
 
@@ -81,6 +81,60 @@ test "a measure can still change if an older build listed one name twice" {
   expect first_broken(before, "chair", state => {
     list(edit state, ["New Zealand", "New  Zealand", "Ghana"])
   }) is none
+}
+
+fn stored_measure(state: State) -> Measure {
+  opened(state.measures.get("m")) else panic("the measure exists")
+}
+
+fn rename(edit state: State, id: DelegationId, new_name: DelegationName) {
+  state.rename_delegation("m", stored_measure(state), id, new_name)
+}
+
+test "only the chair renames a delegation, and that changes nothing else in the list" {
+  member = each("chair", "carla", "olga", "stranger")
+  expect is_allowed(member, state => rename(edit state, 0, "Peru")) == (member == "chair")
+  expect broken_rule(_ => {}, "chair", state => {
+    rename(edit state, 0, "Peru")
+    act = each(Act.list, Act.excuse)
+    act.carry_out(edit state)
+    state.record("m", entry_for(act) else panic("it has an entry"))
+  }) == "a delegation keeps its place in the list"
+}
+
+test "no delegation is renamed as another" {
+  expect broken_rule(_ => {}, "chair", state => {
+    rename(edit state, 0, "Peru")
+    list(edit state, [each("Japan", "japan "), "Japan"])
+  }) == needs_unique_names
+}
+
+const needs_former_names = "an entry of the roll keeps the name that it was made with"
+
+// The roll has four entries.
+test "a renaming has to leave the roll the old name, and no other" {
+  (delegation, end, name) = (each(0, 1), each(3, 4, 5), each("Chile", "Japan", "Peru"))
+  broken = broken_rule(_ => {}, "chair", state => {
+    list(edit state, ["Peru", "Japan"])
+    state.former_names.put(("m", delegation, end), Private<DelegationName>("m", name))
+  })
+
+  expect broken
+    == if (delegation, end, name) == (0, 4, "Chile") { none } else { needs_former_names }
+  expect broken_rule(_ => {}, "chair", state => list(edit state, ["Peru", "Japan"]))
+    == needs_former_names
+}
+
+test "nobody alters or removes a former name" {
+  var before = State {}
+  open_measure(edit before, "m")
+  rename(edit before, 0, "Peru")
+  expect first_broken(before, "chair", state => rename(edit state, 0, "Ghana")) is none
+  expect first_broken(before, each(members), state => if each(true, false) {
+    state.former_names.remove(("m", 0, 2))
+  } else {
+    state.former_names.put(("m", 0, 2), Private<DelegationName>("m", "Peru"))
+  }) == needs_former_names
 }
 
 test "only its chair changes a measure's delegations and seats" {
@@ -159,7 +213,7 @@ type Act = nothing | seat | reseat | unseat | list | excuse | close
 
 // Does it without touching the roll.
 fn Act.carry_out(self, edit state: State) {
-  var listed: Measure = opened(state.measures.get("m")) else panic("the measure exists")
+  var listed = stored_measure(state)
   member_name = if self is :seat { "jun" } else { "olga" }
   match self {
     :nothing => {}

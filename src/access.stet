@@ -108,9 +108,19 @@ pub fn Viewer.roll_entry(self, stored: Private<Entry>) -> Entry {
   @open(stored)
 }
 
+// The name that an entry of the roll has for a delegation that has been renamed since. Fails for an
+// observer.
+pub fn Viewer.former_name(self, state: State, id: DelegationId, entry_number: Int) -> Text? {
+  claim if @role is :observer { fails }
+
+  if @role is :observer { fail not_for_observers() }
+  stored = try state.former_name(@reader.owner, id, entry_number)
+  @open(stored)
+}
+
 pub fn Viewer.title(self, state: State) -> Text { @whole_measure(state).title }
 
-// The measure with its delegations' names, which is the only source of those.
+// The measure with its delegations' present names, which is the only source of those.
 pub fn Viewer.named_measure(self, state: State) -> Measure? {
   claim (result is none) == (@role is :observer)
 

@@ -589,13 +589,15 @@ fn set_up_customer(name: Str) -> Customer {
   _ = (japan.put(accepted, ""), japan.delete(accepted), japan.put(accepted, ""))
   _ = chair.delete("{packages}/3")
 
-  _ = chair.put("{measure}/delegations", `{"name":"Ghana","participating":false}`)
+  _ = chair.put("{measure}/delegations", `{"name":"Gana","participating":false}`)
+  _ = chair.post("{measure}/delegations/rename", `{"name":"Gana","new_name":"Ghana"}`)
   spare = seat_delegate(chair, measure, "{name}spare", "Chile")
   Customer {
     people: [chair, chile, japan, observer],
     refused: [
       (chile, "/measures/:id/seats/*"),
       (chile, "/measures/:id/delegations"),
+      (chile, "/measures/:id/delegations/rename"),
       (chile, "POST /measures/:id/paragraphs/*"),
       (chile, "/measures/:id/packages/:number/close"),
       (chile, "/measures/:id/ready"),

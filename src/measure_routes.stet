@@ -16,6 +16,7 @@ pub fn add_routes(edit router: http.Router<Text>) {
   router.read("GET /measures", list)
   router.read("GET /measures/:id", show)
   router.write("PUT /measures/:id/delegations", put_delegation)
+  router.write("POST /measures/:id/delegations/rename", rename_delegation)
   router.read("GET /measures/:id/seats", list_seats)
   router.write("PUT /measures/:id/seats/:member", put_seat)
   router.write("DELETE /measures/:id/seats/:member", remove_seat)
@@ -126,6 +127,28 @@ fn has_open_position(state: State, viewer: access.Viewer, delegation: Delegation
   false
 }
 
+data Renaming is Json { name: DelegationName, new_name: DelegationName }
+
+fn rename_delegation(
+  caller: SignedIn<Text>,
+  request: Request,
+  id: Str,
+  body: http.Later<Renaming>,
+) -> Response {
+  database.write(request, caller, (state, tx) => {
+    viewer = access.viewer_for(state, id, tx.user_id)
+    viewer.require_chair()
+    (wanted, named) = (body.read(), viewer.measure(state))
+    delegation =
+      named.find_delegation(wanted.name) else fail error.not_found("No delegation has that name.")
+    state.rename_delegation(id, named, delegation, wanted.new_name) catch _ {
+      fail error.conflict("Another delegation has that name.", code: "name_taken")
+    }
+
+    http.json_of(200, measure_view(state, id, tx.user_id))
+  })
+}
+
 data SeatView is Json { member: Text, role: RoleName, delegation: Text? }
 data SeatList is Json { seats: List<SeatView> }
 
@@ -214,12 +237,16 @@ data Listing { delegation: Text, participating: Bool }
 data Closing { paragraph: Int, option: Int, package: Int? = none }
 data Roll is Json { entries: List<EntryView>, next: Text? }
 
-fn entry_view(named: Measure, entry: Entry) -> EntryView {
+// `name_then` gives the name that a delegation had when the entry was made.
+fn entry_view(entry: Entry, name_then: fn(DelegationId) -> Text fails error.Error) -> EntryView {
   match entry {
-    :seated(seat) => :seated(seat_view(named, seat))
+    :seated(seat) => :seated(SeatView {
+      member: seat.member_name,
+      role: role_name(seat.role),
+      delegation: if seat.role is :delegate(id) { name_then(id) } else { none },
+    })
     :unseated(member) => :unseated(Unseating { member })
-    :listed(id, participating) =>
-      :listed(Listing { delegation: named.delegations[id].name, participating })
+    :listed(id, participating) => :listed(Listing { delegation: name_then(id), participating })
     :closed(paragraph, option) => :closed(Closing { paragraph, option })
     :closed_in_package(paragraph, option, package) =>
       :closed(Closing { paragraph, option, package })
@@ -230,9 +257,11 @@ fn show_roll(caller: SignedIn<Text>, request: Request, id: Str, wanted: Wanted) 
   database.read(request, state => {
     viewer = access.viewer_for(state, id, caller.id)
     named = viewer.measure(state)
-    page = state.roll.all()
-      .under(id)
-      .page(wanted.from, 1_000, (_, stored) => { entry_view(named, viewer.roll_entry(stored)) })
+    page = state.roll.all().under(id).page(wanted.from, 1_000, ((_, number), stored) => {
+      entry_view(viewer.roll_entry(stored), delegation => {
+        viewer.former_name(state, delegation, number) else named.delegations[delegation].name
+      })
+    })
 
     Roll { entries: page.items, next: page.next }
   })

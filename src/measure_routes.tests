@@ -1,0 +1,221 @@
+// These tests rename delegations on the real server, which is run as in main.tests.
+import server/scenarios { TestClient, power_loss, start }
+import ./main { roll_of, seat_delegate, send_version, sign_up, with_server }
+
+// A measure in which Turkey and Japan participate. `measure` is its path, and `first` is its first
+// paragraph's.
+data Talks {
+  measure: Text,
+  first: Text,
+  chair: TestClient,
+  deniz: TestClient,
+  jun: TestClient,
+  ngo: TestClient,
+}
+
+fn open_talks(drafts: [Str] = []) -> Talks {
+  (chair, ngo) = (sign_up("chair"), sign_up("ngo"))
+  measure = open_measure(chair)
+  deniz = seat_delegate(chair, measure, "deniz", "Turkey")
+  jun = seat_delegate(chair, measure, "jun", "Japan")
+  expect chair.put("{measure}/seats/ngo", `{"role":"observer"}`).status() == 200
+  for draft in drafts {
+    body = json.object().put("draft", draft).finish()
+    expect chair.post("{measure}/paragraphs", body).status() == 201
+  }
+
+  Talks { measure, first: "{measure}/paragraphs/1", chair, deniz, jun, ngo }
+}
+
+fn open_measure(chair: TestClient) -> Text {
+  "/measures/{chair.post("/measures", `{"title":"Bigeye tuna"}`).text_at("id")}"
+}
+
+fn Talks.send_renaming(self, by: TestClient, name: Str, new_name: Str) -> scenarios.Reply {
+  body = json.object().put("name", name).put("new_name", new_name).finish()
+  by.post("{@measure}/delegations/rename", body)
+}
+
+fn Talks.rename(self, name: Str, new_name: Str) {
+  expect @send_renaming(@chair, name, new_name).status() == 200
+}
+
+fn Talks.names(self) -> List<Text> {
+  shown = @chair.get(@measure)
+  List.filled_by(shown.int_at("delegations.size"), at => shown.text_at("delegations.{at}.name"))
+}
+
+fn Talks.seat(self, member: Str, delegation: Str) -> scenarios.Reply {
+  body = json.object().put("role", "delegate").put("delegation", delegation).finish()
+  @chair.put("{@measure}/seats/{member}", body)
+}
+
+fn refusal(reply: scenarios.Reply) -> Text { "{reply.status()} {reply.text_at("error")}" }
+
+test "a renamed delegation keeps its version and its support, also after a restart" with scenarios {
+  with_server(() => {
+    talks = open_talks(["Vessels shall report. Logs are kept 2 years."])
+    Talks { measure, first, chair, deniz, jun, .. } = talks
+    submitted = "Vessels should report. Logs are kept 5 years."
+    _ = send_version(deniz, first, submitted)
+    _ = send_version(jun, first, "Vessels shall report.")
+    _ = jun.put("{first}/options/2/support", "")
+
+    renamed = talks.send_renaming(chair, "Turkey", "Türkiye")
+    expect renamed.status() == 200
+    expect renamed.json_at("delegations")
+      == `[{"name":"Türkiye","participating":true},{"name":"Japan","participating":true}]`
+    for _ in 0..2 {
+      expect chair.get(measure).body == renamed.body
+      expect chair.get(first).text_at("text")
+        == `Vessels [shall {Japan} | should {Türkiye, Japan}] report. `
+          + `[Logs are kept [2 | 5 {Türkiye}] years. {Türkiye} | {Japan}]`
+      expect chair.get("{measure}/ready").json_at("paragraphs.0.brackets")
+        == `[{"bracket":0,"options":[{"id":2,"words":" should"}]}]`
+      expect chair.get("{first}/version?delegation=T%C3%BCrkiye").text_at("text") == submitted
+      expect chair.get("{first}/version?delegation=Turkey").status() == 404
+      power_loss()
+      start([])
+    }
+  })
+}
+
+test "a renamed delegation's delegates carry on, and new ones are seated by its new name"
+    with scenarios {
+  with_server(() => {
+    talks = open_talks(["The closure lasts 72 days."])
+    Talks { measure, first, chair, deniz, .. } = talks
+    talks.rename("Turkey", "Türkiye")
+    expect deniz.get(measure).text_at("delegation") == "Türkiye"
+    expect chair.get("{measure}/seats").body
+      .contains(`{"member":"deniz","role":"delegate","delegation":"Türkiye"}`)
+    expect send_version(deniz, first, "The closure lasts 90 days.").text_at("text")
+      == `The closure lasts [72 | 90 {Türkiye}] days.`
+
+    _ = sign_up("ali")
+    expect refusal(talks.seat("ali", "Turkey")) == "400 unknown_delegation"
+    expect talks.seat("ali", "Türkiye").status() == 200
+  })
+}
+
+test "open and ended packages, and closed brackets, have the new name" with scenarios {
+  with_server(() => {
+    talks = open_talks(["The catch limit is 60,000 tonnes.", "The closure lasts 72 days."])
+    Talks { measure, first, chair, deniz, jun, .. } = talks
+    (second, packages) = ("{measure}/paragraphs/2", "{measure}/packages")
+    _ = send_version(deniz, first, "The catch limit is 70,000 tonnes.")
+    _ = send_version(jun, second, "The closure lasts 90 days.")
+    _ = deniz.post(packages, `{"options":[{"paragraph":1,"option":2},{"paragraph":2,"option":2}]}`)
+    _ = jun.put("{packages}/1/support", "")
+    _ = jun.post(packages, `{"options":[{"paragraph":1,"option":1},{"paragraph":2,"option":2}]}`)
+
+    talks.rename("Turkey", "Türkiye")
+    listed = chair.get(packages)
+    for at in 0..2 { expect listed.text_at("packages.{at}.status") == "open" }
+    expect chair.get("{measure}/ready").json_at("packages") == "[1]"
+    expect listed.text_at("packages.0.offered_by") == "Türkiye"
+    expect listed.json_at("packages.1.waiting_for") == `["Türkiye"]`
+
+    expect chair.post("{packages}/1/close", "").status() == 200
+    talks.rename("Türkiye", "Republic of Türkiye")
+    both = `["Republic of Türkiye","Japan"]`
+    expect chair.get(packages).json_at("packages.0.accepted_by") == both
+    for path in [first, second] {
+      expect chair.get(path).json_at("brackets.0.agreed.accepted_by") == both
+    }
+  })
+}
+
+test "a renaming has to be the chair's, of a listed delegation, to a name that's free"
+    with scenarios {
+  with_server(() => {
+    talks = open_talks()
+    Talks { measure, chair, deniz, ngo, .. } = talks
+    stranger = sign_up("stranger")
+    for new_name in ["Türkiye", "Japan", ""] {
+      for seated in [deniz, ngo] {
+        expect refusal(talks.send_renaming(seated, "Turkey", new_name)) == "403 not_chair"
+      }
+
+      expect talks.send_renaming(stranger, "Turkey", new_name).status() == 404
+    }
+
+    for new_name in ["Peru", "Japan"] {
+      expect talks.send_renaming(chair, "Chile", new_name).status() == 404
+    }
+
+    expect refusal(talks.send_renaming(chair, "Turkey", "JAPAN")) == "409 name_taken"
+    for body in [`{"name":"Turkey"}`, `{"new_name":"Türkiye"}`] {
+      expect chair.post("{measure}/delegations/rename", body).status() == 400
+    }
+
+    bad_names: List<Text> = ["", " ", "a".repeat(81), "Tür\nkiye"]
+    for bad in bad_names {
+      for (name, new_name) in [("Turkey", bad[..]), ("Chile", bad[..]), (bad[..], "Peru")] {
+        expect talks.send_renaming(chair, name, new_name).status() == 400
+      }
+    }
+
+    expect talks.names() == ["Turkey", "Japan"]
+    talks.rename("Turkey", "a".repeat(80))
+  })
+}
+
+test "a delegation can be given another case, its present name or one that it had" with scenarios {
+  with_server(() => {
+    talks = open_talks()
+    Talks { measure, chair, .. } = talks
+    _ = chair.put("{measure}/delegations", `{"name":"Gana","participating":false}`)
+    for (name, new_name) in [("gana", "GHANA"), ("GHANA", "Ghana"), ("Ghana", "Ghana")] {
+      talks.rename(name, new_name)
+      expect talks.names() == ["Turkey", "Japan", new_name]
+    }
+
+    before = chair.get(measure)
+    expect before.json_at("delegations.2.participating") == "false"
+    talks.rename("Turkey", "Türkiye")
+    talks.rename("Türkiye", "Turkey")
+    expect chair.get(measure).body == before.body
+  })
+}
+
+test "a renaming changes no wording, and no other measure" with scenarios {
+  with_server(() => {
+    talks = open_talks(["Turkey shall report monthly."])
+    Talks { measure, first, chair, deniz, ngo, .. } = talks
+    other = open_measure(chair)
+    _ = chair.put("{other}/delegations", `{"name":"Turkey"}`)
+    _ = send_version(deniz, first, "Turkey shall report yearly.")
+
+    talks.rename("Turkey", "Türkiye")
+    expect chair.get("{measure}/text").text_at("paragraphs.0.text")
+      == `Turkey shall report [monthly | yearly {Türkiye}].`
+    expect ngo.get("{measure}/text").text_at("paragraphs.0.text")
+      == "Turkey shall report [monthly | yearly]."
+    expect chair.get(other).text_at("delegations.0.name") == "Turkey"
+  })
+}
+
+test "each entry of the roll keeps the name that it was made with" with scenarios {
+  with_server(() => {
+    talks = open_talks()
+    Talks { measure, chair, jun, .. } = talks
+    earlier = roll_of(jun, measure)
+    expect earlier[0] == `{"event":"listed","delegation":"Turkey","participating":true}`
+    talks.rename("Turkey", "Turkiye")
+    talks.rename("Turkiye", "Türkiye")
+    expect roll_of(jun, measure) == earlier
+
+    _ = talks.seat("ngo", "Türkiye")
+    talks.rename("Türkiye", "Republic of Türkiye")
+    talks.rename("Japan", "Turkey")
+    _ = chair.put("{measure}/delegations", `{"name":"Turkey","participating":false}`)
+    power_loss()
+    start([])
+    expect roll_of(jun, measure)
+      == earlier + [
+        `{"event":"seated","member":"ngo","role":"delegate","delegation":"Türkiye"}`,
+        `{"event":"listed","delegation":"Turkey","participating":false}`,
+      ]
+  })
+}

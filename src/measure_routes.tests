@@ -1,4 +1,5 @@
 // These tests rename delegations on the real server, which is run as in main.tests.
+import tasks
 import server/scenarios { TestClient, power_loss, start }
 import ./main { roll_of, seat_delegate, send_version, sign_up, with_server }
 
@@ -217,5 +218,139 @@ test "each entry of the roll keeps the name that it was made with" with scenario
         `{"event":"seated","member":"ngo","role":"delegate","delegation":"Türkiye"}`,
         `{"event":"listed","delegation":"Turkey","participating":false}`,
       ]
+  })
+}
+
+test "a renaming that's retried under its key isn't done again" with scenarios {
+  with_server(() => {
+    talks = open_talks()
+    with_key = talks.chair.with_header("idempotency-key", "rename-turkey-as-turkiye")
+    first = talks.send_renaming(with_key, "Turkey", "Türkiye")
+    talks.rename("Japan", "Turkey")
+    expect talks.send_renaming(with_key, "Turkey", "Türkiye").body == first.body
+    expect talks.names() == ["Türkiye", "Turkey"]
+  })
+}
+
+test "when a renaming races another claim to its name, only one delegation gets it" with scenarios {
+  rival_lists = each(true, false)
+  with_server(() => {
+    talks = open_talks()
+    Talks { measure, chair, .. } = talks
+    statuses = simulate(only: [], () => tasks.map_index(2, i => match (i, rival_lists) {
+      (0, _) => talks.send_renaming(chair, "Turkey", "Peru").status()
+      (_, true) => chair.put("{measure}/delegations", `{"name":"PERU"}`).status()
+      else => talks.send_renaming(chair, "Japan", "PERU").status()
+    }))
+
+    outcome = (statuses[0], statuses[1], talks.names().join(" "))
+    expect outcome == match (statuses[0], rival_lists) {
+      (200, true) => (200, 200, "Peru Japan")
+      (200, false) => (200, 409, "Peru Japan")
+      (_, true) => (409, 200, "Turkey Japan PERU")
+      else => (409, 200, "Turkey PERU")
+    }
+  })
+}
+
+test "whatever races or fails, a renaming loses no version and alters no entry" with scenarios {
+  with_server(() => {
+    talks = open_talks(["Vessels shall report."])
+    Talks { measure, first, chair, deniz, jun, .. } = talks
+    earlier = roll_of(jun, measure)
+    replies = simulate(() => tasks.map_index(3, i => match i {
+      0 => talks.send_renaming(chair, "Turkey", "Türkiye")
+      1 => send_version(deniz, first, "Vessels should report.")
+      else => talks.seat("ngo", "Turkey")
+    }))
+
+    power_loss()
+    start([])
+    name = talks.names()[0]
+    if replies[0].end is :status(200) { expect name == "Türkiye" }
+    if replies[1].end is :status(200) {
+      expect chair.get(first).text_at("text") == "Vessels [shall | should \{{name}}] report."
+    }
+
+    // The seat can only have been given before the renaming.
+    is_seated = talks.ngo.get(measure).text_at("role") == "delegate"
+    if replies[2].end is :status(200) { expect is_seated }
+    seating = `{"event":"seated","member":"ngo","role":"delegate","delegation":"Turkey"}`
+    expect roll_of(jun, measure) == if is_seated { earlier + [seating] } else { earlier }
+  })
+}
+
+// The rest renames, lists and seats at random, beside a model that follows the ticket's words.
+table Country | usual: Str    | untidy: Str {
+  turkey      | "Turkey"      | " TURKEY"
+  turkiye     | "Türkiye"     | "TÜRKIYE "
+  japan       | "Japan"       | "japan"
+  new_zealand | "New Zealand" | "new  zealand"
+}
+
+data Name { country: Country, is_untidy: Bool = false }
+
+fn Name.text(self) -> Text {
+  if @is_untidy { @country.untidy } else { @country.usual }
+}
+
+type Step = rename(Name, Name) | list(Name) | seat(Name)
+
+// Its roll is plain text, which nothing alters. `seated` is the place of the delegation that ngo
+// speaks for.
+type Model { talks: Talks, listed: List<Name>, roll: List<Text>, seated: Int? = none }
+
+fn Model.find(self, name: Name) -> Int? { @listed.find_where(it => it.country == name.country) }
+
+fn Model.play(edit self, step: Step) {
+  match step {
+    :rename(name, new_name) => {
+      status = @talks.send_renaming(@talks.chair, name.text(), new_name.text()).status()
+      match (@find(name), @find(new_name)) {
+        (none, _) => expect status == 404
+        (some(at), some(other)) if at != other => expect status == 409
+        (some(at), _) => {
+          expect status == 200
+          @listed[at] = new_name
+        }
+      }
+    }
+    :list(name) => {
+      body = json.object().put("name", name.text()).finish()
+      expect @talks.chair.put("{@talks.measure}/delegations", body).status() == 200
+      if @find(name) is not none { return }
+      @listed.push(name)
+      @roll.push(`{"event":"listed","delegation":"` + name.text() + `","participating":true}`)
+    }
+    :seat(name) => {
+      found = @find(name)
+      expect @talks.seat("ngo", name.text()).status() == if found is none { 400 } else { 200 }
+      at = found else return
+      if @seated == at { return }
+      @seated = at
+      seating = `{"event":"seated","member":"ngo","role":"delegate","delegation":"`
+      @roll.push(seating + @listed[at].text() + `"}`)
+    }
+  }
+}
+
+test "names and the roll follow the model through any renamings" (steps: [Step; 16])
+    with scenarios {
+  with_server(() => {
+    talks = open_talks(["Turkey shall report monthly."])
+    Talks { measure, first, chair, deniz, jun, .. } = talks
+    _ = send_version(deniz, first, "Turkey shall report yearly.")
+    _ = jun.put("{first}/options/1/support", "")
+
+    listed = [Name { country: :turkey }, Name { country: :japan }]
+    var model = Model { talks, listed, roll: roll_of(jun, measure) }
+    for step in steps {
+      model.play(step)
+      names = model.listed.map(it => it.text())
+      expect talks.names() == names
+      expect roll_of(jun, measure) == model.roll
+      expect chair.get(first).text_at("text")
+        == "Turkey shall report [monthly \{{names[1]}} | yearly \{{names[0]}}]."
+    }
   })
 }

@@ -62,6 +62,8 @@ pub fn Measure.names_of(self, ids: [DelegationId]) -> List<Text> {
 
 // Returns none if the measure has no room for another.
 pub fn Measure.find_or_add_delegation(edit self, name: DelegationName) -> DelegationId? {
+  claim if (old self).has_unique_names() { @has_unique_names() }
+
   if @find_delegation(name) is some(id) { return id }
   id = try DelegationId.of(@delegations.size)
   @delegations.push(Delegation { name })
@@ -70,7 +72,27 @@ pub fn Measure.find_or_add_delegation(edit self, name: DelegationName) -> Delega
 
 pub data NameTaken {}
 
+spec fn Measure.has_unique_names(self) -> Bool {
+  every a, one in @delegations {
+    every b, other in @delegations { a == b or key_of(one.name) != key_of(other.name) }
+  }
+}
+
 pub fn Measure.rename(edit self, id: DelegationId, new_name: DelegationName) {
+  claim fails
+    == ((old @delegations)[id].name != new_name
+      and any other, it in old @delegations { other != id and key_of(it.name) == key_of(new_name) })
+
+  claim if fails { self == old self } else { @delegations[id].name == new_name }
+  claim if (old self).has_unique_names() { @has_unique_names() }
+
+  // Everyone keeps their place, and their say in what closes.
+  claim @title == old @title and @delegations.size == (old @delegations).size
+  claim every at, was in old @delegations {
+    @delegations[at].is_participating == was.is_participating
+      and (at == id or @delegations[at].name == was.name)
+  }
+
   if new_name == @delegations[id].name { return }
 
   key = key_of(new_name)

@@ -66,6 +66,11 @@ pub fn State.rename_delegation(
   id: DelegationId,
   new_name: DelegationName,
 ) {
+  // Every wording, version, endorsement, acceptance and seat is in one of the other tables.
+  claim identical(self, State { ..old self, measures: @measures, former_names: @former_names })
+  claim @measures.differs_only_at(old @measures, measure_id)
+  claim if fails or new_name == measure.delegations[id].name { identical(self, old self) }
+
   var changed = copy measure
   changed.rename(id, new_name)
   if changed == measure { return }

@@ -71,5 +71,21 @@ fn main() {
   agree(chair, delegates, id, offer(chair, id, last_options(chair, id, 2, 50, 0)))
   if printed(chair, id, 2).count("[") != 50 { panic("the nested passages weren't kept") }
 
+  // Every delegation gets another name of the greatest length, which the roll doesn't show.
+  (text, roll) = (printed(chair, id, 1), send(chair, "GET", "/measures/{id}/roll").root().json())
+  for number in 0..delegations {
+    name = country(number)
+    body = json.object().put("name", name).put("new_name", name.replace("Country", "Renamed"))
+    _ = send(chair, "POST", "/measures/{id}/delegations/rename", body.finish())
+  }
+
+  _ = exec.stop(server, :kill, 0s)
+  server = start()
+  if printed(chair, id, 1) != text.replace("Country", "Renamed") {
+    panic("the text should differ by just the names")
+  }
+
+  if send(chair, "GET", "/measures/{id}/roll").root().json() != roll { panic("the roll changed") }
+
   if exec.stop(server, :term, 10s) is not :exited(0) { panic("the server didn't stop cleanly") }
 }

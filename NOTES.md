@@ -118,15 +118,13 @@
 - Neighboring options in a package are spaced for each other's words, and not for the draft's that
   they replace. The order that they were listed in makes no difference to the text.
 - Every page of the ready list has all of the packages that can close.
-- Only open packages are limited. A measure keeps any number that have ended.
 
 ### The roll
 - The chair's own seat comes with the measure, and isn't on the roll. A seat that's changed makes
   one `seated` entry, and no `unseated`.
 - A delegate can read the roll while its delegation isn't participating.
 - An entry has the account's name and the delegation's as they were listed when it was made, however
-  the chair typed them. A renaming alters no entry, and adds none.
-- The roll has no limit on its length.
+  the chair typed them. The roll has no limit on its length.
 - When the store is full, a change that needs an entry gets 507, except for taking a seat away.
 
 ### Accounts and limits

@@ -78,20 +78,23 @@ spec fn Measure.has_unique_names(self) -> Bool {
   }
 }
 
+// Just the one name differs. Everyone keeps their place, and their say in what closes.
+pub spec fn Measure.is_renaming_of(self, before: Measure, id: DelegationId, name: Str) -> Bool {
+  @title == before.title
+    and @delegations.size == before.delegations.size
+    and every at, was in before.delegations {
+      @delegations[at].is_participating == was.is_participating
+        and if at == id { @delegations[at].name == name } else { @delegations[at].name == was.name }
+    }
+}
+
 pub fn Measure.rename(edit self, id: DelegationId, new_name: DelegationName) {
   claim fails
     == ((old @delegations)[id].name != new_name
       and any other, it in old @delegations { other != id and key_of(it.name) == key_of(new_name) })
 
-  claim if fails { self == old self } else { @delegations[id].name == new_name }
+  claim if fails { self == old self } else { @is_renaming_of(old self, id, new_name) }
   claim if (old self).has_unique_names() { @has_unique_names() }
-
-  // Everyone keeps their place, and their say in what closes.
-  claim @title == old @title and @delegations.size == (old @delegations).size
-  claim every at, was in old @delegations {
-    @delegations[at].is_participating == was.is_participating
-      and (at == id or @delegations[at].name == was.name)
-  }
 
   if new_name == @delegations[id].name { return }
 

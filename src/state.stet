@@ -69,7 +69,11 @@ pub fn State.rename_delegation(
   // Every wording, version, endorsement, acceptance and seat is in one of the other tables.
   claim identical(self, State { ..old self, measures: @measures, former_names: @former_names })
   claim @measures.differs_only_at(old @measures, measure_id)
-  claim if fails or new_name == measure.delegations[id].name { identical(self, old self) }
+  claim if fails or new_name == measure.delegations[id].name {
+    identical(self, old self)
+  } else {
+    opened(@measures.row(measure_id)) is some(saved) and saved.is_renaming_of(measure, id, new_name)
+  }
 
   var changed = copy measure
   changed.rename(id, new_name)

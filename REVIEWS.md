@@ -106,3 +106,92 @@ These follow the rules as they're written, but could hurt someone. I saw each of
   too.
 - **Should the 10,000-byte limit stand?** It's settled, but once closings take a paragraph past it,
   a delegation's own `up_to_date` gets 400.
+
+## 2027-01-07, at b3b72e2
+
+A second review of the same code, which looked where the first didn't. On the built server I tried:
+- About 5,000 negotiations with a known result, in which delegations share some of their edits, and
+  every bracket is closed, singly or in a package. 198 ended on another text. The five of those that
+  I read were all bug 8, and none of the 198 differed only in its spaces.
+- Data from four older builds, with 900 random negotiations each, carried on after the upgrade.
+  No version, support or agreement changed, and nothing got a 500.
+- Lists, numbers, odd account names, logging out, bad cursors and a reused `Idempotency-Key`.
+- A data file that can't grow, which got 507 and lost nothing, and full memory.
+- Eight of the largest paragraphs in one measure, 50 levels of nesting and 500 agreements in one
+  paragraph. None of the requests that I timed took over 0.2 seconds.
+
+I didn't try the 8-second package closing.
+
+### Bugs, worst first
+The numbers go on from the first review's, and "agree" means the same.
+
+**8. An insertion that two delegations both make isn't pooled if one also changes the next word, so
+it can go in twice.** Unlike bug 3, this takes no rewording.
+- Input: The draft is `Vessels shall discard sharks.` Chile submits
+  `Vessels shall not discard sharks.` and Japan `Vessels shall not retain sharks.` Agree option 2
+  (`not`), ask for Japan's version, and agree option 4.
+- Right: Japan isn't shown as against `not`, and the word is never doubled. Both proposed it at the
+  same place, and SPEC.md pools identical proposals.
+- Got: `Vessels shall [{Japan} | not {Chile}] [discard {Chile} | not retain {Japan}] sharks.` After
+  the first closing, Japan's `up_to_date` is `Vessels shall not not retain sharks.`, the opposite of
+  what it submitted. The second closing makes that the measure's text, for good. A whole new
+  sentence is doubled in the same way.
+
+**9. Deleting one item of a list can make the next one agreed, so that it can never be deleted.**
+- Input: The draft is `This covers tuna, sharks, rays.` Chile submits `This covers tuna, rays.` and
+  Japan `This covers tuna, sharks.` Agree option 4, Chile's. Japan submits `This covers tuna.`
+- Right: Japan's deletion of `rays` stays open, or at least can be proposed again. The two deleted
+  different words. If Japan submits nothing until Chile's deletion is agreed, the agreed text is the
+  same, and its `This covers tuna.` gets 200.
+- Got: The deletions are rivals, in `[sharks, rays | rays {Chile} | sharks {Japan}]`. After the
+  closing, Japan's `up_to_date` has `rays` back, and its submission gets 409 `changes_agreed`. The
+  last two items of a list on separate lines, `(b) sharks` and `(c) rays`, go the same way.
+
+**10. An account that's named by an email address can never be seated.**
+- Input: Join as `jun@mofa.example`, which gets 200 and can log in. The chair sends
+  `PUT M/seats/jun@mofa.example` with `{"role":"observer"}`, with or without `%40` for the `@`.
+- Right: 200, since by NOTES.md "a chair can seat any account by its name". Or else joining should
+  refuse such a name.
+- Got: 404, `Nobody has that name.`
+
+**11. Changing one sentence can wipe the endorsements of unchanged words in another.**
+- Input: The draft is `Vessels shall report catches. Logs are kept 2 years.` Chile submits it with
+  `log landings` for `report catches`, and Japan with `must` for `shall`. Agree option 4 (`must`).
+  Chile rewords option 2 as `promptly report all catches`, and Japan endorses that, option 5, which
+  is then ready. Chile submits its `up_to_date` with only `2` changed to `5`.
+- Right: Option 5 keeps its id and Japan's endorsement, and stays ready. By README.md, an option
+  whose wording is unchanged keeps both.
+- Got: `Vessels must [{Japan} | promptly {Chile}] report [{Japan} | all {Chile}] catches.` Japan is
+  shown as against the words that it endorsed, nothing is ready, and closing option 5 gets 404.
+
+**12. Rewording the next option can change an agreed number.**
+- Input: The draft is `The limit is 60 tonnes.` Chile submits it with `70`, and that's agreed. Chile
+  submits `The limit is 70 kg.` and rewords option 4 as `,000 tonnes`.
+- Right: 409 `changes_agreed`, as submitting `The limit is 70,000 tonnes.` gets. By NOTES.md,
+  `70,000` is one word, and by README.md a rewording never runs two words together.
+- Got: 200, and Chile's version is `The limit is 70,000 tonnes.` The printed text does show
+  `70 [tonnes | ⁀,000 tonnes {Chile}]`, and it closes on that if everyone endorses it.
+
+### For the owner to decide
+These follow the rules as they're written, but could hurt someone. I saw each of them.
+- **Should a stranger be able to fill the store?** Anyone can join and chair a measure, and ended
+  packages are kept without limit. With `STET_MEMORY=1G`, a stranger offered and took back 1,394
+  packages of 500 KB in 8 seconds. A version in another chair's measure then got 507. It went
+  through after a restart, but no route removes a measure or a package.
+- **Should a package list words that it won't close on?** In `Logs are kept 2 years.`, `5` is agreed
+  while Japan proposes to delete the sentence. A package that keeps the sentence is listed with
+  ` Logs are kept 2 years.`, both when it's accepted and afterwards, and closes on `5 years`.
+- **Should an option undo an agreement that its proposer never touched?** For
+  `The closure lasts 72 days each calendar year.`, Chile proposes `90`, Ghana `covers one` for
+  `lasts 72 days each`, and Japan `per season` for `each calendar year`. Once `90` is agreed,
+  Japan's `up_to_date` has `90 days per season`, but its option still has `72`. Agreeing that gives
+  `The closure lasts 72 days per season.`
+- **Should the chair be able to drop a delegation that has just said no?** Japan, which has no
+  version, accepts a package and then withdraws. The chair marks it as not participating, and closes
+  the package without it.
+- **Should a closed bracket keep its record?** Chile proposes `90` and Japan `60`, and `90` is
+  agreed. When Japan submits its `up_to_date`, `60` goes, and Japan is shown as having proposed
+  `90`. If both withdraw their versions, the option that the roll names is gone too.
+- **Should a sign or a quote be allowed before an agreed word?** Once `70` is agreed in
+  `Fines are 70 a day.`, a version with `$70` gets 409 `changes_agreed`. So does one that only puts
+  quotes or parentheses around an agreed word.

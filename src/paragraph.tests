@@ -708,3 +708,57 @@ test "a paragraph that was saved with the next word in its bracket can still be 
   expect paragraph.printed() == `[{Chile} | Fish. {Japan}] Logs are [kept {Chile} | sent {Japan}].`
   expect paragraph.selection(chile) == "Logs are kept."
 }
+
+fn Paragraph.up_to_date(self, delegation: DelegationId) -> Text {
+  version = @version_of(delegation) else panic("it has no version")
+  agreed_text.bring_up_to_date(@draft, @agreements, version)
+}
+
+// Chile and Japan have submitted these, in either order.
+fn after_both(draft: Draft, chiles: Str, japans: Str) -> Paragraph {
+  var paragraph = Paragraph(draft)
+  first = each(chile, japan)
+  for by in [first, 1 - first] { paragraph.submit(by, [chiles, japans][by]) }
+  expect paragraph.selection(chile) == chiles
+  expect paragraph.selection(japan) == japans
+  paragraph
+}
+
+fn sharks() -> Paragraph {
+  after_both(
+    "Vessels shall discard sharks.",
+    "Vessels shall not discard sharks.",
+    "Vessels shall not retain sharks.",
+  )
+}
+
+test "an insertion that begins another delegation's replacement is proposed by both" {
+  var paragraph = sharks()
+  expect paragraph.printed()
+    == `Vessels shall [ | not {Chile, Japan}] [discard {Chile} | retain {Japan}] sharks.`
+  paragraph.close(paragraph.open_id("not"), both)
+  expect paragraph.up_to_date(japan) == "Vessels shall not retain sharks."
+  paragraph.settle("retain")
+  expect paragraph.printed() == "Vessels shall not retain sharks."
+}
+
+test "an insertion that ends another delegation's replacement is proposed by both" {
+  paragraph = after_both(
+    "Vessels may discard sharks.",
+    "Vessels may not discard sharks.",
+    "Vessels shall not discard sharks.",
+  )
+  expect paragraph.printed()
+    == `Vessels [may {Chile} | shall {Japan}] [ | not {Chile, Japan}] discard sharks.`
+}
+
+test "a new sentence that begins another delegation's replacement is proposed by both" {
+  paragraph = after_both(
+    "Vessels shall report. Fines apply.",
+    "Vessels shall report. Logs are kept. Fines apply.",
+    "Vessels shall report. Logs are kept. Penalties apply.",
+  )
+  expect paragraph.printed()
+    == `Vessels shall report. [ | Logs are kept. {Chile, Japan}] `
+      + `[Fines {Chile} | Penalties {Japan}] apply.`
+}

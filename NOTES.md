@@ -48,6 +48,10 @@
   replacement, since that deletes the draft's words too.
 - A submission and a rewording that give a passage the same words are pooled, in the shape of
   whichever came first, unless the passage touches agreed words.
+- Where one delegation's whole insertion begins or ends another's replacement, at the edge that
+  touches it, both propose it, and the rest of the replacement is its own option. The longest such
+  insertion counts. The two stay apart if the insertion's other proposers go, and an earlier
+  withdrawal from the replacement goes for both.
 - A delegation's own `up_to_date` text is read as the options that it already has.
 - After the draft's, a bracket's options are in the order of their words, and not of who came first.
 - If a passage begins with a nested bracket, that one's space is printed before the outer bracket,
@@ -131,6 +135,7 @@
 - Anyone can open an account and chair a measure, and a chair can seat any account by its name. An
   account has one seat at a measure, and the chair's can't be given up. Delegates see every name.
 - A draft or a version has at most 10,000 bytes, and a version makes at most 500 separate changes.
+  An insertion and a change that it touches count as one.
   A version is refused if it would take its paragraph past 2,000 brackets. Withdrawing one is never
   refused for that, though it can uncover more.
 - A measure has at most 1,000 paragraphs, 100 delegations and 2,000 seats. An account chairs at most

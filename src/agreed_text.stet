@@ -14,13 +14,14 @@ data Placed { span: Span, what: Placement }
 type Placement = agreement(read Agreement) | change(read Edit)
 
 // The draft with the agreements made, and the version's edits too.
-pub fn bring_up_to_date(draft: Str, agreements: [Agreement], version: Version) -> Text {
-  version.apply(draft, edits_up_to_date(draft, agreements, version))
+pub fn bring_up_to_date(draft: Str, agreements: [Agreement], version: Version) -> Version {
+  made = edits_up_to_date(draft, agreements, version)
+  Version { delegation: version.delegation, text: version.apply(draft, made), edits: made }
 }
 
 // An edit that an agreement has settled is left out, and so is an agreement in a passage that an
 // edit replaces.
-pub fn edits_up_to_date(draft: Str, agreements: [Agreement], version: Version) -> List<Edit> {
+fn edits_up_to_date(draft: Str, agreements: [Agreement], version: Version) -> List<Edit> {
   var made = version.edits.filter(one => not agreements.any(it => it.span.covers(one.span)))
   made += agreements
     .filter(it => not made.any(one => one.span.overlaps(it.span)))

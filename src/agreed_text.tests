@@ -234,8 +234,7 @@ test "neighbors that were struck out one at a time can't come back together" {
 }
 
 fn up_to_date(paragraph: Paragraph, delegation: DelegationId) -> Text {
-  version = paragraph.version_of(delegation) else panic("it has no version")
-  bring_up_to_date(paragraph.draft, paragraph.agreements, version)
+  paragraph.up_to_date(delegation)?.text else panic("it has no version")
 }
 
 fn agree_on(edit paragraph: Paragraph, id: Int) {

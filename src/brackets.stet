@@ -44,6 +44,17 @@ pub data Version {
   withdrawals: List<Withdrawal> = [],
 }
 
+// Whether it's the same version, except that an insertion may have been cut off a replacement. A
+// withdrawal from the replacement then goes for the insertion too.
+pub spec fn Version.is_recut_of(self, was: Version) -> Bool {
+  @delegation == was.delegation
+    and @text == was.text
+    and (every it in was.withdrawals { @withdrawals.has(it) })
+    and every it in @withdrawals {
+      was.withdrawals.has(it) or (it.span.is_empty() and was.withdrawals.size > 0)
+    }
+}
+
 // Whether it has a space that opening.stet would take out, or lacks one that it would put in.
 fn Version.is_verbatim(self, draft: Str) -> Bool { opening.apply(draft, @edits) != @text }
 

@@ -23,12 +23,37 @@ pub fn reproduces_versions(before: Paragraph, after: Paragraph) -> Bool {
 pub fn speaks_only_for_self(actor: Role, before: Paragraph, after: Paragraph) -> Bool {
   actor is not :observer
     and after.draft == before.draft
-    and others_versions(after, actor) == others_versions(before, actor)
+    and are_same_versions(others_versions(before, actor), others_versions(after, actor))
     and follows_wording(actor, before, after)
 }
 
 fn others_versions(paragraph: Paragraph, actor: Role) -> List<Version> {
   paragraph.versions.filter(version => actor != :delegate(version.delegation))
+}
+
+fn are_same_versions(earlier: [Version], later: [Version]) -> Bool {
+  if later.size != earlier.size { return false }
+  for at, was in earlier {
+    if later[at] != was and not is_recut(was, later[at]) { return false }
+  }
+
+  true
+}
+
+// Whether it has the same text, with insertions cut off its replacements. It changes no other
+// passage, and has withdrawn from no more than those insertions.
+fn is_recut(was: Version, now: Version) -> Bool {
+  (known, passages) = (Set.of(was.edits), Set.of(was.edits.map(it => it.span)))
+  changed = now.edits.filter(it => not known.has(it)).map(it => it.span)
+  points = Set.of(changed.filter(span => span.is_empty()))
+  now.delegation == was.delegation
+    and now.text == was.text
+    and not points.is_empty()
+    and changed.all(span => span.is_empty() or passages.has(span))
+    and now.withdrawals.first_items(was.withdrawals.size) == was.withdrawals[..]
+    and now.withdrawals[was.withdrawals.size..].all(
+      it => it.option_id is none and points.has(it.span)
+    )
 }
 
 fn others_endorsing(option: Option, actor: Role) -> List<DelegationId> {

@@ -1,5 +1,5 @@
 // These forge changes that the routes never make. views.tests checks that fair ones are allowed.
-import ./paragraph { forged }
+import ./paragraph { forged, with_forged_version }
 
 const chile = 0
 const japan = 1
@@ -126,6 +126,25 @@ test "nobody withdraws for another delegation" {
   after.withdraw(japan, id_of(before, " may"))
   actor = each(Role.delegate(chile), :delegate(japan), :chair, :observer)
   expect speaks_only_for_self(actor, before, after) == (actor == :delegate(japan))
+}
+
+test "pooling an insertion may cut another delegation's replacement, and do no more to its version" {
+  var before = Paragraph("Ships shall discard cod.")
+  before.submit(japan, "Ships shall not retain cod.")
+  before.withdraw(japan, id_of(before, " not retain"))
+  var after = copy before
+  after.submit(chile, "Ships shall not discard cod.")
+  expect speaks_only_for_self(:delegate(chile), before, after)
+
+  ships = Span { from: 0, to: 5 }
+  for forgery in [
+    with_forged_version(after, it => it.text = "Ships shall retain cod."),
+    with_forged_version(after, it => it.edits.insert(0, Edit { span: ships, words: "Ships" })),
+    with_forged_version(after, it => _ = it.withdrawals.remove(0)),
+    with_forged_version(after, it => it.withdrawals[1].span = ships),
+  ] {
+    expect not speaks_only_for_self(:delegate(chile), before, forgery)
+  }
 }
 
 test "a paragraph that was saved with a proposer missing can be endorsed, and is then mended" {

@@ -2,11 +2,11 @@
 //
 // NOTES.md lists the rules that must always hold. A version is cut into words (words.stet) and
 // compared with the draft (compare.stet, agreed_text.stet), and everyone's edits are combined
-// (pooling.stet, brackets.stet, continuity.stet). opening.stet and spacing.stet see to the spaces
-// at the start. paragraph.stet has the rules for support and closing, and packages.stet has those
-// for agreeing several brackets together. access.stet says who may do what, and state.stet checks
-// every change before it's saved, with conduct.stet, package_conduct.stet, joining.stet and
-// roll.stet.
+// (pooling.stet, insertions.stet, brackets.stet, continuity.stet). opening.stet and spacing.stet
+// see to the spaces at the start. paragraph.stet has the rules for support and closing, and
+// packages.stet has those for agreeing several brackets together. access.stet says who may do what,
+// and state.stet checks every change before it's saved, with conduct.stet, package_conduct.stet,
+// joining.stet and roll.stet.
 
 import cores
 import settings

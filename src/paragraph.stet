@@ -5,6 +5,7 @@ import ./agreed_text
 import ./brackets { Agreement, Bracket, Option, Version, Withdrawal }
 import ./continuity
 import ./edits { Edit, Span }
+import ./insertions { Insertions }
 import ./measure { DelegationId }
 import ./opening
 import ./pooling { Floor }
@@ -62,10 +63,18 @@ spec fn had_endorsed(earlier: [Bracket], delegation: Int, span: Span, option: Op
   }
 }
 
-// Every other delegation has the same version as before, with the same withdrawals.
+// Every other delegation has the same version as before.
 spec fn keeps_others(earlier: [Version], later: [Version], delegation: DelegationId) -> Bool {
-  (every it in earlier { it.delegation == delegation or later.has(it) })
-    and every it in later { it.delegation == delegation or earlier.has(it) }
+  (every it in earlier {
+    it.delegation == delegation or any now in later { now.is_recut_of(it) }
+  })
+    and every it in later {
+      it.delegation == delegation or any was in earlier { it.is_recut_of(was) }
+    }
+}
+
+spec fn keeps_all(earlier: [Version], later: [Version]) -> Bool {
+  later.size == earlier.size and every at, it in later { it.is_recut_of(earlier[at]) }
 }
 
 // The brackets are the same, except perhaps in whether this delegation endorses that option.
@@ -105,6 +114,15 @@ pub fn Paragraph.selection(self, delegation: DelegationId) -> Text {
   brackets.select(@draft, @brackets, @version_of(delegation) else return @draft)
 }
 
+// The delegation's version with what has since been agreed, which is where its next starts from.
+pub fn Paragraph.up_to_date(self, delegation: DelegationId) -> Version? {
+  var own = copy try @version_of(delegation)
+
+  // An older build could agree on an insertion and leave it in a replacement too.
+  Insertions(@draft, [], @agreements).share_with(edit own)
+  agreed_text.bring_up_to_date(@draft, @agreements, own)
+}
+
 // Replaces any version that the delegation submitted earlier.
 pub fn Paragraph.submit(edit self, delegation: DelegationId, text: Wording) {
   claim if fails { identical(self, old self) }
@@ -119,15 +137,13 @@ pub fn Paragraph.submit(edit self, delegation: DelegationId, text: Wording) {
 // The edits that a submission makes, or none if it changes agreed words.
 fn Paragraph.edits_for(self, delegation: DelegationId, text: Str) -> List<Edit>? {
   // Its own version needs no comparing, which could cut it differently or misread it.
-  if @version_of(delegation) is some(own)
-      and agreed_text.bring_up_to_date(@draft, @agreements, own) == text {
-    return agreed_text.edits_up_to_date(@draft, @agreements, own)
-  }
+  if @up_to_date(delegation) is some(own) and own.text == text { return own.edits }
 
   open = @brackets.map(it => it.span).filter(span => @agreement_at(span) is none)
   earlier = @version_of(delegation)?.edits else []
   changes = try agreed_text.edits_to_draft(@draft, @agreements, open, earlier, text)
-  Floor(@draft, @versions, @agreements).joined(changes, text)
+  joined = Floor(@draft, @versions, @agreements).joined(changes, text)
+  insertions.cut_as_before(@draft, @agreements, earlier, joined)
 }
 
 // Changes an option that the delegation proposed, and so that part of its version. Any other
@@ -243,6 +259,10 @@ fn Paragraph.options_proposed_by(self, delegation: DelegationId) -> Set<Int> {
 
 fn Paragraph.recombine(edit self) {
   claim every version in @versions { @selection(version.delegation) == version.text }
+  claim keeps_all(old @versions, @versions)
+
+  proposed = Insertions(@draft, @versions, @agreements)
+  for edit version in @versions { proposed.share_with(edit version) }
 
   @turned_down = @all_turned_down()
   fresh = brackets.combine(@draft, @versions, @agreements)
@@ -460,7 +480,7 @@ spec fn Paragraph.has_option(self, id: Int) -> Bool {
 
 pub fn Paragraph.close(edit self, option_id: Int, participants: [DelegationId]) {
   claim if fails { identical(self, old self) }
-  claim @versions == old @versions
+  claim keeps_all(old @versions, @versions)
   claim if succeeds {
     any at, bracket in old @brackets {
       any position, option in bracket.options {
@@ -509,7 +529,7 @@ spec fn is_chosen(all: [Bracket], option_ids: [Int], span: Span) -> Bool {
 // Closes each option's bracket on it, for a package that all of the participants have accepted.
 pub fn Paragraph.close_together(edit self, option_ids: [Int], participants: [DelegationId]) {
   claim if fails { identical(self, old self) }
-  claim @versions == old @versions
+  claim keeps_all(old @versions, @versions)
 
   // Only the brackets of these options close, and what was agreed outside them stays.
   claim every it in @agreements {

@@ -1,3 +1,4 @@
+import ./compare
 import ./printing
 
 const chile = 0
@@ -7,6 +8,11 @@ const ghana = 2
 // A paragraph that none of its methods would make, for tests of the store's rules.
 pub fn forged(take paragraph: Paragraph, forge: fn(edit List<Bracket>)) -> Paragraph {
   forge(edit paragraph.brackets)
+  paragraph
+}
+
+pub fn with_forged_version(take paragraph: Paragraph, forge: fn(edit Version)) -> Paragraph {
+  forge(edit paragraph.versions[0])
   paragraph
 }
 
@@ -709,11 +715,6 @@ test "a paragraph that was saved with the next word in its bracket can still be 
   expect paragraph.selection(chile) == "Logs are kept."
 }
 
-fn Paragraph.up_to_date(self, delegation: DelegationId) -> Text {
-  version = @version_of(delegation) else panic("it has no version")
-  agreed_text.bring_up_to_date(@draft, @agreements, version)
-}
-
 // Chile and Japan have submitted these, in either order.
 fn after_both(draft: Draft, chiles: Str, japans: Str) -> Paragraph {
   var paragraph = Paragraph(draft)
@@ -737,7 +738,7 @@ test "an insertion that begins another delegation's replacement is proposed by b
   expect paragraph.printed()
     == `Vessels shall [ | not {Chile, Japan}] [discard {Chile} | retain {Japan}] sharks.`
   paragraph.close(paragraph.open_id("not"), both)
-  expect paragraph.up_to_date(japan) == "Vessels shall not retain sharks."
+  expect paragraph.up_to_date(japan)?.text == "Vessels shall not retain sharks."
   paragraph.settle("retain")
   expect paragraph.printed() == "Vessels shall not retain sharks."
 }
@@ -761,4 +762,113 @@ test "a new sentence that begins another delegation's replacement is proposed by
   expect paragraph.printed()
     == `Vessels shall report. [ | Logs are kept. {Chile, Japan}] `
       + `[Fines {Chile} | Penalties {Japan}] apply.`
+}
+
+test "a pooled insertion and the rest of the replacement close apart, in either order" {
+  var paragraph = sharks()
+  choices = [each("not", ""), each("discard", "retain")]
+  for at in each([0, 1], [1, 0]) { paragraph.settle(choices[at]) }
+  text = "Vessels shall {choices.join(" ").trim()} sharks."
+  expect paragraph.printed() == text
+  expect paragraph.up_to_date(japan)?.text == text
+  expect paragraph.selection(japan) == "Vessels shall not retain sharks."
+}
+
+test "a pooled insertion and the rest keep their endorsements when its first proposer goes" {
+  var paragraph = sharks()
+  for words in ["not", "retain"] { paragraph.endorse(ghana, paragraph.open_id(words)) }
+  paragraph.withdraw_version(chile)
+  paragraph.submit(japan, "{each("Vessels", "Ships")} shall not retain sharks.")
+  for words in [" not", " retain"] { expect paragraph.behind(words) == [japan, ghana] }
+}
+
+test "a withdrawal from a replacement goes for an insertion that's cut off it later" {
+  var paragraph = Paragraph("Vessels shall discard sharks.")
+  paragraph.submit(japan, "Vessels shall not retain sharks.")
+  paragraph.withdraw(japan, paragraph.open_id("not retain"))
+  paragraph.submit(chile, "Vessels shall not discard sharks.")
+  expect paragraph.printed() == `Vessels shall [ | not {Chile}] [discard {Chile}] sharks.`
+
+  var pooled = sharks()
+  pooled.withdraw(japan, pooled.open_id("retain"))
+  expect pooled.behind(" not") == both
+}
+
+test "a rewording is pooled with an insertion, and each of the pieces can be reworded" {
+  var paragraph = sharks()
+  paragraph.submit(japan, "Vessels shall keep sharks.")
+  paragraph.reword(japan, paragraph.open_id("keep"), "not keep")
+  expect paragraph.behind(" not") == both
+  paragraph.reword(japan, paragraph.open_id("keep"), "land")
+  paragraph.reword(japan, paragraph.open_id("not"), "never")
+  expect paragraph.selection(japan) == "Vessels shall never land sharks."
+}
+
+test "a replacement shares the longest insertion at each of its edges, in any order" {
+  var paragraph = Paragraph("Ships shall discard cod.")
+  var left: List<Text> = ["not discard", "not ever discard live", "not ever retain live"]
+  while not left.is_empty() {
+    by = left.size - 1
+    paragraph.submit(by, "Ships shall {left.remove(each(0..left.size))} cod.")
+  }
+
+  expect printing.print(paragraph, none)
+    == "Ships shall [ | not | not ever] [discard | retain] [ | live] cod."
+}
+
+test "only a whole insertion is pooled, as whole words, and at the edge that touches it" {
+  (inserted, replacement) = each(
+    ("not ever", "not retain"),
+    ("not", "notify"),
+    ("not", "not-retain"),
+    ("not", "retain not"),
+    ("not", "Not retain"),
+  )
+  paragraph = after_both(
+    "Ships shall discard cod.",
+    "Ships shall {inserted} discard cod.",
+    "Ships shall {replacement} cod.",
+  )
+  expect printing.print(paragraph, none)
+    == "Ships shall [ | {inserted}] [discard | {replacement}] cod."
+}
+
+test "a later replacement isn't pooled with an insertion that has closed" {
+  var paragraph = Paragraph("Fines are high.")
+  paragraph.submit(chile, "Fines are very high.")
+  agreed = each(" very", "")
+  paragraph.settle(agreed.trim())
+  paragraph.submit(japan, "Fines are{agreed} very low.")
+  expect printing.print(paragraph, none) == "Fines are{agreed} [high | very low]."
+}
+
+test "an insertion isn't pooled with a replacement on the other side of agreed words" {
+  var paragraph = Paragraph("Ships shall discard cod.")
+  paragraph.submit(japan, "Ships shall not retain cod.")
+  paragraph.submit(chile, "Ships shall now discard cod.")
+  paragraph.settle("now")
+  paragraph.submit(chile, "Ships shall not now discard cod.")
+  expect printing.print(paragraph, none) == "Ships shall [ | not] now [discard | not retain] cod."
+}
+
+test "an insertion that an older build left in a replacement is pooled when it's agreed" {
+  var saved = Paragraph("Vessels shall discard sharks.")
+  for delegation, verb in ["discard", "retain"] {
+    text = "Vessels shall not {verb} sharks."
+    saved.versions.push(Version {
+      delegation,
+      text,
+      edits: compare.edits_between(saved.draft, text),
+    })
+  }
+
+  fresh = brackets.combine(saved.draft, saved.versions)
+  saved.brackets = continuity.carry_over([], fresh, [], edit saved.next_option_id)
+
+  var agreed = copy saved
+  agreed.agreements.push(Agreement { span: fresh[0].span, words: " not", accepted_by: both })
+  expect agreed.up_to_date(japan)?.text == "Vessels shall not retain sharks."
+
+  for words in ["not", "retain"] { saved.settle(words) }
+  expect saved.printed() == "Vessels shall not retain sharks."
 }

@@ -5,7 +5,6 @@ import server/http { Created, Reply, Request, Response, SignedIn }
 import server/private_rows { Private }
 import server/verbs { Verbs }
 import ./access { Viewer }
-import ./agreed_text
 import ./measure { DelegationId, DelegationName }
 import ./paragraph { Draft, Paragraph, Refusal, Wording }
 import ./printing
@@ -110,9 +109,8 @@ fn show_version(
     viewer = access.viewer_for(state, id, caller.id)
     delegation = error.found(viewer.measure(state).find_delegation(whose.delegation))
     found = viewer.paragraph(state, number)
-    version = found.version_of(delegation) else fail error.not_found("It has submitted no version.")
-    up_to_date = agreed_text.bring_up_to_date(found.draft, found.agreements, version)
-    VersionView { text: found.selection(delegation), up_to_date }
+    latest = found.up_to_date(delegation) else fail error.not_found("It has submitted no version.")
+    VersionView { text: found.selection(delegation), up_to_date: latest.text }
   })
 }
 

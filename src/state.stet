@@ -3,6 +3,7 @@ import server/private_rows { Private }
 import server/saved_state { Tx }
 import server/store
 import ./conduct
+import ./edits { Edit }
 import ./measure { DelegationId, DelegationName, Measure, Role, Seat, key_of }
 import ./package_conduct
 import ./packages { Package }
@@ -384,8 +385,15 @@ fn gives_unique_names(before: Measure?, after: Measure?) -> Bool {
 fn is_within_quota(before: Paragraph, after: Paragraph) -> Bool {
   after.versions.all(version => {
     before.version_of(version.delegation)?.text == version.text
-      or (version.edits.size <= 500 + after.agreements.size
+      or (count_changes(version.edits) <= 500 + after.agreements.size
         and after.brackets.size <= max(2_000, before.brackets.size))
+  })
+}
+
+// An insertion at the edge of another change counts as part of it, as it does until it's pooled.
+fn count_changes(own: [Edit]) -> Int {
+  own.count(one => {
+    not one.span.is_empty() or edits.touching(own, one.span).all(it => it.span.is_empty())
   })
 }
 

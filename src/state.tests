@@ -326,6 +326,20 @@ test "a version makes at most 500 changes, and a paragraph has at most 2,000 bra
   expect one_more == (first == 0)
 }
 
+test "a change counts once, though an insertion is cut off it" {
+  var long = Paragraph(with_changes(0, 0))
+  long.submit(
+    1,
+    List.filled_by(2_002, at => if at < 10 and at % 2 == 0 { " x {at}" } else { " {at}" }).join(""),
+  )
+  count = each(500, 501)
+  submit_many = is_allowed_after(it => it = copy long, "carla", state => {
+    edit_paragraph(edit state, it => it.submit(0, with_changes(0, count)))
+  })
+
+  expect submit_many == (count == 500)
+}
+
 // A package of option 2 in the first paragraph, and this option in the second.
 fn trade(offered_by: DelegationId?, option_id: Int = 2) -> Package {
   Package([Choice { paragraph: 1, option_id: 2 }, Choice { paragraph: 2, option_id }], offered_by)

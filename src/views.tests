@@ -1,6 +1,5 @@
 // Plays random negotiations, and checks the rules in NOTES.md on what the API would show. The
 // checks read only the views, and a ledger of what each delegation did.
-import ./agreed_text
 import ./conduct
 import ./measure { Role }
 import ./paragraph { Refusal }
@@ -162,9 +161,7 @@ fn Talks.forget_abandoned(edit self, country: Str, was: ParagraphView) {
 fn observed(paragraph: Paragraph) -> Text { json.encode(paragraph_view(1, paragraph, none)) }
 
 fn Talks.submit(edit self, by: Party, from: Int, count: Int, phrase: Phrase) {
-  draft = @setting.draft
-  own = @paragraph.version_of(by) else brackets.Version { delegation: by, text: draft, edits: [] }
-  start = agreed_text.bring_up_to_date(draft, @paragraph.agreements, own)
+  start: Text = @paragraph.up_to_date(by)?.text else @setting.draft
   all = words.split(start)
   at = from % (all.size + 1)
   before = all[..at].join("") + @words(phrase)
@@ -279,7 +276,7 @@ fn Talks.check_endings(self) {
 // every open option stays, and so do their endorsements.
 fn Talks.check_resubmitting(self) {
   for version in @paragraph.versions {
-    text = agreed_text.bring_up_to_date(@paragraph.draft, @paragraph.agreements, version)
+    text = @paragraph.up_to_date(version.delegation)?.text else panic("it has a version")
     var ending = copy self
     ending.change(version.delegation, (it, who) => it.submit(who, text))
     if text == version.text { expect open_ids(ending.view()) == open_ids(@view()) }

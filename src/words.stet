@@ -106,6 +106,17 @@ pub fn has_at_edge(text: Str, passage: Str) -> Bool {
 expect has_at_edge(" a cod or", " a cod") and has_at_edge("Tag a cod ", " a cod")
 expect not has_at_edge(" or a cod or", " a cod") and not has_at_edge(" all a-z", " a")
 
+// Whether no word is partly in each, when one follows the other.
+pub fn are_apart(left: Str, right: Str) -> Bool {
+  split(left + right).size == split(trim_end(left)).size + split(space_after(left) + right).size
+}
+
+expect are_apart(" not", " cod") and are_apart("Now ", "cod") and are_apart(" 金", "枪")
+
+expect not are_apart(" not", "ify")
+  and not are_apart(" long", "-line")
+  and not are_apart("1", ",500")
+
 // Whether it has no letter or digit.
 pub fn is_punctuation(text: Str) -> Bool { not text.chars.any(is_word_char) }
 

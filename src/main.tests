@@ -248,6 +248,32 @@ test "a silent delegation blocks a closing until it stops participating" with sc
   })
 }
 
+test "a delegation that was away doesn't accept a passage that changed meanwhile" with scenarios {
+  with_server(() => {
+    Talks { measure, chair, chile, japan, .. } = open_talks()
+    ghana = seat_delegate(chair, measure, "gifty", "Ghana")
+    (draft, second) = ("Vessels shall report. Logs are kept 2 years.", "{measure}/paragraphs/2")
+    _ = chair.post("{measure}/paragraphs", json.object().put("draft", draft).finish())
+    _ = send_version(ghana, second, draft)
+    _ = chair.put("{measure}/delegations", `{"name":"Ghana","participating":false}`)
+    _ = send_version(chile, second, draft.replace("2", "5"))
+    _ = send_version(japan, second, "Vessels shall report.")
+    _ = japan.put("{second}/options/2/support", "")
+    expect chair.post("{second}/options/2/close", "").status() == 200
+
+    _ = chair.put("{measure}/delegations", `{"name":"Ghana"}`)
+    sentence = "{second}/options/3"
+    expect japan.put("{sentence}/support", "").text_at("text")
+      == `Vessels shall report. [Logs are kept 5 years. {Chile, Japan} | {Japan}]`
+    expect chair.get("{measure}/ready").int_at("paragraphs.size") == 0
+    expect chair.post("{sentence}/close", "").text_at("error") == "no_consensus"
+    expect chair.get("{second}/version?delegation=Ghana").text_at("text") == draft
+
+    _ = ghana.put("{sentence}/support", "")
+    expect chair.post("{sentence}/close", "").status() == 200
+  })
+}
+
 // Chile wants "should" in the first paragraph, and the chair gets it agreed by speaking for Japan
 // through another account, which is returned too.
 fn bypass_japan() -> (Talks, TestClient) {

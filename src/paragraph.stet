@@ -282,6 +282,19 @@ pub fn Paragraph.supports(self, delegation: DelegationId, span: Span, option: Op
     option.endorsers.has(delegation) or option.proposers.has(delegation)
   }
 
+  // Nor is absence. To keep a passage is to accept all that has been agreed inside it.
+  claim if result
+      and not option.endorsers.has(delegation)
+      and option.words == span.text_in(@draft) {
+    every it in @agreements {
+      if span.encloses(it.span) and it.words != it.span.text_in(@draft) {
+        it.accepted_by.has(delegation) or any version in @versions {
+          version.delegation == delegation and version.edits.has(it.as_edit())
+        }
+      }
+    }
+  }
+
   // Nor is consent ever ignored.
   claim if option.endorsers.has(delegation) { result }
   claim if option.proposers.has(delegation) and not result {

@@ -872,3 +872,42 @@ test "an insertion that an older build left in a replacement is pooled when it's
   for words in ["not", "retain"] { saved.settle(words) }
   expect saved.printed() == "Vessels shall not retain sharks."
 }
+
+type Comeback = nothing | reword | endorse | submit
+
+test "a delegation that missed a closing inside a passage has to act before it keeps the passage" {
+  var paragraph = Paragraph("Ships report. Logs are kept 2 full years.")
+  paragraph.submit(ghana, paragraph.draft)
+  paragraph.submit(chile, "Boats report. Logs are kept {each("5 full", "2", "over 2 full")} years.")
+  paragraph.submit(japan, "Ships report.")
+  (sentence, inner) =
+    (paragraph.brackets[1].options[0].id, paragraph.brackets[2].options[each(0, 1)].id)
+
+  took_part = each(false, true)
+  participants = if took_part { everyone } else { both }
+  for delegation in participants { paragraph.endorse(delegation, inner) }
+  if each(true, false) {
+    paragraph.close(inner, participants)
+  } else {
+    paragraph.close_together([inner], participants)
+  }
+
+  comeback = each(Comeback.all)
+  match comeback {
+    :nothing => {}
+    :reword => paragraph.reword(ghana, paragraph.open_id("Ships"), "Crews")
+    :endorse => paragraph.endorse(ghana, sentence)
+    :submit => {
+      text = paragraph.up_to_date(ghana)?.text else panic("it has a version")
+      paragraph.submit(ghana, text.replace("report", each("report", "notify")))
+      if each(false, true) { paragraph.reword(ghana, paragraph.open_id("Ships"), "Crews") }
+    }
+  }
+
+  paragraph.endorse(japan, sentence)
+  if took_part or comeback is :endorse | :submit {
+    expect paragraph.close(sentence, everyone) succeeds
+  } else {
+    expect paragraph.close(sentence, everyone) fails :no_consensus
+  }
+}

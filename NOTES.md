@@ -25,6 +25,9 @@
 10. Renaming a delegation gives it no version, endorsement or acceptance, and takes none away.
 11. Renaming changes no wording, even where the wording names the country.
 12. No two of a measure's delegations have the same name.
+13. An insertion that two delegations both propose, one of them at the edge of a replacement, enters
+    the measure once at most.
+14. We are never counted as accepting words that changed while we weren't participating.
 
 ## Other rules
 
@@ -64,6 +67,9 @@
 ### Support
 - A delegation supports the options that its version has, including the draft's where it changed
   nothing. It may support several options in one bracket.
+- A delegation that took no part in a closing inside a passage, because it was away or not yet
+  listed, doesn't support keeping that passage until it afterwards endorses that, or submits a version
+  with the agreed words. That goes for a closing on the draft's words too. It's still in `proposed_by`.
 - Withdrawing from its own wording leaves its version on record. It also ends its support for its
   own wording in the brackets around and inside that one, unless it endorses those, or until it
   submits again. That goes for words that it gives to an option inside that one, too.

@@ -42,6 +42,17 @@ pub data Version {
   text: Text,
   edits: List<Edit>,
   withdrawals: List<Withdrawal> = [],
+
+  // The brackets that had closed without the delegation when it submitted this. An older build
+  // didn't record them.
+  submitted_after: List<Span>? = none,
+}
+
+// Whether it was submitted since that agreement, and has its words.
+pub fn Version.takes_up(self, draft: Str, agreement: Agreement) -> Bool {
+  if @submitted_after is some(spans) and not spans.has(agreement.span) { return false }
+  if agreement.words != agreement.span.text_in(draft) { return @edits.has(agreement.as_edit()) }
+  not @edits.any(it => it.span.overlaps(agreement.span))
 }
 
 // Whether it's the same version, except that an insertion may have been cut off a replacement. A
@@ -49,6 +60,7 @@ pub data Version {
 pub spec fn Version.is_recut_of(self, was: Version) -> Bool {
   @delegation == was.delegation
     and @text == was.text
+    and @submitted_after == was.submitted_after
     and (every it in was.withdrawals { @withdrawals.has(it) })
     and every it in @withdrawals {
       was.withdrawals.has(it) or (it.span.is_empty() and was.withdrawals.size > 0)

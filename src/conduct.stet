@@ -46,8 +46,7 @@ fn is_recut(was: Version, now: Version) -> Bool {
   (known, passages) = (Set.of(was.edits), Set.of(was.edits.map(it => it.span)))
   changed = now.edits.filter(it => not known.has(it)).map(it => it.span)
   points = Set.of(changed.filter(span => span.is_empty()))
-  now.delegation == was.delegation
-    and now.text == was.text
+  now == Version { ..was, edits: now.edits, withdrawals: now.withdrawals }
     and not points.is_empty()
     and changed.all(span => span.is_empty() or passages.has(span))
     and now.withdrawals.first_items(was.withdrawals.size) == was.withdrawals[..]

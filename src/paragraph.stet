@@ -131,7 +131,8 @@ pub fn Paragraph.submit(edit self, delegation: DelegationId, text: Wording) {
 
   changes = @edits_for(delegation, text) else fail Refusal.changes_agreed
   @refuse_rejected_words(delegation, changes)
-  @set_version(delegation, Version { delegation, text, edits: changes })
+  submitted_after = @agreements.filter(it => not it.accepted_by.has(delegation)).map(it => it.span)
+  @set_version(delegation, Version { delegation, text, edits: changes, submitted_after })
 }
 
 // The edits that a submission makes, or none if it changes agreed words.
@@ -167,7 +168,7 @@ pub fn Paragraph.reword(edit self, delegation: DelegationId, option_id: Int, wor
 
   text = Wording.of(earlier.apply(@draft, changes)) else fail Refusal.too_long
   withdrawals = earlier.withdrawals.filter(it => not bracket.span.covers(it.span))
-  var version = Version { delegation, text, edits: changes, withdrawals }
+  var version = Version { ..earlier, text, edits: changes, withdrawals }
   if Floor(@draft, @versions, @agreements).cut_up(version, new) is some(cut) { version.edits = cut }
   @set_version(delegation, version)
 }
@@ -274,8 +275,8 @@ fn Paragraph.recombine(edit self) {
   }
 }
 
-// A delegation supports what it has endorsed, and its own wording unless it has withdrawn that.
-// `span` is the span of the option's bracket.
+// A delegation supports what it has endorsed, and its own wording unless it has withdrawn that,
+// or has missed a closing inside it. `span` is the span of the option's bracket.
 pub fn Paragraph.supports(self, delegation: DelegationId, span: Span, option: Option) -> Bool {
   // Silence is never taken for consent.
   claim if result {
@@ -285,7 +286,7 @@ pub fn Paragraph.supports(self, delegation: DelegationId, span: Span, option: Op
   // Nor is absence. To keep a passage is to accept all that has been agreed inside it.
   claim if result
       and not option.endorsers.has(delegation)
-      and option.words == span.text_in(@draft) {
+      and @draft.slice(span.from, span.to) == option.words {
     every it in @agreements {
       if span.encloses(it.span) and it.words != it.span.text_in(@draft) {
         it.accepted_by.has(delegation) or any version in @versions {
@@ -298,13 +299,40 @@ pub fn Paragraph.supports(self, delegation: DelegationId, span: Span, option: Op
   // Nor is consent ever ignored.
   claim if option.endorsers.has(delegation) { result }
   claim if option.proposers.has(delegation) and not result {
-    any version in @versions {
+    (any version in @versions {
       version.delegation == delegation and version.withdrawals.size > 0
-    }
+    })
+      or any it in @agreements {
+        span.encloses(it.span) and not it.accepted_by.has(delegation)
+      }
   }
 
-  option.endorsers.has(delegation)
-    or (option.proposers.has(delegation) and not @has_withdrawn(delegation, span, option.id))
+  @stands_by(delegation, span, option, @agreed_inside(span, option))
+}
+
+// The agreements that are part of an option's wording, as they are if it keeps the draft's.
+fn Paragraph.agreed_inside(self, span: Span, option: Option) -> List<Agreement> {
+  if @draft.slice(span.from, span.to) != option.words { return [] }
+  @agreements.filter(it => span.encloses(it.span))
+}
+
+// `supports`, for a caller that asks about many delegations, and so finds what's `inside` once.
+fn Paragraph.stands_by(
+  self,
+  delegation: DelegationId,
+  span: Span,
+  option: Option,
+  inside: [Agreement],
+) -> Bool {
+  if option.endorsers.has(delegation) { return true }
+  option.proposers.has(delegation)
+    and not @has_withdrawn(delegation, span, option.id)
+    and inside.all(it => @has_accepted(delegation, it))
+}
+
+fn Paragraph.has_accepted(self, delegation: DelegationId, agreement: Agreement) -> Bool {
+  agreement.accepted_by.has(delegation)
+    or (@version_of(delegation) is some(version) and version.takes_up(@draft, agreement))
 }
 
 fn Paragraph.has_withdrawn(self, delegation: DelegationId, span: Span, option_id: Int) -> Bool {
@@ -317,7 +345,9 @@ fn Paragraph.has_withdrawn(self, delegation: DelegationId, span: Span, option_id
 }
 
 pub fn Paragraph.supporters(self, span: Span, option: Option) -> List<DelegationId> {
-  var found = (option.proposers + option.endorsers).filter(id => @supports(id, span, option))
+  inside = @agreed_inside(span, option)
+  var found =
+    (option.proposers + option.endorsers).filter(id => @stands_by(id, span, option, inside))
   found.sort()
   found.dedup()
   found
@@ -427,7 +457,8 @@ pub fn Paragraph.obstacle(self, at: Int, position: Int, participants: [Delegatio
   claim (result is none) == @is_ready(at, position, participants)
 
   (span, option) = (@brackets[at].span, @brackets[at].options[position])
-  if participants.is_empty() or not participants.all(id => @supports(id, span, option)) {
+  inside = @agreed_inside(span, option)
+  if participants.is_empty() or not participants.all(id => @stands_by(id, span, option, inside)) {
     return :no_consensus
   }
 

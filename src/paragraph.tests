@@ -911,3 +911,14 @@ test "a delegation that missed a closing inside a passage has to act before it k
     expect paragraph.close(sentence, everyone) fails :no_consensus
   }
 }
+
+test "a version that an older build saved keeps a passage only if it has what was agreed in it" {
+  var paragraph = deadline()
+  paragraph.submit(ghana, paragraph.draft)
+  paragraph.submit(japan, "Vessels shall report.")
+  paragraph.settle("60")
+  has_them = each(false, true)
+  if has_them { paragraph.submit(ghana, "Vessels shall report in 60 days.") }
+  for edit version in paragraph.versions { version.submitted_after = none }
+  expect paragraph.behind(" in 30 days").has(ghana) == has_them
+}

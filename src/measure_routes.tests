@@ -221,6 +221,35 @@ test "each entry of the roll keeps the name that it was made with" with scenario
   })
 }
 
+fn renaming(name: Str, new_name: Str) -> Text {
+  json.object().put("event", "renamed").put("delegation", name).put("new_name", new_name).finish()
+}
+
+test "the roll shows which delegation a seat was given for, whatever it was called" with scenarios {
+  with_server(() => {
+    talks = open_talks()
+    Talks { measure, chair, jun, .. } = talks
+    _ = sign_up("ali")
+    var roll = roll_of(jun, measure)
+    talks.rename("japan", "Nauru")
+    _ = talks.seat("ali", "Nauru")
+    talks.rename("Nauru", "Japan")
+    roll += [
+      `{"event":"renamed","delegation":"Japan","new_name":"Nauru"}`,
+      `{"event":"seated","member":"ali","role":"delegate","delegation":"Nauru"}`,
+      `{"event":"renamed","delegation":"Nauru","new_name":"Japan"}`,
+    ]
+    expect roll_of(jun, measure) == roll
+
+    talks.rename("Japan", "Japan")
+    expect talks.send_renaming(chair, "Japan", "Turkey").status() == 409
+    talks.rename("Japan", "JAPAN")
+    power_loss()
+    start([])
+    expect roll_of(jun, measure) == roll + [renaming("Japan", "JAPAN")]
+  })
+}
+
 test "a renaming that's retried under its key isn't done again" with scenarios {
   with_server(() => {
     talks = open_talks()

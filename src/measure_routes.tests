@@ -201,10 +201,11 @@ test "each entry of the roll keeps the name that it was made with" with scenario
   with_server(() => {
     talks = open_talks()
     Talks { measure, chair, jun, .. } = talks
-    earlier = roll_of(jun, measure)
+    var earlier = roll_of(jun, measure)
     expect earlier[0] == `{"event":"listed","delegation":"Turkey","participating":true}`
     talks.rename("Turkey", "Turkiye")
     talks.rename("Turkiye", "Türkiye")
+    earlier += [renaming("Turkey", "Turkiye"), renaming("Turkiye", "Türkiye")]
     expect roll_of(jun, measure) == earlier
 
     _ = talks.seat("ngo", "Türkiye")
@@ -216,6 +217,8 @@ test "each entry of the roll keeps the name that it was made with" with scenario
     expect roll_of(jun, measure)
       == earlier + [
         `{"event":"seated","member":"ngo","role":"delegate","delegation":"Türkiye"}`,
+        renaming("Türkiye", "Republic of Türkiye"),
+        renaming("Japan", "Turkey"),
         `{"event":"listed","delegation":"Turkey","participating":false}`,
       ]
   })
@@ -256,7 +259,9 @@ test "a renaming that's retried under its key isn't done again" with scenarios {
     with_key = talks.chair.with_header("idempotency-key", "rename-turkey-as-turkiye")
     first = talks.send_renaming(with_key, "Turkey", "Türkiye")
     talks.rename("Japan", "Turkey")
+    earlier = roll_of(talks.jun, talks.measure)
     expect talks.send_renaming(with_key, "Turkey", "Türkiye").body == first.body
+    expect roll_of(talks.jun, talks.measure) == earlier
     expect talks.names() == ["Türkiye", "Turkey"]
   })
 }
@@ -305,7 +310,10 @@ test "whatever races or fails, a renaming loses no version and alters no entry" 
     is_seated = talks.ngo.get(measure).text_at("role") == "delegate"
     if replies[2].end is :status(200) { expect is_seated }
     seating = `{"event":"seated","member":"ngo","role":"delegate","delegation":"Turkey"}`
-    expect roll_of(jun, measure) == if is_seated { earlier + [seating] } else { earlier }
+    var added = List<Text>()
+    if is_seated { added.push(seating) }
+    if name != "Turkey" { added.push(renaming("Turkey", name)) }
+    expect roll_of(jun, measure) == earlier + added
   })
 }
 
@@ -340,6 +348,7 @@ fn Model.play(edit self, step: Step) {
         (some(at), some(other)) if at != other => expect status == 409
         (some(at), _) => {
           expect status == 200
+          if @listed[at] != new_name { @roll.push(renaming(@listed[at].text(), new_name.text())) }
           @listed[at] = new_name
         }
       }

@@ -3,12 +3,18 @@
 import exec
 import json { Json }
 import settings
+import web
 import ./client {
   agree, country, delegations, field, join, last_options, offer, printed, send, start, wording,
 }
 
 data Measure is Json { id: Text }
 data Version is Json { text: Text }
+
+fn roll_of(chair: web.Client, id: Str) -> List<Text> {
+  page = send(chair, "GET", "/measures/{id}/roll")
+  page.at("entries").items().map(entry => "{entry.json()}")
+}
 
 fn main() {
   url = settings.url("URL") else panic("URL isn't set")
@@ -71,12 +77,15 @@ fn main() {
   agree(chair, delegates, id, offer(chair, id, last_options(chair, id, 2, 50, 0)))
   if printed(chair, id, 2).count("[") != 50 { panic("the nested passages weren't kept") }
 
-  // Every delegation gets another name of the greatest length, which the roll doesn't show.
-  (text, roll) = (printed(chair, id, 1), send(chair, "GET", "/measures/{id}/roll").root().json())
+  // Every delegation gets another name of the greatest length, which adds one entry to the roll.
+  text = printed(chair, id, 1)
+  var roll = roll_of(chair, id)
   for number in 0..delegations {
-    name = country(number)
-    body = json.object().put("name", name).put("new_name", name.replace("Country", "Renamed"))
+    (name, new_name) = (country(number), country(number).replace("Country", "Renamed"))
+    body = json.object().put("name", name).put("new_name", new_name)
     _ = send(chair, "POST", "/measures/{id}/delegations/rename", body.finish())
+    entry = json.object().put("event", "renamed").put("delegation", name).put("new_name", new_name)
+    roll.push(entry.finish())
   }
 
   _ = exec.stop(server, :kill, 0s)
@@ -85,7 +94,7 @@ fn main() {
     panic("the text should differ by just the names")
   }
 
-  if send(chair, "GET", "/measures/{id}/roll").root().json() != roll { panic("the roll changed") }
+  if roll_of(chair, id) != roll { panic("the roll should gain just the renamings") }
 
   if exec.stop(server, :term, 10s) is not :exited(0) { panic("the server didn't stop cleanly") }
 }

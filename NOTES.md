@@ -1,11 +1,5 @@
 # Notes
 
-## Open questions
-- Should a renaming be on the roll? The ticket adds no entry for it, so there's none, and by rule 8
-  each entry keeps the name that it was made with. So the roll doesn't say that `Turkey` and
-  `Türkiye` are one delegation. Worse, a chair can rename Japan, seat an account for it and rename
-  it back, and that entry won't say `Japan`. A `renamed` entry would show both.
-
 ## Rules that must always hold
 1. Selecting my delegation's alternatives gives back exactly what we submitted, spaces included.
 2. No bracket closes unless every participating delegation accepts the same option, singly or in the
@@ -28,6 +22,8 @@
 13. An insertion that two delegations both propose, one of them at the edge of a replacement, enters
     the measure once at most.
 14. We are never counted as accepting words that changed while we weren't participating.
+15. Every renaming is on the roll, in order, so that I can tell which delegation each seat was given
+    for.
 
 ## Other rules
 

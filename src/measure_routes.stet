@@ -229,11 +229,18 @@ fn vacate_seat(
   (holder, earlier)
 }
 
-type EntryView = seated(SeatView) | unseated(Unseating) | listed(Listing) | closed(Closing)
+type EntryView =
+  | seated(SeatView)
+  | unseated(Unseating)
+  | listed(Listing)
+  | renamed(NameChange)
+  | closed(Closing)
+
 EntryView is Json { tag = :member("event") }
 
 data Unseating { member: Text }
 data Listing { delegation: Text, participating: Bool }
+data NameChange { delegation: Text, new_name: Text }
 data Closing { paragraph: Int, option: Int, package: Int? = none }
 data Roll is Json { entries: List<EntryView>, next: Text? }
 
@@ -247,6 +254,7 @@ fn entry_view(entry: Entry, name_then: fn(DelegationId) -> Text fails error.Erro
     })
     :unseated(member) => :unseated(Unseating { member })
     :listed(id, participating) => :listed(Listing { delegation: name_then(id), participating })
+    :renamed(delegation, new_name) => :renamed(NameChange { delegation, new_name })
     :closed(paragraph, option) => :closed(Closing { paragraph, option })
     :closed_in_package(paragraph, option, package) =>
       :closed(Closing { paragraph, option, package })

@@ -1,6 +1,6 @@
 // The record of how the chair has used its powers, so that a delegation can find out who spoke for
 // it, and what closed while it was marked absent.
-import ./measure { DelegationId, Measure, Seat }
+import ./measure { DelegationId, DelegationName, Measure, Seat }
 import ./packages { Package }
 
 pub type Entry =
@@ -9,6 +9,7 @@ pub type Entry =
   | listed(delegation: DelegationId, is_participating: Bool)
   | closed(paragraph: Int, option_id: Int)
   | closed_in_package(paragraph: Int, option_id: Int, package: Int)
+  | renamed(old_name: DelegationName, new_name: DelegationName)
 
 // The entries that one change adds, by measure. The store's rules tick each off against something
 // that the change did, and none may be missing or left over.
@@ -29,6 +30,10 @@ pub fn Tally.tick_off(edit self, measure_id: Str, is_wanted: fn(Entry) -> Bool) 
 
 pub fn Tally.tick_off_delegations(edit self, measure_id: Str, before: Measure?, after: Measure) {
   for id, delegation in after.delegations {
+    if before?.delegations.get(id) is some(was) and was.name != delegation.name {
+      @tick_off(measure_id, it => it == :renamed(was.name, delegation.name))
+    }
+
     if before?.delegations.get(id)?.is_participating == delegation.is_participating { continue }
     @tick_off(measure_id, it => it == :listed(id, delegation.is_participating))
   }

@@ -41,7 +41,7 @@ pub type State {
   // By measure and number, which counts from 1.
   pub roll: store.Table<(Text, Int), Private<Entry>> = store.Table(),
 
-  // The names that the roll still shows, since its entries hold only a delegation's id. By measure,
+  // The names that the roll still shows, since a seat or a listing holds only an id. By measure,
   // delegation and the number of entries that the roll had when the name was given up.
   pub former_names: store.Table<(Text, Int, Int), Private<DelegationName>> = store.Table(),
 
@@ -68,7 +68,13 @@ pub fn State.rename_delegation(
   new_name: DelegationName,
 ) {
   // Every wording, version, endorsement, acceptance and seat is in one of the other tables.
-  claim identical(self, State { ..old self, measures: @measures, former_names: @former_names })
+  claim identical(self, State {
+    ..old self,
+    measures: @measures,
+    former_names: @former_names,
+    roll: @roll,
+  })
+
   claim @measures.differs_only_at(old @measures, measure_id)
   claim if fails or new_name == measure.delegations[id].name {
     identical(self, old self)
@@ -81,11 +87,14 @@ pub fn State.rename_delegation(
   if changed == measure { return }
   @measures.put(measure_id, Private(measure_id, changed))
 
-  // If it has already been renamed since the last entry, no entry has the name that it's giving up.
+  // An older build may have renamed it since the last entry, and then none has the name that it's
+  // giving up.
   key = (copy measure_id, Int(id), @roll.count_under(measure_id))
   if not @former_names.has(key) {
     @former_names.insert(key, Private(measure_id, measure.delegations[id].name))
   }
+
+  @record(measure_id, :renamed(measure.delegations[id].name, new_name))
 }
 
 // The name that a delegation had when an entry of the roll was made, if it has been renamed since.
@@ -220,7 +229,10 @@ pub State is saved_state.Stored {
     tx.guard_rule("a delegation's options give its version, and it has no others", is_exact)
     tx.guard_rule("agreements change only when the chair records a consensus", by_consensus)
     tx.guard_rule("a package closes whole", closing.is_empty())
-    tx.guard_rule("the roll gains each seat, listing and closing, and no more", tally.adds_up())
+    tx.guard_rule(
+      "the roll gains each seat, listing, renaming and closing, and no more",
+      tally.adds_up(),
+    )
 
     tx.guard_rule(
       "an open package's options are all in open brackets",

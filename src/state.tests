@@ -117,12 +117,25 @@ test "a renaming has to leave the roll the old name, and no other" {
   broken = broken_rule(_ => {}, "chair", state => {
     list(edit state, ["Peru", "Japan"])
     state.former_names.put(("m", delegation, end), Private<DelegationName>("m", name))
+    state.record("m", :renamed("Chile", "Peru"))
   })
 
   expect broken
     == if (delegation, end, name) == (0, 4, "Chile") { none } else { needs_former_names }
   expect broken_rule(_ => {}, "chair", state => list(edit state, ["Peru", "Japan"]))
     == needs_former_names
+}
+
+test "a delegation that an older build renamed without an entry can be renamed again" {
+  var state = State {}
+  open_measure(edit state, "m")
+  rename(edit state, 0, "Peru")
+  state.roll.remove(("m", 3))
+  expect first_broken(state, "chair", it => rename(edit it, 0, "Ghana")) is none
+
+  rename(edit state, 0, "Ghana")
+  expect opened(state.former_name("m", 0, 1)) == "Chile"
+  expect opened(state.roll.get(("m", 3))) == Entry.renamed("Peru", "Ghana")
 }
 
 test "nobody alters or removes a former name" {
@@ -209,7 +222,7 @@ test "a change can't drop a delegation and close a bracket without it" {
   })
 }
 
-type Act = nothing | seat | reseat | unseat | list | excuse | close
+type Act = nothing | seat | reseat | unseat | list | excuse | rename | close
 
 // Does it without touching the roll.
 fn Act.carry_out(self, edit state: State) {
@@ -222,6 +235,10 @@ fn Act.carry_out(self, edit state: State) {
     :unseat => state.seats.remove(("m", member_name))
     :list => _ = listed.find_or_add_delegation("Ghana")
     :excuse => listed.delegations[1].is_participating = false
+    :rename => {
+      listed.delegations[0].name = "Peru"
+      state.former_names.put(("m", 0, 4), Private<DelegationName>("m", "Chile"))
+    }
     :close => edit_paragraph(edit state, it => it.close(2, [0, 1]))
   }
 
@@ -235,6 +252,7 @@ table entry_for(act: Act) -> Entry? {
   :unseat  => Entry.unseated("olga")
   :list    => Entry.listed(2, true)
   :excuse  => Entry.listed(1, false)
+  :rename  => Entry.renamed("Chile", "Peru")
   :close   => Entry.closed(1, 2)
 }
 
@@ -243,6 +261,8 @@ test "a change adds to its measure's roll exactly what it did" {
     :seated(Seat { member_name: "jun", role: :delegate(0) }),
     :unseated("carla"),
     :listed(1, true),
+    :renamed("Japan", "Peru"),
+    :renamed("Chile", "PERU"),
     :closed(1, 1),
     :closed(2, 2),
   ]
@@ -489,5 +509,5 @@ test "the roll gains a package's options in their order" {
   rolls: List<List<Int>> = [[], [1], [2, 1], [1, 2, 2], [1, 3, 2]]
   expect first_broken(with_accepted_package(), "chair", state => {
     close_package(edit state, [(1, 2), (2, 2)], rolls[each(0..rolls.size)])
-  }) == "the roll gains each seat, listing and closing, and no more"
+  }) == "the roll gains each seat, listing, renaming and closing, and no more"
 }

@@ -1,5 +1,6 @@
 // These say which later versions have to be accepted, which views.tests leaves open. They work from
 // the wording alone, and know nothing of spans or edits.
+import random
 import ./measure { DelegationId, Measure }
 import ./paragraph { Paragraph }
 import ./printing
@@ -279,4 +280,65 @@ test "a version that's brought up to date reads as it would if all of its option
   settle(edit paragraph, japan)
   expect text.words().list() == printed(paragraph).words().list()
   expect not text.contains("  ") or printed(paragraph).contains("  ")
+}
+
+// The rest draws negotiations in which changes often cross, and no word comes twice.
+const everyone: List<DelegationId> = [0, 1, 2]
+
+fn negotiate(edit rng: random.Rng) -> Paragraph {
+  draft = List.filled_by(10, at => " d{at}")
+  var paragraph = Paragraph("Rule 1:{draft.join("")}")
+  for by in everyone {
+    var own = copy draft
+    for number in 0..1 + rng.below(3) {
+      at = rng.below(own.size + 1)
+      own.remove_range(at, min(at + rng.below(5), own.size))
+      if rng.below(3) > 0 { own.insert(at, " new{by}x{number}") }
+    }
+
+    paragraph.submit(by, "Rule 1:{own.join("")}")
+  }
+
+  // Only the innermost brackets close, so that those around them stay open.
+  for _ in 0..1 + rng.below(2) {
+    open = open_brackets(paragraph)
+    options = open
+      .filter(it => not open.any(inner => it.span.encloses(inner.span)))
+      .flat_map(it => it.options)
+    if options.is_empty() { break }
+    id = options[rng.below(options.size)].id
+    for by in everyone { paragraph.endorse(by, id) }
+    paragraph.close(id, everyone)
+  }
+
+  paragraph
+}
+
+fn open_brackets(paragraph: Paragraph) -> List<brackets.Bracket> {
+  paragraph.brackets.filter(it => paragraph.agreement_at(it.span) is none)
+}
+
+// The words of each option that the delegation proposes in place of the draft's, in an open
+// bracket.
+fn open_proposals(paragraph: Paragraph, by: DelegationId) -> List<Text> {
+  options = open_brackets(paragraph).flat_map(it => copy it.options[1..])
+  options.filter(it => it.proposers.has(by)).map(it => it.words)
+}
+
+test "a version that's brought up to date has only its own words and agreed ones" (seed: u64) {
+  var rng = random.new(seed)
+  for _ in 0..20 {
+    paragraph = negotiate(edit rng)
+    for by in everyone {
+      text = up_to_date(paragraph, by)
+      allowed = paragraph.selection(by) + paragraph.agreements.map(it => it.words).join("")
+      for word in text.words() { expect allowed.words().has(word) }
+      for word in open_proposals(paragraph, by).join("").words() {
+        if word.starts_with("new") { expect text.words().has(word) }
+      }
+
+      var resubmitted = copy paragraph
+      expect resubmitted.submit(by, text) succeeds
+    }
+  }
 }

@@ -93,6 +93,9 @@
 - A delegation that's listed later has a say in the open brackets, and none in the closed ones.
 - Selecting a delegation's alternatives gives what it submitted, even where a bracket has closed on
   other words.
+- `up_to_date` never brings back draft words that are in neither the delegation's version nor the
+  agreed wording. Where its own change overlaps an agreement and is in an option that's still open,
+  its own words stay, for the whole of that agreement.
 - A later version has to keep the agreed words, with the space before them, and mustn't put back
   words that were struck out, or it gets 409 `changes_agreed`. It may still delete or replace a
   passage that's in open brackets.

@@ -13,32 +13,36 @@ import ./words {
 data Placed { span: Span, what: Placement }
 type Placement = agreement(read Agreement) | change(read Edit)
 
-// The draft with the agreements made, and the version's edits too.
-pub fn bring_up_to_date(draft: Str, agreements: [Agreement], version: Version) -> Version {
-  made = edits_up_to_date(draft, agreements, version)
-  Version { delegation: version.delegation, text: version.apply(draft, made), edits: made }
-}
+// The draft with the agreements made, and the version's edits too. `options` are those that it
+// proposes in open brackets, in order.
+pub fn bring_up_to_date(
+  draft: Str,
+  agreements: [Agreement],
+  version: Version,
+  options: [Edit],
+) -> Version {
+  // An agreement settles an edit unless that's part of an open option, and then gives way to it.
+  var made = version.edits.filter(one => {
+    edits.any_covers(options, one.span) or not agreements.any(it => it.span.covers(one.span))
+  })
 
-// An edit that an agreement has settled is left out, and so is an agreement in a passage that an
-// edit replaces.
-fn edits_up_to_date(draft: Str, agreements: [Agreement], version: Version) -> List<Edit> {
-  var made = version.edits.filter(one => not agreements.any(it => it.span.covers(one.span)))
   made += agreements
     .filter(it => not made.any(one => one.span.overlaps(it.span)))
     .map(Agreement.as_edit)
   made.sort_by(one => one.span.order())
-  set_apart(draft, made, agreements).filter(one => one.words != one.span.text_in(draft))
+  made = set_apart(draft, made, agreements).filter(one => one.words != one.span.text_in(draft))
+  Version { delegation: version.delegation, text: version.apply(draft, made), edits: made }
 }
 
 // A version's edits are spaced for the words that it had beside them, and not for agreed ones.
 fn set_apart(draft: Str, take made: List<Edit>, agreements: [Agreement]) -> List<Edit> {
   (whole, places) = (edits.apply(draft, Span.whole(draft), made), spans_after(made))
-  agreed = Set.of(agreements.map(it => it.span))
+  agreed = Set.of(agreements.map(Agreement.as_edit))
   var before = "", done = 0
   for at, place in places {
     before += whole[done..place.from]
     edit one = made[at]
-    if not agreed.has(one.span) { one.words = parted(before, one.words, whole[place.to..]) }
+    if not agreed.has(one) { one.words = parted(before, one.words, whole[place.to..]) }
     before += one.words
     done = place.to
   }

@@ -75,6 +75,11 @@ pub fn touching(edits: [Edit], span: Span) -> [Edit] {
   later[..later.partition_point(it => it.span.from <= span.to)]
 }
 
+// They have to be apart and in order here too.
+pub fn any_covers(edits: [Edit], span: Span) -> Bool {
+  touching(edits, span).any(it => it.span.covers(span))
+}
+
 // Spans that only touch don't overlap, so an insertion at a passage's edge is outside it.
 pub fn Span.overlaps(self, other: Span) -> Bool {
   self == other or (@from < other.to and other.from < @to)

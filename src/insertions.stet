@@ -22,7 +22,7 @@ pub fn Insertions.new(draft: Str, versions: [Version], agreements: [Agreement]) 
   var found = Set.of(agreed.filter(it => it.span.is_empty()))
   for version in versions {
     for one in version.edits {
-      if one.span.is_empty() and not is_settled(one.span, agreed) { found.add(one) }
+      if one.span.is_empty() and not edits.any_covers(agreed, one.span) { found.add(one) }
     }
   }
 
@@ -32,10 +32,6 @@ pub fn Insertions.new(draft: Str, versions: [Version], agreements: [Agreement]) 
   }
 
   Insertions { draft, agreed, wordings }
-}
-
-fn is_settled(span: Span, agreed: [Edit]) -> Bool {
-  edits.touching(agreed, span).any(it => it.span.covers(span))
 }
 
 // Gives the version each insertion that begins or ends one of its replacements.
@@ -107,7 +103,7 @@ fn neighbors(own: [Edit], at: Int, point: Span) -> List<Edit> {
 
 // Whether it's a passage that's still open, with no agreed words between it and the point.
 fn Insertions.may_cut(self, span: Span, point: Span) -> Bool {
-  if span.is_empty() or is_settled(span, @agreed) { return false }
+  if span.is_empty() or edits.any_covers(@agreed, span) { return false }
   (first, last) = if point.to <= span.from { (point, span) } else { (span, point) }
   edits.touching(@agreed, Span { from: first.to, to: last.from }).all(it => {
     is_between = first.order() < it.span.order() < last.order() and not it.span.overlaps(span)
@@ -161,7 +157,7 @@ pub fn cut_as_before(
   for new in changes {
     pieces = edits.touching(earlier, new.span).filter(it => {
       is_free = it.span == new.span or (it.span.is_empty() and not taken.has(it.span))
-      is_free and not is_settled(it.span, agreed)
+      is_free and not edits.any_covers(agreed, it.span)
     })
 
     if pieces.any(it => it.span == new.span) and edits.apply(draft, new.span, pieces) == new.words {

@@ -120,7 +120,12 @@ pub fn Paragraph.up_to_date(self, delegation: DelegationId) -> Version? {
 
   // An older build could agree on an insertion and leave it in a replacement too.
   Insertions(@draft, [], @agreements).share_with(edit own)
-  agreed_text.bring_up_to_date(@draft, @agreements, own)
+  agreed_text.bring_up_to_date(@draft, @agreements, own, @open_proposals(delegation))
+}
+
+// The options that it proposes in place of the draft's, in brackets that are still open.
+fn Paragraph.open_proposals(self, delegation: DelegationId) -> List<Edit> {
+  brackets.choices(@brackets, delegation).filter(it => @agreement_at(it.span) is none)
 }
 
 // Replaces any version that the delegation submitted earlier.

@@ -963,3 +963,25 @@ test "an open option takes up an agreement inside it, unless it has words of its
   )
   expect paragraph.up_to_date(japan)?.text == "The closure lasts {wanted} days per season."
 }
+
+// "Logs are kept 2 [years. | seasons;]", in which "years" has been agreed.
+fn seasons() -> Paragraph {
+  var paragraph =
+    after_both("Logs are kept 2 years.", "Logs are kept 2 months.", "Logs are kept 2 seasons;")
+  paragraph.settle("years")
+  paragraph
+}
+
+test "words can be added to an open option, though they end as the passage that it replaces does" {
+  var paragraph = seasons()
+  words = "seasons; fines apply{each("", ".")}"
+  expect paragraph.submit(japan, "Logs are kept 2 {words}") succeeds
+  expect paragraph.selection(japan) == "Logs are kept 2 {words}"
+  expect printing.print(paragraph, none) == "Logs are kept 2 [years. | {words}]"
+}
+
+test "a delegation that gives up its option is bound by what was agreed under it" {
+  var paragraph = seasons()
+  text = "Logs are kept 2 {each("seasons", "months", "weeks; fines apply")}."
+  expect paragraph.submit(japan, text) fails :changes_agreed
+}

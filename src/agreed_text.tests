@@ -342,3 +342,26 @@ test "a version that's brought up to date has only its own words and agreed ones
     }
   }
 }
+
+test "a delegation can add any words to its own open option, and then change others" (seed: u64) {
+  var rng = random.new(seed)
+  for _ in 0..20 {
+    paragraph = negotiate(edit rng)
+    struck =
+      paragraph.agreements.filter(is_struck).map(it => it.span.text_in(paragraph.draft)).join("")
+    for by in everyone {
+      for option in open_proposals(paragraph, by) {
+        last = option.words().last() else continue
+        if not last.starts_with("new") { continue }
+
+        // The draft's words are the ones that can be mistaken, but struck ones mustn't come back.
+        picked = List.filled_by(rng.below(4), _ => " d{rng.below(10)}")
+        added = picked.filter(it => not struck.contains(it)).join("")
+        text = up_to_date(paragraph, by).replace(last, last + added)
+        var later = copy paragraph
+        expect later.submit(by, text) succeeds
+        expect later.submit(by, text.replace("Rule 1", "Rule 2")) succeeds
+      }
+    }
+  }
+}

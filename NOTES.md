@@ -98,7 +98,7 @@
   its own words stay, for the whole of that agreement.
 - A later version has to keep the agreed words, with the space before them, and mustn't put back
   words that were struck out, or it gets 409 `changes_agreed`. It may still delete or replace a
-  passage that's in open brackets.
+  passage that's in open brackets, and may keep or add words to its own open option for one.
 - Struck words count as put back if an insertion at their place begins or ends with all of them, or
   if a change to the words beside that place has them at the edge that touches it. Punctuation, which
   is anything without a letter or a digit, counts only if it's all that the insertion or change has.

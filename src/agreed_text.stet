@@ -6,7 +6,8 @@ import ./edits { Edit, Span }
 import ./opening
 import ./revision
 import ./words {
-  has_at_edge, has_passage, is_punctuation, parted, space_after, space_before, trim_start,
+  are_apart, has_at_edge, has_passage, is_punctuation, parted, space_after, space_before,
+  trim_start,
 }
 
 // An agreement or a new edit, at its place in the text as agreed so far.
@@ -70,6 +71,57 @@ pub fn edits_to_draft(
     if excused.all(span => is_replaced(span, found)) { return found }
     excused.retain(span => is_replaced(span, found))
   }
+}
+
+// The edits that give `text`, if that only adds words to the end of one of the version's `proposed`
+// edits. Words in the place of a deletion give it up, so they don't count.
+pub fn edits_extending(draft: Str, version: Version, proposed: [Edit], text: Str) -> List<Edit>? {
+  whole = edits.apply(draft, Span.whole(draft), version.edits)
+  for at, place in spans_after(version.edits) {
+    after = whole[place.to..]
+    before = version.text.strip_suffix(after) else continue
+    added = text.strip_prefix(before)?.strip_suffix(after) else continue
+    if place.is_empty() or not proposed.has(version.edits[at]) or not are_apart(added, after) {
+      continue
+    }
+
+    var extended = copy version.edits
+    extended[at].words += added
+    if version.apply(draft, extended) == text { return extended }
+  }
+
+  none
+}
+
+// `edits_to_draft`, for a version that has the `kept` edits in place of the agreements that they
+// overlap. They have to be in order, and words that are added at the end of one join it.
+pub fn edits_keeping(
+  draft: Str,
+  agreements: [Agreement],
+  open: [Span],
+  kept: [Edit],
+  text: Str,
+) -> List<Edit>? {
+  var fixed = agreements.filter(it => not edits.any_overlaps(kept, it.span))
+  fixed += kept.map(it => Agreement { span: it.span, words: it.words, accepted_by: [] })
+  fixed.sort_by(it => it.span.order())
+
+  restated = try restate(draft, fixed, open, text)
+  if not kept.all(it => restated.has(it)) { return none }
+
+  known = Set.of(fixed.map(Agreement.as_edit))
+  var found = List<Edit>()
+  for one in restated {
+    beside = if known.has(one) { [] } else { edits.touching(kept, one.span) }
+    if beside.any(it => it.words.is_empty()) { return none }
+    if one.span.is_empty() and edit found.last() is some(last) and beside.has(last) {
+      last.words += one.words
+    } else {
+      found.push(one)
+    }
+  }
+
+  found
 }
 
 // Whether one of the edits reaches into that span from outside it.

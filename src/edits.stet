@@ -75,9 +75,13 @@ pub fn touching(edits: [Edit], span: Span) -> [Edit] {
   later[..later.partition_point(it => it.span.from <= span.to)]
 }
 
-// They have to be apart and in order here too.
+// In these two as well, the edits have to be apart and in order.
 pub fn any_covers(edits: [Edit], span: Span) -> Bool {
   touching(edits, span).any(it => it.span.covers(span))
+}
+
+pub fn any_overlaps(edits: [Edit], span: Span) -> Bool {
+  touching(edits, span).any(it => it.span.overlaps(span))
 }
 
 // Spans that only touch don't overlap, so an insertion at a passage's edge is outside it.

@@ -147,9 +147,36 @@ fn Paragraph.edits_for(self, delegation: DelegationId, text: Str) -> List<Edit>?
 
   open = @brackets.map(it => it.span).filter(span => @agreement_at(span) is none)
   earlier = @version_of(delegation)?.edits else []
-  changes = try agreed_text.edits_to_draft(@draft, @agreements, open, earlier, text)
+  changes = try (agreed_text.edits_to_draft(@draft, @agreements, open, earlier, text)
+    else @edits_from_options(delegation, open, text))
   joined = Floor(@draft, @versions, @agreements).joined(changes, text)
   insertions.cut_as_before(@draft, @agreements, earlier, joined)
+}
+
+// Compared with the words that they replace, a submission can seem to give up the delegation's open
+// options for a change to agreed words. This reads it as adding to one of them, or else as keeping
+// those that would replace something that's been agreed, or else all of them.
+fn Paragraph.edits_from_options(
+  self,
+  delegation: DelegationId,
+  open: [Span],
+  text: Str,
+) -> List<Edit>? {
+  (own, options) = (try @up_to_date(delegation), @open_proposals(delegation))
+  agreed = @agreements.map(Agreement.as_edit)
+  proposed = own.edits.filter(it => edits.any_covers(options, it.span) and not agreed.has(it))
+  if agreed_text.edits_extending(@draft, own, proposed, text) is some(found) { return found }
+
+  // An insertion replaces nothing, unless a bracket has closed at its place.
+  replacing = proposed.filter(it => not it.span.is_empty() or edits.any_covers(agreed, it.span))
+  for held in [options.filter(it => edits.any_overlaps(agreed, it.span)), options] {
+    kept = replacing.filter(it => edits.any_covers(held, it.span))
+    if agreed_text.edits_keeping(@draft, @agreements, open, kept, text) is some(found) {
+      return found
+    }
+  }
+
+  none
 }
 
 // Changes an option that the delegation proposed, and so that part of its version. Any other

@@ -955,13 +955,18 @@ test "a version that crosses an agreement doesn't get back the draft's words ins
 
 test "an open option takes up an agreement inside it, unless it has words of its own there" {
   (own, wanted) = each((72, 90), (60, 60))
-  paragraph = after_crossing(
+  var paragraph = after_crossing(
     "The closure lasts 72 days each calendar year.",
     "The closure lasts 90 days each calendar year.",
     "The closure covers one calendar year.",
     "The closure lasts {own} days per season.",
   )
   expect paragraph.up_to_date(japan)?.text == "The closure lasts {wanted} days per season."
+  expect paragraph.submit(japan, "A closure lasts {wanted} days per season.") succeeds
+  expect paragraph.submit(
+    japan,
+    "A closure lasts 60 days each calendar year.",
+  ) fails :changes_agreed
 }
 
 // "Logs are kept 2 [years. | seasons;]", in which "years" has been agreed.
@@ -978,10 +983,30 @@ test "words can be added to an open option, though they end as the passage that 
   expect paragraph.submit(japan, "Logs are kept 2 {words}") succeeds
   expect paragraph.selection(japan) == "Logs are kept 2 {words}"
   expect printing.print(paragraph, none) == "Logs are kept 2 [years. | {words}]"
+
+  paragraph.submit(japan, "Data are kept 2 {words} Ports inspect.")
+  expect printing.print(paragraph, none)
+    == "[Logs | Data] are kept 2 [years. | {words} Ports inspect.]"
 }
 
 test "a delegation that gives up its option is bound by what was agreed under it" {
   var paragraph = seasons()
   text = "Logs are kept 2 {each("seasons", "months", "weeks; fines apply")}."
   expect paragraph.submit(japan, text) fails :changes_agreed
+}
+
+test "words that are added to an option aren't mistaken for giving up a deletion further on" {
+  var paragraph = after_both("Log cod and 2 big rays", "Log cod and 5 big rays", "Log tuna and")
+  paragraph.settle("5")
+  paragraph.submit(japan, "Log tuna and small big and")
+  expect printing.print(paragraph, none) == "Log [cod | tuna and small big] and [5 big rays | ]"
+}
+
+test "a version can keep an option whose words make it look as if agreed ones had moved" {
+  var paragraph = after_both("Log all big cod daily", "Log all big cod weekly", "Log it daily now")
+  paragraph.settle("daily")
+  paragraph.submit(japan, "Log it daily now for all big cod")
+  paragraph.submit(japan, "Tag it daily now for all big cod")
+  expect printing.print(paragraph, none)
+    == "[Log | Tag] [all big cod | it] daily [ | now for all big cod]"
 }

@@ -92,6 +92,20 @@ test "a seat has to be a member's, with a role that the chair can give" with sce
   })
 }
 
+fn send_name(path: Str, name: Str) -> Reply {
+  anonymous()
+    .post(path, json.object().put("name", name).put("password", "a long password").finish())
+}
+
+test "nobody can join under an email address, which the chair couldn't seat" with scenarios {
+  with_server(() => {
+    refused = send_name("/join", "jun@mofa.example")
+    expect refused.status() == 400
+    expect refused.text_at("message").contains("email address")
+    expect send_name("/login", "jun@mofa.example").status() == 401
+  })
+}
+
 test "versions are combined, and each can be selected again" with scenarios {
   with_server(() => {
     Talks { measure, first, chair, chile, japan, observer } = open_talks()

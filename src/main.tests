@@ -106,6 +106,25 @@ test "nobody can join under an email address, which the chair couldn't seat" wit
   })
 }
 
+test "whoever can join can be seated and unseated, whatever marks their name has" with scenarios {
+  (before, after) = each(("aki", "mofa.example"), ("", "aki"), ("aki", ""), ("", ""))
+  with_server(() => {
+    Talks { measure, chair, .. } = open_talks()
+    for mark in `@.+-_%/\?#:;&='" é日＠`.chars {
+      name = "{before}{mark}{after}"
+      joined = send_name("/join", name)
+      if joined.status() == 400 and name != "aki.mofa.example" { continue }
+
+      (member, seat) =
+        (as_user("new").with_login(joined), "{measure}/seats/{name.percent_encode()}")
+      expect chair.put(seat, `{"role":"observer"}`).status() == 200
+      expect member.get(measure).status() == 200
+      expect chair.delete(seat).status() == 204
+      expect member.get(measure).status() == 404
+    }
+  })
+}
+
 test "versions are combined, and each can be selected again" with scenarios {
   with_server(() => {
     Talks { measure, first, chair, chile, japan, observer } = open_talks()

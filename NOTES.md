@@ -137,8 +137,8 @@
 - When the store is full, a change that needs an entry gets 507, except for taking a seat away.
 
 ### Accounts and limits
-- Anyone can open an account and chair a measure, and a chair can seat any account by its name. An
-  account has one seat at a measure, and the chair's can't be given up. Delegates see every name.
+- Anyone can open an account and chair a measure, and a chair can seat any account by its name,
+  which can't be an email address. An account has one seat at a measure, and the chair's can't be given up. Delegates see every name.
 - A draft or a version has at most 10,000 bytes, and a version makes at most 500 separate changes.
   An insertion and a change that it touches count as one.
   A version is refused if it would take its paragraph past 2,000 brackets. Withdrawing one is never

@@ -1,4 +1,5 @@
 // Signing up, logging in and logging out. An account gives no access until it has a seat.
+import error
 import server/http { Anyone, NoLimit, Request, Response, SignedIn }
 import server/members
 import server/verbs { Verbs }
@@ -16,7 +17,17 @@ pub fn add_routes(edit router: http.Router<Text>) {
 
 // server/members limits the rate of these two itself.
 fn join(_: Anyone<NoLimit>, request: Request) -> Response {
-  members.sign_up_by_name(request, database)
+  members.sign_up_and_log_in(request, members.login_in(request, "name"), database, (_, member) => {
+    // Anyone could type a delegate's address, and this service sends no mail to confirm one.
+    if member.unconfirmed {
+      fail error.bad_request(
+        "A name can't be an email address, since nothing here shows whose it is. Leave out the @.",
+        code: "name_is_address",
+      )
+    }
+
+    member.to_member().to_response()
+  })
 }
 
 fn log_in(_: Anyone<NoLimit>, request: Request) -> Response {

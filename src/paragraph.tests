@@ -1010,3 +1010,15 @@ test "a version can keep an option whose words make it look as if agreed ones ha
   expect printing.print(paragraph, none)
     == "[Log | Tag] [all big cod | it] daily [ | now for all big cod]"
 }
+
+test "a struck sentence can't come back as it read when it was struck" {
+  var paragraph = after_both(
+    "Vessels shall report. Logs are kept 2 years. Fines apply.",
+    "Vessels shall report. Logs are kept 5 years. Fines apply.",
+    "Vessels shall report. Fines apply.",
+  )
+  for words in ["5", ""] { paragraph.settle(words) }
+  expect paragraph.submit(japan, paragraph.draft.replace("2", each("2", "5"))) fails :changes_agreed
+  expect paragraph.printed() == "Vessels shall report. Fines apply."
+  expect paragraph.submit(japan, paragraph.draft.replace("2", "3")) succeeds
+}

@@ -234,6 +234,40 @@ test "neighbors that were struck out one at a time can't come back together" {
     == if is_punctuation { lead + tail != "" } else { lead != "" and tail != "" }
 }
 
+test "a struck passage can't come back, whatever was agreed inside it first" {
+  (head, rest) = each(("", " the rays"), ("Log", " the rays"), ("Log", ""))
+  passage = " a big cod and"
+  amended = each(
+    " a big tuna and",
+    " a big old cod and",
+    " a cod and",
+    " big cod and",
+    " the big cod and",
+    " a big; cod or",
+  )
+  var paragraph = Paragraph("{head}{passage}{rest}".trim())
+  paragraph.submit(chile, "{head}{amended}{rest}".trim())
+  inner = paragraph.brackets.map(it => it.options[1].id)
+  paragraph.submit(japan, "{head}{rest}".trim())
+  for id in inner { agree_on(edit paragraph, id) }
+
+  deletion = paragraph.brackets[0].options[1].id
+  if each(true, false) {
+    agree_on(edit paragraph, deletion)
+  } else {
+    paragraph.close_together([deletion], both)
+  }
+
+  expect printed(paragraph) == "{head}{rest}".trim()
+  expect is_accepted(paragraph, "{head} a big shark and{rest}".trim())
+
+  back = each(passage, amended)
+  expect not is_accepted(paragraph, "{head}{back}{each(rest, " more{rest}", " some rays")}".trim())
+  paragraph.submit(japan, "{head} x{rest}".trim())
+  own = open_brackets(paragraph)[0].options[1].id
+  expect paragraph.reword(japan, own, back) fails :changes_agreed
+}
+
 fn up_to_date(paragraph: Paragraph, delegation: DelegationId) -> Text {
   paragraph.up_to_date(delegation)?.text else panic("it has no version")
 }

@@ -105,6 +105,8 @@
   So once a comma is struck from "catch, and", a version may have "catch, or". Anything else makes
   an ordinary open bracket. That goes for rewording an option too, but a delegation may keep a
   proposal that it has already made.
+- A struck passage counts both as the draft has it and as it read when it was struck, with what had
+  been agreed inside it. An older build didn't keep the second, so what it struck has just the first.
 - Where neighbors were struck out one at a time, an insertion is held against each of them, and
   against all of them together.
 - New words may go before, after or between agreed insertions, or where one was turned down, any

@@ -214,17 +214,29 @@ fn is_struck(agreement: Agreement) -> Bool {
   agreement.words.is_empty() and not agreement.span.is_empty()
 }
 
-// Whether a new edit puts back words that were struck out at that place.
+// Whether a new edit puts back words that were struck out at that place, either as the draft has
+// them or as they read when they were struck.
 pub fn restores(draft: Str, new: Edit, agreements: [Agreement]) -> Bool {
-  if not new.span.is_empty() { return agreements.any(it => restores_beside(draft, new, it)) }
-  if new.span.from == 0 and agreements.any(it => restores_start(draft, new.words, it)) {
-    return true
+  if new.span.to == 0 and agreements.any(it => restores_start(draft, new.words, it)) { return true }
+  if restores_as(new, agreements, it => it.span.text_in(draft)) { return true }
+  agreements.any(it => it.struck_as is not none)
+    and (restores_as(new, agreements, it => it.struck_as else it.span.text_in(draft))
+      or restores_nearby(draft, new, agreements))
+}
+
+// `wording` gives the words that an agreement struck out.
+fn restores_as(new: Edit, agreements: [Agreement], wording: fn(Agreement) -> Text) -> Bool {
+  if not new.span.is_empty() {
+    return agreements.any(it => {
+      is_beside = it.span.to == new.span.from or it.span.from == new.span.to
+      is_beside and is_struck(it) and restores_beside(new, it.span, trim_start(wording(it)))
+    })
   }
 
   place = offset_in_agreed(new.span, agreements)
   var struck = List<Text>(), shift = 0
   for it in agreements {
-    if is_struck(it) and it.span.from + shift == place { struck.push(it.span.text_in(draft)) }
+    if is_struck(it) and it.span.from + shift == place { struck.push(wording(it)) }
     shift += growth(it.as_edit())
   }
 
@@ -240,12 +252,33 @@ fn has_struck(words: Str, struck: Str) -> Bool {
 }
 
 // Whether a replacement puts back, at its start or its end, the words that were struck out there.
-fn restores_beside(draft: Str, new: Edit, agreement: Agreement) -> Bool {
-  if not is_struck(agreement) { return false }
-  struck = trim_start(agreement.span.text_in(draft))
-  is_at_start = agreement.span.to == new.span.from and trim_start(new.words).starts_with(struck)
-  is_at_end = agreement.span.from == new.span.to and new.words.ends_with(struck)
+fn restores_beside(new: Edit, span: Span, struck: Str) -> Bool {
+  is_at_start = span.to == new.span.from and trim_start(new.words).starts_with(struck)
+  is_at_end = span.from == new.span.to and new.words.ends_with(struck)
   (is_at_start or is_at_end) and has_struck(new.words, struck)
+}
+
+// An amended passage may begin as the words after it do, or end as those before it do. Putting it
+// back is then read as an insertion on the far side of those, so this moves one to the passage.
+fn restores_nearby(draft: Str, new: Edit, agreements: [Agreement]) -> Bool {
+  if not new.span.is_empty() { return false }
+  made = agreements.map(Agreement.as_edit)
+  if edits.any_covers(made, new.span) { return false }
+
+  (current, point) = (edits.apply(draft, Span.whole(draft), made), offset_in_agreed(new.span, agreements))
+  for at, place in spans_after(made) {
+    struck = agreements[at].struck_as else continue
+    between = current[min(point, place.from)..max(point, place.from)]
+    moved = if place.from < point {
+      between + (new.words.strip_suffix(between) else continue)
+    } else {
+      (new.words.strip_prefix(between) else continue) + between
+    }
+
+    if has_struck(moved, struck) and has_at_edge(moved, struck) { return true }
+  }
+
+  false
 }
 
 // An older saved agreement that strikes out the draft's first words also holds the next word. This

@@ -91,7 +91,14 @@ fn Version.drops_space(self, draft: Str) -> Bool {
 }
 
 // The wording that a bracket was closed on.
-pub data Agreement { span: Span, words: Text, accepted_by: List<DelegationId> }
+pub data Agreement {
+  span: Span,
+  words: Text,
+  accepted_by: List<DelegationId>,
+
+  // How the passage read when this struck it out, if something had been agreed inside it.
+  struck_as: Text? = none,
+}
 
 pub fn Agreement.as_edit(self) -> Edit { Edit { span: @span, words: @words } }
 

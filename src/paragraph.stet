@@ -591,8 +591,15 @@ pub fn Paragraph.close(edit self, option_id: Int, participants: [DelegationId]) 
   if @obstacle(at, position, participants) is some(refusal) { fail refusal }
 
   (span, words) = (@brackets[at].span, @closing_words(at, position))
-  put_agreement(edit @agreements, Agreement { span, words, accepted_by: participants })
+  struck_as = @struck_as(at, words)
+  put_agreement(edit @agreements, Agreement { span, words, accepted_by: participants, struck_as })
   @recombine()
+}
+
+// `Agreement.struck_as`, for closing `brackets[at]` on these words.
+fn Paragraph.struck_as(self, at: Int, words: Str) -> Text? {
+  is_amended = @agreements.any(it => @brackets[at].span.encloses(it.span))
+  if words.is_empty() and is_amended { @closing_words(at, 0) } else { none }
 }
 
 // Whether the bracket at this span has one of these options.
@@ -625,13 +632,15 @@ pub fn Paragraph.close_together(edit self, option_ids: [Int], participants: [Del
   for (at, position) in places {
     if position == 0 { continue }
     (span, words) = (@brackets[at].span, @brackets[at].options[position].words)
-    put_agreement(edit @agreements, Agreement { span, words, accepted_by: participants })
+    struck_as = @struck_as(at, words)
+    put_agreement(edit @agreements, Agreement { span, words, accepted_by: participants, struck_as })
   }
 
   // Going backwards settles what's inside a passage before the passage.
   for (at, position) in reverse places {
     (span, words) = (@brackets[at].span, @closing_words(at, position))
-    put_agreement(edit @agreements, Agreement { span, words, accepted_by: participants })
+    struck_as = @agreement_at(span)?.struck_as
+    put_agreement(edit @agreements, Agreement { span, words, accepted_by: participants, struck_as })
     @turned_down = @all_turned_down()
   }
 

@@ -52,6 +52,9 @@ type Talks {
   withdrawn: Set<(Text, Int)> = Set(),
   words_by_id: Map<Int, Text> = Map(),
   turned_down: Set<Text> = Set(),
+
+  // How each passage that had brackets inside it read when it was struck out.
+  struck_as: List<Text> = [],
 }
 
 fn Talks.view(self) -> ParagraphView {
@@ -210,7 +213,25 @@ fn Talks.close(edit self, id: Int) {
   }
 
   expect has_closed == is_ready
-  if has_closed { @check_closing(view, option) }
+  if not has_closed { return }
+  @check_closing(view, option)
+
+  bracket = view.brackets.first_where(it => it.options.has(option)) else panic("no bracket")
+  if option.words.is_blank() and bracket.options[0].parts is some(inner) {
+    @struck_as.push(pieces_with(view, inner, option).join(""))
+  }
+}
+
+// Whether `new` begins with one of those, if it's moved past the words beside it that it repeats.
+fn Talks.has_amended_words(self, new: Str) -> Bool {
+  all = tokens(new)
+  for struck in @struck_as.map(it => tokens(it)).filter(it => not it.is_empty()) {
+    for at in 0..all.size {
+      if (all + all)[at..at + all.size].first_items(struck.size) == struck[..] { return true }
+    }
+  }
+
+  false
 }
 
 // The pieces of the text as agreed so far, with the draft's words in each open bracket but the one
@@ -301,7 +322,7 @@ fn Talks.play(edit self, step: Step) {
       new = @words(phrase)
       @change(by, (it, who) => it.reword(who, option.id, new)) catch refusal {
         expect refusal is :changes_agreed
-        expect @turned_down.has(new.trim()) or has_struck_words(view, new)
+        expect @turned_down.has(new.trim()) or has_struck_words(view, new) or @has_amended_words(new)
         return
       }
 

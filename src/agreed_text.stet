@@ -265,7 +265,8 @@ fn restores_nearby(draft: Str, new: Edit, agreements: [Agreement]) -> Bool {
   made = agreements.map(Agreement.as_edit)
   if edits.any_covers(made, new.span) { return false }
 
-  (current, point) = (edits.apply(draft, Span.whole(draft), made), offset_in_agreed(new.span, agreements))
+  (current, point) =
+    (edits.apply(draft, Span.whole(draft), made), offset_in_agreed(new.span, agreements))
   for at, place in spans_after(made) {
     struck = agreements[at].struck_as else continue
     between = current[min(point, place.from)..max(point, place.from)]

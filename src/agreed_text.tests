@@ -265,7 +265,8 @@ test "a struck passage can't come back, whatever was agreed inside it first" {
   expect not is_accepted(paragraph, "{head}{back}{each("", " more")}{rest}".trim())
 
   // If this keeps the "the" that was never struck, only part of the passage is put back.
-  expect is_accepted(paragraph, "{head}{back} some rays".trim()) == (back.starts_with(" the") and rest != "")
+  expect is_accepted(paragraph, "{head}{back} some rays".trim())
+    == (back.starts_with(" the") and rest != "")
 
   paragraph.submit(japan, "{head} x{rest}".trim())
   own = open_brackets(paragraph)[0].options[1].id

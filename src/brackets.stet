@@ -43,16 +43,21 @@ pub data Version {
   edits: List<Edit>,
   withdrawals: List<Withdrawal> = [],
 
-  // The brackets that had closed without the delegation when it submitted this. An older build
-  // didn't record them.
+  // The brackets that had closed without the delegation when it submitted this, in order. An older
+  // build didn't record them.
   submitted_after: List<Span>? = none,
 }
 
 // Whether it was submitted since that agreement, and has its words.
 pub fn Version.takes_up(self, draft: Str, agreement: Agreement) -> Bool {
-  if @submitted_after is some(spans) and not spans.has(agreement.span) { return false }
-  if agreement.words != agreement.span.text_in(draft) { return @edits.has(agreement.as_edit()) }
-  not @edits.any(it => it.span.overlaps(agreement.span))
+  span = agreement.span
+  if @submitted_after is some(seen)
+      and seen.get(seen.partition_point(it => it.order() < span.order())) != span {
+    return false
+  }
+
+  if agreement.words == span.text_in(draft) { return not edits.any_overlaps(@edits, span) }
+  edits.touching(@edits, span).has(agreement.as_edit())
 }
 
 // Whether it's the same version, except that an insertion may have been cut off a replacement. A

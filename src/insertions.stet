@@ -38,6 +38,8 @@ pub fn Insertions.new(draft: Str, versions: [Version], agreements: [Agreement]) 
 pub fn Insertions.share_with(self, edit version: Version) {
   claim version.is_recut_of(old version)
 
+  if @wordings.is_empty() { return }
+
   var edges = List<Int>()
   for one in version.edits {
     if not one.span.is_empty() { edges.extend([one.span.from, one.span.to]) }

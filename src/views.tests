@@ -322,7 +322,9 @@ fn Talks.play(edit self, step: Step) {
       new = @words(phrase)
       @change(by, (it, who) => it.reword(who, option.id, new)) catch refusal {
         expect refusal is :changes_agreed
-        expect @turned_down.has(new.trim()) or has_struck_words(view, new) or @has_amended_words(new)
+        expect @turned_down.has(new.trim())
+          or has_struck_words(view, new)
+          or @has_amended_words(new)
         return
       }
 

@@ -11,6 +11,16 @@ import ./client {
 data Measure is Json { id: Text }
 data Version is Json { text: Text }
 
+// 1,500 words of five bytes, with every third one changed.
+fn shorter(change: fn(Text) -> Text) -> Text {
+  List
+    .filled_by(1_500, at => {
+      word = " {at.zero_pad(4)}"
+      if at % 3 == 0 { change(word) } else { word }
+    })
+    .join("")
+}
+
 fn roll_of(chair: web.Client, id: Str) -> List<Text> {
   page = send(chair, "GET", "/measures/{id}/roll")
   page.at("entries").items().map(entry => "{entry.json()}")
@@ -76,6 +86,17 @@ fn main() {
 
   agree(chair, delegates, id, offer(chair, id, last_options(chair, id, 2, 50, 0)))
   if printed(chair, id, 2).count("[") != 50 { panic("the nested passages weren't kept") }
+
+  // The last version of a third paragraph cuts an insertion off every other version's 500 changes.
+  _ = send(chair, "POST", "/measures/{id}/paragraphs", field("draft", shorter(word => word)))
+  for number, delegate in delegates {
+    own = shorter(
+      word => " both" + if number < delegations - 1 { " x{number.zero_pad(3)}" } else { word }
+    )
+    _ = send(delegate, "PUT", "/measures/{id}/paragraphs/3/version", field("text", own))
+  }
+
+  if printed(chair, id, 3).count("both") != 500 { panic("the insertions weren't pooled") }
 
   // Every delegation gets another name of the greatest length, which adds one entry to the roll.
   text = printed(chair, id, 1)

@@ -63,7 +63,7 @@ spec fn had_endorsed(earlier: [Bracket], delegation: Int, span: Span, option: Op
   }
 }
 
-// Every other delegation has the same version as before.
+// Every other delegation has the same version as before, though pooling may have cut it further.
 spec fn keeps_others(earlier: [Version], later: [Version], delegation: DelegationId) -> Bool {
   (every it in earlier {
     it.delegation == delegation or any now in later { now.is_recut_of(it) }
@@ -403,7 +403,8 @@ pub fn Paragraph.endorse(edit self, delegation: DelegationId, option_id: Int) {
 
 // Ends the delegation's support for an option, whether it endorsed it or proposed it.
 pub fn Paragraph.withdraw(edit self, delegation: DelegationId, option_id: Int) {
-  claim keeps_others(old @versions, @versions, delegation)
+  claim every it in old @versions { it.delegation == delegation or @versions.has(it) }
+  claim every it in @versions { it.delegation == delegation or (old @versions).has(it) }
   claim differ_only_in(old @brackets, @brackets, delegation, option_id)
   claim if succeeds {
     any bracket in @brackets {

@@ -1,5 +1,13 @@
 # Notes
 
+## Open questions
+- Should a package list a passage that it keeps with what has been agreed inside it? It lists the
+  draft's words. So a delegation that was away when "5 years" was agreed can accept a package that
+  shows "2 years" and closes on "5 years". That's its own act, but it comes close to rule 14.
+- Should a sentence that one delegation inserts be pooled with the same sentence where another puts
+  it in place of the next one? Its full stop is compared as the draft's, so the replacement doesn't
+  have the whole insertion, and the two aren't pooled.
+
 ## Rules that must always hold
 1. Selecting my delegation's alternatives gives back exactly what we submitted, spaces included.
 2. No bracket closes unless every participating delegation accepts the same option, singly or in the
@@ -64,8 +72,9 @@
 - A delegation supports the options that its version has, including the draft's where it changed
   nothing. It may support several options in one bracket.
 - A delegation that took no part in a closing inside a passage, because it was away or not yet
-  listed, doesn't support keeping that passage until it afterwards endorses that, or submits a version
-  with the agreed words. That goes for a closing on the draft's words too. It's still in `proposed_by`.
+  listed, doesn't support keeping that passage until it afterwards endorses that, or submits a
+  version with the agreed words. That goes for a closing on the draft's words too. It's still in
+  `proposed_by`.
 - Withdrawing from its own wording leaves its version on record. It also ends its support for its
   own wording in the brackets around and inside that one, unless it endorses those, or until it
   submits again. That goes for words that it gives to an option inside that one, too.
@@ -106,7 +115,8 @@
   an ordinary open bracket. That goes for rewording an option too, but a delegation may keep a
   proposal that it has already made.
 - A struck passage counts both as the draft has it and as it read when it was struck, with what had
-  been agreed inside it. An older build didn't keep the second, so what it struck has just the first.
+  been agreed inside it. An older build didn't keep the second, so what it struck has just the
+  first.
 - Where neighbors were struck out one at a time, an insertion is held against each of them, and
   against all of them together.
 - New words may go before, after or between agreed insertions, or where one was turned down, any
@@ -140,10 +150,11 @@
 
 ### Accounts and limits
 - Anyone can open an account and chair a measure, and a chair can seat any account by its name,
-  which can't be an email address. An account has one seat at a measure, and the chair's can't be given up. Delegates see every name.
+  which can't be an email address. An account has one seat at a measure, and the chair's can't be
+  given up. Delegates see every name.
 - A draft or a version has at most 10,000 bytes, and a version makes at most 500 separate changes.
-  An insertion and a change that it touches count as one.
-  A version is refused if it would take its paragraph past 2,000 brackets. Withdrawing one is never
-  refused for that, though it can uncover more.
+  An insertion and a change that it touches count as one. A version is refused if it would take its
+  paragraph past 2,000 brackets. Withdrawing one is never refused for that, though it can uncover
+  more.
 - A measure has at most 1,000 paragraphs, 100 delegations and 2,000 seats. An account chairs at most
   100 measures.

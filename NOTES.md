@@ -1,18 +1,13 @@
 # Notes
 
-## Open questions
-- Should a package list a passage that it keeps with what has been agreed inside it? It lists the
-  draft's words. So a delegation that was away when "5 years" was agreed can accept a package that
-  shows "2 years" and closes on "5 years". That's its own act, but it comes close to rule 14.
-- Should a sentence that one delegation inserts be pooled with the same sentence where another puts
-  it in place of the next one? Its full stop is compared as the draft's, so the replacement doesn't
-  have the whole insertion, and the two aren't pooled.
-
 ## Rules that must always hold
-1. Selecting my delegation's alternatives gives back exactly what we submitted, spaces included.
+1. Selecting my delegation's alternatives gives back exactly what we submitted, spaces included,
+   even where a bracket has closed on other words.
 2. No bracket closes unless every participating delegation accepts the same option, singly or in the
-   package that closes it.
-3. We are never counted as endorsing or accepting words that changed after we did so.
+   package that closes it. A package closes whole or not at all, and our acceptance of it is never
+   counted towards any other closing.
+3. We are never counted as endorsing or accepting words that changed after we did so, or while we
+   weren't participating.
 4. Wording that has been agreed doesn't change unless everyone agrees again. It keeps its words and
    its order whatever is proposed beside it, and words added there enter the measure only when every
    participating delegation accepts them in their own bracket.
@@ -20,18 +15,14 @@
    wording itself stays.
 6. Only our own delegates speak for our delegation, and nobody without a seat sees the measure.
 7. A submission, an endorsement or a closing that was acknowledged is never lost.
-8. Every seat given or taken away, every change in who participates and every closing is on the
-   roll, in order, and nobody can alter or remove an entry.
-9. A package closes whole or not at all, and our acceptance of it is never counted towards any other
-   closing.
-10. Renaming a delegation gives it no version, endorsement or acceptance, and takes none away.
-11. Renaming changes no wording, even where the wording names the country.
-12. No two of a measure's delegations have the same name.
-13. An insertion that two delegations both propose, one of them at the edge of a replacement, enters
+8. Every seat given or taken away, every change in who participates, every renaming and every
+   closing is on the roll, in order, so that I can tell which delegation each seat was given for.
+   Nobody can alter or remove an entry.
+9. Renaming a delegation gives it no version, endorsement or acceptance, takes none away, and
+   changes no wording, even where the wording names the country.
+10. No two of a measure's delegations have the same name.
+11. An insertion that two delegations both propose, one of them at the edge of a replacement, enters
     the measure once at most.
-14. We are never counted as accepting words that changed while we weren't participating.
-15. Every renaming is on the roll, in order, so that I can tell which delegation each seat was given
-    for.
 
 ## Other rules
 
@@ -100,8 +91,6 @@
   closed, or in a package that settles them. Deleting or replacing it also replaces what was agreed
   inside it.
 - A delegation that's listed later has a say in the open brackets, and none in the closed ones.
-- Selecting a delegation's alternatives gives what it submitted, even where a bracket has closed on
-  other words.
 - `up_to_date` never brings back draft words that are in neither the delegation's version nor the
   agreed wording. Where its own change overlaps an agreement and is in an option that's still open,
   its own words stay, for the whole of that agreement.

@@ -1,32 +1,14 @@
 // These say which later versions have to be accepted, which views.tests leaves open. They work from
 // the wording alone, and know nothing of spans or edits.
 import random
-import ./measure { DelegationId, Measure }
+import ./measure { DelegationId }
 import ./paragraph { Paragraph }
-import ./printing
+import ./paragraph_helpers {
+  agree_on_id, agree_with, both, chile, everyone, final_text, id_of, japan, open_brackets, printed,
+  up_to_date_text,
+}
 import ./views
 import ./words
-
-const chile = 0
-const japan = 1
-const both: List<DelegationId> = [chile, japan]
-
-fn printed(paragraph: Paragraph) -> Text {
-  delegations = ["Chile", "Japan"].map(name => measure.Delegation { name })
-  printing.print(paragraph, Measure { title: "Tuna", delegations })
-}
-
-// Closes every open bracket, on the delegation's own option or else on the draft's.
-fn settle(edit paragraph: Paragraph, winner: DelegationId?) {
-  loop {
-    bracket =
-      paragraph.brackets.last_where(it => paragraph.agreement_at(it.span) is none) else break
-    own = bracket.options.find_where(it => winner is some(id) and it.proposers.has(id))
-    id = bracket.options[own else 0].id
-    for delegation in both { paragraph.endorse(delegation, id) }
-    paragraph.close(id, both)
-  }
-}
 
 type Place = Int where 0 <= it <= 11
 type Shape = word | item | sentence
@@ -56,7 +38,7 @@ test "new words get a bracket of their own, whatever has closed at that place" (
     space = if added.starts_with(" ") { " " } else { "" }
     expect printed(paragraph) == "{before}{space}[\{Chile} | {added.trim()} \{Japan}]{after}"
 
-    settle(edit paragraph, if addition.is_agreed { japan } else { chile })
+    agree_with(edit paragraph, if addition.is_agreed { japan } else { chile })
     expect paragraph.selection(chile) == before + after
     expect paragraph.selection(japan) == before + added + after
     if addition.is_agreed {
@@ -106,11 +88,9 @@ test "a version that only adds words around the agreed ones is accepted" (rounds
     }
 
     paragraph.submit(japan, pieces.join(""))
-    var refused = copy paragraph
-    settle(edit refused, none)
-    expect printed(refused) == earlier
+    expect final_text(paragraph) == earlier
 
-    settle(edit paragraph, japan)
+    agree_with(edit paragraph, japan)
     expect printed(paragraph) == pieces.join("")
     expect paragraph.agreements.filter(it => agreements.has(it)) == agreements
   }
@@ -137,7 +117,7 @@ test "a version is either refused or has all of its changes in open brackets" (
     return
   }
 
-  settle(edit paragraph, japan)
+  agree_with(edit paragraph, japan)
   expect printed(paragraph) == text
 }
 
@@ -146,11 +126,6 @@ table Site | left: Str | right: Str    | beside_struck: Str {
   before   | "Now"     | " tuna daily" | "Now x_ tuna daily"
   between  | "Now log" | " tuna daily" | "Now log x_ tuna daily"
   after    | "Now log" | " daily"      | "Now log_ x daily"
-}
-
-fn id_of(paragraph: Paragraph, words: Str) -> Int {
-  option = paragraph.brackets.flat_map(it => it.options).first_where(it => it.words == words)
-  (option else panic("there's no such option")).id
 }
 
 test "struck words can't come back by any route, but new and earlier proposals may have them" {
@@ -204,7 +179,7 @@ test "an insertion is judged by its first and last words, wherever the struck on
   (head, rest) = each(("", " daily"), ("Log", " daily"), ("Log", ""))
   var paragraph = Paragraph("{head} all cod{rest}".trim())
   paragraph.submit(chile, "{head}{rest}".trim())
-  settle(edit paragraph, chile)
+  agree_with(edit paragraph, chile)
 
   (middle, has_them) = each(
     (" all cod", true),
@@ -225,7 +200,7 @@ test "neighbors that were struck out one at a time can't come back together" {
   var paragraph = Paragraph("Log cod{first}{second} daily")
   for left in [second, ""] {
     paragraph.submit(chile, "Log cod{left} daily")
-    settle(edit paragraph, chile)
+    agree_with(edit paragraph, chile)
   }
 
   (lead, tail) = (each("", " new"), each("", " more"))
@@ -249,11 +224,11 @@ test "a struck passage can't come back, whatever was agreed inside it first" {
   paragraph.submit(chile, "{head}{amended}{rest}".trim())
   inner = paragraph.brackets.map(it => it.options[1].id)
   paragraph.submit(japan, "{head}{rest}".trim())
-  for id in inner { agree_on(edit paragraph, id) }
+  for id in inner { agree_on_id(edit paragraph, id) }
 
   deletion = paragraph.brackets[0].options[1].id
   if each(true, false) {
-    agree_on(edit paragraph, deletion)
+    agree_on_id(edit paragraph, deletion)
   } else {
     paragraph.close_together([deletion], both)
   }
@@ -273,21 +248,12 @@ test "a struck passage can't come back, whatever was agreed inside it first" {
   expect paragraph.reword(japan, own, back) fails :changes_agreed
 }
 
-fn up_to_date(paragraph: Paragraph, delegation: DelegationId) -> Text {
-  paragraph.up_to_date(delegation)?.text else panic("it has no version")
-}
-
-fn agree_on(edit paragraph: Paragraph, id: Int) {
-  for delegation in both { paragraph.endorse(delegation, id) }
-  paragraph.close(id, both)
-}
-
 test "a version that's brought up to date doesn't run into the agreed words" {
   var paragraph = Paragraph("Tag tuna/* daily")
   paragraph.submit(chile, "Tag tuna and* daily")
   paragraph.submit(japan, "Tag tuna/cod daily")
-  agree_on(edit paragraph, id_of(paragraph, " and"))
-  expect up_to_date(paragraph, japan) == "Tag tuna and cod daily"
+  agree_on_id(edit paragraph, id_of(paragraph, " and"))
+  expect up_to_date_text(paragraph, japan) == "Tag tuna and cod daily"
 }
 
 table Filler | words: Str {
@@ -313,17 +279,15 @@ test "a version that's brought up to date reads as it would if all of its option
   paragraph.submit(chile, paragraph.draft)
   paragraph.reword(chile, id_of(paragraph, marks[settled]), each(Filler.all).words)
   own = paragraph.brackets[settled].options.first_where(it => it.proposers.has(chile))
-  agree_on(edit paragraph, own?.id else panic("Chile has an option"))
+  agree_on_id(edit paragraph, own?.id else panic("Chile has an option"))
 
-  text = up_to_date(paragraph, japan)
-  settle(edit paragraph, japan)
+  text = up_to_date_text(paragraph, japan)
+  agree_with(edit paragraph, japan)
   expect text.words().list() == printed(paragraph).words().list()
   expect not text.contains("  ") or printed(paragraph).contains("  ")
 }
 
-// The rest draws negotiations in which changes often cross, and no word comes twice.
-const everyone: List<DelegationId> = [0, 1, 2]
-
+// A random negotiation in which changes often cross, and no word comes twice.
 fn negotiate(edit rng: random.Rng) -> Paragraph {
   draft = List.filled_by(10, at => " d{at}")
   var paragraph = Paragraph("Rule 1:{draft.join("")}")
@@ -345,16 +309,10 @@ fn negotiate(edit rng: random.Rng) -> Paragraph {
       .filter(it => not open.any(inner => it.span.encloses(inner.span)))
       .flat_map(it => it.options)
     if options.is_empty() { break }
-    id = options[rng.below(options.size)].id
-    for by in everyone { paragraph.endorse(by, id) }
-    paragraph.close(id, everyone)
+    agree_on_id(edit paragraph, options[rng.below(options.size)].id, everyone)
   }
 
   paragraph
-}
-
-fn open_brackets(paragraph: Paragraph) -> List<brackets.Bracket> {
-  paragraph.brackets.filter(it => paragraph.agreement_at(it.span) is none)
 }
 
 // The words of each option that the delegation proposes in place of the draft's, in an open
@@ -369,7 +327,7 @@ test "a version that's brought up to date has only its own words and agreed ones
   for _ in 0..20 {
     paragraph = negotiate(edit rng)
     for by in everyone {
-      text = up_to_date(paragraph, by)
+      text = up_to_date_text(paragraph, by)
       allowed = paragraph.selection(by) + paragraph.agreements.map(it => it.words).join("")
       for word in text.words() { expect allowed.words().has(word) }
       for word in open_proposals(paragraph, by).join("").words() {
@@ -396,7 +354,7 @@ test "a delegation can add any words to its own open option, and then change oth
         // The draft's words are the ones that can be mistaken, but struck ones mustn't come back.
         picked = List.filled_by(rng.below(4), _ => " d{rng.below(10)}")
         added = picked.filter(it => not struck.contains(it)).join("")
-        text = up_to_date(paragraph, by).replace(last, last + added)
+        text = up_to_date_text(paragraph, by).replace(last, last + added)
         var later = copy paragraph
         expect later.submit(by, text) succeeds
         expect later.submit(by, text.replace("Rule 1", "Rule 2")) succeeds

@@ -1,26 +1,13 @@
 // These forge changes that the routes never make. views.tests checks that fair ones are allowed.
 import ./paragraph { forged, with_forged_version }
+import ./paragraph_helpers { agree_on, both, chile, id_of, japan }
 
-const chile = 0
-const japan = 1
-const both: List<DelegationId> = [chile, japan]
-
-fn id_of(paragraph: Paragraph, words: Str) -> Int {
-  option = paragraph.brackets.flat_map(it => it.options).first_where(it => it.words == words)
-  (option else panic("there's no such option")).id
-}
-
-fn accept(edit paragraph: Paragraph, words: Str) {
+fn endorse_by_both(edit paragraph: Paragraph, words: Str) {
   for delegation in both { paragraph.endorse(delegation, id_of(paragraph, words)) }
 }
 
-fn agree_on(edit paragraph: Paragraph, words: Str) {
-  accept(edit paragraph, words)
-  paragraph.close(id_of(paragraph, words), both)
-}
-
 // "[Vessels | Ships] [shall | may] report [in [30 | 60] days | ]."
-fn deadline() -> Paragraph {
+fn four_brackets() -> Paragraph {
   var paragraph = Paragraph("Vessels shall report in 30 days.")
   paragraph.submit(chile, "Ships shall report in 60 days.")
   paragraph.submit(japan, "Vessels may report.")
@@ -32,15 +19,15 @@ fn agreement(paragraph: Paragraph, at: Int, words: Str) -> Agreement {
 }
 
 test "an agreement has to have the words that were accepted" {
-  var before = deadline()
-  accept(edit before, " may")
+  var before = four_brackets()
+  endorse_by_both(edit before, " may")
   words = each(" may", " shall", " must", " may not", " m ay", "may", "")
   expect is_by_consensus(before, [agreement(before, 1, words)], both) == (words == " may")
 }
 
 test "an agreement needs a participant, and names exactly those that there are" {
-  var before = deadline()
-  accept(edit before, " may")
+  var before = four_brackets()
+  endorse_by_both(edit before, " may")
   choices: List<List<DelegationId>> = [[], [japan], both, [chile, japan, 2]]
   (participants, named) = (choices[each(0..4)], choices[each(0..4)])
   new = Agreement { ..agreement(before, 1, " may"), accepted_by: named }
@@ -49,19 +36,19 @@ test "an agreement needs a participant, and names exactly those that there are" 
 }
 
 test "a passage is kept with the words that were agreed inside it, and not before" {
-  var before = deadline()
-  accept(edit before, " in 30 days")
+  var before = four_brackets()
+  endorse_by_both(edit before, " in 30 days")
   words = each(" in 60 days", " in 30 days", "in 60 days", "")
   expect not is_by_consensus(before, [agreement(before, 2, words)], both)
 
-  agree_on(edit before, " 60")
+  agree_on(edit before, "60")
   expect is_by_consensus(before, [agreement(before, 2, words)], both) == (words == " in 60 days")
 }
 
 test "earlier agreements stay as they are, and in order" {
-  var before = deadline()
-  for words in ["Ships", " 60"] { agree_on(edit before, words) }
-  accept(edit before, " may")
+  var before = four_brackets()
+  for words in ["Ships", "60"] { agree_on(edit before, words) }
+  endorse_by_both(edit before, " may")
   (ships, may, sixty) = (before.agreements[0], agreement(before, 1, " may"), before.agreements[1])
   expect is_by_consensus(before, [ships, may, sixty], both)
 
@@ -81,7 +68,7 @@ test "earlier agreements stay as they are, and in order" {
 // Whether Chile, or the chair, may make this change to the brackets once Japan has endorsed every
 // option.
 fn is_fair(forge: fn(edit List<Bracket>)) -> Bool {
-  var before = deadline()
+  var before = four_brackets()
   for id in before.brackets.flat_map(it => it.options).map(it => it.id) {
     before.endorse(japan, id)
   }
@@ -100,7 +87,7 @@ test "nobody endorses for another delegation" {
 }
 
 test "words can't change under an option's id, or take its endorsements to a new one" {
-  var before = deadline()
+  var before = four_brackets()
   before.endorse(japan, id_of(before, " 60"))
   var after = copy before
   after.reword(chile, id_of(before, " 60"), "90")
@@ -121,7 +108,7 @@ test "words can't change under an option's id, or take its endorsements to a new
 }
 
 test "nobody withdraws for another delegation" {
-  before = deadline()
+  before = four_brackets()
   var after = copy before
   after.withdraw(japan, id_of(before, " may"))
   actor = each(Role.delegate(chile), :delegate(japan), :chair, :observer)
@@ -148,8 +135,8 @@ test "pooling an insertion may cut another delegation's replacement, and do no m
 }
 
 test "a paragraph that was saved with a proposer missing can be endorsed, and is then mended" {
-  saved = forged(deadline(), all => all[3].options[1].proposers.clear())
-  expect not reproduces_versions(deadline(), saved)
+  saved = forged(four_brackets(), all => all[3].options[1].proposers.clear())
+  expect not reproduces_versions(four_brackets(), saved)
 
   var endorsed = copy saved
   endorsed.endorse(japan, id_of(saved, "Ships"))
@@ -161,7 +148,7 @@ test "a paragraph that was saved with a proposer missing can be endorsed, and is
 }
 
 test "a package's agreements have the words of all of its options, and there are no others" {
-  var before = deadline()
+  var before = four_brackets()
   agree_on(edit before, "Ships")
   ids = [" in 30 days", " may", " 60"].map(words => id_of(before, words))
   (ships, may) = (before.agreements[0], agreement(before, 1, " may"))
@@ -189,7 +176,7 @@ test "a package's agreements have the words of all of its options, and there are
 }
 
 test "a package can't close on options that clash, are closed or leave a bracket open inside" {
-  var before = deadline()
+  var before = four_brackets()
   agree_on(edit before, "Ships")
   (ships, may) = (before.agreements[0], agreement(before, 1, " may"))
   cases: List<(List<Text>, List<Agreement>)> = [

@@ -1,14 +1,12 @@
 // Chile makes an insertion, and Japan makes the same one while it changes the words beside it.
 // These work from the wording alone, and know what the text has to be once every bracket has
 // closed.
+import ./brackets { Bracket }
 import ./conduct
 import ./measure { DelegationId }
 import ./paragraph { Paragraph, Refusal }
+import ./paragraph_helpers { agree_on_all, agree_on_id, both, chile, japan }
 import ./printing
-
-const chile = 0
-const japan = 1
-const both: List<DelegationId> = [chile, japan]
 
 // It has none of the new words, since a word that it has is compared as unchanged.
 const draft: List<Text> = [
@@ -32,16 +30,9 @@ fn change(edit paragraph: Paragraph, by: DelegationId, make: fn(edit Paragraph) 
   expect conduct.speaks_only_for_self(:delegate(by), before, paragraph)
 }
 
-// Closes every bracket on a change to the draft, which is Japan's if it has one.
-fn accept_all(edit paragraph: Paragraph, goes_backwards: Bool) {
-  loop {
-    open = paragraph.brackets.filter(it => paragraph.agreement_at(it.span) is none)
-    bracket = (if goes_backwards { open.last() } else { open.first() }) else break
-    changes = bracket.options[1..]
-    id = (changes.first_where(it => it.proposers.has(japan)) else changes[0]).id
-    for by in both { paragraph.endorse(by, id) }
-    paragraph.close(id, both)
-  }
+// The position of a change to the draft, which is Japan's if it has one.
+fn japans_change(bracket: Bracket) -> Int {
+  1 + (bracket.options[1..].find_where(it => it.proposers.has(japan)) else 0)
 }
 
 test "an insertion that two delegations make is supported by both, and goes in once" {
@@ -64,11 +55,10 @@ test "an insertion that two delegations make is supported by both, and goes in o
   var paragraph = Paragraph(each(plain, longer))
   if paragraph.draft == longer {
     paragraph.submit(chile, plain)
-    accept_all(edit paragraph, goes_backwards: false)
+    agree_on_all(edit paragraph, japans_change, goes_backwards: false)
   } else if each(false, true) {
     paragraph.submit(chile, longer)
-    for by in both { paragraph.endorse(by, 1) }
-    paragraph.close(1, both)
+    agree_on_id(edit paragraph, 1)
   }
 
   first = each(chile, japan)
@@ -79,6 +69,6 @@ test "an insertion that two delegations make is supported by both, and goes in o
     }
   }
 
-  accept_all(edit paragraph, goes_backwards: each(false, true))
+  agree_on_all(edit paragraph, japans_change, goes_backwards: each(false, true))
   expect printing.print(paragraph, none) == texts[japan]
 }

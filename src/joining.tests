@@ -1,8 +1,5 @@
 import ./paragraph { Paragraph }
-
-const chile = 0
-const japan = 1
-const ghana = 2
+import ./paragraph_helpers { chile, ghana, japan }
 
 // Whether "[Fish. | ] Log [in [30 | 60] days | ]." still passes once it's been tampered with. Chile
 // deletes the first sentence and wants 60 days, Japan wants no deadline, and Ghana has no version.

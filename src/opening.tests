@@ -1,11 +1,10 @@
 import ./edits { Edit, Span }
-import ./measure { DelegationId }
 import ./paragraph { Paragraph }
+import ./paragraph_helpers { agree_on_id, open_brackets }
 import ./printing
 
 type Party = Int where 0 <= it <= 1
 type Small = Int where 0 <= it <= 3
-const both: List<DelegationId> = [0, 1]
 
 // Replaces `count` of the words agreed so far with `added` new ones, or closes a bracket.
 type Step =
@@ -20,12 +19,11 @@ fn is_accepted(edit paragraph: Paragraph, by: Party, text: Str) -> Bool {
 }
 
 fn close(edit paragraph: Paragraph, bracket: Int, option: Int) {
-  open = paragraph.brackets.filter(it => paragraph.agreement_at(it.span) is none)
+  open = open_brackets(paragraph)
   if open.is_empty() { return }
   options = open[bracket % open.size].options
   id = options[option % options.size].id
-  for by in both { paragraph.endorse(by, id) }
-  paragraph.close(id, both) catch refusal { expect refusal is :open_inside }
+  agree_on_id(edit paragraph, id) catch refusal { expect refusal is :open_inside }
 }
 
 // The words that a paragraph would have if every open bracket closed on the draft's.

@@ -1,9 +1,9 @@
 import ./compare
+import ./paragraph_helpers {
+  after_both, after_logs, agree_on, agree_on_id, both, chile, deadline, everyone, ghana, id_of,
+  japan, open_id, printed, supporters_of, up_to_date_text,
+}
 import ./printing
-
-const chile = 0
-const japan = 1
-const ghana = 2
 
 // A paragraph that none of its methods would make, for tests of the store's rules.
 pub fn forged(take paragraph: Paragraph, forge: fn(edit List<Bracket>)) -> Paragraph {
@@ -16,84 +16,65 @@ pub fn with_forged_version(take paragraph: Paragraph, forge: fn(edit Version)) -
   paragraph
 }
 
-// The id of the first option that has these words.
-fn Paragraph.id_of(self, words: Str) -> Int {
-  option = @brackets.flat_map(it => it.options).first_where(it => it.words == words)
-  (option else panic("there's no such option")).id
-}
-
-fn Paragraph.behind(self, words: Str) -> List<DelegationId> {
-  (at, position) = @locate(@id_of(words))
-  @supporters(@brackets[at].span, @brackets[at].options[position])
-}
-
-// Chile wants 60 days, and Japan is content with the draft. Ghana has submitted nothing.
-fn deadline() -> Paragraph {
-  var paragraph = Paragraph("Vessels shall report in 30 days.")
-  paragraph.submit(chile, "Vessels shall report in 60 days.")
-  paragraph.submit(japan, "Vessels shall report in 30 days.")
-  paragraph
-}
-
 test "a delegation supports its own wording, and any other that it endorses" {
   var paragraph = deadline()
-  for delegation in [ghana, japan, japan] { paragraph.endorse(delegation, paragraph.id_of(" 60")) }
-  expect paragraph.behind(" 60") == [chile, japan, ghana]
-  expect paragraph.behind(" 30") == [japan]
+  for delegation in [ghana, japan, japan] { paragraph.endorse(delegation, id_of(paragraph, " 60")) }
+  expect supporters_of(paragraph, " 60") == [chile, japan, ghana]
+  expect supporters_of(paragraph, " 30") == [japan]
 
-  paragraph.withdraw(japan, paragraph.id_of(" 60"))
-  expect paragraph.behind(" 60") == [chile, ghana]
-  expect paragraph.behind(" 30") == [japan]
+  paragraph.withdraw(japan, id_of(paragraph, " 60"))
+  expect supporters_of(paragraph, " 60") == [chile, ghana]
+  expect supporters_of(paragraph, " 30") == [japan]
 }
 
 test "changing an option's words clears its endorsements, even if they're changed back" {
   var paragraph = deadline()
-  first_id = paragraph.id_of(" 60")
+  first_id = id_of(paragraph, " 60")
   paragraph.endorse(ghana, first_id)
   paragraph.submit(chile, "Vessels shall report in 90 days.")
-  expect paragraph.behind(" 90") == [chile]
+  expect supporters_of(paragraph, " 90") == [chile]
   paragraph.submit(chile, "Vessels shall report in 60 days.")
-  expect paragraph.behind(" 60") == [chile]
+  expect supporters_of(paragraph, " 60") == [chile]
   expect paragraph.endorse(ghana, first_id) fails :no_such_option
 }
 
 test "a change elsewhere leaves endorsements alone" {
   var paragraph = deadline()
-  paragraph.endorse(ghana, paragraph.id_of(" 60"))
+  paragraph.endorse(ghana, id_of(paragraph, " 60"))
   paragraph.submit(chile, "Ships may report in 60 days.")
-  expect paragraph.behind(" 60") == [chile, ghana]
+  expect supporters_of(paragraph, " 60") == [chile, ghana]
 }
 
 test "when one of two proposers moves on, the endorsements stay with the earlier words" {
   var paragraph = deadline()
-  paragraph.endorse(japan, paragraph.id_of(" 60"))
-  paragraph.endorse(ghana, paragraph.id_of(" 60"))
+  paragraph.endorse(japan, id_of(paragraph, " 60"))
+  paragraph.endorse(ghana, id_of(paragraph, " 60"))
   paragraph.submit(japan, "Vessels shall report in 60 days.")
   paragraph.submit(japan, "Vessels shall report in 45 days.")
-  expect paragraph.behind(" 60") == [chile, ghana]
-  expect paragraph.behind(" 45") == [japan]
+  expect supporters_of(paragraph, " 60") == [chile, ghana]
+  expect supporters_of(paragraph, " 45") == [japan]
 }
 
 test "changing the words inside a passage clears the endorsements for keeping it" {
   var paragraph = deadline()
   paragraph.submit(japan, "Vessels shall report.")
-  paragraph.endorse(ghana, paragraph.id_of(" in 30 days"))
-  paragraph.endorse(ghana, paragraph.id_of(""))
+  paragraph.endorse(ghana, id_of(paragraph, " in 30 days"))
+  paragraph.endorse(ghana, id_of(paragraph, ""))
   paragraph.submit(chile, "Vessels shall report in 90 days.")
-  expect paragraph.behind(" in 30 days") == [chile]
-  expect paragraph.behind("") == [japan, ghana]
+  expect supporters_of(paragraph, " in 30 days") == [chile]
+  expect supporters_of(paragraph, "") == [japan, ghana]
 }
 
 test "another delegation's version doesn't bring back wording that was withdrawn" {
   var paragraph = deadline()
-  paragraph.withdraw(japan, paragraph.id_of(" 30"))
+  paragraph.withdraw(japan, id_of(paragraph, " 30"))
   paragraph.withdraw_version(chile)
   paragraph.submit(ghana, "Vessels shall report in 10 weeks.")
-  expect paragraph.behind(" 30 days").is_empty()
+  expect supporters_of(paragraph, " 30 days").is_empty()
   expect paragraph.selection(japan) == "Vessels shall report in 30 days."
 
   paragraph.submit(japan, "Vessels shall report in 30 days.")
-  expect paragraph.behind(" 30 days") == [japan]
+  expect supporters_of(paragraph, " 30 days") == [japan]
 }
 
 test "a withdrawal lasts when the option turns out to be in the delegation's own version" {
@@ -101,27 +82,27 @@ test "a withdrawal lasts when the option turns out to be in the delegation's own
   paragraph.submit(chile, "a f g")
   paragraph.submit(japan, "a X c d g")  // Its deletion crosses Chile's, so it has a wide option.
   paragraph.submit(ghana, "a X c d e f g")
-  paragraph.withdraw(japan, paragraph.id_of(" X"))
+  paragraph.withdraw(japan, id_of(paragraph, " X"))
   paragraph.withdraw_version(chile)
-  expect paragraph.behind(" X") == [ghana]
+  expect supporters_of(paragraph, " X") == [ghana]
 }
 
 test "rewording an option changes its proposer's version, and clears only its endorsements" {
   var paragraph = deadline()
-  for words in [" 30", " 60"] { paragraph.endorse(ghana, paragraph.id_of(words)) }
-  paragraph.reword(chile, paragraph.id_of(" 60"), each("forty five", " forty five"))
+  for words in [" 30", " 60"] { paragraph.endorse(ghana, id_of(paragraph, words)) }
+  paragraph.reword(chile, id_of(paragraph, " 60"), each("forty five", " forty five"))
   expect paragraph.selection(chile) == "Vessels shall report in forty five days."
-  expect paragraph.behind(" forty five") == [chile]
-  expect paragraph.behind(" 30") == [japan, ghana]
+  expect supporters_of(paragraph, " forty five") == [chile]
+  expect supporters_of(paragraph, " 30") == [japan, ghana]
 }
 
 test "rewording one option leaves the delegation's endorsement of another" {
   var paragraph = Paragraph("Vessels shall report in 30 days.")
   paragraph.submit(chile, "Vessels should report in 60 days.")
-  paragraph.withdraw(chile, paragraph.id_of(" 60"))
-  paragraph.endorse(chile, paragraph.id_of(" 60"))
-  paragraph.reword(chile, paragraph.id_of(" should"), " may")
-  expect paragraph.behind(" 60") == [chile]
+  paragraph.withdraw(chile, id_of(paragraph, " 60"))
+  paragraph.endorse(chile, id_of(paragraph, " 60"))
+  paragraph.reword(chile, id_of(paragraph, " should"), " may")
+  expect supporters_of(paragraph, " 60") == [chile]
 }
 
 test "new words for a mark of punctuation don't run into the words beside it" {
@@ -134,7 +115,7 @@ test "new words for a mark of punctuation don't run into the words beside it" {
   )
   var paragraph = Paragraph(draft)
   paragraph.submit(chile, version)
-  paragraph.reword(chile, paragraph.id_of(was), new)
+  paragraph.reword(chile, id_of(paragraph, was), new)
   expect paragraph.selection(chile) == wanted
 }
 
@@ -145,7 +126,7 @@ test "new words keep the space that was before the option" {
   )
   var paragraph = Paragraph(draft)
   paragraph.submit(chile, version)
-  paragraph.reword(chile, paragraph.id_of(was), new)
+  paragraph.reword(chile, id_of(paragraph, was), new)
   expect paragraph.selection(chile) == wanted
 }
 
@@ -166,7 +147,7 @@ test "an option that had no space before it gets none from another delegation's"
   var paragraph = Paragraph("Tag the vessel")
   paragraph.submit(chile, "Tag the vessel(s)")
   paragraph.submit(japan, "Tag the vessel daily")
-  paragraph.reword(chile, paragraph.id_of("(s)"), "(es)")
+  paragraph.reword(chile, id_of(paragraph, "(s)"), "(es)")
   expect paragraph.selection(chile) == "Tag the vessel(es)"
 }
 
@@ -174,7 +155,7 @@ test "a mark that follows a word closely gets no space" {
   new = each(",", ";", ".", ")", "%", "?", "”", "/day")
   var paragraph = Paragraph("Keep 5 percent")
   paragraph.submit(chile, "Keep 5 tonnes")
-  paragraph.reword(chile, paragraph.id_of(" tonnes"), new)
+  paragraph.reword(chile, id_of(paragraph, " tonnes"), new)
   expect paragraph.selection(chile) == "Keep 5{new}"
 }
 
@@ -183,7 +164,7 @@ test "identical proposals are pooled, though one of them came from a rewording" 
   text = "Vessels {each("shall", "may")} report in 30 working days."
   is_reworded_first = each(true, false)
   if not is_reworded_first { paragraph.submit(japan, text) }
-  paragraph.reword(chile, paragraph.id_of(" 60"), "30 working")
+  paragraph.reword(chile, id_of(paragraph, " 60"), "30 working")
   if is_reworded_first { paragraph.submit(japan, text) }
   expect paragraph.brackets.size == if text.contains("may") { 2 } else { 1 }
   expect paragraph.brackets[paragraph.brackets.size - 1].options[1].proposers == [chile, japan]
@@ -193,36 +174,29 @@ test "a version isn't cut as another delegation chose to cut the same text" {
   var paragraph = Paragraph("Vessels shall not fish.")
   paragraph.submit(chile, "Vessels shall fish.")
   paragraph.submit(ghana, "Vessels shall not land.")
-  paragraph.reword(chile, paragraph.id_of(" fish"), "not fish")
+  paragraph.reword(chile, id_of(paragraph, " fish"), "not fish")
   paragraph.submit(japan, paragraph.selection(chile))
-  expect paragraph.behind("") == [chile]
+  expect supporters_of(paragraph, "") == [chile]
 }
 
 test "submitting a reworded version again leaves its endorsements" {
   var paragraph = deadline()
-  paragraph.reword(chile, paragraph.id_of(" 60"), "30 working")
-  paragraph.endorse(ghana, paragraph.id_of(" 30 working"))
+  paragraph.reword(chile, id_of(paragraph, " 60"), "30 working")
+  paragraph.endorse(ghana, id_of(paragraph, " 30 working"))
   paragraph.submit(chile, "{each("Vessels", "Ships")} shall report in 30 working days.")
   expect paragraph.brackets.any(it => it.options.any(option => option.endorsers == [ghana]))
 }
 
 test "only its proposer can reword an option, within the limit on a version" {
   var paragraph = deadline()
-  sixty = paragraph.id_of(" 60")
+  sixty = id_of(paragraph, " 60")
   expect paragraph.reword(each(japan, ghana), sixty, " 45") fails :not_proposer
   expect paragraph.reword(chile, sixty, "9".repeat(10_000)) fails :too_long
 }
 
-const everyone: List<DelegationId> = [chile, japan, ghana]
-
-fn Paragraph.agree_on(edit self, words: Str) {
-  for delegation in everyone { @endorse(delegation, @id_of(words)) }
-  @close(@id_of(words), everyone)
-}
-
 test "a bracket closes only once every participant accepts the same option" {
   var paragraph = deadline()
-  (thirty, sixty) = (paragraph.id_of(" 30"), paragraph.id_of(" 60"))
+  (thirty, sixty) = (id_of(paragraph, " 30"), id_of(paragraph, " 60"))
   paragraph.endorse(japan, sixty)
   expect paragraph.close(sixty, everyone) fails :no_consensus  // Ghana is silent.
   paragraph.endorse(ghana, thirty)
@@ -239,7 +213,7 @@ test "a bracket closes only once every participant accepts the same option" {
 
 test "an agreement outlasts the version that proposed it" {
   var paragraph = deadline()
-  paragraph.agree_on(" 60")
+  agree_on(edit paragraph, "60", everyone)
   paragraph.withdraw_version(chile)
   expect printing.print(paragraph, none) == "Vessels shall report in 60 days."
 }
@@ -247,11 +221,11 @@ test "an agreement outlasts the version that proposed it" {
 test "a passage can be kept once the brackets inside it have closed" {
   var paragraph = deadline()
   paragraph.submit(ghana, "Vessels shall report.")
-  expect paragraph.agree_on(" in 30 days") fails :open_inside
-  paragraph.agree_on(" 60")
+  expect agree_on(edit paragraph, "in 30 days", everyone) fails :open_inside
+  agree_on(edit paragraph, "60", everyone)
   expect printing.print(paragraph, none) == "Vessels shall report [in 60 days | ]."
 
-  paragraph.close(paragraph.id_of(" in 30 days"), everyone)
+  paragraph.close(id_of(paragraph, " in 30 days"), everyone)
   expect printing.print(paragraph, none) == "Vessels shall report in 60 days."
   expect paragraph.selection(chile) == "Vessels shall report in 60 days."
 }
@@ -259,15 +233,15 @@ test "a passage can be kept once the brackets inside it have closed" {
 test "a passage can be deleted whatever is inside it" {
   var paragraph = deadline()
   paragraph.submit(ghana, "Vessels shall report.")
-  if each(true, false) { paragraph.agree_on(" 60") }
-  paragraph.agree_on("")
+  if each(true, false) { agree_on(edit paragraph, "60", everyone) }
+  agree_on(edit paragraph, "", everyone)
   expect printing.print(paragraph, none) == "Vessels shall report."
   expect paragraph.brackets.size == 1
 }
 
 test "a later version keeps the agreed words, and may change those next to them" {
   var paragraph = deadline()
-  paragraph.agree_on(" 60")
+  agree_on(edit paragraph, "60", everyone)
   stale = each("Ships shall report in 30 days.", "Vessels shall report in 2 months.", "")
   expect paragraph.submit(japan, stale) fails :changes_agreed
 
@@ -280,7 +254,7 @@ test "a later version keeps the agreed words, and may change those next to them"
 test "a later version can't put back words that were struck out" {
   var paragraph = Paragraph("Vessels shall promptly report.")
   paragraph.submit(chile, "Vessels shall report.")
-  paragraph.agree_on("")
+  agree_on(edit paragraph, "", everyone)
   expect paragraph.submit(japan, "Vessels shall promptly report.") fails :changes_agreed
 
   paragraph.submit(japan, "Vessels may notify.")
@@ -290,9 +264,9 @@ test "a later version can't put back words that were struck out" {
 test "a rewording can't put back words that were struck out" {
   var paragraph = Paragraph("Vessels shall promptly report.")
   paragraph.submit(chile, "Vessels shall report.")
-  paragraph.agree_on("")
+  agree_on(edit paragraph, "", everyone)
   paragraph.submit(japan, "Vessels shall daily report.")
-  expect paragraph.reword(japan, paragraph.id_of(" daily"), "promptly") fails :changes_agreed
+  expect paragraph.reword(japan, id_of(paragraph, " daily"), "promptly") fails :changes_agreed
 }
 
 test "a proposal can stay when one of its words is struck out beside it" {
@@ -310,30 +284,29 @@ test "an insertion next to words that were struck out can be submitted again" {
   var paragraph = Paragraph("Fish. Rest. Log.")
   paragraph.submit(chile, "Fish. Log.")
   paragraph.submit(japan, each("Fish. Tag. Rest. Log.", "Fish. Rest. Tag. Log."))
-  paragraph.endorse(ghana, paragraph.id_of(" Tag."))
+  paragraph.endorse(ghana, id_of(paragraph, " Tag."))
   deletion = paragraph.brackets.first_where(it => not it.span.is_empty()) else panic("no deletion")
-  for delegation in everyone { paragraph.endorse(delegation, deletion.options[1].id) }
-  paragraph.close(deletion.options[1].id, everyone)
+  agree_on_id(edit paragraph, deletion.options[1].id, everyone)
 
   paragraph.submit(japan, "Fish. Tag. Log.")
-  expect paragraph.behind(" Tag.") == [japan, ghana]
+  expect supporters_of(paragraph, " Tag.") == [japan, ghana]
 }
 
 test "a passage that's still in brackets can be deleted along with what was agreed in it" {
   var paragraph = deadline()
   paragraph.submit(ghana, "Vessels shall report.")
-  paragraph.agree_on(" 60")
-  paragraph.endorse(japan, paragraph.id_of(""))
+  agree_on(edit paragraph, "60", everyone)
+  paragraph.endorse(japan, id_of(paragraph, ""))
   paragraph.submit(ghana, "Ships shall report.")
   expect printing.print(paragraph, none) == "[Vessels | Ships] shall report [in 60 days | ]."
-  expect paragraph.behind("") == [japan, ghana]
+  expect supporters_of(paragraph, "") == [japan, ghana]
 }
 
 test "a passage's replacement can be submitted again, though it shares a word with an agreement" {
   var paragraph = deadline()
   paragraph.submit(chile, "Vessels shall report in 4 working days.")
   paragraph.submit(ghana, "Vessels shall report while working.")
-  paragraph.agree_on(" 4 working")
+  agree_on(edit paragraph, "4 working", everyone)
   paragraph.submit(ghana, "Ships shall report while working.")
   expect printing.print(paragraph, none)
     == "[Vessels | Ships] shall report [in 4 working days | while working]."
@@ -342,51 +315,21 @@ test "a passage's replacement can be submitted again, though it shares a word wi
 test "an insertion isn't mistaken for a change to agreed words that begin as it does" {
   var paragraph = Paragraph("Notify someone first.")
   paragraph.submit(chile, "Notify the port first.")
-  paragraph.agree_on(" the port")
+  agree_on(edit paragraph, "the port", everyone)
   paragraph.submit(japan, "Notify the flag State and the port first.")
   expect printing.print(paragraph, none) == "Notify [ | the flag State and] the port first."
-}
-
-// These have two delegations, Chile and Japan, unless a test says that Ghana takes part.
-const both: List<DelegationId> = [chile, japan]
-
-fn Paragraph.printed(self) -> Text {
-  delegations = ["Chile", "Japan", "Ghana"].map(name => measure.Delegation { name })
-  printing.print(self, measure.Measure { title: "Tuna", delegations })
-}
-
-// The id of the first option in an open bracket that has these words, whatever space is around
-// them.
-fn Paragraph.open_id(self, words: Str) -> Int {
-  open = @brackets.filter(it => @agreement_at(it.span) is none)
-  option = open.flat_map(it => it.options).first_where(it => it.words.trim() == words)
-  (option else panic("there's no such option")).id
-}
-
-fn Paragraph.settle(edit self, words: Str, participants: [DelegationId] = both) {
-  id = @open_id(words)
-  for delegation in participants { @endorse(delegation, id) }
-  @close(id, participants)
-}
-
-// Chile has proposed a second sentence, and the bracket has closed on these words.
-fn after_logs(agreed: Str) -> Paragraph {
-  var paragraph = Paragraph("Vessels shall report.")
-  paragraph.submit(chile, "Vessels shall report. Logs are kept.")
-  paragraph.settle(agreed)
-  paragraph
 }
 
 test "a sentence can be added after an agreed one, and another between the two" {
   var paragraph = after_logs("Logs are kept.")
   paragraph.submit(japan, "Vessels shall report. Logs are kept. Fines apply.")
-  expect paragraph.printed()
+  expect printed(paragraph)
     == `Vessels shall report. Logs are kept. [{Chile} | Fines apply. {Japan}]`
-  expect paragraph.close(paragraph.open_id(each("", "Fines apply.")), both) fails :no_consensus
+  expect paragraph.close(open_id(paragraph, each("", "Fines apply.")), both) fails :no_consensus
 
-  paragraph.settle("Fines apply.")
+  agree_on(edit paragraph, "Fines apply.")
   paragraph.submit(chile, "Vessels shall report. Logs are kept. Ports inspect. Fines apply.")
-  expect paragraph.printed()
+  expect printed(paragraph)
     == `Vessels shall report. Logs are kept. [{Japan} | Ports inspect. {Chile}] Fines apply.`
 }
 
@@ -394,7 +337,7 @@ test "sentences before and after an agreed one get a bracket each" {
   var paragraph = after_logs("Logs are kept.")
   paragraph.submit(japan, "Vessels shall report. Fines apply. Logs are kept.")
   paragraph.submit(chile, "Vessels shall report. Logs are kept. Ports inspect.")
-  expect paragraph.printed()
+  expect printed(paragraph)
     == `Vessels shall report. [{Chile} | Fines apply. {Japan}] Logs are kept. `
       + `[{Japan} | Ports inspect. {Chile}]`
 }
@@ -403,41 +346,41 @@ test "an agreed sentence can't be changed or dropped along with adding one" {
   var paragraph = after_logs("Logs are kept.")
   text = "Vessels shall report.{each(" Logs are not kept.", "")} Fines apply."
   expect paragraph.submit(japan, text) fails :changes_agreed
-  expect paragraph.printed() == "Vessels shall report. Logs are kept."
+  expect printed(paragraph) == "Vessels shall report. Logs are kept."
 }
 
 test "other words can go where an insertion was turned down, but it can't come back" {
   var paragraph = after_logs("")
   paragraph.submit(japan, "Vessels shall report. Fines apply.")
-  expect paragraph.printed() == `Vessels shall report. [{Chile} | Fines apply. {Japan}]`
+  expect printed(paragraph) == `Vessels shall report. [{Chile} | Fines apply. {Japan}]`
   paragraph.submit(chile, "Vessels shall report.")
-  expect paragraph.printed() == `Vessels shall report. [{Chile} | Fines apply. {Japan}]`
+  expect printed(paragraph) == `Vessels shall report. [{Chile} | Fines apply. {Japan}]`
   expect paragraph.submit(chile, "Vessels shall report. Logs are kept.") fails :changes_agreed
 }
 
 test "an item that's added to an agreed list is pooled, and needs everyone's support" {
   var paragraph = Paragraph("This applies to bigeye and skipjack.")
   paragraph.submit(chile, "This applies to bigeye, yellowfin and skipjack.")
-  paragraph.settle(", yellowfin", everyone)
+  agree_on(edit paragraph, ", yellowfin", everyone)
   longer = "This applies to bigeye, yellowfin, albacore and skipjack."
   for delegation in [japan, ghana] { paragraph.submit(delegation, longer) }
-  expect paragraph.printed()
+  expect printed(paragraph)
     == `This applies to bigeye, yellowfin[{Chile} | , albacore {Japan, Ghana}] and skipjack.`
 
-  albacore = paragraph.open_id(", albacore")
+  albacore = open_id(paragraph, ", albacore")
   expect paragraph.close(albacore, everyone) fails :no_consensus
   paragraph.endorse(chile, albacore)
   paragraph.close(albacore, everyone)
-  expect paragraph.printed() == longer
+  expect printed(paragraph) == longer
 }
 
 test "an insertion that was turned down can't come back by a rewording, or beside later words" {
   var paragraph = after_logs("")
   paragraph.submit(japan, "Vessels shall report. Fines apply.")
-  fines = paragraph.open_id("Fines apply.")
+  fines = open_id(paragraph, "Fines apply.")
   expect paragraph.reword(japan, fines, "Logs are kept.") fails :changes_agreed
 
-  paragraph.settle("Fines apply.")
+  agree_on(edit paragraph, "Fines apply.")
   added = each("Logs are kept. Fines apply.", "Fines apply. Logs are kept.")
   expect paragraph.submit(chile, "Vessels shall report. {added}") fails :changes_agreed
   expect paragraph.submit(chile, "Vessels shall report. Fines apply. Logs are sent.") succeeds
@@ -446,9 +389,9 @@ test "an insertion that was turned down can't come back by a rewording, or besid
 test "an insertion that was turned down can't come back across a passage that was struck out" {
   var paragraph = Paragraph("Fish. Rest. Log.")
   paragraph.submit(chile, "Fish. Tag. Rest. Log.")
-  paragraph.settle("")
+  agree_on(edit paragraph, "")
   paragraph.submit(chile, "Fish. Log.")
-  paragraph.settle("")
+  agree_on(edit paragraph, "")
   expect paragraph.submit(japan, "Fish. Tag. Log.") fails :changes_agreed
   expect paragraph.submit(japan, "Fish. Log. Tag.") succeeds
 }
@@ -457,9 +400,9 @@ test "an insertion that lost to another can be proposed beside it" {
   var paragraph = Paragraph("Fish.")
   paragraph.submit(chile, "Fish. Log.")
   paragraph.submit(japan, "Fish. Tag.")
-  paragraph.settle("Log.")
+  agree_on(edit paragraph, "Log.")
   paragraph.submit(japan, "Fish. Log. Tag.")
-  expect paragraph.printed() == `Fish. Log. [{Chile} | Tag. {Japan}]`
+  expect printed(paragraph) == `Fish. Log. [{Chile} | Tag. {Japan}]`
 }
 
 test "words that repeat agreed ones can be added on both sides of them at once" {
@@ -468,7 +411,7 @@ test "words that repeat agreed ones can be added on both sides of them at once" 
     japan,
     "Vessels shall report. Logs are signed, and copies are sent. Logs are kept. Copies are kept.",
   )
-  expect paragraph.printed()
+  expect printed(paragraph)
     == `Vessels shall report. [{Chile} | Logs are signed, and copies are sent. {Japan}] `
       + `Logs are kept. [{Chile} | Copies are kept. {Japan}]`
 }
@@ -476,7 +419,7 @@ test "words that repeat agreed ones can be added on both sides of them at once" 
 test "a sentence that begins as an agreed one does can be replaced" {
   var paragraph = Paragraph("Fish. Logs are sent.")
   paragraph.submit(chile, "Fish. Logs are sent. Logs are kept.")
-  paragraph.settle("Logs are kept.")
+  agree_on(edit paragraph, "Logs are kept.")
   paragraph.submit(japan, "Fish. Tag it; Logs are kept.")
   expect printing.print(paragraph, none) == "Fish. [Logs are sent. | Tag it;] Logs are kept."
 }
@@ -484,7 +427,7 @@ test "a sentence that begins as an agreed one does can be replaced" {
 test "agreed words that are changed aren't mistaken for the same words further on" {
   var paragraph = Paragraph("Vessels may report. Ports shall inspect.")
   paragraph.submit(chile, "Vessels shall report. Ports shall inspect.")
-  paragraph.settle("shall")
+  agree_on(edit paragraph, "shall")
   expect paragraph.submit(japan, "Vessels must report. Ports shall inspect.") fails :changes_agreed
 }
 
@@ -496,7 +439,7 @@ test "a copy of agreed words goes where it first ends a sentence, or else after 
 
   var word = Paragraph("Fines are high.")
   word.submit(chile, "Fines are very high.")
-  word.settle("very")
+  agree_on(edit word, "very")
   word.submit(japan, "Fines are very very high.")
   expect printing.print(word, none) == "Fines are very [ | very] high."
 }
@@ -505,16 +448,16 @@ test "words can be added after an agreed insertion that ends in a space" {
   (space, end) = (each(" ", "\n"), each("", "\n"))
   var paragraph = Paragraph("Fish.")
   paragraph.submit(chile, "Fish. Log.{space}")
-  paragraph.settle("Log.")
+  agree_on(edit paragraph, "Log.")
   paragraph.submit(japan, "Fish. Log.{space}Tag.{end}")
-  paragraph.settle("Tag.")
-  expect paragraph.printed() == "Fish. Log.{space}Tag.{end}"
+  agree_on(edit paragraph, "Tag.")
+  expect printed(paragraph) == "Fish. Log.{space}Tag.{end}"
 }
 
 test "a word that only begins as a struck one does isn't putting it back" {
   var paragraph = Paragraph("Log a catch.")
   paragraph.submit(chile, "Log catch.")
-  paragraph.settle("")
+  agree_on(edit paragraph, "")
   expect paragraph.submit(japan, "Log a full catch.") fails :changes_agreed
   paragraph.submit(japan, "Log all catch.")
   expect printing.print(paragraph, none) == "Log [ | all] catch."
@@ -524,7 +467,7 @@ test "a word that only begins as a struck one does isn't putting it back" {
 fn after_striking(draft: Draft, text: Str) -> Paragraph {
   var paragraph = Paragraph(draft)
   paragraph.submit(chile, text)
-  paragraph.settle("")
+  agree_on(edit paragraph, "")
   paragraph
 }
 
@@ -536,40 +479,40 @@ test "a new proposal may have a struck word in its middle, but not at its edge" 
   }
 
   paragraph.submit(japan, "Vessels shall report to all coastal States their catches.")
-  expect paragraph.printed()
+  expect printed(paragraph)
     == `Vessels shall report [{Chile} | to all coastal States their {Japan}] catches.`
 
   (coastal, flag) = ("to all coastal States their", "to all flag States their")
-  paragraph.reword(japan, paragraph.open_id(coastal), flag)
-  expect paragraph.reword(japan, paragraph.open_id(flag), "all their") fails :changes_agreed
+  paragraph.reword(japan, open_id(paragraph, coastal), flag)
+  expect paragraph.reword(japan, open_id(paragraph, flag), "all their") fails :changes_agreed
 }
 
 test "a struck comma can come back with new words, but not by itself" {
   var paragraph = after_striking("Report catch, and effort.", "Report catch and effort.")
   expect paragraph.submit(japan, "Report catch, and effort.") fails :changes_agreed
   paragraph.submit(japan, "Report catch, bycatch and effort.")
-  expect paragraph.printed() == `Report catch[{Chile} | , bycatch {Japan}] and effort.`
+  expect printed(paragraph) == `Report catch[{Chile} | , bycatch {Japan}] and effort.`
 }
 
 test "a new sentence can go where a full stop was struck" {
   var paragraph = after_striking("Report catch.", "Report catch")
   paragraph.submit(japan, "Report catch. Log it.")
-  expect paragraph.printed() == `Report catch[{Chile} | . Log it. {Japan}]`
+  expect printed(paragraph) == `Report catch[{Chile} | . Log it. {Japan}]`
 }
 
 test "the last word can be changed once the space after it has been struck out" {
   var paragraph = Paragraph("Log the catch\n")
   paragraph.submit(chile, "Log the catch")
-  paragraph.agree_on("")
+  agree_on_id(edit paragraph, id_of(paragraph, ""), everyone)
   paragraph.submit(japan, "Log the haul")
-  expect paragraph.printed() == `Log the [catch {Chile} | haul {Japan}]`
+  expect printed(paragraph) == `Log the [catch {Chile} | haul {Japan}]`
 }
 
 test "a delegation that gives up deleting a passage is bound by what was agreed in it" {
   var paragraph = Paragraph("Fish. Tag bigeye and skipjack.")
   paragraph.submit(japan, "Fish.")
   paragraph.submit(chile, "Fish. Tag bigeye, yellowfin and skipjack.")
-  paragraph.settle(", yellowfin")
+  agree_on(edit paragraph, ", yellowfin")
   expect paragraph.submit(japan, "Fish. Tag bigeye, cod and skipjack.") fails :changes_agreed
   paragraph.submit(japan, "Fish. Tag bigeye, yellowfin, albacore and skipjack.")
   expect printing.print(paragraph, none)
@@ -581,14 +524,14 @@ const two_sentences = "Vessels shall report. Logs are kept."
 test "deleting the first sentence brackets just that, and the next word can be changed apart" {
   var paragraph = Paragraph(two_sentences)
   paragraph.submit(chile, "Logs are kept.")
-  expect paragraph.printed() == `[Vessels shall report. | {Chile}] Logs are kept.`
+  expect printed(paragraph) == `[Vessels shall report. | {Chile}] Logs are kept.`
   paragraph.submit(japan, "Vessels should report. Records are kept.")
-  expect paragraph.printed()
+  expect printed(paragraph)
     == `[Vessels [shall | should {Japan}] report. {Japan} | {Chile}] `
       + `[Logs {Chile} | Records {Japan}] are kept.`
 
-  for words in ["", "Records"] { paragraph.settle(words) }
-  expect paragraph.printed() == "Records are kept."
+  for words in ["", "Records"] { agree_on(edit paragraph, words) }
+  expect printed(paragraph) == "Records are kept."
   expect paragraph.selection(chile) == "Logs are kept."
   expect paragraph.selection(japan) == "Vessels should report. Records are kept."
 }
@@ -596,28 +539,28 @@ test "deleting the first sentence brackets just that, and the next word can be c
 test "once the first sentence is struck out, the next word can change, but it can't come back" {
   var paragraph = Paragraph(two_sentences)
   paragraph.submit(chile, "Logs are kept.")
-  paragraph.settle("")
-  expect paragraph.printed() == "Logs are kept."
+  agree_on(edit paragraph, "")
+  expect printed(paragraph) == "Logs are kept."
   stale = each(two_sentences, "Vessels shall report. Records are kept.")
   expect paragraph.submit(japan, stale) fails :changes_agreed
   paragraph.submit(japan, "Records are kept.")
-  expect paragraph.printed() == `[Logs {Chile} | Records {Japan}] are kept.`
+  expect printed(paragraph) == `[Logs {Chile} | Records {Japan}] are kept.`
 }
 
 test "a new opening sentence can go before a first word that has been agreed" {
   var paragraph = Paragraph("Vessels shall report.")
   paragraph.submit(chile, "Ships shall report.")
-  paragraph.settle("Ships")
+  agree_on(edit paragraph, "Ships")
   paragraph.submit(japan, "This applies from 2028. Ships shall report.")
-  expect paragraph.printed() == `[{Chile} | This applies from 2028. {Japan}] Ships shall report.`
-  paragraph.settle("This applies from 2028.")
-  expect paragraph.printed() == "This applies from 2028. Ships shall report."
+  expect printed(paragraph) == `[{Chile} | This applies from 2028. {Japan}] Ships shall report.`
+  agree_on(edit paragraph, "This applies from 2028.")
+  expect printed(paragraph) == "This applies from 2028. Ships shall report."
 }
 
 test "words can be added on each side of an agreed opening, and the next word changed" {
   var paragraph = Paragraph("Vessels report.")
   paragraph.submit(chile, "Large Vessels report.")
-  paragraph.settle("Large")
+  agree_on(edit paragraph, "Large")
   (text, added) = each(
     ("Note:\nLarge Vessels report.", "Note:"),
     ("Large old Vessels report.", "old"),
@@ -628,8 +571,8 @@ test "words can be added on each side of an agreed opening, and the next word ch
   )
   paragraph.submit(japan, text)
   expect paragraph.brackets.size == 2
-  paragraph.settle(added)
-  expect paragraph.printed() == text
+  agree_on(edit paragraph, added)
+  expect printed(paragraph) == text
   expect paragraph.selection(japan) == text
 }
 
@@ -637,30 +580,30 @@ test "an opening keeps its endorsements, and one space, when the first sentence 
   var paragraph = Paragraph(two_sentences)
   paragraph.submit(chile, "Logs are kept.")
   paragraph.submit(japan, "Fish. {two_sentences}")
-  paragraph.reword(japan, paragraph.open_id("Fish."), each("Tag it", " Tag it", "Tag it "))
-  paragraph.endorse(ghana, paragraph.open_id("Tag it"))
+  paragraph.reword(japan, open_id(paragraph, "Fish."), each("Tag it", " Tag it", "Tag it "))
+  paragraph.endorse(ghana, open_id(paragraph, "Tag it"))
   deletion = paragraph.brackets[1].options[1].id
   paragraph.endorse(japan, deletion)
   paragraph.close(deletion, both)
   paragraph.submit(japan, "Tag it Logs are kept.")
-  expect paragraph.printed() == `[{Chile} | Tag it {Japan, Ghana}] Logs are kept.`
-  paragraph.settle("Tag it")
-  expect paragraph.printed() == "Tag it Logs are kept."
+  expect printed(paragraph) == `[{Chile} | Tag it {Japan, Ghana}] Logs are kept.`
+  agree_on(edit paragraph, "Tag it")
+  expect printed(paragraph) == "Tag it Logs are kept."
 }
 
 test "deletions that cross after an agreed opening are ordered by their words" {
   var paragraph = Paragraph("Tag tuna at sea")
   paragraph.submit(chile, "Now Tag tuna at sea")
-  paragraph.settle("Now")
+  agree_on(edit paragraph, "Now")
   paragraph.submit(chile, "Now at sea")
   paragraph.submit(japan, "Now Tag sea")
-  expect paragraph.printed() == `Now [Tag tuna at | Tag {Japan} | at {Chile}] sea`
+  expect printed(paragraph) == `Now [Tag tuna at | Tag {Japan} | at {Chile}] sea`
 }
 
 test "an opening that begins with a space keeps it when the first word has been struck out" {
   var paragraph = Paragraph("(a) Log.")
   paragraph.submit(chile, "a) Log.")
-  paragraph.settle("")
+  agree_on(edit paragraph, "")
   paragraph.submit(chile, "Tag. a) Log.")
   paragraph.submit(japan, "\nTag.a) Log.")
   expect paragraph.selection(japan) == "\nTag.a) Log."
@@ -670,9 +613,9 @@ test "a deletion from the start may end inside words that were agreed in an open
   var paragraph = Paragraph("Tag tuna at sea")
   paragraph.submit(chile, "at sea")
   paragraph.submit(japan, "Tag all cod at sea")
-  paragraph.settle("all cod")
+  agree_on(edit paragraph, "all cod")
   paragraph.submit(japan, "cod at sea")
-  expect paragraph.printed() == `[Tag all cod | {Chile} | cod {Japan}] at sea`
+  expect printed(paragraph) == `[Tag all cod | {Chile} | cod {Japan}] at sea`
 }
 
 test "an insertion keeps its endorsements when the whole draft has been struck out" {
@@ -680,21 +623,21 @@ test "an insertion keeps its endorsements when the whole draft has been struck o
   text = each("Fish. Log it", "Log it Fish.")
   paragraph.submit(chile, "")
   paragraph.submit(japan, text)
-  paragraph.endorse(ghana, paragraph.open_id("Log it"))
+  paragraph.endorse(ghana, open_id(paragraph, "Log it"))
   deletion = paragraph.brackets.first_where(it => not it.span.is_empty()) else panic("no deletion")
   paragraph.endorse(japan, deletion.options[1].id)
   paragraph.close(deletion.options[1].id, both)
   paragraph.submit(japan, "Log it")
-  expect paragraph.printed() == `[{Chile} | Log it {Japan, Ghana}]`
+  expect printed(paragraph) == `[{Chile} | Log it {Japan, Ghana}]`
 }
 
 test "a version that leaves a space at the start is pooled, and reproduced with that space" {
   var paragraph = Paragraph(two_sentences)
   paragraph.submit(chile, "Logs are kept.")
   paragraph.submit(japan, " Logs are kept.")
-  expect paragraph.printed() == `[Vessels shall report. | {Chile, Japan}] Logs are kept.`
-  paragraph.settle("")
-  expect paragraph.printed() == "Logs are kept."
+  expect printed(paragraph) == `[Vessels shall report. | {Chile, Japan}] Logs are kept.`
+  agree_on(edit paragraph, "")
+  expect printed(paragraph) == "Logs are kept."
   expect paragraph.selection(japan) == " Logs are kept."
 }
 
@@ -707,22 +650,12 @@ test "a paragraph that was saved with the next word in its bracket can still be 
     edits: [saved],
   })
 
-  paragraph.settle("Logs")
+  agree_on(edit paragraph, "Logs")
   expect paragraph.submit(japan, two_sentences) fails :changes_agreed
   paragraph.submit(japan, "Fish. Vessels shall report. Tag. Logs are kept.")
   paragraph.submit(japan, "Fish. Logs are sent.")
-  expect paragraph.printed() == `[{Chile} | Fish. {Japan}] Logs are [kept {Chile} | sent {Japan}].`
+  expect printed(paragraph) == `[{Chile} | Fish. {Japan}] Logs are [kept {Chile} | sent {Japan}].`
   expect paragraph.selection(chile) == "Logs are kept."
-}
-
-// Chile and Japan have submitted these, in either order.
-fn after_both(draft: Draft, chiles: Str, japans: Str) -> Paragraph {
-  var paragraph = Paragraph(draft)
-  first = each(chile, japan)
-  for by in [first, 1 - first] { paragraph.submit(by, [chiles, japans][by]) }
-  expect paragraph.selection(chile) == chiles
-  expect paragraph.selection(japan) == japans
-  paragraph
 }
 
 fn sharks() -> Paragraph {
@@ -735,12 +668,12 @@ fn sharks() -> Paragraph {
 
 test "an insertion that begins another delegation's replacement is proposed by both" {
   var paragraph = sharks()
-  expect paragraph.printed()
+  expect printed(paragraph)
     == `Vessels shall [ | not {Chile, Japan}] [discard {Chile} | retain {Japan}] sharks.`
-  paragraph.close(paragraph.open_id("not"), both)
+  paragraph.close(open_id(paragraph, "not"), both)
   expect paragraph.up_to_date(japan)?.text == "Vessels shall not retain sharks."
-  paragraph.settle("retain")
-  expect paragraph.printed() == "Vessels shall not retain sharks."
+  agree_on(edit paragraph, "retain")
+  expect printed(paragraph) == "Vessels shall not retain sharks."
 }
 
 test "an insertion that ends another delegation's replacement is proposed by both" {
@@ -749,7 +682,7 @@ test "an insertion that ends another delegation's replacement is proposed by bot
     "Vessels may not discard sharks.",
     "Vessels shall not discard sharks.",
   )
-  expect paragraph.printed()
+  expect printed(paragraph)
     == `Vessels [may {Chile} | shall {Japan}] [ | not {Chile, Japan}] discard sharks.`
 }
 
@@ -759,7 +692,7 @@ test "a new sentence that begins another delegation's replacement is proposed by
     "Vessels shall report. Logs are kept. Fines apply.",
     "Vessels shall report. Logs are kept. Penalties apply.",
   )
-  expect paragraph.printed()
+  expect printed(paragraph)
     == `Vessels shall report. [ | Logs are kept. {Chile, Japan}] `
       + `[Fines {Chile} | Penalties {Japan}] apply.`
 }
@@ -767,40 +700,40 @@ test "a new sentence that begins another delegation's replacement is proposed by
 test "a pooled insertion and the rest of the replacement close apart, in either order" {
   var paragraph = sharks()
   choices = [each("not", ""), each("discard", "retain")]
-  for at in each([0, 1], [1, 0]) { paragraph.settle(choices[at]) }
+  for at in each([0, 1], [1, 0]) { agree_on(edit paragraph, choices[at]) }
   text = "Vessels shall {choices.join(" ").trim()} sharks."
-  expect paragraph.printed() == text
+  expect printed(paragraph) == text
   expect paragraph.up_to_date(japan)?.text == text
   expect paragraph.selection(japan) == "Vessels shall not retain sharks."
 }
 
 test "a pooled insertion and the rest keep their endorsements when its first proposer goes" {
   var paragraph = sharks()
-  for words in ["not", "retain"] { paragraph.endorse(ghana, paragraph.open_id(words)) }
+  for words in ["not", "retain"] { paragraph.endorse(ghana, open_id(paragraph, words)) }
   paragraph.withdraw_version(chile)
   paragraph.submit(japan, "{each("Vessels", "Ships")} shall not retain sharks.")
-  for words in [" not", " retain"] { expect paragraph.behind(words) == [japan, ghana] }
+  for words in [" not", " retain"] { expect supporters_of(paragraph, words) == [japan, ghana] }
 }
 
 test "a withdrawal from a replacement goes for an insertion that's cut off it later" {
   var paragraph = Paragraph("Vessels shall discard sharks.")
   paragraph.submit(japan, "Vessels shall not retain sharks.")
-  paragraph.withdraw(japan, paragraph.open_id("not retain"))
+  paragraph.withdraw(japan, open_id(paragraph, "not retain"))
   paragraph.submit(chile, "Vessels shall not discard sharks.")
-  expect paragraph.printed() == `Vessels shall [ | not {Chile}] [discard {Chile}] sharks.`
+  expect printed(paragraph) == `Vessels shall [ | not {Chile}] [discard {Chile}] sharks.`
 
   var pooled = sharks()
-  pooled.withdraw(japan, pooled.open_id("retain"))
-  expect pooled.behind(" not") == both
+  pooled.withdraw(japan, open_id(pooled, "retain"))
+  expect supporters_of(pooled, " not") == both
 }
 
 test "a rewording is pooled with an insertion, and each of the pieces can be reworded" {
   var paragraph = sharks()
   paragraph.submit(japan, "Vessels shall keep sharks.")
-  paragraph.reword(japan, paragraph.open_id("keep"), "not keep")
-  expect paragraph.behind(" not") == both
-  paragraph.reword(japan, paragraph.open_id("keep"), "land")
-  paragraph.reword(japan, paragraph.open_id("not"), "never")
+  paragraph.reword(japan, open_id(paragraph, "keep"), "not keep")
+  expect supporters_of(paragraph, " not") == both
+  paragraph.reword(japan, open_id(paragraph, "keep"), "land")
+  paragraph.reword(japan, open_id(paragraph, "not"), "never")
   expect paragraph.selection(japan) == "Vessels shall never land sharks."
 }
 
@@ -837,7 +770,7 @@ test "a later replacement isn't pooled with an insertion that has closed" {
   var paragraph = Paragraph("Fines are high.")
   paragraph.submit(chile, "Fines are very high.")
   agreed = each(" very", "")
-  paragraph.settle(agreed.trim())
+  agree_on(edit paragraph, agreed.trim())
   paragraph.submit(japan, "Fines are{agreed} very low.")
   expect printing.print(paragraph, none) == "Fines are{agreed} [high | very low]."
 }
@@ -846,7 +779,7 @@ test "an insertion isn't pooled with a replacement on the other side of agreed w
   var paragraph = Paragraph("Ships shall discard cod.")
   paragraph.submit(japan, "Ships shall not retain cod.")
   paragraph.submit(chile, "Ships shall now discard cod.")
-  paragraph.settle("now")
+  agree_on(edit paragraph, "now")
   paragraph.submit(chile, "Ships shall not now discard cod.")
   expect printing.print(paragraph, none) == "Ships shall [ | not] now [discard | not retain] cod."
 }
@@ -869,8 +802,8 @@ test "an insertion that an older build left in a replacement is pooled when it's
   agreed.agreements.push(Agreement { span: fresh[0].span, words: " not", accepted_by: both })
   expect agreed.up_to_date(japan)?.text == "Vessels shall not retain sharks."
 
-  for words in ["not", "retain"] { saved.settle(words) }
-  expect saved.printed() == "Vessels shall not retain sharks."
+  for words in ["not", "retain"] { agree_on(edit saved, words) }
+  expect printed(saved) == "Vessels shall not retain sharks."
 }
 
 type Comeback = nothing | reword | endorse | submit
@@ -895,12 +828,14 @@ test "a delegation that missed a closing inside a passage has to act before it k
   comeback = each(Comeback.all)
   match comeback {
     :nothing => {}
-    :reword => paragraph.reword(ghana, paragraph.open_id("Ships"), "Crews")
+    :reword => paragraph.reword(ghana, open_id(paragraph, "Ships"), "Crews")
     :endorse => paragraph.endorse(ghana, sentence)
     :submit => {
-      text = paragraph.up_to_date(ghana)?.text else panic("it has a version")
+      text = up_to_date_text(paragraph, ghana)
       paragraph.submit(ghana, text.replace("report", each("report", "notify")))
-      if each(false, true) { paragraph.reword(ghana, paragraph.open_id("Ships"), "Crews") }
+      if each(false, true) {
+        paragraph.reword(ghana, open_id(paragraph, "Ships"), "Crews")
+      }
     }
   }
 
@@ -916,11 +851,11 @@ test "a version that an older build saved keeps a passage only if it has what wa
   var paragraph = deadline()
   paragraph.submit(ghana, paragraph.draft)
   paragraph.submit(japan, "Vessels shall report.")
-  paragraph.settle("60")
+  agree_on(edit paragraph, "60")
   has_them = each(false, true)
   if has_them { paragraph.submit(ghana, "Vessels shall report in 60 days.") }
   for edit version in paragraph.versions { version.submitted_after = none }
-  expect paragraph.behind(" in 30 days").has(ghana) == has_them
+  expect supporters_of(paragraph, " in 30 days").has(ghana) == has_them
 }
 
 // Chile, Ghana and Japan have submitted these, and then everyone has agreed on option 2.
@@ -930,8 +865,7 @@ fn after_crossing(draft: Draft, chiles: Str, ghanas: Str, japans: Str) -> Paragr
     paragraph.submit(by, text)
   }
 
-  for by in everyone { paragraph.endorse(by, 2) }
-  paragraph.close(2, everyone)
+  agree_on_id(edit paragraph, 2, everyone)
   paragraph
 }
 
@@ -973,7 +907,7 @@ test "an open option takes up an agreement inside it, unless it has words of its
 fn seasons() -> Paragraph {
   var paragraph =
     after_both("Logs are kept 2 years.", "Logs are kept 2 months.", "Logs are kept 2 seasons;")
-  paragraph.settle("years")
+  agree_on(edit paragraph, "years")
   paragraph
 }
 
@@ -997,14 +931,14 @@ test "a delegation that gives up its option is bound by what was agreed under it
 
 test "words that are added to an option aren't mistaken for giving up a deletion further on" {
   var paragraph = after_both("Log cod and 2 big rays", "Log cod and 5 big rays", "Log tuna and")
-  paragraph.settle("5")
+  agree_on(edit paragraph, "5")
   paragraph.submit(japan, "Log tuna and small big and")
   expect printing.print(paragraph, none) == "Log [cod | tuna and small big] and [5 big rays | ]"
 }
 
 test "a version can keep an option whose words make it look as if agreed ones had moved" {
   var paragraph = after_both("Log all big cod daily", "Log all big cod weekly", "Log it daily now")
-  paragraph.settle("daily")
+  agree_on(edit paragraph, "daily")
   paragraph.submit(japan, "Log it daily now for all big cod")
   paragraph.submit(japan, "Tag it daily now for all big cod")
   expect printing.print(paragraph, none)
@@ -1017,8 +951,8 @@ test "a struck sentence can't come back as it read when it was struck" {
     "Vessels shall report. Logs are kept 5 years. Fines apply.",
     "Vessels shall report. Fines apply.",
   )
-  for words in ["5", ""] { paragraph.settle(words) }
+  for words in ["5", ""] { agree_on(edit paragraph, words) }
   expect paragraph.submit(japan, paragraph.draft.replace("2", each("2", "5"))) fails :changes_agreed
-  expect paragraph.printed() == "Vessels shall report. Fines apply."
+  expect printed(paragraph) == "Vessels shall report. Fines apply."
   expect paragraph.submit(japan, paragraph.draft.replace("2", "3")) succeeds
 }

@@ -1,14 +1,10 @@
-fn chile_and_japan() -> Measure {
-  var measure = Measure { title: "Bigeye tuna" }
-  for name in ["Chile", "Japan"] { _ = measure.find_or_add_delegation(name) }
-  measure
-}
+import ./paragraph_helpers { after_versions, measure_of_three, printed }
 
 test "brackets are printed nested, with or without names" {
   var paragraph = Paragraph("Vessels shall report. Logs are kept for 2 years.")
   paragraph.submit(0, "Vessels should report. Logs are kept for 5 years.")
   paragraph.submit(1, "Vessels should report.")
-  expect print(paragraph, chile_and_japan())
+  expect print(paragraph, measure_of_three())
     == `Vessels [shall | should {Chile, Japan}] report. `
       + `[Logs are kept for [2 | 5 {Chile}] years. {Chile} | {Japan}]`
   expect print(paragraph, none)
@@ -27,54 +23,43 @@ test "a new version replaces the old one, and a withdrawn one leaves no brackets
 test "wording can't forge a bracket or another delegation's support" {
   var paragraph = Paragraph("See [1].")
   paragraph.submit(0, `See [1]. {Japan} | x\`)
-  expect print(paragraph, chile_and_japan()) == `See \[1\]. [ | \{Japan\} \| x\\ {Chile}]`
-}
-
-// The paragraph once Chile, and then Japan, have submitted these.
-fn after_versions(draft: Str, texts: [Str]) -> Paragraph {
-  var paragraph = Paragraph(draft)
-  for delegation, text in texts { paragraph.submit(delegation, text) }
-  paragraph
-}
-
-fn printed(draft: Str, texts: [Str]) -> Text {
-  print(after_versions(draft, texts), chile_and_japan())
+  expect print(paragraph, measure_of_three()) == `See \[1\]. [ | \{Japan\} \| x\\ {Chile}]`
 }
 
 test "options that differ only in the space before them print differently" {
   paragraph = after_versions("See paragraph 5(b) below.", ["See paragraph 5 (b) below."])
-  expect print(paragraph, chile_and_japan()) == `See paragraph 5 [⁀( | ( {Chile}]b) below.`
+  expect print(paragraph, measure_of_three()) == `See paragraph 5 [⁀( | ( {Chile}]b) below.`
   expect print(paragraph, none) == "See paragraph 5 [⁀( | (]b) below."
   expect paragraph.brackets[0].options.map(it => it.words) == ["(", " ("]
 }
 
 test "an option that lacks the space that's printed before its bracket has a close-up mark" {
-  expect printed("Fines are $50 a day.", ["Fines are$70 a day."])
+  expect printed(after_versions("Fines are $50 a day.", ["Fines are$70 a day."]))
     == `Fines are [$50 | ⁀$70 {Chile}] a day.`
-  expect printed("Report catch and effort.", ["Report catch, effort."])
+  expect printed(after_versions("Report catch and effort.", ["Report catch, effort."]))
     == `Report catch [and | ⁀, {Chile}] effort.`
 }
 
 test "there's no mark where no space is printed, or on an option that's empty or comes first" {
-  expect printed("This applies to bigeye and skipjack.", [
+  expect printed(after_versions("This applies to bigeye and skipjack.", [
     "This applies to bigeye, yellowfin and skipjack.",
-  ]) == `This applies to bigeye[ | , yellowfin {Chile}] and skipjack.`
-  expect printed("Tag log daily.", ["log daily.", "Tag and log daily."])
+  ])) == `This applies to bigeye[ | , yellowfin {Chile}] and skipjack.`
+  expect printed(after_versions("Tag log daily.", ["log daily.", "Tag and log daily."]))
     == `[Tag {Japan} | {Chile}] [{Chile} | and {Japan}] log daily.`
-  expect printed(" Tag daily.", ["Log daily."]) == ` [Tag | Log {Chile}] daily.`
+  expect printed(after_versions(" Tag daily.", ["Log daily."])) == ` [Tag | Log {Chile}] daily.`
 }
 
 test "nested options are marked too, even at the start of the passage that they're in" {
   (draft, spaced) = ("See rule 5(b) below.", "See rule 5 (b) below.")
-  expect printed(draft, [spaced, "See."])
+  expect printed(after_versions(draft, [spaced, "See."]))
     == `See [rule 5 [⁀( | ( {Chile}]b) below {Chile} | {Japan}].`
-  expect printed(draft, [spaced, "See rule 5 below."])
+  expect printed(after_versions(draft, [spaced, "See rule 5 below."]))
     == `See rule 5 [[⁀( | ( {Chile}]b) {Chile} | {Japan}] below.`
-  expect printed("Fines are $50 a day.", ["Fines are$70 a day.", "Fines are."])
+  expect printed(after_versions("Fines are $50 a day.", ["Fines are$70 a day.", "Fines are."]))
     == `Fines are [[$50 | ⁀$70 {Chile}] a day {Chile} | {Japan}].`
 
   // Here the passage lacks the space whichever nested option is taken.
-  expect printed(draft, ["See rule 5/b) below.", "See rule 5 bis below."])
+  expect printed(after_versions(draft, ["See rule 5/b) below.", "See rule 5 bis below."]))
     == `See rule 5 [⁀[( | / {Chile}]b) {Chile} | bis {Japan}] below.`
 }
 
@@ -95,7 +80,8 @@ test "after an opening, only an option that would take away its space or line br
 }
 
 test "an option isn't marked if it has a line break, or the agreed words before it end in a space" {
-  expect printed("Fish. Tag it.", ["Fish.\nTag it."]) == "Fish. [Tag | \nTag \{Chile}] it."
+  expect printed(after_versions("Fish. Tag it.", ["Fish.\nTag it."]))
+    == "Fish. [Tag | \nTag \{Chile}] it."
 
   var paragraph = after_versions("Fish.", ["Fish. Log. "])
   paragraph.close(2, [0])
@@ -104,7 +90,7 @@ test "an option isn't marked if it has a line break, or the agreed words before 
 }
 
 test "wording can't forge a close-up mark" {
-  expect printed("a⁀b c", ["a⁀b ⁀c"]) == `a\⁀b [c | \⁀c {Chile}]`
+  expect printed(after_versions("a⁀b c", ["a⁀b ⁀c"])) == `a\⁀b [c | \⁀c {Chile}]`
 }
 
 test "an option that nobody supports is printed if it's in a package, even a nested one" {

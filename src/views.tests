@@ -3,6 +3,10 @@
 import ./conduct
 import ./measure { Role }
 import ./paragraph { Refusal }
+import ./paragraph_helpers {
+  after_versions, agree_on_id, countries, everyone, final_text, measure_of_three, open_brackets,
+  up_to_date_text,
+}
 import ./words
 
 type Party = Int where 0 <= it <= 2
@@ -37,9 +41,6 @@ type Step =
   | close(option: Small)
   | endorse_and_close(option: Small)
 
-const countries: List<Text> = ["Chile", "Japan", "Ghana"]
-const everyone: List<DelegationId> = [0, 1, 2]
-
 type Talks {
   setting: Setting,
   paragraph: Paragraph,
@@ -57,10 +58,7 @@ type Talks {
   struck_as: List<Text> = [],
 }
 
-fn Talks.view(self) -> ParagraphView {
-  delegations = countries.map(name => measure.Delegation { name })
-  paragraph_view(1, @paragraph, Measure { title: "Tuna", delegations })
-}
+fn Talks.view(self) -> ParagraphView { paragraph_view(1, @paragraph, measure_of_three()) }
 
 fn Talks.words(self, phrase: Phrase) -> Text {
   if @setting is :odd { phrase.odd } else { phrase.plain }
@@ -254,17 +252,6 @@ fn pieces_with(view: ParagraphView, parts: [Part], chosen: OptionView) -> List<T
   pieces
 }
 
-// The measure's text if nothing more is changed, so that each open bracket closes on the draft's.
-fn final_text(take paragraph: Paragraph) -> Text {
-  while paragraph.brackets.last_where(it => paragraph.agreement_at(it.span) is none) is some(last) {
-    id = last.options[0].id
-    for by in everyone { paragraph.endorse(by, id) }
-    paragraph.close(id, everyone)
-  }
-
-  printing.print(paragraph, none)
-}
-
 // A closing changes the text by just the option that everyone was shown. However its spaces had
 // moved, it joins no two words and splits none.
 fn Talks.check_closing(self, before: ParagraphView, option: OptionView) {
@@ -297,7 +284,7 @@ fn Talks.check_endings(self) {
 // every open option stays, and so do their endorsements.
 fn Talks.check_resubmitting(self) {
   for version in @paragraph.versions {
-    text = @paragraph.up_to_date(version.delegation)?.text else panic("it has a version")
+    text = up_to_date_text(@paragraph, version.delegation)
     var ending = copy self
     ending.change(version.delegation, (it, who) => it.submit(who, text))
     if text == version.text { expect open_ids(ending.view()) == open_ids(@view()) }
@@ -523,16 +510,13 @@ fn check_gap(before: Str, own: Str, agreed: Str) {
 
 fn Talks.check_printed_gaps(self) {
   printed = printing.print(@paragraph, none)
-  open = @paragraph.brackets.filter(it => @paragraph.agreement_at(it.span) is none)
+  open = open_brackets(@paragraph)
   for number, bracket in open {
     supported =
       bracket.options[1..].filter(it => not @paragraph.supporters(bracket.span, it).is_empty())
     for position, option in (copy bracket.options[..1]) + supported {
       var ending = copy @paragraph
-      if position > 0 {
-        for by in everyone { ending.endorse(by, option.id) }
-        ending.close(option.id, everyone)
-      }
+      if position > 0 { agree_on_id(edit ending, option.id, everyone) }
 
       (before, own) = read_to_option(printed, number, position)
       check_gap(before, own, final_text(ending))
@@ -554,16 +538,14 @@ test "the printed text shows whether each option would be parted from the words 
   talks.check_printed_gaps()
 }
 
-fn after_versions(draft: Str, texts: [Str]) -> ParagraphView {
-  var talks = Talks { setting: :flush, paragraph: Paragraph(draft) }
-  for by, text in texts { talks.paragraph.submit(by, text) }
-  view = talks.view()
+fn view_after(draft: Str, texts: [Str]) -> ParagraphView {
+  view = paragraph_view(1, after_versions(draft, texts), measure_of_three())
   for by, text in texts { expect select(view, view.parts, countries[by]) == text }
   view
 }
 
 test "a first sentence that may be deleted has the space after it" {
-  view = after_versions("Fish. Log it.", ["Log it.", "Fish. Tag it."])
+  view = view_after("Fish. Log it.", ["Log it.", "Fish. Tag it."])
   expect view.brackets.map(it => it.options.map(option => option.words))
     == [["Fish. ", ""], ["Log", "Tag"]]
 }
@@ -580,7 +562,7 @@ test "a reworded opening is parted from a passage that its version begins by del
 }
 
 test "an option is listed twice if only some of its proposers have a space after it" {
-  options = after_versions("Fish. Log.", ["Log.", "Fish.", "Fish. Log."]).brackets[0].options
+  options = view_after("Fish. Log.", ["Log.", "Fish.", "Fish. Log."]).brackets[0].options
   expect options.map(it => "{it.id}: {it.words}{(it.proposed_by else []).join("")}")
     == ["1: Fish.Japan", "1: Fish. Ghana", "2: Chile"]
 }

@@ -5,49 +5,11 @@ import server/access_test { Customer }
 import server/request_search
 import server/scenarios { Reply, TestClient, anonymous, as_user, power_loss, start }
 import server/two_worlds
+import ./server_helpers {
+  Talks, open_measure, open_talks, roll_of, seat_delegate, send_version, sign_up,
+}
 
 pub fn with_server(scenario: fn()) { scenarios.run(main, scenario) }
-
-pub fn sign_up(name: Str) -> TestClient {
-  as_user(name).with_login(anonymous().post("/join", "name={name}&password={name}+password", :form))
-}
-
-// A measure with two delegations and an observer. `measure` is its path, and `first` is its first
-// paragraph's.
-data Talks {
-  measure: Text,
-  first: Text,
-  chair: TestClient,
-  chile: TestClient,
-  japan: TestClient,
-  observer: TestClient,
-}
-
-// `prefix` begins each account's name.
-fn open_talks(prefix: Str = "") -> Talks {
-  chair = sign_up("{prefix}chair")
-  id = chair.post("/measures", json.object().put("title", "{prefix}Bigeye").finish()).text_at("id")
-  measure = "/measures/{id}"
-  observer = sign_up("{prefix}olga")
-  expect chair.put("{measure}/seats/{prefix}olga", `{"role":"observer"}`).status() == 200
-  chile = seat_delegate(chair, measure, "{prefix}carla", "Chile")
-  japan = seat_delegate(chair, measure, "{prefix}jun", "Japan")
-  expect chair.post("{measure}/paragraphs", `{"draft":"Vessels shall report."}`).status() == 201
-  Talks { measure, first: "{measure}/paragraphs/1", chair, chile, japan, observer }
-}
-
-pub fn send_version(delegate: TestClient, paragraph_path: Str, text: Str) -> Reply {
-  delegate.put("{paragraph_path}/version", json.object().put("text", text).finish())
-}
-
-pub fn seat_delegate(chair: TestClient, measure: Str, name: Str, delegation: Str) -> TestClient {
-  delegate = sign_up(name)
-  listed = json.object().put("name", delegation).finish()
-  expect chair.put("{measure}/delegations", listed).status() == 200
-  seat = json.object().put("role", "delegate").put("delegation", delegation).finish()
-  expect chair.put("{measure}/seats/{name}", seat).status() == 200
-  delegate
-}
 
 test "a member can open a measure that has a title" with scenarios {
   with_server(() => {
@@ -310,30 +272,15 @@ test "a delegation that was away doesn't accept a passage that changed meanwhile
 // Chile wants "should" in the first paragraph, and the chair gets it agreed by speaking for Japan
 // through another account, which is returned too.
 fn bypass_japan() -> (Talks, TestClient) {
-  chair = sign_up("chair")
-  (chile, japan, observer) = (sign_up("chile"), sign_up("japan"), sign_up("ngo"))
-  measure = "/measures/{chair.post("/measures", `{"title":"Bigeye tuna"}`).text_at("id")}"
-  _ = chair.put("{measure}/delegations", `{"name":"Chile"}`)
-  _ = chair.put("{measure}/delegations", `{"name":"Japan"}`)
-  _ = chair.put("{measure}/seats/chile", `{"role":"delegate","delegation":"Chile"}`)
-  _ = chair.put("{measure}/seats/japan", `{"role":"delegate","delegation":"Japan"}`)
-  _ = chair.put("{measure}/seats/ngo", `{"role":"observer"}`)
-  _ = chair.post("{measure}/paragraphs", `{"draft":"Vessels shall report."}`)
-  first = "{measure}/paragraphs/1"
+  talks = open_talks()
+  Talks { measure, first, chair, chile, .. } = talks
   _ = send_version(chile, first, "Vessels should report.")
 
   extra = seat_delegate(chair, measure, "extra", "Japan")
   _ = extra.put("{first}/options/2/support", "")
   expect chair.post("{first}/options/2/close", "").status() == 200
   _ = chair.delete("{measure}/seats/extra")
-  (Talks { measure, first, chair, chile, japan, observer }, extra)
-}
-
-// The JSON of each entry on the first page of the roll.
-pub fn roll_of(reader: TestClient, measure: Str) -> List<Text> {
-  page = reader.get("{measure}/roll")
-  expect page.status() == 200
-  List.filled_by(page.int_at("entries.size"), at => page.json_at("entries.{at}"))
+  (talks, extra)
 }
 
 test "a delegation can find out who spoke for it" with scenarios {
@@ -342,10 +289,10 @@ test "a delegation can find out who spoke for it" with scenarios {
     entries = roll_of(talks.japan, talks.measure)
     expect entries == [
       `{"event":"listed","delegation":"Chile","participating":true}`,
+      `{"event":"seated","member":"carla","role":"delegate","delegation":"Chile"}`,
       `{"event":"listed","delegation":"Japan","participating":true}`,
-      `{"event":"seated","member":"chile","role":"delegate","delegation":"Chile"}`,
-      `{"event":"seated","member":"japan","role":"delegate","delegation":"Japan"}`,
-      `{"event":"seated","member":"ngo","role":"observer"}`,
+      `{"event":"seated","member":"jun","role":"delegate","delegation":"Japan"}`,
+      `{"event":"seated","member":"olga","role":"observer"}`,
       `{"event":"seated","member":"extra","role":"delegate","delegation":"Japan"}`,
       `{"event":"closed","paragraph":1,"option":2}`,
       `{"event":"unseated","member":"extra"}`,
@@ -389,22 +336,22 @@ test "a request that's refused, changes nothing or is a retry adds nothing to th
     _ = with_key.put("{measure}/seats/EXTRA", `{"role":"observer"}`)
     _ = chair.put("{measure}/seats/extra", `{"role":"delegate","delegation":"CHILE"}`)
     _ = chair.put("{measure}/delegations", `{"name":"Ghana","participating":false}`)
-    _ = chair.delete("{measure}/seats/ngo")
+    _ = chair.delete("{measure}/seats/olga")
     entries = roll_of(japan, measure)
     expect entries[8..] == [
       `{"event":"seated","member":"extra","role":"observer"}`,
       `{"event":"seated","member":"extra","role":"delegate","delegation":"Chile"}`,
       `{"event":"listed","delegation":"Ghana","participating":false}`,
-      `{"event":"unseated","member":"ngo"}`,
+      `{"event":"unseated","member":"olga"}`,
     ]
 
     replies = [
       with_key.put("{measure}/seats/EXTRA", `{"role":"observer"}`),
-      chair.put("{measure}/seats/japan", `{"role":"delegate","delegation":"japan"}`),
+      chair.put("{measure}/seats/jun", `{"role":"delegate","delegation":"japan"}`),
       chair.put("{measure}/delegations", `{"name":"JAPAN"}`),
-      chair.delete("{measure}/seats/ngo"),
-      chair.put("{measure}/seats/japan", `{"role":"delegate","delegation":"Peru"}`),
-      japan.delete("{measure}/seats/chile"),
+      chair.delete("{measure}/seats/olga"),
+      chair.put("{measure}/seats/jun", `{"role":"delegate","delegation":"Peru"}`),
+      japan.delete("{measure}/seats/carla"),
       chair.delete("{measure}/seats/chair"),
       chair.post("{first}/options/2/close", ""),
     ]
@@ -418,7 +365,7 @@ test "each measure's roll starts empty, and a long one comes in pages" with scen
   set_time_limit(2m)
   with_server(() => {
     Talks { chair, .. } = open_talks()
-    measure = "/measures/{chair.post("/measures", `{"title":"Sharks"}`).text_at("id")}"
+    measure = open_measure(chair, "Sharks")
     expect chair.get("{measure}/roll").body == `{"entries":[]}`
     _ = chair.put("{measure}/seats/olga", `{"role":"observer"}`)
     for at in 0..1_001 {
@@ -620,7 +567,7 @@ test "an observer can't tell who is behind each listing of an option that's list
 
 // The next tests find each route by themselves, and copy the requests that are sent here.
 fn set_up_customer(name: Str) -> Customer {
-  talks = open_talks(name)
+  talks = open_talks(prefix: name)
   Talks { measure, first, chair, chile, japan, observer } = talks
   _ = send_version(chile, first, "{name} shall notify.")
   agreed = option_path(talks, "1.options.1")

@@ -2,36 +2,11 @@
 import tasks
 import server/scenarios { TestClient, power_loss, start }
 import server/two_worlds
-import ./main { roll_of, seat_delegate, send_version, sign_up, with_server }
+import ./main { with_server }
+import ./server_helpers {
+  Talks, open_measure, open_talks, refusal, roll_of, seat_delegate, send_version,
+}
 import ./views { ParagraphView }
-
-// A measure in which Chile and Japan participate. `measure` is its path.
-data Talks {
-  measure: Text,
-  chair: TestClient,
-  chile: TestClient,
-  japan: TestClient,
-  ngo: TestClient,
-}
-
-fn open_talks(drafts: [Str]) -> Talks {
-  chair = sign_up("chair")
-  (chile, japan, ngo) = (sign_up("chile"), sign_up("japan"), sign_up("ngo"))
-  measure = "/measures/{chair.post("/measures", `{"title":"Bigeye tuna"}`).text_at("id")}"
-  _ = chair.put("{measure}/delegations", `{"name":"Chile"}`)
-  _ = chair.put("{measure}/delegations", `{"name":"Japan"}`)
-  _ = chair.put("{measure}/seats/chile", `{"role":"delegate","delegation":"Chile"}`)
-  _ = chair.put("{measure}/seats/japan", `{"role":"delegate","delegation":"Japan"}`)
-  _ = chair.put("{measure}/seats/ngo", `{"role":"observer"}`)
-  talks = Talks { measure, chair, chile, japan, ngo }
-  for draft in drafts { talks.add(draft) }
-  talks
-}
-
-fn Talks.add(self, draft: Str) {
-  body = json.object().put("draft", draft).finish()
-  expect @chair.post("{@measure}/paragraphs", body).status() == 201
-}
 
 fn Talks.submit(self, by: TestClient, number: Int, text: Str) {
   expect send_version(by, "{@measure}/paragraphs/{number}", text).status() == 200
@@ -107,12 +82,10 @@ fn Talks.excuse(self, delegation: Str) -> scenarios.Reply {
   @chair.put("{@measure}/delegations", body)
 }
 
-fn refusal(reply: scenarios.Reply) -> Text { "{reply.status()} {reply.text_at("error")}" }
-
 test "an offer is listed for every seat, and without names for an observer" with scenarios {
   with_server(() => {
     talks = the_trade()
-    Talks { measure, chile, japan, ngo, .. } = talks
+    Talks { measure, chile, japan, observer, .. } = talks
     expect japan.get("{measure}/packages").body == `{"packages":[]}`
 
     offered = talks.offer(chile, "1/2 2/2")
@@ -122,8 +95,8 @@ test "an offer is listed for every seat, and without names for an observer" with
     expect offered.body
       == public + `,"offered_by":"Chile","accepted_by":["Chile"],"waiting_for":["Japan"]}`
     expect japan.get("{measure}/packages").json_at("packages") == "[{offered.body}]"
-    expect ngo.get("{measure}/packages").json_at("packages") == "[{public}}]"
-    expect talks.offer(ngo, "1/2 2/2").status() == 403
+    expect observer.get("{measure}/packages").json_at("packages") == "[{public}}]"
+    expect talks.offer(observer, "1/2 2/2").status() == 403
   })
 }
 
@@ -198,7 +171,7 @@ test "the chair and each delegation may have 20 open packages" with scenarios {
 test "accepting a package and supporting its options are separate" with scenarios {
   with_server(() => {
     talks = the_trade()
-    Talks { measure, chair, chile, japan, ngo } = talks
+    Talks { measure, chair, chile, japan, observer, .. } = talks
     text = chair.get("{measure}/text").body
     _ = talks.offer(japan, "1/2 2/2")
     for _ in 0..2 {
@@ -219,7 +192,7 @@ test "accepting a package and supporting its options are separate" with scenario
       expect chile.delete("{talks.option(pair)}/support").status() == 200
     }
 
-    for other in [chair, ngo] {
+    for other in [chair, observer] {
       expect talks.accept(other, 1).status() == 403 and talks.withdraw(other, 1).status() == 403
     }
 
@@ -231,15 +204,15 @@ test "accepting a package and supporting its options are separate" with scenario
 test "only whoever offered a package takes it back, and it then stays as it ended" with scenarios {
   with_server(() => {
     talks = the_trade()
-    Talks { measure, chair, chile, japan, ngo } = talks
+    Talks { measure, chair, chile, japan, observer, .. } = talks
     for at, offerer in [chile, chair] {
       number = talks.offer(offerer, "1/2 2/2").int_at("number")
-      for other in [[chair, chile][at], japan, ngo] {
+      for other in [[chair, chile][at], japan, observer] {
         expect talks.take_back(other, number).status() == 403
       }
     }
 
-    colleague = seat_delegate(chair, measure, "carla", "Chile")
+    colleague = seat_delegate(chair, measure, "claudio", "Chile")
     ended = talks.take_back(colleague, 1)
     expect ended.text_at("status") == "lapsed" and ended.body.ends_with(`"accepted_by":["Chile"]}`)
     for reply in [talks.accept(japan, 1), talks.withdraw(chile, 1), talks.take_back(chile, 1)] {
@@ -339,10 +312,10 @@ test "an option that nobody supports singly is printed while it's in an open pac
     with scenarios {
   with_server(() => {
     talks = the_rewrite()
-    Talks { measure, chair, chile, japan, ngo } = talks
+    Talks { measure, chair, chile, japan, observer, .. } = talks
     printed = "[No | A] vessel [shall | may] transship at sea [without | only with] an observer."
     expect talks.listed(1).contains(`"accepted_by":["Chile"]`)
-    for reader in [chair, chile, japan, ngo] {
+    for reader in [chair, chile, japan, observer] {
       expect reader.get("{measure}/text").text_at("paragraphs.0.text") == printed
       expect reader.get("{measure}/paragraphs/1").text_at("text") == printed
     }
@@ -359,7 +332,7 @@ test "an option that nobody supports singly is printed while it's in an open pac
 test "a trade closes as one, once everyone accepts it" with scenarios {
   with_server(() => {
     talks = the_trade()
-    Talks { measure, chair, chile, japan, ngo } = talks
+    Talks { measure, chair, chile, japan, observer, .. } = talks
     _ = talks.offer(chile, "1/2 2/2")
     expect refusal(talks.close(1)) == "409 no_consensus"
     _ = talks.accept(japan, 1)
@@ -389,7 +362,7 @@ test "a trade closes as one, once everyone accepts it" with scenarios {
       }
 
       expect talks.listed(1) == agreed and talks.ready() == `{"paragraphs":[],"packages":[]}`
-      expect ngo.get("{measure}/packages").json_at("packages.0") == public + "}"
+      expect observer.get("{measure}/packages").json_at("packages.0") == public + "}"
       power_loss()
       start([])
     }
@@ -480,7 +453,7 @@ test "a package waits for a delegation that's listed later" with scenarios {
 test "closing a package ends those that share a bracket with it" with scenarios {
   with_server(() => {
     talks = the_trade()
-    Talks { chair, chile, japan, ngo, .. } = talks
+    Talks { chair, chile, japan, observer, .. } = talks
     _ = (
       talks.offer(chile, "1/2 2/2"),
       talks.offer(japan, "1/1 2/2"),
@@ -489,8 +462,8 @@ test "closing a package ends those that share a bracket with it" with scenarios 
     for reply in [
       talks.take_back(chile, 2),
       talks.take_back(chair, 2),
-      talks.offer(ngo, "1/2 2/2"),
-      talks.accept(ngo, 2),
+      talks.offer(observer, "1/2 2/2"),
+      talks.accept(observer, 2),
     ] {
       expect reply.status() == 403
     }
@@ -508,18 +481,17 @@ test "a long list of packages comes in pages, and each measure counts its own" w
   set_time_limit(2m)
   with_server(() => {
     talks = the_trade()
-    Talks { measure, chair, ngo, .. } = talks
+    Talks { measure, chair, observer, .. } = talks
     for number in 1..=1_001 {
       _ = (talks.offer(chair, "1/2 2/2"), talks.take_back(chair, number))
     }
 
-    page = ngo.get("{measure}/packages")
+    page = observer.get("{measure}/packages")
     expect page.int_at("packages.size") == 1_000 and page.int_at("packages.0.number") == 1
-    rest = ngo.get("{measure}/packages?from={page.text_at("next").percent_encode()}")
+    rest = observer.get("{measure}/packages?from={page.text_at("next").percent_encode()}")
     expect rest.int_at("packages.0.number") == 1_001 and not rest.contains("next")
 
-    id = chair.post("/measures", `{"title":"Sharks"}`).text_at("id")
-    other = Talks { ..talks, measure: "/measures/{id}" }
+    other = Talks { ..talks, measure: open_measure(chair, "Sharks") }
     delegate = seat_delegate(chair, other.measure, "ghana", "Ghana")
     other.add("Tag all cod.")
     other.submit(delegate, 1, "Log all tuna.")
@@ -574,10 +546,10 @@ test "an observer can't tell who offered a package, or who accepts it" with scen
   set_time_limit(5m)
   two_worlds.run(with_server, worlds => {
     talks = the_trade()
-    Talks { chair, chile, japan, ngo, .. } = talks
+    Talks { chair, chile, japan, observer, .. } = talks
     _ = worlds.secretly_either(
       owner: chair,
-      outsiders: [ngo],
+      outsiders: [observer],
       () => talks.offer(chile, "1/2 2/2"),
       () => {
         _ = talks.offer(japan, "1/2 2/2")
@@ -585,9 +557,9 @@ test "an observer can't tell who offered a package, or who accepts it" with scen
       },
     )
 
-    _ = talks.offer(ngo, "1/2 2/2")
+    _ = talks.offer(observer, "1/2 2/2")
     for path in [talks.option("1/2"), "{talks.measure}/packages/1"] {
-      _ = ngo.post("{path}/close", "")
+      _ = observer.post("{path}/close", "")
     }
   })
 }

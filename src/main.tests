@@ -269,6 +269,26 @@ test "a delegation that was away doesn't accept a passage that changed meanwhile
   })
 }
 
+test "a delegation that missed a closing inside a passage still supports deleting it"
+    with scenarios {
+  with_server(() => {
+    Talks { measure, first, chair, chile, japan, .. } =
+      open_talks(["Vessels shall report. Logs are kept 2 years."])
+    _ = send_version(chile, first, "Vessels shall report. Logs are kept 5 years.")
+    _ = send_version(japan, first, "Vessels shall report.")
+    _ = japan.put("{first}/options/2/support", "")
+    expect chair.post("{first}/options/2/close", "").status() == 200
+
+    ghana = seat_delegate(chair, measure, "gifty", "Ghana")
+    expect send_version(ghana, first, "Vessels shall report.").text_at("text")
+      == `Vessels shall report. [Logs are kept 5 years. {Chile} | {Japan, Ghana}]`
+    _ = chile.put("{first}/options/4/support", "")
+    closed = chair.post("{first}/options/4/close", "")
+    expect closed.text_at("text") == "Vessels shall report."
+    expect closed.json_at("brackets.0.agreed.accepted_by") == `["Chile","Japan","Ghana"]`
+  })
+}
+
 // Chile wants "should" in the first paragraph, and the chair gets it agreed by speaking for Japan
 // through another account, which is returned too.
 fn bypass_japan() -> (Talks, TestClient) {

@@ -328,15 +328,15 @@ pub fn Paragraph.supports(self, delegation: DelegationId, span: Span, option: Op
     }
   }
 
-  // Nor is consent ever ignored.
+  // Nor is consent ever ignored. A closing that it missed counts only against keeping the passage.
   claim if option.endorsers.has(delegation) { result }
   claim if option.proposers.has(delegation) and not result {
     (any version in @versions {
       version.delegation == delegation and version.withdrawals.size > 0
     })
-      or any it in @agreements {
+      or (@draft.slice(span.from, span.to) == option.words and any it in @agreements {
         span.encloses(it.span) and not it.accepted_by.has(delegation)
-      }
+      })
   }
 
   @stands_by(delegation, span, option, @agreed_inside(span, option))

@@ -5,7 +5,9 @@ import ./brackets { Bracket }
 import ./conduct
 import ./measure { DelegationId }
 import ./paragraph { Paragraph, Refusal }
-import ./paragraph_helpers { agree_on_all, agree_on_id, both, chile, japan }
+import ./paragraph_helpers {
+  after_both, agree_on, printed, agree_on_all, agree_on_id, both, chile, japan,
+}
 import ./printing
 
 // It has none of the new words, since a word that it has is compared as unchanged.
@@ -71,4 +73,11 @@ test "an insertion that two delegations make is supported by both, and goes in o
 
   agree_on_all(edit paragraph, japans_change, goes_backwards: each(false, true))
   expect printing.print(paragraph, none) == texts[japan]
+}
+
+test "an insertion is pooled in a script that has no spaces" {
+  var paragraph = after_both("船舶应丢弃鲨鱼。", "船舶应不丢弃鲨鱼。", "船舶应不保留鲨鱼。")
+  expect printed(paragraph) == `船舶应[ | 不 {Chile, Japan}][丢弃 {Chile} | 保留 {Japan}]鲨鱼。`
+  for words in ["不", "保留"] { agree_on(edit paragraph, words) }
+  expect printed(paragraph) == "船舶应不保留鲨鱼。"
 }

@@ -6,7 +6,7 @@ import server/request_search
 import server/scenarios { Reply, TestClient, anonymous, as_user, power_loss, start }
 import server/two_worlds
 import ./server_helpers {
-  Talks, open_measure, open_talks, roll_of, seat_delegate, send_version, sign_up,
+  Talks, open_measure, open_talks, refusal, roll_of, seat_delegate, send_version, sign_up,
 }
 
 pub fn with_server(scenario: fn()) { scenarios.run(main, scenario) }
@@ -33,6 +33,35 @@ test "each member sees the measure as their seat allows" with scenarios {
     expect chair.delete("{measure}/seats/jun").status() == 204
     expect japan.get(measure).status() == 404
     expect japan.get("/measures").int_at("measures.size") == 0
+  })
+}
+
+test "a measure with 100 delegations lists no more, but those can still be marked" with scenarios {
+  with_server(() => {
+    Talks { measure, chair, .. } = open_talks([])
+    delegations = "{measure}/delegations"
+    for number in 0..98 {
+      expect chair.put(delegations, json.object().put("name", "Country {number}").finish()).status()
+        == 200
+    }
+
+    entries = roll_of(chair, measure)
+    expect refusal(chair.put(delegations, `{"name":"Peru"}`)) == "409 too_many_delegations"
+    expect roll_of(chair, measure) == entries
+    expect chair.put(delegations, `{"name":"JAPAN","participating":false}`).status() == 200
+  })
+}
+
+test "an account's measures come 50 to a page" with scenarios {
+  with_server(() => {
+    chair = sign_up("chair")
+    for number in 0..51 { _ = open_measure(chair, "Measure {number}") }
+
+    page = chair.get("/measures")
+    expect page.int_at("measures.size") == 50
+    rest = chair.get("/measures?from={page.text_at("next").percent_encode()}")
+    expect rest.int_at("measures.size") == 1 and not rest.contains(`"next"`)
+    expect not page.contains(rest.text_at("measures.0.id"))
   })
 }
 
@@ -84,6 +113,17 @@ test "whoever can join can be seated and unseated, whatever marks their name has
       expect chair.delete(seat).status() == 204
       expect member.get(measure).status() == 404
     }
+  })
+}
+
+test "logging out ends that token, and no other" with scenarios {
+  with_server(() => {
+    Talks { measure, chile, .. } = open_talks()
+    login = anonymous().post("/login", "name=carla&password=carla+password", :form)
+    second = as_user("carla again").with_login(login)
+    expect second.post("/logout", "").status() == 204
+    expect second.get(measure).status() == 401
+    expect chile.get(measure).status() == 200
   })
 }
 
@@ -497,6 +537,23 @@ test "a version has to be a delegate's, and of a paragraph that exists" with sce
     expect send_version(chile, first, "a".repeat(10_001)).status() == 400
     expect send_version(chile, first, "a".repeat(10_000)).status() == 200
   })
+}
+
+test "a rewording may fill a version to 10,000 bytes, and no further" with scenarios {
+  with_server(() => {
+    Talks { first, chair, chile, .. } = open_talks()
+    before = send_version(chile, first, "Vessels should report.").body
+    expect reword_as_letters(chile, first, 10_001).status() == 400
+    expect refusal(reword_as_letters(chile, first, 9_985)) == "409 too_long"
+    expect chair.get(first).body == before
+
+    expect reword_as_letters(chile, first, 9_984).status() == 200
+    expect chair.get("{first}/version?delegation=Chile").text_at("text").size == 10_000
+  })
+}
+
+fn reword_as_letters(delegate: TestClient, paragraph_path: Str, count: Int) -> Reply {
+  delegate.put("{paragraph_path}/options/2", json.object().put("words", "a".repeat(count)).finish())
 }
 
 const offer_in_first = `{"options":[{"paragraph":1,"option":1},{"paragraph":1,"option":2}]}`

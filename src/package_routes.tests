@@ -270,6 +270,25 @@ test "a package lapses when one of its options goes or loses its id, and not bef
   })
 }
 
+test "pooling an insertion takes the replacement's id, its endorsements and its packages"
+    with scenarios {
+  with_server(() => {
+    talks = open_talks(["Vessels shall discard sharks.", "The closure lasts 72 days."])
+    Talks { measure, first, chair, chile, japan, .. } = talks
+    ghana = seat_delegate(chair, measure, "gifty", "Ghana")
+    talks.submit(japan, 1, "Vessels shall not retain sharks.")
+    talks.submit(japan, 2, "The closure lasts 90 days.")
+    support = "{talks.option("1/2")}/support"
+    expect ghana.put(support, "").status() == 200
+    expect talks.offer(japan, "1/2 2/2").status() == 201
+
+    expect send_version(chile, first, "Vessels shall not discard sharks.").text_at("text")
+      == `Vessels shall [ | not {Chile, Japan}] [discard {Chile} | retain {Japan}] sharks.`
+    expect refusal(ghana.put(support, "")) == "404 no_such_option"
+    expect talks.statuses() == ["lapsed"] and talks.listed(1).contains(`"words":" not retain"`)
+  })
+}
+
 test "a package lapses when the passage around one of its brackets is deleted" with scenarios {
   with_server(() => {
     talks = the_logs()
@@ -415,6 +434,23 @@ test "a package keeps a passage with what it chooses inside" with scenarios {
       `{"event":"closed","paragraph":1,"option":5,"package":1}`,
       `{"event":"closed","paragraph":1,"option":4,"package":1}`,
     ]
+  })
+}
+
+test "a package lists a passage with the draft's words, and keeps it with the agreed ones"
+    with scenarios {
+  with_server(() => {
+    talks =
+      open_talks(["Vessels shall report. Logs are kept 2 years.", "The closure lasts 72 days."])
+    Talks { chile, japan, .. } = talks
+    talks.submit(chile, 1, "Vessels shall report. Logs are kept 5 years.")
+    talks.submit(japan, 1, "Vessels shall report.")
+    talks.submit(japan, 2, "The closure lasts 90 days.")
+    talks.agree_singly("1/2")
+    expect talks.offer(chile, "1/3 2/2").text_at("options.0.words") == " Logs are kept 2 years."
+
+    _ = (talks.accept(japan, 1), talks.close(1))
+    expect talks.text(1) == "Vessels shall report. Logs are kept 5 years."
   })
 }
 

@@ -945,6 +945,16 @@ test "a version can keep an option whose words make it look as if agreed ones ha
     == "[Log | Tag] [all big cod | it] daily [ | now for all big cod]"
 }
 
+// README.md gives this among the limits.
+test "a version that only adds words can be refused, if they're read as changing agreed ones" {
+  var paragraph = Paragraph("Logs are kept. Fines apply.")
+  paragraph.submit(japan, "Logs are kept. Fines apply catch.")
+  paragraph.submit(chile, "Logs are catch.")
+  for id in [2, 3] { agree_on_id(edit paragraph, id) }
+  expect up_to_date_text(paragraph, chile) == "Logs are kept."
+  expect paragraph.submit(chile, "Logs are kept. Ports inspect.") fails :changes_agreed
+}
+
 test "a struck sentence can't come back as it read when it was struck" {
   var paragraph = after_both(
     "Vessels shall report. Logs are kept 2 years. Fines apply.",

@@ -1,7 +1,7 @@
 // Reads a version that's submitted after some brackets have closed. It's compared with the text as
 // agreed so far, and the differences are then restated as edits to the original draft.
 import unicode
-import ./brackets { Agreement, Version }
+import ./brackets { Agreement, Version, as_edits }
 import ./edits { Edit, Span }
 import ./opening
 import ./revision
@@ -12,38 +12,31 @@ import ./words {
 
 // An agreement or a new edit, at its place in the text as agreed so far.
 data Placed { span: Span, what: Placement }
-type Placement = agreement(read Agreement) | change(read Edit)
+type Placement = agreement(read Edit) | change(read Edit)
 
 // The draft with the agreements made, and the version's edits too. `options` are those that it
 // proposes in open brackets, in order.
-pub fn bring_up_to_date(
-  draft: Str,
-  agreements: [Agreement],
-  version: Version,
-  options: [Edit],
-) -> Version {
+pub fn bring_up_to_date(draft: Str, agreed: [Edit], version: Version, options: [Edit]) -> Version {
   // An agreement settles an edit unless that's part of an open option, and then gives way to it.
   var made = version.edits.filter(one => {
-    edits.any_covers(options, one.span) or not agreements.any(it => it.span.covers(one.span))
+    edits.any_covers(options, one.span) or not agreed.any(it => it.span.covers(one.span))
   })
 
-  made += agreements
-    .filter(it => not made.any(one => one.span.overlaps(it.span)))
-    .map(Agreement.as_edit)
+  made += agreed.filter(it => not made.any(one => one.span.overlaps(it.span)))
   made.sort_by(one => one.span.order())
-  made = set_apart(draft, made, agreements).filter(one => one.words != one.span.text_in(draft))
+  made = set_apart(draft, made, agreed).filter(one => one.words != one.span.text_in(draft))
   Version { delegation: version.delegation, text: version.apply(draft, made), edits: made }
 }
 
 // A version's edits are spaced for the words that it had beside them, and not for agreed ones.
-fn set_apart(draft: Str, take made: List<Edit>, agreements: [Agreement]) -> List<Edit> {
+fn set_apart(draft: Str, take made: List<Edit>, agreed: [Edit]) -> List<Edit> {
   (whole, places) = (edits.apply(draft, Span.whole(draft), made), spans_after(made))
-  agreed = Set.of(agreements.map(Agreement.as_edit))
+  known = Set.of(agreed)
   var before = "", done = 0
   for at, place in places {
     before += whole[done..place.from]
     edit one = made[at]
-    if not agreed.has(one) { one.words = parted(before, one.words, whole[place.to..]) }
+    if not known.has(one) { one.words = parted(before, one.words, whole[place.to..]) }
     before += one.words
     done = place.to
   }
@@ -59,14 +52,14 @@ fn set_apart(draft: Str, take made: List<Edit>, agreements: [Agreement]) -> List
 // passage that it proposed to replace, for as long as it goes on proposing that.
 pub fn edits_to_draft(
   draft: Str,
-  agreements: [Agreement],
+  agreed: [Edit],
   open: [Span],
   earlier: [Edit],
   text: Str,
 ) -> List<Edit>? {
-  var excused = Set.of(agreements.map(it => it.span).filter(span => is_replaced(span, earlier)))
+  var excused = Set.of(agreed.map(it => it.span).filter(span => is_replaced(span, earlier)))
   loop {
-    binding = agreements.filter(it => not excused.has(it.span))
+    binding = agreed.filter(it => not excused.has(it.span))
     found = try restate(draft, binding, open, text)
     if excused.all(span => is_replaced(span, found)) { return found }
     excused.retain(span => is_replaced(span, found))
@@ -97,19 +90,19 @@ pub fn edits_extending(draft: Str, version: Version, proposed: [Edit], text: Str
 // overlap. They have to be in order, and words that are added at the end of one join it.
 pub fn edits_keeping(
   draft: Str,
-  agreements: [Agreement],
+  agreed: [Edit],
   open: [Span],
   kept: [Edit],
   text: Str,
 ) -> List<Edit>? {
-  var fixed = agreements.filter(it => not edits.any_overlaps(kept, it.span))
-  fixed += kept.map(it => Agreement { span: it.span, words: it.words, accepted_by: [] })
+  var fixed = agreed.filter(it => not edits.any_overlaps(kept, it.span))
+  fixed += kept
   fixed.sort_by(it => it.span.order())
 
   restated = try restate(draft, fixed, open, text)
   if not kept.all(it => restated.has(it)) { return none }
 
-  known = Set.of(fixed.map(Agreement.as_edit))
+  known = Set.of(fixed)
   var found = List<Edit>()
   for one in restated {
     beside = if known.has(one) { [] } else { edits.touching(kept, one.span) }
@@ -130,25 +123,25 @@ fn is_replaced(span: Span, own: [Edit]) -> Bool {
 }
 
 // `edits_to_draft`, for a version that has to keep all of these agreements.
-fn restate(draft: Str, agreements: [Agreement], open: [Span], text: Str) -> List<Edit>? {
-  made = opening.fit_openers(draft, agreements.map(Agreement.as_edit))
-  (current, agreed) = (edits.apply(draft, Span.whole(draft), made), spans_after(made))
+fn restate(draft: Str, agreed: [Edit], open: [Span], text: Str) -> List<Edit>? {
+  made = opening.fit_openers(draft, agreed)
+  (current, places) = (edits.apply(draft, Span.whole(draft), made), spans_after(made))
   changes = if space_before(draft).is_empty() {
     dropped = if opening.drops_space(draft, made) { space_before(current) } else { "" }
-    revision.changes_from_start(current, dropped, agreed, text)
+    revision.changes_from_start(current, dropped, places, text)
   } else {
-    revision.changes_beside(current, agreed, text)
+    revision.changes_beside(current, places, text)
   }
 
   var placed =
-    List.filled_by(agreed.size, at => Placed { span: agreed[at], what: :agreement(agreements[at]) })
+    List.filled_by(places.size, at => Placed { span: places[at], what: :agreement(agreed[at]) })
   placed += changes.map(change => Placed { span: change.span, what: :change(change) })
   placed.sort_by(it => it.span.order())
 
   // `shift` is how much longer the current text is than the draft, up to the place that's reached.
   var restated = List<Edit>(), shift = 0, passed = 0
   for cluster in edits.clusters(placed.map(it => it.span)) {
-    var met = List<Agreement>(), own = List<Edit>()
+    var met = List<Edit>(), own = List<Edit>()
     for item in placed[cluster.start..cluster.end] {
       match item.what {
         :agreement(agreement) => met.push(agreement)
@@ -160,7 +153,7 @@ fn restate(draft: Str, agreements: [Agreement], open: [Span], text: Str) -> List
     passed += met.size
     shift += made[first..passed].sum(growth)
     if own.is_empty() {
-      restated += met.map(Agreement.as_edit)
+      restated += met
       continue
     }
 
@@ -169,10 +162,10 @@ fn restate(draft: Str, agreements: [Agreement], open: [Span], text: Str) -> List
       words: edits.apply(current, cluster.span, own),
     }
 
-    spare = if from == 0 { space_in_front(agreements[..first], new.words, text) } else { "" }
+    spare = if from == 0 { space_in_front(agreed[..first], new.words, text) } else { "" }
     if cluster.span.is_empty() {
-      restated += met.map(Agreement.as_edit)
-      new.span = point_among(agreements, first, passed, new, open)
+      restated += met
+      new.span = point_among(agreed, first, passed, new, open)
       if opening.is_opener(new.span) {
         new.words = as_opener(new.words, spare, current[cluster.span.to..])
       }
@@ -196,7 +189,7 @@ fn restate(draft: Str, agreements: [Agreement], open: [Span], text: Str) -> List
 
 // The space that words at the draft's start don't have to carry. It's the one that the last of the
 // agreed `openers` ends in, or if they'd begin the text, one that it hasn't got.
-fn space_in_front(openers: [Agreement], words: Str, text: Str) -> Text {
+fn space_in_front(openers: [Edit], words: Str, text: Str) -> Text {
   if openers.last_where(it => not it.words.is_empty()) is some(last) {
     return space_after(last.words)
   }
@@ -208,10 +201,6 @@ fn space_in_front(openers: [Agreement], words: Str, text: Str) -> Text {
 fn as_opener(words: Str, space: Str, following: Str) -> Text {
   if space.is_empty() or not words.starts_with(space) { return words }
   words[space.size..] + if following.is_empty() { space } else { space_before(following) }
-}
-
-fn is_struck(agreement: Agreement) -> Bool {
-  agreement.words.is_empty() and not agreement.span.is_empty()
 }
 
 // Whether a new edit puts back words that were struck out at that place, either as the draft has
@@ -229,14 +218,16 @@ fn restores_as(new: Edit, agreements: [Agreement], wording: fn(Agreement) -> Tex
   if not new.span.is_empty() {
     return agreements.any(it => {
       is_beside = it.span.to == new.span.from or it.span.from == new.span.to
-      is_beside and is_struck(it) and restores_beside(new, it.span, trim_start(wording(it)))
+      is_beside
+        and it.as_edit().is_deletion()
+        and restores_beside(new, it.span, trim_start(wording(it)))
     })
   }
 
   place = offset_in_agreed(new.span, agreements)
   var struck = List<Text>(), shift = 0
   for it in agreements {
-    if is_struck(it) and it.span.from + shift == place { struck.push(wording(it)) }
+    if it.as_edit().is_deletion() and it.span.from + shift == place { struck.push(wording(it)) }
     shift += growth(it.as_edit())
   }
 
@@ -262,7 +253,7 @@ fn restores_beside(new: Edit, span: Span, struck: Str) -> Bool {
 // back is then read as an insertion on the far side of those, so this moves one to the passage.
 fn restores_nearby(draft: Str, new: Edit, agreements: [Agreement]) -> Bool {
   if not new.span.is_empty() { return false }
-  made = agreements.map(Agreement.as_edit)
+  made = as_edits(agreements)
   if edits.any_covers(made, new.span) { return false }
 
   (current, point) =
@@ -296,18 +287,18 @@ fn restores_start(draft: Str, words: Str, agreement: Agreement) -> Bool {
 
 // The point for an insertion, at a place where the agreements `first..end` left nothing. It's after
 // those, unless there's already a bracket before one, or it's spaced as an opener and can be one.
-fn point_among(agreements: [Agreement], first: Int, end: Int, new: Edit, open: [Span]) -> Span {
+fn point_among(agreed: [Edit], first: Int, end: Int, new: Edit, open: [Span]) -> Span {
   for at in first..end {
-    point = point_before(agreements, at, agreements[at].span.from)
-    can_open = opening.is_opener(point) and is_struck(agreements[at])
+    point = point_before(agreed, at, agreed[at].span.from)
+    can_open = opening.is_opener(point) and agreed[at].is_deletion()
     if open.has(point) or (can_open and not space_after(new.words).is_empty()) { return point }
   }
 
-  point_before(agreements, end, new.span.to)
+  point_before(agreed, end, new.span.to)
 }
 
-fn point_before(agreements: [Agreement], at: Int, offset: Size) -> Span {
-  Span.between(offset, agreements.get(at - 1)?.span, agreements.get(at)?.span)
+fn point_before(agreed: [Edit], at: Int, offset: Size) -> Span {
+  Span.between(offset, agreed.get(at - 1)?.span, agreed.get(at)?.span)
 }
 
 // Whether a new edit puts back an insertion that was turned down at that place.
@@ -330,7 +321,7 @@ fn offset_in_agreed(point: Span, agreements: [Agreement]) -> Int {
   point.from + agreements[..earlier].sum(it => growth(it.as_edit()))
 }
 
-fn may_replace(span: Span, agreement: Agreement, open: [Span]) -> Bool {
+fn may_replace(span: Span, agreement: Edit, open: [Span]) -> Bool {
   span.encloses(agreement.span)
     and (agreement.words.is_empty() or open.any(it => it.encloses(agreement.span)))
 }

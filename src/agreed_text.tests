@@ -344,8 +344,10 @@ test "a delegation can add any words to its own open option, and then change oth
   var rng = random.new(seed)
   for _ in 0..20 {
     paragraph = negotiate(edit rng)
-    struck =
-      paragraph.agreements.filter(is_struck).map(it => it.span.text_in(paragraph.draft)).join("")
+    struck = paragraph.agreements
+      .filter(it => it.as_edit().is_deletion())
+      .map(it => it.span.text_in(paragraph.draft))
+      .join("")
     for by in everyone {
       for option in open_proposals(paragraph, by) {
         last = option.words().last() else continue

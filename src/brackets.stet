@@ -107,6 +107,9 @@ pub data Agreement {
 
 pub fn Agreement.as_edit(self) -> Edit { Edit { span: @span, words: @words } }
 
+// Most code needs only an agreement's place and words, and calls a list of these `agreed`.
+pub fn as_edits(agreements: [Agreement]) -> List<Edit> { agreements.map(Agreement.as_edit) }
+
 // One delegation's edit, or with no `by`, an agreement.
 data Mark { span: Span, words: Str, by: DelegationId? }
 

@@ -8,6 +8,8 @@ pub data Span { from: Size, to: Size, path: Text = "" } where from <= to
 
 pub data Edit { span: Span, words: Text }
 
+pub fn Edit.is_deletion(self) -> Bool { @words.is_empty() and not @span.is_empty() }
+
 pub fn Span.whole(text: Str) -> Span { Span { from: 0, to: text.size } }
 
 // The point at `offset` that lies between two closed spans, which have no other between them.

@@ -2,23 +2,22 @@
 // "not" that "shall not discard" inserts. Left in two brackets, it could enter the measure twice.
 // This cuts such an insertion off the replacement, so that it's pooled like any other.
 import unicode
-import ./brackets { Agreement, Version, Withdrawal }
+import ./brackets { Version, Withdrawal }
 import ./edits { Edit, Span }
 import ./opening
 import ./words { are_apart, space_after, trim_start }
 
 pub type Insertions {
   draft: Str,
-  agreed: List<Edit>,
+  agreed: [Edit],
 
   // The words that are proposed or agreed at each point, longest first, by the point's offset.
   wordings: Map<Int, Map<Span, List<Text>>>,
 }
 
-pub fn Insertions.new(draft: Str, versions: [Version], agreements: [Agreement]) -> Insertions {
-  from draft
+pub fn Insertions.new(draft: Str, versions: [Version], agreed: [Edit]) -> Insertions {
+  from draft, agreed
 
-  agreed = agreements.map(Agreement.as_edit)
   var found = Set.of(agreed.filter(it => it.span.is_empty()))
   for version in versions {
     for one in version.edits {
@@ -148,13 +147,7 @@ fn Insertions.put(self, edit own: List<Edit>, pieces: [Edit]) {
 
 // A delegation's new edits, with each replacement cut up as it is among its `earlier` ones. So it
 // keeps those options even if the insertion's other proposers have gone.
-pub fn cut_as_before(
-  draft: Str,
-  agreements: [Agreement],
-  earlier: [Edit],
-  changes: [Edit],
-) -> List<Edit> {
-  agreed = agreements.map(Agreement.as_edit)
+pub fn cut_as_before(draft: Str, agreed: [Edit], earlier: [Edit], changes: [Edit]) -> List<Edit> {
   var cut = List<Edit>(), taken = Set.of(changes.map(it => it.span))
   for new in changes {
     pieces = edits.touching(earlier, new.span).filter(it => {

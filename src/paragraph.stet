@@ -2,7 +2,7 @@
 import unicode
 import server/store
 import ./agreed_text
-import ./brackets { Agreement, Bracket, Option, Version, Withdrawal }
+import ./brackets { Agreement, Bracket, Option, Version, Withdrawal, as_edits }
 import ./continuity
 import ./edits { Edit, Span }
 import ./insertions { Insertions }
@@ -119,13 +119,14 @@ pub fn Paragraph.up_to_date(self, delegation: DelegationId) -> Version? {
   var own = copy try @version_of(delegation)
 
   // An older build could agree on an insertion and leave it in a replacement too.
-  Insertions(@draft, [], @agreements).share_with(edit own)
-  agreed_text.bring_up_to_date(@draft, @agreements, own, @open_proposals(delegation))
+  agreed = as_edits(@agreements)
+  Insertions(@draft, [], agreed).share_with(edit own)
+  agreed_text.bring_up_to_date(@draft, agreed, own, @open_proposals(delegation))
 }
 
 // The options that it proposes in place of the draft's, in brackets that are still open.
 fn Paragraph.open_proposals(self, delegation: DelegationId) -> List<Edit> {
-  brackets.choices(@brackets, delegation).filter(it => @agreement_at(it.span) is none)
+  brackets.choices(@brackets, delegation).filter(it => @is_open(it.span))
 }
 
 // Replaces any version that the delegation submitted earlier.
@@ -145,12 +146,12 @@ fn Paragraph.edits_for(self, delegation: DelegationId, text: Str) -> List<Edit>?
   // Its own version needs no comparing, which could cut it differently or misread it.
   if @up_to_date(delegation) is some(own) and own.text == text { return own.edits }
 
-  open = @brackets.map(it => it.span).filter(span => @agreement_at(span) is none)
-  earlier = @version_of(delegation)?.edits else []
-  changes = try (agreed_text.edits_to_draft(@draft, @agreements, open, earlier, text)
+  open = @brackets.map(it => it.span).filter(span => @is_open(span))
+  (agreed, earlier) = (as_edits(@agreements), @version_of(delegation)?.edits else [])
+  changes = try (agreed_text.edits_to_draft(@draft, agreed, open, earlier, text)
     else @edits_from_options(delegation, open, text))
-  joined = Floor(@draft, @versions, @agreements).joined(changes, text)
-  insertions.cut_as_before(@draft, @agreements, earlier, joined)
+  joined = Floor(@draft, @versions, agreed).joined(changes, text)
+  insertions.cut_as_before(@draft, agreed, earlier, joined)
 }
 
 // Compared with the words that they replace, a submission can seem to give up the delegation's open
@@ -163,7 +164,7 @@ fn Paragraph.edits_from_options(
   text: Str,
 ) -> List<Edit>? {
   (own, options) = (try @up_to_date(delegation), @open_proposals(delegation))
-  agreed = @agreements.map(Agreement.as_edit)
+  agreed = as_edits(@agreements)
   proposed = own.edits.filter(it => edits.any_covers(options, it.span) and not agreed.has(it))
   if agreed_text.edits_extending(@draft, own, proposed, text) is some(found) { return found }
 
@@ -171,9 +172,7 @@ fn Paragraph.edits_from_options(
   replacing = proposed.filter(it => not it.span.is_empty() or edits.any_covers(agreed, it.span))
   for held in [options.filter(it => edits.any_overlaps(agreed, it.span)), options] {
     kept = replacing.filter(it => edits.any_covers(held, it.span))
-    if agreed_text.edits_keeping(@draft, @agreements, open, kept, text) is some(found) {
-      return found
-    }
+    if agreed_text.edits_keeping(@draft, agreed, open, kept, text) is some(found) { return found }
   }
 
   none
@@ -201,7 +200,10 @@ pub fn Paragraph.reword(edit self, delegation: DelegationId, option_id: Int, wor
   text = Wording.of(earlier.apply(@draft, changes)) else fail Refusal.too_long
   withdrawals = earlier.withdrawals.filter(it => not bracket.span.covers(it.span))
   var version = Version { ..earlier, text, edits: changes, withdrawals }
-  if Floor(@draft, @versions, @agreements).cut_up(version, new) is some(cut) { version.edits = cut }
+  if Floor(@draft, @versions, as_edits(@agreements)).cut_up(version, new) is some(cut) {
+    version.edits = cut
+  }
+
   @set_version(delegation, version)
 }
 
@@ -237,7 +239,7 @@ pub fn Paragraph.withdraw_version(edit self, delegation: DelegationId) {
 // Words that were struck out or turned down can't come back. An edit that's already agreed, or
 // already in the delegation's version, brings nothing back.
 fn Paragraph.refuse_rejected_words(self, delegation: DelegationId, changes: [Edit]) {
-  known = Set.of((@version_of(delegation)?.edits else []) + @agreements.map(Agreement.as_edit))
+  known = Set.of((@version_of(delegation)?.edits else []) + as_edits(@agreements))
   turned_down = @all_turned_down()
   for new in changes {
     if known.has(new) { continue }
@@ -294,7 +296,7 @@ fn Paragraph.recombine(edit self) {
   claim every version in @versions { @selection(version.delegation) == version.text }
   claim keeps_all(old @versions, @versions)
 
-  proposed = Insertions(@draft, @versions, @agreements)
+  proposed = Insertions(@draft, @versions, as_edits(@agreements))
   for edit version in @versions { proposed.share_with(edit version) }
 
   @turned_down = @all_turned_down()
@@ -442,7 +444,7 @@ pub fn Paragraph.has_open_position(self, delegation: DelegationId) -> Bool {
 
   @brackets.any(bracket => {
     bracket.options.any(it => it.proposers.has(delegation) or it.endorsers.has(delegation))
-      and @agreement_at(bracket.span) is none
+      and @is_open(bracket.span)
   })
 }
 
@@ -450,7 +452,7 @@ pub fn Paragraph.has_open_position(self, delegation: DelegationId) -> Bool {
 pub fn Paragraph.open_option_ids(self) -> Set<Int> {
   var ids = Set<Int>()
   for bracket in @brackets {
-    if @agreement_at(bracket.span) is not none { continue }
+    if not @is_open(bracket.span) { continue }
     for option in bracket.options { ids.add(option.id) }
   }
 
@@ -459,6 +461,13 @@ pub fn Paragraph.open_option_ids(self) -> Set<Int> {
 
 pub fn Paragraph.agreement_at(self, span: Span) -> read Agreement? {
   @agreements.first_where(agreement => agreement.span == span)
+}
+
+// Whether the bracket at this span has yet to close.
+pub fn Paragraph.is_open(self, span: Span) -> Bool {
+  claim result == not @is_closed(span)
+
+  @agreement_at(span) is none
 }
 
 spec fn Paragraph.is_unanimous(
@@ -495,10 +504,10 @@ pub fn Paragraph.obstacle(self, at: Int, position: Int, participants: [Delegatio
     return :no_consensus
   }
 
-  if @agreement_at(span) is not none { return :already_closed }
+  if not @is_open(span) { return :already_closed }
 
   // Keeping a passage has no definite wording until the brackets inside it have closed.
-  if position == 0 and brackets.nested_in(@brackets, at).any(it => @agreement_at(it.span) is none) {
+  if position == 0 and brackets.nested_in(@brackets, at).any(it => @is_open(it.span)) {
     return :open_inside
   }
 
@@ -530,7 +539,7 @@ pub fn Paragraph.closing_words(self, at: Int, position: Int) -> Text {
     return @set_apart(bracket.span, bracket.options[position].words)
   }
 
-  inner = @agreements.filter(it => bracket.span.encloses(it.span)).map(Agreement.as_edit)
+  inner = as_edits(@agreements.filter(it => bracket.span.encloses(it.span)))
   kept = edits.apply(@draft, bracket.span, inner)
   if opening.drops_space(@draft, inner) { trim_start(kept) } else { kept }
 }
@@ -538,7 +547,7 @@ pub fn Paragraph.closing_words(self, at: Int, position: Int) -> Text {
 // An option is spaced for its proposers' versions, where other words may be beside it than those
 // in the text as agreed so far.
 fn Paragraph.set_apart(self, span: Span, words: Str) -> Text {
-  outside = @agreements.filter(it => not span.covers(it.span)).map(Agreement.as_edit)
+  outside = as_edits(@agreements.filter(it => not span.covers(it.span)))
   (before, after) = edits.around(@draft, span, outside)
   parted(before, words, after)
 }
@@ -683,7 +692,7 @@ pub fn Paragraph.locate_together(self, option_ids: [Int]) -> List<(Size, Size)> 
   for bracket in @brackets {
     span = bracket.span
     is_settled = chosen.has(span) or replaced.any(it => it.encloses(span))
-    if kept.any(it => it.encloses(span)) and not is_settled and @agreement_at(span) is none {
+    if kept.any(it => it.encloses(span)) and not is_settled and @is_open(span) {
       fail Refusal.open_inside
     }
   }
@@ -695,7 +704,7 @@ pub fn Paragraph.locate_together(self, option_ids: [Int]) -> List<(Size, Size)> 
 fn Paragraph.locate(self, option_id: Int) -> (Size, Size) {
   for at, bracket in @brackets {
     if bracket.options.find_where(it => it.id == option_id) is some(position) {
-      if @agreement_at(bracket.span) is not none { fail Refusal.already_closed }
+      if not @is_open(bracket.span) { fail Refusal.already_closed }
       return (at, position)
     }
   }

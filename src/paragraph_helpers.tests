@@ -51,7 +51,7 @@ pub fn after_logs(agreed: Str) -> Paragraph {
 }
 
 pub fn open_brackets(paragraph: Paragraph) -> List<Bracket> {
-  paragraph.brackets.filter(it => paragraph.agreement_at(it.span) is none)
+  paragraph.brackets.filter(it => paragraph.is_open(it.span))
 }
 
 // The id of the first option that has exactly these words.

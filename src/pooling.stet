@@ -5,19 +5,19 @@
 // Neither takes another delegation's word for how to cut a passage up. It could then count a
 // delegation as deleting words that it meant to keep.
 import ./agreed_text
-import ./brackets { Agreement, Version }
+import ./brackets { Version }
 import ./edits { Edit, Span }
 import ./opening
 
 // The edits of all the versions, and those that were agreed, which are in order.
-pub type Floor { draft: Str, proposed: Set<Edit>, agreed: List<Edit> }
+pub type Floor { draft: Str, proposed: Set<Edit>, agreed: [Edit] }
 
-pub fn Floor.new(draft: Str, versions: [Version], agreements: [Agreement]) -> Floor {
-  from draft
+pub fn Floor.new(draft: Str, versions: [Version], agreed: [Edit]) -> Floor {
+  from draft, agreed
 
   var proposed = Set<Edit>()
   for version in versions { proposed.extend(version.edits) }
-  Floor { draft, proposed, agreed: agreements.map(Agreement.as_edit) }
+  Floor { draft, proposed, agreed }
 }
 
 fn Floor.is_near_agreement(self, span: Span) -> Bool {

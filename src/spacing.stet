@@ -2,7 +2,7 @@
 // the spaces that opening.stet drops. So until the first word that everyone has, this moves each
 // space from the start of a part to the end of the bracket before it, where it can differ by
 // option.
-import ./brackets { Agreement, Bracket }
+import ./brackets { Bracket, as_edits }
 import ./edits { Edit, Span }
 import ./measure { DelegationId }
 import ./opening
@@ -30,7 +30,7 @@ pub type Spacing {
 pub fn Spacing.new(paragraph: Paragraph) -> Spacing {
   (draft, whole) = (paragraph.draft, Span.whole(paragraph.draft))
   var spacing = Spacing {}
-  agreed = paragraph.agreements.map(Agreement.as_edit)
+  agreed = as_edits(paragraph.agreements)
   if not opening.may_move_spaces(agreed)
       and not paragraph.versions.any(it => opening.may_move_spaces(it.edits)) {
     return spacing

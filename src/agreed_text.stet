@@ -1,14 +1,10 @@
 // Reads a version that's submitted after some brackets have closed. It's compared with the text as
 // agreed so far, and the differences are then restated as edits to the original draft.
-import unicode
-import ./brackets { Agreement, Version, as_edits }
+import ./brackets { Version }
 import ./edits { Edit, Span }
 import ./opening
 import ./revision
-import ./words {
-  are_apart, has_at_edge, has_passage, is_punctuation, parted, space_after, space_before,
-  trim_start,
-}
+import ./words { are_apart, parted, space_after, space_before }
 
 // An agreement or a new edit, at its place in the text as agreed so far.
 data Placed { span: Span, what: Placement }
@@ -30,7 +26,7 @@ pub fn bring_up_to_date(draft: Str, agreed: [Edit], version: Version, options: [
 
 // A version's edits are spaced for the words that it had beside them, and not for agreed ones.
 fn set_apart(draft: Str, take made: List<Edit>, agreed: [Edit]) -> List<Edit> {
-  (whole, places) = (edits.apply(draft, Span.whole(draft), made), spans_after(made))
+  (whole, places) = (edits.apply(draft, Span.whole(draft), made), edits.spans_after(made))
   known = Set.of(agreed)
   var before = "", done = 0
   for at, place in places {
@@ -70,7 +66,7 @@ pub fn edits_to_draft(
 // edits. Words in the place of a deletion give it up, so they don't count.
 pub fn edits_extending(draft: Str, version: Version, proposed: [Edit], text: Str) -> List<Edit>? {
   whole = edits.apply(draft, Span.whole(draft), version.edits)
-  for at, place in spans_after(version.edits) {
+  for at, place in edits.spans_after(version.edits) {
     after = whole[place.to..]
     before = version.text.strip_suffix(after) else continue
     added = text.strip_prefix(before)?.strip_suffix(after) else continue
@@ -125,7 +121,7 @@ fn is_replaced(span: Span, own: [Edit]) -> Bool {
 // `edits_to_draft`, for a version that has to keep all of these agreements.
 fn restate(draft: Str, agreed: [Edit], open: [Span], text: Str) -> List<Edit>? {
   made = opening.fit_openers(draft, agreed)
-  (current, places) = (edits.apply(draft, Span.whole(draft), made), spans_after(made))
+  (current, places) = (edits.apply(draft, Span.whole(draft), made), edits.spans_after(made))
   changes = if space_before(draft).is_empty() {
     dropped = if opening.drops_space(draft, made) { space_before(current) } else { "" }
     revision.changes_from_start(current, dropped, places, text)
@@ -151,7 +147,7 @@ fn restate(draft: Str, agreed: [Edit], open: [Span], text: Str) -> List<Edit>? {
 
     (first, from) = (passed, cluster.span.from - shift)
     passed += met.size
-    shift += made[first..passed].sum(growth)
+    shift += made[first..passed].sum(Edit.growth)
     if own.is_empty() {
       restated += met
       continue
@@ -203,88 +199,6 @@ fn as_opener(words: Str, space: Str, following: Str) -> Text {
   words[space.size..] + if following.is_empty() { space } else { space_before(following) }
 }
 
-// Whether a new edit puts back words that were struck out at that place, either as the draft has
-// them or as they read when they were struck.
-pub fn restores(draft: Str, new: Edit, agreements: [Agreement]) -> Bool {
-  if new.span.to == 0 and agreements.any(it => restores_start(draft, new.words, it)) { return true }
-  if restores_as(new, agreements, it => it.span.text_in(draft)) { return true }
-  agreements.any(it => it.struck_as is not none)
-    and (restores_as(new, agreements, it => it.struck_as else it.span.text_in(draft))
-      or restores_nearby(draft, new, agreements))
-}
-
-// `wording` gives the words that an agreement struck out.
-fn restores_as(new: Edit, agreements: [Agreement], wording: fn(Agreement) -> Text) -> Bool {
-  if not new.span.is_empty() {
-    return agreements.any(it => {
-      is_beside = it.span.to == new.span.from or it.span.from == new.span.to
-      is_beside
-        and it.as_edit().is_deletion()
-        and restores_beside(new, it.span, trim_start(wording(it)))
-    })
-  }
-
-  place = offset_in_agreed(new.span, agreements)
-  var struck = List<Text>(), shift = 0
-  for it in agreements {
-    if it.as_edit().is_deletion() and it.span.from + shift == place { struck.push(wording(it)) }
-    shift += growth(it.as_edit())
-  }
-
-  // Neighbors that were struck out one at a time can't come back together either.
-  if struck.size > 1 { struck.push(struck.join("")) }
-  struck.any(it => has_struck(new.words, it) and has_at_edge(new.words, it))
-}
-
-// Whether these words have the struck ones. Punctuation only counts if it's by itself.
-fn has_struck(words: Str, struck: Str) -> Bool {
-  has_passage(words, struck)
-    and (not is_punctuation(struck) or unicode.trim(words) == unicode.trim(struck))
-}
-
-// Whether a replacement puts back, at its start or its end, the words that were struck out there.
-fn restores_beside(new: Edit, span: Span, struck: Str) -> Bool {
-  is_at_start = span.to == new.span.from and trim_start(new.words).starts_with(struck)
-  is_at_end = span.from == new.span.to and new.words.ends_with(struck)
-  (is_at_start or is_at_end) and has_struck(new.words, struck)
-}
-
-// An amended passage may begin as the words after it do, or end as those before it do. Putting it
-// back is then read as an insertion on the far side of those, so this moves one to the passage.
-fn restores_nearby(draft: Str, new: Edit, agreements: [Agreement]) -> Bool {
-  if not new.span.is_empty() { return false }
-  made = as_edits(agreements)
-  if edits.any_covers(made, new.span) { return false }
-
-  (current, point) =
-    (edits.apply(draft, Span.whole(draft), made), offset_in_agreed(new.span, agreements))
-  for at, place in spans_after(made) {
-    struck = agreements[at].struck_as else continue
-    between = current[min(point, place.from)..max(point, place.from)]
-    moved = if place.from < point {
-      between + (new.words.strip_suffix(between) else continue)
-    } else {
-      (new.words.strip_prefix(between) else continue) + between
-    }
-
-    if has_struck(moved, struck) and has_at_edge(moved, struck) { return true }
-  }
-
-  false
-}
-
-// An older saved agreement that strikes out the draft's first words also holds the next word. This
-// says whether an insertion before it puts them back.
-fn restores_start(draft: Str, words: Str, agreement: Agreement) -> Bool {
-  if agreement.span.from > 0 or agreement.words.is_empty() { return false }
-  struck = agreement.span.text_in(draft).strip_suffix(agreement.words) else return false
-  bare = unicode.trim(struck)
-  not bare.is_empty()
-    and not space_after(struck).is_empty()
-    and has_struck(words, bare)
-    and has_at_edge(words, bare)
-}
-
 // The point for an insertion, at a place where the agreements `first..end` left nothing. It's after
 // those, unless there's already a bracket before one, or it's spaced as an opener and can be one.
 fn point_among(agreed: [Edit], first: Int, end: Int, new: Edit, open: [Span]) -> Span {
@@ -301,41 +215,7 @@ fn point_before(agreed: [Edit], at: Int, offset: Size) -> Span {
   Span.between(offset, agreed.get(at - 1)?.span, agreed.get(at)?.span)
 }
 
-// Whether a new edit puts back an insertion that was turned down at that place.
-pub fn revives(new: Edit, turned_down: [Edit], agreements: [Agreement]) -> Bool {
-  if not new.span.is_empty() { return false }
-  words = unicode.trim(new.words)
-  turned_down.any(
-    it => unicode.trim(it.words) == words
-      and (new.span.descends_from(it.span) or nothing_between(new.span, it.span, agreements))
-  )
-}
-
-// Whether two points are the same place in the text as agreed so far.
-fn nothing_between(a: Span, b: Span, agreements: [Agreement]) -> Bool {
-  offset_in_agreed(a, agreements) == offset_in_agreed(b, agreements)
-}
-
-fn offset_in_agreed(point: Span, agreements: [Agreement]) -> Int {
-  earlier = agreements.partition_point(it => it.span.order() < point.order())
-  point.from + agreements[..earlier].sum(it => growth(it.as_edit()))
-}
-
 fn may_replace(span: Span, agreement: Edit, open: [Span]) -> Bool {
   span.encloses(agreement.span)
     and (agreement.words.is_empty() or open.any(it => it.encloses(agreement.span)))
 }
-
-// Where each edit's words are, once they've all been made.
-fn spans_after(made: [Edit]) -> List<Span> {
-  var spans = List<Span>(), shift = 0
-  for one in made {
-    from = one.span.from + shift
-    spans.push(Span { from, to: from + one.words.size })
-    shift += growth(one)
-  }
-
-  spans
-}
-
-fn growth(one: Edit) -> Int { one.words.size - (one.span.to - one.span.from) }

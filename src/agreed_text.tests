@@ -121,133 +121,6 @@ test "a version is either refused or has all of its changes in open brackets" (
   expect printed(paragraph) == text
 }
 
-// Where Japan's words go, in "Now log{struck} tuna daily".
-table Site | left: Str | right: Str    | beside_struck: Str {
-  before   | "Now"     | " tuna daily" | "Now x_ tuna daily"
-  between  | "Now log" | " tuna daily" | "Now log x_ tuna daily"
-  after    | "Now log" | " daily"      | "Now log_ x daily"
-}
-
-test "struck words can't come back by any route, but new and earlier proposals may have them" {
-  (site, struck) = (each(Site.all), each(" all", " all cod", ", all", " 5%", ",", ".", "),"))
-  (lead, tail) = (each("", " new"), each("", " more"))
-  new = lead + struck + tail
-  puts_back = match site {
-    _ if not struck.contains(" ") => new == struck  // It's only punctuation.
-    :before => tail.is_empty()
-    :between => lead.is_empty() or tail.is_empty()
-    :after => lead.is_empty()
-  }
-
-  var paragraph = Paragraph("Now log{struck} tuna daily")
-  paragraph.submit(chile, "Now log tuna daily")
-  deletion = id_of(paragraph, "")
-  paragraph.submit(japan, site.beside_struck.replace("_", struck))
-  is_earlier = each(false, true)
-  if is_earlier { paragraph.reword(japan, id_of(paragraph, " x"), new) }
-  paragraph.endorse(japan, deletion)
-  paragraph.close(deletion, both)
-
-  is_refused = {
-    if is_earlier or each(true, false) {
-      paragraph.submit(japan, "{site.left}{new}{site.right} please")
-    } else {
-      paragraph.reword(japan, id_of(paragraph, " x"), new)
-    }
-
-    false
-  } catch refusal {
-    expect refusal is :changes_agreed
-    true
-  }
-
-  expect is_refused == (puts_back and not is_earlier)
-}
-
-fn is_accepted(take paragraph: Paragraph, text: Str) -> Bool {
-  paragraph.submit(japan, text) catch refusal {
-    expect refusal is :changes_agreed
-    return false
-  }
-
-  // Nothing enters the measure until everyone accepts it.
-  expect printed(paragraph).contains("[")
-  true
-}
-
-test "an insertion is judged by its first and last words, wherever the struck ones were" {
-  (head, rest) = each(("", " daily"), ("Log", " daily"), ("Log", ""))
-  var paragraph = Paragraph("{head} all cod{rest}".trim())
-  paragraph.submit(chile, "{head}{rest}".trim())
-  agree_with(edit paragraph, chile)
-
-  (middle, has_them) = each(
-    (" all cod", true),
-    (" all", false),
-    (" cod", false),
-    (" all cods", false),
-    (" small cod", false),
-    (" all big cod", false),
-  )
-  (lead, tail) = (each("", " new", " new all cod"), each("", " more"))
-  ends_with_them = tail.is_empty() and has_them
-  expect is_accepted(paragraph, "{head}{lead}{middle}{tail}{rest}".trim())
-    == not (ends_with_them or (lead.is_empty() and has_them))
-}
-
-test "neighbors that were struck out one at a time can't come back together" {
-  (first, second) = each((",", " and"), (")", ","), (" and", ","))
-  var paragraph = Paragraph("Log cod{first}{second} daily")
-  for left in [second, ""] {
-    paragraph.submit(chile, "Log cod{left} daily")
-    agree_with(edit paragraph, chile)
-  }
-
-  (lead, tail) = (each("", " new"), each("", " more"))
-  is_punctuation = first == ")"
-  expect is_accepted(paragraph, "Log cod{lead}{first}{second}{tail} daily")
-    == if is_punctuation { lead + tail != "" } else { lead != "" and tail != "" }
-}
-
-test "a struck passage can't come back, whatever was agreed inside it first" {
-  (head, rest) = each(("", " the rays"), ("Log", " the rays"), ("Log", ""))
-  passage = " a big cod and"
-  amended = each(
-    " a big tuna and",
-    " a big old cod and",
-    " a cod and",
-    " big cod and",
-    " the big cod and",
-    " a big; cod or",
-  )
-  var paragraph = Paragraph("{head}{passage}{rest}".trim())
-  paragraph.submit(chile, "{head}{amended}{rest}".trim())
-  inner = paragraph.brackets.map(it => it.options[1].id)
-  paragraph.submit(japan, "{head}{rest}".trim())
-  for id in inner { agree_on_id(edit paragraph, id) }
-
-  deletion = paragraph.brackets[0].options[1].id
-  if each(true, false) {
-    agree_on_id(edit paragraph, deletion)
-  } else {
-    paragraph.close_together([deletion], both)
-  }
-
-  expect printed(paragraph) == "{head}{rest}".trim()
-  expect is_accepted(paragraph, "{head} a big shark and{rest}".trim())
-
-  back = each(passage, amended)
-  expect not is_accepted(paragraph, "{head}{back}{each("", " more")}{rest}".trim())
-
-  // If this keeps the "the" that was never struck, only part of the passage is put back.
-  expect is_accepted(paragraph, "{head}{back} some rays".trim())
-    == (back.starts_with(" the") and rest != "")
-
-  paragraph.submit(japan, "{head} x{rest}".trim())
-  own = open_brackets(paragraph)[0].options[1].id
-  expect paragraph.reword(japan, own, back) fails :changes_agreed
-}
-
 test "a version that's brought up to date doesn't run into the agreed words" {
   var paragraph = Paragraph("Tag tuna/* daily")
   paragraph.submit(chile, "Tag tuna and* daily")

@@ -10,6 +10,9 @@ pub data Edit { span: Span, words: Text }
 
 pub fn Edit.is_deletion(self) -> Bool { @words.is_empty() and not @span.is_empty() }
 
+// How many bytes longer it makes the text.
+pub fn Edit.growth(self) -> Int { @words.size - (@span.to - @span.from) }
+
 pub fn Span.whole(text: Str) -> Span { Span { from: 0, to: text.size } }
 
 // The point at `offset` that lies between two closed spans, which have no other between them.
@@ -69,6 +72,18 @@ pub fn around(text: Str, span: Span, edits: [Edit]) -> (Text, Text) {
   count = edits.partition_point(it => it.span.order() < span.order())
   before = apply(text, Span { from: 0, to: span.from }, edits[..count])
   (before, apply(text, Span { from: span.to, to: text.size }, edits[count..]))
+}
+
+// Where each edit's words are, once they've all been made. They have to be apart and in order.
+pub fn spans_after(edits: [Edit]) -> List<Span> {
+  var spans = List<Span>(), growth = 0
+  for one in edits {
+    from = one.span.from + growth
+    spans.push(Span { from, to: from + one.words.size })
+    growth += one.growth()
+  }
+
+  spans
 }
 
 // The edits that overlap a span or touch it. They have to be apart and in order.

@@ -9,6 +9,7 @@ import ./insertions { Insertions }
 import ./measure { DelegationId }
 import ./opening
 import ./pooling { Floor }
+import ./rejected_words { Rejected }
 import ./spacing { Spacing }
 import ./words { begins_phrase, is_padded, parted, space_before, trim_start }
 
@@ -236,33 +237,15 @@ pub fn Paragraph.withdraw_version(edit self, delegation: DelegationId) {
   @set_version(delegation, none)
 }
 
-// Words that were struck out or turned down can't come back. An edit that's already agreed, or
-// already in the delegation's version, brings nothing back.
 fn Paragraph.refuse_rejected_words(self, delegation: DelegationId, changes: [Edit]) {
-  known = Set.of((@version_of(delegation)?.edits else []) + as_edits(@agreements))
-  turned_down = @all_turned_down()
-  for new in changes {
-    if known.has(new) { continue }
-    if agreed_text.restores(@draft, new, @agreements)
-        or agreed_text.revives(new, turned_down, @agreements) {
-      fail Refusal.changes_agreed
-    }
+  (earlier, turned_down) = (@version_of(delegation)?.edits else [], @all_turned_down())
+  if Rejected(@draft, @agreements, turned_down).come_back_in(changes, earlier) {
+    fail Refusal.changes_agreed
   }
 }
 
-// What was proposed at each point where a bracket has closed on inserting nothing.
 fn Paragraph.all_turned_down(self) -> List<Edit> {
-  emptied = @agreements.filter(it => it.span.is_empty() and it.words.is_empty())
-  points = Set.of(emptied.map(it => it.span))
-  var found = Set.of(@turned_down)
-  for bracket in @brackets {
-    if not points.has(bracket.span) { continue }
-    for option in bracket.options[1..] {
-      found.add(Edit { span: bracket.span, words: option.words })
-    }
-  }
-
-  found.keys()
+  rejected_words.turned_down_in(@brackets, @agreements, @turned_down)
 }
 
 fn Paragraph.set_version(edit self, delegation: DelegationId, take version: Version?) {

@@ -251,35 +251,6 @@ test "a later version keeps the agreed words, and may change those next to them"
   expect paragraph.selection(japan) == "Vessels shall report within 60 working days."
 }
 
-test "a later version can't put back words that were struck out" {
-  var paragraph = Paragraph("Vessels shall promptly report.")
-  paragraph.submit(chile, "Vessels shall report.")
-  agree_on(edit paragraph, "", everyone)
-  expect paragraph.submit(japan, "Vessels shall promptly report.") fails :changes_agreed
-
-  paragraph.submit(japan, "Vessels may notify.")
-  expect printing.print(paragraph, none) == "Vessels [shall report | may notify]."
-}
-
-test "a rewording can't put back words that were struck out" {
-  var paragraph = Paragraph("Vessels shall promptly report.")
-  paragraph.submit(chile, "Vessels shall report.")
-  agree_on(edit paragraph, "", everyone)
-  paragraph.submit(japan, "Vessels shall daily report.")
-  expect paragraph.reword(japan, id_of(paragraph, " daily"), "promptly") fails :changes_agreed
-}
-
-test "a proposal can stay when one of its words is struck out beside it" {
-  var paragraph = Paragraph("Tag tuna and cod.")
-  paragraph.submit(chile, "Tag tuna cod.")
-  paragraph.submit(japan, "Tag tuna, sharks and rays and cod.")
-  deletion = paragraph.brackets[1].options[1].id
-  paragraph.endorse(japan, deletion)
-  paragraph.close(deletion, [chile, japan])
-  paragraph.submit(japan, "Log tuna, sharks and rays cod.")
-  expect printing.print(paragraph, none) == "[Tag | Log] tuna[ | , sharks and rays] cod."
-}
-
 test "an insertion next to words that were struck out can be submitted again" {
   var paragraph = Paragraph("Fish. Rest. Log.")
   paragraph.submit(chile, "Fish. Log.")
@@ -349,15 +320,6 @@ test "an agreed sentence can't be changed or dropped along with adding one" {
   expect printed(paragraph) == "Vessels shall report. Logs are kept."
 }
 
-test "other words can go where an insertion was turned down, but it can't come back" {
-  var paragraph = after_logs("")
-  paragraph.submit(japan, "Vessels shall report. Fines apply.")
-  expect printed(paragraph) == `Vessels shall report. [{Chile} | Fines apply. {Japan}]`
-  paragraph.submit(chile, "Vessels shall report.")
-  expect printed(paragraph) == `Vessels shall report. [{Chile} | Fines apply. {Japan}]`
-  expect paragraph.submit(chile, "Vessels shall report. Logs are kept.") fails :changes_agreed
-}
-
 test "an item that's added to an agreed list is pooled, and needs everyone's support" {
   var paragraph = Paragraph("This applies to bigeye and skipjack.")
   paragraph.submit(chile, "This applies to bigeye, yellowfin and skipjack.")
@@ -372,37 +334,6 @@ test "an item that's added to an agreed list is pooled, and needs everyone's sup
   paragraph.endorse(chile, albacore)
   paragraph.close(albacore, everyone)
   expect printed(paragraph) == longer
-}
-
-test "an insertion that was turned down can't come back by a rewording, or beside later words" {
-  var paragraph = after_logs("")
-  paragraph.submit(japan, "Vessels shall report. Fines apply.")
-  fines = open_id(paragraph, "Fines apply.")
-  expect paragraph.reword(japan, fines, "Logs are kept.") fails :changes_agreed
-
-  agree_on(edit paragraph, "Fines apply.")
-  added = each("Logs are kept. Fines apply.", "Fines apply. Logs are kept.")
-  expect paragraph.submit(chile, "Vessels shall report. {added}") fails :changes_agreed
-  expect paragraph.submit(chile, "Vessels shall report. Fines apply. Logs are sent.") succeeds
-}
-
-test "an insertion that was turned down can't come back across a passage that was struck out" {
-  var paragraph = Paragraph("Fish. Rest. Log.")
-  paragraph.submit(chile, "Fish. Tag. Rest. Log.")
-  agree_on(edit paragraph, "")
-  paragraph.submit(chile, "Fish. Log.")
-  agree_on(edit paragraph, "")
-  expect paragraph.submit(japan, "Fish. Tag. Log.") fails :changes_agreed
-  expect paragraph.submit(japan, "Fish. Log. Tag.") succeeds
-}
-
-test "an insertion that lost to another can be proposed beside it" {
-  var paragraph = Paragraph("Fish.")
-  paragraph.submit(chile, "Fish. Log.")
-  paragraph.submit(japan, "Fish. Tag.")
-  agree_on(edit paragraph, "Log.")
-  paragraph.submit(japan, "Fish. Log. Tag.")
-  expect printed(paragraph) == `Fish. Log. [{Chile} | Tag. {Japan}]`
 }
 
 test "words that repeat agreed ones can be added on both sides of them at once" {
@@ -452,52 +383,6 @@ test "words can be added after an agreed insertion that ends in a space" {
   paragraph.submit(japan, "Fish. Log.{space}Tag.{end}")
   agree_on(edit paragraph, "Tag.")
   expect printed(paragraph) == "Fish. Log.{space}Tag.{end}"
-}
-
-test "a word that only begins as a struck one does isn't putting it back" {
-  var paragraph = Paragraph("Log a catch.")
-  paragraph.submit(chile, "Log catch.")
-  agree_on(edit paragraph, "")
-  expect paragraph.submit(japan, "Log a full catch.") fails :changes_agreed
-  paragraph.submit(japan, "Log all catch.")
-  expect printing.print(paragraph, none) == "Log [ | all] catch."
-}
-
-// Chile has struck some words out of the draft, which leaves this text.
-fn after_striking(draft: Draft, text: Str) -> Paragraph {
-  var paragraph = Paragraph(draft)
-  paragraph.submit(chile, text)
-  agree_on(edit paragraph, "")
-  paragraph
-}
-
-test "a new proposal may have a struck word in its middle, but not at its edge" {
-  var paragraph =
-    after_striking("Vessels shall report all catches.", "Vessels shall report catches.")
-  for rest in ["all catches", "all tuna catches", "nearly all catches", "all landings"] {
-    expect paragraph.submit(japan, "Vessels shall report {rest}.") fails :changes_agreed
-  }
-
-  paragraph.submit(japan, "Vessels shall report to all coastal States their catches.")
-  expect printed(paragraph)
-    == `Vessels shall report [{Chile} | to all coastal States their {Japan}] catches.`
-
-  (coastal, flag) = ("to all coastal States their", "to all flag States their")
-  paragraph.reword(japan, open_id(paragraph, coastal), flag)
-  expect paragraph.reword(japan, open_id(paragraph, flag), "all their") fails :changes_agreed
-}
-
-test "a struck comma can come back with new words, but not by itself" {
-  var paragraph = after_striking("Report catch, and effort.", "Report catch and effort.")
-  expect paragraph.submit(japan, "Report catch, and effort.") fails :changes_agreed
-  paragraph.submit(japan, "Report catch, bycatch and effort.")
-  expect printed(paragraph) == `Report catch[{Chile} | , bycatch {Japan}] and effort.`
-}
-
-test "a new sentence can go where a full stop was struck" {
-  var paragraph = after_striking("Report catch.", "Report catch")
-  paragraph.submit(japan, "Report catch. Log it.")
-  expect printed(paragraph) == `Report catch[{Chile} | . Log it. {Japan}]`
 }
 
 test "the last word can be changed once the space after it has been struck out" {
@@ -953,16 +838,4 @@ test "a version that only adds words can be refused, if they're read as changing
   for id in [2, 3] { agree_on_id(edit paragraph, id) }
   expect up_to_date_text(paragraph, chile) == "Logs are kept."
   expect paragraph.submit(chile, "Logs are kept. Ports inspect.") fails :changes_agreed
-}
-
-test "a struck sentence can't come back as it read when it was struck" {
-  var paragraph = after_both(
-    "Vessels shall report. Logs are kept 2 years. Fines apply.",
-    "Vessels shall report. Logs are kept 5 years. Fines apply.",
-    "Vessels shall report. Fines apply.",
-  )
-  for words in ["5", ""] { agree_on(edit paragraph, words) }
-  expect paragraph.submit(japan, paragraph.draft.replace("2", each("2", "5"))) fails :changes_agreed
-  expect printed(paragraph) == "Vessels shall report. Fines apply."
-  expect paragraph.submit(japan, paragraph.draft.replace("2", "3")) succeeds
 }

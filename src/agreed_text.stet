@@ -4,41 +4,7 @@ import ./brackets { Version }
 import ./edits { Edit, Span }
 import ./opening
 import ./revision
-import ./words { are_apart, parted, space_after, space_before }
-
-// An agreement or a new edit, at its place in the text as agreed so far.
-data Placed { span: Span, what: Placement }
-type Placement = agreement(read Edit) | change(read Edit)
-
-// The draft with the agreements made, and the version's edits too. `options` are those that it
-// proposes in open brackets, in order.
-pub fn bring_up_to_date(draft: Str, agreed: [Edit], version: Version, options: [Edit]) -> Version {
-  // An agreement settles an edit unless that's part of an open option, and then gives way to it.
-  var made = version.edits.filter(one => {
-    edits.any_covers(options, one.span) or not agreed.any(it => it.span.covers(one.span))
-  })
-
-  made += agreed.filter(it => not made.any(one => one.span.overlaps(it.span)))
-  made.sort_by(one => one.span.order())
-  made = set_apart(draft, made, agreed).filter(one => one.words != one.span.text_in(draft))
-  Version { delegation: version.delegation, text: version.apply(draft, made), edits: made }
-}
-
-// A version's edits are spaced for the words that it had beside them, and not for agreed ones.
-fn set_apart(draft: Str, take made: List<Edit>, agreed: [Edit]) -> List<Edit> {
-  (whole, places) = (edits.apply(draft, Span.whole(draft), made), edits.spans_after(made))
-  known = Set.of(agreed)
-  var before = "", done = 0
-  for at, place in places {
-    before += whole[done..place.from]
-    edit one = made[at]
-    if not known.has(one) { one.words = parted(before, one.words, whole[place.to..]) }
-    before += one.words
-    done = place.to
-  }
-
-  made
-}
+import ./words { are_apart, space_after, space_before }
 
 // The edits that turn the draft into `text`, or none if `text` changes agreed words. An edit
 // may replace a wider passage around an agreement if that loses no agreed words, or if the
@@ -53,12 +19,13 @@ pub fn edits_to_draft(
   earlier: [Edit],
   text: Str,
 ) -> List<Edit>? {
-  var excused = Set.of(agreed.map(it => it.span).filter(span => is_replaced(span, earlier)))
+  var excused =
+    Set.of(agreed.map(it => it.span).filter(span => is_reached_from_outside(span, earlier)))
   loop {
     binding = agreed.filter(it => not excused.has(it.span))
-    found = try restate(draft, binding, open, text)
-    if excused.all(span => is_replaced(span, found)) { return found }
-    excused.retain(span => is_replaced(span, found))
+    found = try Baseline(draft, binding, open).edits_to(text)
+    if excused.all(span => is_reached_from_outside(span, found)) { return found }
+    excused.retain(span => is_reached_from_outside(span, found))
   }
 }
 
@@ -95,7 +62,7 @@ pub fn edits_keeping(
   fixed += kept
   fixed.sort_by(it => it.span.order())
 
-  restated = try restate(draft, fixed, open, text)
+  restated = try Baseline(draft, fixed, open).edits_to(text)
   if not kept.all(it => restated.has(it)) { return none }
 
   known = Set.of(fixed)
@@ -114,83 +81,145 @@ pub fn edits_keeping(
 }
 
 // Whether one of the edits reaches into that span from outside it.
-fn is_replaced(span: Span, own: [Edit]) -> Bool {
+fn is_reached_from_outside(span: Span, own: [Edit]) -> Bool {
   own.any(one => span.overlaps(one.span) and not span.covers(one.span))
 }
 
-// `edits_to_draft`, for a version that has to keep all of these agreements.
-fn restate(draft: Str, agreed: [Edit], open: [Span], text: Str) -> List<Edit>? {
-  made = opening.fit_openers(draft, agreed)
-  (current, places) = (edits.apply(draft, Span.whole(draft), made), edits.spans_after(made))
-  changes = if space_before(draft).is_empty() {
-    dropped = if opening.drops_space(draft, made) { space_before(current) } else { "" }
-    revision.changes_from_start(current, dropped, places, text)
-  } else {
-    revision.changes_beside(current, places, text)
-  }
+// What a version is compared with: the draft, with the edits made that the version has to keep.
+pub type Baseline {
+  draft: Str,
+  fixed: [Edit],
+  open: [Span],
+  text: Text,
 
-  var placed =
-    List.filled_by(places.size, at => Placed { span: places[at], what: :agreement(agreed[at]) })
-  placed += changes.map(change => Placed { span: change.span, what: :change(change) })
-  placed.sort_by(it => it.span.order())
+  // Where the words of each fixed edit are in `text`.
+  places: List<Span>,
 
-  // `shift` is how much longer the current text is than the draft, up to the place that's reached.
-  var restated = List<Edit>(), shift = 0, passed = 0
-  for cluster in edits.clusters(placed.map(it => it.span)) {
-    var met = List<Edit>(), own = List<Edit>()
-    for item in placed[cluster.start..cluster.end] {
-      match item.what {
-        :agreement(agreement) => met.push(agreement)
-        :change(change) => own.push(change)
-      }
-    }
-
-    (first, from) = (passed, cluster.span.from - shift)
-    passed += met.size
-    shift += made[first..passed].sum(Edit.growth)
-    if own.is_empty() {
-      restated += met
-      continue
-    }
-
-    var new = Edit {
-      span: Span { from, to: cluster.span.to - shift },
-      words: edits.apply(current, cluster.span, own),
-    }
-
-    spare = if from == 0 { space_in_front(agreed[..first], new.words, text) } else { "" }
-    if cluster.span.is_empty() {
-      restated += met
-      new.span = point_among(agreed, first, passed, new, open)
-      if opening.is_opener(new.span) {
-        new.words = as_opener(new.words, spare, current[cluster.span.to..])
-      }
-    } else {
-      // A deletion from the start that ends inside agreed words leaves the rest, with its space.
-      if own[0].words.is_empty() { new.words = copy new.words.trim_prefix(spare) }
-      if not met.all(it => may_replace(new.span, it, open)) { return none }
-    }
-
-    restated.push(new)
-  }
-
-  restated.sort_by(one => one.span.order())
-  restated.retain(one => one.words != one.span.text_in(draft))
-
-  // This fails only if the text takes away a space that the agreed words end in.
-  is_exact = opening.apply(draft, restated) == text
-    or edits.apply(draft, Span.whole(draft), restated) == text
-  if is_exact { restated } else { none }
+  // Whether `text` begins with a space that's only left over from deleting the first words.
+  has_leftover_space: Bool,
 }
 
-// The space that words at the draft's start don't have to carry. It's the one that the last of the
-// agreed `openers` ends in, or if they'd begin the text, one that it hasn't got.
-fn space_in_front(openers: [Edit], words: Str, text: Str) -> Text {
-  if openers.last_where(it => not it.words.is_empty()) is some(last) {
+// The `fixed` edits have to be apart and in order. `open` are the spans of the open brackets.
+pub fn Baseline.new(draft: Str, fixed: [Edit], open: [Span]) -> Baseline {
+  from draft, fixed, open
+
+  made = opening.fit_openers(draft, fixed)
+  Baseline {
+    draft,
+    fixed,
+    open,
+    text: edits.apply(draft, Span.whole(draft), made),
+    places: edits.spans_after(made),
+    has_leftover_space: opening.drops_space(draft, made),
+  }
+}
+
+// The edits that turn the draft into `revised`, or none if it changes words that it has to keep.
+pub fn Baseline.edits_to(self, revised: Str) -> List<Edit>? {
+  var found = List<Edit>()
+  for stretch in @stretches(@changes_to(revised)) {
+    if stretch.changes.is_empty() {
+      found.extend(@fixed_in(stretch))
+    } else if stretch.span.is_empty() {
+      found.extend(@fixed_in(stretch))
+      found.push(@insertion_for(stretch, revised))
+    } else {
+      found.push(try @replacement_for(stretch, revised))
+    }
+  }
+
+  found.sort_by(one => one.span.order())
+  found.retain(one => one.words != one.span.text_in(@draft))
+
+  // This fails only if the version takes away a space that the agreed words end in.
+  is_exact = opening.apply(@draft, found) == revised
+    or edits.apply(@draft, Span.whole(@draft), found) == revised
+  if is_exact { found } else { none }
+}
+
+// These are edits to `text`, and not yet to the draft.
+fn Baseline.changes_to(self, revised: Str) -> List<Edit> {
+  if not space_before(@draft).is_empty() { return revision.changes_beside(@text, @places, revised) }
+  dropped = if @has_leftover_space { space_before(@text) } else { "" }
+  revision.changes_from_start(@text, dropped, @places, revised)
+}
+
+// A span of the baseline's text, in which the edits `fixed[first..end]` and a version's `changes`
+// overlap in a chain. Most have just one or the other.
+data Stretch { span: Span, first: Size, end: Size, changes: List<Edit> = [] }
+
+// In reading order.
+fn Baseline.stretches(self, changes: [Edit]) -> List<Stretch> {
+  // Each span has its change, or none if it's the place of a fixed edit.
+  var marks = List<(Span, read Edit?)>()
+  for place in @places { marks.push((place, none)) }
+  for change in changes { marks.push((change.span, some(change))) }
+  marks.sort_by(((span, _)) => span.order())
+
+  var found = List<Stretch>()
+  for cluster in edits.clusters(marks.map(((span, _)) => span)) {
+    first = found.last()?.end else 0
+    var stretch = Stretch { span: cluster.span, first, end: first }
+    for (_, change) in marks[cluster.start..cluster.end] {
+      if change is some(it) { stretch.changes.push(it) } else { stretch.end += 1 }
+    }
+
+    found.push(stretch)
+  }
+
+  found
+}
+
+fn Baseline.fixed_in(self, stretch: Stretch) -> [Edit] { @fixed[stretch.first..stretch.end] }
+
+// The draft's offset for one in `text` that has just `count` of the fixed edits before it.
+fn Baseline.offset_in_draft(self, offset: Int, count: Int) -> Int {
+  if count == 0 { offset } else { @fixed[count - 1].span.to + offset - @places[count - 1].to }
+}
+
+// The words that the version has for a stretch, in place of all that the draft has there.
+fn Baseline.edit_for(self, stretch: Stretch) -> Edit {
+  from = @offset_in_draft(stretch.span.from, stretch.first)
+  to = @offset_in_draft(stretch.span.to, stretch.end)
+  Edit { span: Span { from, to }, words: edits.apply(@text, stretch.span, stretch.changes) }
+}
+
+// For an empty stretch, whose fixed edits left no words.
+fn Baseline.insertion_for(self, stretch: Stretch, revised: Str) -> Edit {
+  new = @edit_for(stretch)
+  point = @point_for(stretch, new)
+  if not opening.is_opener(point) { return Edit { span: point, words: new.words } }
+
+  space = @needless_space(stretch, new, revised)
+  Edit { span: point, words: as_opener(new.words, space, @text[stretch.span.to..]) }
+}
+
+// Returns none if it takes in a fixed edit that it may not replace.
+fn Baseline.replacement_for(self, stretch: Stretch, revised: Str) -> Edit? {
+  var new = @edit_for(stretch)
+  if not @fixed_in(stretch).all(it => @may_replace(new.span, it)) { return none }
+
+  // A deletion from the start that ends inside agreed words leaves the rest, with its space.
+  if stretch.changes[0].words.is_empty() {
+    new.words = copy new.words.trim_prefix(@needless_space(stretch, new, revised))
+  }
+
+  new
+}
+
+fn Baseline.may_replace(self, span: Span, fixed: Edit) -> Bool {
+  span.encloses(fixed.span) and (fixed.words.is_empty() or @open.any(it => it.encloses(fixed.span)))
+}
+
+// The space that new words at the draft's start don't have to carry. It's the one that the fixed
+// words before them end in, or if they'd begin the version, one that it hasn't got.
+fn Baseline.needless_space(self, stretch: Stretch, new: Edit, revised: Str) -> Text {
+  if new.span.from > 0 { return "" }
+  if @fixed[..stretch.first].last_where(it => not it.words.is_empty()) is some(last) {
     return space_after(last.words)
   }
 
-  if space_before(text).is_empty() { space_before(words) } else { "" }
+  if space_before(revised).is_empty() { space_before(new.words) } else { "" }
 }
 
 // If words that begin with this space are to be an opener, they trade it for the one after them.
@@ -199,23 +228,19 @@ fn as_opener(words: Str, space: Str, following: Str) -> Text {
   words[space.size..] + if following.is_empty() { space } else { space_before(following) }
 }
 
-// The point for an insertion, at a place where the agreements `first..end` left nothing. It's after
-// those, unless there's already a bracket before one, or it's spaced as an opener and can be one.
-fn point_among(agreed: [Edit], first: Int, end: Int, new: Edit, open: [Span]) -> Span {
-  for at in first..end {
-    point = point_before(agreed, at, agreed[at].span.from)
-    can_open = opening.is_opener(point) and agreed[at].is_deletion()
-    if open.has(point) or (can_open and not space_after(new.words).is_empty()) { return point }
+// An insertion goes after the fixed edits of its stretch, unless there's already a bracket before
+// one of them, or it's spaced as an opener and can be one.
+fn Baseline.point_for(self, stretch: Stretch, new: Edit) -> Span {
+  for at in stretch.first..stretch.end {
+    point = @point_before(at, @fixed[at].span.from)
+    can_open = opening.is_opener(point) and @fixed[at].is_deletion()
+    if @open.has(point) or (can_open and not space_after(new.words).is_empty()) { return point }
   }
 
-  point_before(agreed, end, new.span.to)
+  @point_before(stretch.end, new.span.to)
 }
 
-fn point_before(agreed: [Edit], at: Int, offset: Size) -> Span {
-  Span.between(offset, agreed.get(at - 1)?.span, agreed.get(at)?.span)
-}
-
-fn may_replace(span: Span, agreement: Edit, open: [Span]) -> Bool {
-  span.encloses(agreement.span)
-    and (agreement.words.is_empty() or open.any(it => it.encloses(agreement.span)))
+// The point at this offset of the draft that comes just before `fixed[at]`.
+fn Baseline.point_before(self, at: Int, offset: Size) -> Span {
+  Span.between(offset, @fixed.get(at - 1)?.span, @fixed.get(at)?.span)
 }

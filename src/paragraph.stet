@@ -11,6 +11,7 @@ import ./opening
 import ./pooling { Floor }
 import ./rejected_words { Rejected }
 import ./spacing { Spacing }
+import ./up_to_date { bring_up_to_date }
 import ./words { begins_phrase, is_padded, parted, space_before, trim_start }
 
 const max_bytes = 10_000
@@ -117,12 +118,8 @@ pub fn Paragraph.selection(self, delegation: DelegationId) -> Text {
 
 // The delegation's version with what has since been agreed, which is where its next starts from.
 pub fn Paragraph.up_to_date(self, delegation: DelegationId) -> Version? {
-  var own = copy try @version_of(delegation)
-
-  // An older build could agree on an insertion and leave it in a replacement too.
-  agreed = as_edits(@agreements)
-  Insertions(@draft, [], agreed).share_with(edit own)
-  agreed_text.bring_up_to_date(@draft, agreed, own, @open_proposals(delegation))
+  own = try @version_of(delegation)
+  bring_up_to_date(@draft, as_edits(@agreements), own, @open_proposals(delegation))
 }
 
 // The options that it proposes in place of the draft's, in brackets that are still open.

@@ -743,51 +743,6 @@ test "a version that an older build saved keeps a passage only if it has what wa
   expect supporters_of(paragraph, " in 30 days").has(ghana) == has_them
 }
 
-// Chile, Ghana and Japan have submitted these, and then everyone has agreed on option 2.
-fn after_crossing(draft: Draft, chiles: Str, ghanas: Str, japans: Str) -> Paragraph {
-  var paragraph = Paragraph(draft)
-  for (by, text) in [(chile, chiles), (ghana, ghanas), (japan, japans)] {
-    paragraph.submit(by, text)
-  }
-
-  agree_on_id(edit paragraph, 2, everyone)
-  paragraph
-}
-
-test "a version that crosses an agreement doesn't get back the draft's words inside it" {
-  (draft, chiles, ghanas, japans) = each(
-    (
-      "Vessels shall report catches to the Secretariat every month in writing.",
-      "Vessels shall report catches in writing.",
-      "Vessels shall report catches.",
-      "Vessels shall report landings via the Secretariat in writing.",
-    ),
-    (
-      "Large vessels may not transship at sea in May.",
-      "Large vessels shall land catches in May.",
-      "Large vessels are exempt.",
-      "Large seiners shall not transship at night in May.",
-    ),
-  )
-  expect after_crossing(draft, chiles, ghanas, japans).up_to_date(japan)?.text == japans
-}
-
-test "an open option takes up an agreement inside it, unless it has words of its own there" {
-  (own, wanted) = each((72, 90), (60, 60))
-  var paragraph = after_crossing(
-    "The closure lasts 72 days each calendar year.",
-    "The closure lasts 90 days each calendar year.",
-    "The closure covers one calendar year.",
-    "The closure lasts {own} days per season.",
-  )
-  expect paragraph.up_to_date(japan)?.text == "The closure lasts {wanted} days per season."
-  expect paragraph.submit(japan, "A closure lasts {wanted} days per season.") succeeds
-  expect paragraph.submit(
-    japan,
-    "A closure lasts 60 days each calendar year.",
-  ) fails :changes_agreed
-}
-
 // "Logs are kept 2 [years. | seasons;]", in which "years" has been agreed.
 fn seasons() -> Paragraph {
   var paragraph =

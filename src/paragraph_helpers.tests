@@ -1,4 +1,5 @@
 // What the tests share that negotiate a paragraph directly, with no server.
+import random
 import ./brackets { Bracket }
 import ./measure { Delegation, DelegationId, Measure }
 import ./paragraph { Draft, Paragraph }
@@ -115,4 +116,39 @@ pub fn agree_with(edit paragraph: Paragraph, winner: DelegationId) {
 pub fn final_text(take paragraph: Paragraph) -> Text {
   agree_on_all(edit paragraph, _ => 0, everyone)
   printing.print(paragraph, none)
+}
+
+// A random negotiation in which changes often cross, and no word comes twice.
+pub fn random_negotiation(edit rng: random.Rng) -> Paragraph {
+  draft = List.filled_by(10, at => " d{at}")
+  var paragraph = Paragraph("Rule 1:{draft.join("")}")
+  for by in everyone {
+    var own = copy draft
+    for number in 0..1 + rng.below(3) {
+      at = rng.below(own.size + 1)
+      own.remove_range(at, min(at + rng.below(5), own.size))
+      if rng.below(3) > 0 { own.insert(at, " new{by}x{number}") }
+    }
+
+    paragraph.submit(by, "Rule 1:{own.join("")}")
+  }
+
+  // Only the innermost brackets close, so that those around them stay open.
+  for _ in 0..1 + rng.below(2) {
+    open = open_brackets(paragraph)
+    options = open
+      .filter(it => not open.any(inner => it.span.encloses(inner.span)))
+      .flat_map(it => it.options)
+    if options.is_empty() { break }
+    agree_on_id(edit paragraph, options[rng.below(options.size)].id, everyone)
+  }
+
+  paragraph
+}
+
+// The words of each option that the delegation proposes in place of the draft's, in an open
+// bracket.
+pub fn proposed_words(paragraph: Paragraph, by: DelegationId) -> List<Text> {
+  options = open_brackets(paragraph).flat_map(it => copy it.options[1..])
+  options.filter(it => it.proposers.has(by)).map(it => it.words)
 }

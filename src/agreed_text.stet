@@ -1,10 +1,9 @@
 // Reads a version that's submitted after some brackets have closed. It's compared with the text as
 // agreed so far, and the differences are then restated as edits to the original draft.
-import ./brackets { Version }
 import ./edits { Edit, Span }
 import ./opening
 import ./revision
-import ./words { are_apart, space_after, space_before }
+import ./words { space_after, space_before }
 
 // The edits that turn the draft into `text`, or none if `text` changes agreed words. An edit
 // may replace a wider passage around an agreement if that loses no agreed words, or if the
@@ -27,57 +26,6 @@ pub fn edits_to_draft(
     if excused.all(span => is_reached_from_outside(span, found)) { return found }
     excused.retain(span => is_reached_from_outside(span, found))
   }
-}
-
-// The edits that give `text`, if that only adds words to the end of one of the version's `proposed`
-// edits. Words in the place of a deletion give it up, so they don't count.
-pub fn edits_extending(draft: Str, version: Version, proposed: [Edit], text: Str) -> List<Edit>? {
-  whole = edits.apply(draft, Span.whole(draft), version.edits)
-  for at, place in edits.spans_after(version.edits) {
-    after = whole[place.to..]
-    before = version.text.strip_suffix(after) else continue
-    added = text.strip_prefix(before)?.strip_suffix(after) else continue
-    if place.is_empty() or not proposed.has(version.edits[at]) or not are_apart(added, after) {
-      continue
-    }
-
-    var extended = copy version.edits
-    extended[at].words += added
-    if version.apply(draft, extended) == text { return extended }
-  }
-
-  none
-}
-
-// `edits_to_draft`, for a version that has the `kept` edits in place of the agreements that they
-// overlap. They have to be in order, and words that are added at the end of one join it.
-pub fn edits_keeping(
-  draft: Str,
-  agreed: [Edit],
-  open: [Span],
-  kept: [Edit],
-  text: Str,
-) -> List<Edit>? {
-  var fixed = agreed.filter(it => not edits.any_overlaps(kept, it.span))
-  fixed += kept
-  fixed.sort_by(it => it.span.order())
-
-  restated = try Baseline(draft, fixed, open).edits_to(text)
-  if not kept.all(it => restated.has(it)) { return none }
-
-  known = Set.of(fixed)
-  var found = List<Edit>()
-  for one in restated {
-    beside = if known.has(one) { [] } else { edits.touching(kept, one.span) }
-    if beside.any(it => it.words.is_empty()) { return none }
-    if one.span.is_empty() and edit found.last() is some(last) and beside.has(last) {
-      last.words += one.words
-    } else {
-      found.push(one)
-    }
-  }
-
-  found
 }
 
 // Whether one of the edits reaches into that span from outside it.

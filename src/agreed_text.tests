@@ -1,11 +1,7 @@
 // These say which later versions have to be accepted, which views.tests leaves open. They work from
 // the wording alone, and know nothing of spans or edits.
-import random
 import ./paragraph { Paragraph }
-import ./paragraph_helpers {
-  agree_with, both, chile, everyone, final_text, japan, printed, proposed_words, random_negotiation,
-  up_to_date_text,
-}
+import ./paragraph_helpers { agree_with, both, chile, final_text, japan, printed }
 import ./views
 import ./words
 
@@ -118,29 +114,4 @@ test "a version is either refused or has all of its changes in open brackets" (
 
   agree_with(edit paragraph, japan)
   expect printed(paragraph) == text
-}
-
-test "a delegation can add any words to its own open option, and then change others" (seed: u64) {
-  var rng = random.new(seed)
-  for _ in 0..20 {
-    paragraph = random_negotiation(edit rng)
-    struck = paragraph.agreements
-      .filter(it => it.as_edit().is_deletion())
-      .map(it => it.span.text_in(paragraph.draft))
-      .join("")
-    for by in everyone {
-      for option in proposed_words(paragraph, by) {
-        last = option.words().last() else continue
-        if not last.starts_with("new") { continue }
-
-        // The draft's words are the ones that can be mistaken, but struck ones mustn't come back.
-        picked = List.filled_by(rng.below(4), _ => " d{rng.below(10)}")
-        added = picked.filter(it => not struck.contains(it)).join("")
-        text = up_to_date_text(paragraph, by).replace(last, last + added)
-        var later = copy paragraph
-        expect later.submit(by, text) succeeds
-        expect later.submit(by, text.replace("Rule 1", "Rule 2")) succeeds
-      }
-    }
-  }
 }

@@ -1,16 +1,16 @@
 // One paragraph's negotiation: the chair's draft, the delegations' versions and their brackets.
 import unicode
 import server/store
-import ./agreed_text
 import ./brackets { Agreement, Bracket, Option, Version, Withdrawal, as_edits }
 import ./continuity
 import ./edits { Edit, Span }
 import ./insertions { Insertions }
 import ./measure { DelegationId }
 import ./opening
-import ./pooling { Floor }
+import ./pooling { Proposals }
 import ./rejected_words { Rejected }
 import ./spacing { Spacing }
+import ./submission
 import ./up_to_date { bring_up_to_date }
 import ./words { begins_phrase, is_padded, parted, space_before, trim_start }
 
@@ -123,7 +123,7 @@ pub fn Paragraph.up_to_date(self, delegation: DelegationId) -> Version? {
 }
 
 // The options that it proposes in place of the draft's, in brackets that are still open.
-fn Paragraph.open_proposals(self, delegation: DelegationId) -> List<Edit> {
+pub fn Paragraph.open_proposals(self, delegation: DelegationId) -> List<Edit> {
   brackets.choices(@brackets, delegation).filter(it => @is_open(it.span))
 }
 
@@ -133,47 +133,10 @@ pub fn Paragraph.submit(edit self, delegation: DelegationId, text: Wording) {
   claim if succeeds { @version_of(delegation)?.text == text }
   claim keeps_others(old @versions, @versions, delegation)
 
-  changes = @edits_for(delegation, text) else fail Refusal.changes_agreed
+  changes = submission.edits_for(self, delegation, text) else fail Refusal.changes_agreed
   @refuse_rejected_words(delegation, changes)
   submitted_after = @agreements.filter(it => not it.accepted_by.has(delegation)).map(it => it.span)
   @set_version(delegation, Version { delegation, text, edits: changes, submitted_after })
-}
-
-// The edits that a submission makes, or none if it changes agreed words.
-fn Paragraph.edits_for(self, delegation: DelegationId, text: Str) -> List<Edit>? {
-  // Its own version needs no comparing, which could cut it differently or misread it.
-  if @up_to_date(delegation) is some(own) and own.text == text { return own.edits }
-
-  open = @brackets.map(it => it.span).filter(span => @is_open(span))
-  (agreed, earlier) = (as_edits(@agreements), @version_of(delegation)?.edits else [])
-  changes = try (agreed_text.edits_to_draft(@draft, agreed, open, earlier, text)
-    else @edits_from_options(delegation, open, text))
-  joined = Floor(@draft, @versions, agreed).joined(changes, text)
-  insertions.cut_as_before(@draft, agreed, earlier, joined)
-}
-
-// Compared with the words that they replace, a submission can seem to give up the delegation's open
-// options for a change to agreed words. This reads it as adding to one of them, or else as keeping
-// those that would replace something that's been agreed, or else all of them.
-fn Paragraph.edits_from_options(
-  self,
-  delegation: DelegationId,
-  open: [Span],
-  text: Str,
-) -> List<Edit>? {
-  (own, options) = (try @up_to_date(delegation), @open_proposals(delegation))
-  agreed = as_edits(@agreements)
-  proposed = own.edits.filter(it => edits.any_covers(options, it.span) and not agreed.has(it))
-  if agreed_text.edits_extending(@draft, own, proposed, text) is some(found) { return found }
-
-  // An insertion replaces nothing, unless a bracket has closed at its place.
-  replacing = proposed.filter(it => not it.span.is_empty() or edits.any_covers(agreed, it.span))
-  for held in [options.filter(it => edits.any_overlaps(agreed, it.span)), options] {
-    kept = replacing.filter(it => edits.any_covers(held, it.span))
-    if agreed_text.edits_keeping(@draft, agreed, open, kept, text) is some(found) { return found }
-  }
-
-  none
 }
 
 // Changes an option that the delegation proposed, and so that part of its version. Any other
@@ -198,10 +161,9 @@ pub fn Paragraph.reword(edit self, delegation: DelegationId, option_id: Int, wor
   text = Wording.of(earlier.apply(@draft, changes)) else fail Refusal.too_long
   withdrawals = earlier.withdrawals.filter(it => not bracket.span.covers(it.span))
   var version = Version { ..earlier, text, edits: changes, withdrawals }
-  if Floor(@draft, @versions, as_edits(@agreements)).cut_up(version, new) is some(cut) {
-    version.edits = cut
-  }
-
+  agreed = as_edits(@agreements)
+  proposals = Proposals(@draft, @versions, agreed)
+  if proposals.cut_as_proposed(version, new) is some(cut) { version.edits = cut }
   @set_version(delegation, version)
 }
 

@@ -159,34 +159,6 @@ test "a mark that follows a word closely gets no space" {
   expect paragraph.selection(chile) == "Keep 5{new}"
 }
 
-test "identical proposals are pooled, though one of them came from a rewording" {
-  var paragraph = deadline()
-  text = "Vessels {each("shall", "may")} report in 30 working days."
-  is_reworded_first = each(true, false)
-  if not is_reworded_first { paragraph.submit(japan, text) }
-  paragraph.reword(chile, id_of(paragraph, " 60"), "30 working")
-  if is_reworded_first { paragraph.submit(japan, text) }
-  expect paragraph.brackets.size == if text.contains("may") { 2 } else { 1 }
-  expect paragraph.brackets[paragraph.brackets.size - 1].options[1].proposers == [chile, japan]
-}
-
-test "a version isn't cut as another delegation chose to cut the same text" {
-  var paragraph = Paragraph("Vessels shall not fish.")
-  paragraph.submit(chile, "Vessels shall fish.")
-  paragraph.submit(ghana, "Vessels shall not land.")
-  paragraph.reword(chile, id_of(paragraph, " fish"), "not fish")
-  paragraph.submit(japan, paragraph.selection(chile))
-  expect supporters_of(paragraph, "") == [chile]
-}
-
-test "submitting a reworded version again leaves its endorsements" {
-  var paragraph = deadline()
-  paragraph.reword(chile, id_of(paragraph, " 60"), "30 working")
-  paragraph.endorse(ghana, id_of(paragraph, " 30 working"))
-  paragraph.submit(chile, "{each("Vessels", "Ships")} shall report in 30 working days.")
-  expect paragraph.brackets.any(it => it.options.any(option => option.endorsers == [ghana]))
-}
-
 test "only its proposer can reword an option, within the limit on a version" {
   var paragraph = deadline()
   sixty = id_of(paragraph, " 60")
@@ -271,16 +243,6 @@ test "a passage that's still in brackets can be deleted along with what was agre
   paragraph.submit(ghana, "Ships shall report.")
   expect printing.print(paragraph, none) == "[Vessels | Ships] shall report [in 60 days | ]."
   expect supporters_of(paragraph, "") == [japan, ghana]
-}
-
-test "a passage's replacement can be submitted again, though it shares a word with an agreement" {
-  var paragraph = deadline()
-  paragraph.submit(chile, "Vessels shall report in 4 working days.")
-  paragraph.submit(ghana, "Vessels shall report while working.")
-  agree_on(edit paragraph, "4 working", everyone)
-  paragraph.submit(ghana, "Ships shall report while working.")
-  expect printing.print(paragraph, none)
-    == "[Vessels | Ships] shall report [in 4 working days | while working]."
 }
 
 test "an insertion isn't mistaken for a change to agreed words that begin as it does" {
@@ -741,56 +703,4 @@ test "a version that an older build saved keeps a passage only if it has what wa
   if has_them { paragraph.submit(ghana, "Vessels shall report in 60 days.") }
   for edit version in paragraph.versions { version.submitted_after = none }
   expect supporters_of(paragraph, " in 30 days").has(ghana) == has_them
-}
-
-// "Logs are kept 2 [years. | seasons;]", in which "years" has been agreed.
-fn seasons() -> Paragraph {
-  var paragraph =
-    after_both("Logs are kept 2 years.", "Logs are kept 2 months.", "Logs are kept 2 seasons;")
-  agree_on(edit paragraph, "years")
-  paragraph
-}
-
-test "words can be added to an open option, though they end as the passage that it replaces does" {
-  var paragraph = seasons()
-  words = "seasons; fines apply{each("", ".")}"
-  expect paragraph.submit(japan, "Logs are kept 2 {words}") succeeds
-  expect paragraph.selection(japan) == "Logs are kept 2 {words}"
-  expect printing.print(paragraph, none) == "Logs are kept 2 [years. | {words}]"
-
-  paragraph.submit(japan, "Data are kept 2 {words} Ports inspect.")
-  expect printing.print(paragraph, none)
-    == "[Logs | Data] are kept 2 [years. | {words} Ports inspect.]"
-}
-
-test "a delegation that gives up its option is bound by what was agreed under it" {
-  var paragraph = seasons()
-  text = "Logs are kept 2 {each("seasons", "months", "weeks; fines apply")}."
-  expect paragraph.submit(japan, text) fails :changes_agreed
-}
-
-test "words that are added to an option aren't mistaken for giving up a deletion further on" {
-  var paragraph = after_both("Log cod and 2 big rays", "Log cod and 5 big rays", "Log tuna and")
-  agree_on(edit paragraph, "5")
-  paragraph.submit(japan, "Log tuna and small big and")
-  expect printing.print(paragraph, none) == "Log [cod | tuna and small big] and [5 big rays | ]"
-}
-
-test "a version can keep an option whose words make it look as if agreed ones had moved" {
-  var paragraph = after_both("Log all big cod daily", "Log all big cod weekly", "Log it daily now")
-  agree_on(edit paragraph, "daily")
-  paragraph.submit(japan, "Log it daily now for all big cod")
-  paragraph.submit(japan, "Tag it daily now for all big cod")
-  expect printing.print(paragraph, none)
-    == "[Log | Tag] [all big cod | it] daily [ | now for all big cod]"
-}
-
-// README.md gives this among the limits.
-test "a version that only adds words can be refused, if they're read as changing agreed ones" {
-  var paragraph = Paragraph("Logs are kept. Fines apply.")
-  paragraph.submit(japan, "Logs are kept. Fines apply catch.")
-  paragraph.submit(chile, "Logs are catch.")
-  for id in [2, 3] { agree_on_id(edit paragraph, id) }
-  expect up_to_date_text(paragraph, chile) == "Logs are kept."
-  expect paragraph.submit(chile, "Logs are kept. Ports inspect.") fails :changes_agreed
 }

@@ -4,28 +4,28 @@
 //
 // Neither takes another delegation's word for how to cut a passage up. It could then count a
 // delegation as deleting words that it meant to keep.
-import ./agreed_text
+import ./agreed_text { Baseline }
 import ./brackets { Version }
 import ./edits { Edit, Span }
 import ./opening
 
 // The edits of all the versions, and those that were agreed, which are in order.
-pub type Floor { draft: Str, proposed: Set<Edit>, agreed: [Edit] }
+pub type Proposals { draft: Str, proposed: Set<Edit>, agreed: [Edit] }
 
-pub fn Floor.new(draft: Str, versions: [Version], agreed: [Edit]) -> Floor {
+pub fn Proposals.new(draft: Str, versions: [Version], agreed: [Edit]) -> Proposals {
   from draft, agreed
 
   var proposed = Set<Edit>()
   for version in versions { proposed.extend(version.edits) }
-  Floor { draft, proposed, agreed }
+  Proposals { draft, proposed, agreed }
 }
 
-fn Floor.is_near_agreement(self, span: Span) -> Bool {
+fn Proposals.is_near_agreement(self, span: Span) -> Bool {
   not edits.touching(@agreed, span).is_empty()
 }
 
 // Joins up a submission's edits where they give a passage the words of a wider edit.
-pub fn Floor.joined(self, take changes: List<Edit>, text: Str) -> List<Edit> {
+pub fn Proposals.join_as_proposed(self, take changes: List<Edit>, text: Str) -> List<Edit> {
   for span in Set.of(@proposed.map(it => it.span)).keys().sorted_by(it => it.order()) {
     whole = @as_one_edit(span, edits.touching(changes, span)) else continue
     if not @proposed.has(whole) or @is_near_agreement(span) { continue }
@@ -38,7 +38,7 @@ pub fn Floor.joined(self, take changes: List<Edit>, text: Str) -> List<Edit> {
 }
 
 // Returns none if one of the pieces reaches outside the span, or is pooled as it is.
-fn Floor.as_one_edit(self, span: Span, pieces: [Edit]) -> Edit? {
+fn Proposals.as_one_edit(self, span: Span, pieces: [Edit]) -> Edit? {
   if span.is_empty() or pieces.is_empty() { return none }
   if pieces.any(it => it.span.from < span.from or span.to < it.span.to or @proposed.has(it)) {
     return none
@@ -53,9 +53,9 @@ fn Floor.as_one_edit(self, span: Span, pieces: [Edit]) -> Edit? {
 
 // Cuts up the `new` one of a version's edits as a submission would be, if each of the pieces has
 // been proposed.
-pub fn Floor.cut_up(self, version: Version, new: Edit) -> List<Edit>? {
+pub fn Proposals.cut_as_proposed(self, version: Version, new: Edit) -> List<Edit>? {
   if new.span.is_empty() or @proposed.has(new) or @is_near_agreement(new.span) { return none }
-  found = try agreed_text.edits_to_draft(new.span.text_in(@draft), [], [], [], new.words)
+  found = try Baseline(new.span.text_in(@draft), [], []).edits_to(new.words)
   pieces = found.map(it => Edit { ..it, span: it.span.moved(new.span.from) })
   others = version.edits.filter(it => it != new)
   if not pieces.all(it => @proposed.has(it) and not others.any(other => other.span == it.span)) {

@@ -1,16 +1,152 @@
-// Chile makes an insertion, and Japan makes the same one while it changes the words beside it.
-// These work from the wording alone, and know what the text has to be once every bracket has
-// closed.
+// Pooling an insertion with another delegation's replacement. paragraph.tests has the case of a
+// paragraph that was saved before that was done.
 import ./brackets { Bracket }
 import ./conduct
 import ./measure { DelegationId }
 import ./paragraph { Paragraph, Refusal }
 import ./paragraph_helpers {
-  after_both, agree_on, printed, agree_on_all, agree_on_id, both, chile, japan,
+  after_both, agree_on, agree_on_all, agree_on_id, both, chile, ghana, japan, open_id, printed,
+  supporters_of,
 }
 import ./printing
 
-// It has none of the new words, since a word that it has is compared as unchanged.
+fn sharks() -> Paragraph {
+  after_both(
+    "Vessels shall discard sharks.",
+    "Vessels shall not discard sharks.",
+    "Vessels shall not retain sharks.",
+  )
+}
+
+test "an insertion that begins another delegation's replacement is proposed by both" {
+  var paragraph = sharks()
+  expect printed(paragraph)
+    == `Vessels shall [ | not {Chile, Japan}] [discard {Chile} | retain {Japan}] sharks.`
+  paragraph.close(open_id(paragraph, "not"), both)
+  expect paragraph.up_to_date(japan)?.text == "Vessels shall not retain sharks."
+  agree_on(edit paragraph, "retain")
+  expect printed(paragraph) == "Vessels shall not retain sharks."
+}
+
+test "an insertion that ends another delegation's replacement is proposed by both" {
+  paragraph = after_both(
+    "Vessels may discard sharks.",
+    "Vessels may not discard sharks.",
+    "Vessels shall not discard sharks.",
+  )
+  expect printed(paragraph)
+    == `Vessels [may {Chile} | shall {Japan}] [ | not {Chile, Japan}] discard sharks.`
+}
+
+test "a new sentence that begins another delegation's replacement is proposed by both" {
+  paragraph = after_both(
+    "Vessels shall report. Fines apply.",
+    "Vessels shall report. Logs are kept. Fines apply.",
+    "Vessels shall report. Logs are kept. Penalties apply.",
+  )
+  expect printed(paragraph)
+    == `Vessels shall report. [ | Logs are kept. {Chile, Japan}] `
+      + `[Fines {Chile} | Penalties {Japan}] apply.`
+}
+
+test "a pooled insertion and the rest of the replacement close apart, in either order" {
+  var paragraph = sharks()
+  choices = [each("not", ""), each("discard", "retain")]
+  for at in each([0, 1], [1, 0]) { agree_on(edit paragraph, choices[at]) }
+  text = "Vessels shall {choices.join(" ").trim()} sharks."
+  expect printed(paragraph) == text
+  expect paragraph.up_to_date(japan)?.text == text
+  expect paragraph.selection(japan) == "Vessels shall not retain sharks."
+}
+
+test "a pooled insertion and the rest keep their endorsements when its first proposer goes" {
+  var paragraph = sharks()
+  for words in ["not", "retain"] { paragraph.endorse(ghana, open_id(paragraph, words)) }
+  paragraph.withdraw_version(chile)
+  paragraph.submit(japan, "{each("Vessels", "Ships")} shall not retain sharks.")
+  for words in [" not", " retain"] { expect supporters_of(paragraph, words) == [japan, ghana] }
+}
+
+test "a withdrawal from a replacement goes for an insertion that's cut off it later" {
+  var paragraph = Paragraph("Vessels shall discard sharks.")
+  paragraph.submit(japan, "Vessels shall not retain sharks.")
+  paragraph.withdraw(japan, open_id(paragraph, "not retain"))
+  paragraph.submit(chile, "Vessels shall not discard sharks.")
+  expect printed(paragraph) == `Vessels shall [ | not {Chile}] [discard {Chile}] sharks.`
+
+  var pooled = sharks()
+  pooled.withdraw(japan, open_id(pooled, "retain"))
+  expect supporters_of(pooled, " not") == both
+}
+
+test "a rewording is pooled with an insertion, and each of the pieces can be reworded" {
+  var paragraph = sharks()
+  paragraph.submit(japan, "Vessels shall keep sharks.")
+  paragraph.reword(japan, open_id(paragraph, "keep"), "not keep")
+  expect supporters_of(paragraph, " not") == both
+  paragraph.reword(japan, open_id(paragraph, "keep"), "land")
+  paragraph.reword(japan, open_id(paragraph, "not"), "never")
+  expect paragraph.selection(japan) == "Vessels shall never land sharks."
+}
+
+test "a replacement shares the longest insertion at each of its edges, in any order" {
+  var paragraph = Paragraph("Ships shall discard cod.")
+  var left: List<Text> = ["not discard", "not ever discard live", "not ever retain live"]
+  while not left.is_empty() {
+    by = left.size - 1
+    paragraph.submit(by, "Ships shall {left.remove(each(0..left.size))} cod.")
+  }
+
+  expect printing.print(paragraph, none)
+    == "Ships shall [ | not | not ever] [discard | retain] [ | live] cod."
+}
+
+test "only a whole insertion is pooled, as whole words, and at the edge that touches it" {
+  (inserted, replacement) = each(
+    ("not ever", "not retain"),
+    ("not", "notify"),
+    ("not", "not-retain"),
+    ("not", "retain not"),
+    ("not", "Not retain"),
+  )
+  paragraph = after_both(
+    "Ships shall discard cod.",
+    "Ships shall {inserted} discard cod.",
+    "Ships shall {replacement} cod.",
+  )
+  expect printing.print(paragraph, none)
+    == "Ships shall [ | {inserted}] [discard | {replacement}] cod."
+}
+
+test "a later replacement isn't pooled with an insertion that has closed" {
+  var paragraph = Paragraph("Fines are high.")
+  paragraph.submit(chile, "Fines are very high.")
+  agreed = each(" very", "")
+  agree_on(edit paragraph, agreed.trim())
+  paragraph.submit(japan, "Fines are{agreed} very low.")
+  expect printing.print(paragraph, none) == "Fines are{agreed} [high | very low]."
+}
+
+test "an insertion isn't pooled with a replacement on the other side of agreed words" {
+  var paragraph = Paragraph("Ships shall discard cod.")
+  paragraph.submit(japan, "Ships shall not retain cod.")
+  paragraph.submit(chile, "Ships shall now discard cod.")
+  agree_on(edit paragraph, "now")
+  paragraph.submit(chile, "Ships shall not now discard cod.")
+  expect printing.print(paragraph, none) == "Ships shall [ | not] now [discard | not retain] cod."
+}
+
+test "an insertion is pooled in a script that has no spaces" {
+  var paragraph = after_both("船舶应丢弃鲨鱼。", "船舶应不丢弃鲨鱼。", "船舶应不保留鲨鱼。")
+  expect printed(paragraph) == `船舶应[ | 不 {Chile, Japan}][丢弃 {Chile} | 保留 {Japan}]鲨鱼。`
+  for words in ["不", "保留"] { agree_on(edit paragraph, words) }
+  expect printed(paragraph) == "船舶应不保留鲨鱼。"
+}
+
+// In the rest, Chile makes an insertion, and Japan makes the same one while it changes the words
+// beside it. They work from the wording alone, and know what the text has to be once every bracket
+// has closed. The draft has none of the new words, since a word that it has is compared as
+// unchanged.
 const draft: List<Text> = [
   " Ships", " shall", " report", ";", " Fines", " apply", ";", " Tag", " cod",
 ]
@@ -73,11 +209,4 @@ test "an insertion that two delegations make is supported by both, and goes in o
 
   agree_on_all(edit paragraph, japans_change, goes_backwards: each(false, true))
   expect printing.print(paragraph, none) == texts[japan]
-}
-
-test "an insertion is pooled in a script that has no spaces" {
-  var paragraph = after_both("船舶应丢弃鲨鱼。", "船舶应不丢弃鲨鱼。", "船舶应不保留鲨鱼。")
-  expect printed(paragraph) == `船舶应[ | 不 {Chile, Japan}][丢弃 {Chile} | 保留 {Japan}]鲨鱼。`
-  for words in ["不", "保留"] { agree_on(edit paragraph, words) }
-  expect printed(paragraph) == "船舶应不保留鲨鱼。"
 }

@@ -1,4 +1,7 @@
 // One paragraph's negotiation: the chair's draft, the delegations' versions and their brackets.
+// This file has the type and the changes to a version.
+part support, closing
+
 import unicode
 import server/store
 import ./brackets { Agreement, Bracket, Option, Version, Withdrawal, as_edits }
@@ -79,27 +82,6 @@ spec fn keeps_all(earlier: [Version], later: [Version]) -> Bool {
   later.size == earlier.size and every at, it in later { it.is_recut_of(earlier[at]) }
 }
 
-// The brackets are the same, except perhaps in whether this delegation endorses that option.
-spec fn differ_only_in(
-  earlier: [Bracket],
-  later: [Bracket],
-  delegation: DelegationId,
-  option_id: Int,
-) -> Bool {
-  earlier.size == later.size and every at, bracket in later {
-    bracket.span == earlier[at].span
-      and bracket.options.size == earlier[at].options.size
-      and every position, option in bracket.options {
-        was = earlier[at].options[position]
-        (option.id, option.words, option.proposers) == (was.id, was.words, was.proposers)
-          and every id: DelegationId {
-            option.endorsers.has(id) == was.endorsers.has(id)
-              or (id == delegation and option.id == option_id)
-          }
-      }
-  }
-}
-
 pub Paragraph is store.Row, Equal
 
 pub fn Paragraph.new(draft: Draft) -> Paragraph { Paragraph { draft } }
@@ -109,6 +91,44 @@ pub fn Paragraph.first_unused_id(self) -> Int { @next_option_id }
 
 pub fn Paragraph.version_of(self, delegation: DelegationId) -> read Version? {
   @versions.first_where(version => version.delegation == delegation)
+}
+
+pub fn Paragraph.agreement_at(self, span: Span) -> read Agreement? {
+  @agreements.first_where(agreement => agreement.span == span)
+}
+
+// Whether the bracket at this span has yet to close.
+pub fn Paragraph.is_open(self, span: Span) -> Bool {
+  claim result == not @is_closed(span)
+
+  @agreement_at(span) is none
+}
+
+spec fn Paragraph.is_closed(self, span: Span) -> Bool {
+  any agreement in @agreements { agreement.span == span }
+}
+
+// The ids of the options in its open brackets.
+pub fn Paragraph.open_option_ids(self) -> Set<Int> {
+  var ids = Set<Int>()
+  for bracket in @brackets {
+    if not @is_open(bracket.span) { continue }
+    for option in bracket.options { ids.add(option.id) }
+  }
+
+  ids
+}
+
+// The position of an option's bracket, which has to be open, and its own position in that.
+fn Paragraph.locate(self, option_id: Int) -> (Size, Size) {
+  for at, bracket in @brackets {
+    if bracket.options.find_where(it => it.id == option_id) is some(position) {
+      if not @is_open(bracket.span) { fail Refusal.already_closed }
+      return (at, position)
+    }
+  }
+
+  fail Refusal.no_such_option
 }
 
 // The text that results from selecting this delegation's alternatives.
@@ -249,407 +269,4 @@ fn Paragraph.recombine(edit self) {
   if not @versions.all(version => @selection(version.delegation) == version.text) {
     panic("the brackets hold every version exactly")
   }
-}
-
-// A delegation supports what it has endorsed, and its own wording unless it has withdrawn that,
-// or has missed a closing inside it. `span` is the span of the option's bracket.
-pub fn Paragraph.supports(self, delegation: DelegationId, span: Span, option: Option) -> Bool {
-  // Silence is never taken for consent.
-  claim if result {
-    option.endorsers.has(delegation) or option.proposers.has(delegation)
-  }
-
-  // Nor is absence. To keep a passage is to accept all that has been agreed inside it.
-  claim if result
-      and not option.endorsers.has(delegation)
-      and @draft.slice(span.from, span.to) == option.words {
-    every it in @agreements {
-      if span.encloses(it.span) and it.words != it.span.text_in(@draft) {
-        it.accepted_by.has(delegation) or any version in @versions {
-          version.delegation == delegation and version.edits.has(it.as_edit())
-        }
-      }
-    }
-  }
-
-  // Nor is consent ever ignored. A closing that it missed counts only against keeping the passage.
-  claim if option.endorsers.has(delegation) { result }
-  claim if option.proposers.has(delegation) and not result {
-    (any version in @versions {
-      version.delegation == delegation and version.withdrawals.size > 0
-    })
-      or (@draft.slice(span.from, span.to) == option.words and any it in @agreements {
-        span.encloses(it.span) and not it.accepted_by.has(delegation)
-      })
-  }
-
-  @stands_by(delegation, span, option, @agreed_inside(span, option))
-}
-
-// The agreements that are part of an option's wording, as they are if it keeps the draft's.
-fn Paragraph.agreed_inside(self, span: Span, option: Option) -> List<Agreement> {
-  if @draft.slice(span.from, span.to) != option.words { return [] }
-  @agreements.filter(it => span.encloses(it.span))
-}
-
-// `supports`, for a caller that asks about many delegations, and so finds what's `inside` once.
-fn Paragraph.stands_by(
-  self,
-  delegation: DelegationId,
-  span: Span,
-  option: Option,
-  inside: [Agreement],
-) -> Bool {
-  if option.endorsers.has(delegation) { return true }
-  option.proposers.has(delegation)
-    and not @has_withdrawn(delegation, span, option.id)
-    and inside.all(it => @has_accepted(delegation, it))
-}
-
-fn Paragraph.has_accepted(self, delegation: DelegationId, agreement: Agreement) -> Bool {
-  agreement.accepted_by.has(delegation)
-    or (@version_of(delegation) is some(version) and version.takes_up(@draft, agreement))
-}
-
-fn Paragraph.has_withdrawn(self, delegation: DelegationId, span: Span, option_id: Int) -> Bool {
-  version = @version_of(delegation) else return false
-  version.withdrawals.any(it => if it.option_id is some(id) {
-    id == option_id
-  } else {
-    it.span.overlaps(span)
-  })
-}
-
-pub fn Paragraph.supporters(self, span: Span, option: Option) -> List<DelegationId> {
-  inside = @agreed_inside(span, option)
-  var found =
-    (option.proposers + option.endorsers).filter(id => @stands_by(id, span, option, inside))
-  found.sort()
-  found.dedup()
-  found
-}
-
-// A delegation may support several of a bracket's options at once.
-pub fn Paragraph.endorse(edit self, delegation: DelegationId, option_id: Int) {
-  claim @versions == old @versions
-  claim differ_only_in(old @brackets, @brackets, delegation, option_id)
-  claim if succeeds {
-    any bracket in @brackets {
-      any option in bracket.options {
-        option.id == option_id and @supports(delegation, bracket.span, option)
-      }
-    }
-  }
-
-  (at, position) = @locate(option_id)
-  @brackets[at].options[position].endorsers.push_unique(delegation)
-}
-
-// Ends the delegation's support for an option, whether it endorsed it or proposed it.
-pub fn Paragraph.withdraw(edit self, delegation: DelegationId, option_id: Int) {
-  claim every it in old @versions { it.delegation == delegation or @versions.has(it) }
-  claim every it in @versions { it.delegation == delegation or (old @versions).has(it) }
-  claim differ_only_in(old @brackets, @brackets, delegation, option_id)
-  claim if succeeds {
-    any bracket in @brackets {
-      any option in bracket.options {
-        option.id == option_id and not @supports(delegation, bracket.span, option)
-      }
-    }
-  }
-
-  (at, position) = @locate(option_id)
-  @brackets[at].options[position].endorsers.retain(id => id != delegation)
-
-  // This is kept with the version, so that it lasts when others' versions reshape the brackets.
-  is_own = @brackets[at].options[position].proposers.has(delegation)
-  edit version = @versions.first_where(it => it.delegation == delegation) else {
-    if is_own { panic("a proposer has a version") }
-    return
-  }
-
-  withdrawal = Withdrawal {
-    span: @brackets[at].span,
-    option_id: if is_own { none } else { option_id },
-  }
-
-  version.withdrawals.push_unique(withdrawal)
-}
-
-// Whether the delegation has proposed or endorsed anything in a bracket that's still open.
-pub fn Paragraph.has_open_position(self, delegation: DelegationId) -> Bool {
-  claim every bracket in @brackets {
-    every option in bracket.options {
-      result or @is_closed(bracket.span) or not @supports(delegation, bracket.span, option)
-    }
-  }
-
-  @brackets.any(bracket => {
-    bracket.options.any(it => it.proposers.has(delegation) or it.endorsers.has(delegation))
-      and @is_open(bracket.span)
-  })
-}
-
-// The ids of the options in its open brackets.
-pub fn Paragraph.open_option_ids(self) -> Set<Int> {
-  var ids = Set<Int>()
-  for bracket in @brackets {
-    if not @is_open(bracket.span) { continue }
-    for option in bracket.options { ids.add(option.id) }
-  }
-
-  ids
-}
-
-pub fn Paragraph.agreement_at(self, span: Span) -> read Agreement? {
-  @agreements.first_where(agreement => agreement.span == span)
-}
-
-// Whether the bracket at this span has yet to close.
-pub fn Paragraph.is_open(self, span: Span) -> Bool {
-  claim result == not @is_closed(span)
-
-  @agreement_at(span) is none
-}
-
-spec fn Paragraph.is_unanimous(
-  self,
-  span: Span,
-  option: Option,
-  participants: [DelegationId],
-) -> Bool {
-  participants.size > 0 and every id in participants { @supports(id, span, option) }
-}
-
-spec fn Paragraph.is_closed(self, span: Span) -> Bool {
-  any agreement in @agreements { agreement.span == span }
-}
-
-spec fn Paragraph.is_ready(self, at: Int, position: Int, participants: [DelegationId]) -> Bool {
-  0 <= at < @brackets.size
-    and 0 <= position < @brackets[at].options.size
-    and @is_unanimous(@brackets[at].span, @brackets[at].options[position], participants)
-    and not @is_closed(@brackets[at].span)
-    and (position > 0
-      or every inner in brackets.nested_in(@brackets, at) { @is_closed(inner.span) })
-}
-
-// Why `brackets[at]` can't close on the option at `position`, or none if it's ready to.
-pub fn Paragraph.obstacle(self, at: Int, position: Int, participants: [DelegationId]) -> Refusal? {
-  claim (result == :no_consensus)
-    == not @is_unanimous(@brackets[at].span, @brackets[at].options[position], participants)
-  claim (result is none) == @is_ready(at, position, participants)
-
-  (span, option) = (@brackets[at].span, @brackets[at].options[position])
-  inside = @agreed_inside(span, option)
-  if participants.is_empty() or not participants.all(id => @stands_by(id, span, option, inside)) {
-    return :no_consensus
-  }
-
-  if not @is_open(span) { return :already_closed }
-
-  // Keeping a passage has no definite wording until the brackets inside it have closed.
-  if position == 0 and brackets.nested_in(@brackets, at).any(it => @is_open(it.span)) {
-    return :open_inside
-  }
-
-  none
-}
-
-// Whether these are an option's words. Those of the first are the draft's, with what was agreed
-// inside it. If that struck out the paragraph's first words, the space after them may go too.
-spec fn Paragraph.is_wording_of(self, words: Str, at: Int, position: Int) -> Bool {
-  if not (0 <= at < @brackets.size and 0 <= position < @brackets[at].options.size) { return false }
-  if position > 0 {
-    return is_padded(words, @brackets[at].options[position].words)
-  }
-
-  span = @brackets[at].span
-  inner = @agreements.filter(it => span.encloses(it.span)).map(Agreement.as_edit)
-  kept = edits.spliced(@draft, span.from, span.to, inner)
-  words.bytes == kept
-    or ((any whole: Text { whole.bytes == kept and words == trim_start(whole) })
-      and any one in inner { one.span.from == 0 and one.words == "" })
-}
-
-// The words that closing on this option would put in the measure.
-pub fn Paragraph.closing_words(self, at: Int, position: Int) -> Text {
-  claim if 0 <= position < @brackets[at].options.size { @is_wording_of(result, at, position) }
-
-  bracket = @brackets[at]
-  if position > 0 {
-    return @set_apart(bracket.span, bracket.options[position].words)
-  }
-
-  inner = as_edits(@agreements.filter(it => bracket.span.encloses(it.span)))
-  kept = edits.apply(@draft, bracket.span, inner)
-  if opening.drops_space(@draft, inner) { trim_start(kept) } else { kept }
-}
-
-// An option is spaced for its proposers' versions, where other words may be beside it than those
-// in the text as agreed so far.
-fn Paragraph.set_apart(self, span: Span, words: Str) -> Text {
-  outside = as_edits(@agreements.filter(it => not span.covers(it.span)))
-  (before, after) = edits.around(@draft, span, outside)
-  parted(before, words, after)
-}
-
-// The earlier agreements all stay, except for those inside the new one, and there are no others.
-spec fn adds_only(new: Agreement, earlier: [Agreement], later: [Agreement]) -> Bool {
-  (every it in earlier { later.has(it) == not new.span.encloses(it.span) })
-    and every it in later { it == new or earlier.has(it) }
-}
-
-spec fn Paragraph.has_option(self, id: Int) -> Bool {
-  any bracket in @brackets {
-    any option in bracket.options { option.id == id }
-  }
-}
-
-pub fn Paragraph.close(edit self, option_id: Int, participants: [DelegationId]) {
-  claim if fails { identical(self, old self) }
-  claim keeps_all(old @versions, @versions)
-  claim if succeeds {
-    any at, bracket in old @brackets {
-      any position, option in bracket.options {
-        option.id == option_id
-          and (old self).is_ready(at, position, participants)
-          and any new in @agreements {
-            new.span == bracket.span
-              and new.accepted_by == participants
-              and (old self).is_wording_of(new.words, at, position)
-              and adds_only(new, old @agreements, @agreements)
-          }
-      }
-    }
-  }
-
-  // It's refused only if there's no such option, or it isn't ready.
-  claim if fails and (old self).has_option(option_id) {
-    any at, bracket in @brackets {
-      any position, option in bracket.options {
-        option.id == option_id and not @is_ready(at, position, participants)
-      }
-    }
-  }
-
-  claim if succeeds {
-    every i in 1..@agreements.size {
-      @agreements[i - 1].span.order() <= @agreements[i].span.order()
-    }
-  }
-
-  (at, position) = @locate(option_id)
-  if @obstacle(at, position, participants) is some(refusal) { fail refusal }
-
-  (span, words) = (@brackets[at].span, @closing_words(at, position))
-  struck_as = @struck_as(at, words)
-  put_agreement(edit @agreements, Agreement { span, words, accepted_by: participants, struck_as })
-  @recombine()
-}
-
-// `Agreement.struck_as`, for closing `brackets[at]` on these words.
-fn Paragraph.struck_as(self, at: Int, words: Str) -> Text? {
-  is_amended = @agreements.any(it => @brackets[at].span.encloses(it.span))
-  if words.is_empty() and is_amended { @closing_words(at, 0) } else { none }
-}
-
-// Whether the bracket at this span has one of these options.
-spec fn is_chosen(all: [Bracket], option_ids: [Int], span: Span) -> Bool {
-  any bracket in all {
-    bracket.span == span and any option in bracket.options { option_ids.has(option.id) }
-  }
-}
-
-// Closes each option's bracket on it, for a package that all of the participants have accepted.
-pub fn Paragraph.close_together(edit self, option_ids: [Int], participants: [DelegationId]) {
-  claim if fails { identical(self, old self) }
-  claim keeps_all(old @versions, @versions)
-
-  // Only the brackets of these options close, and what was agreed outside them stays.
-  claim every it in @agreements {
-    (old @agreements).has(it)
-      or (it.accepted_by == participants and is_chosen(old @brackets, option_ids, it.span))
-  }
-
-  claim every it in old @agreements {
-    @agreements.has(it) or any bracket in old @brackets {
-      is_chosen(old @brackets, option_ids, bracket.span) and bracket.span.covers(it.span)
-    }
-  }
-
-  places = @locate_together(option_ids).sorted()
-
-  // The new words go in first, so that neighbors are spaced for each other and not for the draft.
-  for (at, position) in places {
-    if position == 0 { continue }
-    (span, words) = (@brackets[at].span, @brackets[at].options[position].words)
-    struck_as = @struck_as(at, words)
-    put_agreement(edit @agreements, Agreement { span, words, accepted_by: participants, struck_as })
-  }
-
-  // Going backwards settles what's inside a passage before the passage.
-  for (at, position) in reverse places {
-    (span, words) = (@brackets[at].span, @closing_words(at, position))
-    struck_as = @agreement_at(span)?.struck_as
-    put_agreement(edit @agreements, Agreement { span, words, accepted_by: participants, struck_as })
-    @turned_down = @all_turned_down()
-  }
-
-  @recombine()
-}
-
-// It replaces the agreements in its span.
-fn put_agreement(edit agreements: List<Agreement>, take new: Agreement) {
-  agreements.retain(it => not new.span.covers(it.span))
-  agreements.push(new)
-  agreements.sort_by(it => it.span.order())
-}
-
-// Locates options that can be agreed together, whoever accepts them.
-pub fn Paragraph.locate_together(self, option_ids: [Int]) -> List<(Size, Size)> {
-  claim if succeeds {
-    every (at, position) in result {
-      at < @brackets.size
-        and position < @brackets[at].options.size
-        and option_ids.has(@brackets[at].options[position].id)
-    }
-  }
-
-  if not option_ids.all(id => @brackets.any(it => it.options.any(option => option.id == id))) {
-    fail Refusal.no_such_option
-  }
-
-  places = option_ids.map(id => @locate(id))
-  var kept = List<Span>(), replaced = List<Span>()
-  for (at, position) in places {
-    if position == 0 { kept.push(@brackets[at].span) } else { replaced.push(@brackets[at].span) }
-  }
-
-  chosen = Set.of(kept + replaced)
-  if chosen.size < places.size or chosen.any(span => replaced.any(it => it.encloses(span))) {
-    fail Refusal.clashing_options
-  }
-
-  for bracket in @brackets {
-    span = bracket.span
-    is_settled = chosen.has(span) or replaced.any(it => it.encloses(span))
-    if kept.any(it => it.encloses(span)) and not is_settled and @is_open(span) {
-      fail Refusal.open_inside
-    }
-  }
-
-  places
-}
-
-// The position of an option's bracket, which has to be open, and its own position in that.
-fn Paragraph.locate(self, option_id: Int) -> (Size, Size) {
-  for at, bracket in @brackets {
-    if bracket.options.find_where(it => it.id == option_id) is some(position) {
-      if not @is_open(bracket.span) { fail Refusal.already_closed }
-      return (at, position)
-    }
-  }
-
-  fail Refusal.no_such_option
 }

@@ -228,12 +228,12 @@ pub fn choices(brackets: [Bracket], delegation: DelegationId) -> List<Edit> {
 }
 
 // A bracket is given by its position, along with the brackets that are nested in it.
-pub type Part = text(Span) | bracket(at: Size, nested: [Bracket])
+pub type Segment = text(Span) | bracket(at: Size, nested: [Bracket])
 
 // Cuts a span of the draft into its outermost brackets and the undisputed text between them.
 // `inside` are all of the brackets in that span.
-pub fn parts(span: Span, inside: [Bracket]) -> List<Part> {
-  var found = List<Part>(), from = span.from, at = 0
+pub fn segments(span: Span, inside: [Bracket]) -> List<Segment> {
+  var found = List<Segment>(), from = span.from, at = 0
   while at < inside.size {
     (bracket, nested) = (inside[at], nested_in(inside, at))
     if from < bracket.span.from { found.push(:text(Span { from, to: bracket.span.from })) }

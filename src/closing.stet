@@ -63,7 +63,7 @@ pub fn Paragraph.closing_words(self, at: Int, position: Int) -> Text {
 
   bracket = @brackets[at]
   if position > 0 {
-    return @set_apart(bracket.span, bracket.options[position].words)
+    return @part_from_neighbors(bracket.span, bracket.options[position].words)
   }
 
   inner = as_edits(@agreements.filter(it => bracket.span.encloses(it.span)))
@@ -73,7 +73,7 @@ pub fn Paragraph.closing_words(self, at: Int, position: Int) -> Text {
 
 // An option is spaced for its proposers' versions, where other words may be beside it than those
 // in the text as agreed so far.
-fn Paragraph.set_apart(self, span: Span, words: Str) -> Text {
+fn Paragraph.part_from_neighbors(self, span: Span, words: Str) -> Text {
   outside = as_edits(@agreements.filter(it => not span.covers(it.span)))
   (before, after) = edits.around(@draft, span, outside)
   parted(before, words, after)

@@ -9,19 +9,19 @@ import ./measure { DelegationId }
 pub fn is_exact(shown: Layout, versions: [Version]) -> Bool {
   var taken = 0
   for version in versions {
-    var reading = Reading { delegation: version.delegation }
-    if not reading.follow(shown, shown.parts) or reading.text != version.text { return false }
-    taken += reading.taken
+    var selection = Selection { delegation: version.delegation }
+    if not selection.follow(shown, shown.parts) or selection.text != version.text { return false }
+    taken += selection.taken
   }
 
   taken == shown.brackets.sum(bracket => bracket.options.sum(it => it.proposers.size))
 }
 
 // So far it has `taken` an option in that many brackets, which are all before `next`.
-data Reading { delegation: DelegationId, text: Text = "", taken: Int = 0, next: Int = 0 }
+data Selection { delegation: DelegationId, text: Text = "", taken: Int = 0, next: Int = 0 }
 
 // Returns false if it comes to a bracket that's out of order, or has no option for the delegation.
-fn Reading.follow(edit self, shown: Layout, parts: [Part]) -> Bool {
+fn Selection.follow(edit self, shown: Layout, parts: [Part]) -> Bool {
   for part in parts {
     if part.text is some(text) { @text.add(text) }
     at = part.bracket else continue

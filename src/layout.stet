@@ -12,13 +12,18 @@ pub data Layout { parts: List<Part>, brackets: List<ListedBracket> }
 // It has one of these.
 pub data Part { text: Text? = none, bracket: Int? = none }
 
-pub data ListedBracket { options: List<Listing>, agreed_words: Text? }
+pub data ListedBracket { options: List<ListedOption>, agreed_words: Text? }
 
 // The option at this `position` of its bracket, for those of its proposers that space it alike. It
 // has `parts` if there are brackets inside its words.
-pub data Listing { position: Int, words: Text, parts: List<Part>?, proposers: List<DelegationId> }
+pub data ListedOption {
+  position: Int,
+  words: Text,
+  parts: List<Part>?,
+  proposers: List<DelegationId>,
+}
 
-// Each listing has the words of the option that it stands for.
+// Each listed option has the words of the one that it stands for.
 spec fn lists(listed: ListedBracket, bracket: Bracket) -> Bool {
   every it in listed.options {
     0 <= it.position < bracket.options.size
@@ -45,7 +50,7 @@ fn parts_of(
   inside: [Bracket],
   first: Int,
 ) -> List<Part> {
-  brackets.parts(span, inside).flat_map(part => match part {
+  brackets.segments(span, inside).flat_map(segment => match segment {
     :text(text) => text_part(spacing.text_at(text.from, text.text_in(paragraph.draft)))
     :bracket(at, _) => [Part { bracket: first + at }]
   })
@@ -62,7 +67,7 @@ fn list_bracket(paragraph: Paragraph, spacing: Spacing, at: Int) -> ListedBracke
   }
 
   (bracket, nested) = (paragraph.brackets[at], brackets.nested_in(paragraph.brackets, at))
-  var options = List<Listing>()
+  var options = List<ListedOption>()
   for position, option in bracket.options {
     for (spaces, proposers) in spacing.groups(at, option.proposers) {
       var parts: List<Part>? = none
@@ -72,7 +77,7 @@ fn list_bracket(paragraph: Paragraph, spacing: Spacing, at: Int) -> ListedBracke
       }
 
       words = respace(option.words, bracket.span, spaces)
-      options.push(Listing { position, words, parts, proposers })
+      options.push(ListedOption { position, words, parts, proposers })
     }
   }
 

@@ -8,6 +8,7 @@ import server/saved_state { Tx }
 import server/verbs { Verbs }
 import ./access
 import ./measure { DelegationId, DelegationName, Measure, Role, Seat, Title }
+import ./paging { PageStart, measures_per_page, rows_per_page }
 import ./roll { Entry }
 import ./state { database, State }
 
@@ -73,13 +74,13 @@ fn create(caller: SignedIn<Text>, request: Request, new: NewMeasure) -> Response
   })
 }
 
-data Wanted is http.Query { from: Text = "" }
 data MeasureList is Json { measures: List<MeasureView>, next: Text? }
 
-fn list(caller: SignedIn<Text>, request: Request, wanted: Wanted) -> MeasureList {
+fn list(caller: SignedIn<Text>, request: Request, start: PageStart) -> MeasureList {
   database.read(request, state => {
     seats = state.seats.all_with_key(it => it.member, caller.id)
-    page = seats.page(wanted.from, 50, ((id, _), _) => measure_view(state, id, caller.id))
+    page =
+      seats.page(start.from, measures_per_page, ((id, _), _) => measure_view(state, id, caller.id))
     MeasureList { measures: page.items, next: page.next }
   })
 }
@@ -261,11 +262,11 @@ fn entry_view(entry: Entry, name_then: fn(DelegationId) -> Text fails error.Erro
   }
 }
 
-fn show_roll(caller: SignedIn<Text>, request: Request, id: Str, wanted: Wanted) -> Roll {
+fn show_roll(caller: SignedIn<Text>, request: Request, id: Str, start: PageStart) -> Roll {
   database.read(request, state => {
     viewer = access.viewer_for(state, id, caller.id)
     named = viewer.measure(state)
-    page = state.roll.all().under(id).page(wanted.from, 1_000, ((_, number), stored) => {
+    page = state.roll.all().under(id).page(start.from, rows_per_page, ((_, number), stored) => {
       entry_view(viewer.roll_entry(stored), delegation => {
         viewer.former_name(state, delegation, number) else named.delegations[delegation].name
       })

@@ -8,6 +8,7 @@ import ./access { Viewer }
 import ./layout { Layout }
 import ./measure { DelegationId, Measure }
 import ./packages { Choice, Package, Status }
+import ./paging { PageStart, rows_per_page }
 import ./paragraph { Refusal }
 import ./paragraph_routes
 import ./state { database, State }
@@ -64,17 +65,16 @@ fn package_view(number: Int, package: Package, words: [Text], names: Measure?) -
   view
 }
 
-data Wanted is http.Query { from: Text = "" }
 pub data PackageList is Json { packages: List<PackageView>, next: Text? }
 
-fn list(caller: SignedIn<Text>, request: Request, id: Str, wanted: Wanted) -> PackageList {
-  database.read(request, state => package_list(state, id, caller.id, wanted.from))
+fn list(caller: SignedIn<Text>, request: Request, id: Str, start: PageStart) -> PackageList {
+  database.read(request, state => package_list(state, id, caller.id, start.from))
 }
 
 pub fn package_list(state: State, id: Str, member_id: Str, from: Str) -> PackageList {
   viewer = access.viewer_for(state, id, member_id)
   names = viewer.named_measure(state)
-  page = state.packages.all().under(id).page(from, 1_000, ((_, number), stored) => {
+  page = state.packages.all().under(id).page(from, rows_per_page, ((_, number), stored) => {
     package_view(number, viewer.read_package(stored), viewer.offered_words(state, number), names)
   })
 

@@ -6,6 +6,7 @@ import server/private_rows { Private }
 import server/verbs { Verbs }
 import ./access { Viewer }
 import ./measure { DelegationId, DelegationName }
+import ./paging { PageStart, rows_per_page }
 import ./paragraph { Draft, Paragraph, Refusal, Wording }
 import ./printing
 import ./state { database, State }
@@ -25,21 +26,17 @@ pub fn add_routes(edit router: http.Router<Text>) {
   router.write("POST /measures/:id/paragraphs/:number/options/:option/close", close)
 }
 
-// A whole measure fits on one page, unless it's very large.
-const page_rows = 1_000
-
-data Wanted is http.Query { from: Text = "" }
 pub data PrintedParagraph is Json { number: Int, text: Text }
 pub data CombinedText is Json { title: Text, paragraphs: List<PrintedParagraph>, next: Text? }
 
-fn show_text(caller: SignedIn<Text>, request: Request, id: Str, wanted: Wanted) -> CombinedText {
-  database.read(request, state => combined_text(state, id, caller.id, wanted.from))
+fn show_text(caller: SignedIn<Text>, request: Request, id: Str, start: PageStart) -> CombinedText {
+  database.read(request, state => combined_text(state, id, caller.id, start.from))
 }
 
 pub fn combined_text(state: State, id: Str, member_id: Str, from: Str) -> CombinedText {
   viewer = access.viewer_for(state, id, member_id)
   (names, packaged) = (viewer.named_measure(state), viewer.packaged_options(state))
-  page = state.paragraphs.all().under(id).page(from, page_rows, ((_, number), stored) => {
+  page = state.paragraphs.all().under(id).page(from, rows_per_page, ((_, number), stored) => {
     text = printing.print(viewer.read_paragraph(stored), names, packaged.get(number) else Set())
     PrintedParagraph { number, text }
   })
@@ -50,15 +47,17 @@ pub fn combined_text(state: State, id: Str, member_id: Str, from: Str) -> Combin
 data ReadyParagraph is Json { number: Int, brackets: List<ReadyBracket> }
 data ReadyList is Json { paragraphs: List<ReadyParagraph>, packages: List<Int>, next: Text? }
 
-fn list_ready(caller: SignedIn<Text>, request: Request, id: Str, wanted: Wanted) -> ReadyList {
+fn list_ready(caller: SignedIn<Text>, request: Request, id: Str, start: PageStart) -> ReadyList {
   database.read(request, state => {
     viewer = access.viewer_for(state, id, caller.id)
     viewer.require_chair()
     participants = viewer.measure(state).participants()
-    page = state.paragraphs.all().under(id).page(wanted.from, page_rows, ((_, number), stored) => {
-      brackets = views.ready_brackets(viewer.read_paragraph(stored), participants)
-      if brackets.is_empty() { none } else { ReadyParagraph { number, brackets } }
-    })
+    page = state.paragraphs.all()
+      .under(id)
+      .page(start.from, rows_per_page, ((_, number), stored) => {
+        brackets = views.ready_brackets(viewer.read_paragraph(stored), participants)
+        if brackets.is_empty() { none } else { ReadyParagraph { number, brackets } }
+      })
 
     open = viewer.open_packages(state)
     packages =

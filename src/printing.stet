@@ -17,10 +17,10 @@ type Neighbor = gap | words | opener
 // What the text that's been printed so far ends in.
 data Lead { neighbor: Neighbor = :gap, shows_space: Bool = false }
 
-fn Lead.pass(edit self, part: Edit, has_words: Bool) {
-  if part.words.is_empty() { return }
-  @shows_space = not space_after(part.words).is_empty()
-  if @shows_space and not opening.is_opener(part.span) {
+fn Lead.pass(edit self, segment: Edit, has_words: Bool) {
+  if segment.words.is_empty() { return }
+  @shows_space = not space_after(segment.words).is_empty()
+  if @shows_space and not opening.is_opener(segment.span) {
     @neighbor = :gap
   } else if has_words {
     @neighbor = if @shows_space { :opener } else { :words }
@@ -46,10 +46,10 @@ fn print_span(
   names: Measure?,
   packaged: Set<Int>,
 ) -> Text {
-  // Each part as an edit, so that the spaces at the start are treated as in any other text.
+  // Each segment as an edit, so that the spaces at the start are treated as in any other text.
   var printed = List<Edit>(), lead = first
-  for part in brackets.parts(span, inside) {
-    (place, (words, has_words)) = match part {
+  for segment in brackets.segments(span, inside) {
+    (place, (words, has_words)) = match segment {
       :text(text) => (text, print_wording(text.text_in(paragraph.draft)))
       // allow(may-not-terminate): `nested` is shorter, and there's at most a level per delegation.
       :bracket(at, nested) =>
@@ -115,8 +115,8 @@ fn print_bracket(
 // The characters that a span of the draft can begin with, given the brackets inside it.
 fn beginnings(paragraph: Paragraph, span: Span, inside: [Bracket]) -> List<Char> {
   var found = List<Char>()
-  for part in brackets.parts(span, inside) {
-    kept = match part {
+  for segment in brackets.segments(span, inside) {
+    kept = match segment {
       :text(text) => beginning(text.text_in(paragraph.draft))
       :bracket(at, nested) => if paragraph.agreement_at(inside[at].span) is some(agreement) {
         beginning(agreement.words)

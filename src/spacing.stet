@@ -16,7 +16,7 @@ pub type Gap = Text where it.chars.all(c => c.is_space())
 pub data Spaces { before: Gap, after: Gap }
 
 // What's left of a path: its edits, and the text that they give.
-data Reading { path: Path, edits: List<Edit>, rest: Str }
+data Remainder { path: Path, edits: List<Edit>, rest: Str }
 
 pub type Spacing {
   // By a bracket's position. It has the paths that go through that bracket.
@@ -36,16 +36,16 @@ pub fn Spacing.new(paragraph: Paragraph) -> Spacing {
     return spacing
   }
 
-  var readings = paragraph.versions.map(it => Reading {
+  var remainders = paragraph.versions.map(it => Remainder {
     path: :of(it.delegation),
     edits: brackets.choices(paragraph.brackets, it.delegation),
     rest: it.text,
   })
 
-  readings.push(Reading { path: :draft, edits: [], rest: draft })
-  readings.push(Reading { path: :agreed, edits: agreed, rest: opening.apply(draft, agreed) })
-  if readings.any(it => it.rest != edits.apply(draft, whole, it.edits)) {
-    spacing.walk(draft, whole, paragraph.brackets, 0, readings)
+  remainders.push(Remainder { path: :draft, edits: [], rest: draft })
+  remainders.push(Remainder { path: :agreed, edits: agreed, rest: opening.apply(draft, agreed) })
+  if remainders.any(it => it.rest != edits.apply(draft, whole, it.edits)) {
+    spacing.walk(draft, whole, paragraph.brackets, 0, remainders)
   }
 
   spacing
@@ -58,10 +58,10 @@ fn Spacing.walk(
   span: Span,
   inside: [Bracket],
   first: Int,
-  take readings: List<Reading>,
+  take remainders: List<Remainder>,
 ) {
-  for part in brackets.parts(span, inside) {
-    match part {
+  for segment in brackets.segments(span, inside) {
+    match segment {
       :text(text) => {
         @trimmed.add(text.from)
         if not trim_start(text.text_in(draft)).is_empty() { return }
@@ -70,12 +70,12 @@ fn Spacing.walk(
         bracket = inside[at]
 
         // If any path has no words here, the next part's space can't stay in that part.
-        goes_on = readings.any(it => it.size_in(draft, bracket.span) == 0)
-        var spaces = Map<Path, Spaces>(), keeping = List<Reading>()
-        for edit reading in readings {
-          before = reading.take_space()
-          own = reading.take_span(draft, bracket.span)
-          after = if goes_on { reading.take_space() } else { "" }
+        goes_on = remainders.any(it => it.size_in(draft, bracket.span) == 0)
+        var spaces = Map<Path, Spaces>(), keeping = List<Remainder>()
+        for edit remainder in remainders {
+          before = remainder.take_space()
+          own = remainder.take_span(draft, bracket.span)
+          after = if goes_on { remainder.take_space() } else { "" }
           spaces[own.path] = Spaces { before, after }
           if own.path is not :of(id) or bracket.options[0].proposers.has(id) { keeping.push(own) }
         }
@@ -90,23 +90,23 @@ fn Spacing.walk(
   }
 }
 
-// These three take the span that the reading has come to.
-fn Reading.edits_in(self, span: Span) -> [Edit] {
+// These three take the span that the path has come to.
+fn Remainder.edits_in(self, span: Span) -> [Edit] {
   @edits[..@edits.find_where(it => not span.covers(it.span)) else @edits.size]
 }
 
-fn Reading.size_in(self, draft: Str, span: Span) -> Int {
+fn Remainder.size_in(self, draft: Str, span: Span) -> Int {
   bare(edits.apply(draft, span, @edits_in(span)), span).size
 }
 
-fn Reading.take_span(edit self, draft: Str, span: Span) -> Reading {
-  taken = Reading { path: @path, edits: @edits_in(span), rest: @rest[..@size_in(draft, span)] }
+fn Remainder.take_span(edit self, draft: Str, span: Span) -> Remainder {
+  taken = Remainder { path: @path, edits: @edits_in(span), rest: @rest[..@size_in(draft, span)] }
   @edits.remove_range(0, taken.edits.size)
   @rest = @rest[taken.rest.size..]
   taken
 }
 
-fn Reading.take_space(edit self) -> Text {
+fn Remainder.take_space(edit self) -> Text {
   space = space_before(@rest)
   @rest = @rest[space.size..]
   space

@@ -43,8 +43,8 @@ pub data Version {
   edits: List<Edit>,
   withdrawals: List<Withdrawal> = [],
 
-  // The brackets that had closed without the delegation when it submitted this, in order. An older
-  // build didn't record them.
+  // The brackets that had closed without the delegation when it submitted this, in order. It's none
+  // in a version that was saved before these were recorded, which is judged by its words alone.
   submitted_after: List<Span>? = none,
 }
 
@@ -60,9 +60,11 @@ pub fn Version.takes_up(self, draft: Str, agreement: Agreement) -> Bool {
   edits.touching(@edits, span).has(agreement.as_edit())
 }
 
-// Whether it's the same version, except that an insertion may have been cut off a replacement. A
-// withdrawal from the replacement then goes for the insertion too.
-pub spec fn Version.is_recut_of(self, was: Version) -> Bool {
+// Whether it's the same delegation's text, submitted after the same closings, with all of the same
+// withdrawals. If it had any, it may have gained some from insertions. This says nothing of its
+// edits, which pooling may cut. The store checks those on every change (`is_recut` in
+// conduct.stet).
+pub spec fn Version.keeps_text_and_withdrawals_of(self, was: Version) -> Bool {
   @delegation == was.delegation
     and @text == was.text
     and @submitted_after == was.submitted_after
@@ -101,7 +103,9 @@ pub data Agreement {
   words: Text,
   accepted_by: List<DelegationId>,
 
-  // How the passage read when this struck it out, if something had been agreed inside it.
+  // How the passage read when this struck it out, if something had been agreed inside it. It's none
+  // in an agreement that was saved before this was recorded, so that protects just the draft's
+  // words.
   struck_as: Text? = none,
 }
 

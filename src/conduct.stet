@@ -9,8 +9,9 @@ import ./paragraph { Paragraph }
 import ./words { trim_start }
 
 // The parts that a program is sent give every version exactly, so nobody is counted as proposing
-// what they didn't. An older build may have saved a paragraph whose parts don't. That can still be
-// endorsed, and the next version or closing lays it out afresh.
+// what they didn't. A paragraph that was saved before this was checked may fail it, as where a
+// delegation's edits to a passage cancel out and it has no option in the brackets inside. That can
+// still be endorsed, and the next version or closing lays it out afresh.
 pub fn reproduces_versions(before: Paragraph, after: Paragraph) -> Bool {
   shown = Layout(after)
   joining.is_exact(shown, after.versions)

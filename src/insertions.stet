@@ -35,7 +35,7 @@ pub fn Insertions.new(draft: Str, versions: [Version], agreed: [Edit]) -> Insert
 
 // Gives the version each insertion that begins or ends one of its replacements.
 pub fn Insertions.share_with(self, edit version: Version) {
-  claim version.is_recut_of(old version)
+  claim version.keeps_text_and_withdrawals_of(old version)
 
   if @wordings.is_empty() { return }
 
@@ -53,7 +53,7 @@ pub fn Insertions.share_with(self, edit version: Version) {
 
 fn Insertions.share_at(self, edit version: Version, point: Span, wordings: [Text]) {
   require point.is_empty()
-  claim version.is_recut_of(old version)
+  claim version.keeps_text_and_withdrawals_of(old version)
 
   at = version.edits.partition_point(it => it.span.order() < point.order())
   held = if version.edits.get(at) is some(own) and own.span == point { own.words } else { "" }

@@ -1,12 +1,34 @@
 // A service that combines delegations' edits to a fisheries measure into one bracketed text.
 //
-// NOTES.md lists the rules that must always hold. A version is cut into words (words.stet) and
-// compared with the draft (compare.stet, agreed_text.stet), and everyone's edits are combined
-// (pooling.stet, insertions.stet, brackets.stet, continuity.stet). opening.stet and spacing.stet
-// see to the spaces at the start. paragraph.stet has the rules for support and closing, and
-// packages.stet has those for agreeing several brackets together. access.stet says who may do what,
-// and state.stet checks every change before it's saved, with conduct.stet, package_conduct.stet,
-// joining.stet and roll.stet.
+// NOTES.md lists the rules that must always hold. The files, from the requests inwards:
+//
+// Requests
+// - accounts, measure_routes, paragraph_routes and package_routes have the routes.
+// - access says who may see and do what, and paging how a long list is sent.
+//
+// What's stored
+// - state has the tables, whose rows are in measure, paragraph, packages and roll.
+// - support and closing are the parts of paragraph that say who accepts what, and what closes.
+//
+// From a delegation's text to brackets
+// - submission has the steps that turn a text into edits, which edits defines.
+// - words cuts a text into words, and compare and anchors find how two wordings differ.
+// - agreed_text and revision compare a version with the text as agreed so far.
+// - rejected_words refuses what was struck out or turned down.
+// - pooling and insertions give the same proposal the same shape, whoever makes it.
+// - brackets combines everyone's edits, and continuity carries ids and endorsements over.
+// - up_to_date brings a version up to date with what has been agreed.
+// - opening sees to the spaces at a paragraph's start.
+//
+// From brackets to a reply
+// - printing writes the text for people. layout and spacing give the parts for programs.
+// - views puts them in a reply, and privacy proves that an observer's doesn't depend on names.
+//
+// What checks each change before it's saved
+// - rules has a function for each of the store's rules. They ask conduct, package_conduct, joining
+//   and roll, which mustn't share the logic of the code that they check.
+//
+// x.tests has the tests of x.stet. What they share is in paragraph_helpers and server_helpers.
 
 import cores
 import settings

@@ -30,8 +30,8 @@ fn is_one_line(text: Str) -> Bool {
 // Names that differ only in case or spacing have the same key, and are the same delegation.
 pub fn key_of(name: Str) -> Text { unicode.name_key(unicode.words(name).join(" ")) }
 
-// An older build could list names that differ only in the spaces between their words, so one that's
-// spaced just like `name` comes first.
+// A list that was saved while the spaces between words still told names apart may have both
+// "New Zealand" and "New  Zealand". So a name that's spaced just like `name` comes first.
 pub fn Measure.find_delegation(self, name: Str) -> DelegationId? {
   (as_spaced, key) = (unicode.name_key(name), key_of(name))
   try (@delegations.find_where(it => unicode.name_key(it.name) == as_spaced)
@@ -121,7 +121,7 @@ test "the spaces around and between a name's words make no difference" {
   expect measure.find_delegation("NewZealand") is none
 }
 
-test "names that an older build listed apart are each found by their own spacing" {
+test "names that were saved in two spacings are each found by their own" {
   delegations = [Delegation { name: "New Zealand" }, Delegation { name: "New  Zealand" }]
   measure = Measure { title: "Bigeye tuna", delegations }
   expect measure.find_delegation("new zealand") == 0
@@ -138,7 +138,7 @@ test "a delegation can take any name but another's" {
   expect measure.names_of([0, 1]) == [name, "New Zealand"]
 }
 
-test "names that an older build listed apart can be kept, or parted by a renaming" {
+test "names that were saved in two spacings can be kept, or parted by a renaming" {
   delegations = [Delegation { name: "New Zealand" }, Delegation { name: "New  Zealand" }]
   var measure = Measure { title: "Bigeye tuna", delegations }
   measure.rename(1, "New  Zealand")

@@ -291,7 +291,7 @@ test "whatever races or fails, a renaming loses no version and alters no entry" 
   })
 }
 
-// The rest renames, lists and seats at random, beside a model that follows the ticket's words.
+// The rest renames, lists and seats at random, beside a model of the rules on names and the roll.
 table Country | usual: Str    | untidy: Str {
   chile       | "Chile"       | " CHILE"
   turkiye     | "Türkiye"     | "TÜRKIYE "

@@ -148,7 +148,8 @@ test "a first sentence is bracketed by itself, whatever parts it from the next" 
   expect paragraph.selection(0) == version
 }
 
-// An older build could agree on an opener without the space that a later first word needs.
+// An opener that was agreed before closings added spaces may lack one that a later first word
+// needs.
 test "an opener has one space before a word, and none of its own before a space or a comma" {
   (first, wanted) = each(("Tag", "Now Tag cod"), (" Tag", "Now Tag cod"), (", tag", "Now, tag cod"))
   opener = Edit { span: Span { from: 0, to: 0 }, words: each("Now", "Now ") }

@@ -600,8 +600,8 @@ test "an observer can't tell who offered a package, or who accepts it" with scen
   })
 }
 
-// The rest plays random negotiations through the API, beside a model that follows the ticket's
-// words and reads only the paragraphs that the API shows.
+// The rest plays random negotiations through the API, beside a model of the rules on packages
+// that reads only the paragraphs that the API shows.
 type Party = chile | japan
 type Small = Int where 0 <= it <= 11
 

@@ -68,18 +68,19 @@ spec fn had_endorsed(earlier: [Bracket], delegation: Int, span: Span, option: Op
   }
 }
 
-// Every other delegation has the same version as before, though pooling may have cut it further.
+// The same other delegations have versions, and each keeps its text and its withdrawals.
 spec fn keeps_others(earlier: [Version], later: [Version], delegation: DelegationId) -> Bool {
   (every it in earlier {
-    it.delegation == delegation or any now in later { now.is_recut_of(it) }
+    it.delegation == delegation or any now in later { now.keeps_text_and_withdrawals_of(it) }
   })
     and every it in later {
-      it.delegation == delegation or any was in earlier { it.is_recut_of(was) }
+      it.delegation == delegation or any was in earlier { it.keeps_text_and_withdrawals_of(was) }
     }
 }
 
 spec fn keeps_all(earlier: [Version], later: [Version]) -> Bool {
-  later.size == earlier.size and every at, it in later { it.is_recut_of(earlier[at]) }
+  later.size == earlier.size
+    and every at, it in later { it.keeps_text_and_withdrawals_of(earlier[at]) }
 }
 
 pub Paragraph is store.Row, Equal

@@ -113,7 +113,7 @@ test "a paragraph that was saved with the next word in its bracket can still be 
   expect paragraph.selection(chile) == "Logs are kept."
 }
 
-test "an insertion that an older build left in a replacement is pooled when it's agreed" {
+test "an insertion that was saved inside a replacement is pooled when it's agreed" {
   var saved = Paragraph("Vessels shall discard sharks.")
   for delegation, verb in ["discard", "retain"] {
     text = "Vessels shall not {verb} sharks."
@@ -135,7 +135,7 @@ test "an insertion that an older build left in a replacement is pooled when it's
   expect printed(saved) == "Vessels shall not retain sharks."
 }
 
-test "a version that an older build saved keeps a passage only if it has what was agreed in it" {
+test "a version saved without `submitted_after` keeps a passage only with its agreed words" {
   var paragraph = deadline()
   paragraph.submit(ghana, paragraph.draft)
   paragraph.submit(japan, "Vessels shall report.")

@@ -137,7 +137,8 @@ fn Change.gives_unique_names(self) -> Bool {
   )
 }
 
-// An older build could list one name in two spacings, so only the names that are new are tested.
+// A list that was saved while the spaces between words still told names apart may have one name in
+// two spacings, so only the names that are new are tested.
 fn are_new_names_unique(before: Measure?, after: Measure?) -> Bool {
   now = after else return true
   keys = now.delegations.map(it => key_of(it.name))

@@ -91,8 +91,8 @@ pub fn State.rename_delegation(
   if changed == measure { return }
   @measures.put(measure_id, Private(measure_id, changed))
 
-  // An older build may have renamed it since the last entry, and then none has the name that it's
-  // giving up.
+  // A renaming that was saved before the roll recorded them left a former name and no entry. If
+  // none has been added since, that name is the one to keep, and no entry has the present one.
   key = (copy measure_id, Int(id), @roll.count_under(measure_id))
   if not @former_names.has(key) {
     @former_names.insert(key, Private(measure_id, measure.delegations[id].name))

@@ -74,7 +74,7 @@ test "no delegation is listed under another's name" {
   expect broken_rule(_ => {}, "chair", state => list(edit state, names)) == needs_unique_names
 }
 
-test "a measure can still change if an older build listed one name twice" {
+test "a measure can still change if it was saved with one name in two spacings" {
   var before = State {}
   open_measure(edit before, "m")
   list(edit before, ["New Zealand", "New  Zealand"])
@@ -126,7 +126,7 @@ test "a renaming has to leave the roll the old name, and no other" {
     == needs_former_names
 }
 
-test "a delegation that an older build renamed without an entry can be renamed again" {
+test "a delegation whose renaming was saved without an entry can be renamed again" {
   var state = State {}
   open_measure(edit state, "m")
   rename(edit state, 0, "Peru")
